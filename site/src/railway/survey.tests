@@ -1,0 +1,41 @@
+import ../land/country { LineNumber }
+import ./line { Work }
+
+fn surveyed(country: Country, towns: Int) -> Line {
+  var line = Line(first_peg(country))
+  for number in 1..=towns { _ = extend(edit line, country, number) }
+  line
+}
+
+test "the line reaches each town, beside its church" {
+  country = Country(each(1, 2, 77, 9999))
+  var line = Line(first_peg(country))
+  for number in 1..=25 {
+    _ = extend(edit line, country, number)
+    end = point(meters(line.last().x), meters(line.last().y), 0.0)
+    expect 80.0 < map_distance(end, town(country, number).foot(country)) < 180.0
+    expect line.last().work() != :tunnel and line.last().work() != :bridge
+  }
+}
+
+test "each peg records the ground that's really there" {
+  country = Country(5)
+  for peg in surveyed(country, 3).pegs {
+    expect (meters(peg.ground) - country.height(meters(peg.x), meters(peg.y))).abs() < 0.001
+  }
+}
+
+test "a long line has every kind of work, and is mostly in daylight" {
+  pegs = surveyed(Country(each(1, 2, 77)), 15).pegs
+  for work in Work.all { expect pegs.any(peg => peg.work() == work) }
+  expect pegs.count(peg => peg.work() == :tunnel) * 8 < pegs.size
+}
+
+test "the route that's built costs no more than any that was turned down" {
+  country = Country(each(1..9))
+  var line = Line(first_peg(country))
+  rejected = extend(edit line, country, 1)
+  path = line.pegs[1..].map(peg => point(meters(peg.x), meters(peg.y), 0.0))
+  cost = estimate(country, path, meters(line.first().rail), station_site(country, 1))
+  expect rejected.size == 19 and rejected.all(trial => trial.cost >= cost)
+}
