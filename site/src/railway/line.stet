@@ -1,6 +1,7 @@
 // The railway, as a row of surveyor's pegs that are a chain apart. A survey only proposes where the
 // next peg should go. This file decides, and keeps the rules. Its lengths are whole millimeters, so
 // that the rules are exact.
+import json { Json }
 import ../numbers { round }
 
 pub const chain_millimeters = 20_117
@@ -34,6 +35,8 @@ pub fn stride(heading: Heading) -> Stride { strides[heading + widest_heading] }
 // `chain` counts from the start of the line. `ground` and `rail` are heights above the water.
 pub data Peg { chain: Size, x: Int, y: Int, heading: Heading, ground: Int, rail: Int }
   where rail >= lowest_rail
+
+Peg is Json
 
 // What has to be built to carry the rails.
 pub table Work | label: Str {

@@ -1,0 +1,88 @@
+// One ride on one line: the route, the train on it, the landmarks round it and the time of day.
+import json { Json }
+import ./day { hours_after }
+import ./land/atlas { Atlas }
+import ./land/country { Country, LineNumber }
+import ./numbers { Point, floor }
+import ./railway/route { Origin, Route, Stop, start_of_line }
+import ./railway/train { Train }
+
+// The passenger joins the train a little way past the second station, so that there's line behind.
+const first_town = 2
+const boarding_chains = 60
+const boarding_hour = 7.2
+
+// The train moves in steps of at most this many seconds, so that it brakes the same at any pace.
+const longest_step = 0.25
+
+pub type Journey {
+  pub readonly number: LineNumber,
+  pub readonly route: Route,
+  pub readonly atlas: Atlas,
+  pub readonly train: Train,
+  pub readonly hours: F64,
+}
+
+// All that has to be saved for a journey to go on later.
+pub data Bookmark { origin: Origin, train: Train, hours: F64 }
+Bookmark is Json
+
+pub fn Journey.new(number: LineNumber) -> Journey {
+  var route = Route(Country(number), start_of_line(Country(number)))
+  route.center_on(first_town)
+  train = Train { chain: F64(route.stop(first_town - 1).chain + boarding_chains), town: first_town }
+  assemble(number, route, train, boarding_hour)
+}
+
+// Returns none if the bookmark's train isn't on its line, as when it was edited by hand.
+pub fn Journey.resume(number: LineNumber, bookmark: Bookmark) -> Journey? {
+  train = bookmark.train
+  if not (0 < train.town - bookmark.origin.town <= 2) or train.speed < 0.0 { return none }
+  var route = Route(Country(number), bookmark.origin)
+  if (route.stops[0].church.x - bookmark.origin.peg.x / 1000).abs() > 100 { return none }
+  route.center_on(train.town)
+  (from, to) = (route.stop(train.town - 1).chain, route.stop(train.town).chain)
+  if F64(from) <= train.chain <= F64(to) {
+    assemble(number, route, train, bookmark.hours)
+  } else {
+    none
+  }
+}
+
+fn assemble(number: LineNumber, take route: Route, train: Train, hours: F64) -> Journey {
+  var atlas = Atlas(route.country)
+  atlas.center_on(route.place_at(train.chain))
+  Journey { number, route, atlas, train, hours }
+}
+
+pub fn Journey.bookmark(self) -> Bookmark {
+  Bookmark { origin: @route.origin(), train: @train, hours: @hours }
+}
+
+pub fn Journey.advance(edit self, seconds: F64) {
+  chain_before = @chain()
+  var remaining = seconds
+  while remaining > 0.0 {
+    @step(min(remaining, longest_step))
+    remaining -= longest_step
+  }
+
+  if @chain() != chain_before { @atlas.center_on(@place()) }
+}
+
+fn Journey.step(edit self, seconds: F64) {
+  town_before = @train.town
+  @train.run(seconds, F64(@stop().chain))
+  @hours = hours_after(@hours, seconds)
+
+  // A survey takes a few frames' time, which isn't noticed while the train is standing still.
+  if @train.town != town_before { @route.center_on(@train.town) }
+}
+
+// The last peg that the passenger has passed.
+pub fn Journey.chain(self) -> Size { floor(@train.chain) }
+
+pub fn Journey.place(self) -> Point { @route.place_at(@train.chain) }
+
+// The stop that the train is standing at or making for.
+pub fn Journey.stop(self) -> read Stop { @route.stop(@train.town) }

@@ -1,0 +1,33 @@
+import ./railway/mileposts { mileposts_between }
+
+test "two hours' ride calls at every town and passes every milepost, in order" {
+  var journey = Journey(each(1, 42))
+  var towns = List<Int>(), miles = List<Int>()
+  for _ in 0..900 {
+    before = journey.chain()
+    journey.advance(8.0)
+    miles += mileposts_between(before, journey.chain()).map(post => post.mile)
+    is_new_call = journey.train.is_at_station() and towns.last() != journey.stop().town
+    if is_new_call { towns.push(journey.stop().town) }
+  }
+
+  expect towns.size > 15 and towns == List.filled_by(towns.size, i => i + 2)
+  expect miles.size > 70 and miles == List.filled_by(miles.size, i => miles[0] + i)
+  expect journey.route.line.pegs.size < 2500
+}
+
+test "a journey goes on from its bookmark just as it would have" {
+  var journey = Journey(7)
+  journey.advance(each(0.0, 1500.0))
+  saved = json.decode<Bookmark>(json.encode(journey.bookmark()))
+  var resumed = Journey.resume(7, saved) else panic("the bookmark was refused")
+  journey.advance(900.0)
+  resumed.advance(900.0)
+  expect resumed.train == journey.train and resumed.route.line.pegs == journey.route.line.pegs
+}
+
+test "a bookmark whose train is off its line is refused" {
+  good = Journey(7).bookmark()
+  expect Journey.resume(7, Bookmark { ..good, train: Train { ..good.train, chain: 1e9 } }) is none
+  expect Journey.resume(7, Bookmark { ..good, train: Train { ..good.train, town: 9000 } }) is none
+}
