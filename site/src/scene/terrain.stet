@@ -1,0 +1,125 @@
+// The ground round the train, as square tiles that split in four as it comes near. A new tile
+// starts out lying on its parent and slowly takes its own shape, so nothing jumps or cracks.
+import ../land/cover { cover_at }
+import ../numbers { Point, floor, length, map_distance, point, ramp }
+import ../railway/earthworks { finished_height }
+import ../railway/route { Route }
+import ./color { Color }
+import ./ground_colors { ground_color }
+
+pub const farthest_ground = 16_000.0
+const largest_tile = 2048.0
+
+// A tile splits when it's nearer than this. The first is for the largest tiles, and each one after
+// it is for tiles of half the size. The smallest are 8 meters wide.
+const split_distances = [19_000.0, 16_000.0, 9000.0, 3200.0, 1100.0, 450.0, 180.0, 70.0, 0.0]
+
+// A corner's own height, and the height of the parent tile at that spot.
+pub data Corner { x: F64, y: F64, height: F64, inherited: F64 }
+
+// The corners run counterclockwise from the southwest. A tile is creased from there to the
+// northeast.
+pub data Tile {
+  level: Int,
+  size: F64,
+  center: Point,
+  corners: List<Corner>,
+  color: Color,
+  inherited_color: Color,
+  quarters: List<Tile> = [],
+}
+
+pub type Terrain { pub readonly tiles: List<Tile> }
+
+pub fn Terrain.new() -> Terrain { Terrain { tiles: [] } }
+
+// Splits and joins tiles to suit a viewer at `eye`, and puts the nearest first.
+pub fn Terrain.center_on(edit self, route: Route, eye: Point) {
+  @tiles.retain(tile => gap(tile.center, largest_tile, eye) < farthest_ground)
+  reach = floor(farthest_ground / largest_tile) + 1
+  known = Set.of(@tiles.map(tile => square_of(tile.center)))
+  (column, row) = square_of(eye)
+  for east in column - reach..=column + reach {
+    for north in row - reach..=row + reach {
+      center = point(F64(east) + 0.5, F64(north) + 0.5, 0.0) * largest_tile
+      if gap(center, largest_tile, eye) < farthest_ground and not known.has((east, north)) {
+        @tiles.push(Tile(route, 0, largest_tile, center))
+      }
+    }
+  }
+
+  @tiles.sort_by(tile => floor(map_distance(tile.center, eye)))
+  for edit tile in @tiles { tile.refine(route, eye) }
+}
+
+fn square_of(place: Point) -> (Int, Int) {
+  (floor(place.x / largest_tile), floor(place.y / largest_tile))
+}
+
+// How far the nearest edge of a square is.
+fn gap(center: Point, size: F64, eye: Point) -> F64 {
+  length(
+    max(0.0, (center.x - eye.x).abs() - size / 2.0),
+    max(0.0, (center.y - eye.y).abs() - size / 2.0),
+  )
+}
+
+const corner_ways = [(-1.0, -1.0), (1.0, -1.0), (1.0, 1.0), (-1.0, 1.0)]
+
+fn Tile.new(route: Route, level: Int, size: F64, middle: Point) -> Tile {
+  corners = corner_ways.map(((east, north)) => {
+    (x, y) = (middle.x + east * size / 2.0, middle.y + north * size / 2.0)
+    height = finished_height(route, x, y)
+    Corner { x, y, height, inherited: height }
+  })
+
+  center = point(middle.x, middle.y, (corners[0].height + corners[2].height) / 2.0)
+  rise = length(corners[2].height - corners[0].height, corners[3].height - corners[1].height)
+  cover = cover_at(route.country, center, rise / (size * 1.414))
+  mottle =
+    route.country.dice_for(:scatter).at(floor(center.x), floor(center.y)).between(0, 0.97, 1.03)
+  color = ground_color(route.country, center, cover) * mottle
+  Tile { level, size, center, corners, color, inherited_color: color }
+}
+
+fn Tile.refine(edit self, route: Route, eye: Point) {
+  if gap(@center, @size, eye) >= split_distances[@level] {
+    if not @quarters.is_empty() { @quarters.clear() }
+    return
+  }
+
+  if @quarters.is_empty() { @quarters = @corners.map(corner => @quarter(route, corner)) }
+  for edit quarter in @quarters { quarter.refine(route, eye) }
+}
+
+fn Tile.quarter(self, route: Route, toward: Corner) -> Tile {
+  var quarter =
+    Tile(route, @level + 1, @size / 2.0, @center.mix(point(toward.x, toward.y, 0.0), 0.5))
+  surface = @corners.map(corner => point(corner.x, corner.y, corner.height))
+  for edit corner in quarter.corners { corner.inherited = height_on(surface, corner.x, corner.y) }
+  quarter.inherited_color = @color
+  quarter
+}
+
+// The height of a creased square, at a spot on the map that's inside it.
+pub fn height_on(corners: [Point], x: F64, y: F64) -> F64 {
+  size = corners[1].x - corners[0].x
+  (east, north) = ((x - corners[0].x) / size, (y - corners[0].y) / size)
+  side = if east > north { corners[1].z } else { corners[3].z }
+  corners[0].z + (side - corners[0].z) * max(east, north) + (corners[2].z - side) * min(east, north)
+}
+
+// How much a spot on this tile still looks like the parent tile, from 0 to 1.
+pub fn Tile.likeness(self, distance: F64) -> F64 {
+  appears_at = split_distances[max(0, @level - 1)]
+  ramp(0.72 * appears_at, appears_at, distance)
+}
+
+// The corners as they're seen from `eye`. The farthest ground sinks below the horizon.
+pub fn Tile.surface(self, eye: Point) -> List<Point> {
+  @corners.map(corner => {
+    distance = length(corner.x - eye.x, corner.y - eye.y)
+    height = corner.height + (corner.inherited - corner.height) * @likeness(distance)
+    point(corner.x, corner.y, height * (0.02 + 0.98 * ramp(farthest_ground, 12_000.0, distance)))
+  })
+}
