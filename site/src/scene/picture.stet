@@ -3,16 +3,30 @@ import ../gaze { Gaze }
 import ../journey { Journey }
 import ./camera { Camera, Pixel }
 import ./daylight { Daylight }
+import ./landscape { draw_landscape }
 import ./shapes { Shape }
+import ./sketch { Sketch, far_to_near }
 import ./sky
+import ./terrain { Terrain }
+import ./water
 
 // The shapes are in the order that they're painted.
 pub data Picture { camera: Camera, shapes: List<Shape> }
 
-pub fn compose(journey: Journey, gaze: Gaze, screen: Pixel) -> Picture {
+// What's kept from one picture to the next, since it's slow to work out.
+pub type Scenery { terrain: Terrain }
+
+pub fn Scenery.new() -> Scenery { Scenery { terrain: Terrain() } }
+
+pub fn Scenery.compose(edit self, journey: Journey, gaze: Gaze, screen: Pixel) -> Picture {
   camera = gaze.outdoors(screen, journey.place(), journey.route.direction_at(journey.train.chain))
   daylight = Daylight(journey.hours)
+  @terrain.center_on(journey.route, camera.eye)
+  var sketch = Sketch { camera, daylight }
+  _ = draw_landscape(edit sketch, @terrain, journey.hours)
+
   var shapes = sky.sky(camera, daylight, journey.hours)
-  shapes.push(sky.gradient(camera, daylight, 1.0))
+  shapes.append(water.mirror(camera, daylight, far_to_near(take sketch.reflections)))
+  shapes.append(far_to_near(take sketch.layers))
   Picture { camera, shapes }
 }

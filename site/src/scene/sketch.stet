@@ -1,0 +1,63 @@
+// A picture of the country while it's being made. Things are added in any order, each with its
+// distance, and are painted from the farthest to the nearest.
+import ../numbers { Point, floor, map_distance, point }
+import ./camera { Camera }
+import ./color { Color, Ink, ink }
+import ./daylight { Daylight }
+import ./shapes { Shape }
+
+// Shapes are sorted by `depth`, which is in centimeters. Those of one depth keep their order.
+pub data Layer { depth: Int, shape: Shape }
+
+pub data Sketch {
+  camera: Camera,
+  daylight: Daylight,
+  // How far away the thing that's being added is, in meters.
+  distance: F64 = 0.0,
+  layers: List<Layer> = [],
+  reflections: List<Layer> = [],
+}
+
+pub fn Sketch.add(edit self, take shape: Shape) {
+  @layers.push(Layer { depth: floor(@distance * 100.0), shape })
+}
+
+pub fn Sketch.add_reflection(edit self, take shape: Shape) {
+  @reflections.push(Layer { depth: floor(@distance * 100.0), shape })
+}
+
+pub fn far_to_near(take layers: List<Layer>) -> List<Shape> {
+  layers.sort_by(layer => -layer.depth)
+  var shapes = List<Shape>()
+  for layer in take layers { shapes.push(take layer.shape) }
+  shapes
+}
+
+// Begins a thing that stands at this place, and returns whether any of it might be in the picture.
+pub fn Sketch.begin(edit self, place: Point, radius: F64) -> Bool {
+  @distance = map_distance(place, @camera.eye)
+  @camera.may_see(place, radius)
+}
+
+pub fn Sketch.shade(self, color: Color, exposure: F64) -> Ink {
+  ink(@daylight.shade(color, exposure, @distance))
+}
+
+// The ink for a flat face whose corners run counterclockwise, or none if it's seen from behind.
+pub fn Sketch.face_ink(self, corners: [Point], color: Color) -> Ink? {
+  normal = (corners[1] - corners[0]).cross(corners[2] - corners[0])
+  if normal.dot(@camera.eye - corners[0]) <= 0.0 { return none }
+  @shade(color, normal.dot(@daylight.light) / normal.length())
+}
+
+pub fn Sketch.face(edit self, corners: [Point], color: Color) {
+  shaded = @face_ink(corners, color) else return
+  outline = @camera.outline(corners)
+  if not outline.is_empty() { @add(:facet(outline, shaded)) }
+}
+
+// Mirrors a face in the water.
+pub fn Sketch.reflect(edit self, corners: [Point], shaded: Ink) {
+  mirrored = corners.map(corner => point(corner.x, corner.y, -corner.z))
+  @add_reflection(:facet(@camera.outline(mirrored), shaded))
+}
