@@ -4,7 +4,7 @@ import math { tau }
 import ../numbers { length }
 import ../scene/camera { Pixel }
 import ../scene/color { Ink }
-import ../scene/shapes { Shape, winding }
+import ../scene/shapes { Shape }
 
 type Pen = CanvasRenderingContext2D
 
@@ -50,7 +50,12 @@ pub fn paint(pen: CanvasRenderingContext2D, shapes: [Shape], screen: Pixel) {
   }
 }
 
-fn css(ink: Ink) -> Text { "#{ink.hex(8)}" }
+const hex_bytes: List<Text> = List.filled_by(256, byte => byte.hex(2))
+
+fn css(ink: Ink) -> Text {
+  (red, green, blue) = (ink >> 24, (ink >> 16) & 0xff, (ink >> 8) & 0xff)
+  "#{hex_bytes[red]}{hex_bytes[green]}{hex_bytes[blue]}{hex_bytes[ink & 0xff]}"
+}
 
 fn fill(pen: Pen, ink: Ink) {
   pen.fill_style = css(ink)
@@ -63,10 +68,9 @@ fn follow(pen: Pen, path: [Pixel]) {
 
 // Traces each edge a little outside where it is.
 fn trace_with_bleed(pen: Pen, outline: [Pixel]) {
-  outward = if winding(outline) > 0.0 { bleed } else { -bleed }
   for i, from in outline {
     to = outline[if i + 1 == outline.size { 0 } else { i + 1 }]
-    scale = outward / (length(to.x - from.x, to.y - from.y) + 1e-9)
+    scale = -bleed / (length(to.x - from.x, to.y - from.y) + 1e-9)
     x = (to.y - from.y) * scale
     y = (from.x - to.x) * scale
     pen.line_to(from.x + x, from.y + y)

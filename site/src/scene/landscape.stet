@@ -1,10 +1,10 @@
 // Draws the terrain's tiles from near to far, leaving out those that nearer ground hides.
 import ../numbers { Point, length, map_distance, point }
-import ./color { Color }
+import ./color { Ink, are_alike }
 import ./sketch { Sketch }
 import ./skyline { Skyline }
 import ./terrain { Terrain, Tile }
-import ./water { Pools, add_ripples }
+import ./water { Pools, add_ripple }
 
 // What has been learned about the picture from the ground that's in it.
 pub data Landscape { skyline: Skyline, pools: Pools, hours: F64 }
@@ -40,18 +40,28 @@ fn Landscape.draw_tile(edit self, edit sketch: Sketch, tile: Tile) {
   half = tile.size / 2.0
   sketch.distance =
     length((tile.center.x - eye.x).abs() + half, (tile.center.y - eye.y).abs() + half)
-  color = tile.color.mix(tile.inherited_color, tile.likeness(map_distance(tile.center, eye) - half))
-  top = max(max(surface[0].z, surface[1].z), max(surface[2].z, surface[3].z))
-  for corners in [[surface[0], surface[1], surface[2]], [surface[0], surface[2], surface[3]]] {
-    if corners.all(corner => corner.z >= 0.0) {
-      @draw_land(edit sketch, corners, color, tile.size)
-    } else {
-      @pools.add(sketch.camera.outline(corners.map(corner => point(corner.x, corner.y, 0.0))))
-      @draw_land(edit sketch, above_water(corners), color, tile.size)
-    }
+  likeness = tile.likeness(map_distance(tile.center, eye) - half)
+  (southeast, northwest) =
+    ([surface[0], surface[1], surface[2]], [surface[0], surface[2], surface[3]])
+  first = sketch.face_ink(southeast, tile.southeast.color.mix(tile.southeast.inherited, likeness))
+  second = sketch.face_ink(northwest, tile.northwest.color.mix(tile.northwest.inherited, likeness))
+  if surface.any(corner => corner.z < 0.0) { @draw_water(edit sketch, tile, surface) }
+  is_mirrored = @pools.may_mirror(sketch.camera, tile.center, 0.72 * tile.size)
+
+  // Most tiles are nearly flat, and are quicker to paint in one piece.
+  if first is some(one) and second is some(other) and are_alike(one, other) {
+    return @draw_land(edit sketch, surface, one, is_mirrored)
   }
 
-  if top < 0.0 and tile.size < 100.0 { add_ripples(edit sketch, tile.center, tile.size, @hours) }
+  if first is some(shaded) { @draw_land(edit sketch, southeast, shaded, is_mirrored) }
+  if second is some(shaded) { @draw_land(edit sketch, northwest, shaded, is_mirrored) }
+}
+
+fn Landscape.draw_water(edit self, edit sketch: Sketch, tile: Tile, surface: [Point]) {
+  @pools.add(sketch.camera.outline(surface.map(corner => point(corner.x, corner.y, 0.0))))
+  if tile.size < 100.0 and surface.all(corner => corner.z < 0.0) {
+    add_ripple(edit sketch, tile.center, tile.size, @hours)
+  }
 }
 
 // Whether the ground so far hides a tile, along with anything on it that's up to `height` tall.
@@ -68,24 +78,34 @@ fn Landscape.hides(self, sketch: Sketch, surface: [Point], height: F64) -> Bool 
   @skyline.covers(left, right, top - 1.0)
 }
 
-fn Landscape.draw_land(edit self, edit sketch: Sketch, corners: [Point], color: Color, size: F64) {
-  if corners.size < 3 { return }
-  shaded = sketch.face_ink(corners, color) else return
+fn Landscape.draw_land(
+  edit self,
+  edit sketch: Sketch,
+  corners: [Point],
+  shaded: Ink,
+  is_mirrored: Bool,
+) {
+  if corners.any(corner => corner.z < 0.0) {
+    dry = above_water(corners)
+    if dry.size >= 3 { @draw_land(edit sketch, dry, shaded, is_mirrored) }
+    return
+  }
+
   outline = sketch.camera.outline(corners)
   @skyline.raise(outline, sketch.distance)
   sketch.add(:facet(outline, shaded))
-  if corners.any(corner => @pools.may_mirror(sketch.camera, corner, size / 2.0)) {
-    sketch.reflect(corners, shaded)
-  }
+  if is_mirrored { sketch.reflect(corners, shaded) }
 }
 
-// The part of a triangle that's dry.
+// The part of a polygon that's dry.
 fn above_water(corners: [Point]) -> List<Point> {
   var dry = List<Point>()
   for i, from in corners {
     to = corners[(i + 1) % corners.size]
     if from.z > 0.0 { dry.push(from) }
-    if (from.z > 0.0) != (to.z > 0.0) { dry.push(from.mix(to, from.z / (from.z - to.z))) }
+    if (from.z > 0.0) != (to.z > 0.0) {
+      dry.push(Point { ..from.mix(to, from.z / (from.z - to.z)), z: 0.0 })
+    }
   }
 
   dry

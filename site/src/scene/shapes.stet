@@ -4,8 +4,7 @@ import ./color { Ink }
 
 pub type Shape =
   | polygon(outline: List<Pixel>, ink: Ink)
-  // A convex polygon that's painted a hair too large, so that no seam shows between it and the
-  // next.
+  // A counterclockwise polygon, which is painted a hair too large so that no seam shows beside it.
   | facet(outline: List<Pixel>, ink: Ink)
   // Everything but what's inside the outline.
   | surround(outline: List<Pixel>, ink: Ink)
@@ -17,14 +16,3 @@ pub type Shape =
   | wash(from: F64, to: F64, inks: List<Ink>)
   // `across` and `down` are each as long as the letters are high. `room` is in that unit too.
   | lettering(text: Text, center: Pixel, across: Pixel, down: Pixel, room: F64, ink: Ink)
-
-// Twice the area of an outline, which is above 0 if it runs clockwise on the screen.
-pub fn winding(outline: [Pixel]) -> F64 {
-  var total = 0.0
-  for i, corner in outline {
-    next = outline[if i + 1 == outline.size { 0 } else { i + 1 }]
-    total += corner.x * next.y - corner.y * next.x
-  }
-
-  total
-}

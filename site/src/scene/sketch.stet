@@ -58,6 +58,6 @@ pub fn Sketch.face(edit self, corners: [Point], color: Color) {
 
 // Mirrors a face in the water.
 pub fn Sketch.reflect(edit self, corners: [Point], shaded: Ink) {
-  mirrored = corners.map(corner => point(corner.x, corner.y, -corner.z))
+  mirrored = corners.map(corner => point(corner.x, corner.y, -corner.z)).reversed()
   @add_reflection(:facet(@camera.outline(mirrored), shaded))
 }

@@ -1,5 +1,6 @@
 // The ground round the train, as square tiles that split in four as it comes near. A new tile
 // starts out lying on its parent and slowly takes its own shape, so nothing jumps or cracks.
+import ../land/country { Country }
 import ../land/cover { cover_at }
 import ../numbers { Point, floor, length, map_distance, point, ramp }
 import ../railway/earthworks { finished_height }
@@ -12,33 +13,48 @@ const largest_tile = 2048.0
 
 // A tile splits when it's nearer than this. The first is for the largest tiles, and each one after
 // it is for tiles of half the size. The smallest are 8 meters wide.
-const split_distances = [19_000.0, 16_000.0, 9000.0, 3200.0, 1100.0, 450.0, 180.0, 70.0, 0.0]
+const split_distances = [19_000.0, 16_000.0, 7500.0, 2400.0, 950.0, 400.0, 160.0, 60.0, 0.0]
 
 // A corner's own height, and the height of the parent tile at that spot.
 pub data Corner { x: F64, y: F64, height: F64, inherited: F64 }
 
-// The corners run counterclockwise from the southwest. A tile is creased from there to the
-// northeast.
+// One of a tile's two triangles, with its own color and the parent tile's.
+pub data Half { color: Color, inherited: Color }
+
+// The corners run counterclockwise from the southwest, and a crease from there to the northeast
+// divides the tile in half.
 pub data Tile {
   level: Int,
   size: F64,
   center: Point,
   corners: List<Corner>,
-  color: Color,
-  inherited_color: Color,
+  southeast: Half,
+  northwest: Half,
   quarters: List<Tile> = [],
+  // Nothing in the tile can need splitting or joining until the viewer has traveled this far.
+  settled_until: F64 = 0.0,
 }
 
-pub type Terrain { pub readonly tiles: List<Tile> }
+pub type Terrain { pub readonly tiles: List<Tile>, eye: Point = Point.zero(), traveled: F64 = 0.0 }
 
 pub fn Terrain.new() -> Terrain { Terrain { tiles: [] } }
 
 // Splits and joins tiles to suit a viewer at `eye`, and puts the nearest first.
 pub fn Terrain.center_on(edit self, route: Route, eye: Point) {
+  @traveled += map_distance(eye, @eye)
+  if @tiles.is_empty() or square_of(eye, 64.0) != square_of(@eye, 64.0) {
+    @cover_the_view(route, eye)
+  }
+
+  @eye = eye
+  for edit tile in @tiles { tile.refine(route, eye, @traveled) }
+}
+
+fn Terrain.cover_the_view(edit self, route: Route, eye: Point) {
   @tiles.retain(tile => gap(tile.center, largest_tile, eye) < farthest_ground)
   reach = floor(farthest_ground / largest_tile) + 1
-  known = Set.of(@tiles.map(tile => square_of(tile.center)))
-  (column, row) = square_of(eye)
+  known = Set.of(@tiles.map(tile => square_of(tile.center, largest_tile)))
+  (column, row) = square_of(eye, largest_tile)
   for east in column - reach..=column + reach {
     for north in row - reach..=row + reach {
       center = point(F64(east) + 0.5, F64(north) + 0.5, 0.0) * largest_tile
@@ -49,11 +65,10 @@ pub fn Terrain.center_on(edit self, route: Route, eye: Point) {
   }
 
   @tiles.sort_by(tile => floor(map_distance(tile.center, eye)))
-  for edit tile in @tiles { tile.refine(route, eye) }
 }
 
-fn square_of(place: Point) -> (Int, Int) {
-  (floor(place.x / largest_tile), floor(place.y / largest_tile))
+fn square_of(place: Point, size: F64) -> (Int, Int) {
+  (floor(place.x / size), floor(place.y / size))
 }
 
 // How far the nearest edge of a square is.
@@ -74,31 +89,50 @@ fn Tile.new(route: Route, level: Int, size: F64, middle: Point) -> Tile {
   })
 
   center = point(middle.x, middle.y, (corners[0].height + corners[2].height) / 2.0)
-  rise = length(corners[2].height - corners[0].height, corners[3].height - corners[1].height)
-  cover = cover_at(route.country, center, rise / (size * 1.414))
-  mottle =
-    route.country.dice_for(:scatter).at(floor(center.x), floor(center.y)).between(0, 0.97, 1.03)
-  color = ground_color(route.country, center, cover) * mottle
-  Tile { level, size, center, corners, color, inherited_color: color }
+  [a, b, c, d] =
+    corners.map(corner => point(corner.x, corner.y, corner.height)) else panic("a tile is square")
+  Tile {
+    level,
+    size,
+    center,
+    corners,
+    southeast: Half(route.country, a, b, c),
+    northwest: Half(route.country, a, c, d),
+  }
 }
 
-fn Tile.refine(edit self, route: Route, eye: Point) {
-  if gap(@center, @size, eye) >= split_distances[@level] {
-    if not @quarters.is_empty() { @quarters.clear() }
-    return
-  }
+fn Half.new(country: Country, a: Point, b: Point, c: Point) -> Half {
+  middle = (a + b + c) * (1.0 / 3.0)
+  normal = (b - a).cross(c - a)
+  color =
+    ground_color(country, middle, cover_at(country, middle, length(normal.x, normal.y) / normal.z))
+  Half { color, inherited: color }
+}
 
+fn Tile.refine(edit self, route: Route, eye: Point, traveled: F64) {
+  if traveled < @settled_until { return }
+  excess = gap(@center, @size, eye) - split_distances[@level]
+  @settled_until = traveled + excess.abs()
+  if excess >= 0.0 { return @quarters.clear() }
   if @quarters.is_empty() { @quarters = @corners.map(corner => @quarter(route, corner)) }
-  for edit quarter in @quarters { quarter.refine(route, eye) }
+  for edit quarter in @quarters {
+    quarter.refine(route, eye, traveled)
+    @settled_until = min(@settled_until, quarter.settled_until)
+  }
 }
 
 fn Tile.quarter(self, route: Route, toward: Corner) -> Tile {
-  var quarter =
-    Tile(route, @level + 1, @size / 2.0, @center.mix(point(toward.x, toward.y, 0.0), 0.5))
+  middle = @center.mix(point(toward.x, toward.y, 0.0), 0.5)
+  var quarter = Tile(route, @level + 1, @size / 2.0, middle)
   surface = @corners.map(corner => point(corner.x, corner.y, corner.height))
   for edit corner in quarter.corners { corner.inherited = height_on(surface, corner.x, corner.y) }
-  quarter.inherited_color = @color
+  quarter.southeast.inherited = @color_at(middle.x + 1.0, middle.y)
+  quarter.northwest.inherited = @color_at(middle.x - 1.0, middle.y)
   quarter
+}
+
+fn Tile.color_at(self, x: F64, y: F64) -> Color {
+  if x - @center.x > y - @center.y { @southeast.color } else { @northwest.color }
 }
 
 // The height of a creased square, at a spot on the map that's inside it.

@@ -11,12 +11,13 @@ import ./sky
 
 const strip_width = 32.0
 
-// The highest water in each upright strip of the picture. A reflection that doesn't reach down to
-// any can't be seen, and isn't drawn.
-pub type Pools { tops: List<F64> }
+// The highest and lowest water in each upright strip of the picture. A reflection that misses
+// it can't be seen, and isn't drawn.
+pub type Pools { tops: List<F64>, bottoms: List<F64> }
 
 pub fn Pools.new(width: F64) -> Pools {
-  Pools { tops: List.filled(floor(width / strip_width) + 1, F64.infinity()) }
+  strips = floor(width / strip_width) + 1
+  Pools { tops: List.filled(strips, F64.infinity()), bottoms: List.filled(strips, 0.0) }
 }
 
 fn Pools.strip(self, x: F64) -> Int { floor(x / strip_width).clamp(0, @tops.size - 1) }
@@ -24,20 +25,22 @@ fn Pools.strip(self, x: F64) -> Int { floor(x / strip_width).clamp(0, @tops.size
 pub fn Pools.add(edit self, outline: [Pixel]) {
   for i, from in outline {
     to = outline[(i + 1) % outline.size]
-    for strip in @strip(to.x)..=@strip(from.x) {
+    for strip in @strip(min(from.x, to.x))..=@strip(max(from.x, to.x)) {
       @tops[strip] = min(@tops[strip], min(from.y, to.y))
+      @bottoms[strip] = max(@bottoms[strip], max(from.y, to.y))
     }
   }
 }
 
-// Whether water that's already been added might mirror something as high as `top`.
-pub fn Pools.may_mirror(self, camera: Camera, top: Point, radius: F64) -> Bool {
-  relative = camera.relative(point(top.x, top.y, -top.z))
+// Whether water that's already been added might mirror something within `radius` of a place.
+pub fn Pools.may_mirror(self, camera: Camera, place: Point, radius: F64) -> Bool {
+  relative = camera.relative(point(place.x, place.y, -place.z))
   if relative.y < radius { return false }
   image = camera.flatten(relative)
   spread = radius * camera.focal / relative.y
+  rise = min(0.6 * radius, place.z.abs() + 0.05 * radius) * camera.focal / relative.y
   for strip in @strip(image.x - spread)..=@strip(image.x + spread) {
-    if @tops[strip] < image.y + 0.1 * spread { return true }
+    if @tops[strip] - rise < image.y < @bottoms[strip] + rise { return true }
   }
 
   false
@@ -67,25 +70,14 @@ pub fn mirror(camera: Camera, daylight: Daylight, take reflections: List<Shape>)
   shapes
 }
 
-// A few ripples that come and go, on a square of open water.
-pub fn add_ripples(edit sketch: Sketch, center: Point, size: F64, hours: F64) {
+// A ripple that comes and goes, on a square of open water.
+pub fn add_ripple(edit sketch: Sketch, center: Point, size: F64, hours: F64) {
   dice = Dice { seed: 1 }.at(floor(center.x), floor(center.y))
-  for i in 0..2 {
-    place = point(
-      center.x + size * dice.between(i, -0.4, 0.4),
-      center.y + size * dice.between(i + 2, -0.4, 0.4),
-      0.0,
-    )
-    relative = sketch.camera.relative(place)
-    swell = (hours * 110.0 + dice.between(i + 4, 0.0, 7.0)).sin()
-    if relative.y < size or swell < 0.0 { continue }
-    width = 0.17 * size * sketch.camera.focal / relative.y
-    sketch.add(
-      :oval(
-        sketch.camera.flatten(relative),
-        pixel(width, 0.7),
-        ink(sketch.daylight.colors.cloud, opacity: 0.4 * swell),
-      )
-    )
-  }
+  offset = point(dice.between(0, -0.4, 0.4) * size, dice.between(1, -0.4, 0.4) * size, -center.z)
+  relative = sketch.camera.relative(center + offset)
+  swell = (hours * 110.0 + dice.between(2, 0.0, 7.0)).sin()
+  if relative.y < size or swell < 0.0 { return }
+  radius = pixel(0.15 * size * sketch.camera.focal / relative.y, 0.7)
+  glint = ink(sketch.daylight.colors.cloud, opacity: 0.4 * swell)
+  sketch.add(:oval(sketch.camera.flatten(relative), radius, glint))
 }
