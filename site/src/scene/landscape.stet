@@ -1,9 +1,10 @@
 // Draws the terrain's tiles from near to far, leaving out those that nearer ground hides.
 import ../numbers { Point, length, map_distance, point }
 import ./color { Ink, are_alike }
+import ./props { draw_prop }
 import ./sketch { Sketch }
 import ./skyline { Skyline }
-import ./terrain { Terrain, Tile }
+import ./terrain { Terrain, Tile, height_on }
 import ./water { Pools, add_ripple }
 
 // What has been learned about the picture from the ground that's in it.
@@ -32,9 +33,32 @@ table nearest_quarter(is_east: Bool, is_north: Bool) -> Int {
 }
 
 fn Landscape.draw_tile(edit self, edit sketch: Sketch, tile: Tile) {
+  surface = tile.surface(sketch.camera.eye)
+  for prop in tile.props {
+    foot = point(prop.x, prop.y, height_on(surface, prop.x, prop.y))
+    if foot.z < 0.3 or @hides_top(sketch, foot, prop.height) { continue }
+    draw_prop(
+      edit sketch,
+      prop,
+      foot,
+      foot.z < 20.0 and @pools.may_mirror(sketch.camera, foot, prop.height),
+    )
+  }
+
+  if not @hides(sketch, surface) { @draw_ground(edit sketch, tile, surface) }
+}
+
+// Whether the ground so far hides all of a prop.
+fn Landscape.hides_top(self, sketch: Sketch, foot: Point, height: F64) -> Bool {
+  relative = sketch.camera.relative(point(foot.x, foot.y, foot.z + height))
+  if relative.y < height { return false }
+  top = sketch.camera.flatten(relative)
+  spread = height * sketch.camera.focal / relative.y
+  @skyline.covers(top.x - spread, top.x + spread, top.y)
+}
+
+fn Landscape.draw_ground(edit self, edit sketch: Sketch, tile: Tile, surface: [Point]) {
   eye = sketch.camera.eye
-  surface = tile.surface(eye)
-  if @hides(sketch, surface, 0.0) { return }
 
   // A tile is sorted by its farthest corner, so that it's painted before whatever stands on it.
   half = tile.size / 2.0
@@ -64,12 +88,11 @@ fn Landscape.draw_water(edit self, edit sketch: Sketch, tile: Tile, surface: [Po
   }
 }
 
-// Whether the ground so far hides a tile, along with anything on it that's up to `height` tall.
-fn Landscape.hides(self, sketch: Sketch, surface: [Point], height: F64) -> Bool {
+// Whether the ground so far hides all of a tile.
+fn Landscape.hides(self, sketch: Sketch, surface: [Point]) -> Bool {
   var left = F64.infinity(), right = -F64.infinity(), top = F64.infinity()
   for corner in surface {
-    spot = sketch.camera.project(point(corner.x, corner.y, max(0.0, corner.z) + height))
-      else return false
+    spot = sketch.camera.project(point(corner.x, corner.y, max(0.0, corner.z))) else return false
     left = min(left, spot.x)
     right = max(right, spot.x)
     top = min(top, spot.y)

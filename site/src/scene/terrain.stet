@@ -1,12 +1,12 @@
 // The ground round the train, as square tiles that split in four as it comes near. A new tile
 // starts out lying on its parent and slowly takes its own shape, so nothing jumps or cracks.
-import ../land/country { Country }
-import ../land/cover { cover_at }
+import ../land/cover { Cover, cover_at }
 import ../numbers { Point, floor, length, map_distance, point, ramp }
 import ../railway/earthworks { finished_height }
 import ../railway/route { Route }
 import ./color { Color }
 import ./ground_colors { ground_color }
+import ./scatter { Patch, Prop, scatter }
 
 pub const farthest_ground = 16_000.0
 const largest_tile = 2048.0
@@ -19,7 +19,7 @@ const split_distances = [19_000.0, 16_000.0, 7500.0, 2400.0, 950.0, 400.0, 160.0
 pub data Corner { x: F64, y: F64, height: F64, inherited: F64 }
 
 // One of a tile's two triangles, with its own color and the parent tile's.
-pub data Half { color: Color, inherited: Color }
+pub data Half { cover: Cover, color: Color, inherited: Color }
 
 // The corners run counterclockwise from the southwest, and a crease from there to the northeast
 // divides the tile in half.
@@ -30,6 +30,7 @@ pub data Tile {
   corners: List<Corner>,
   southeast: Half,
   northwest: Half,
+  props: List<Prop> = [],
   quarters: List<Tile> = [],
   // Nothing in the tile can need splitting or joining until the viewer has traveled this far.
   settled_until: F64 = 0.0,
@@ -96,17 +97,21 @@ fn Tile.new(route: Route, level: Int, size: F64, middle: Point) -> Tile {
     size,
     center,
     corners,
-    southeast: Half(route.country, a, b, c),
-    northwest: Half(route.country, a, c, d),
+    southeast: Half(route, a, b, c),
+    northwest: Half(route, a, c, d),
   }
 }
 
-fn Half.new(country: Country, a: Point, b: Point, c: Point) -> Half {
+fn Half.new(route: Route, a: Point, b: Point, c: Point) -> Half {
   middle = (a + b + c) * (1.0 / 3.0)
   normal = (b - a).cross(c - a)
-  color =
-    ground_color(country, middle, cover_at(country, middle, length(normal.x, normal.y) / normal.z))
-  Half { color, inherited: color }
+  slope = length(normal.x, normal.y) / normal.z
+
+  // The railway keeps its verges and the sides of its cuttings in grass.
+  is_verge = route.approach(middle.x, middle.y, if slope > 0.3 { 36.0 } else { 14.0 }) is not none
+  cover: Cover = if is_verge { :meadow } else { cover_at(route.country, middle, slope) }
+  color = ground_color(route.country, middle, cover)
+  Half { cover, color, inherited: color }
 }
 
 fn Tile.refine(edit self, route: Route, eye: Point, traveled: F64) {
@@ -128,6 +133,15 @@ fn Tile.quarter(self, route: Route, toward: Corner) -> Tile {
   for edit corner in quarter.corners { corner.inherited = height_on(surface, corner.x, corner.y) }
   quarter.southeast.inherited = @color_at(middle.x + 1.0, middle.y)
   quarter.northwest.inherited = @color_at(middle.x - 1.0, middle.y)
+  patch = Patch {
+    center: quarter.center,
+    size: quarter.size,
+    cover: quarter.southeast.cover,
+    reach: split_distances[@level],
+  }
+
+  quarter.props = @props.filter(prop => gap(middle, patch.size, point(prop.x, prop.y, 0.0)) == 0.0)
+  quarter.props.append(scatter(route, patch))
   quarter
 }
 
