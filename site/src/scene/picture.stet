@@ -5,13 +5,14 @@ import ./camera { Camera, Pixel }
 import ./daylight { Daylight }
 import ./landscape { draw_landscape }
 import ./shapes { Shape }
+import ./sights { Sight, draw_landmark }
 import ./sketch { Sketch, far_to_near }
 import ./sky
 import ./terrain { Terrain }
 import ./water
 
 // The shapes are in the order that they're painted.
-pub data Picture { camera: Camera, shapes: List<Shape> }
+pub data Picture { camera: Camera, shapes: List<Shape>, sights: List<Sight> }
 
 // What's kept from one picture to the next, since it's slow to work out.
 pub type Scenery { terrain: Terrain }
@@ -23,10 +24,13 @@ pub fn Scenery.compose(edit self, journey: Journey, gaze: Gaze, screen: Pixel) -
   daylight = Daylight(journey.hours)
   @terrain.center_on(journey.route, camera.eye)
   var sketch = Sketch { camera, daylight }
-  _ = draw_landscape(edit sketch, @terrain, journey.hours)
+  landscape = draw_landscape(edit sketch, @terrain, journey.hours)
+  sights = journey.atlas.landmarks().filter_map(landmark => {
+    draw_landmark(edit sketch, landmark, @terrain, landscape.skyline, journey.hours)
+  })
 
   var shapes = sky.sky(camera, daylight, journey.hours)
   shapes.append(water.mirror(camera, daylight, far_to_near(take sketch.reflections)))
   shapes.append(far_to_near(take sketch.layers))
-  Picture { camera, shapes }
+  Picture { camera, shapes, sights }
 }

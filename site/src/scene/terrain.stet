@@ -171,3 +171,14 @@ pub fn Tile.surface(self, eye: Point) -> List<Point> {
     point(corner.x, corner.y, height * (0.02 + 0.98 * ramp(farthest_ground, 12_000.0, distance)))
   })
 }
+
+// The height of the ground as it's drawn, or none if that spot is too far away to have a tile.
+pub fn Terrain.height_at(self, x: F64, y: F64) -> F64? {
+  height_among(@tiles, @eye, point(x, y, 0.0))
+}
+
+fn height_among(tiles: [Tile], eye: Point, spot: Point) -> F64? {
+  tile = try tiles.first_where(it => gap(it.center, it.size, spot) == 0.0)
+  if tile.quarters.is_empty() { return height_on(tile.surface(eye), spot.x, spot.y) }
+  height_among(tile.quarters, eye, spot)
+}

@@ -1,0 +1,25 @@
+import ../gaze { Side }
+import ./camera { pixel }
+
+const screen = pixel(1200.0, 700.0)
+
+test "from every angle, a landmark is drawn on its true bearing and under its one name" {
+  var journey = Journey(1), scenery = Scenery()
+  var first_seen = Map<Text, (Int, Int)>(), sightings = 0
+  for step in 0..120 {
+    journey.advance(5.0)
+    gaze = Gaze { side: Side.all[step % 2], turn: F64(step % 7 - 3) * 0.45 }
+    picture = scenery.compose(journey, gaze, screen)
+    (eye, forward) = (picture.camera.eye, picture.camera.forward)
+    for sight in picture.sights {
+      place = (sight.landmark.x, sight.landmark.y)
+      expect first_seen.get_or_insert(sight.landmark.name, place) == place
+      bearing = (F64(place.1) - eye.y).atan2(F64(place.0) - eye.x)
+      to_the_right = (forward.y.atan2(forward.x) - bearing).tan() * picture.camera.focal
+      expect (sight.top.x - 600.0 - to_the_right).abs() < 0.01
+      sightings += 1
+    }
+  }
+
+  expect first_seen.size > 15 and sightings > 4 * first_seen.size
+}

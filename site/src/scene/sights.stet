@@ -1,0 +1,43 @@
+// Draws the landmarks, and works out which of them can be seen.
+import ../land/landmarks { Landmark }
+import ../numbers { point }
+import ./camera { Pixel }
+import ./monuments { draw_monument, stature }
+import ./sketch { Sketch }
+import ./skyline { Skyline }
+import ./solids { Frame }
+import ./terrain { Terrain }
+
+const farthest_building = 8500.0
+const farthest_peak = 11_500.0
+
+// A landmark that's in the picture. `distance` is in meters.
+pub data Sight { landmark: Landmark, foot: Pixel, top: Pixel, distance: F64 }
+
+pub fn draw_landmark(
+  edit sketch: Sketch,
+  landmark: Landmark,
+  terrain: Terrain,
+  skyline: Skyline,
+  hours: F64,
+) -> Sight? {
+  (x, y) = (F64(landmark.x), F64(landmark.y))
+  if not sketch.begin(point(x, y, 0.0), 120.0) { return none }
+  distance = sketch.distance
+  if distance > (if landmark.kind == :peak { farthest_peak } else { farthest_building }) {
+    return none
+  }
+
+  // Far buildings are drawn larger than life, as the eye picks them out.
+  origin = point(x, y, max(0.0, try terrain.height_at(x, y)))
+  frame = Frame { origin, along: point(1.0, 0.0, 0.0), scale: 1.0 + distance / 3000.0 }
+  draw_monument(edit sketch, landmark.kind, frame, hours)
+
+  foot = try sketch.camera.project(origin)
+  top = try sketch.camera.project(frame.at(0.0, 0.0, stature(landmark.kind)))
+
+  // A building counts once its upper third shows. A peak's own shoulders don't hide it.
+  own_ground = if landmark.kind == :peak { 500.0 } else { 0.0 }
+  if skyline.hides(top.mix(foot, 0.33), distance - own_ground) { return none }
+  Sight { landmark, foot, top, distance }
+}
