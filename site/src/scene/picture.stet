@@ -3,6 +3,7 @@ import ../gaze { Gaze }
 import ../journey { Journey }
 import ./camera { Camera, Pixel }
 import ./daylight { Daylight }
+import ./houses { Settlements }
 import ./landscape { draw_landscape }
 import ./shapes { Shape }
 import ./sights { Sight, draw_landmark }
@@ -15,9 +16,9 @@ import ./water
 pub data Picture { camera: Camera, shapes: List<Shape>, sights: List<Sight> }
 
 // What's kept from one picture to the next, since it's slow to work out.
-pub type Scenery { terrain: Terrain }
+pub type Scenery { terrain: Terrain, settlements: Settlements }
 
-pub fn Scenery.new() -> Scenery { Scenery { terrain: Terrain() } }
+pub fn Scenery.new() -> Scenery { Scenery { terrain: Terrain(), settlements: Settlements() } }
 
 pub fn Scenery.compose(edit self, journey: Journey, gaze: Gaze, screen: Pixel) -> Picture {
   camera = gaze.outdoors(screen, journey.place(), journey.route.direction_at(journey.train.chain))
@@ -25,7 +26,10 @@ pub fn Scenery.compose(edit self, journey: Journey, gaze: Gaze, screen: Pixel) -
   @terrain.center_on(journey.route, camera.eye)
   var sketch = Sketch { camera, daylight }
   landscape = draw_landscape(edit sketch, @terrain, journey.hours)
-  sights = journey.atlas.landmarks().filter_map(landmark => {
+  landmarks = journey.atlas.landmarks()
+  @settlements.center_on(journey.route, landmarks, camera.eye)
+  @settlements.draw(edit sketch, @terrain, landscape.skyline)
+  sights = landmarks.filter_map(landmark => {
     draw_landmark(edit sketch, landmark, @terrain, landscape.skyline, journey.hours)
   })
 
