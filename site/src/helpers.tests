@@ -1,0 +1,34 @@
+// Ways to put the passenger where a test needs her.
+import json
+import test_tabs { BrowserTab, open_blank_tab, wait }
+import ./gaze { Side }
+import ./journey { Bookmark, Journey }
+import ./places { Places }
+
+// Rides on until something is true.
+pub fn ridden_until(take journey: Journey, is_there: fn(Journey) -> Bool) -> Journey {
+  while not is_there(journey) { journey.advance(0.25) }
+  journey
+}
+
+// The same journey at another time of day.
+pub fn at_hour(journey: Journey, hours: F64) -> Journey {
+  Journey.resume(journey.number, Bookmark { ..journey.bookmark(), hours }) else panic("refused")
+}
+
+// Opens the page as if it had been left at this point of a journey.
+pub fn open_at(journey: Journey, side: Side) -> BrowserTab {
+  tab = open_blank_tab()
+  var places = Places {}
+  places.keep(journey.number, side, journey.bookmark())
+  tab.store(:local, "places", json.encode(places))
+  start(tab)
+}
+
+// Opens the page, at few frames a second so that a long ride is quick.
+pub fn start(tab: BrowserTab) -> BrowserTab {
+  tab.visit("/")
+  tab.set_frame_rate(2)
+  wait(1s)
+  tab
+}

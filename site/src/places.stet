@@ -1,0 +1,20 @@
+// Where the passenger left off, on each line that she has ridden.
+import json { Json }
+import ./gaze { Side }
+import ./journey { Bookmark, Journey }
+import ./land/country { LineNumber }
+
+// `line` is the one that she was on last.
+pub data Places { line: LineNumber = 1, side: Side = :right, bookmarks: Map<Int, Bookmark> = Map() }
+Places is Json
+
+pub fn Places.board(self, line: LineNumber) -> Journey {
+  bookmark = @bookmarks.get(line) else return Journey(line)
+  Journey.resume(line, bookmark) else Journey(line)
+}
+
+pub fn Places.keep(edit self, line: LineNumber, side: Side, bookmark: Bookmark) {
+  @line = line
+  @side = side
+  @bookmarks[line] = bookmark
+}
