@@ -4,11 +4,19 @@ import test_tabs { BrowserTab, open_blank_tab, wait }
 import ./gaze { Side }
 import ./journey { Bookmark, Journey }
 import ./places { Places }
+import ./railway/line { Work }
 
 // Rides on until something is true.
 pub fn ridden_until(take journey: Journey, is_there: fn(Journey) -> Bool) -> Journey {
   while not is_there(journey) { journey.advance(0.25) }
   journey
+}
+
+// Whether the train has this kind of work for two chains each way.
+pub fn is_deep_in(journey: Journey, work: Work) -> Bool {
+  [-2.0, -1.0, 0.0, 1.0, 2.0].all(
+    ahead => journey.route.work_at(journey.train.chain + ahead) == work
+  )
 }
 
 // The same journey at another time of day.

@@ -1,4 +1,5 @@
 import ../gaze { Side }
+import ../helpers { is_deep_in, ridden_until }
 import ./camera { pixel }
 
 const screen = pixel(1200.0, 700.0)
@@ -22,4 +23,11 @@ test "from every angle, a landmark is drawn on its true bearing and under its on
   }
 
   expect first_seen.size > 15 and sightings > 4 * first_seen.size
+}
+
+test "nothing of the country is seen from the middle of a tunnel" {
+  journey = ridden_until(Journey(1), it => is_deep_in(it, :tunnel))
+  var scenery = Scenery()
+  picture = scenery.compose(journey, Gaze { side: each(Side.all) }, screen)
+  expect picture.sights.is_empty() and picture.shapes[0] is :surround([], _)
 }

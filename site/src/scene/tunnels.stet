@@ -1,0 +1,71 @@
+// Tunnels, from outside and from inside.
+import math { pi }
+import ../numbers { Point, floor }
+import ../railway/route { Route }
+import ./camera { Camera }
+import ./color { hex, ink }
+import ./cutouts { cutout_at }
+import ./lineside { begin_part, frame_at }
+import ./shapes { Shape }
+import ./sketch { Sketch }
+import ./solids { Frame }
+
+const soot = hex(0x0e0b0b)
+const half_bore = 4.2
+
+// From further inside than this many chains, a tunnel's mouth is out of sight.
+const daylight_reach = 9
+
+// The outline of the bore, across the line, and `extra` meters larger all round.
+fn bore(frame: Frame, extra: F64) -> List<Point> {
+  radius = half_bore + extra
+  var corners: List<Point> = [frame.at(0.0, -radius, -0.6), frame.at(0.0, radius, -0.6)]
+  for step in 0..=12 {
+    angle = pi * F64(step) / 12.0
+    corners.push(frame.at(0.0, radius * angle.cos(), 3.6 + radius * angle.sin()))
+  }
+
+  corners
+}
+
+// The portal at a peg, which faces forward along the line if `way` is 1 and back if it's -1.
+pub fn draw_portal(edit sketch: Sketch, peg: Frame, way: F64) {
+  frame = Frame { ..peg, along: peg.along * way }
+  is_in_front = (sketch.camera.eye - frame.origin).dot(frame.along) > 0.0
+  if not (is_in_front and begin_part(edit sketch, frame.origin, 28.0, :standing)) { return }
+  face = [(-8.0, -0.6), (8.0, -0.6), (25.0, 13.0), (9.0, 15.5), (-9.0, 15.5), (-25.0, 13.0)]
+  sketch.face(face.map(((y, z)) => frame.at(0.0, y, z)), hex(0xb09c88))
+  cornice = [(-20.0, 10.5), (20.0, 10.5), (21.0, 11.3), (-21.0, 11.3)]
+  sketch.face(cornice.map(((y, z)) => frame.at(0.0, y, z)), hex(0xdcc8a8))
+  sketch.face(bore(frame, 1.0), hex(0xdcc8a8))
+  sketch.face(bore(frame, 0.0), soot)
+}
+
+// The peg at the mouth that a passenger inside is looking toward, if it's near enough to see.
+pub fn mouth_in_sight(route: Route, chain: F64, camera: Camera) -> Int? {
+  pegs = List.filled_by(2 * daylight_reach, i => floor(chain) - daylight_reach + 1 + i)
+  mouths = pegs.filter(peg => {
+    (route.work_at(F64(peg)) == :tunnel) != (route.work_at(F64(peg - 1)) == :tunnel)
+      and camera.may_see(route.place_at(F64(peg)), half_bore)
+  })
+
+  mouths.min_by(peg => floor(100.0 * (F64(peg) - chain).abs()))
+}
+
+// The darkness round a passenger who's inside, with the lamps on its walls.
+pub fn inside(route: Route, chain: F64, camera: Camera) -> List<Shape> {
+  opening = mouth_in_sight(route, chain, camera)
+    .map(peg => camera.outline(bore(frame_at(route, F64(peg)), 0.0)))
+  var shapes: List<Shape> = [:surround(opening else [], ink(soot))]
+  for peg in floor(chain) - 5..=floor(chain) + 5 {
+    if route.work_at(F64(peg)) != :tunnel { continue }
+    for side in [-half_bore, half_bore] {
+      lamp =
+        cutout_at(camera, frame_at(route, F64(peg) + 0.5).at(0.0, side, 3.2), 2.0) else continue
+      shapes.push(lamp.glow(0.0, 0.0, 1.0, ink(hex(0xe89038), opacity: 0.55)))
+      shapes.push(lamp.oval(0.0, 0.0, 0.05, 0.035, ink(hex(0xffe6b0))))
+    }
+  }
+
+  shapes
+}
