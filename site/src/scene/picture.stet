@@ -1,14 +1,17 @@
 // Puts together all that the passenger sees at one moment.
 import ../gaze { Gaze }
 import ../journey { Journey }
+import ../railway/mileposts { mileposts_between }
 import ./camera { Camera, Pixel }
 import ./daylight { Daylight }
 import ./houses { Settlements }
 import ./landscape { draw_landscape }
 import ./shapes { Shape }
+import ./posts { draw_milepost, draw_telegraph }
 import ./sights { Sight, draw_landmark }
 import ./sketch { Sketch, far_to_near }
 import ./sky
+import ./stations { draw_station }
 import ./terrain { Terrain }
 import ./track { draw_line }
 import ./tunnels
@@ -37,6 +40,9 @@ pub fn Scenery.compose(edit self, journey: Journey, gaze: Gaze, screen: Pixel) -
 
   if is_underground {
     picture.shapes.append(tunnels.inside(journey.route, chain, camera))
+    var sketch = Sketch { camera, daylight: Daylight(0.0) }
+    draw_mileposts(edit sketch, journey, 3)
+    picture.shapes.append(far_to_near(take sketch.layers))
     picture.sights.clear()
   }
 
@@ -55,9 +61,18 @@ fn Scenery.open_country(edit self, journey: Journey, camera: Camera) -> Picture 
   })
 
   draw_line(edit sketch, journey.route)
+  draw_telegraph(edit sketch, journey.route, journey.chain())
+  draw_mileposts(edit sketch, journey, 15)
+  for stop in journey.route.stops { draw_station(edit sketch, journey.route, stop) }
 
   var shapes = sky.sky(camera, daylight, journey.hours)
   shapes.append(water.mirror(camera, daylight, far_to_near(take sketch.reflections)))
   shapes.append(far_to_near(take sketch.layers))
   Picture { camera, shapes, sights }
+}
+
+fn draw_mileposts(edit sketch: Sketch, journey: Journey, reach: Int) {
+  for post in mileposts_between(max(0, journey.chain() - reach), journey.chain() + reach) {
+    draw_milepost(edit sketch, journey.route, post)
+  }
 }

@@ -31,3 +31,32 @@ test "nothing of the country is seen from the middle of a tunnel" {
   picture = scenery.compose(journey, Gaze { side: each(Side.all) }, screen)
   expect picture.sights.is_empty() and picture.shapes[0] is :surround([], _)
 }
+
+// What's written on the signs that are in the picture.
+fn words_in(picture: Picture) -> List<Text> {
+  picture.shapes.filter_map(shape => match shape {
+    :lettering(text, center, across, _, _, _) if 0.0 < center.x < screen.x and across.x > 5.0 =>
+      some(text)
+    else => none
+  })
+}
+
+test "each milepost is painted with its number, on both sides of the train" {
+  var journey = Journey(1), scenery = Scenery()
+  first = journey.chain() / 80 + 1
+  for mile in first..first + 25 {
+    while journey.train.chain < F64(mile * 80) { journey.advance(0.05) }
+    for side in Side.all {
+      expect words_in(scenery.compose(journey, Gaze { side }, screen)).has("{mile}")
+    }
+  }
+}
+
+test "at a station, both windows show its name, and one of them shows its church" {
+  journey = ridden_until(Journey(each(1..5)), it => it.train.is_at_station())
+  var scenery = Scenery()
+  pictures = Side.all.map(side => scenery.compose(journey, Gaze { side }, screen))
+  expect pictures.all(picture => words_in(picture).has(journey.stop().name.upper_ascii()))
+  expect pictures.count(picture => picture.sights.any(it => it.landmark == journey.stop().church))
+    == 1
+}
