@@ -3,11 +3,13 @@ import ../gaze { Gaze }
 import ../journey { Journey }
 import ../railway/mileposts { mileposts_between }
 import ./camera { Camera, Pixel }
+import ./compartment { Compartment }
 import ./daylight { Daylight }
 import ./houses { Settlements }
 import ./landscape { draw_landscape }
 import ./shapes { Shape }
 import ./posts { draw_milepost, draw_telegraph }
+import ./rolling_stock { draw_train }
 import ./sights { Sight, draw_landmark }
 import ./sketch { Sketch, far_to_near }
 import ./sky
@@ -46,6 +48,10 @@ pub fn Scenery.compose(edit self, journey: Journey, gaze: Gaze, screen: Pixel) -
     picture.sights.clear()
   }
 
+  darkness = if is_underground { 1.0 } else { Daylight(journey.hours).darkness }
+  compartment = Compartment(gaze, screen, darkness)
+  picture.shapes.append(compartment.shapes())
+  picture.sights.retain(sight => compartment.is_window_at(sight.top.mix(sight.foot, 0.5)))
   picture
 }
 
@@ -61,6 +67,7 @@ fn Scenery.open_country(edit self, journey: Journey, camera: Camera) -> Picture 
   })
 
   draw_line(edit sketch, journey.route)
+  draw_train(edit sketch, journey.route, journey.train.chain)
   draw_telegraph(edit sketch, journey.route, journey.chain())
   draw_mileposts(edit sketch, journey, 15)
   for stop in journey.route.stops { draw_station(edit sketch, journey.route, stop) }
