@@ -2,6 +2,98 @@
 
 @palette { color: #d9a441; gray: warm }
 
-.carriage { display: grid; height: 100dvh }
-.pane { position: relative; overflow: hidden }
-.pane canvas { position: absolute; inset: 0; width: 100%; height: 100% }
+:root {
+  --serif: "Iowan Old Style", "Palatino Linotype", Palatino, Georgia, "Liberation Serif", serif;
+  --font-sans: "Gill Sans", "Gill Sans MT", Seravek, "Segoe UI", "Liberation Sans", sans-serif;
+  --font-heading: var(--serif);
+  --walnut: #22140e;
+  --brass: #d9ac5c;
+  --paper: #f5ecd7;
+  --ink: #33261c;
+}
+
+.carriage {
+  display: grid;
+  grid-template: "pane side" minmax(0, 1fr) "bar bar" auto / minmax(0, 1fr) auto;
+  height: 100dvh;
+  background: var(--walnut);
+}
+
+/* The window */
+
+.pane { grid-area: pane; position: relative; overflow: clip; user-select: none }
+
+.pane canvas {
+  position: absolute;
+  inset: 0;
+  width: 100%;
+  height: 100%;
+  cursor: grab;
+  touch-action: none;
+}
+
+.pane canvas:active { cursor: grabbing }
+
+/* This is made afresh at each change of seat, so the new view fades in. */
+.blink {
+  position: absolute;
+  inset: 0;
+  background: var(--walnut);
+  opacity: 0;
+  pointer-events: none;
+  animation: blink 0.5s ease-out;
+}
+
+@keyframes blink { from { opacity: 1 } }
+
+.pane h1 {
+  position: absolute;
+  top: 0;
+  left: 50%;
+  translate: -50% 0;
+  padding: 0.25rem 1.1rem;
+  border-radius: 0 0 0.4rem 0.4rem;
+  background: linear-gradient(#e8c47c, #b88c40);
+  box-shadow: 0 1px 3px #0008;
+  color: #2c1c0c;
+  font-size: 0.8rem;
+  letter-spacing: 0.22em;
+  text-transform: uppercase;
+  white-space: nowrap;
+  pointer-events: none;
+}
+
+.sit-back { position: absolute; bottom: 0.75rem; left: 0.75rem; background: #22140ed9 }
+
+/* The bar */
+
+.bar {
+  grid-area: bar;
+  display: flex;
+  flex-wrap: wrap;
+  align-items: center;
+  justify-content: space-between;
+  gap: 0.5rem 1.25rem;
+  padding: 0.6rem 1rem;
+  border-top: 1px solid #5c4020;
+}
+
+.bar p { margin: 0 }
+.progress { display: flex; align-items: center; gap: 0.75rem; width: 19.5rem }
+.next-stop { font: 1.1rem var(--serif); color: var(--paper); white-space: nowrap }
+.time { font-size: 0.82rem; white-space: nowrap }
+.controls { display: flex; align-items: center; gap: 0.4rem }
+
+.milepost {
+  display: grid;
+  min-width: 3rem;
+  padding: 0.3rem 0.4rem;
+  border-radius: 0.7rem 0.7rem 0.2rem 0.2rem;
+  background: #f0cc54;
+  color: #201c18;
+  line-height: 1.05;
+  text-align: center;
+}
+
+.milepost small { color: inherit; font-size: 0.62rem; letter-spacing: 0.1em; text-transform: uppercase }
+.milepost strong { font-size: 1.4rem }

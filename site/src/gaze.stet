@@ -1,6 +1,6 @@
 // Where the passenger sits, and where she's looking.
 import json { Json }
-import ./numbers { Point, ease, point }
+import ./numbers { Point, ease, mix, point }
 import ./scene/camera { Camera, Pixel }
 
 pub type Side = left | right
@@ -30,6 +30,14 @@ pub fn Gaze.look(edit self, right: F64, up: F64) {
 }
 
 pub fn Gaze.magnify(edit self, factor: F64) { @zoom = (@zoom * factor).clamp(1.0, strongest_zoom) }
+
+// The gaze that's a share of the way to another. It arrives once the rest is too small to see.
+pub fn Gaze.toward(self, wanted: Gaze, share: F64) -> Gaze {
+  (turn, tilt) = (mix(@turn, wanted.turn, share), mix(@tilt, wanted.tilt, share))
+  zoom = mix(@zoom, wanted.zoom, share)
+  rest = (turn - wanted.turn).abs() + (tilt - wanted.tilt).abs() + (zoom - wanted.zoom).abs()
+  if rest < 0.0002 { wanted } else { Gaze { side: wanted.side, turn, tilt, zoom } }
+}
 
 // Her view of the carriage itself, where the middle of the window is the origin and y is outward.
 // The further she turns, the nearer she leans to the window, until her head is out of it.

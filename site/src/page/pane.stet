@@ -1,7 +1,11 @@
 // The carriage window: a canvas that's painted afresh for each frame.
 import browser
+import extra/gestures { Motion }
+import ../gaze { Gaze }
 import ../numbers { round }
 import ../scene/camera { Pixel, pixel }
+import ./controls { SitBack }
+import ./head
 import ./painter { paint }
 import ./ride
 
@@ -11,27 +15,61 @@ const longest_frame = 0.5
 // More pixels than this cost more time than they add in sharpness.
 const most_pixels = 3_000_000.0
 
+// A drag turns her head a little further than the finger goes, so one sweep takes it all the way.
+const drag_gain = 1.3
+
+// All that a picture depends on. While it stays the same, the canvas is left alone.
+data Subject { line: Int, hours: F64, gaze: Gaze, screen: Pixel }
+
+var pointers = gestures.Pointers.new()
+
 pub view Pane() {
-  <div class="pane">
+  <div
+    class="pane"
+    on.wheel.prevent={head.magnify(gestures.wheel(event, always_zooms: true).scale)}
+  >
     <canvas
       role="img"
-      aria-label="The view from the window"
+      aria-label="The view from the {head.wanted.side.name} window"
       on.mount={await animate(element)}
+      on.pointerdown={if event.button == 0 { @pointers.press(event) }}
+      on.pointermove={if @pointers.move(event) is some(motion) { drag(motion, event) }}
+      on.pointerup={@pointers.lift(event)}
+      on.pointercancel={@pointers.cancel(event)}
     ></canvas>
+    <div class="blink" key={head.wanted.side.name}></div>
+    <h1>"The Window Seat"</h1>
+    <SitBack/>
   </div>
+}
+
+fn drag(motion: Motion, event: PointerEvent) {
+  focal = head.gaze.indoors(pixel(event.width, event.height)).focal
+  head.look(-drag_gain * motion.dx / focal, motion.dy / focal)
+  head.magnify(motion.scale)
 }
 
 fn animate(canvas: HTMLCanvasElement) {
   pen = canvas.get_context("2d") else return
   var last_frame = await Window.next_frame()
+  var painted: Subject? = none
   loop {
     now = await Window.next_frame()
     seconds = min((now - last_frame) / 1000.0, longest_frame)
     last_frame = now
     screen = pixel(F64(canvas.client_width), F64(canvas.client_height))
-    if screen.x < 50.0 or screen.y < 50.0 { continue }
+    ride.pass_time(seconds)
+    subject = Subject {
+      line: ride.journey.number,
+      hours: ride.journey.hours,
+      gaze: head.gaze,
+      screen,
+    }
+
+    if painted == subject or min(screen.x, screen.y) < 50.0 { continue }
+    painted = subject
     fit(canvas, pen, screen)
-    paint(pen, ride.next_picture(seconds, screen).shapes, screen)
+    paint(pen, ride.look_out(screen).shapes, screen)
   }
 }
 

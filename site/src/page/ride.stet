@@ -1,33 +1,51 @@
 // The state of the ride, and all that changes it.
 import storage
-import ../gaze { Gaze }
 import ../journey { Journey }
 import ../places { Places }
 import ../scene/camera { Pixel }
 import ../scene/picture { Picture, Scenery }
+import ./head
+
+// The train and the sun speed up together.
+pub table Pace | times: Int | label: Str {
+  steady       | 1          | "Let the day pass"
+  brisk        | 4          | "Speed up the day"
+  flying       | 16         | "Make the day fly"
+}
 
 live places = storage.slot("places", Places {})
 
 pub var journey = @places.value.board(@places.value.line)
-pub var gaze = Gaze { side: @places.value.side }
+pub var pace = Pace.steady
+pub var is_paused = Window.matches_media("(prefers-reduced-motion: reduce)")
 var scenery = Scenery()
 
-// Lets some time pass, and returns what the passenger then sees.
-pub fn next_picture(seconds: F64, screen: Pixel) -> Picture {
-  @journey.advance(seconds)
-  @scenery.compose(@journey, @gaze, screen)
+pub fn set_pace(chosen: Pace) {
+  @pace = chosen
+  @is_paused = false
 }
 
+pub fn toggle_pause() { @is_paused = not @is_paused }
+
+pub fn pass_time(seconds: F64) {
+  if not @is_paused { @journey.advance(seconds * F64(@pace.times)) }
+  head.move(seconds)
+}
+
+pub fn look_out(screen: Pixel) -> Picture { @scenery.compose(@journey, head.gaze, screen) }
+
 fn save_place() {
-  (line, side, bookmark) = (@journey.number, @gaze.side, @journey.bookmark())
+  (line, side, bookmark) = (@journey.number, head.wanted.side, @journey.bookmark())
   @places.change(it => it.keep(line, side, bookmark))
 }
 
-// A tab that's standing still doesn't save, so it can't undo the progress of one that's moving.
+task take_usual_seat { head.take_seat(@places.value.side) }
+
+// Her place is saved every few chains, and when she pauses or changes sides.
+live progress = (@journey.chain() / 4, @is_paused, head.wanted.side)
+
 task keep_place {
-  loop {
-    hours = @journey.hours
-    await sleep(2s)
-    if @journey.hours != hours { save_place() }
-  }
+  restart on @progress
+
+  save_place()
 }

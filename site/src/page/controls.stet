@@ -1,0 +1,59 @@
+// The bar under the window, which says where the train is and has the passenger's controls.
+import icons { Icon }
+import ../day { time_in_words }
+import ../gaze { Gaze }
+import ../railway/line { chains_per_mile }
+import ../words { next_stop_in_words }
+import ./head
+import ./ride { Pace }
+
+pub view Progress() {
+  live milepost = ride.journey.chain() / chains_per_mile
+  live next_stop = next_stop_in_words(ride.journey)
+  live time = time_in_words(ride.journey.hours)
+
+  <div class="progress">
+    <p class="milepost"><small>"Mile"</small> <strong>"{@milepost}"</strong></p>
+    <div>
+      <p class="next-stop">{@next_stop}</p>
+      <p class="time muted">"{@time} · {head.wanted.side.name} window"</p>
+    </div>
+  </div>
+}
+
+pub view PaceControl() {
+  <div class="segmented" role="group" aria-label="Speed of the day">
+    <button
+      aria-label="Pause"
+      data-tip="Pause"
+      aria-pressed={ride.is_paused}
+      on.click={ride.toggle_pause()}
+    >
+      <Icon name={icons.pause}/>
+    </button>
+    for pace in Pace.all {
+      <button
+        data-tip={pace.label}
+        aria-pressed={pace == ride.pace and not ride.is_paused}
+        on.click={ride.set_pace(pace)}
+      >
+        "{pace.times}×"
+      </button>
+    }
+  </div>
+}
+
+pub view SeatControls() {
+  <button on.click={head.change_sides()}>
+    <Icon name={icons.arrow_left_right}/>"Change sides"
+  </button>
+}
+
+// This shows only while she's looking anywhere but straight out.
+pub view SitBack() {
+  if head.wanted != (Gaze { side: head.wanted.side }) {
+    <button class="sit-back" on.click={head.sit_back()}>
+      <Icon name={icons.armchair}/>"Sit back"
+    </button>
+  }
+}

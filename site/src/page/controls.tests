@@ -1,0 +1,118 @@
+import test_tabs { BrowserTab, TestColor, becomes_true, css, open_blank_tab, wait }
+import ../helpers { open_at, ridden_until, start }
+import ../journey { Journey }
+
+with test_tabs
+
+const pane = css(".pane canvas")
+
+// The colors along a line across the window.
+fn view_of(tab: BrowserTab) -> List<TestColor> {
+  wait(1s)
+  List.filled_by(8, i => tab.color_at(pane, 200.0 + 110.0 * F64(i), 380.0))
+}
+
+test "at 50 miles an hour, a milepost comes every 72 seconds, and four times as soon at 4×" {
+  journey = ridden_until(Journey(1), it => it.chain() % 80 == 76)
+  mile = journey.chain() / 80
+  tab = open_at(journey, :right)
+  expect tab.texts(css(".milepost strong")) == ["{mile}"]
+  wait(4s)
+  expect tab.texts(css(".milepost strong")) == ["{mile + 1}"]
+  tab.click("4×")
+  wait(17s)
+  expect tab.texts(css(".milepost strong")) == ["{mile + 1}"]
+  wait(2s)
+  expect tab.texts(css(".milepost strong")) == ["{mile + 2}"]
+}
+
+test "the train counts down to its stop, stands there, and goes on to the next" {
+  journey = ridden_until(Journey(1), it => it.stop().chain - it.chain() == 65)
+  (name, next) = (journey.stop().name, journey.route.stop(journey.train.town + 1).name)
+  tab = open_at(journey, :right)
+  expect tab.is_visible("{name} in 0.8 miles")
+  tab.click("16×")
+  expect becomes_true(6s, () => tab.is_visible("Standing at {name}"))
+  wait(2s)
+  expect tab.has_text(css(".next-stop"), "{next} in ")
+}
+
+test "a pause holds the view still, and pressing it again goes on at the same speed" {
+  tab = start(open_blank_tab())
+  tab.click("4×")
+  tab.click("Pause")
+  still = view_of(tab)
+  expect view_of(tab) == still and tab.attribute("4×", "aria-pressed") == "false"
+  tab.press("p")
+  expect view_of(tab) != still and tab.attribute("4×", "aria-pressed") == "true"
+}
+
+test "the other side has another view, and changing back restores the first" {
+  tab = open_at(Journey(1), :right)
+  tab.click("Pause")
+  first = view_of(tab)
+  tab.click("Change sides")
+  expect view_of(tab) != first and tab.has_text(css(".time"), "left window")
+  tab.press("s")
+  expect view_of(tab) == first and tab.has_text(css(".time"), "right window")
+}
+
+test "dragging, the arrow keys and the wheel each move her head, until she sits back" {
+  tab = start(open_blank_tab())
+  tab.click("Pause")
+  first = view_of(tab)
+  match each(0..3) {
+    0 => {
+      tab.point_at(pane, 600.0, 560.0)
+      tab.pointer_down()
+      tab.point_at(pane, 300.0, 560.0)
+      tab.pointer_up()
+    }
+    1 => tab.press("left")
+    else => tab.scroll_by(pane, 0.0, -200.0)
+  }
+
+  expect view_of(tab) != first
+  tab.click("Sit back")
+  expect view_of(tab) == first and not tab.is_visible("Sit back")
+}
+
+test "a drag that's interrupted lets go of her head" {
+  tab = start(open_blank_tab())
+  tab.click("Pause")
+  tab.finger_down(pane, 600.0, 560.0)
+  tab.finger_move(pane, 500.0, 560.0)
+  tab.cancel_touch()
+  turned = view_of(tab)
+  tab.point_at(pane, 200.0, 560.0)
+  expect view_of(tab) == turned and tab.is_visible("Sit back")
+}
+
+test "the train waits while its tab is hidden" {
+  tab = start(open_blank_tab())
+  before = tab.texts(css(".milepost, .time"))
+  tab.hide()
+  wait(10m)
+  tab.show()
+  wait(1s)
+  expect tab.texts(css(".milepost, .time")) == before
+}
+
+test "a reload keeps her place and her side" {
+  tab = start(open_blank_tab())
+  boarded = tab.texts(css(".progress"))
+  tab.click("16×")
+  wait(8s)
+  tab.click("Pause")
+  wait(3s)
+  tab.click("Change sides")
+  left_at = tab.texts(css(".progress"))
+  tab.reload()
+  expect tab.texts(css(".progress")) == left_at and left_at != boarded
+}
+
+test "someone who asks for less motion boards a train that's paused" {
+  tab = open_blank_tab()
+  tab.set_reduced_motion(true)
+  expect start(tab).attribute("Pause", "aria-pressed") == "true"
+}
