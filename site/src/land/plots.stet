@@ -1,11 +1,13 @@
 // The country is ruled into square plots, each of which has room for one landmark. This file finds
 // the spots in a plot where something might be built.
+import json { Json }
 import ../numbers { round }
 import ./country { Country }
 
 pub const plot_meters = 2000
 
 pub data Plot { column: Int, row: Int }
+Plot is Json
 
 // A site keeps away from its plot's edges, so that neighboring landmarks never touch.
 const margin = 300

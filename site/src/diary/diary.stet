@@ -1,0 +1,93 @@
+// The travel diary. An entry holds only its landmark's plot, and the name and position are looked
+// up from that, so the diary can't disagree with the window.
+import json { Json }
+import ../gaze { Side }
+import ../land/plots { Plot }
+
+// Where the train was, the hour since the journey's first midnight, and the distance in meters.
+pub data Sighting { chain: Size, hour: Int, side: Side, distance: Int }
+Sighting is Json
+
+// `arrival` is the chain where the train stopped, if the landmark turned out to have a station.
+pub data Entry {
+  key plot: Plot,
+  noted: Sighting,
+  again: List<Sighting> = [],
+  arrival: Size? = none,
+}
+
+Entry is Json
+
+pub fn Entry.last_chain(self) -> Int { @again.last()?.chain else @noted.chain }
+
+pub type Diary { pub readonly entries: List<Entry> }
+  // No landmark has two entries.
+  claim every later in 0..@entries.size {
+    every earlier in 0..later { @entries[earlier].plot != @entries[later].plot }
+  }
+
+Diary is Json
+
+pub fn Diary.new() -> Diary { Diary { entries: [] } }
+
+pub fn Diary.has(self, plot: Plot) -> Bool { @entries.any(entry => entry.plot == plot) }
+
+pub fn Diary.entry(self, plot: Plot) -> Entry? { @entries.first_where(entry => entry.plot == plot) }
+
+// Returns false if the landmark is in the diary already.
+pub fn Diary.add(edit self, entry: Entry) -> Bool {
+  claim result == not old @has(entry.plot)
+  claim @entries == if result { old @entries + [entry] } else { old @entries }
+
+  if @has(entry.plot) { return false }
+  @entries.push(entry)
+  true
+}
+
+// Whether the diary has the same first sightings, and differs at most in one landmark's entry.
+spec fn differs_only_in(before: Diary, after: Diary, plot: Plot) -> Bool {
+  before.entries.size == after.entries.size and every i in 0..before.entries.size {
+    after.entries[i].plot == before.entries[i].plot
+      and after.entries[i].noted == before.entries[i].noted
+      and (before.entries[i].plot == plot or after.entries[i] == before.entries[i])
+  }
+}
+
+// Records that a landmark has reappeared. Returns false if it was never noted, or if this is no
+// further along the line than its last sighting, as can happen in a second tab.
+pub fn Diary.see_again(edit self, plot: Plot, sighting: Sighting) -> Bool {
+  claim differs_only_in(old self, self, plot)
+
+  at = @entries.find_where(entry => entry.plot == plot) else return false
+  if sighting.chain <= @entries[at].last_chain() { return false }
+  @entries[at].again.push(sighting)
+  true
+}
+
+// Records that the train has stopped at a church's town. Returns false unless the church was noted
+// on the way there, and this is news.
+pub fn Diary.arrive(edit self, plot: Plot, chain: Size) -> Bool {
+  claim differs_only_in(old self, self, plot)
+
+  at = @entries.find_where(entry => entry.plot == plot) else return false
+  if @entries[at].arrival is not none or chain <= @entries[at].noted.chain { return false }
+  @entries[at].arrival = chain
+  true
+}
+
+pub fn Diary.cross_out(edit self, plot: Plot) -> Entry? {
+  claim not @has(plot)
+  claim every entry in old @entries { entry.plot == plot or @entries.has(entry) }
+
+  @entries.remove(try @entries.find_where(entry => entry.plot == plot))
+}
+
+pub fn Diary.newest_first(self) -> List<Entry> {
+  @entries.reversed().sorted_by(entry => -entry.noted.chain)
+}
+
+// Each line has its own country, and so its own diary.
+pub data Shelf { diaries: Map<Int, Diary> = Map() }
+Shelf is Json
+
+pub fn Shelf.open(edit self, line: Int) -> edit Diary { @diaries.get_or_insert(line, Diary()) }

@@ -1,0 +1,39 @@
+const mill = Plot { column: 1, row: 0 }
+const church = Plot { column: 2, row: 1 }
+
+fn at(chain: Size) -> Sighting { Sighting { chain, hour: 9, side: :left, distance: 900 } }
+
+fn two_entries() -> Diary {
+  var diary = Diary()
+  _ = diary.add(Entry { plot: mill, noted: at(10) })
+  _ = diary.add(Entry { plot: church, noted: at(30) })
+  diary
+}
+
+test "noting a landmark twice keeps the first note" {
+  var diary = two_entries()
+  is_added = diary.add(Entry { plot: mill, noted: at(50) })
+  expect not is_added and diary == two_entries()
+}
+
+test "reappearances are kept in the order of the line, and only for what was noted" {
+  var diary = two_entries()
+  for chain in [30, 90, 90, 60, 140] { _ = diary.see_again(church, at(chain)) }
+  _ = diary.see_again(Plot { column: 9, row: 9 }, at(200))
+  expect diary.entries.map(entry => entry.again.size) == [0, 2]
+  expect diary.entries[1].again == [at(90), at(140)]
+}
+
+test "a church arrives once, and not if it was noted from its own platform" {
+  var diary = two_entries()
+  answers = [diary.arrive(church, 30), diary.arrive(church, 300), diary.arrive(church, 300)]
+  expect answers == [false, true, false] and diary.entries[1].arrival == 300
+}
+
+test "an entry that's crossed out and put back has its old place" {
+  var diary = two_entries()
+  entry = diary.cross_out(mill) else panic("the mill wasn't there")
+  expect not diary.has(mill)
+  _ = diary.add(entry)
+  expect diary.newest_first().map(it => it.plot) == [church, mill]
+}

@@ -1,0 +1,37 @@
+// Notices when a landmark comes back into view.
+import ../land/plots { Plot }
+
+// A landmark has to be out of sight for a quarter of a mile, so a passing bank doesn't count.
+const absence_chains = 20
+
+// Nothing is known of what was in view before the chain `since`.
+pub type Lookout { since: Int, last_seen: Map<Plot, Int> = Map() }
+
+pub fn Lookout.new(chain: Int) -> Lookout { Lookout { since: chain } }
+
+// Returns those of the landmarks in view that haven't been seen lately.
+pub fn Lookout.look(edit self, in_view: [Plot], chain: Int) -> List<Plot> {
+  fresh = in_view.filter(plot => chain - (@last_seen.get(plot) else @since) >= absence_chains)
+  for plot in in_view { @last_seen[plot] = chain }
+  @last_seen.retain((_, seen_at) => chain - seen_at < absence_chains)
+  fresh
+}
+
+const mill = Plot { column: 1, row: 0 }
+
+test "a landmark that stays in view never reappears" {
+  var lookout = Lookout(100)
+  for chain in 100..400 {
+    fresh = lookout.look([mill], chain)
+    expect fresh.is_empty()
+  }
+}
+
+test "a landmark reappears after a quarter of a mile out of sight, and no sooner" {
+  gap = each(19, 20, 500)
+  var lookout = Lookout(0)
+  _ = lookout.look([mill], 100)
+  for chain in 101..100 + gap { _ = lookout.look([], chain) }
+  fresh = lookout.look([mill], 100 + gap)
+  expect fresh.has(mill) == (gap >= 20)
+}
