@@ -10,6 +10,7 @@
   --brass: #d9ac5c;
   --paper: #f5ecd7;
   --ink: #33261c;
+  --diary-width: 23.5rem;
 }
 
 .carriage {
@@ -18,6 +19,9 @@
   height: 100dvh;
   background: var(--walnut);
 }
+
+.toasts { --toasts-inset: auto 1rem 5.5rem auto }
+.carriage:has(.diary) .toasts { --toasts-inset: auto calc(var(--diary-width) + 1rem) 5.5rem auto }
 
 /* The window */
 

@@ -1,15 +1,20 @@
+import widgets/toasts
 import widgets/tooltips
 import ./page/controls { PaceControl, Progress, SeatControls }
+import ./page/diary_pages { DiaryButton, DiaryPages }
 import ./page/keys
+import ./page/notebook
 import ./page/pane { Pane }
 
 view Page() {
   <main class="carriage dark" on.keydown={keys.press(event)}>
     <Pane/>
+    if notebook.is_open { <DiaryPages/> }
     <footer class="bar">
       <Progress/>
-      <div class="controls"><PaceControl/><SeatControls/></div>
+      <div class="controls"><PaceControl/><SeatControls/><DiaryButton/></div>
     </footer>
+    <toasts.ToastList/>
     <tooltips.Tooltips/>
   </main>
 }

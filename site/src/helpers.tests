@@ -25,8 +25,9 @@ pub fn at_hour(journey: Journey, hours: F64) -> Journey {
 }
 
 // Opens the page as if it had been left at this point of a journey.
-pub fn open_at(journey: Journey, side: Side) -> BrowserTab {
+pub fn open_at(journey: Journey, side: Side, is_paused: Bool = false) -> BrowserTab {
   tab = open_blank_tab()
+  tab.set_reduced_motion(is_paused)
   var places = Places {}
   places.keep(journey.number, side, journey.bookmark())
   tab.store(:local, "places", json.encode(places))
@@ -35,8 +36,8 @@ pub fn open_at(journey: Journey, side: Side) -> BrowserTab {
 
 // Opens the page, at few frames a second so that a long ride is quick.
 pub fn start(tab: BrowserTab) -> BrowserTab {
-  tab.visit("/")
   tab.set_frame_rate(2)
+  tab.visit("/")
   wait(1s)
   tab
 }

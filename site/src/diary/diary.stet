@@ -20,13 +20,17 @@ Entry is Json
 
 pub fn Entry.last_chain(self) -> Int { @again.last()?.chain else @noted.chain }
 
+// A church that was noted from its own platform has no arrival to look forward to.
+pub fn Entry.awaits_arrival(self, chain: Int) -> Bool { @arrival is none and @noted.chain < chain }
+
 pub type Diary { pub readonly entries: List<Entry> }
   // No landmark has two entries.
+  // allow(slow-guard): each entry takes a tap, so a diary has hundreds at most.
   claim every later in 0..@entries.size {
     every earlier in 0..later { @entries[earlier].plot != @entries[later].plot }
   }
 
-Diary is Json
+pub Diary is Json
 
 pub fn Diary.new() -> Diary { Diary { entries: [] } }
 
@@ -70,7 +74,7 @@ pub fn Diary.arrive(edit self, plot: Plot, chain: Size) -> Bool {
   claim differs_only_in(old self, self, plot)
 
   at = @entries.find_where(entry => entry.plot == plot) else return false
-  if @entries[at].arrival is not none or chain <= @entries[at].noted.chain { return false }
+  if not @entries[at].awaits_arrival(chain) { return false }
   @entries[at].arrival = chain
   true
 }

@@ -1,6 +1,7 @@
 // The keyboard's shortcuts.
 import widgets/shortcuts { Command }
 import ./head
+import ./notebook
 import ./ride { Pace }
 
 const glance = 0.15
@@ -10,6 +11,8 @@ pub type Order =
   | magnify(F64)
   | sit_back
   | change_sides
+  | note
+  | diary
   | pause
   | pace(Pace)
 
@@ -22,6 +25,8 @@ pub const commands: List<Command<Order>> = [
   Command { id: :magnify(0.7), label: "Look wider", keys: "-" },
   Command { id: :sit_back, label: "Sit back", keys: "0" },
   Command { id: :change_sides, label: "Change sides", keys: "s" },
+  Command { id: :note, label: "Note the nearest new landmark", keys: "n" },
+  Command { id: :diary, label: "Open or close the diary", keys: "d" },
   Command { id: :pause, label: "Pause or go on", keys: "p" },
   Command { id: :pace(:steady), label: Pace.steady.label, keys: "1" },
   Command { id: :pace(:brisk), label: Pace.brisk.label, keys: "2" },
@@ -37,6 +42,8 @@ pub fn press(event: KeyEvent) {
     :magnify(factor) => head.magnify(factor)
     :sit_back => head.sit_back()
     :change_sides => head.change_sides()
+    :note => notebook.note_nearest()
+    :diary => notebook.toggle()
     :pause => ride.toggle_pause()
     :pace(pace) => ride.set_pace(pace)
   }

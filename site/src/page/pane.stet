@@ -6,6 +6,8 @@ import ../numbers { round }
 import ../scene/camera { Pixel, pixel }
 import ./controls { SitBack }
 import ./head
+import ./markers { Markers }
+import ./notebook
 import ./painter { paint }
 import ./ride
 
@@ -34,9 +36,10 @@ pub view Pane() {
       on.mount={await animate(element)}
       on.pointerdown={if event.button == 0 { @pointers.press(event) }}
       on.pointermove={if @pointers.move(event) is some(motion) { drag(motion, event) }}
-      on.pointerup={@pointers.lift(event)}
+      on.pointerup={if @pointers.lift(event) { notebook.tap(pixel(event.x, event.y)) }}
       on.pointercancel={@pointers.cancel(event)}
     ></canvas>
+    <Markers/>
     <div class="blink" key={head.wanted.side.name}></div>
     <h1>"The Window Seat"</h1>
     <SitBack/>
@@ -69,7 +72,9 @@ fn animate(canvas: HTMLCanvasElement) {
     if painted == subject or min(screen.x, screen.y) < 50.0 { continue }
     painted = subject
     fit(canvas, pen, screen)
-    paint(pen, ride.look_out(screen).shapes, screen)
+    picture = ride.look_out(screen)
+    paint(pen, picture.shapes, screen)
+    notebook.observe(picture.sights)
   }
 }
 

@@ -60,3 +60,23 @@ test "at a station, both windows show its name, and one of them shows its church
   expect pictures.count(picture => picture.sights.any(it => it.landmark == journey.stop().church))
     == 1
 }
+
+test "most towns' churches can be glimpsed from a seat over five minutes before the train stops there" {
+  var journey = Journey(each(1, 2)), scenery = Scenery()
+  var glimpsed_at = Map<Text, Int>(), calls = Map<Int, Bool>()
+  for second in 0..3000 by 12 {
+    journey.advance(12.0)
+    for side in Side.all {
+      for sight in scenery.compose(journey, Gaze { side }, screen).sights {
+        _ = glimpsed_at.get_or_insert(sight.landmark.name, second)
+      }
+    }
+
+    if journey.train.is_at_station()
+        and glimpsed_at.get(journey.stop().church.name) is some(first) {
+      calls[journey.train.town] = second - first > 300
+    }
+  }
+
+  expect calls.size >= 8 and 2 * calls.count((_, was_early) => was_early) > calls.size
+}

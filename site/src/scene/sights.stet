@@ -1,6 +1,6 @@
 // Draws the landmarks, and works out which of them can be seen.
 import ../land/landmarks { Landmark }
-import ../numbers { point }
+import ../numbers { point, round }
 import ./camera { Pixel }
 import ./monuments { draw_monument, stature }
 import ./sketch { Sketch }
@@ -13,6 +13,14 @@ const farthest_peak = 11_500.0
 
 // A landmark that's in the picture. `distance` is in meters.
 pub data Sight { landmark: Landmark, foot: Pixel, top: Pixel, distance: F64 }
+
+// The landmark that a tap is meant for. A finger may miss a small one by a little.
+pub fn sight_at(in_view: [Sight], spot: Pixel) -> Sight? {
+  near = in_view.filter(sight => sight.miss(spot) <= 26.0 + 0.7 * (sight.foot.y - sight.top.y))
+  near.min_by(sight => round(sight.miss(spot)))
+}
+
+fn Sight.miss(self, spot: Pixel) -> F64 { (@top.mix(@foot, 0.6) - spot).length() }
 
 pub fn draw_landmark(
   edit sketch: Sketch,

@@ -1,0 +1,63 @@
+// The sentences of a diary entry.
+import ../day { time_in_words }
+import ../land/country { Country }
+import ../land/landmarks { Landmark }
+import ../land/plots { Plot }
+import ../numbers { round }
+import ../railway/route { chain_meters }
+import ../words { distance_in_words, mile_at }
+import ./diary { Entry, Sighting }
+
+const foot_meters = 0.3048
+
+pub data Remark { chain: Size, text: Text, is_arrival: Bool = false }
+
+pub fn Remark.mile(self) -> Text { mile_at(@chain) }
+
+// All that an entry records, in the order of the line.
+pub fn remarks(entry: Entry) -> List<Remark> {
+  var all: List<Remark> = [
+    Remark { chain: entry.noted.chain, text: "Noted {whereabouts(entry.noted)}" },
+  ]
+  for sighting in entry.again {
+    all.push(Remark { chain: sighting.chain, text: "Seen again, {whereabouts(sighting)}" })
+  }
+
+  if entry.arrival is some(chain) {
+    text = "Stopped at its station, {distance_since_noted(entry, chain)} later"
+    all.push(Remark { chain, text, is_arrival: true })
+  }
+
+  all.sorted_by(remark => remark.chain)
+}
+
+pub fn distance_since_noted(entry: Entry, chain: Int) -> Text {
+  distance_in_words(F64(chain - entry.noted.chain) * chain_meters)
+}
+
+pub fn whereabouts(sighting: Sighting) -> Text {
+  "{distance_in_words(F64(sighting.distance))} off to the {sighting.side.name}"
+}
+
+// What a landmark is, and when it was noted.
+pub fn caption(country: Country, landmark: Landmark, entry: Entry) -> Text {
+  feet = round(landmark.foot(country).z / foot_meters)
+  kind = if landmark.kind == :peak {
+    "Peak of {feet.with_commas()} feet"
+  } else {
+    "{landmark.kind.label}"
+  }
+
+  "{kind} · {time_in_words(F64(entry.noted.hour))}"
+}
+
+test "an arrival takes its place among the sightings" {
+  noted = Sighting { chain: 40, hour: 9, side: :left, distance: 3219 }
+  behind = Sighting { chain: 500, hour: 12, side: :right, distance: 457 }
+  entry = Entry { plot: Plot { column: 0, row: 0 }, noted, again: [behind], arrival: 440 }
+  expect remarks(entry).map(remark => "{remark.mile()} {remark.text}") == [
+    "0.5 Noted 2.0 miles off to the left",
+    "5.5 Stopped at its station, 5.0 miles later",
+    "6.2 Seen again, 500 yards off to the right",
+  ]
+}

@@ -1,0 +1,74 @@
+// The diary, which lies open beside the window while the train goes on.
+import icons { Icon }
+import ../diary/diary { Entry }
+import ../diary/wording { caption, remarks }
+import ../land/country { Country }
+import ../land/landmarks { landmark_in }
+import ./notebook
+import ./ride
+
+pub view DiaryButton() {
+  <button
+    class="primary"
+    id="diary-button"
+    aria-label="Diary"
+    aria-expanded={notebook.is_open}
+    on.click={notebook.toggle()}
+  >
+    <Icon name={icons.notebook_pen}/>
+    "Diary"
+    if not notebook.current.entries.is_empty() {
+      <span class="count">"{notebook.current.entries.size}"</span>
+    }
+  </button>
+}
+
+pub view DiaryPages() {
+  live land = ride.journey.route.country
+
+  fn close() {
+    notebook.toggle()
+    Window.focus("diary-button")
+  }
+
+  <aside class="diary light" aria-label="Travel diary" tabindex="-1">
+    <header>
+      <h2>"Travel diary"</h2>
+      <button class="ghost icon" aria-label="Close the diary" on.click={close()}>
+        <Icon name={icons.x}/>
+      </button>
+    </header>
+    if notebook.current.entries.is_empty() {
+      <p class="blank">
+        "Nothing yet. Tap a far church, and watch for it: it may be a station further down the line."
+      </p>
+    }
+    for entry in notebook.current.newest_first() { <EntryPage entry={entry} land={@land}/> }
+  </aside>
+}
+
+view EntryPage(entry: Entry, land: Country) {
+  live found = landmark_in(land, entry.plot)
+
+  landmark = @found else return
+
+  <article id="entry-{entry.plot.column}-{entry.plot.row}">
+    <h3>{landmark.name}</h3>
+    <button
+      class="ghost icon small"
+      aria-label="Cross out {landmark.name}"
+      data-tip="Cross out"
+      on.click={notebook.cross_out(entry.plot, landmark.name)}
+    >
+      <Icon name={icons.eraser}/>
+    </button>
+    <p class="caption">{caption(land, landmark, entry)}</p>
+    <ol>
+      for i, remark in remarks(entry) key i {
+        <li class.arrival={remark.is_arrival}>
+          <b>"Mile {remark.mile()} "</b><span>{remark.text}</span>
+        </li>
+      }
+    </ol>
+  </article>
+}

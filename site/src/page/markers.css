@@ -1,0 +1,66 @@
+.markers { outline: none }
+
+/* A marker's bottom middle is on the top of its landmark. */
+.marker {
+  position: absolute;
+  top: -40px;
+  left: -16px;
+  width: 32px;
+  height: 38px;
+  min-height: 0;
+  padding: 0;
+  background: none;
+  cursor: pointer;
+  transition: none;
+  animation: appear 0.7s;
+}
+
+@keyframes appear { from { opacity: 0 } }
+
+.marker::before, .marker::after { content: ""; position: absolute; box-sizing: border-box }
+
+.marker::before {
+  top: 13px;
+  left: 9px;
+  width: 14px;
+  height: 14px;
+  border: 2px solid #fffdf4;
+  border-radius: 50%;
+  box-shadow: 0 0 2px #0009, inset 0 0 2px #0007;
+}
+
+.marker::after { top: 27px; left: 15.5px; width: 1px; height: 9px; background: #fffdf4c0 }
+.marker.noted::before, .marker:hover::before { background: #c8402c }
+
+.marker span {
+  position: absolute;
+  bottom: 28px;
+  left: 50%;
+  translate: -50% 0;
+  padding: 0.1rem 0.5rem;
+  border-radius: 0.2rem;
+  background: #f5ecd7eb;
+  color: var(--ink);
+  font: italic 0.9rem var(--serif);
+  white-space: nowrap;
+}
+
+.marker:hover, .marker:focus-visible { z-index: 1 }
+.marker:not(.noted, :hover, :focus-visible) span { display: none }
+
+.hint {
+  position: absolute;
+  bottom: 18%;
+  left: 50%;
+  translate: -50% 0;
+  width: max-content;
+  max-width: 72%;
+  padding: 0.4rem 1rem;
+  border-radius: 1.1rem;
+  background: #22140ec4;
+  color: var(--paper);
+  font: italic 1.05rem var(--serif);
+  text-align: center;
+  text-wrap: balance;
+  pointer-events: none;
+}

@@ -1,0 +1,95 @@
+// The diary that the passenger has with her, and the landmarks that are in view for her to note.
+import storage
+import widgets/toasts
+import ../diary/diary { Diary, Entry, Shelf, Sighting }
+import ../diary/lookout { Lookout }
+import ../diary/wording { distance_since_noted, whereabouts }
+import ../land/plots { Plot }
+import ../numbers { floor, round }
+import ../scene/camera { Pixel }
+import ../scene/sights { Sight, sight_at }
+import ./head
+import ./ride
+
+live shelf = storage.slot("diaries", Shelf {})
+live line = ride.journey.number
+pub live current = @shelf.value.diaries.get(@line) else Diary()
+
+pub var is_open = false
+pub var in_view: List<Sight> = []
+var watch = Lookout(ride.journey.chain())
+
+pub fn toggle() { @is_open = not @is_open }
+
+// Takes in a new picture's landmarks, and writes down any news of those that she has noted.
+pub fn observe(take seen: List<Sight>) {
+  @in_view = seen
+  fresh = @watch.look(@in_view.map(sight => sight.landmark.plot), ride.journey.chain())
+  for sight in @in_view.filter(it => fresh.has(it.landmark.plot)) { record_return(sight) }
+  if ride.journey.train.is_at_station() { record_arrival() }
+}
+
+fn sighting_of(sight: Sight) -> Sighting {
+  hour = floor(ride.journey.hours)
+  Sighting {
+    chain: ride.journey.chain(),
+    hour,
+    side: head.gaze.side,
+    distance: round(sight.distance),
+  }
+}
+
+fn record_return(sight: Sight) {
+  (number, plot, sighting) = (@line, sight.landmark.plot, sighting_of(sight))
+  if @current.has(plot) and @shelf.change(it => it.open(number).see_again(plot, sighting)) {
+    toasts.show("There’s {sight.landmark.name} again, {whereabouts(sighting)}.")
+  }
+}
+
+fn record_arrival() {
+  (number, plot, chain) = (@line, ride.journey.stop().church.plot, ride.journey.chain())
+  entry = @current.entry(plot) else return
+  if entry.awaits_arrival(chain) and @shelf.change(it => it.open(number).arrive(plot, chain)) {
+    back = distance_since_noted(entry, chain)
+    toasts.show(
+      "This is {ride.journey.stop().name}. You noted its church {back} back.",
+      kind: :success,
+      duration: 10s,
+    )
+  }
+}
+
+// Writes a landmark in the diary, or opens the diary at it if it's there already.
+pub fn note(sight: Sight) {
+  (number, plot) = (@line, sight.landmark.plot)
+  entry = Entry { plot, noted: sighting_of(sight) }
+  if @shelf.change(it => it.open(number).add(entry)) {
+    toasts.show("{sight.landmark.name} is in your diary.")
+  } else {
+    @is_open = true
+    Window.scroll_into_view("entry-{plot.column}-{plot.row}")
+  }
+}
+
+pub fn tap(spot: Pixel) {
+  if sight_at(@in_view, spot) is some(sight) { note(sight) }
+}
+
+pub fn note_nearest() {
+  unnoted = @in_view.filter(sight => not @current.has(sight.landmark.plot))
+  if unnoted.min_by(sight => round(sight.distance)) is some(nearest) {
+    note(nearest)
+  } else {
+    toasts.show("There’s nothing new in sight.")
+  }
+}
+
+pub action cross_out(plot: Plot, name: Text) {
+  overlap if running
+
+  number = @line
+  entry = @shelf.change(it => it.open(number).cross_out(plot)) else return
+  if await toasts.show_with_button("{name} is crossed out.", "Undo") {
+    _ = @shelf.change(it => it.open(number).add(entry))
+  }
+}

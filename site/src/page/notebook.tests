@@ -1,0 +1,130 @@
+import test_tabs { BrowserTab, becomes_true, css, open_blank_tab, role, wait }
+import ../gaze { Gaze, Side }
+import ../helpers { open_at, ridden_until, start }
+import ../journey { Journey }
+import ../numbers { length }
+import ../scene/camera { pixel }
+import ../scene/picture { Scenery }
+
+with test_tabs
+
+const pane = css(".pane canvas")
+const titles = css(".diary h3")
+
+// The side whose window has the next stop's church well inside it.
+fn church_side(edit scenery: Scenery, journey: Journey) -> Side? {
+  Side.all.first_where(side => {
+    picture = scenery.compose(journey, Gaze { side }, pixel(800.0, 736.0))
+    picture.sights.any(sight => sight.landmark == journey.stop().church)
+  })
+}
+
+// A paused train that's drawing in to a station, with the town's church in view.
+fn approaching() -> (BrowserTab, Journey, Side) {
+  var scenery = Scenery()
+  journey = ridden_until(Journey(1), it => it.stop().chain - it.chain() <= 2)
+  side = church_side(edit scenery, journey) else panic("the church is out of sight")
+  tab = open_at(journey, side, is_paused: true)
+  (tab, journey, side)
+}
+
+fn tap_church(tab: BrowserTab) {
+  tab.click(css(".marker[aria-label^='Town church'][aria-label*='yards']"))
+}
+
+test "a tap on a ring writes down the landmark's name, and where and how far off it was seen" {
+  (tab, journey, side) = approaching()
+  church = journey.stop().church
+  expect tab.is_visible(css(".hint"))
+  tap_church(tab)
+  expect tab.texts(css(".marker.noted")) == [church.name] and not tab.is_visible(css(".hint"))
+  tab.click("Diary")
+  meters = length(F64(church.x) - journey.place().x, F64(church.y) - journey.place().y)
+  mile = ((journey.train.chain / 8.0).floor() / 10.0).to_fixed(1)
+  expect tab.texts(titles) == [church.name]
+  expect tab.texts(css(".diary article li"))
+    == ["Mile {mile} Noted {round(meters * 0.10936)}0 yards off to the {side.name}"]
+  expect tab.texts(css(".caption")) == ["Town church · Day 1, morning"]
+}
+
+test "a tap on the building itself notes it, but a tap on the sky or a drag doesn't" {
+  (tab, journey, _) = approaching()
+  x = tab.bounding_box(css(".marker[aria-label*='yards']")).x + 16.0
+  for (from, to) in [((640.0, 60.0), (640.0, 60.0)), ((x, 330.0), (x, 350.0))] {
+    tab.point_at(pane, from.0, from.1)
+    tab.pointer_down()
+    tab.point_at(pane, to.0, to.1)
+    tab.pointer_up()
+  }
+
+  expect tab.count(css(".marker.noted")) == 0
+  tab.pointer_down()
+  tab.pointer_up()
+  expect tab.texts(css(".marker.noted")) == [journey.stop().church.name]
+}
+
+test "a second tap opens the diary, and adds nothing to it" {
+  (tab, journey, _) = approaching()
+  tap_church(tab)
+  tab.click(css(".marker.noted"))
+  expect tab.texts(titles) == [journey.stop().church.name] and tab.texts(css(".count")) == ["1"]
+}
+
+test "a noted church arrives as a station, and is still in the diary after a reload" {
+  (tab, journey, _) = approaching()
+  tap_church(tab)
+  tab.click("4×")
+  news = "This is {journey.stop().name}. You noted its church 40 yards back."
+  expect becomes_true(4s, () => tab.is_visible(news))
+  tab.reload()
+  tab.click("Diary")
+  expect tab.texts(css(".arrival span")) == ["Stopped at its station, 40 yards later"]
+}
+
+test "a peak reappears once she has been away on the other side for a while" {
+  tab = open_at(Journey(1), :left, is_paused: true)
+  tab.press("n")
+  tab.press("d")
+  name = tab.texts(titles)[0]
+  for (away, lines) in [(1s, 1), (6s, 2)] {
+    tab.press("s")
+    tab.press("2")
+    wait(away)
+    tab.press("p")
+    tab.press("s")
+    wait(1s)
+    expect tab.count(css(".diary article li")) == lines
+  }
+
+  expect tab.texts(css(".marker.noted")) == [name]
+  expect tab.texts(css(".diary article li span"))[1].starts_with("Seen again, ")
+}
+
+test "an entry that's crossed out can be put back" {
+  (tab, journey, _) = approaching()
+  name = journey.stop().church.name
+  tap_church(tab)
+  tab.click("Diary")
+  tab.click("Cross out {name}")
+  expect tab.count(titles) == 0 and tab.is_visible(css(".blank"))
+  tab.click("Undo")
+  expect tab.texts(titles) == [name]
+}
+
+test "two tabs write in one diary, and neither loses the other's notes" {
+  (first, _, _) = approaching()
+  second = start(open_blank_tab())
+  tap_church(first)
+  second.press("n")
+  first.click("Diary")
+  second.click("Diary")
+  expect first.count(titles) == 2 and first.texts(titles) == second.texts(titles)
+}
+
+test "saved text that makes no sense gives a fresh journey and an empty diary" {
+  tab = open_blank_tab()
+  tab.store(:local, "places", `{"line": -4}`)
+  tab.store(:local, "diaries", "scribble")
+  start(tab).click("Diary")
+  expect tab.is_visible(css(".blank")) and tab.has_text(css(".time"), "Day 1, early morning")
+}
