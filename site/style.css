@@ -85,7 +85,7 @@
 .bar p { margin: 0 }
 .progress { display: flex; align-items: center; gap: 0.75rem; width: 19.5rem }
 .next-stop { font: 1.1rem var(--serif); color: var(--paper); white-space: nowrap }
-.time { font-size: 0.82rem; white-space: nowrap }
+.time, .underfoot { font-size: 0.78rem; line-height: 1.25; white-space: nowrap }
 .controls { display: flex; align-items: center; gap: 0.4rem }
 
 .milepost {

@@ -3,6 +3,7 @@ import widgets/tooltips
 import ./page/controls { PaceControl, Progress, SeatControls }
 import ./page/diary_pages { DiaryButton, DiaryPages }
 import ./page/keys
+import ./page/line_ahead { LineAhead }
 import ./page/notebook
 import ./page/pane { Pane }
 
@@ -12,6 +13,7 @@ view Page() {
     if notebook.is_open { <DiaryPages/> }
     <footer class="bar">
       <Progress/>
+      <LineAhead/>
       <div class="controls"><PaceControl/><SeatControls/><DiaryButton/></div>
     </footer>
     <toasts.ToastList/>

@@ -1,7 +1,7 @@
 // How the page words distances and the train's progress.
 import ./journey { Journey }
 import ./numbers { round }
-import ./railway/line { chains_per_mile }
+import ./railway/line { Peg, chain_millimeters, chains_per_mile }
 import ./railway/route { chain_meters }
 
 const mile_meters = 1609.344
@@ -19,6 +19,21 @@ pub fn next_stop_in_words(journey: Journey) -> Text {
   if journey.train.is_at_station() { return "Standing at {journey.stop().name}" }
   meters = (F64(journey.stop().chain) - journey.train.chain) * chain_meters
   "{journey.stop().name} in {distance_in_words(meters)}"
+}
+
+// The work and the gradient between one peg and the next.
+pub fn track_in_words(from: Peg, to: Peg) -> Text {
+  rise = to.rail - from.rail
+  if rise.abs() < 40 { return "{from.work().label}, level" }
+  way = if rise > 0 { "climbing" } else { "falling" }
+  "{from.work().label}, {way} 1 in {chain_millimeters / rise.abs()}"
+}
+
+test "the steepest slope reads as 1 in 40" {
+  peg = Peg { chain: 0, x: 0, y: 0, heading: 0, ground: 25_000, rail: 20_000 }
+  expect track_in_words(peg, Peg { ..peg, rail: 20_500 }) == "In a cutting, climbing 1 in 40"
+  expect track_in_words(peg, Peg { ..peg, rail: 19_800 }) == "In a cutting, falling 1 in 100"
+  expect track_in_words(peg, peg) == "In a cutting, level"
 }
 
 expect mile_at(79) == "0.9" and mile_at(80) == "1.0" and mile_at(1000) == "12.5"

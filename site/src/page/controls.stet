@@ -3,12 +3,14 @@ import icons { Icon }
 import ../day { time_in_words }
 import ../gaze { Gaze }
 import ../railway/line { chains_per_mile }
-import ../words { next_stop_in_words }
+import ../words { next_stop_in_words, track_in_words }
 import ./head
 import ./ride { Pace }
 
 pub view Progress() {
-  live milepost = ride.journey.chain() / chains_per_mile
+  live chain = ride.journey.chain()
+  live underfoot = track_in_words(ride.journey.route.line.peg(@chain), ride.journey.route.line.peg(@chain + 1))
+  live milepost = @chain / chains_per_mile
   live next_stop = next_stop_in_words(ride.journey)
   live time = time_in_words(ride.journey.hours)
 
@@ -16,6 +18,7 @@ pub view Progress() {
     <p class="milepost"><small>"Mile"</small> <strong>"{@milepost}"</strong></p>
     <div>
       <p class="next-stop">{@next_stop}</p>
+      <p class="underfoot muted">{@underfoot}</p>
       <p class="time muted">"{@time} · {head.wanted.side.name} window"</p>
     </div>
   </div>

@@ -1,0 +1,25 @@
+import test_tabs { BrowserTab, css }
+import ../helpers { is_deep_in, open_at, ridden_until }
+import ../journey { Journey }
+
+with test_tabs
+
+// How many chains ahead of the train the left end of a shape is.
+fn chains_to(tab: BrowserTab, selector: Str) -> F64 {
+  (tab.bounding_boxes(css(selector))[0].x - tab.bounding_box(css(".section .train")).x - 8.0) / 4.0
+}
+
+test "the section shows a tunnel as far ahead as it is, with the mileposts and the next station" {
+  journey = ridden_until(Journey(1), it => it.route.work_at(it.train.chain + 30.0) == :tunnel)
+  tab = open_at(journey, :right, is_paused: true)
+  expect (chains_to(tab, ".section .tunnel") - 30.0).abs() < 1.0
+  expect tab.texts(css(".milepost strong")) == ["5"] and tab.texts(css(".tick")) == ["6", "7"]
+  expect tab.texts(css(".halt")) == [journey.stop().name]
+  to_station = F64(journey.stop().chain) - journey.train.chain
+  expect (chains_to(tab, ".halt circle") + 1.0 - to_station).abs() < 1.0
+}
+
+test "the bar says when the train is on a bridge" {
+  tab = open_at(ridden_until(Journey(1), it => is_deep_in(it, :bridge)), :right, is_paused: true)
+  expect tab.texts(css(".underfoot"))[0].starts_with("On a bridge, ")
+}
