@@ -9,7 +9,8 @@ import ./ride { Pace }
 
 pub view Progress() {
   live chain = ride.journey.chain()
-  live underfoot = track_in_words(ride.journey.route.line.peg(@chain), ride.journey.route.line.peg(@chain + 1))
+  live underfoot =
+    track_in_words(ride.journey.route.line.peg(@chain), ride.journey.route.line.peg(@chain + 1))
   live milepost = @chain / chains_per_mile
   live next_stop = next_stop_in_words(ride.journey)
   live time = time_in_words(ride.journey.hours)

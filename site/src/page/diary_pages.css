@@ -10,18 +10,27 @@
 }
 
 header { display: flex; align-items: center; justify-content: space-between; padding: 0.6rem 0 }
-h2 { font-size: 1.45rem; font-style: italic; font-weight: 400 }
+h2 { margin: 0; font-size: 1.45rem; font-style: italic; font-weight: 400 }
 .blank { margin-top: 1rem; font-size: 1.05rem; font-style: italic }
 
 article {
   display: grid;
-  grid-template-columns: 1fr auto;
+  grid-template-columns: 1.6rem 1fr auto;
   align-items: center;
   padding: 0.6rem 0 0.75rem;
   border-top: 1px solid #d8c8a4;
 }
 
-h3 { font-size: 1.15rem }
+.pin-number {
+  width: 1.2rem;
+  border-radius: 50%;
+  background: #c8402c;
+  color: white;
+  font: 600 0.72rem / 1.2rem var(--font-sans);
+  text-align: center;
+}
+
+h3 { margin: 0; font-size: 1.15rem }
 .caption, ol { grid-column: 1 / -1; margin: 0 }
 .caption { color: #6c5840; font-size: 0.9rem; font-style: italic }
 ol { padding: 0.3rem 0 0; list-style: none }

@@ -6,6 +6,7 @@ import ../land/country { Country }
 import ../land/landmarks { landmark_in }
 import ./notebook
 import ./ride
+import ./survey_map { SurveyMap }
 
 pub view DiaryButton() {
   <button
@@ -38,21 +39,25 @@ pub view DiaryPages() {
         <Icon name={icons.x}/>
       </button>
     </header>
+    <SurveyMap/>
     if notebook.current.entries.is_empty() {
       <p class="blank">
         "Nothing yet. Tap a far church, and watch for it: it may be a station further down the line."
       </p>
     }
-    for entry in notebook.current.newest_first() { <EntryPage entry={entry} land={@land}/> }
+    for i, entry in notebook.current.newest_first() {
+      <EntryPage number={notebook.current.entries.size - i} entry={entry} land={@land}/>
+    }
   </aside>
 }
 
-view EntryPage(entry: Entry, land: Country) {
+view EntryPage(number: Int, entry: Entry, land: Country) {
   live found = landmark_in(land, entry.plot)
 
   landmark = @found else return
 
   <article id="entry-{entry.plot.column}-{entry.plot.row}">
+    <span class="pin-number">"{number}"</span>
     <h3>{landmark.name}</h3>
     <button
       class="ghost icon small"

@@ -52,7 +52,7 @@ pub fn paint(pen: CanvasRenderingContext2D, shapes: [Shape], screen: Pixel) {
 
 const hex_bytes: List<Text> = List.filled_by(256, byte => byte.hex(2))
 
-fn css(ink: Ink) -> Text {
+pub fn css(ink: Ink) -> Text {
   (red, green, blue) = (ink >> 24, (ink >> 16) & 0xff, (ink >> 8) & 0xff)
   "#{hex_bytes[red]}{hex_bytes[green]}{hex_bytes[blue]}{hex_bytes[ink & 0xff]}"
 }
