@@ -2,6 +2,7 @@ import widgets/toasts
 import widgets/tooltips
 import ./page/controls { PaceControl, Progress, SeatControls }
 import ./page/diary_pages { DiaryButton, DiaryPages }
+import ./page/guide { GuideButton }
 import ./page/keys
 import ./page/line_ahead { LineAhead }
 import ./page/notebook
@@ -14,7 +15,7 @@ view Page() {
     <footer class="bar">
       <Progress/>
       <LineAhead/>
-      <div class="controls"><PaceControl/><SeatControls/><DiaryButton/></div>
+      <div class="controls"><PaceControl/><SeatControls/><DiaryButton/><GuideButton/></div>
     </footer>
     <toasts.ToastList/>
     <tooltips.Tooltips/>

@@ -21,6 +21,12 @@ var watch = Lookout(ride.journey.chain())
 
 pub fn toggle() { @is_open = not @is_open }
 
+// Forgets what was in view, as she has to when she changes trains.
+pub fn start_watching() {
+  @in_view = []
+  @watch = Lookout(ride.journey.chain())
+}
+
 // Takes in a new picture's landmarks, and writes down any news of those that she has noted.
 pub fn observe(take seen: List<Sight>) {
   @in_view = seen

@@ -1,6 +1,7 @@
 // The state of the ride, and all that changes it.
 import storage
 import ../journey { Journey }
+import ../land/country { LineNumber }
 import ../places { Places }
 import ../scene/camera { Pixel }
 import ../scene/picture { Picture, Scenery }
@@ -26,6 +27,13 @@ pub fn set_pace(chosen: Pace) {
 }
 
 pub fn toggle_pause() { @is_paused = not @is_paused }
+
+pub fn change_to(line: LineNumber) {
+  save_place()
+  @journey = @places.value.board(line)
+  @scenery = Scenery()
+  save_place()
+}
 
 pub fn pass_time(seconds: F64) {
   if not @is_paused { @journey.advance(seconds * F64(@pace.times)) }

@@ -1,0 +1,46 @@
+import test_tabs { BrowserTab, css, role, wait }
+import ../helpers { open_at }
+import ../journey { Journey }
+
+with test_tabs
+
+fn change_to(tab: BrowserTab, line: Str) {
+  tab.click("Guide and other lines")
+  tab.type(css(".guide input"), line)
+  tab.click("Change trains")
+  wait(1s)
+}
+
+test "each line keeps its own place and its own diary" {
+  tab = open_at(Journey(1), :left)
+  tab.press("n")
+  tab.press("3")
+  wait(2s)
+  tab.press("p")
+  left_at = tab.texts(css(".progress"))
+  change_to(tab, "2")
+  expect tab.has_text(css(".next-stop"), Journey(2).stop().name) and tab.count(css(".count")) == 0
+  change_to(tab, "1")
+  expect tab.texts(css(".progress")) == left_at and tab.texts(css(".count")) == ["1"]
+}
+
+test "a number that's no line's can't be boarded, and typing it doesn't work the shortcuts" {
+  tab = open_at(Journey(1), :left, is_paused: true)
+  tab.click("Guide and other lines")
+  for mistake in ["", "0", "12345", "six"] {
+    tab.type(css(".guide input"), mistake)
+    expect tab.is_disabled("Change trains")
+  }
+
+  tab.click("Close the guide")
+  expect tab.attribute("Pause", "aria-pressed") == "true" and tab.has_text(css(".time"), "left")
+}
+
+test "a surprise is another line" {
+  tab = open_at(Journey(1), :left, is_paused: true)
+  tab.click("Guide and other lines")
+  expect tab.has_text(role(:dialog), "You’re on line 1.")
+  tab.click("Surprise me")
+  tab.click("Guide and other lines")
+  expect not tab.has_text(role(:dialog), "You’re on line 1.")
+}
