@@ -52,11 +52,12 @@
 
 .pane h1 {
   position: absolute;
-  top: 0;
+  top: 0.6rem;
   left: 50%;
+  margin: 0;
   translate: -50% 0;
   padding: 0.25rem 1.1rem;
-  border-radius: 0 0 0.4rem 0.4rem;
+  border-radius: 0.25rem;
   background: linear-gradient(#e8c47c, #b88c40);
   box-shadow: 0 1px 3px #0008;
   color: #2c1c0c;
@@ -88,6 +89,8 @@
 .time, .underfoot { font-size: 0.78rem; line-height: 1.25; white-space: nowrap }
 .controls { display: flex; align-items: center; gap: 0.4rem }
 
+.controls .segmented [aria-pressed="true"] { background: var(--paper); color: var(--ink) }
+
 .milepost {
   display: grid;
   min-width: 3rem;
@@ -101,3 +104,31 @@
 
 .milepost small { color: inherit; font-size: 0.62rem; letter-spacing: 0.1em; text-transform: uppercase }
 .milepost strong { font-size: 1.4rem }
+
+/* The guide */
+
+.guide { width: 34rem }
+.guide h2 { margin: 0 }
+
+/* On a narrow screen the diary lies under the window, and the bar has a row for the controls. */
+
+@media (width < 1000px) {
+  .controls { flex: 1 0 100%; justify-content: space-between }
+  .carriage .toasts, .carriage:has(.diary) .toasts { --toasts-inset: 2.6rem 1rem auto auto }
+}
+
+@media (width < 640px) {
+  .carriage { --diary-width: 100%; grid-template: "pane" minmax(0, 1fr) "side" fit-content(46%) "bar" auto / 100% }
+  .bar { padding-inline: 0.6rem }
+  .progress { width: 100% }
+  .controls { gap: 0.25rem }
+  .controls button { padding-inline: 0.55rem }
+}
+
+/* On a phone that's on its side, the view needs the room more than the section does. */
+
+@media (height < 500px) and (width >= 640px) {
+  .bar { flex-wrap: nowrap; padding-block: 0.25rem }
+  .bar .section { display: none }
+  .controls { flex: none }
+}

@@ -17,3 +17,16 @@ test "a journey that was left at midnight opens at midnight" {
   tab = open_at(at_hour(Journey(1), 24.0), :right)
   expect tab.color_at(css(".pane canvas"), 400.0, 90.0).b < 90
 }
+
+test "on a phone, every control is on the screen and the window is still in view beside the diary" {
+  (width, height) = each((360, 740), (800, 380))
+  tab = open_at(Journey(1), :left, is_paused: true)
+  tab.resize(width, height)
+  tab.click("Diary")
+  expect not tab.overflows_horizontally(css("html"))
+  for box in tab.bounding_boxes(css(".bar button")) {
+    expect box.x + box.width <= F64(width) and box.y + box.height <= F64(height)
+  }
+
+  expect tab.bounding_box(css(".pane")).height > 200.0
+}

@@ -48,8 +48,8 @@ pub view PaceControl() {
 }
 
 pub view SeatControls() {
-  <button on.click={head.change_sides()}>
-    <Icon name={icons.arrow_left_right}/>"Change sides"
+  <button aria-label="Change sides" on.click={head.change_sides()}>
+    <Icon name={icons.arrow_left_right}/><span class="wide-only">"Change sides"</span>
   </button>
 }
 

@@ -17,7 +17,7 @@ pub view DiaryButton() {
     on.click={notebook.toggle()}
   >
     <Icon name={icons.notebook_pen}/>
-    "Diary"
+    <span class="wide-only">"Diary"</span>
     if not notebook.current.entries.is_empty() {
       <span class="count">"{notebook.current.entries.size}"</span>
     }

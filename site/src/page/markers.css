@@ -26,10 +26,11 @@
   height: 14px;
   border: 2px solid #fffdf4;
   border-radius: 50%;
-  box-shadow: 0 0 2px #0009, inset 0 0 2px #0007;
+  background: #22140e59;
+  box-shadow: 0 0 0 1px #22140e80;
 }
 
-.marker::after { top: 27px; left: 15.5px; width: 1px; height: 9px; background: #fffdf4c0 }
+.marker::after { top: 27px; left: 15.5px; width: 1px; height: 9px; background: #fffdf4; box-shadow: 0 0 1px #000 }
 .marker.noted::before, .marker:hover::before { background: #c8402c }
 
 .marker span {

@@ -4,11 +4,12 @@ import ../numbers { Point }
 import ./color { Color, hex }
 import ./lineside { begin_part }
 import ./sketch { Sketch }
-import ./solids { block, bulk, walls }
+import ./solids { bulk, walls }
 import ./span { Span, side_face }
 
 const sandstone = hex(0xd2b490)
 const iron = hex(0x8c3c30)
+const railing = hex(0x3c5c50)
 const half_deck = 4.2
 
 pub fn draw_bridge(edit sketch: Sketch, span: Span) {
@@ -69,22 +70,17 @@ fn arch(span: Span, left: F64) -> List<Point> {
   corners
 }
 
+// A low wall with an iron railing, which leaves the view open.
 fn parapet(edit sketch: Sketch, span: Span, left: F64) {
-  for (bottom, top, tone) in [(-0.5, 1.45, 0.86), (1.45, 1.6, 1.05)] {
-    for side in [-1.0, 1.0] {
-      side_face(edit sketch, side, band(span, left, bottom, top), sandstone * tone)
-    }
+  girder(edit sketch, band(span, left, -0.5, 0.7), sandstone * 1.1)
+  if sketch.distance > 120.0 { return }
+  for up in [1.25, 1.7] {
+    girder(edit sketch, band(span, left, up, up + 0.04), railing)
   }
 
-  if sketch.distance > 300.0 { return }
-  for x in [5.0, 15.0] {
-    walls(edit sketch, span.from.frame.moved(x, left, -0.5), bulk(0.3, 0.3, 2.6), sandstone)
-    block(
-      edit sketch,
-      span.from.frame.moved(x, left, 2.1),
-      bulk(0.37, 0.37, 0.12),
-      sandstone * 1.08,
-    )
+  for i in 0..8 {
+    post = span.from.frame.moved(2.5 * F64(i), left, 0.7)
+    walls(edit sketch, post, bulk(0.04, 0.04, 1.15), railing)
   }
 }
 

@@ -22,10 +22,10 @@ pub fn Compartment.new(gaze: Gaze, screen: Pixel, darkness: F64) -> Compartment 
   }
 }
 
-// Whether a pixel shows the country and not the wall.
+// Whether a pixel shows the country and not the wall or a curtain.
 pub fn Compartment.is_window_at(self, spot: Pixel) -> Bool {
   if @is_leaning_out() { return true }
-  outline = @camera.outline(@opening(0.0))
+  outline = @camera.outline(@opening(0.0).map(corner => Point { ..corner, x: 0.94 * corner.x }))
   for i, from in outline {
     if (outline[(i + 1) % outline.size] - from).cross(spot - from) > 0.0 { return false }
   }
@@ -46,7 +46,7 @@ pub fn Compartment.shapes(self) -> List<Shape> {
   var shapes = moldings.map(
     ((extra, color)) => Shape.surround(@camera.outline(@opening(extra)), @lit(hex(u32(color))))
   )
-  for side in [-1.0, 1.0] { shapes.append(@curtain(side)) }
+  for side in [-1.0, 1.0] { shapes.append(@wall_panel(side) + @curtain(side)) }
   shapes.append(@tea_table())
   shapes
 }
@@ -65,6 +65,21 @@ fn Compartment.opening(self, extra: F64) -> List<Point> {
     x = (@half_width - radius) * (if corner is 0 | 3 { 1.0 } else { -1.0 })
     z = (@half_height - radius) * (if corner < 2 { 1.0 } else { -1.0 })
     point(x + (radius + extra) * angle.cos(), 0.0, z + (radius + extra) * angle.sin())
+  })
+}
+
+// An inlaid panel beside the window, which comes into view as she turns her head.
+fn Compartment.wall_panel(self, side: F64) -> List<Shape> {
+  [(0.0, 0x2c1a12), (0.005, 0xb88c48), (0.008, 0x6a3c24)].map(((inset, color)) => {
+    (near, far) = (side * (1.2 * @half_width + inset), side * (1.2 * @half_width + 0.5 - inset))
+    top = 0.8 * @half_height - inset
+    corners = [
+      point(near, 0.0, -top),
+      point(far, 0.0, -top),
+      point(far, 0.0, top),
+      point(near, 0.0, top),
+    ]
+    Shape.polygon(@camera.outline(corners), @lit(hex(u32(color))))
   })
 }
 
@@ -160,11 +175,11 @@ fn Compartment.lamp(self, lamp: Cutout) -> List<Shape> {
 test "the wall takes the edge of the picture, and more of it as she turns her head" {
   screen = Pixel { x: 1200.0, y: 700.0 }
   ahead = Compartment(Gaze {}, screen, 0.0)
-  expect ahead.is_window_at(Pixel { x: 1150.0, y: 350.0 })
-  expect not ahead.is_window_at(Pixel { x: 1170.0, y: 350.0 })
+  expect ahead.is_window_at(Pixel { x: 1120.0, y: 350.0 })
+  expect not ahead.is_window_at(Pixel { x: 1140.0, y: 350.0 })
   turned = Compartment(Gaze { turn: 0.4 }, screen, 0.0)
   expect turned.is_window_at(Pixel { x: 600.0, y: 350.0 })
-  expect not turned.is_window_at(Pixel { x: 1150.0, y: 350.0 })
+  expect not turned.is_window_at(Pixel { x: 1120.0, y: 350.0 })
 }
 
 test "the middle of the picture is always window" {

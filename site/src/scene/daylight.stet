@@ -25,11 +25,11 @@ fn palette(zenith: u32, horizon: u32, haze: u32, direct: u32, ambient: u32, clou
 
 // Each palette is for one height of the sun, from the dead of night to broad day.
 const palettes = [
-  (-0.3, palette(0x060b22, 0x1d2c52, 0x1a2748, 0x2c3a58, 0x26305a, 0x2f3b5e)),
-  (-0.11, palette(0x18204e, 0xa8647a, 0x4a4270, 0x000000, 0x504c7c, 0x74547c)),
-  (0.01, palette(0x44559a, 0xffa868, 0xb8849a, 0xb05828, 0x80708e, 0xffa890)),
-  (0.17, palette(0x4f86c6, 0xffe2b4, 0xc2bfd2, 0xb88c50, 0x9a9cb0, 0xfff0dc)),
-  (0.42, palette(0x3f86d4, 0xd8ecf4, 0xa9c8e4, 0x86784e, 0x9ca8ba, 0xffffff)),
+  (-0.3, palette(0x0a1230, 0x2c4270, 0x263860, 0x3c4c6c, 0x384670, 0x44527c)),
+  (-0.11, palette(0x18204e, 0xa8647a, 0x4a4270, 0x000000, 0x625c8c, 0x74547c)),
+  (0.01, palette(0x44559a, 0xffa868, 0xb8849a, 0xb05828, 0x94809a, 0xffa890)),
+  (0.17, palette(0x4f86c6, 0xffe2b4, 0xc2bfd2, 0xb88c50, 0xacaab8, 0xfff0dc)),
+  (0.42, palette(0x3f86d4, 0xd8ecf4, 0xa9c8e4, 0x70643c, 0xb2b8c4, 0xffffff)),
 ]
 
 pub data Daylight {

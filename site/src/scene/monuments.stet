@@ -14,7 +14,7 @@ const red_lead = hex(0xc8483a)
 
 // How tall a landmark is, in meters. A peak is part of the ground.
 pub table stature(kind: Kind) -> F64 {
-  :town       => 50.0
+  :town       => 42.0
   :village    => 27.0
   :castle     => 36.0
   :windmill   => 30.0
@@ -25,7 +25,7 @@ pub table stature(kind: Kind) -> F64 {
 
 pub fn draw_monument(edit sketch: Sketch, kind: Kind, frame: Frame, hours: F64) {
   match kind {
-    :town => church(edit sketch, frame, 24.0, Taper { sides: 8, foot: 4.6, top: 0.0, height: 26.0 })
+    :town => church(edit sketch, frame, 20.0, Taper { sides: 8, foot: 4.6, top: 0.0, height: 22.0 })
     :village =>
       church(edit sketch, frame, 21.0, Taper { sides: 4, foot: 6.4, top: 0.0, height: 6.0 })
     :castle => castle(edit sketch, frame)

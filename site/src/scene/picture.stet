@@ -9,7 +9,7 @@ import ./houses { Settlements }
 import ./landscape { draw_landscape }
 import ./shapes { Shape }
 import ./posts { draw_milepost, draw_telegraph }
-import ./rolling_stock { draw_train }
+import ./rolling_stock { draw_coaches, draw_train }
 import ./sights { Sight, draw_landmark }
 import ./sketch { Sketch, far_to_near }
 import ./sky
@@ -44,6 +44,7 @@ pub fn Scenery.compose(edit self, journey: Journey, gaze: Gaze, screen: Pixel) -
     picture.shapes.append(tunnels.inside(journey.route, chain, camera))
     var sketch = Sketch { camera, daylight: Daylight(0.0) }
     draw_mileposts(edit sketch, journey, 3)
+    draw_coaches(edit sketch, journey.route, chain, are_underground: true)
     picture.shapes.append(far_to_near(take sketch.layers))
     picture.sights.clear()
   }

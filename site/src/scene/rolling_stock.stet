@@ -16,12 +16,19 @@ const maroon = hex(0x8c2c30)
 const cream = hex(0xf4e4bc)
 const charcoal = hex(0x34343a)
 
-pub fn draw_train(edit sketch: Sketch, route: Route, chain: F64) {
+// Draws the coaches that are in a tunnel, or those that aren't.
+pub fn draw_coaches(edit sketch: Sketch, route: Route, chain: F64, are_underground: Bool) {
   for coach in -coaches_behind..=coaches_ahead {
     at = chain + F64(coach) * coach_chains
-    if route.work_at(at) != :tunnel { draw_coach(edit sketch, frame_at(route, at)) }
+    if (route.work_at(at) == :tunnel) == are_underground {
+      draw_coach(edit sketch, frame_at(route, at))
+    }
   }
+}
 
+// Draws as much of the train as is in the open.
+pub fn draw_train(edit sketch: Sketch, route: Route, chain: F64) {
+  draw_coaches(edit sketch, route, chain, are_underground: false)
   if route.work_at(chain + engine_chains) != :tunnel {
     draw_engine(edit sketch, frame_at(route, chain + engine_chains))
   }

@@ -36,10 +36,12 @@ pub fn draw_landmark(
     return none
   }
 
-  // Far buildings are drawn larger than life, as the eye picks them out.
+  // Far buildings are drawn larger and clearer than life, as the eye picks them out.
   origin = point(x, y, max(0.0, try terrain.height_at(x, y)))
-  frame = Frame { origin, along: point(1.0, 0.0, 0.0), scale: 1.0 + distance / 3000.0 }
+  frame = Frame { origin, along: point(1.0, 0.0, 0.0), scale: 1.0 + distance / 2200.0 }
+  sketch.haziness = 0.45
   draw_monument(edit sketch, landmark.kind, frame, hours)
+  sketch.haziness = 1.0
 
   foot = try sketch.camera.project(origin)
   top = try sketch.camera.project(frame.at(0.0, 0.0, stature(landmark.kind)))

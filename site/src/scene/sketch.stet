@@ -14,6 +14,7 @@ pub data Sketch {
   daylight: Daylight,
   // How far away the thing that's being added is, in meters.
   distance: F64 = 0.0,
+  haziness: F64 = 1.0,
   layers: List<Layer> = [],
   reflections: List<Layer> = [],
 }
@@ -40,14 +41,17 @@ pub fn Sketch.begin(edit self, place: Point, radius: F64) -> Bool {
 }
 
 pub fn Sketch.shade(self, color: Color, exposure: F64) -> Ink {
-  ink(@daylight.shade(color, exposure, @distance))
+  ink(@daylight.shade(color, exposure, @distance * @haziness))
 }
 
 // The ink for a flat face whose corners run counterclockwise, or none if it's seen from behind.
 pub fn Sketch.face_ink(self, corners: [Point], color: Color) -> Ink? {
   normal = (corners[1] - corners[0]).cross(corners[2] - corners[0])
   if normal.dot(@camera.eye - corners[0]) <= 0.0 { return none }
-  @shade(color, normal.dot(@daylight.light) / normal.length())
+  facing = normal.dot(@daylight.light) / normal.length()
+
+  // A wall that's turned from the sun still catches some light off the ground.
+  @shade(color, if normal.z.abs() < 1e-6 { 0.45 + 0.5 * facing } else { facing })
 }
 
 pub fn Sketch.face(edit self, corners: [Point], color: Color) {

@@ -24,7 +24,7 @@ pub fn draw_station(edit sketch: Sketch, route: Route, stop: Stop) {
   if not sketch.begin(middle.origin, 70.0) or sketch.distance > 1500.0 { return }
   is_near = sketch.distance < 350.0
   for side in [-1.0, 1.0] {
-    draw_booking_hall(edit sketch, middle.moved(-19.0 * side, 19.0 * side, -0.6))
+    draw_booking_hall(edit sketch, middle.moved(-27.0 * side, 18.0 * side, -0.6))
     if not is_near { continue }
     for chain in max(route.line.first().chain, stop.chain - 3)..min(
       route.line.last().chain,
@@ -67,8 +67,20 @@ fn draw_platform(edit sketch: Sketch, span: Span, side: F64) {
   }
 
   if sketch.distance > 20.0 { return }
+  draw_flagstones(edit sketch, span, side)
   for i in 0..67 {
     panel(edit sketch, fence.moved(0.3 * F64(i), 0.0, 0.0), 0.12, 0.9, paint)
+  }
+}
+
+fn draw_flagstones(edit sketch: Sketch, span: Span, side: F64) {
+  for i in 0..60 {
+    if (i / 5 + i % 5) % 2 == 0 { continue }
+    (from, left) = (F64(i / 5) / 12.0, side * (4.8 + 1.7 * F64(i % 5)) - 0.85)
+    corners = [(0.0, 0.0), (1.0, 0.0), (1.0, 1.7), (0.0, 1.7)]
+    flag =
+      corners.map(((along, across)) => span.at(from + along / 12.0, left + across, platform_height))
+    sketch.face(flag, hex(0xb8ac98))
   }
 }
 

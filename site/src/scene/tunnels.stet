@@ -60,12 +60,33 @@ pub fn inside(route: Route, chain: F64, camera: Camera) -> List<Shape> {
   for peg in floor(chain) - 5..=floor(chain) + 5 {
     if route.work_at(F64(peg)) != :tunnel { continue }
     for side in [-half_bore, half_bore] {
-      lamp =
-        cutout_at(camera, frame_at(route, F64(peg) + 0.5).at(0.0, side, 3.2), 2.0) else continue
-      shapes.push(lamp.glow(0.0, 0.0, 1.0, ink(hex(0xe89038), opacity: 0.55)))
-      shapes.push(lamp.oval(0.0, 0.0, 0.05, 0.035, ink(hex(0xffe6b0))))
+      wall = frame_at(route, F64(peg) + 0.5).moved(0.0, side, 3.2)
+      lamp = cutout_at(camera, wall.origin, 2.4) else continue
+      shapes.push(lamp.glow(0.0, 0.0, 1.0, ink(hex(0xe89038), opacity: 0.6)))
+      if (peg - floor(chain)).abs() <= 1 { shapes.append(mortar(wall, camera)) }
+      shapes.push(lamp.oval(0.0, 0.0, 0.04, 0.03, ink(hex(0xffe6b0))))
     }
   }
 
   shapes
+}
+
+// The joints between the stones round a lamp, which show dark against its glow.
+fn mortar(wall: Frame, camera: Camera) -> List<Shape> {
+  var joints = List<Shape>()
+  for course in -6..6 {
+    z = 0.3 * F64(course)
+    joints.push(joint(wall.moved(-2.6, 0.0, z), 5.2, 0.02, camera))
+    for stone in -3..3 {
+      x = 0.7 * F64(stone) + 0.35 * F64(course.floor_mod(2))
+      joints.push(joint(wall.moved(x, 0.0, z), 0.02, 0.3, camera))
+    }
+  }
+
+  joints
+}
+
+fn joint(corner: Frame, width: F64, height: F64, camera: Camera) -> Shape {
+  corners = [(0.0, 0.0), (width, 0.0), (width, height), (0.0, height)]
+  :polygon(camera.outline(corners.map(((x, z)) => corner.at(x, 0.0, z))), ink(soot, opacity: 0.5))
 }
