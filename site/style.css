@@ -108,7 +108,8 @@
 /* The guide */
 
 .guide { width: 34rem }
-.guide h2 { margin: 0 }
+.guide h2 { margin: 0; font: italic 1.45rem var(--serif) }
+.guide p { margin-bottom: 0.9rem }
 
 /* On a narrow screen the diary lies under the window, and the bar has a row for the controls. */
 
@@ -120,6 +121,7 @@
 @media (width < 640px) {
   .carriage { --diary-width: 100%; grid-template: "pane" minmax(0, 1fr) "side" fit-content(46%) "bar" auto / 100% }
   .bar { padding-inline: 0.6rem }
+  .bar .section { margin-bottom: 0 }
   .progress { width: 100% }
   .controls { gap: 0.25rem }
   .controls button { padding-inline: 0.55rem }

@@ -4,12 +4,14 @@ import ./journey { Journey }
 
 with test_tabs
 
-test "the window opens on land under a blue morning sky" {
+test "the window opens on a castle and a far church, under a blue morning sky" {
   tab = open_tab("/")
   wait(100ms)
+  expect tab.count(css(".marker[aria-label^='Castle']")) == 1
+  expect tab.count(css(".marker[aria-label^='Town church']")) == 1
   sky = tab.color_at(css(".pane canvas"), 400.0, 90.0)
   expect sky.b > 170 and sky.b > sky.r
-  ground = tab.color_at(css(".pane canvas"), 400.0, 520.0)
+  ground = tab.color_at(css(".pane canvas"), 800.0, 530.0)
   expect ground.g > ground.b + 20
 }
 

@@ -10,7 +10,7 @@ import ./railway/train { Train }
 // The passenger joins the train a little way past the second station, so that there's line behind.
 const first_town = 2
 const boarding_chains = 60
-const boarding_hour = 7.2
+const boarding_hour = 7.95
 
 // The train moves in steps of at most this many seconds, so that it brakes the same at any pace.
 const longest_step = 0.25

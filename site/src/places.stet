@@ -4,8 +4,9 @@ import ./gaze { Side }
 import ./journey { Bookmark, Journey }
 import ./land/country { LineNumber }
 
-// `line` is the one that she was on last.
-pub data Places { line: LineNumber = 1, side: Side = :right, bookmarks: Map<Int, Bookmark> = Map() }
+// `line` is the one that she was on last. A first visit opens on a lake, a castle, and a far
+// church that will be the second stop.
+pub data Places { line: LineNumber = 22, side: Side = :left, bookmarks: Map<Int, Bookmark> = Map() }
 Places is Json
 
 pub fn Places.board(self, line: LineNumber) -> Journey {

@@ -23,9 +23,9 @@ pub type Landmark {
   pub readonly x: Int,
   pub readonly y: Int,
 }
-  // A landmark stands well inside its own plot, so no position ever has two names.
-  claim 300 <= @x - @plot.column * plot_meters <= 1700
-  claim 300 <= @y - @plot.row * plot_meters <= 1700
+  // A landmark stands inside its own plot, so no position ever has two names.
+  claim 0 <= @x - @plot.column * plot_meters < plot_meters
+  claim 0 <= @y - @plot.row * plot_meters < plot_meters
 
 pub proof fn one_plot_to_a_position(a: Landmark, b: Landmark) {
   claim if a.x == b.x and a.y == b.y { a.plot == b.plot }
@@ -68,14 +68,15 @@ fn choose(country: Country, plot: Plot) -> (Kind, Site)? {
 
   luck = country.dice_for(:landmarks).at(plot.column, plot.row).throw(0)
   if luck > 0.7 and plot.headland(country) is some(site) { return (:lighthouse, site) }
-  if plot.summit(country) is some(site) {
+  if plot.peak(country) is some(site) { return (:peak, site) }
+  if plot.summit(country) is some(site) and site.has_room() {
     height = plot.height_at(country, site)
-    if height > 450.0 { return (:peak, site) }
-    if height > 75.0 and luck < 0.6 {
+    if height > 450.0 { return none }
+    if height > 75.0 and luck < 0.7 {
       return (if luck < 0.42 { :castle } else { :stones }, site)
     }
 
-    if height > 15.0 and luck < 0.5 { return (:windmill, site) }
+    if height > 15.0 and luck < 0.6 { return (:windmill, site) }
   }
 
   site = plot.town_site(country)

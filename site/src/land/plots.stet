@@ -9,12 +9,17 @@ pub const plot_meters = 2000
 pub data Plot { column: Int, row: Int }
 Plot is Json
 
-// A site keeps away from its plot's edges, so that neighboring landmarks never touch.
+// A building keeps this far from its plot's edges, so that neighbors never touch. A peak is
+// wherever the land puts it.
 const margin = 300
-type Offset = Int where margin <= it <= plot_meters - margin
+type Offset = Int where 0 <= it < plot_meters
 
 // A spot in a plot, in meters from its southwest corner.
 pub data Site { east: Offset, north: Offset }
+
+pub fn Site.has_room(self) -> Bool {
+  margin <= min(@east, @north) and max(@east, @north) <= plot_meters - margin
+}
 
 pub fn Plot.x_of(self, site: Site) -> Int { @column * plot_meters + site.east }
 pub fn Plot.y_of(self, site: Site) -> Int { @row * plot_meters + site.north }
@@ -54,6 +59,28 @@ pub fn Plot.summit(self, country: Country) -> Site? {
 
     if here == start { return here }
   }
+}
+
+// Far mountains are drawn through heights that are taken this many meters apart.
+const peak_grid = 512
+
+// A mountain's top. It's on that grid, so that it's at the tip of the mountain as that's drawn.
+pub fn Plot.peak(self, country: Country) -> Site? {
+  for east in (-@column * plot_meters).floor_mod(peak_grid)..plot_meters by peak_grid {
+    for north in (-@row * plot_meters).floor_mod(peak_grid)..plot_meters by peak_grid {
+      site = Site { east, north }
+      if is_peak(country, F64(@x_of(site)), F64(@y_of(site))) { return site }
+    }
+  }
+
+  none
+}
+
+fn is_peak(country: Country, x: F64, y: F64) -> Bool {
+  height = country.height(x, y)
+  steps = [-1.0, -0.5, 0.0, 0.5, 1.0].map(step => step * F64(peak_grid))
+  height > 450.0
+    and steps.all(east => steps.all(north => country.height(x + east, y + north) <= height))
 }
 
 // How badly a site suits a town, which wants ground that's flat, dry and not far above the water.

@@ -1,5 +1,7 @@
 .diary {
   grid-area: side;
+  display: flex;
+  flex-direction: column;
   width: var(--diary-width);
   overflow-y: auto;
   padding: 0 1.1rem 1rem;

@@ -4,7 +4,7 @@ import ../words { distance_in_words }
 import ./notebook
 
 // A marker stays this many pixels below the top of the picture, however tall its landmark is.
-const headroom = 110.0
+const headroom = 76.0
 
 pub view Markers() {
   <div class="markers" role="group" aria-label="Landmarks in view" tabindex="-1">

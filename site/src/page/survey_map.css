@@ -24,3 +24,6 @@ figcaption { display: flex; flex-wrap: wrap; justify-content: space-between; mar
 .key.cutting::before { border-top: 4px solid #d8a830 }
 .key.tunnel::before { border-top: 2px dotted var(--ink) }
 .key.trial::before { border-top: 1px solid #6c584099 }
+
+/* On a phone the map would fill the diary, so the entries come first. */
+@media (width < 640px) { figure { order: 1; margin-top: 0.7rem } }
