@@ -72,10 +72,16 @@ fn animate(canvas: HTMLCanvasElement) {
     if painted == subject or min(screen.x, screen.y) < 50.0 { continue }
     painted = subject
     fit(canvas, pen, screen)
-    picture = ride.look_out(screen)
-    paint(pen, picture.shapes, screen)
-    notebook.observe(picture.sights)
+    draw_frame(pen, screen)
   }
+}
+
+fn draw_frame(pen: CanvasRenderingContext2D, screen: Pixel) {
+  began = Clock.monotonic()
+  picture = ride.look_out(screen)
+  paint(pen, picture.shapes, screen)
+  ride.adjust_detail(Clock.monotonic() - began)
+  notebook.observe(picture.sights)
 }
 
 fn fit(canvas: HTMLCanvasElement, pen: CanvasRenderingContext2D, screen: Pixel) {

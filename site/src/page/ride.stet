@@ -42,6 +42,8 @@ pub fn pass_time(seconds: F64) {
 
 pub fn look_out(screen: Pixel) -> Picture { @scenery.compose(@journey, head.gaze, screen) }
 
+pub fn adjust_detail(took: Duration) { @scenery.adjust_detail(took) }
+
 fn save_place() {
   (line, side, bookmark) = (@journey.number, head.wanted.side, @journey.bookmark())
   @places.change(it => it.keep(line, side, bookmark))

@@ -33,7 +33,7 @@ table nearest_quarter(is_east: Bool, is_north: Bool) -> Int {
 }
 
 fn Landscape.draw_tile(edit self, edit sketch: Sketch, tile: Tile) {
-  surface = tile.surface(sketch.camera.eye)
+  surface = tile.surface(sketch.camera.eye, sketch.detail)
   for prop in tile.props {
     foot = point(prop.x, prop.y, height_on(surface, prop.x, prop.y))
     if foot.z < 0.3 or @hides_top(sketch, foot, prop.height) { continue }
@@ -64,7 +64,7 @@ fn Landscape.draw_ground(edit self, edit sketch: Sketch, tile: Tile, surface: [P
   half = tile.size / 2.0
   sketch.distance =
     length((tile.center.x - eye.x).abs() + half, (tile.center.y - eye.y).abs() + half)
-  likeness = tile.likeness(map_distance(tile.center, eye) - half)
+  likeness = tile.likeness((map_distance(tile.center, eye) - half) / sketch.detail)
   (southeast, northwest) =
     ([surface[0], surface[1], surface[2]], [surface[0], surface[2], surface[3]])
   first = sketch.face_ink(southeast, tile.southeast.color.mix(tile.southeast.inherited, likeness))

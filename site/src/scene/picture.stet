@@ -5,6 +5,7 @@ import ../railway/mileposts { mileposts_between }
 import ./camera { Camera, Pixel }
 import ./compartment { Compartment }
 import ./daylight { Daylight }
+import ./detail { adjusted, full_detail }
 import ./houses { Settlements }
 import ./landscape { draw_landscape }
 import ./shapes { Shape }
@@ -23,14 +24,16 @@ import ./water
 pub data Picture { camera: Camera, shapes: List<Shape>, sights: List<Sight> }
 
 // What's kept from one picture to the next, since it's slow to work out.
-pub type Scenery { terrain: Terrain, settlements: Settlements }
+pub type Scenery { terrain: Terrain, settlements: Settlements, detail: F64 = full_detail }
 
 pub fn Scenery.new() -> Scenery { Scenery { terrain: Terrain(), settlements: Settlements() } }
+
+pub fn Scenery.adjust_detail(edit self, took: Duration) { @detail = adjusted(@detail, took) }
 
 pub fn Scenery.compose(edit self, journey: Journey, gaze: Gaze, screen: Pixel) -> Picture {
   chain = journey.train.chain
   camera = gaze.outdoors(screen, journey.place(), journey.route.direction_at(chain))
-  @terrain.center_on(journey.route, camera.eye)
+  @terrain.center_on(journey.route, camera.eye, detail: @detail)
   is_underground = journey.route.work_at(chain) == :tunnel
   sees_daylight =
     not is_underground or tunnels.mouth_in_sight(journey.route, chain, camera) is not none
@@ -58,7 +61,7 @@ pub fn Scenery.compose(edit self, journey: Journey, gaze: Gaze, screen: Pixel) -
 
 fn Scenery.open_country(edit self, journey: Journey, camera: Camera) -> Picture {
   daylight = Daylight(journey.hours)
-  var sketch = Sketch { camera, daylight }
+  var sketch = Sketch { camera, daylight, detail: @detail }
   landscape = draw_landscape(edit sketch, @terrain, journey.hours)
   landmarks = journey.atlas.landmarks()
   @settlements.center_on(journey.route, landmarks, camera.eye)

@@ -14,7 +14,7 @@ pub fn draw_prop(edit sketch: Sketch, prop: Prop, foot: Point, is_mirrored: Bool
   if not sketch.begin(foot, prop.height) { return }
 
   // It grows from nothing at the limit of its reach, so that it doesn't pop into view.
-  height = prop.height * ease(prop.reach, 0.75 * prop.reach, sketch.distance)
+  height = prop.height * ease(prop.reach, 0.75 * prop.reach, sketch.distance / sketch.detail)
   var cutout = cutout_at(sketch.camera, foot, height) else return
   if cutout.pixels() < 1.5 { return }
   if sketch.camera.relative(sketch.camera.eye + sketch.daylight.light).x < 0.0 {

@@ -4,6 +4,7 @@ import ../numbers { Point, floor, map_distance, point }
 import ./camera { Camera }
 import ./color { Color, Ink, ink }
 import ./daylight { Daylight }
+import ./detail { full_detail }
 import ./shapes { Shape }
 
 // Shapes are sorted by `depth`, which is in centimeters. Those of one depth keep their order.
@@ -12,6 +13,7 @@ pub data Layer { depth: Int, shape: Shape }
 pub data Sketch {
   camera: Camera,
   daylight: Daylight,
+  detail: F64 = full_detail,
   // How far away the thing that's being added is, in meters.
   distance: F64 = 0.0,
   haziness: F64 = 1.0,

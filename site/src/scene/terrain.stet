@@ -5,6 +5,7 @@ import ../numbers { Point, floor, length, map_distance, point, ramp }
 import ../railway/earthworks { finished_height }
 import ../railway/route { Route }
 import ./color { Color }
+import ./detail { full_detail }
 import ./ground_colors { ground_color }
 import ./scatter { Patch, Prop, scatter }
 
@@ -13,7 +14,7 @@ const largest_tile = 2048.0
 
 // A tile splits when it's nearer than this. The first is for the largest tiles, and each one after
 // it is for tiles of half the size. The smallest are 8 meters wide.
-const split_distances = [19_000.0, 16_000.0, 7500.0, 2400.0, 950.0, 400.0, 160.0, 60.0, 0.0]
+const split_distances = [28_000.0, 16_000.0, 7500.0, 2400.0, 950.0, 400.0, 160.0, 60.0, 0.0]
 
 // A corner's own height, and the height of the parent tile at that spot.
 pub data Corner { x: F64, y: F64, height: F64, inherited: F64 }
@@ -36,19 +37,26 @@ pub data Tile {
   settled_until: F64 = 0.0,
 }
 
-pub type Terrain { pub readonly tiles: List<Tile>, eye: Point = Point.zero(), traveled: F64 = 0.0 }
+pub type Terrain {
+  pub readonly tiles: List<Tile>,
+  eye: Point = Point.zero(),
+  traveled: F64 = 0.0,
+  detail: F64 = full_detail,
+}
 
 pub fn Terrain.new() -> Terrain { Terrain { tiles: [] } }
 
 // Splits and joins tiles to suit a viewer at `eye`, and puts the nearest first.
-pub fn Terrain.center_on(edit self, route: Route, eye: Point) {
-  @traveled += map_distance(eye, @eye)
+pub fn Terrain.center_on(edit self, route: Route, eye: Point, detail: F64 = full_detail) {
+  // A change of detail moves the distances at which tiles split, just as traveling does.
+  @traveled += map_distance(eye, @eye) + (detail - @detail).abs() * split_distances[0]
+  @detail = detail
   if @tiles.is_empty() or square_of(eye, 64.0) != square_of(@eye, 64.0) {
     @cover_the_view(route, eye)
   }
 
   @eye = eye
-  for edit tile in @tiles { tile.refine(route, eye, @traveled) }
+  for edit tile in @tiles { tile.refine(route, eye, @traveled, detail) }
 }
 
 fn Terrain.cover_the_view(edit self, route: Route, eye: Point) {
@@ -114,14 +122,14 @@ fn Half.new(route: Route, a: Point, b: Point, c: Point) -> Half {
   Half { cover, color, inherited: color }
 }
 
-fn Tile.refine(edit self, route: Route, eye: Point, traveled: F64) {
+fn Tile.refine(edit self, route: Route, eye: Point, traveled: F64, detail: F64) {
   if traveled < @settled_until { return }
-  excess = gap(@center, @size, eye) - split_distances[@level]
+  excess = gap(@center, @size, eye) - detail * split_distances[@level]
   @settled_until = traveled + excess.abs()
   if excess >= 0.0 { return @quarters.clear() }
   if @quarters.is_empty() { @quarters = @corners.map(corner => @quarter(route, corner)) }
   for edit quarter in @quarters {
-    quarter.refine(route, eye, traveled)
+    quarter.refine(route, eye, traveled, detail)
     @settled_until = min(@settled_until, quarter.settled_until)
   }
 }
@@ -164,21 +172,22 @@ pub fn Tile.likeness(self, distance: F64) -> F64 {
 }
 
 // The corners as they're seen from `eye`. The farthest ground sinks below the horizon.
-pub fn Tile.surface(self, eye: Point) -> List<Point> {
+pub fn Tile.surface(self, eye: Point, detail: F64) -> List<Point> {
   @corners.map(corner => {
     distance = length(corner.x - eye.x, corner.y - eye.y)
-    height = corner.height + (corner.inherited - corner.height) * @likeness(distance)
+    height = corner.height + (corner.inherited - corner.height) * @likeness(distance / detail)
     point(corner.x, corner.y, height * (0.02 + 0.98 * ramp(farthest_ground, 12_000.0, distance)))
   })
 }
 
 // The height of the ground as it's drawn, or none if that spot is too far away to have a tile.
-pub fn Terrain.height_at(self, x: F64, y: F64) -> F64? {
-  height_among(@tiles, @eye, point(x, y, 0.0))
-}
+pub fn Terrain.height_at(self, x: F64, y: F64) -> F64? { @height_among(@tiles, point(x, y, 0.0)) }
 
-fn height_among(tiles: [Tile], eye: Point, spot: Point) -> F64? {
+fn Terrain.height_among(self, tiles: [Tile], spot: Point) -> F64? {
   tile = try tiles.first_where(it => gap(it.center, it.size, spot) == 0.0)
-  if tile.quarters.is_empty() { return height_on(tile.surface(eye), spot.x, spot.y) }
-  height_among(tile.quarters, eye, spot)
+  if tile.quarters.is_empty() {
+    return height_on(tile.surface(@eye, @detail), spot.x, spot.y)
+  }
+
+  @height_among(tile.quarters, spot)
 }

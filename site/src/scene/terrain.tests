@@ -1,4 +1,5 @@
 import ../journey { Journey }
+import ./detail { least_detail }
 
 fn drawn_height(terrain: Terrain, x: F64, y: F64) -> F64 {
   terrain.height_at(x, y) else panic("the ground has a hole")
@@ -20,6 +21,7 @@ test "tiles of different sizes meet without a crack" {
   eye = journey.place()
   var terrain = Terrain()
   terrain.center_on(journey.route, eye)
+  terrain.center_on(journey.route, eye, detail: each(full_detail, least_detail))
   for step in 0..1400 {
     y = F64((floor(eye.y / 8.0) + step) * 8)
     south = drawn_height(terrain, eye.x + 3.0, y - 0.001)
