@@ -32,3 +32,17 @@ test "on a phone, every control is on the screen and the window is still in view
 
   expect tab.bounding_box(css(".pane")).height > 200.0
 }
+
+test "the hint goes by itself" {
+  tab = open_at(Journey(1), :left, is_paused: true)
+  expect tab.is_visible(css(".hint"))
+  wait(25s)
+  expect not tab.is_visible(css(".hint"))
+}
+
+test "a passenger who presses things at random breaks nothing" {
+  set_time_limit(3m)
+  tab = open_at(Journey(22), :left)
+  tab.run_random_steps(40)
+  expect tab.count(css(".milepost")) == 1
+}

@@ -6,11 +6,19 @@ import ./notebook
 // A marker stays this many pixels below the top of the picture, however tall its landmark is.
 const headroom = 76.0
 
+var shows_hint = true
+
+// Someone who only wants to gaze shouldn't have to tap anything to be rid of the hint.
+task retire_hint {
+  await sleep(25s)
+  @shows_hint = false
+}
+
 pub view Markers() {
   <div class="markers" role="group" aria-label="Landmarks in view" tabindex="-1">
     for sight in notebook.in_view key sight.landmark.plot { <Marker sight={sight}/> }
   </div>
-  if notebook.current.entries.is_empty() {
+  if @shows_hint and notebook.current.entries.is_empty() {
     <p class="hint">"Drag to turn your head. Tap a ring to note a landmark."</p>
   }
 }

@@ -128,3 +128,17 @@ test "saved text that makes no sense gives a fresh journey and an empty diary" {
   start(tab).click("Diary")
   expect tab.is_visible(css(".blank")) and tab.has_text(css(".time"), "Day 1, early morning")
 }
+
+test "the far church on the first screen turns out to be the second stop" {
+  set_time_limit(3m)
+  name = Journey(22).route.stop(3).name
+  tab = start(open_blank_tab())
+  tab.click(css(".marker[aria-label^='Town church']"))
+  tab.click("16×")
+  expect becomes_true(1m, () => tab.has_text(css(".next-stop"), "Standing at {name}"))
+  tab.click("Diary")
+  lines = tab.texts(css(".diary article li span"))
+  expect tab.texts(titles)[0].ends_with(name) and lines[0] == "Noted 4.9 miles off to the left"
+  expect lines[1].starts_with("Seen again, ")
+  expect lines[lines.size - 1].starts_with("Stopped at its station, ")
+}

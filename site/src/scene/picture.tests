@@ -80,3 +80,25 @@ test "most towns' churches can be glimpsed from a seat over five minutes before 
 
   expect calls.size >= 8 and 2 * calls.count((_, was_early) => was_early) > calls.size
 }
+
+test "no hour, place or turn of the head gives the canvas a number that it can't draw" {
+  var journey = Journey(each(7, 22)), scenery = Scenery()
+  for step in 0..150 {
+    journey.advance(12.3)
+    (turn, tilt) = (F64(step % 11 - 5) * 0.29, F64(step % 7 - 3) * 0.1)
+    gaze = Gaze { side: Side.all[step % 2], turn, tilt, zoom: F64(1 + step % 3) }
+    expect scenery.compose(journey, gaze, screen).shapes.all(is_drawable)
+  }
+}
+
+fn is_drawable(shape: Shape) -> Bool {
+  match shape {
+    :polygon(outline, _) | :facet(outline, _) | :surround(outline, _) =>
+      outline.all(it => it.is_finite())
+    :oval(center, radius, _) | :glow(center, radius, _) =>
+      center.is_finite() and min(radius.x, radius.y) >= 0.0
+    :stroke(path, width, _) => path.all(it => it.is_finite()) and width >= 0.0
+    :wash(from, to, _) => (from + to).is_finite()
+    :lettering(_, center, across, down, _, _) => (center + across + down).is_finite()
+  }
+}
