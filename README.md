@@ -51,7 +51,7 @@ These are only tested:
 - That a landmark is painted on its true bearing from every angle, and each milepost with its number.
 - That most towns' churches can be seen over five minutes before the train stops there.
 - Which landmarks count as in view, and when one has reappeared.
-- The train's running, saving and resuming, the controls, the charts and every figure on the page.
+- The train's running, saving and resuming, the controls, the charts and the figures that it shows.
 
 ## Choices that you may notice
 

@@ -1,7 +1,7 @@
 // The sentences of a diary entry.
 import ../day { time_in_words }
 import ../land/country { Country }
-import ../land/landmarks { Landmark }
+import ../land/landmarks { Landmark, landmark_in }
 import ../land/plots { Plot }
 import ../numbers { round }
 import ../railway/route { chain_meters }
@@ -60,4 +60,15 @@ test "an arrival takes its place among the sightings" {
     "5.5 Stopped at its station, 5.0 miles later",
     "6.2 Seen again, 500 yards off to the right",
   ]
+}
+
+test "a peak's caption gives its height in feet" {
+  country = Country(1)
+  far_north = List.filled_by(30, column => Plot { column, row: 4 })
+  found = far_north.filter_map(plot => landmark_in(country, plot))
+  peak = found.first_where(it => it.kind == :peak) else panic("there's no peak")
+  noted = Sighting { chain: 0, hour: 42, side: :left, distance: 9000 }
+  feet = round(country.height(F64(peak.x), F64(peak.y)) * 3.28084).with_commas()
+  expect caption(country, peak, Entry { plot: peak.plot, noted })
+    == "Peak of {feet} feet · Day 2, dusk"
 }

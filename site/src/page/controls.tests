@@ -116,3 +116,24 @@ test "someone who asks for less motion boards a train that's paused" {
   tab.set_reduced_motion(true)
   expect start(tab).attribute("Pause", "aria-pressed") == "true"
 }
+
+test "a castle's ring is over its red roof, and both follow a drag and move against the arrow keys" {
+  tab = open_at(Journey(22), :left, is_paused: true)
+  first = castle_x(tab)
+  tab.point_at(pane, 600.0, 500.0)
+  tab.pointer_down()
+  tab.point_at(pane, 750.0, 500.0)
+  tab.pointer_up()
+  dragged = castle_x(tab)
+  tab.press("right")
+  expect dragged > first + 150.0 and castle_x(tab) < dragged - 100.0
+}
+
+fn castle_x(tab: BrowserTab) -> F64 {
+  wait(1s)
+  ring = tab.bounding_box(css(".marker[aria-label^='Castle']"))
+  x = ring.x + ring.width / 2.0
+  roof = tab.color_at(pane, x, ring.y + ring.height + 8.0)
+  expect roof.r > roof.g + 40
+  x
+}

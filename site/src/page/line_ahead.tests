@@ -19,7 +19,19 @@ test "the section shows a tunnel as far ahead as it is, with the mileposts and t
   expect (chains_to(tab, ".halt circle") + 1.0 - to_station).abs() < 1.0
 }
 
-test "the bar says when the train is on a bridge" {
-  tab = open_at(ridden_until(Journey(1), it => is_deep_in(it, :bridge)), :right, is_paused: true)
-  expect tab.texts(css(".underfoot"))[0].starts_with("On a bridge, ")
+test "the bar gives the work and the slope under the train" {
+  journey = ridden_until(Journey(22), it => is_deep_in(it, :bridge))
+  (track, chain) = (journey.route.line, journey.chain())
+  expect track.peg(chain + 1).rail - track.peg(chain).rail < -490
+  tab = open_at(journey, :right, is_paused: true)
+  expect tab.texts(css(".underfoot")) == ["On a bridge, falling 1 in 40"]
+}
+
+test "the section's ground is the country's, at 0.6 pixels to a meter" {
+  journey = ridden_until(Journey(1), it => is_deep_in(it, :tunnel))
+  tab = open_at(journey, :right, is_paused: true)
+  peg = journey.route.line.peg(journey.chain())
+  height = journey.route.country.height(F64(peg.x) / 1000.0, F64(peg.y) / 1000.0)
+  points = tab.attribute(css(".section .ground"), "points") else ""
+  expect points.contains(" 0.0,{(-0.6 * height).to_fixed(1)} ")
 }

@@ -102,3 +102,11 @@ fn is_drawable(shape: Shape) -> Bool {
     :lettering(_, center, across, down, _, _) => (center + across + down).is_finite()
   }
 }
+
+test "the side of a deep cutting hides the landmarks that were in view before it" {
+  var scenery = Scenery()
+  expect scenery.compose(Journey(1), Gaze {}, screen).sights.size > 1
+  journey = ridden_until(Journey(1), it => it.route.work_at(it.train.chain + 1.5) == :tunnel)
+  expect journey.route.work_at(journey.train.chain) == :cutting
+  expect scenery.compose(journey, Gaze {}, screen).sights.is_empty()
+}
