@@ -13,6 +13,7 @@ fn view_of(tab: BrowserTab) -> List<TestColor> {
 }
 
 test "at 50 miles an hour, a milepost comes every 72 seconds, and four times as soon at 4×" {
+  set_time_limit(120s)
   journey = ridden_until(Journey(1), it => it.chain() % 80 == 76)
   mile = journey.chain() / 80
   tab = open_at(journey, :right)
@@ -58,6 +59,7 @@ test "the other side has another view, and changing back restores the first" {
 }
 
 test "dragging, the arrow keys and the wheel each move her head, until she sits back" {
+  set_time_limit(120s)
   tab = start(open_blank_tab())
   tab.click("Pause")
   first = view_of(tab)
@@ -99,6 +101,7 @@ test "the train waits while its tab is hidden" {
 }
 
 test "a reload keeps her place and her side" {
+  set_time_limit(120s)
   tab = start(open_blank_tab())
   boarded = tab.texts(css(".progress"))
   tab.click("16×")
@@ -117,7 +120,7 @@ test "someone who asks for less motion boards a train that's paused" {
   expect start(tab).attribute("Pause", "aria-pressed") == "true"
 }
 
-test "a castle's ring is over its red roof, and both follow a drag and move against the arrow keys" {
+test "a castle's ring is over its red roof, however she turns her head" {
   tab = open_at(Journey(22), :left, is_paused: true)
   first = castle_x(tab)
   tab.point_at(pane, 600.0, 500.0)

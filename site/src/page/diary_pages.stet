@@ -42,7 +42,8 @@ pub view DiaryPages() {
     <SurveyMap/>
     if notebook.current.entries.is_empty() {
       <p class="blank">
-        "Nothing yet. Tap a far church, and watch for it: it may be a station further down the line."
+        "Nothing yet. Tap a far church, and watch for it: "
+        "it may be a station further down the line."
       </p>
     }
     for i, entry in notebook.current.newest_first() {

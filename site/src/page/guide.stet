@@ -62,7 +62,8 @@ view ChangeTrains(on.board) {
       "Line number"
       <input inputmode="numeric" value={edit @chosen}/>
       <small>
-        "You’re on line {ride.journey.number}. Each line has its own country, and keeps your place and your diary."
+        "You’re on line {ride.journey.number}. Each line has its own country, "
+        "and keeps your place and your diary."
       </small>
     </label>
     <footer>

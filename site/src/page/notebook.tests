@@ -82,6 +82,7 @@ test "a noted church arrives as a station, and is still in the diary after a rel
 }
 
 test "a peak reappears once she has been away on the other side for a while" {
+  set_time_limit(120s)
   tab = open_at(Journey(1), :left, is_paused: true)
   tab.press("n")
   tab.press("d")

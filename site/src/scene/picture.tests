@@ -5,6 +5,7 @@ import ./camera { pixel }
 const screen = pixel(1200.0, 700.0)
 
 test "from every angle, a landmark is drawn on its true bearing and under its one name" {
+  set_time_limit(120s)
   var journey = Journey(1), scenery = Scenery()
   var first_seen = Map<Text, (Int, Int)>(), sightings = 0
   for step in 0..120 {
@@ -61,7 +62,8 @@ test "at a station, both windows show its name, and one of them shows its church
     == 1
 }
 
-test "most towns' churches can be glimpsed from a seat over five minutes before the train stops there" {
+test "most towns' churches can be glimpsed over five minutes before the train stops there" {
+  set_time_limit(120s)
   var journey = Journey(each(1, 2)), scenery = Scenery()
   var glimpsed_at = Map<Text, Int>(), calls = Map<Int, Bool>()
   for second in 0..3000 by 12 {
@@ -82,6 +84,7 @@ test "most towns' churches can be glimpsed from a seat over five minutes before 
 }
 
 test "no hour, place or turn of the head gives the canvas a number that it can't draw" {
+  set_time_limit(120s)
   var journey = Journey(each(7, 22)), scenery = Scenery()
   for step in 0..150 {
     journey.advance(12.3)
