@@ -34,7 +34,15 @@ pub fn scatter(route: Route, patch: Patch) -> List<Prop> {
 
   if patch.cover == :farm { props.append(hedgerows(route, patch, dice.fork(10))) }
   if patch.size <= 32.0 { props.append(undergrowth(route, patch, dice.fork(11))) }
-  props.filter(prop => route.approach(prop.x, prop.y, prop.species.clearance) is none)
+  props.filter(prop => not is_in_the_way(route, prop))
+}
+
+// Nothing grows on the line, and no tree hides a town's church from its platform.
+fn is_in_the_way(route: Route, prop: Prop) -> Bool {
+  if route.approach(prop.x, prop.y, prop.species.clearance) is not none { return true }
+  prop.height > 5.0 and route.stops.any(stop => {
+    (prop.x - F64(stop.church.x)).abs() < 45.0 and (prop.y - F64(stop.church.y)).abs() < 160.0
+  })
 }
 
 fn tree_count(patch: Patch) -> F64 {

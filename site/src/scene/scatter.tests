@@ -20,3 +20,10 @@ test "a farm's hedges grow on the edges of its fields" {
   props = scatter(Journey(1).route, field)
   expect props.size == 6 and props.all(prop => prop.x == 0.5 or prop.y == 64_000.5)
 }
+
+test "no tree grows between a station and its church" {
+  journey = Journey(each(1, 22))
+  church = journey.stop().church.foot(journey.route.country)
+  center = church.mix(journey.route.place_at(F64(journey.stop().chain)), 0.4)
+  expect scatter(journey.route, Patch { center, size: 64.0, cover: :wood, reach: 900.0 }).is_empty()
+}
