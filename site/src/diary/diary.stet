@@ -29,6 +29,19 @@ pub type Diary { pub readonly entries: List<Entry> }
   claim every later in 0..@entries.size {
     every earlier in 0..later { @entries[earlier].plot != @entries[later].plot }
   }
+  // Only crossing out ever loses anything that she has written, whatever methods are added later.
+  claim every method except [cross_out] { loses_nothing(old self, self) }
+
+spec fn loses_nothing(before: Diary, after: Diary) -> Bool {
+  before.entries.size <= after.entries.size and every i, was in before.entries {
+    now = after.entries[i]
+    now.plot == was.plot
+      and now.noted == was.noted
+      and was.again.size <= now.again.size
+      and now.again[..was.again.size] == was.again
+      and (was.arrival is none or now.arrival == was.arrival)
+  }
+}
 
 pub Diary is Json
 
@@ -61,6 +74,17 @@ spec fn differs_only_in(before: Diary, after: Diary, plot: Plot) -> Bool {
 // further along the line than its last sighting, as can happen in a second tab.
 pub fn Diary.see_again(edit self, plot: Plot, sighting: Sighting) -> Bool {
   claim differs_only_in(old self, self, plot)
+  claim result == any was in old @entries {
+    was.plot == plot and sighting.chain > (was.again.last() else was.noted).chain
+  }
+
+  claim every i, was in old @entries {
+    if result and was.plot == plot {
+      @entries[i].again == was.again + [sighting] and @entries[i].arrival == was.arrival
+    } else {
+      @entries[i] == was
+    }
+  }
 
   at = @entries.find_where(entry => entry.plot == plot) else return false
   if sighting.chain <= @entries[at].last_chain() { return false }
@@ -72,6 +96,17 @@ pub fn Diary.see_again(edit self, plot: Plot, sighting: Sighting) -> Bool {
 // on the way there, and this is news.
 pub fn Diary.arrive(edit self, plot: Plot, chain: Size) -> Bool {
   claim differs_only_in(old self, self, plot)
+  claim result == any was in old @entries {
+    was.plot == plot and was.arrival is none and was.noted.chain < chain
+  }
+
+  claim every i, was in old @entries {
+    if result and was.plot == plot {
+      @entries[i].arrival == chain and @entries[i].again == was.again
+    } else {
+      @entries[i] == was
+    }
+  }
 
   at = @entries.find_where(entry => entry.plot == plot) else return false
   if not @entries[at].awaits_arrival(chain) { return false }
@@ -82,11 +117,21 @@ pub fn Diary.arrive(edit self, plot: Plot, chain: Size) -> Bool {
 pub fn Diary.cross_out(edit self, plot: Plot) -> Entry? {
   claim not @has(plot)
   claim every entry in old @entries { entry.plot == plot or @entries.has(entry) }
+  claim every entry in @entries { (old @entries).has(entry) }
+
+  // The whole entry is handed back, so that Undo can restore it.
+  claim match result {
+    some(entry) => entry.plot == plot and (old @entries).has(entry)
+    none => @entries == old @entries
+  }
 
   @entries.remove(try @entries.find_where(entry => entry.plot == plot))
 }
 
 pub fn Diary.newest_first(self) -> List<Entry> {
+  claim is_permutation(result, @entries)
+  claim every i in 1..result.size { result[i - 1].noted.chain >= result[i].noted.chain }
+
   @entries.reversed().sorted_by(entry => -entry.noted.chain)
 }
 

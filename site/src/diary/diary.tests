@@ -37,3 +37,20 @@ test "an entry that's crossed out and put back has its old place" {
   _ = diary.add(entry)
   expect diary.newest_first().map(it => it.plot) == [church, mill]
 }
+
+test "a church that's seen before and after its station keeps both sightings and the arrival" {
+  var diary = two_entries()
+  _ = diary.see_again(church, at(90))
+  _ = diary.arrive(church, 300)
+  _ = diary.see_again(church, at(340))
+  whole = Entry { plot: church, noted: at(30), again: [at(90), at(340)], arrival: 300 }
+  expect diary.entry(church) == whole
+  crossed_out = diary.cross_out(church)
+  expect crossed_out == whole
+}
+
+test "of two landmarks that were noted from one spot, the later comes first" {
+  var diary = Diary()
+  for plot in [mill, church] { _ = diary.add(Entry { plot, noted: at(10) }) }
+  expect diary.newest_first().map(it => it.plot) == [church, mill]
+}
