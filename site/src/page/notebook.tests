@@ -143,3 +143,40 @@ test "the far church on the first screen turns out to be the second stop" {
   expect lines[1].starts_with("Seen again, ")
   expect lines[lines.size - 1].starts_with("Stopped at its station, ")
 }
+
+// These are in the form that the first version of the page saved.
+const old_places = `
+  {"line": 22, "side": "left", "bookmarks": [[22, {
+    "origin": {"town": 5, "peg":
+      {"chain": 1605, "x": 21012660, "y": 924150, "heading": 1, "ground": 33259, "rail": 34009}},
+    "train": {"chain": 1853.5, "town": 7, "speed": 22.35, "wait": 0},
+    "hours": 29.3}]]}
+  `
+
+const old_diaries = `
+  {"diaries": [[22, {"entries": [
+    {"plot": {"column": 3, "row": 0},
+     "noted": {"chain": 399, "hour": 7, "side": "left", "distance": 1720},
+     "again": []},
+    {"plot": {"column": 6, "row": 0},
+     "noted": {"chain": 400, "hour": 8, "side": "left", "distance": 7886},
+     "again": [{"chain": 1040, "hour": 14, "side": "right", "distance": 1287}],
+     "arrival": 973}]}]]}
+  `
+
+test "a diary and a place that were saved long ago still name the same things" {
+  tab = open_blank_tab()
+  tab.set_reduced_motion(true)
+  tab.store(:local, "places", old_places)
+  tab.store(:local, "diaries", old_diaries)
+  start(tab).click("Diary")
+  expect tab.texts(css(".milepost strong, .next-stop")) == ["23", "Silverwick in 3.0 miles"]
+  expect tab.texts(titles) == ["St Giles’s, Ashstead", "Penfield Castle"]
+  expect tab.texts(css(".pin-number")) == ["2", "1"] and tab.texts(css(".pin")) == ["2", "1"]
+  expect tab.texts(css(".diary article li")) == [
+    "Mile 5.0 Noted 4.9 miles off to the left",
+    "Mile 12.1 Stopped at its station, 7.2 miles later",
+    "Mile 13.0 Seen again, 0.8 miles off to the right",
+    "Mile 4.9 Noted 1.1 miles off to the left",
+  ]
+}
