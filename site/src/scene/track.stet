@@ -17,6 +17,12 @@ const half_bank = 4.2
 const bank_spread = 1.6
 
 pub fn draw_line(edit sketch: Sketch, route: Route) {
+  // Each span that's drawn has the work of its own peg, and isn't in a tunnel.
+  claim before draw_span(_, span) {
+    span.work != :tunnel
+      and any peg in route.line.pegs { peg.chain == span.chain and peg.work() == span.work }
+  }
+
   for peg in route.line.pegs[..route.line.pegs.size - 1] {
     if not sketch.begin(rail_point(peg), 45.0) or sketch.distance > farthest_works { continue }
     span = Span(route, peg.chain)
@@ -36,6 +42,12 @@ pub fn draw_line(edit sketch: Sketch, route: Route) {
 }
 
 fn draw_span(edit sketch: Sketch, span: Span) {
+  claim before draw_bridge(_, drawn) { identical(drawn, span) and span.work == :bridge }
+  claim before draw_bank(_, drawn) { identical(drawn, span) and span.work != :bridge }
+  claim if span.work == :bridge and (old sketch).camera.may_see(span.at(0.5, 0.0, 0.0), 28.0) {
+    draw_bridge called
+  }
+
   middle = span.at(0.5, 0.0, 0.0)
   if not begin_part(edit sketch, middle, 28.0, :formation) { return }
   if span.work == :bridge {

@@ -1,0 +1,85 @@
+import ../gaze { Gaze, widest_turn }
+import ../journey { Journey }
+import ../railway/line { Work }
+import ./camera { pixel }
+import ./helpers { Tint, sketch_from, tint_at }
+import ./lineside { frame_at }
+import ./picture { Scenery }
+import ./sketch { far_to_near }
+
+// What's painted over a place when the line is drawn by itself, with no country round it.
+fn tint_from(route: Route, eye: Point, place: Point) -> Tint {
+  var sketch = sketch_from(eye, place)
+
+  // The view is narrow, so that there's little else to draw.
+  sketch.camera.width = 2.0
+  draw_line(edit sketch, route)
+  tint_at(far_to_near(sketch.layers), sketch.camera, place)
+}
+
+test "from the side, a bridge is stone or iron, a bank is grass, and a tunnel shows nothing" {
+  route = Journey(each(1, 22)).route
+  var seen = Set<Work>()
+  for chain in 1..route.line.last().chain - 1 {
+    middle = frame_at(route, F64(chain) + 0.5)
+    side = if chain % 2 == 0 { 1.0 } else { -1.0 }
+    flank = tint_from(route, middle.at(0.0, 40.0 * side, -0.62), middle.at(0.0, 0.0, -0.62))
+    work = route.line.peg(chain).work()
+    seen.add(work)
+    match work {
+      :bridge => expect flank == :warm
+      :embankment => expect flank == :green
+      :tunnel => expect flank == :blank
+      // A low bank may lead up to an embankment.
+      :level | :cutting => expect flank is :blank | :green
+    }
+  }
+
+  expect seen.size == Work.all.size
+}
+
+test "a portal faces out from each end of each tunnel, and from no other peg" {
+  route = Journey(each(1, 22)).route
+  var portals = 0
+  for chain in 1..route.line.last().chain {
+    peg = frame_at(route, F64(chain))
+    (behind, ahead) = (route.line.peg(chain - 1).work(), route.line.peg(chain).work())
+    for (way, outside, inside) in [(-1.0, behind, ahead), (1.0, ahead, behind)] {
+      // Looking up and across, she can't see a portal that's at any other peg.
+      mouth = tint_from(route, peg.at(3.0 * way, 3.0, 0.0), peg.at(0.0, 0.0, 5.0))
+      expect (mouth == :black) == (inside == :tunnel and outside != :tunnel)
+      if mouth == :black { portals += 1 }
+    }
+  }
+
+  expect portals >= 2
+}
+
+test "a viaduct can be seen from a mile away" {
+  route = Journey(22).route
+  middle = frame_at(route, 399.5)
+  expect route.line.peg(399).work() == :bridge
+  expect tint_from(route, middle.at(0.0, 1609.0, -0.62), middle.at(0.0, 0.0, -0.62)) == :warm
+}
+
+test "leaning out on a ride, she sees each work that the survey chose" {
+  set_time_limit(120s)
+  var journey = Journey(each(1, 22)), scenery = Scenery(), seen = Set<Work>()
+  for chain in journey.chain() + 1..journey.chain() + 500 by 2 {
+    while journey.chain() < chain { journey.advance(0.05) }
+    (route, peg) = (journey.route, journey.route.line.peg(chain))
+    if route.stops.any(stop => (stop.chain - chain).abs() <= 5) { continue }
+    picture =
+      scenery.compose(journey, Gaze { side: :left, turn: widest_turn }, pixel(1200.0, 700.0))
+    middle = frame_at(route, F64(chain) + 0.5)
+    lineside = tint_at(picture.shapes, picture.camera, middle.at(0.0, 4.2, 0.2))
+    seen.add(peg.work())
+    match peg.work() {
+      :bridge => expect lineside == :warm
+      :tunnel => expect lineside == :black
+      :level | :cutting | :embankment => expect lineside == :green
+    }
+  }
+
+  expect seen.size == Work.all.size
+}
