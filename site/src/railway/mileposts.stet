@@ -1,7 +1,9 @@
 // A milepost stands at every eightieth peg.
 import ./line { chains_per_mile }
 
-pub data Milepost { key mile: Int, chain: Int }
+// No other file can make a post, or move one.
+pub type Milepost { pub readonly mile: Int, pub readonly chain: Int }
+  claim @chain == @mile * 80
 
 // The mileposts from one chain up to, but not including, another.
 pub fn mileposts_between(from: Size, to: Size) -> List<Milepost> {

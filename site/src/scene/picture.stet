@@ -1,7 +1,7 @@
 // Puts together all that the passenger sees at one moment.
 import ../gaze { Gaze }
 import ../journey { Journey }
-import ../railway/mileposts { mileposts_between }
+import ../railway/mileposts { Milepost, mileposts_between }
 import ./camera { Camera, Pixel }
 import ./compartment { Compartment }
 import ./daylight { Daylight }
@@ -31,6 +31,11 @@ pub fn Scenery.new() -> Scenery { Scenery { terrain: Terrain(), settlements: Set
 pub fn Scenery.adjust_detail(edit self, took: Duration) { @detail = adjusted(@detail, took) }
 
 pub fn Scenery.compose(edit self, journey: Journey, gaze: Gaze, screen: Pixel) -> Picture {
+  // No picture has a milepost twice.
+  claim before draw_milepost(_, _, next) {
+    every draw_milepost(_, _, drawn) returned _ { drawn != next }
+  }
+
   chain = journey.train.chain
   camera = gaze.outdoors(screen, journey.place(), journey.route.direction_at(chain))
   @terrain.center_on(journey.route, camera.eye, detail: @detail)
@@ -46,7 +51,7 @@ pub fn Scenery.compose(edit self, journey: Journey, gaze: Gaze, screen: Pixel) -
   if is_underground {
     picture.shapes.append(tunnels.inside(journey.route, chain, camera))
     var sketch = Sketch { camera, daylight: Daylight(0.0) }
-    draw_mileposts(edit sketch, journey, 3)
+    draw_mileposts(edit sketch, journey, are_underground: true)
     draw_coaches(edit sketch, journey.route, chain, are_underground: true)
     picture.shapes.append(far_to_near(take sketch.layers))
     picture.sights.clear()
@@ -73,7 +78,7 @@ fn Scenery.open_country(edit self, journey: Journey, camera: Camera) -> Picture 
   draw_line(edit sketch, journey.route)
   draw_train(edit sketch, journey.route, journey.train.chain)
   draw_telegraph(edit sketch, journey.route, journey.chain())
-  draw_mileposts(edit sketch, journey, 15)
+  draw_mileposts(edit sketch, journey, are_underground: false)
   for stop in journey.route.stops { draw_station(edit sketch, journey.route, stop) }
 
   var shapes = sky.sky(camera, daylight, journey.hours)
@@ -82,8 +87,23 @@ fn Scenery.open_country(edit self, journey: Journey, camera: Camera) -> Picture 
   Picture { camera, shapes, sights }
 }
 
-fn draw_mileposts(edit sketch: Sketch, journey: Journey, reach: Int) {
-  for post in mileposts_between(max(0, journey.chain() - reach), journey.chain() + reach) {
-    draw_milepost(edit sketch, journey.route, post)
+// Draws the posts that are in a tunnel with the passenger, or else all the others.
+fn draw_mileposts(edit sketch: Sketch, journey: Journey, are_underground: Bool) {
+  claim before draw_milepost(_, _, next) {
+    shares_tunnel(journey, next) == are_underground
+      and every draw_milepost(_, _, drawn) returned _ { drawn.mile < next.mile }
   }
+  claim every draw_milepost(_, _, drawn) returned _ { shares_tunnel(journey, drawn) == are_underground }
+
+  reach = if are_underground { 3 } else { 15 }
+  for post in mileposts_between(max(0, journey.chain() - reach), journey.chain() + reach) {
+    if shares_tunnel(journey, post) == are_underground {
+      draw_milepost(edit sketch, journey.route, post)
+    }
+  }
+}
+
+fn shares_tunnel(journey: Journey, post: Milepost) -> Bool {
+  journey.route.work_at(journey.train.chain) == :tunnel
+    and journey.route.work_at(F64(post.chain)) == :tunnel
 }
