@@ -1,7 +1,7 @@
 import ../gaze { Gaze, Side, widest_turn }
 import ../journey { Journey }
 import ./camera { Camera, Pixel, pixel }
-import ./helpers { tint_at }
+import ./helpers { ink_at, tint_at }
 import ./picture { Picture, Scenery }
 
 const screen = pixel(1200.0, 700.0)
@@ -58,4 +58,63 @@ test "a tunnel's wall hides a milepost that's beyond its mouth, until the train 
     plate = frame_at(journey.route, 880.0).at(0.0, 7.5, 2.4)
     expect tint_at(picture.shapes, picture.camera, plate) == if is_inside { :black } else { :warm }
   }
+}
+
+// Whether something brown, thin and upright shows where a pole would stand.
+fn shows_pole(picture: Picture, route: Route, chain: Int, side: Side) -> Bool {
+  foot = frame_at(route, F64(chain)).moved(0.0, if side == :left { 8.5 } else { -8.5 }, 0.0)
+  wood = ink_at(picture.shapes, picture.camera, foot.at(0.0, 0.0, 3.0)) else return false
+
+  // A portal that's seen edge on is thin and upright too, but its stone is pale.
+  is_dark = ((wood >> 16) & 0xff) < 95
+  is_dark
+    and tint_at(picture.shapes, picture.camera, foot.at(0.0, 0.0, 3.0)) == :warm
+    and [3.0, 3.6, 4.2].all(up => [-0.2, 0.0, 0.2].all(along => {
+      (ink_at(picture.shapes, picture.camera, foot.at(along, 0.0, up)) == wood) == (along == 0.0)
+    }))
+}
+
+test "a pole passes each window every third chain, except on bridges, in tunnels and at stations" {
+  set_time_limit(120s)
+  var journey = Journey(22), scenery = Scenery(), poles = 0
+  for chain in 400..700 {
+    ride_to(edit journey, F64(chain))
+    side = Side.all[chain % 2]
+    picture = scenery.compose(journey, Gaze { side }, screen)
+    is_open = journey.route.line.peg(chain).work() is not :bridge | :tunnel
+    is_at_marlcroft = 658 <= chain <= 664
+    is_behind_portal = journey.route.line.peg(chain - 1).work() == :tunnel
+    is_due = chain % 3 == 0 and is_open and not (is_at_marlcroft or is_behind_portal)
+    expect shows_pole(picture, journey.route, chain, side) == is_due
+    if is_due { poles += 1 }
+  }
+
+  expect poles == 49
+}
+
+test "three wires hang across the window between two poles" {
+  var journey = Journey(22), scenery = Scenery()
+  ride_to(edit journey, 481.5)
+  picture = scenery.compose(journey, Gaze { side: each(Side.all) }, screen)
+  expect 3 == picture.shapes.count(shape => {
+    :stroke(path, _, _) = shape else return false
+    path.any(it => it.x < 0.0) and path.any(it => it.x > screen.x)
+  })
+}
+
+test "a pole flashes across the window in half a second, while a far peak hardly moves" {
+  var journey = Journey(22), scenery = Scenery()
+  var poles = List<F64>(), peaks = List<F64>()
+  ride_to(edit journey, 482.8)
+  for _ in 0..2 {
+    picture = scenery.compose(journey, Gaze { side: :left }, screen)
+    expect shows_pole(picture, journey.route, 483, :left)
+    pole = picture.camera.relative(frame_at(journey.route, 483.0).at(0.0, 8.5, 0.0))
+    peak = picture.sights.first_where(it => it.landmark.kind == :peak) else panic("there's no peak")
+    poles.push(picture.camera.flatten(pole).x)
+    peaks.push(peak.top.x)
+    journey.advance(0.35)
+  }
+
+  expect poles[0] - poles[1] > 800.0 and (peaks[0] - peaks[1]).abs() < 8.0
 }
