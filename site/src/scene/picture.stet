@@ -14,7 +14,7 @@ import ./rolling_stock { draw_coaches, draw_train }
 import ./sights { Sight, draw_landmark }
 import ./sketch { Sketch, far_to_near }
 import ./sky
-import ./stations { draw_station }
+import ./stations { draw_station, draw_underground_station }
 import ./terrain { Terrain }
 import ./track { draw_line }
 import ./tunnels
@@ -52,6 +52,7 @@ pub fn Scenery.compose(edit self, journey: Journey, gaze: Gaze, screen: Pixel) -
     picture.shapes.append(tunnels.inside(journey.route, chain, camera))
     var sketch = Sketch { camera, daylight: Daylight(0.0) }
     draw_mileposts(edit sketch, journey, are_underground: true)
+    for stop in journey.route.stops { draw_underground_station(edit sketch, journey.route, stop) }
     draw_coaches(edit sketch, journey.route, chain, are_underground: true)
     picture.shapes.append(far_to_near(take sketch.layers))
     picture.sights.clear()
@@ -93,7 +94,10 @@ fn draw_mileposts(edit sketch: Sketch, journey: Journey, are_underground: Bool) 
     shares_tunnel(journey, next) == are_underground
       and every draw_milepost(_, _, drawn) returned _ { drawn.mile < next.mile }
   }
-  claim every draw_milepost(_, _, drawn) returned _ { shares_tunnel(journey, drawn) == are_underground }
+
+  claim every draw_milepost(_, _, drawn) returned _ {
+    shares_tunnel(journey, drawn) == are_underground
+  }
 
   reach = if are_underground { 3 } else { 15 }
   for post in mileposts_between(max(0, journey.chain() - reach), journey.chain() + reach) {

@@ -62,6 +62,14 @@ test "at a station, both windows show its name, and one of them shows its church
     == 1
 }
 
+test "a station that's in a tunnel under its town still shows its name in both windows" {
+  journey = ridden_until(Journey(8416), it => it.train.town == 8 and it.train.is_at_station())
+  expect is_deep_in(journey, :tunnel)
+  var scenery = Scenery()
+  picture = scenery.compose(journey, Gaze { side: each(Side.all) }, screen)
+  expect words_in(picture) == ["SAFFRONGROVE"]
+}
+
 test "most towns' churches can be glimpsed over five minutes before the train stops there" {
   set_time_limit(120s)
   var journey = Journey(each(1, 2)), scenery = Scenery()

@@ -8,6 +8,7 @@ import ./signs { Sign, draw_sign }
 import ./sketch { Sketch }
 import ./solids { Frame, Glazing, bulk, gabled, panel, windows }
 import ./span { Span, side_face }
+import ./tunnels { half_bore }
 
 // These are in meters from the middle of the track and above the rails.
 const platform_edge = 1.7
@@ -42,6 +43,18 @@ pub fn draw_station(edit sketch: Sketch, route: Route, stop: Stop) {
       )
       (x, y) = (F64(i) * 11.0 + dice.between(i, 2.0, 4.5), dice.between(i + 10, 9.5, 11.5))
       draw_traveler(edit sketch, middle.moved(x * side, y * side, platform_height), dice.fork(i))
+    }
+  }
+}
+
+// Now and then a town is too high for the line to climb to, and the train stops in the tunnel
+// beneath it. All there's room for is a name on each wall.
+pub fn draw_underground_station(edit sketch: Sketch, route: Route, stop: Stop) {
+  if route.work_at(F64(stop.chain)) != :tunnel { return }
+  for left in [-half_bore, half_bore] {
+    wall = frame_at(route, F64(stop.chain)).moved(0.0, left, 2.4)
+    if sketch.begin(wall.origin, 2.0) and sketch.distance < 60.0 {
+      draw_sign(edit sketch, wall, name_board(stop.name))
     }
   }
 }
@@ -97,8 +110,11 @@ fn draw_name_board(edit sketch: Sketch, frame: Frame, name: Str) {
     panel(edit sketch, frame.moved(x, 0.0, 0.0), 0.09, 1.2, sketch.shade(livery, 0.3))
   }
 
-  board = Sign { text: name.upper_ascii(), width: 3.5, height: 0.6, board: livery, letters: cream }
-  draw_sign(edit sketch, frame.moved(0.0, 0.0, 1.1), board)
+  draw_sign(edit sketch, frame.moved(0.0, 0.0, 1.1), name_board(name))
+}
+
+fn name_board(name: Str) -> Sign {
+  Sign { text: name.upper_ascii(), width: 3.5, height: 0.6, board: livery, letters: cream }
 }
 
 fn draw_lamp(edit sketch: Sketch, frame: Frame) {

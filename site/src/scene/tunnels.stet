@@ -11,7 +11,7 @@ import ./sketch { Sketch }
 import ./solids { Frame }
 
 const soot = hex(0x0e0b0b)
-const half_bore = 4.2
+pub const half_bore = 4.2
 
 // From further inside than this many chains, a tunnel's mouth is out of sight.
 const daylight_reach = 9
