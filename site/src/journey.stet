@@ -22,6 +22,8 @@ pub type Journey {
   pub readonly train: Train,
   pub readonly hours: F64,
 }
+  // The window's landmarks come from the atlas, and the diary's from the route. They're the same.
+  claim @atlas.country == Country(@number) and @route.country == Country(@number)
 
 // All that has to be saved for a journey to go on later.
 pub data Bookmark { origin: Origin, train: Train, hours: F64 }
@@ -50,6 +52,8 @@ pub fn Journey.resume(number: LineNumber, bookmark: Bookmark) -> Journey? {
 }
 
 fn assemble(number: LineNumber, take route: Route, train: Train, hours: F64) -> Journey {
+  proved require route.country == Country(number)
+
   var atlas = Atlas(route.country)
   atlas.center_on(route.place_at(train.chain))
   Journey { number, route, atlas, train, hours }

@@ -15,6 +15,11 @@ pub fn Places.board(self, line: LineNumber) -> Journey {
 }
 
 pub fn Places.keep(edit self, line: LineNumber, side: Side, bookmark: Bookmark) {
+  claim @line == line and @side == side and identical(@bookmarks.get(line), some(bookmark))
+  claim every other: Int {
+    other == line or identical(@bookmarks.get(other), (old @bookmarks).get(other))
+  }
+
   @line = line
   @side = side
   @bookmarks[line] = bookmark

@@ -9,8 +9,23 @@ pub type Lookout { since: Int, last_seen: Map<Plot, Int> = Map() }
 
 pub fn Lookout.new(chain: Int) -> Lookout { Lookout { since: chain } }
 
+spec fn Lookout.seen_at(self, plot: Plot) -> Int { @last_seen.get(plot) else @since }
+
 // Returns those of the landmarks in view that haven't been seen lately.
 pub fn Lookout.look(edit self, in_view: [Plot], chain: Int) -> List<Plot> {
+  claim every plot: Plot {
+    result.has(plot) == (in_view.has(plot) and chain - (old self).seen_at(plot) >= 20)
+  }
+
+  // Whatever is in view is remembered until it has been out of view for a quarter of a mile.
+  claim every plot in in_view { @last_seen.get(plot) == chain }
+  claim every plot, was in old @last_seen {
+    in_view.has(plot) or chain - was >= 20 or @last_seen.get(plot) == was
+  }
+
+  claim every plot, now in @last_seen { in_view.has(plot) or (old @last_seen).get(plot) == now }
+  claim @since == old @since
+
   fresh = in_view.filter(plot => chain - (@last_seen.get(plot) else @since) >= absence_chains)
   for plot in in_view { @last_seen[plot] = chain }
   @last_seen.retain((_, seen_at) => chain - seen_at < absence_chains)

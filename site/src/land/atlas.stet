@@ -30,6 +30,9 @@ fn Atlas.look_up(edit self, plot: Plot) {
 
 pub fn Atlas.landmarks(self) -> List<Landmark> {
   claim every landmark in result { landmark_in(@country, landmark.plot) == landmark }
+  claim every _, found in @known {
+    if found is some(landmark) { result.has(landmark) }
+  }
 
   var landmarks = List<Landmark>()
   for _, found in @known {

@@ -46,6 +46,12 @@ pub fn Route.origin(self) -> Origin { Origin { town: @stops[0].town, peg: @line.
 
 // Surveys and forgets as much as suits a train that's making for this town.
 pub fn Route.center_on(edit self, town_number: Int) {
+  // Track that has been laid never moves, and nor does the land under it.
+  claim @country == old @country
+  claim every was in old @line.pegs {
+    every now in @line.pegs { now.chain != was.chain or now == was }
+  }
+
   for next in @stops[0].town + @stops.size..=town_number + stops_ahead {
     trials = survey.extend(edit @line, @country, next)
     @add_stop(next, trials.map(trial => trial.path))

@@ -38,8 +38,14 @@ pub fn first_peg(country: Country) -> Peg {
   Peg { chain: 0, x, y, heading: 0, ground, rail: max(ground, lowest_rail) }
 }
 
+spec fn keeps_pegs(before: Line, after: Line) -> Bool {
+  before.pegs.size <= after.pegs.size and after.pegs[..before.pegs.size] == before.pegs
+}
+
 // Extends the line to a town's station, and returns the trial routes that it turned down.
 pub fn extend(edit line: Line, country: Country, town_number: Int) -> List<Trial> {
+  claim keeps_pegs(old line, line)
+
   start = line.last()
   goal = station_site(country, town_number)
   dice = country.dice_for(:trials).fork(town_number)
@@ -62,6 +68,8 @@ pub fn extend(edit line: Line, country: Country, town_number: Int) -> List<Trial
 }
 
 fn build(edit line: Line, country: Country, trial: Trial, goal: Point) {
+  claim keeps_pegs(old line, line)
+
   ground = trial.path.map(place => country.height(place.x, place.y))
   rails = grade(ground, meters(line.last().rail), goal.z + 0.8, meters(greatest_rise), level_chains)
   for i, heading in trial.headings {
