@@ -36,6 +36,9 @@ pub fn Scenery.compose(edit self, journey: Journey, gaze: Gaze, screen: Pixel) -
     every draw_milepost(_, _, drawn) returned _ { drawn != next }
   }
 
+  // Nothing can be noted, or reappear, while she's underground.
+  claim if journey.route.work_at(journey.train.chain) == :tunnel { result.sights.is_empty() }
+
   chain = journey.train.chain
   camera = gaze.outdoors(screen, journey.place(), journey.route.direction_at(chain))
   @terrain.center_on(journey.route, camera.eye, detail: @detail)

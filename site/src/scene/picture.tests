@@ -1,6 +1,8 @@
-import ../gaze { Side }
+import ../gaze { Side, widest_turn }
 import ../helpers { is_deep_in, ridden_until }
 import ./camera { pixel }
+import ./inspection { tint_at }
+import ./lineside { frame_at }
 
 const screen = pixel(1200.0, 700.0)
 
@@ -33,6 +35,32 @@ test "nothing of the country is seen from the middle of a tunnel" {
   expect picture.sights.is_empty() and picture.shapes[0] is :surround([], _)
 }
 
+test "from inside a tunnel, the country shows through its mouth, but no landmark has a ring" {
+  journey = ridden_until(Journey(22), it => it.chain() == 569)
+  expect journey.route.work_at(570.0) == :tunnel and journey.route.work_at(571.0) == :cutting
+  var scenery = Scenery()
+  picture = scenery.compose(journey, Gaze { side: :left, turn: widest_turn }, screen)
+  mouth = frame_at(journey.route, 571.0)
+  expect tint_at(picture.shapes, picture.camera, mouth.at(0.0, 3.8, 0.0)) == :green
+  expect tint_at(picture.shapes, picture.camera, mouth.at(0.0, 4.6, 0.0)) == :black
+  expect picture.sights.is_empty()
+}
+
+test "no ring is left on the compartment's wall when she turns her head" {
+  var scenery = Scenery(), rings = 0
+  for step in -8..=8 {
+    for side in Side.all {
+      gaze = Gaze { side, turn: F64(step) / 10.0 }
+      for sight in scenery.compose(Journey(1), gaze, screen).sights {
+        expect Compartment(gaze, screen, 0.0).is_window_at(sight.top.mix(sight.foot, 0.5))
+        rings += 1
+      }
+    }
+  }
+
+  expect rings > 30
+}
+
 // What's written on the signs that are in the picture.
 fn words_in(picture: Picture) -> List<Text> {
   picture.shapes.filter_map(shape => match shape {
@@ -60,6 +88,15 @@ test "at a station, both windows show its name, and one of them shows its church
   expect pictures.all(picture => words_in(picture).has(journey.stop().name.upper_ascii()))
   expect pictures.count(picture => picture.sights.any(it => it.landmark == journey.stop().church))
     == 1
+}
+
+test "a station has a paved platform on each side" {
+  journey = ridden_until(Journey(22), it => it.train.is_at_station())
+  (side, left) = each((Side.left, 9.0), (Side.right, -9.0))
+  var scenery = Scenery()
+  picture = scenery.compose(journey, Gaze { side }, screen)
+  paving = frame_at(journey.route, journey.train.chain).at(0.0, left, 1.0)
+  expect tint_at(picture.shapes, picture.camera, paving) == :warm
 }
 
 test "a station that's in a tunnel under its town still shows its name in both windows" {

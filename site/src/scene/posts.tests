@@ -1,7 +1,7 @@
 import ../gaze { Gaze, Side, widest_turn }
 import ../journey { Journey }
 import ./camera { Camera, Pixel, pixel }
-import ./helpers { ink_at, tint_at }
+import ./inspection { ink_at, tint_at }
 import ./picture { Picture, Scenery }
 
 const screen = pixel(1200.0, 700.0)
@@ -90,6 +90,16 @@ test "a pole passes each window every third chain, except on bridges, in tunnels
   }
 
   expect poles == 49
+}
+
+test "leaning out, she sees poles far down the line" {
+  var journey = Journey(22), scenery = Scenery()
+  ride_to(edit journey, 471.0)
+  picture = scenery.compose(journey, Gaze { side: :left, turn: widest_turn }, screen)
+  for chain in [477, 480, 483] {
+    pole = frame_at(journey.route, F64(chain)).at(0.0, 8.5, 4.0)
+    expect tint_at(picture.shapes, picture.camera, pole) == :warm
+  }
 }
 
 test "three wires hang across the window between two poles" {

@@ -2,7 +2,7 @@ import ../gaze { Gaze, widest_turn }
 import ../journey { Journey }
 import ../railway/line { Work }
 import ./camera { pixel }
-import ./helpers { Tint, sketch_from, tint_at }
+import ./inspection { Tint, ink_at, sketch_from, tint_at }
 import ./lineside { frame_at }
 import ./picture { Scenery }
 import ./sketch { far_to_near }
@@ -53,6 +53,29 @@ test "a portal faces out from each end of each tunnel, and from no other peg" {
   }
 
   expect portals >= 2
+}
+
+test "every bridge's piers reach down to the ground or the water" {
+  route = Journey(22).route
+  for peg in route.line.pegs.filter(it => it.work() == :bridge) {
+    foot = Point { ..rail_point(peg), z: F64(max(0, peg.ground)) / 1000.0 + 0.2 }
+    beside = frame_at(route, F64(peg.chain)).at(0.0, 60.0, 0.0)
+    expect tint_from(route, Point { ..beside, z: foot.z }, foot) != :blank
+  }
+}
+
+test "two rails run along every span that's in the open" {
+  route = Journey(22).route
+  for chain in 1..route.line.last().chain - 1 {
+    if route.line.peg(chain).work() == :tunnel { continue }
+    span = Span(route, chain)
+    var sketch = sketch_from(span.at(0.4, 0.0, 4.0), span.at(0.5, 0.0, 0.0))
+    draw_line(edit sketch, route)
+    shapes = far_to_near(sketch.layers)
+    inks =
+      [-0.72, -0.6, 0.6, 0.72].map(left => ink_at(shapes, sketch.camera, span.at(0.5, left, 0.0)))
+    expect inks[0] != inks[1] and inks[1] == inks[2] and inks[2] != inks[3]
+  }
 }
 
 test "a viaduct can be seen from a mile away" {
