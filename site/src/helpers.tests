@@ -1,6 +1,6 @@
 // Ways to put the passenger where a test needs her.
 import json
-import test_tabs { BrowserTab, open_blank_tab, wait }
+import test_tabs { BrowserTab, TestColor, css, open_blank_tab, wait }
 import ./gaze { Side }
 import ./journey { Bookmark, Journey }
 import ./places { Places }
@@ -40,4 +40,17 @@ pub fn start(tab: BrowserTab) -> BrowserTab {
   tab.visit("/")
   wait(1s)
   tab
+}
+
+pub fn change_to(tab: BrowserTab, line: Str) {
+  tab.click("Guide and other lines")
+  tab.type(css(".guide input"), line)
+  tab.click("Change trains")
+  wait(1s)
+}
+
+// The colors along a line across the window.
+pub fn view_of(tab: BrowserTab) -> List<TestColor> {
+  wait(1s)
+  List.filled_by(8, i => tab.color_at(css(".pane canvas"), 200.0 + 110.0 * F64(i), 380.0))
 }

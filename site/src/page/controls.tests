@@ -1,16 +1,10 @@
-import test_tabs { BrowserTab, TestColor, becomes_true, css, open_blank_tab, wait }
-import ../helpers { open_at, ridden_until, start }
+import test_tabs { BrowserTab, becomes_true, css, open_blank_tab, wait }
+import ../helpers { open_at, ridden_until, start, view_of }
 import ../journey { Journey }
 
 with test_tabs
 
 const pane = css(".pane canvas")
-
-// The colors along a line across the window.
-fn view_of(tab: BrowserTab) -> List<TestColor> {
-  wait(1s)
-  List.filled_by(8, i => tab.color_at(pane, 200.0 + 110.0 * F64(i), 380.0))
-}
 
 test "at 50 miles an hour, a milepost comes every 72 seconds, and four times as soon at 4×" {
   set_time_limit(120s)
@@ -112,6 +106,14 @@ test "a reload keeps her place and her side" {
   left_at = tab.texts(css(".progress"))
   tab.reload()
   expect tab.texts(css(".progress")) == left_at and left_at != boarded
+}
+
+test "her place is kept as she rides, though she never pauses" {
+  tab = start(open_blank_tab())
+  tab.click("16×")
+  wait(6s)
+  tab.reload()
+  expect tab.texts(css(".milepost strong")) == ["6"]
 }
 
 test "someone who asks for less motion boards a train that's paused" {

@@ -1,15 +1,8 @@
-import test_tabs { BrowserTab, css, role, wait }
-import ../helpers { open_at }
+import test_tabs { css, role, wait }
+import ../helpers { change_to, open_at, view_of }
 import ../journey { Journey }
 
 with test_tabs
-
-fn change_to(tab: BrowserTab, line: Str) {
-  tab.click("Guide and other lines")
-  tab.type(css(".guide input"), line)
-  tab.click("Change trains")
-  wait(1s)
-}
 
 test "each line keeps its own place and its own diary" {
   tab = open_at(Journey(1), :left)
@@ -22,6 +15,15 @@ test "each line keeps its own place and its own diary" {
   expect tab.has_text(css(".next-stop"), Journey(2).stop().name) and tab.count(css(".count")) == 0
   change_to(tab, "1")
   expect tab.texts(css(".progress")) == left_at and tab.texts(css(".count")) == ["1"]
+}
+
+test "another line's window has nothing left in it of the last line's country" {
+  tab = open_at(Journey(1), :left, is_paused: true)
+  first = view_of(tab)
+  change_to(tab, "22")
+  changed = view_of(tab)
+  tab.reload()
+  expect changed == view_of(tab) and changed != first
 }
 
 test "a number that's no line's can't be boarded, and typing it doesn't work the shortcuts" {

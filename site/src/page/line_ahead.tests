@@ -14,6 +14,7 @@ test "the section shows a tunnel as far ahead as it is, with the mileposts and t
   tab = open_at(journey, :right, is_paused: true)
   expect (chains_to(tab, ".section .tunnel") - 30.0).abs() < 1.0
   expect tab.texts(css(".milepost strong")) == ["5"] and tab.texts(css(".tick")) == ["6", "7"]
+  expect (chains_to(tab, ".tick path") - (480.0 - journey.train.chain)).abs() < 1.0
   expect tab.texts(css(".halt")) == [journey.stop().name]
   to_station = F64(journey.stop().chain) - journey.train.chain
   expect (chains_to(tab, ".halt circle") + 1.0 - to_station).abs() < 1.0

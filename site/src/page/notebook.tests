@@ -1,6 +1,6 @@
 import test_tabs { BrowserTab, becomes_true, css, open_blank_tab, role, wait }
 import ../gaze { Gaze, Side }
-import ../helpers { open_at, ridden_until, start }
+import ../helpers { change_to, open_at, ridden_until, start }
 import ../journey { Journey }
 import ../numbers { length }
 import ../scene/camera { pixel }
@@ -164,12 +164,17 @@ const old_diaries = `
      "arrival": 973}]}]]}
   `
 
-test "a diary and a place that were saved long ago still name the same things" {
+fn open_old_diary() -> BrowserTab {
   tab = open_blank_tab()
   tab.set_reduced_motion(true)
   tab.store(:local, "places", old_places)
   tab.store(:local, "diaries", old_diaries)
   start(tab).click("Diary")
+  tab
+}
+
+test "a diary and a place that were saved long ago still name the same things" {
+  tab = open_old_diary()
   expect tab.texts(css(".milepost strong, .next-stop")) == ["23", "Silverwick in 3.0 miles"]
   expect tab.texts(titles) == ["St Giles’s, Ashstead", "Penfield Castle"]
   expect tab.texts(css(".pin-number")) == ["2", "1"] and tab.texts(css(".pin")) == ["2", "1"]
@@ -179,4 +184,42 @@ test "a diary and a place that were saved long ago still name the same things" {
     "Mile 13.0 Seen again, 0.8 miles off to the right",
     "Mile 4.9 Noted 1.1 miles off to the left",
   ]
+}
+
+test "Undo puts a whole entry back in its own line's diary, even after she has changed trains" {
+  set_time_limit(120s)
+  tab = open_old_diary()
+  before = tab.texts(css(".diary article"))
+  tab.click("Cross out St Giles’s, Ashstead")
+  change_to(tab, "1")
+  tab.click("Undo")
+  expect tab.count(css(".count")) == 0
+  change_to(tab, "22")
+  expect tab.texts(css(".diary article")) == before and before.size == 2
+}
+
+test "N notes the nearest landmark that's new, until there are none" {
+  tab = open_at(Journey(22), :left, is_paused: true)
+  tab.press("n")
+  expect tab.texts(css(".marker.noted")) == ["Penfield Castle"]
+  tab.press("n")
+  tab.press("n")
+  expect tab.texts(css(".count")) == ["2"] and tab.is_visible("There’s nothing new in sight.")
+}
+
+test "a landmark that never left the window doesn't reappear because she changed trains" {
+  set_time_limit(120s)
+  tab = open_at(Journey(22), :left, is_paused: true)
+  tab.press("n")
+  tab.press("p")
+  wait(3s)
+  tab.press("p")
+  change_to(tab, "13")
+  tab.reload()
+
+  // Its mileage is lower, so what was seen there would make the castle seem long gone.
+  expect Journey(13).chain() < Journey(22).chain() - 20
+  change_to(tab, "22")
+  tab.click("Diary")
+  expect tab.texts(css(".diary article li")) == ["Mile 4.9 Noted 1.1 miles off to the left"]
 }
