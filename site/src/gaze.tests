@@ -21,3 +21,10 @@ test "her head turns only so far, and by then it's out of the window" {
   expect gaze.turn == widest_turn and gaze.tilt == -steepest_tilt
   expect eastbound(gaze).eye.y > half_carriage
 }
+
+test "she can look three times closer, and no wider than she began" {
+  (factor, zoom) = each((9.0, 3.0), (2.0, 2.0), (0.1, 1.0))
+  var gaze = Gaze {}
+  gaze.magnify(factor)
+  expect gaze.zoom == zoom
+}

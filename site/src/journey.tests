@@ -31,3 +31,17 @@ test "a bookmark whose train is off its line is refused" {
   expect Journey.resume(7, Bookmark { ..good, train: Train { ..good.train, chain: 1e9 } }) is none
   expect Journey.resume(7, Bookmark { ..good, train: Train { ..good.train, town: 9000 } }) is none
 }
+
+test "a bookmark whose train is running backward, past mileposts it has counted, is refused" {
+  good = Journey(7).bookmark()
+  expect Journey.resume(7, Bookmark { ..good, train: Train { ..good.train, speed: -9.0 } }) is none
+}
+
+test "the sun and the train keep step, whether the frames are short or long" {
+  frames = each(10, 6000)
+  var journey = Journey(22)
+  for _ in 0..frames { journey.advance(100.0 / F64(frames)) }
+
+  // A hundred seconds is an hour of daylight, and 111.1 chains at 50 miles an hour.
+  expect (journey.hours - 8.95).abs() < 1e-6 and (journey.train.chain - 510.1).abs() < 0.01
+}

@@ -36,5 +36,19 @@ test "the steepest slope reads as 1 in 40" {
   expect track_in_words(peg, peg) == "In a cutting, level"
 }
 
+test "each work is called what it is" {
+  pegs = [40_000, 25_000, 20_000, 15_000, -3000].map(ground => {
+    Peg { chain: 0, x: 0, y: 0, heading: 0, ground, rail: 20_000 }
+  })
+
+  expect pegs.map(peg => track_in_words(peg, peg)) == [
+    "In a tunnel, level",
+    "In a cutting, level",
+    "On open ground, level",
+    "On an embankment, level",
+    "On a bridge, level",
+  ]
+}
+
 expect mile_at(79) == "0.9" and mile_at(80) == "1.0" and mile_at(1000) == "12.5"
 expect distance_in_words(130.0) == "140 yards" and distance_in_words(4023.0) == "2.5 miles"

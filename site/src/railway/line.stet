@@ -79,6 +79,8 @@ pub type Line { pub readonly pegs: List<Peg> }
   claim every i in 1..@pegs.size { is_gentle(@pegs[i - 1], @pegs[i]) }
   // It always gains ground to the east, so it never runs into itself.
   claim every i in 1..@pegs.size { @pegs[i - 1].x < @pegs[i].x }
+  // Its rails never go under the water.
+  claim every peg in @pegs { peg.rail > 0 }
   // Chains are counted with no gaps or repeats.
   claim every i in 0..@pegs.size { @pegs[i].chain == @pegs[0].chain + i }
 

@@ -10,6 +10,11 @@ expect Peg { ..start, ground: -1, rail: 7000 }.work() == :bridge
 expect stride(0) == Stride { east: 20_117, north: 0 }
 expect stride(-90) == Stride { east: 14_225, north: -14_225 }
 
+test "pegs are 22 yards apart on every heading, to within a millimeter" {
+  step = stride(each(-widest_heading..=widest_heading))
+  expect 20_116 * 20_116 <= step.east * step.east + step.north * step.north <= 20_118 * 20_118
+}
+
 test "a line that's asked to climb a cliff keeps its slope, and tunnels" {
   var line = Line(start)
   line.lay(0, 90_000, 90_000)

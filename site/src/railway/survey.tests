@@ -39,3 +39,14 @@ test "the route that's built costs no more than any that was turned down" {
   cost = estimate(country, path, meters(line.first().rail), station_site(country, 1))
   expect rejected.size == 19 and rejected.all(trial => trial.cost >= cost)
 }
+
+test "on any line, the survey reaches its towns and records the real ground" (number: LineNumber) {
+  set_time_limit(120s)
+  country = Country(number)
+  line = surveyed(country, 2)
+  end = point(meters(line.last().x), meters(line.last().y), 0.0)
+  expect 80.0 < map_distance(end, town(country, 2).foot(country)) < 180.0
+  for peg in line.pegs {
+    expect (meters(peg.ground) - country.height(meters(peg.x), meters(peg.y))).abs() < 0.001
+  }
+}
