@@ -27,31 +27,37 @@ your diary for each of the 9,999 lines.
 
 ## Its rules
 
-These are proved:
+The line is a row of surveyor's pegs, which are a chain (22 yards) apart.
 
-- **The line is never steeper than 1 in 40** from one surveyor's peg to the next, which are a chain
-  (22 yards) apart. It never runs into itself, and its rails stay above the water.
-- **Cuttings, bridges and tunnels follow from the ground** that's recorded at each peg. Water, or a
-  drop of over 11 meters, gets a bridge. Ground over a meter above the rails gets a cutting, and
-  over 14 meters a tunnel.
-- **A landmark has one name and one position.** Each plot of land has at most one, which is the
-  same wherever the train has been, and no two plots' landmarks share a position.
-- **Mileposts count up by one.** The list of posts for any stretch of line has no gaps or repeats,
-  misses none at either end, and puts each at its true distance. Pegs are numbered without gaps too.
-- **The diary has no landmark twice.** Recording a reappearance or an arrival changes no first
-  sighting and no other entry, and crossing one out keeps the rest.
+| Rule | What's proved | Where the proof stops, and tests take over |
+|-|-|-|
+| **The line is never steeper than 1 in 40.** | That holds from each peg to the next. The line never runs into itself or under water, and surveying further never moves a peg. | The curve that the train follows between pegs, and the pegs' spacing. |
+| **Cuttings, bridges and tunnels follow from the ground.** | By the ground that a peg records, water or a drop of over 11 meters gets a bridge. Ground over a meter above the rails gets a cutting, and over 14 meters a tunnel. | That a peg records the ground that's really there. That the survey reaches each town, by a route that's no dearer than those it turned down. |
+| **The works that are painted are the survey's.** | When the line is drawn, a bridge goes only where its peg calls for one, a bank never takes a bridge's place, and neither is drawn in a tunnel. | That bridges, piers, banks, cuttings and rails do show, and that there's a portal at each end of a tunnel and nowhere else. |
+| **A landmark has one name and one position.** | Each plot of land has at most one, which is the same wherever the train has been. No two plots' landmarks share a position. A journey's landmarks and its railway are in the same country. | That each kind is painted under its ring, on its true bearing. That a new version of the page keeps the same names and positions (see below). |
+| **Mileposts count up by one.** | The list of posts for any stretch has no gaps or repeats, misses none at either end, and puts each at its true distance. No picture draws the same mile's posts twice. Pegs are numbered without gaps too. | That drawing a mile paints its number at its own peg, once on each side of the line, and that no mile is left unpainted. |
+| **The diary loses nothing but what's crossed out.** | It has no landmark twice. A noted landmark's reappearance is added after its earlier ones, if it's further down the line. Its arrival is recorded once, if it was noted on the way. Neither changes anything else. Crossing out hands back the whole entry and keeps the rest. The list to show has every entry, furthest first. | That the page records the right sighting in the right line's diary. Undo, the wording, and saving from one tab or two. |
+| **A landmark reappears after a quarter of a mile out of view.** | Each look reports just those in view that were last seen 20 chains ago or more, counting from where the watch began if there's no record. No later sighting is forgotten. Nothing is in view from a tunnel. | Which landmarks count as in view in the open. |
+| **Each line keeps its own place.** | Keeping one line's bookmark changes no other line's. | When it's saved, and that the journey goes on from it just as it would have. |
 
 The proofs are about calls that return. They don't rule out a panic.
 
 These are only tested:
 
-- That a peg records the ground that's really there, and that the curve which the train follows
-  between pegs keeps the same slope limit.
-- That the survey reaches each town, and builds a route that's no dearer than those it turned down.
-- That a landmark is painted on its true bearing from every angle, and each milepost with its number.
-- That most towns' churches can be seen over five minutes before the train stops there.
-- Which landmarks count as in view, and when one has reappeared.
-- The train's running, saving and resuming, the controls, the charts and the figures that it shows.
+- That telegraph poles and their wires flash past both windows, while far peaks crawl.
+- That most towns' churches can be seen over five minutes before the train stops there, and that a
+  station shows its name.
+- The train's running, the controls, the charts, the figures that the page shows, and that the
+  picture's shapes reach the canvas. Most of the scenery's looks, such as the clouds, the trees and
+  the engine, have no test.
+
+These are checked at run time, as saved text is read: that a diary has no landmark twice, that a
+bookmark's rails are above the water, and that its train is on its line. Text that fails gives an
+empty diary or a fresh journey.
+
+**Don't change the land, its names or the survey.** A saved diary holds only plots and mileages, and
+the rest is worked out again, so any such change would rewrite what people have noted.
+site/src/places.tests pins every landmark for 110 miles, and every peg for 20 towns, on three lines.
 
 ## Choices that you may notice
 
@@ -60,6 +66,10 @@ These are only tested:
   the train don't.
 - Far buildings are drawn larger and clearer than life. Place names come round again after about
   100 miles.
+- Each mile has a post on both sides of the line. Poles stand every third chain, except on bridges,
+  in tunnels and at stations.
+- Very rarely, a town is too high for the line to climb to. Its station is then a name board in the
+  tunnel beneath it.
 - An hour of daylight takes 100 seconds, and an hour of night 25. The train waits while its tab is
   hidden, and starts paused if your device asks for less motion.
 - Two tabs share one diary. The place that's kept is that of the tab which moved last.
@@ -73,7 +83,7 @@ All of it is in site/src. Only page/ and app.stet have vars or views.
 |-|-|
 | land/ | The country, its landmarks and their names. It knows nothing of the railway. |
 | railway/ | survey.stet proposes a route, and line.stet lays it and keeps the rules. |
-| scene/ | Turns a moment of the journey into a list of plain shapes. |
+| scene/ | Turns a moment of the journey into a list of plain shapes. Tests look at those with inspection.tests. |
 | diary/, charts/ | The diary's rules, and the geometry of the map and the section. |
 | page/ | The state, the views, and the painter that puts shapes on the canvas. |
 
