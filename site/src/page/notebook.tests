@@ -112,6 +112,20 @@ test "an entry that's crossed out can be put back" {
   expect tab.texts(titles) == [name]
 }
 
+test "Undo brings back an entry's history, though she has tapped its landmark again meanwhile" {
+  (tab, journey, _) = approaching()
+  tap_church(tab)
+  tab.click("4×")
+  expect becomes_true(4s, () => tab.is_visible("Standing at {journey.stop().name}"))
+  tab.click("Pause")
+  tab.click("Diary")
+  before = tab.texts(css(".diary article li"))
+  tab.click("Cross out {journey.stop().church.name}")
+  tap_church(tab)
+  tab.click("Undo")
+  expect tab.texts(css(".diary article li")) == before and before.size == 2
+}
+
 test "two tabs write in one diary, and neither loses the other's notes" {
   (first, _, _) = approaching()
   second = start(open_blank_tab())
