@@ -128,6 +128,31 @@ pub fn Diary.cross_out(edit self, plot: Plot) -> Entry? {
   @entries.remove(try @entries.find_where(entry => entry.plot == plot))
 }
 
+// Whether an entry has the earlier of two first sightings, and all that either recorded afterward.
+spec fn unites(whole: Entry, one: Entry, other: Entry) -> Bool {
+  whole.plot == one.plot
+    and (whole.noted == one.noted or whole.noted == other.noted)
+    and whole.noted.chain == min(one.noted.chain, other.noted.chain)
+    and whole.arrival == (if one.arrival is none { other.arrival } else { one.arrival })
+    and is_permutation(whole.again, one.again + other.again)
+    and every i in 1..whole.again.size { whole.again[i - 1].chain <= whole.again[i].chain }
+}
+
+// Puts back an entry that was crossed out, even if its landmark has been noted afresh since.
+pub fn Diary.restore(edit self, entry: Entry) {
+  claim if old @has(entry.plot) {
+    @entries.size == old @entries.size
+  } else {
+    @entries == old @entries + [entry]
+  }
+
+  claim every i, was in old @entries {
+    if was.plot == entry.plot { unites(@entries[i], entry, was) } else { @entries[i] == was }
+  }
+
+  _ = @add(entry)
+}
+
 pub fn Diary.newest_first(self) -> List<Entry> {
   claim is_permutation(result, @entries)
   claim every i in 1..result.size { result[i - 1].noted.chain >= result[i].noted.chain }

@@ -96,6 +96,6 @@ pub action cross_out(plot: Plot, name: Text) {
   number = @line
   entry = @shelf.change(it => it.open(number).cross_out(plot)) else return
   if await toasts.show_with_button("{name} is crossed out.", "Undo") {
-    _ = @shelf.change(it => it.open(number).add(entry))
+    @shelf.change(it => it.open(number).restore(entry))
   }
 }
