@@ -30,7 +30,8 @@ pub type Diary { pub readonly entries: List<Entry> }
     every earlier in 0..later { @entries[earlier].plot != @entries[later].plot }
   }
   // Only crossing out ever loses anything that she has written, whatever methods are added later.
-  claim every method except [cross_out] { loses_nothing(old self, self) }
+  // Restoring may bring back an earlier first sighting, so it has claims of its own.
+  claim every method except [cross_out, restore] { loses_nothing(old self, self) }
 
 spec fn loses_nothing(before: Diary, after: Diary) -> Bool {
   before.entries.size <= after.entries.size and every i, was in before.entries {
@@ -150,7 +151,12 @@ pub fn Diary.restore(edit self, entry: Entry) {
     if was.plot == entry.plot { unites(@entries[i], entry, was) } else { @entries[i] == was }
   }
 
-  _ = @add(entry)
+  at = @entries.find_where(other => other.plot == entry.plot) else return @entries.push(entry)
+  edit kept = @entries[at]
+  if entry.noted.chain <= kept.noted.chain { kept.noted = entry.noted }
+  if entry.arrival is not none { kept.arrival = entry.arrival }
+  kept.again.extend(entry.again)
+  kept.again.sort_by(sighting => sighting.chain)
 }
 
 pub fn Diary.newest_first(self) -> List<Entry> {

@@ -38,6 +38,14 @@ test "an entry that's crossed out and put back has its old place" {
   expect diary.newest_first().map(it => it.plot) == [church, mill]
 }
 
+test "a landmark that was crossed out twice is whole again, whichever Undo comes first" {
+  first = Entry { plot: church, noted: at(30), again: [at(90)], arrival: 300 }
+  second = Entry { plot: church, noted: at(310), again: [at(340)] }
+  var diary = Diary()
+  for entry in each([first, second], [second, first]) { diary.restore(entry) }
+  expect diary.entries == [Entry { ..first, again: [at(90), at(340)] }]
+}
+
 test "a church that's seen before and after its station keeps both sightings and the arrival" {
   var diary = two_entries()
   _ = diary.see_again(church, at(90))
