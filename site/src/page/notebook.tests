@@ -221,6 +221,19 @@ test "N notes the nearest landmark that's new, until there are none" {
   expect tab.texts(css(".count")) == ["2"] and tab.is_visible("There’s nothing new in sight.")
 }
 
+test "there's nothing to note when she has only sky or grass in view" {
+  tab = open_at(Journey(22), :left, is_paused: true)
+  way = each("up", "down")
+  for _ in 0..4 {
+    tab.press("+")
+    tab.press(way)
+  }
+
+  wait(1s)
+  tab.press("n")
+  expect tab.count(css(".marker")) == 0 and tab.is_visible("There’s nothing new in sight.")
+}
+
 test "a landmark that never left the window doesn't reappear because she changed trains" {
   set_time_limit(120s)
   tab = open_at(Journey(22), :left, is_paused: true)

@@ -61,6 +61,13 @@ test "no ring is left on the compartment's wall when she turns her head" {
   expect rings > 30
 }
 
+test "leaning out, she has rings over the country, and none on the side of the train" {
+  journey = ridden_until(Journey(22), it => it.chain() == 471)
+  var scenery = Scenery()
+  sights = scenery.compose(journey, Gaze { side: :left, turn: widest_turn }, screen).sights
+  expect sights.size > 0 and sights.filter(sight => sight.top.x > 850.0) == []
+}
+
 // What's written on the signs that are in the picture.
 fn words_in(picture: Picture) -> List<Text> {
   picture.shapes.filter_map(shape => match shape {
