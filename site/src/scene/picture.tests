@@ -1,5 +1,6 @@
 import ../gaze { Side, widest_turn }
 import ../helpers { is_deep_in, ridden_until }
+import ../numbers { point }
 import ./camera { pixel }
 import ./inspection { tint_at }
 import ./lineside { frame_at }
@@ -66,6 +67,42 @@ test "leaning out, she has rings over the country, and none on the side of the t
   var scenery = Scenery()
   sights = scenery.compose(journey, Gaze { side: :left, turn: widest_turn }, screen).sights
   expect sights.size > 0 and sights.filter(sight => sight.top.x > 850.0) == []
+}
+
+// Whether the line of sight through a pixel passes well inside the coaches that are round her.
+fn looks_through_train(journey: Journey, camera: Camera, spot: Pixel) -> Bool {
+  (across, up) = (spot.x - camera.width / 2.0, camera.horizon - spot.y)
+  aside = point(across * camera.forward.y, -across * camera.forward.x, up)
+  for step in 1..200 {
+    place = camera.eye + (camera.forward + aside * (1.0 / camera.focal)) * (F64(step) / 4.0)
+    near = journey.route.approach(place.x, place.y, 1.0) else continue
+    if 1.2 < place.z - journey.route.place_at(near.chain).z < 3.5 { return true }
+  }
+
+  false
+}
+
+test "however she holds her head, a ring's landmark is in the picture and clear of the train" {
+  set_time_limit(120s)
+  size = each(screen, pixel(390.0, 570.0))
+  var journey = Journey(22), scenery = Scenery(), rings_indoors = 0, rings_outdoors = 0
+  for step in 0..210 {
+    journey.advance(3.0)
+    (turn, tilt) = ([-1.45, -1.3, -0.7, 0.0, 0.7, 1.3, 1.45][step % 7], F64(step % 5 - 2) * 0.15)
+    gaze = Gaze { side: Side.all[step % 2], turn, tilt, zoom: F64(1 + step % 3) }
+    picture = scenery.compose(journey, gaze, size)
+    for sight in picture.sights {
+      expect 0.0 <= sight.top.x <= size.x and sight.top.y <= size.y and sight.foot.y >= 0.0
+      if turn.abs() > 1.0 {
+        expect not looks_through_train(journey, picture.camera, sight.top)
+        rings_outdoors += 1
+      } else {
+        rings_indoors += 1
+      }
+    }
+  }
+
+  expect rings_indoors > 25 and rings_outdoors > 25
 }
 
 // What's written on the signs that are in the picture.
