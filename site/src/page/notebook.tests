@@ -225,7 +225,8 @@ test "there's nothing to note when she has only sky or grass in view" {
   tab = open_at(Journey(22), :left, is_paused: true)
   way = each("up", "down")
   for _ in 0..4 {
-    tab.press("+")
+    tab.key_down("+")
+    tab.key_up("+")
     tab.press(way)
   }
 

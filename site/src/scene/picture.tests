@@ -63,10 +63,11 @@ test "no ring is left on the compartment's wall when she turns her head" {
 }
 
 test "leaning out, she has rings over the country, and none on the side of the train" {
-  journey = ridden_until(Journey(22), it => it.chain() == 471)
+  (chain, rings) = each((400, 1), (471, 0))
+  journey = ridden_until(Journey(22), it => it.chain() == chain)
   var scenery = Scenery()
   sights = scenery.compose(journey, Gaze { side: :left, turn: widest_turn }, screen).sights
-  expect sights.size > 0 and sights.filter(sight => sight.top.x > 850.0) == []
+  expect sights.filter(sight => sight.top.x > 850.0) == [] and sights.size == rings
 }
 
 // Whether the line of sight through a pixel passes well inside the coaches that are round her.
