@@ -62,8 +62,8 @@ site/src/places.tests pins every landmark for 110 miles, and every peg for 20 to
 ## Choices that you may notice
 
 - A landmark has reappeared if it's back in your window after a quarter of a mile out of it, whether
-  a hill hid it or you looked away. Ground and tunnels hide a landmark's ring, but trees, houses and
-  the train don't.
+  a hill hid it or you looked away. Ground, tunnels and the train hide a landmark's ring, but trees
+  and buildings don't.
 - Far buildings are drawn larger and clearer than life. Place names come round again after about
   100 miles.
 - Each mile has a post on both sides of the line. Poles stand every third chain, except on bridges,

@@ -3,7 +3,7 @@
 import math { pi }
 import ../gaze { Gaze, seat_depth }
 import ../numbers { Point, mix, point }
-import ./camera { Camera, Pixel }
+import ./camera { Camera, Pixel, encloses }
 import ./color { Color, Ink, hex, ink }
 import ./cutouts { Cutout, cutout_at }
 import ./shapes { Shape }
@@ -26,11 +26,7 @@ pub fn Compartment.new(gaze: Gaze, screen: Pixel, darkness: F64) -> Compartment 
 pub fn Compartment.is_window_at(self, spot: Pixel) -> Bool {
   if @is_leaning_out() { return true }
   outline = @camera.outline(@opening(0.0).map(corner => Point { ..corner, x: 0.94 * corner.x }))
-  for i, from in outline {
-    if (outline[(i + 1) % outline.size] - from).cross(spot - from) > 0.0 { return false }
-  }
-
-  true
+  encloses(outline, spot)
 }
 
 fn Compartment.is_leaning_out(self) -> Bool { @camera.eye.y > -0.02 }

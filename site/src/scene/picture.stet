@@ -75,12 +75,17 @@ fn Scenery.open_country(edit self, journey: Journey, camera: Camera) -> Picture 
   landmarks = journey.atlas.landmarks()
   @settlements.center_on(journey.route, landmarks, camera.eye)
   @settlements.draw(edit sketch, @terrain, landscape.skyline)
-  sights = landmarks.filter_map(landmark => {
+  var sights = landmarks.filter_map(landmark => {
     draw_landmark(edit sketch, landmark, @terrain, landscape.skyline, journey.hours)
   })
 
   draw_line(edit sketch, journey.route)
+
+  // When she leans out, the train hides what's on the other side of the line.
+  before_train = sketch.layers.size
   draw_train(edit sketch, journey.route, journey.train.chain)
+  sights.retain(sight => not sketch.layers[before_train..].any(layer => layer.blocks(sight.top)))
+
   draw_telegraph(edit sketch, journey.route, journey.chain())
   draw_mileposts(edit sketch, journey, are_underground: false)
   for stop in journey.route.stops { draw_station(edit sketch, journey.route, stop) }

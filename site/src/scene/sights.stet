@@ -45,9 +45,11 @@ pub fn draw_landmark(
 
   foot = try sketch.camera.project(origin)
   top = try sketch.camera.project(frame.at(0.0, 0.0, stature(landmark.kind)))
+  is_in_picture =
+    0.0 <= top.x <= sketch.camera.width and top.y <= sketch.camera.height and foot.y >= 0.0
 
   // A building counts once its upper third shows. A peak's own shoulders don't hide it.
   own_ground = if landmark.kind == :peak { 500.0 } else { 0.0 }
-  if skyline.hides(top.mix(foot, 0.33), distance - own_ground) { return none }
+  if not is_in_picture or skyline.hides(top.mix(foot, 0.33), distance - own_ground) { return none }
   Sight { landmark, foot, top, distance }
 }

@@ -1,7 +1,7 @@
 // A picture of the country while it's being made. Things are added in any order, each with its
 // distance, and are painted from the farthest to the nearest.
 import ../numbers { Point, floor, map_distance, point }
-import ./camera { Camera }
+import ./camera { Camera, Pixel, encloses }
 import ./color { Color, Ink, ink }
 import ./daylight { Daylight }
 import ./detail { full_detail }
@@ -9,6 +9,11 @@ import ./shapes { Shape }
 
 // Shapes are sorted by `depth`, which is in centimeters. Those of one depth keep their order.
 pub data Layer { depth: Int, shape: Shape }
+
+// Whether this is the face of a solid, and is over a pixel.
+pub fn Layer.blocks(self, spot: Pixel) -> Bool {
+  @shape is :facet(outline, _) and encloses(outline, spot)
+}
 
 pub data Sketch {
   camera: Camera,
