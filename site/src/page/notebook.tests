@@ -1,4 +1,4 @@
-import test_tabs { BrowserTab, becomes_true, css, open_blank_tab, role, wait }
+import test_tabs { BoundingBox, BrowserTab, becomes_true, css, open_blank_tab, role, wait }
 import ../gaze { Gaze, Side }
 import ../helpers { change_to, open_at, ridden_until, start }
 import ../journey { Journey }
@@ -61,6 +61,20 @@ test "a tap on the building itself notes it, but a tap on the sky or a drag does
   tab.pointer_down()
   tab.pointer_up()
   expect tab.texts(css(".marker.noted")) == [journey.stop().church.name]
+}
+
+// Clicks at an offset from the middle of a ring, on whatever the page has on top there.
+fn click_ring(tab: BrowserTab, marker: BoundingBox, x: F64 = 0.0, y: F64 = 0.0) {
+  tab.point_at(css(".pane"), marker.x + 16.0 + x, marker.y + 20.0 + y)
+  tab.pointer_down()
+  tab.pointer_up()
+}
+
+test "a tap on a town church's ring doesn't note the village whose ring is beside it" {
+  tab = open_at(ridden_until(Journey(22), it => it.chain() == 417), :right, is_paused: true)
+  click_ring(tab, tab.bounding_box(css(".marker[aria-label^='Town church']")))
+  tab.click("Diary")
+  expect tab.texts(css(".caption")) == ["Town church · Day 1, morning"]
 }
 
 test "a second tap opens the diary, and adds nothing to it" {
