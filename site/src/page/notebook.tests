@@ -63,9 +63,9 @@ test "a tap on the building itself notes it, but a tap on the sky or a drag does
   expect tab.texts(css(".marker.noted")) == [journey.stop().church.name]
 }
 
-// Clicks at an offset from the middle of a ring, on whatever the page has on top there.
-fn click_ring(tab: BrowserTab, marker: BoundingBox, x: F64 = 0.0, y: F64 = 0.0) {
-  tab.point_at(css(".pane"), marker.x + 16.0 + x, marker.y + 20.0 + y)
+// Clicks `x` pixels right of the middle of a ring, on whatever the page has on top there.
+fn click_ring(tab: BrowserTab, marker: BoundingBox, x: F64 = 0.0) {
+  tab.point_at(css(".pane"), marker.x + 16.0 + x, marker.y + 20.0)
   tab.pointer_down()
   tab.pointer_up()
 }
@@ -75,6 +75,21 @@ test "a tap on a town church's ring doesn't note the village whose ring is besid
   click_ring(tab, tab.bounding_box(css(".marker[aria-label^='Town church']")))
   tab.click("Diary")
   expect tab.texts(css(".caption")) == ["Town church · Day 1, morning"]
+}
+
+test "in a crowd of rings and names, a tap anywhere in a ring notes that ring's landmark" {
+  set_time_limit(120s)
+
+  // At each of these chains, one landmark is passing another.
+  chain = each(413, 417, 443, 447)
+  x = each(-5.0, 5.0)
+  tab = open_at(ridden_until(Journey(22), it => it.chain() == chain), :right, is_paused: true)
+  markers = tab.bounding_boxes(css(".marker"))
+  expect markers.any(one => markers.count(other => other.overlaps(one)) > 1)
+  for i, marker in markers {
+    click_ring(tab, marker, x: x)
+    expect tab.bounding_boxes(css(".marker.noted")) == markers[..i + 1]
+  }
 }
 
 test "a second tap opens the diary, and adds nothing to it" {
