@@ -1,5 +1,9 @@
 .markers { outline: none }
 
+/* Where markers overlap, every ring is in front of every name, and both are in front of the unseen
+   margins. That takes depth, since a z-index can't reach outside a marker that's translated. */
+.markers, .marker { transform-style: preserve-3d }
+
 /* A marker's bottom middle is on the top of its landmark. */
 .marker {
   position: absolute;
@@ -12,8 +16,10 @@
   background: none;
   cursor: pointer;
   transition: none;
-  animation: appear 0.7s;
 }
+
+/* Fading the marker as a whole would flatten it. */
+.marker::before, .marker::after, .marker.noted span { animation: appear 0.7s }
 
 @keyframes appear { from { opacity: 0 } }
 
@@ -22,6 +28,7 @@
 .marker::before {
   top: 13px;
   left: 9px;
+  translate: 0 0 2px;
   width: 14px;
   height: 14px;
   border: 2px solid #fffdf4;
@@ -37,7 +44,7 @@
   position: absolute;
   bottom: 28px;
   left: 50%;
-  translate: -50% 0;
+  translate: -50% 0 1px;
   padding: 0.1rem 0.5rem;
   border-radius: 0.2rem;
   background: #f5ecd7eb;
