@@ -110,6 +110,16 @@ test "a noted church arrives as a station, and is still in the diary after a rel
   expect tab.texts(css(".arrival span")) == ["Stopped at its station, 40 yards later"]
 }
 
+test "a church's arrival is recorded while the diary fills a small phone's screen" {
+  (tab, journey, _) = approaching()
+  tap_church(tab)
+  tab.resize(568, 320)
+  tab.click("Diary")
+  tab.click("4×")
+  expect becomes_true(4s, () => tab.is_visible("Standing at {journey.stop().name}"))
+  expect tab.texts(css(".arrival span")) == ["Stopped at its station, 40 yards later"]
+}
+
 test "a peak reappears once she has been away on the other side for a while" {
   set_time_limit(120s)
   tab = open_at(Journey(1), :left, is_paused: true)
