@@ -120,6 +120,26 @@ test "a church's arrival is recorded while the diary fills a small phone's scree
   expect tab.texts(css(".arrival span")) == ["Stopped at its station, 40 yards later"]
 }
 
+test "on a screen of any size, the diary and the rings keep up with the fastest train" {
+  set_time_limit(120s)
+  (width, height) = each((320, 256), (320, 568), (600, 360), (700, 100), (900, 500))
+  (tab, _, _) = approaching()
+  tap_church(tab)
+  tab.resize(width, height)
+  for key in ["d", "3"] { tab.press(key) }
+  wait(6s)
+  tab.press("p")
+  wait(1s)
+  expect tab.count(css(".arrival")) == 1
+
+  // A page that opens at this spot has no rings left over from before.
+  rings = tab.count(css(".marker"))
+  tab.reload()
+  tab.press("d")
+  wait(1s)
+  expect tab.count(css(".marker")) == rings
+}
+
 test "a peak reappears once she has been away on the other side for a while" {
   set_time_limit(120s)
   tab = open_at(Journey(1), :left, is_paused: true)
