@@ -69,8 +69,15 @@ fn animate(canvas: HTMLCanvasElement) {
       screen,
     }
 
-    if painted == subject or min(screen.x, screen.y) < 50.0 { continue }
+    if painted == subject { continue }
     painted = subject
+
+    // With no room for the window there's nothing to see, but the train still calls at stations.
+    if min(screen.x, screen.y) < 50.0 {
+      notebook.observe([])
+      continue
+    }
+
     fit(canvas, pen, screen)
     draw_frame(pen, screen)
   }
