@@ -37,6 +37,19 @@ test "a bookmark whose train is running backward, past mileposts it has counted,
   expect Journey.resume(7, Bookmark { ..good, train: Train { ..good.train, speed: -9.0 } }) is none
 }
 
+test "a bookmark whose train is waiting between stations is refused" {
+  good = Journey(7).bookmark()
+  expect Journey.resume(7, Bookmark { ..good, train: Train { ..good.train, wait: 1.0 } }) is none
+}
+
+test "a bookmark with an absurd hour or town is refused" {
+  good = Journey(7).bookmark()
+  town = 70_000_000_000_000_000
+  (origin, train) = (Origin { ..good.origin, town }, Train { ..good.train, town: town + 2 })
+  expect Journey.resume(7, Bookmark { ..good, origin, train }) is none
+  expect Journey.resume(7, Bookmark { ..good, hours: 1e300 }) is none
+}
+
 test "the sun and the train keep step, whether the frames are short or long" {
   frames = each(10, 6000)
   var journey = Journey(22)
