@@ -1,3 +1,4 @@
+import ./railway/line { Peg }
 import ./railway/mileposts { mileposts_between }
 
 test "two hours' ride calls at every town and passes every milepost, in order" {
@@ -48,6 +49,55 @@ test "a bookmark with an absurd hour or town is refused" {
   (origin, train) = (Origin { ..good.origin, town }, Train { ..good.train, town: town + 2 })
   expect Journey.resume(7, Bookmark { ..good, origin, train }) is none
   expect Journey.resume(7, Bookmark { ..good, hours: 1e300 }) is none
+}
+
+// The bookmark with each of its numbers in turn replaced.
+fn damaged(good: Bookmark, number: F64) -> List<Bookmark> {
+  (peg, train, whole) = (good.origin.peg, good.train, floor(number))
+  size = whole.clamp(0, (1 << 56) - 2)
+  pegs = [
+    Peg { ..peg, chain: size },
+    Peg { ..peg, x: whole },
+    Peg { ..peg, y: whole },
+    Peg { ..peg, ground: whole },
+    Peg { ..peg, rail: max(whole, 7000) },
+  ]
+  trains = [
+    Train { ..train, chain: number },
+    Train { ..train, town: size },
+    Train { ..train, speed: number },
+    Train { ..train, wait: number },
+  ]
+  far_off = Origin { town: size, peg }
+  pegs.map(it => Bookmark { ..good, origin: Origin { ..good.origin, peg: it } })
+    + trains.map(it => Bookmark { ..good, train: it })
+    + [Bookmark { ..good, origin: far_off, train: Train { ..train, town: size + 2 } }]
+    + [Bookmark { ..good, hours: number }]
+}
+
+test "a damaged bookmark is refused, or else its train calls at the next station and goes on" {
+  set_time_limit(120s)
+  start = Journey(7)
+  for bookmark in damaged(start.bookmark(), each(-1e300, -50.0, 0.0, 1.0, 9e7, 1e17, 1e300)) {
+    var journey = Journey.resume(7, bookmark) else continue
+    var calls = Set<Text>()
+    for _ in 0..40 {
+      journey.advance(8.0)
+      if journey.train.is_at_station() { calls.add(journey.stop().name) }
+    }
+
+    expect calls == Set.of([start.stop().name]) and journey.train.town == start.train.town + 1
+    expect 0.0 <= bookmark.hours < journey.hours and journey.place().z < 500.0
+  }
+}
+
+test "every bookmark of a real journey is accepted, at stations and between them" {
+  set_time_limit(120s)
+  var journey = Journey(7)
+  while journey.train.town < 4 {
+    journey.advance(13.0)
+    expect Journey.resume(7, journey.bookmark())?.train == journey.train
+  }
 }
 
 test "the sun and the train keep step, whether the frames are short or long" {
