@@ -5,7 +5,7 @@ import ./land/atlas { Atlas }
 import ./land/country { Country, LineNumber }
 import ./numbers { Point, floor }
 import ./railway/route { Origin, Route, Stop, start_of_line }
-import ./railway/train { Train }
+import ./railway/train { Train, wait_at_station }
 
 // The passenger joins the train a little way past the second station, so that there's line behind.
 const first_town = 2
@@ -29,6 +29,17 @@ pub type Journey {
 pub data Bookmark { origin: Origin, train: Train, hours: F64 }
 Bookmark is Json
 
+// No count of chains, towns or hours gets this high in a hundred years at the fastest pace.
+const largest_count = 60_000_000_000
+
+fn Bookmark.is_in_range(self) -> Bool {
+  @origin.town <= @origin.peg.chain <= largest_count
+    and 0 < @train.town - @origin.town <= 2
+    and @train.speed >= 0.0
+    and 0.0 <= @train.wait <= wait_at_station
+    and 0.0 <= @hours <= F64(largest_count)
+}
+
 pub fn Journey.new(number: LineNumber) -> Journey {
   var route = Route(Country(number), start_of_line(Country(number)))
   route.center_on(first_town)
@@ -36,14 +47,17 @@ pub fn Journey.new(number: LineNumber) -> Journey {
   assemble(number, route, train, boarding_hour)
 }
 
-// Returns none if the bookmark's train isn't on its line, as when it was edited by hand.
+// Returns none if the bookmark makes no sense on this line, as when it was edited by hand.
 pub fn Journey.resume(number: LineNumber, bookmark: Bookmark) -> Journey? {
   train = bookmark.train
-  if not (0 < train.town - bookmark.origin.town <= 2) or train.speed < 0.0 { return none }
+  if not (bookmark.is_in_range() and bookmark.origin.is_at_its_town(Country(number))) {
+    return none
+  }
+
   var route = Route(Country(number), bookmark.origin)
-  if (route.stops[0].church.x - bookmark.origin.peg.x / 1000).abs() > 100 { return none }
   route.center_on(train.town)
-  (from, to) = (route.stop(train.town - 1).chain, route.stop(train.town).chain)
+  to = route.stop(train.town).chain
+  from = if train.is_at_station() { to } else { route.stop(train.town - 1).chain }
   if F64(from) <= train.chain <= F64(to) {
     assemble(number, route, train, bookmark.hours)
   } else {

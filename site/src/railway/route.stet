@@ -26,6 +26,14 @@ pub data Stop {
 pub data Origin { town: Size, peg: Peg }
 Origin is Json
 
+// Whether the peg is anywhere near where its town's station would be.
+pub fn Origin.is_at_its_town(self, country: Country) -> Bool {
+  church = town(country, @town).foot(country)
+  (meters(@peg.x) - church.x).abs() < 100.0
+    and (meters(@peg.y) - church.y).abs() < 1000.0
+    and [@peg.ground, @peg.rail].all(height => (meters(height) - church.z).abs() < 300.0)
+}
+
 pub type Route {
   pub readonly country: Country,
   pub readonly line: Line,
