@@ -116,6 +116,21 @@ test "her place is kept as she rides, though she never pauses" {
   expect tab.texts(css(".milepost strong")) == ["6"]
 }
 
+test "a glance at a tab that was left behind doesn't undo the miles ridden in another" {
+  set_time_limit(120s)
+  forgotten = start(open_blank_tab())
+  forgotten.hide()
+  ridden = start(open_blank_tab())
+  ridden.click("16×")
+  wait(6s)
+  expect ridden.texts(css(".milepost strong")) == ["6"]
+  ridden.close()
+  forgotten.show()
+  wait(5s)
+  forgotten.close()
+  expect start(open_blank_tab()).texts(css(".milepost strong")) == ["6"]
+}
+
 test "someone who asks for less motion boards a train that's paused" {
   tab = open_blank_tab()
   tab.set_reduced_motion(true)
