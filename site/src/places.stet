@@ -16,6 +16,12 @@ pub fn Places.board(self, line: LineNumber) -> Journey {
 
 pub fn Places.keep(edit self, line: LineNumber, side: Side, bookmark: Bookmark) {
   claim @line == line and @side == side and identical(@bookmarks.get(line), some(bookmark))
+
+  // Her place never goes back down the line, even if it's saved from a tab that was left behind.
+  claim if (old @bookmarks).get(line) is some(was) {
+    @bookmarks.get(line) is some(now) and not (now.train.chain < was.train.chain)
+  }
+
   claim every other: Int {
     other == line or identical(@bookmarks.get(other), (old @bookmarks).get(other))
   }
