@@ -38,7 +38,7 @@ The line is a row of surveyor's pegs, which are a chain (22 yards) apart.
 | **Mileposts count up by one.** | The list of posts for any stretch has no gaps or repeats, misses none at either end, and puts each at its true distance. No picture draws the same mile's posts twice. Pegs are numbered without gaps too. | That drawing a mile paints its number at its own peg, once on each side of the line, and that no mile is left unpainted. |
 | **The diary loses nothing but what's crossed out.** | It has no landmark twice. A noted landmark's reappearance is added after its earlier ones, if it's further down the line. Its arrival is recorded once, if it was noted on the way. Neither changes anything else. Crossing out hands back the whole entry and keeps the rest. The list to show has every entry, furthest first. | That the page records the right sighting in the right line's diary. Undo, the wording, and saving from one tab or two. |
 | **A landmark reappears after a quarter of a mile out of view.** | Each look reports just those in view that were last seen 20 chains ago or more, counting from where the watch began if there's no record. Each sighting is remembered for at least that far. Nothing is in view from a tunnel. | Which landmarks count as in view in the open. |
-| **Each line keeps its own place.** | Keeping one line's bookmark changes no other line's. | When it's saved, and that the journey goes on from it just as it would have. |
+| **Each line keeps its own place.** | A bookmark is kept unless its line has one that's further on. Keeping it changes no other line's. | When it's saved, and that the journey goes on from it just as it would have. |
 
 The proofs are about calls that return. They don't rule out a panic.
 
@@ -72,7 +72,7 @@ site/src/places.tests pins every landmark for 110 miles, and every peg for 20 to
   tunnel beneath it.
 - An hour of daylight takes 100 seconds, and an hour of night 25. The train waits while its tab is
   hidden, and starts paused if your device asks for less motion.
-- Two tabs share one diary. The place that's kept is that of the tab which moved last.
+- Two tabs share one diary. The place that's kept is that of the tab which has gone furthest.
 - A device that can't keep up gets coarser hills and fewer trees.
 
 ## The code

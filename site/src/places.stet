@@ -14,8 +14,18 @@ pub fn Places.board(self, line: LineNumber) -> Journey {
   Journey.resume(line, bookmark) else Journey(line)
 }
 
+// A damaged bookmark has to go, or it might seem to be further on than every later one.
+pub fn Places.discard_if_damaged(edit self, line: LineNumber) {
+  bookmark = @bookmarks.get(line) else return
+  if Journey.resume(line, bookmark) is none { _ = @bookmarks.swap_remove(line) }
+}
+
 pub fn Places.keep(edit self, line: LineNumber, side: Side, bookmark: Bookmark) {
-  claim @line == line and @side == side and identical(@bookmarks.get(line), some(bookmark))
+  claim @line == line and @side == side
+  claim match (old @bookmarks).get(line) {
+    some(was) if bookmark.train.chain < was.train.chain => identical(@bookmarks, old @bookmarks)
+    else => identical(@bookmarks.get(line), some(bookmark))
+  }
 
   // Her place never goes back down the line, even if it's saved from a tab that was left behind.
   claim if (old @bookmarks).get(line) is some(was) {
@@ -28,5 +38,6 @@ pub fn Places.keep(edit self, line: LineNumber, side: Side, bookmark: Bookmark) 
 
   @line = line
   @side = side
+  if @bookmarks.get(line) is some(kept) and bookmark.train.chain < kept.train.chain { return }
   @bookmarks[line] = bookmark
 }

@@ -1,6 +1,8 @@
+import json
 import test_tabs { BrowserTab, becomes_true, css, open_blank_tab, wait }
 import ../helpers { open_at, ridden_until, start, view_of }
 import ../journey { Journey }
+import ../places { Places }
 
 with test_tabs
 
@@ -129,6 +131,19 @@ test "a glance at a tab that was left behind doesn't undo the miles ridden in an
   wait(5s)
   forgotten.close()
   expect start(open_blank_tab()).texts(css(".milepost strong")) == ["6"]
+}
+
+test "a damaged bookmark that's far down the line doesn't stop her place being kept" {
+  set_time_limit(120s)
+  var places = Places {}
+  places.keep(22, :left, Journey(22).bookmark())
+  places.bookmarks[22].train.chain = 9e6
+  tab = open_blank_tab()
+  tab.store(:local, "places", json.encode(places))
+  start(tab).click("16×")
+  wait(6s)
+  tab.reload()
+  expect tab.texts(css(".milepost strong")) == ["6"]
 }
 
 test "someone who asks for less motion boards a train that's paused" {

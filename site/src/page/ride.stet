@@ -51,6 +51,16 @@ fn save_place() {
 
 task take_usual_seat { head.take_seat(@places.value.side) }
 
+task check_bookmark {
+  restart on @journey.number
+
+  // Checking takes a survey, which is spared if she has just boarded at the bookmark.
+  line = @journey.number
+  if @places.value.bookmarks.get(line) != @journey.bookmark() {
+    @places.change(it => it.discard_if_damaged(line))
+  }
+}
+
 // Her place is saved every few chains, and when she pauses or changes sides.
 live progress = (@journey.chain() / 4, @is_paused, head.wanted.side)
 
