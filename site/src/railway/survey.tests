@@ -1,5 +1,8 @@
 import ../land/country { LineNumber }
+import ../land/landmarks { landmark_in }
+import ../land/plots { Plot }
 import ./line { Work }
+import ./route { rail_point }
 
 fn surveyed(country: Country, towns: Int) -> Line {
   var line = Line(first_peg(country))
@@ -49,4 +52,24 @@ test "on any line, the survey reaches its towns and records the real ground" (nu
   for peg in line.pegs {
     expect (meters(peg.ground) - country.height(meters(peg.x), meters(peg.y))).abs() < 0.001
   }
+}
+
+// How near the middle of the track comes to a spot on the map, if that's under 50 meters.
+fn gap_to(line: Line, spot: Point) -> F64 {
+  var gap = 50.0
+  for i in 1..line.pegs.size {
+    (from, to) = (rail_point(line.pegs[i - 1]), rail_point(line.pegs[i]))
+    if map_distance(from, spot) > 75.0 { continue }
+    for step in 0..40 {
+      gap = min(gap, map_distance(from.mix(to, F64(step) / 40.0), spot))
+    }
+  }
+
+  gap
+}
+
+test "line 43 goes round the village church at mile 10, and not through its nave" {
+  country = Country(43)
+  church = landmark_in(country, Plot { column: 7, row: 0 }) else panic("there's no church")
+  expect gap_to(surveyed(country, 4), church.foot(country) + point(15.0, 0.0, 0.0)) > 10.0
 }
