@@ -59,3 +59,20 @@ test railway_fingerprint {
   22   => "b499ee55724b"
   9999 => "5925b3ca2b11"
 }
+
+// The peg of each station as far as the fifth. On these lines a building is in the survey's way.
+fn stations_fingerprint(number: LineNumber) -> Text {
+  var built = Line(survey.first_peg(Country(number))), lines = List<Text>()
+  for town in 1..=5 {
+    _ = survey.extend(edit built, Country(number), town)
+    lines.push(json.encode(built.last()))
+  }
+
+  fingerprint(lines)
+}
+
+test stations_fingerprint {
+  43   => "a5127c35bc3a"
+  4150 => "97df801a2367"
+  9797 => "9779e2888013"
+}

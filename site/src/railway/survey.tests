@@ -73,3 +73,32 @@ test "line 43 goes round the village church at mile 10, and not through its nave
   church = landmark_in(country, Plot { column: 7, row: 0 }) else panic("there's no church")
   expect gap_to(surveyed(country, 4), church.foot(country) + point(15.0, 0.0, 0.0)) > 10.0
 }
+
+// The buildings that a train would hit, whose coaches reach 1.4 meters from the middle of the
+// track.
+fn struck(number: LineNumber, towns: Int) -> List<Text> {
+  country = Country(number)
+  line = surveyed(country, towns)
+  plots = List.filled_by(8 * (2 * towns + 1), i => Plot { column: i / 8, row: i % 8 - 4 })
+  plots.filter_map(plot => {
+    landmark = try landmark_in(country, plot)
+    (length, radius) = match landmark.kind {
+      :town | :village => (32, 4.0)
+      :castle => (0, 25.0)
+      :stones => (0, 19.0)
+      :windmill | :lighthouse | :peak => (0, 5.2)
+    }
+
+    spine = List.filled_by(length + 1, east => landmark.foot(country) + point(F64(east), 0.0, 0.0))
+    if spine.any(spot => gap_to(line, spot) < radius + 1.4) { some(landmark.name) } else { none }
+  })
+}
+
+test "the line goes round a building of each kind that stands on its cheapest route" {
+  expect struck(each(40, 298, 1193, 4150, 4769, 9797), 3) == []
+}
+
+test "on any line, the train hits no building" (number: LineNumber) {
+  set_time_limit(120s)
+  expect struck(number, 3) == []
+}
