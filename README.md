@@ -32,7 +32,8 @@ The line is a row of surveyor's pegs, which are a chain (22 yards) apart.
 | Rule | What's proved | Where the proof stops, and tests take over |
 |-|-|-|
 | **The line is never steeper than 1 in 40.** | That holds from each peg to the next. The line never runs into itself or under water, and surveying further never moves a peg. | The curve that the train follows between pegs, and the pegs' spacing. |
-| **Cuttings, bridges and tunnels follow from the ground.** | By the ground that a peg records, water or a drop of over 11 meters gets a bridge. Ground over a meter above the rails gets a cutting, and over 14 meters a tunnel. | That a peg records the ground that's really there. That the survey reaches each town, by a route that's no dearer than those it turned down. |
+| **Cuttings, bridges and tunnels follow from the ground.** | By the ground that a peg records, water or a drop of over 11 meters gets a bridge. Ground over a meter above the rails gets a cutting, and over 14 meters a tunnel. | That a peg records the ground that's really there. That the survey reaches each town, by a route that's no dearer than those it turned down, before any detour. |
+| **The line goes round buildings.** | A detour has the same headings as the route that it replaces, in another order. | That the train hits no landmark, and that no station moves. If no order cleared a building the line would go through it, but a search of 40,000 stretches found no such case. |
 | **The works that are painted are the survey's.** | When the line is drawn, a bridge goes only where its peg calls for one, a bank never takes a bridge's place, and neither is drawn in a tunnel. | That bridges, piers, banks, cuttings and rails do show, and that there's a portal at each end of a tunnel and nowhere else. |
 | **A landmark has one name and one position.** | Each plot of land has at most one, which is the same wherever the train has been. No two plots' landmarks share a position. A journey's landmarks and its railway are in the same country. | That each kind is painted under its ring, on its true bearing. That a new version of the page keeps the same names and positions (see below). |
 | **Mileposts count up by one.** | The list of posts for any stretch has no gaps or repeats, misses none at either end, and puts each at its true distance. No picture draws the same mile's posts twice. Pegs are numbered without gaps too. | That drawing a mile paints its number at its own peg, once on each side of the line, and that no mile is left unpainted. |
@@ -82,7 +83,7 @@ All of it is in site/src. Only page/ and app.stet have vars or views.
 | | |
 |-|-|
 | land/ | The country, its landmarks and their names. It knows nothing of the railway. |
-| railway/ | survey.stet proposes a route, and line.stet lays it and keeps the rules. |
+| railway/ | survey.stet proposes a route, detours.stet takes it round buildings, and line.stet lays it and keeps the rules. |
 | scene/ | Turns a moment of the journey into a list of plain shapes. Tests look at those with inspection.tests. |
 | diary/, charts/ | The diary's rules, and the geometry of the map and the section. |
 | page/ | The state, the views, and the painter that puts shapes on the canvas. |

@@ -57,7 +57,7 @@ fn railway_fingerprint(number: LineNumber) -> Text {
 test railway_fingerprint {
   1    => "38d2f57ff16a"
   22   => "b499ee55724b"
-  9999 => "5925b3ca2b11"
+  9999 => "d67f2908262e"
 }
 
 // The peg of each station as far as the fifth. On these lines a building is in the survey's way.

@@ -15,6 +15,16 @@ pub table Kind | label: Str {
   peak         | "Peak"
 }
 
+// How many meters a landmark reaches from its position: west, east, and to the north and south.
+pub table ground_plan(kind: Kind) -> (F64, F64, F64) {
+  :town or :village => (4.7, 36.4, 6.0)
+  :castle           => (26.0, 26.0, 26.0)
+  :windmill         => (14.0, 14.0, 6.0)
+  :stones           => (19.0, 19.0, 19.0)
+  :lighthouse       => (5.0, 5.0, 5.0)
+  :peak             => (0.0, 0.0, 0.0)
+}
+
 // `x` and `y` are in meters. No other file can make a landmark, rename one or move one.
 pub type Landmark {
   pub readonly plot: Plot,

@@ -1,14 +1,16 @@
 // Surveys the line from one station to the next, as a surveyor would. It walks many trial routes,
-// works out what each would cost in earthworks, bridges and tunnels, and builds the cheapest.
+// works out what each would cost in earthworks, bridges and tunnels, and builds the cheapest,
+// with a detour if a building is in its way.
 import ../land/country { Country }
 import ../land/dice { Dice }
 import ../land/landmarks { town }
 import ../numbers { Point, map_distance, mix, point, round }
+import ./detours { clear_headings }
 import ./grading { grade }
 import ./line { Heading, Line, Peg, greatest_rise, lowest_rail, stride, widest_heading }
 
 // The sharpest curve turns by this many half degrees in a chain, which is a radius of 384 meters.
-const sharpest_turn = 6
+pub const sharpest_turn = 6
 const fresh_trials = 20
 const refinements = 24
 
@@ -63,18 +65,32 @@ pub fn extend(edit line: Line, country: Country, town_number: Int) -> List<Trial
     if trial.cost < best.cost { best = trial }
   }
 
-  build(edit line, country, best, goal)
+  // If there's ever no way round a building, it's better to go through than to end the line.
+  headings = clear_headings(country, start, best.headings) else best.headings
+  build(edit line, country, headings, goal)
   trials
 }
 
-fn build(edit line: Line, country: Country, trial: Trial, goal: Point) {
+fn build(edit line: Line, country: Country, headings: [Heading], goal: Point) {
   claim keeps_pegs(old line, line)
 
-  ground = trial.path.map(place => country.height(place.x, place.y))
+  ground = path_of(line.last(), headings).map(place => country.height(place.x, place.y))
   rails = grade(ground, meters(line.last().rail), goal.z + 0.8, meters(greatest_rise), level_chains)
-  for i, heading in trial.headings {
+  for i, heading in headings {
     line.lay(heading, millimeters(ground[i]), millimeters(rails[i]))
   }
+}
+
+// Where these headings would put each peg after `start`.
+pub fn path_of(start: Peg, headings: [Heading]) -> List<Point> {
+  var x = start.x, y = start.y, path = List<Point>()
+  for heading in headings {
+    x += stride(heading).east
+    y += stride(heading).north
+    path.push(point(meters(x), meters(y), 0.0))
+  }
+
+  path
 }
 
 fn direct_bends(start: Peg, goal: Point) -> List<Point> {

@@ -83,7 +83,7 @@ fn struck(number: LineNumber, towns: Int) -> List<Text> {
   plots.filter_map(plot => {
     landmark = try landmark_in(country, plot)
     (length, radius) = match landmark.kind {
-      :town | :village => (32, 4.0)
+      :town | :village => (32, 5.7)
       :castle => (0, 25.0)
       :stones => (0, 19.0)
       :windmill | :lighthouse | :peak => (0, 5.2)
@@ -95,7 +95,8 @@ fn struck(number: LineNumber, towns: Int) -> List<Text> {
 }
 
 test "the line goes round a building of each kind that stands on its cheapest route" {
-  expect struck(each(40, 298, 1193, 4150, 4769, 9797), 3) == []
+  // Line 716 needs a tighter curve than usual, and line 9999 would clip just a corner.
+  expect struck(each(40, 298, 716, 1193, 4150, 4769, 9797, 9999), 3) == []
 }
 
 test "on any line, the train hits no building" (number: LineNumber) {
