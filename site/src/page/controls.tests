@@ -75,6 +75,28 @@ test "dragging, the arrow keys and the wheel each move her head, until she sits 
   expect view_of(tab) == first and not tab.is_visible("Sit back")
 }
 
+test "spreading two fingers or pressing + looks closer, and - looks wider again" {
+  set_time_limit(120s)
+  tab = open_at(Journey(22), :left, is_paused: true)
+  first = castle_x(tab) - 640.0
+  zoom = if each(true, false) {
+    tab.finger_down(pane, 600.0, 600.0)
+    tab.finger_down(pane, 700.0, 600.0, finger: 2)
+    tab.finger_move(pane, 550.0, 600.0)
+    tab.finger_move(pane, 750.0, 600.0, finger: 2)
+    for finger in [1, 2] { tab.finger_up(finger: finger) }
+    2.0
+  } else {
+    tab.key_down("+")
+    tab.key_up("+")
+    1.4
+  }
+
+  expect (castle_x(tab) - 640.0 - zoom * first).abs() < 1.0
+  for _ in 0..2 { tab.press("-") }
+  expect (castle_x(tab) - 640.0 - first).abs() < 1.0 and first > 20.0
+}
+
 test "a drag that's interrupted lets go of her head" {
   tab = start(open_blank_tab())
   tab.click("Pause")
