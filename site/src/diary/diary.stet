@@ -79,6 +79,13 @@ pub fn Diary.see_again(edit self, plot: Plot, sighting: Sighting) -> Bool {
     was.plot == plot and sighting.chain > (was.again.last() else was.noted).chain
   }
 
+  // One reappearance is never written down twice, however often that stretch is ridden.
+  claim every was in old @entries {
+    if result and was.plot == plot {
+      sighting.chain - (was.again.last() else was.noted).chain >= 20
+    }
+  }
+
   claim every i, was in old @entries {
     if result and was.plot == plot {
       @entries[i].again == was.again + [sighting] and @entries[i].arrival == was.arrival

@@ -14,8 +14,8 @@ const diary_at_marlcroft: List<Text> = [
 ]
 
 // A tab whose train is paused each time that it loads.
-fn open_paused() -> BrowserTab {
-  tab = open_blank_tab()
+fn open_paused(browser: Str = "tab") -> BrowserTab {
+  tab = open_blank_tab(browser: browser)
   tab.set_reduced_motion(true)
   start(tab)
 }
@@ -56,12 +56,7 @@ test "St Giles’s reappears at mile 7.8, though she reloads or changes trains a
   set_time_limit(4m)
   tab = note_two()
   ride_to(tab, 616)
-  if each(true, false) {
-    reload(tab)
-  } else {
-    for line in ["13", "22"] { change_to(tab, line) }
-  }
-
+  take_break(tab, each(:reload, :change_trains))
   tab.press("1")
   expect becomes_true(80s, () => tab.is_visible("Standing at Marlcroft"))
   expect diary_of(tab) == diary_at_marlcroft
@@ -76,4 +71,94 @@ test "a reload at every tenth of a mile neither misses a reappearance nor adds o
   }
 
   expect diary_of(tab) == diary_at_marlcroft
+}
+
+type Break = no_break | reload | change_trains
+
+fn take_break(tab: BrowserTab, kind: Break) {
+  match kind {
+    :no_break => {}
+    :reload => reload(tab)
+    :change_trains => for line in ["13", "22"] { change_to(tab, line) }
+  }
+}
+
+// She notes all that she can see or glance at, and then makes each move. `r` rides 13 chains, `s`
+// changes sides, `g` glances back down the line, and `|` is a break.
+fn diary_after(moves: Str, kind: Break) -> List<Text> {
+  tab = open_paused(browser: kind.name)
+  glance(tab, () => for _ in 0..4 { tab.press("n") })
+  for _ in 0..2 { tab.press("n") }
+  for move in moves.chars {
+    match move {
+      'r' => ride_briskly(tab, 3s)
+      's' => change_sides(tab)
+      'g' => glance(tab, () => {})
+      else => take_break(tab, kind)
+    }
+  }
+
+  diary = diary_of(tab)
+  tab.close()
+  diary
+}
+
+fn ride_briskly(tab: BrowserTab, time: Duration) {
+  tab.press("2")
+  wait(time)
+  tab.press("p")
+}
+
+fn change_sides(tab: BrowserTab) {
+  tab.press("s")
+  wait(500ms)
+}
+
+fn glance(tab: BrowserTab, meanwhile: fn()) {
+  for _ in 0..5 { tab.press("left") }
+  wait(1s)
+  meanwhile()
+  tab.press("0")
+  wait(1s)
+}
+
+fn reappearances(diary: [Text]) -> Int { diary.count(line => line.contains("Seen again")) }
+
+test "if she looks the same way, her diary is the same whatever breaks she takes" {
+  set_time_limit(8m)
+
+  // An absence may span a break, or be ended just before one by a glance while she's paused.
+  (moves, count) = each(("sr|r|s", 1), ("rg|rg", 0), ("r|rg", 2))
+  unbroken = diary_after(moves, :no_break)
+  expect reappearances(unbroken) == count
+  for kind in [Break.reload, :change_trains] { expect diary_after(moves, kind) == unbroken }
+}
+
+test "the quarter mile goes with the furthest place, and not with a tab that was left behind" {
+  set_time_limit(4m)
+  behind = note_two()
+  ahead = open_paused()
+  change_sides(ahead)
+  ride_briskly(ahead, 3s)
+  ride_briskly(ahead, 3s)
+  ahead.close()
+
+  // This tab had the castle in view only 13 chains before the place that's kept.
+  ride_briskly(behind, 3s)
+  reload(behind)
+  expect reappearances(diary_of(behind)) == 1
+}
+
+test "two tabs that ride past one reappearance, a chain or two apart, record it once" {
+  set_time_limit(4m)
+  first = note_two()
+  change_sides(first)
+  ride_briskly(first, 3s)
+  second = open_paused()
+  for (tab, time) in [(first, 2s), (second, 2500ms)] {
+    ride_briskly(tab, time)
+    change_sides(tab)
+  }
+
+  expect reappearances(diary_of(first)) == 1
 }
