@@ -37,8 +37,8 @@ The line is a row of surveyor's pegs, which are a chain (22 yards) apart.
 | **The works that are painted are the survey's.** | When the line is drawn, a bridge goes only where its peg calls for one, a bank never takes a bridge's place, and neither is drawn in a tunnel. | That bridges, piers, banks, cuttings and rails do show, and that there's a portal at each end of a tunnel and nowhere else. |
 | **A landmark has one name and one position.** | Each plot of land has at most one, which is the same wherever the train has been. No two plots' landmarks share a position. A journey's landmarks and its railway are in the same country. | That each kind is painted under its ring, on its true bearing. That a new version of the page keeps the same names and positions (see below). |
 | **Mileposts count up by one.** | The list of posts for any stretch has no gaps or repeats, misses none at either end, and puts each at its true distance. No picture draws the same mile's posts twice. Pegs are numbered without gaps too. | That drawing a mile paints its number at its own peg, once on each side of the line, and that no mile is left unpainted. |
-| **The diary loses nothing but what's crossed out.** | It has no landmark twice. A noted landmark's reappearance is added after its earlier ones, if it's further down the line. Its arrival is recorded once, if it was noted on the way. Neither changes anything else. Crossing out hands back the whole entry and keeps the rest. Restoring puts it back, and if it was noted afresh meanwhile, keeps the earlier note, the arrival and the reappearances of both. The list to show has every entry, furthest first. | That the page records the right sighting in the right line's diary, and never swaps a whole diary for another. The Undo button, the wording, and saving from one tab or two. |
-| **A landmark reappears after a quarter of a mile out of view.** | Each look reports just those in view that were last seen 20 chains ago or more, counting from where the watch began if there's no record. Each sighting is remembered for at least that far. Nothing is in view from a tunnel. | Which landmarks count as in view in the open: none that's off the screen, or behind the ground or the train. |
+| **The diary loses nothing but what's crossed out.** | It has no landmark twice. A noted landmark's reappearance is added after its earlier ones, if it's a quarter of a mile or more past the last sighting. Its arrival is recorded once, if it was noted on the way. Neither changes anything else. Crossing out hands back the whole entry and keeps the rest. Restoring puts it back, and if it was noted afresh meanwhile, keeps the earlier note, the arrival and the reappearances of both. The list to show has every entry, furthest first. | That the page records the right sighting in the right line's diary, and never swaps a whole diary for another. The Undo button, the wording, and saving from one tab or two. |
+| **A landmark reappears after a quarter of a mile out of view.** | Each look reports just those in view that were last seen 20 chains ago or more, counting from where the watch began if there's no record. Each sighting is remembered for at least that far. A bookmark holds the journey's watch, and a journey that's resumed has its bookmark's. Nothing is in view from a tunnel. | Which landmarks count as in view in the open: none that's off the screen, or behind the ground or the train. That the watch is saved in time and read back, so that a reload or a change of trains leaves the diary as it would have been. |
 | **Each line keeps its own place.** | A bookmark is kept unless its line has one that's further on. Keeping it changes no other line's. | When it's saved, and that the journey goes on from it just as it would have. |
 
 The proofs are about calls that return. They don't rule out a panic.
@@ -67,7 +67,8 @@ It also pins five stations on each of three lines that have a detour.
 
 - A landmark has reappeared if it's back in your window after a quarter of a mile out of it, whether
   a hill hid it or you looked away. Ground, tunnels and the train hide a landmark's ring, but trees
-  and buildings don't. The quarter mile starts again after a reload or a change of trains.
+  and buildings don't. The quarter mile is saved with your place, so it carries on across a reload or
+  a change of trains. For a place that an older version of the page saved, it starts at that place.
 - Far buildings are drawn larger and clearer than life. Place names come round again after about
   100 miles.
 - Each mile has a post on both sides of the line. Poles stand every third chain, except on bridges,
@@ -76,7 +77,8 @@ It also pins five stations on each of three lines that have a detour.
   tunnel beneath it. One that's too low has its station on a mound.
 - An hour of daylight takes 100 seconds, and an hour of night 25. The train waits while its tab is
   hidden, and starts paused if your device asks for less motion.
-- Two tabs share one diary. The place that's kept is that of the tab which has gone furthest.
+- Two tabs share one diary. The place that's kept is that of the tab which has gone furthest, and the
+  quarter mile goes with it.
 - A device that can't keep up gets coarser hills and fewer trees.
 
 ## The code

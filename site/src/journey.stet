@@ -1,8 +1,11 @@
-// One ride on one line: the route, the train on it, the landmarks round it and the time of day.
+// One ride on one line: the route, the train on it, the landmarks round it, when each was last
+// in view, and the time of day.
 import json { Json }
 import ./day { hours_after }
+import ./diary/lookout { Lookout }
 import ./land/atlas { Atlas }
 import ./land/country { Country, LineNumber }
+import ./land/plots { Plot }
 import ./numbers { Point, floor }
 import ./railway/route { Origin, Route, Stop, start_of_line }
 import ./railway/train { Train, wait_at_station }
@@ -21,12 +24,13 @@ pub type Journey {
   pub readonly atlas: Atlas,
   pub readonly train: Train,
   pub readonly hours: F64,
+  lookout: Lookout,
 }
   // The window's landmarks come from the atlas, and the diary's from the route. They're the same.
   claim @atlas.country == Country(@number) and @route.country == Country(@number)
 
-// All that has to be saved for a journey to go on later.
-pub data Bookmark { origin: Origin, train: Train, hours: F64 }
+// All that has to be saved for a journey to go on later. The page didn't always save a lookout.
+pub data Bookmark { origin: Origin, train: Train, hours: F64, lookout: Lookout? = none }
 Bookmark is Json
 
 // No count of chains, towns or hours gets this high in a hundred years at the fastest pace.
@@ -44,12 +48,18 @@ pub fn Journey.new(number: LineNumber) -> Journey {
   var route = Route(Country(number), start_of_line(Country(number)))
   route.center_on(first_town)
   train = Train { chain: F64(route.stop(first_town - 1).chain + boarding_chains), town: first_town }
-  assemble(number, route, train, boarding_hour)
+  assemble(number, route, train, boarding_hour, Lookout(floor(train.chain)))
 }
 
 // Returns none if the bookmark makes no sense on this line, as when it was edited by hand.
 pub fn Journey.resume(number: LineNumber, bookmark: Bookmark) -> Journey? {
+  // The watch for reappearances goes on from where it was left.
+  claim if result is some(journey) and bookmark.lookout is some(saved) {
+    identical(journey.lookout, saved)
+  }
+
   train = bookmark.train
+  lookout = bookmark.lookout else Lookout(floor(train.chain))
   if not (bookmark.is_in_range() and bookmark.origin.is_at_its_town(Country(number))) {
     return none
   }
@@ -58,24 +68,35 @@ pub fn Journey.resume(number: LineNumber, bookmark: Bookmark) -> Journey? {
   route.center_on(train.town)
   to = route.stop(train.town).chain
   from = if train.is_at_station() { to } else { route.stop(train.town - 1).chain }
-  if F64(from) <= train.chain <= F64(to) {
-    assemble(number, route, train, bookmark.hours)
+  if F64(from) <= train.chain <= F64(to) and lookout.is_possible_at(floor(train.chain)) {
+    assemble(number, route, train, bookmark.hours, lookout)
   } else {
     none
   }
 }
 
-fn assemble(number: LineNumber, take route: Route, train: Train, hours: F64) -> Journey {
+fn assemble(
+  number: LineNumber,
+  take route: Route,
+  train: Train,
+  hours: F64,
+  take lookout: Lookout,
+) -> Journey {
   proved require route.country == Country(number)
 
   var atlas = Atlas(route.country)
   atlas.center_on(route.place_at(train.chain))
-  Journey { number, route, atlas, train, hours }
+  Journey { number, route, atlas, train, hours, lookout }
 }
 
 pub fn Journey.bookmark(self) -> Bookmark {
-  Bookmark { origin: @route.origin(), train: @train, hours: @hours }
+  claim identical(result.lookout, some(@lookout))
+
+  Bookmark { origin: @route.origin(), train: @train, hours: @hours, lookout: @lookout }
 }
+
+// Returns those of the landmarks in view that have reappeared.
+pub fn Journey.look(edit self, in_view: [Plot]) -> List<Plot> { @lookout.look(in_view, @chain()) }
 
 pub fn Journey.advance(edit self, seconds: F64) {
   chain_before = @chain()

@@ -27,6 +27,48 @@ test "a journey goes on from its bookmark just as it would have" {
   expect resumed.train == journey.train and resumed.route.line.pegs == journey.route.line.pegs
 }
 
+const mill = Plot { column: 1, row: 0 }
+
+fn saved_and_resumed(bookmark: Bookmark) -> Journey {
+  Journey.resume(7, json.decode<Bookmark>(json.encode(bookmark))) else panic("it was refused")
+}
+
+test "however a ride is cut into sittings, the same looks find a reappearance" (
+  stages: List<(Bool, Bool)>,
+) {
+  set_time_limit(120s)
+  var unbroken = Journey(7), broken = copy unbroken
+  for (is_in_view, ends_sitting) in stages[..min(stages.size, 10)] {
+    in_view: List<Plot> = if is_in_view { [mill] } else { [] }
+    unbroken.advance(7.0)
+    broken.advance(7.0)
+    (wanted, found) = (unbroken.look(in_view), broken.look(in_view))
+    expect found == wanted
+    if ends_sitting { broken = saved_and_resumed(broken.bookmark()) }
+  }
+}
+
+test "the quarter mile starts at a bookmark that was saved with no lookout" {
+  var journey = Journey(7)
+  journey.advance(60.0)
+  var resumed = saved_and_resumed(Bookmark { ..journey.bookmark(), lookout: none })
+  gap = each(19, 20)
+  while resumed.chain() < journey.chain() + gap { resumed.advance(0.25) }
+  fresh = resumed.look([mill])
+  expect fresh.has(mill) == (gap == 20)
+}
+
+test "a bookmark whose lookout has seen what's still to come, or is absurd, is refused" {
+  journey = Journey(7)
+  chain = each(journey.chain() + 1, -1, Int.min_value())
+  saved = each(
+    `{"since": ?}`.replace("?", "{chain}"),
+    `{"since": 0, "last_seen": [[{"column": 1, "row": 0}, ?]]}`.replace("?", "{chain}"),
+  )
+  expect Journey.resume(7, Bookmark { ..journey.bookmark(), lookout: json.decode<Lookout>(saved) })
+    is none
+}
+
 test "a bookmark whose train is off its line is refused" {
   good = Journey(7).bookmark()
   expect Journey.resume(7, Bookmark { ..good, train: Train { ..good.train, chain: 1e9 } }) is none

@@ -3,6 +3,7 @@
 import json { Json }
 import ../gaze { Side }
 import ../land/plots { Plot }
+import ./lookout { absence_chains }
 
 // Where the train was, the hour since the journey's first midnight, and the distance in meters.
 pub data Sighting { chain: Size, hour: Int, side: Side, distance: Int }
@@ -71,19 +72,14 @@ spec fn differs_only_in(before: Diary, after: Diary, plot: Plot) -> Bool {
   }
 }
 
-// Records that a landmark has reappeared. Returns false if it was never noted, or if this is no
-// further along the line than its last sighting, as can happen in a second tab.
+// Records that a landmark has reappeared. Returns false if it was never noted, or if this isn't a
+// quarter of a mile past its last sighting, as can happen in a second tab.
 pub fn Diary.see_again(edit self, plot: Plot, sighting: Sighting) -> Bool {
   claim differs_only_in(old self, self, plot)
-  claim result == any was in old @entries {
-    was.plot == plot and sighting.chain > (was.again.last() else was.noted).chain
-  }
 
   // One reappearance is never written down twice, however often that stretch is ridden.
-  claim every was in old @entries {
-    if result and was.plot == plot {
-      sighting.chain - (was.again.last() else was.noted).chain >= 20
-    }
+  claim result == any was in old @entries {
+    was.plot == plot and sighting.chain - (was.again.last() else was.noted).chain >= 20
   }
 
   claim every i, was in old @entries {
@@ -95,7 +91,7 @@ pub fn Diary.see_again(edit self, plot: Plot, sighting: Sighting) -> Bool {
   }
 
   at = @entries.find_where(entry => entry.plot == plot) else return false
-  if sighting.chain <= @entries[at].last_chain() { return false }
+  if sighting.chain - @entries[at].last_chain() < absence_chains { return false }
   @entries[at].again.push(sighting)
   true
 }

@@ -18,7 +18,7 @@ test "noting a landmark twice keeps the first note" {
 
 test "reappearances are kept in the order of the line, and only for what was noted" {
   var diary = two_entries()
-  for chain in [30, 90, 90, 60, 140] { _ = diary.see_again(church, at(chain)) }
+  for chain in [30, 49, 90, 90, 60, 91, 140] { _ = diary.see_again(church, at(chain)) }
   _ = diary.see_again(Plot { column: 9, row: 9 }, at(200))
   expect diary.entries.map(entry => entry.again.size) == [0, 2]
   expect diary.entries[1].again == [at(90), at(140)]

@@ -1,13 +1,20 @@
 // Notices when a landmark comes back into view.
+import json { Json }
 import ../land/plots { Plot }
 
 // A landmark has to be out of sight for a quarter of a mile, so a passing bank doesn't count.
-const absence_chains = 20
+pub const absence_chains = 20
 
 // Nothing is known of what was in view before the chain `since`.
 pub type Lookout { since: Int, last_seen: Map<Plot, Int> = Map() }
+pub Lookout is Json
 
 pub fn Lookout.new(chain: Int) -> Lookout { Lookout { since: chain } }
+
+// Whether a train that has got as far as `chain` could have kept this watch.
+pub fn Lookout.is_possible_at(self, chain: Int) -> Bool {
+  0 <= @since <= chain and @last_seen.all((_, seen) => @since <= seen <= chain)
+}
 
 spec fn Lookout.seen_at(self, plot: Plot) -> Int { @last_seen.get(plot) else @since }
 

@@ -48,7 +48,7 @@ view ChangeTrains(on.board) {
   fn board(line: LineNumber) {
     if line != ride.journey.number {
       ride.change_to(line)
-      notebook.start_watching()
+      notebook.clear_view()
     }
 
     on.board()

@@ -2,7 +2,6 @@
 import storage
 import widgets/toasts
 import ../diary/diary { Diary, Entry, Shelf, Sighting }
-import ../diary/lookout { Lookout }
 import ../diary/wording { distance_since_noted, whereabouts }
 import ../land/plots { Plot }
 import ../numbers { floor, round }
@@ -17,20 +16,16 @@ pub live current = @shelf.value.diaries.get(@line) else Diary()
 
 pub var is_open = false
 pub var in_view: List<Sight> = []
-var watch = Lookout(ride.journey.chain())
 
 pub fn toggle() { @is_open = not @is_open }
 
-// Forgets what was in view, as she has to when she changes trains.
-pub fn start_watching() {
-  @in_view = []
-  @watch = Lookout(ride.journey.chain())
-}
+// When she changes trains, the last line's landmarks mustn't be left for her to note.
+pub fn clear_view() { @in_view = [] }
 
 // Takes in a new picture's landmarks, and writes down any news of those that she has noted.
 pub fn observe(take seen: List<Sight>) {
   @in_view = seen
-  fresh = @watch.look(@in_view.map(sight => sight.landmark.plot), ride.journey.chain())
+  fresh = ride.keep_watch(@in_view.map(sight => sight.landmark.plot))
   for sight in @in_view.filter(it => fresh.has(it.landmark.plot)) { record_return(sight) }
   if ride.journey.train.is_at_station() { record_arrival() }
 }

@@ -2,6 +2,7 @@
 import storage
 import ../journey { Journey }
 import ../land/country { LineNumber }
+import ../land/plots { Plot }
 import ../places { Places }
 import ../scene/camera { Pixel }
 import ../scene/picture { Picture, Scenery }
@@ -20,6 +21,7 @@ pub var journey = @places.value.board(@places.value.line)
 pub var pace = Pace.steady
 pub var is_paused = Window.matches_media("(prefers-reduced-motion: reduce)")
 var scenery = Scenery()
+var watched: List<Plot> = []
 
 pub fn set_pace(chosen: Pace) {
   @pace = chosen
@@ -42,6 +44,12 @@ pub fn pass_time(seconds: F64) {
 
 pub fn look_out(screen: Pixel) -> Picture { @scenery.compose(@journey, head.gaze, screen) }
 
+// Returns those of the landmarks in view that have reappeared.
+pub fn keep_watch(take in_view: List<Plot>) -> List<Plot> {
+  @watched = in_view
+  @journey.look(@watched)
+}
+
 pub fn adjust_detail(took: Duration) { @scenery.adjust_detail(took) }
 
 fn save_place() {
@@ -61,8 +69,9 @@ task check_bookmark {
   }
 }
 
-// Her place is saved every few chains, and when she pauses or changes sides.
-live progress = (@journey.chain() / 4, @is_paused, head.wanted.side)
+// Her place is saved every few chains, and when she pauses or changes sides. It's also saved when a
+// landmark comes or goes, so that a reload can't forget a glimpse, or go back to before one.
+live progress = (@journey.chain() / 4, @is_paused, head.wanted.side, @watched)
 
 task keep_place {
   restart on @progress
