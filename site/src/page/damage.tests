@@ -1,0 +1,69 @@
+// What the page makes of saved text that has been damaged.
+import json
+import test_tabs { BrowserTab, css, open_blank_tab, wait }
+import ../helpers { change_to, ridden_until, start }
+import ../journey { Bookmark, Journey }
+import ../land/plots { Plot }
+
+with test_tabs
+
+const titles = css(".diary h3")
+
+fn open_with(key: Str, saved: Str) -> BrowserTab {
+  tab = open_blank_tab()
+  tab.set_reduced_motion(true)
+  tab.store(:local, key, saved)
+  start(tab)
+}
+
+fn entry(column: Int, chain: Int, side: Str = "left") -> Text {
+  noted = json.fill(`{"chain": ?, "hour": 7, "side": ?, "distance": 7886}`, chain, side)
+  "\{\"plot\": {json.encode(Plot { column, row: 0 })}, \"noted\": {noted}, \"again\": []}"
+}
+
+fn diary(line: Int, entries: [Text]) -> Text { "[{line}, \{\"entries\": [{entries.join(", ")}]}]" }
+
+fn shelf(diaries: [Text]) -> Text { "\{\"diaries\": [{diaries.join(", ")}]}" }
+
+test "a bad word in line 13’s diary costs line 22’s nothing, then or after a save" {
+  set_time_limit(120s)
+  saved = shelf([diary(22, [entry(6, 399)]), diary(13, [entry(6, 399, side: "up")])])
+  tab = open_with("diaries", saved)
+  tab.click("Diary")
+  expect tab.texts(titles) == ["St Giles’s, Ashstead"]
+  change_to(tab, "13")
+  expect tab.is_visible(css(".blank")) and tab.count(css(".count")) == 0
+  change_to(tab, "22")
+  tab.press("n")
+  tab.reload()
+  tab.click("Diary")
+  expect tab.texts(titles) == ["Penfield Castle", "St Giles’s, Ashstead"]
+}
+
+test "an absurd plot is left out, and of two entries for one landmark the first is kept" {
+  entries = [entry(6, 399), entry(9_000_000_000_000_000, 500), entry(6, 629)]
+  tab = open_with("diaries", shelf([diary(22, entries)]))
+  tab.click("Diary")
+  expect tab.texts(css(".diary article li")) == ["Mile 4.9 Noted 4.9 miles off to the left"]
+  expect tab.texts(css(".pin")) == ["1"] and tab.texts(css(".count")) == ["1"]
+}
+
+test "a bookmark that can’t be read restarts only its own line" {
+  set_time_limit(120s)
+  sound = ridden_until(Journey(22), it => it.chain() == 616).bookmark()
+  later = ridden_until(Journey(13), it => it.chain() == 616).bookmark()
+  spoiled = json.encode(Bookmark { ..later, hours: 12.5 }).replace(`"hours":12.5`, `"hours":"soon"`)
+  tab = open_with(
+    "places",
+    "\{\"line\": 22, \"bookmarks\": [[22, {json.encode(sound)}], [13, {spoiled}]]}",
+  )
+  expect tab.texts(css(".milepost strong, .next-stop")) == ["7", "Marlcroft in 0.6 miles"]
+  change_to(tab, "13")
+  first_visit = open_blank_tab(browser: "another")
+  first_visit.set_reduced_motion(true)
+  change_to(start(first_visit), "13")
+  expect tab.texts(css(".progress")) == first_visit.texts(css(".progress"))
+  tab.reload()
+  change_to(tab, "22")
+  expect tab.texts(css(".next-stop")) == ["Marlcroft in 0.6 miles"]
+}
