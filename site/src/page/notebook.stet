@@ -5,12 +5,13 @@ import ../diary/diary { Diary, Entry, Shelf, Sighting }
 import ../diary/wording { distance_since_noted, whereabouts }
 import ../land/plots { Plot }
 import ../numbers { floor, round }
+import ../salvage { read_shelf }
 import ../scene/camera { Pixel }
 import ../scene/sights { Sight, sight_at }
 import ./head
 import ./ride
 
-live shelf = storage.slot("diaries", Shelf {})
+live shelf = storage.slot("diaries", Shelf {}, from_text: read_shelf)
 live line = ride.journey.number
 pub live current = @shelf.value.diaries.get(@line) else Diary()
 

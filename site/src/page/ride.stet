@@ -4,6 +4,7 @@ import ../journey { Journey }
 import ../land/country { LineNumber }
 import ../land/plots { Plot }
 import ../places { Places }
+import ../salvage { read_places }
 import ../scene/camera { Pixel }
 import ../scene/picture { Picture, Scenery }
 import ./head
@@ -15,7 +16,7 @@ pub table Pace | times: Int | label: Str {
   flying       | 16         | "Make the day fly"
 }
 
-live places = storage.slot("places", Places {})
+live places = storage.slot("places", Places {}, from_text: read_places)
 
 pub var journey = @places.value.board(@places.value.line)
 pub var pace = Pace.steady
