@@ -40,6 +40,7 @@ The line is a row of surveyor's pegs, which are a chain (22 yards) apart.
 | **The diary loses nothing but what's crossed out.** | It has no landmark twice. A noted landmark's reappearance is added after its earlier ones, if it's a quarter of a mile or more past the last sighting. Its arrival is recorded once, if it was noted on the way. Neither changes anything else. Crossing out hands back the whole entry and keeps the rest. Restoring puts it back, and if it was noted afresh meanwhile, keeps the earlier note, the arrival and the reappearances of both. The list to show has every entry, furthest first. | That the page records the right sighting in the right line's diary, and never swaps a whole diary for another. The Undo button, the wording, and saving from one tab or two. |
 | **A landmark reappears after a quarter of a mile out of view.** | Each look reports just those in view that were last seen 20 chains ago or more, counting from where the watch began if there's no record. Each sighting is remembered for at least that far. A bookmark holds the journey's watch, and a journey that's resumed has its bookmark's. Nothing is in view from a tunnel. | Which landmarks count as in view in the open: none that's off the screen, or behind the ground or the train. That the watch is saved in time and read back, so that a reload or a change of trains leaves the diary as it would have been. |
 | **Each line keeps its own place.** | A bookmark is kept unless its line has one that's further on. Keeping it changes no other line's. | When it's saved, and that the journey goes on from it just as it would have. |
+| **Damage to one entry or bookmark costs no other.** | Of the entries that could be read, a diary gets the first sound one for each landmark, whole, and no unsound one. | Splitting the saved text into entries and bookmarks, and which entries count as sound. |
 
 The proofs are about calls that return. They don't rule out a panic.
 
@@ -53,10 +54,16 @@ These are only tested:
   picture's shapes reach the canvas. Most of the scenery's looks, such as the clouds, the trees and
   the engine, have no test.
 
-These are checked at run time, as saved text is read: that a diary has no landmark twice, and that a
-bookmark's rails are above the water. Text that fails, or can't be read, empties every line's diary
-or restarts every line's journey. A bookmark restarts just its own line if its numbers are absurd,
-or its train is off the line or waiting between stations. A diary's plots and figures aren't checked.
+Saved text is checked at run time, as it's read.
+
+- An entry is left out if it can't be read, names no landmark or has absurd figures: a negative hour
+  or distance, a count that a century's riding couldn't reach, a landmark over 100 km away, or an
+  arrival before the note. Of two sound entries for one landmark, the first is kept.
+- A bookmark restarts its own line if it can't be read, its numbers are absurd, its rails are under
+  water, or its train is off the line or waiting between stations.
+- **Text that can't be split into lines at all starts afresh.** That's text which isn't JSON, as when
+  it's cut short or has lost a quote, or which has no list of lines. It empties every line's diary,
+  or restarts every line's journey.
 
 **Don't change the land, its names or the survey.** A saved diary holds only plots and mileages, and
 the rest is worked out again, so any such change would rewrite what people have noted.

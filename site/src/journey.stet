@@ -34,7 +34,7 @@ pub data Bookmark { origin: Origin, train: Train, hours: F64, lookout: Lookout? 
 Bookmark is Json
 
 // No count of chains, towns or hours gets this high in a hundred years at the fastest pace.
-const largest_count = 60_000_000_000
+pub const largest_count = 60_000_000_000
 
 fn Bookmark.is_in_range(self) -> Bool {
   @origin.town <= @origin.peg.chain <= largest_count

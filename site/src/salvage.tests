@@ -31,7 +31,7 @@ fn spoiled(sound: Str, bad: Str) -> List<Text> {
 
 // An entry with every field filled in, for one of a line's towns.
 fn town_entry(line: Int, number: Int) -> Entry {
-  noted = Sighting { chain: 300 * number, hour: 9, side: :left, distance: 7000 }
+  noted = Sighting { chain: 300 * number, hour: 9, side: :left, distance: line }
   again = Sighting { chain: 300 * number + 90, hour: 10, side: :right, distance: 0 }
   Entry { plot: town(Country(line), number).plot, noted, again: [again], arrival: 330 * number }
 }
@@ -68,6 +68,13 @@ test "damage to a whole line's diary, or to its number, costs no other line's" {
       expect read_shelf(sound.replace("[13,{diary}]", damaged)) == shelf_of([22])
     }
   }
+}
+
+test "a line that's on the shelf twice keeps the entries of both" {
+  (one, other) = (town_entry(22, 1), town_entry(22, 2))
+  diaries = [one, other].map(entry => "[22,\{\"entries\":[{json.encode(entry)}]}]")
+  expect read_shelf("\{\"diaries\":[{diaries.join(",")}]}")?.diaries.get(22)?.entries
+    == [one, other]
 }
 
 // These plots are few enough to come up twice, and some of them are empty.

@@ -1,8 +1,11 @@
 // What the page makes of saved text that has been damaged.
 import json
-import test_tabs { BrowserTab, css, open_blank_tab, wait }
+import test_tabs { BrowserTab, css, open_blank_tab }
+import ../diary/diary { Entry, Sighting }
 import ../helpers { change_to, ridden_until, start }
-import ../journey { Bookmark, Journey }
+import ../journey { Bookmark, Journey, largest_count }
+import ../land/country { Country }
+import ../land/landmarks { town }
 import ../land/plots { Plot }
 
 with test_tabs
@@ -21,13 +24,15 @@ fn entry(column: Int, chain: Int, side: Str = "left") -> Text {
   "\{\"plot\": {json.encode(Plot { column, row: 0 })}, \"noted\": {noted}, \"again\": []}"
 }
 
-fn diary(line: Int, entries: [Text]) -> Text { "[{line}, \{\"entries\": [{entries.join(", ")}]}]" }
+fn on_line(line: Int, entries: [Text]) -> Text {
+  "[{line}, \{\"entries\": [{entries.join(", ")}]}]"
+}
 
 fn shelf(diaries: [Text]) -> Text { "\{\"diaries\": [{diaries.join(", ")}]}" }
 
 test "a bad word in line 13’s diary costs line 22’s nothing, then or after a save" {
   set_time_limit(120s)
-  saved = shelf([diary(22, [entry(6, 399)]), diary(13, [entry(6, 399, side: "up")])])
+  saved = shelf([on_line(22, [entry(6, 399)]), on_line(13, [entry(6, 399, side: "up")])])
   tab = open_with("diaries", saved)
   tab.click("Diary")
   expect tab.texts(titles) == ["St Giles’s, Ashstead"]
@@ -42,10 +47,19 @@ test "a bad word in line 13’s diary costs line 22’s nothing, then or after a
 
 test "an absurd plot is left out, and of two entries for one landmark the first is kept" {
   entries = [entry(6, 399), entry(9_000_000_000_000_000, 500), entry(6, 629)]
-  tab = open_with("diaries", shelf([diary(22, entries)]))
+  tab = open_with("diaries", shelf([on_line(22, entries)]))
   tab.click("Diary")
   expect tab.texts(css(".diary article li")) == ["Mile 4.9 Noted 4.9 miles off to the left"]
   expect tab.texts(css(".pin")) == ["1"] and tab.texts(css(".count")) == ["1"]
+}
+
+test "the diary and its map open at the furthest entry that's accepted" {
+  plot = town(Country(22), largest_count / 200).plot
+  noted = Sighting { chain: largest_count, hour: largest_count, side: :left, distance: 100_000 }
+  saved = json.encode(Entry { plot, noted, again: [noted], arrival: largest_count })
+  tab = open_with("diaries", shelf([on_line(22, [saved])]))
+  tab.click("Diary")
+  expect tab.count(css(".diary article li")) == 3 and tab.count(css(".pin")) == 1
 }
 
 test "a bookmark that can’t be read restarts only its own line" {
