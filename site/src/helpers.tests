@@ -1,6 +1,6 @@
 // Ways to put the passenger where a test needs her.
 import json
-import test_tabs { BrowserTab, TestColor, css, open_blank_tab, wait }
+import test_tabs { BoundingBox, BrowserTab, TestColor, css, open_blank_tab, wait }
 import ./gaze { Side }
 import ./journey { Bookmark, Journey }
 import ./places { Places }
@@ -53,4 +53,10 @@ pub fn change_to(tab: BrowserTab, line: Str) {
 pub fn view_of(tab: BrowserTab) -> List<TestColor> {
   wait(1s)
   List.filled_by(8, i => tab.color_at(css(".pane canvas"), 200.0 + 110.0 * F64(i), 380.0))
+}
+
+// A ring is only a part of its marker, which has an unseen margin.
+pub fn rings_of(tab: BrowserTab) -> List<BoundingBox> {
+  tab.bounding_boxes(css(".marker"))
+    .map(marker => BoundingBox { x: marker.x + 8.0, y: marker.y + 12.0, width: 16.0, height: 16.0 })
 }
