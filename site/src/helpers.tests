@@ -60,3 +60,10 @@ pub fn rings_of(tab: BrowserTab) -> List<BoundingBox> {
   tab.bounding_boxes(css(".marker"))
     .map(marker => BoundingBox { x: marker.x + 8.0, y: marker.y + 12.0, width: 16.0, height: 16.0 })
 }
+
+pub fn is_inside(inner: BoundingBox, outer: BoundingBox) -> Bool {
+  outer.x <= inner.x
+    and outer.y <= inner.y
+    and inner.x + inner.width <= outer.x + outer.width + 0.01
+    and inner.y + inner.height <= outer.y + outer.height + 0.01
+}

@@ -1,6 +1,7 @@
 import test_tabs { BoundingBox, BrowserTab, css, wait }
-import ../helpers { open_at, ridden_until, rings_of }
+import ../helpers { is_inside, open_at, ridden_until, rings_of }
 import ../journey { Journey }
+import ../numbers { length }
 
 with test_tabs
 
@@ -33,4 +34,51 @@ test "at mile 5.2, both of the churches that are in line can be read" {
     "Thornleigh Castle",
   ]
   expect covers_nothing(tab) and rings_of(tab) == rings
+}
+
+fn distance(name: BoundingBox, ring: BoundingBox) -> F64 {
+  (x, y) = (ring.x + 8.0, ring.y + 8.0)
+  length(x - x.clamp(name.x, name.x + name.width), y - y.clamp(name.y, name.y + name.height))
+}
+
+// Each name that shows is whole, and is close to its own ring and no closer to any other.
+fn expect_legible(tab: BrowserTab) {
+  expect covers_nothing(tab) and tab.count(names) > 0
+  (pane, rings) = (tab.bounding_box(css(".pane")), rings_of(tab))
+  furniture = tab.bounding_boxes(css(".pane h1, .sit-back"))
+  for i, own in rings {
+    for name in tab.bounding_boxes(css(".marker:nth-child({i + 1}) span")) {
+      expect is_inside(name, pane) and not furniture.any(it => it.overlaps(name))
+      expect distance(name, own) < 16.0
+      expect rings.all(ring => distance(name, ring) > distance(name, own) - 0.5)
+    }
+  }
+}
+
+test "in any crowd and on any screen, a name is whole, covers nothing and is by its own ring" {
+  set_time_limit(3m)
+
+  // At each of these chains, one landmark is passing another.
+  tab = open_at_chain(each(413, 417, 443, 447))
+  note_all(tab)
+  for (width, height) in [(1280, 800), (700, 600), (320, 568)] {
+    tab.resize(width, height)
+    for key in ["d", "down", "d", "0"] {
+      tab.press(key)
+      wait(1s)
+      expect_legible(tab)
+    }
+  }
+}
+
+test "the words that a ring shows under the pointer cover nothing, and move no name" {
+  tab = open_at_chain(416)
+  for _ in 0..4 { tab.press("n") }
+  wait(1s)
+  before = tab.bounding_boxes(names)
+  ring = tab.bounding_box(css(".marker:not(.noted)"))
+  tab.point_at(css(".pane"), ring.x + 10.0, ring.y + 20.0)
+  wait(1s)
+  expect tab.count(names) == 5 and tab.bounding_boxes(css(".noted span")) == before
+  expect_legible(tab)
 }
