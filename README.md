@@ -41,6 +41,7 @@ The line is a row of surveyor's pegs, which are a chain (22 yards) apart.
 | **A landmark reappears after a quarter of a mile out of view.** | Each look reports just those in view that were last seen 20 chains ago or more, counting from where the watch began if there's no record. Each sighting is remembered for at least that far. A bookmark holds the journey's watch, and a journey that's resumed has its bookmark's. Nothing is in view from a tunnel. | Which landmarks count as in view in the open: none that's off the screen, or behind the ground or the train. That the watch is saved in time and read back, so that a reload or a change of trains leaves the diary as it would have been. |
 | **Each line keeps its own place.** | A bookmark is kept unless its line has one that's further on. Keeping it changes no other line's. | When it's saved, and that the journey goes on from it just as it would have. |
 | **Damage to one entry or bookmark costs no other.** | Of the entries that could be read, a diary gets the first sound one for each landmark, whole, and no unsound one. | Splitting the saved text into entries and bookmarks, and which entries count as sound. |
+| **A name covers no other name and no ring.** | A name that's given a place is inside the window, and clear of every ring and every other name. No other ring is nearer to it than its own, except one within 5 pixels of its own. | That names are given places at all, nearest landmark first. That the page measures them, and draws each where it was placed. |
 
 The proofs are about calls that return. They don't rule out a panic.
 
@@ -76,6 +77,8 @@ It also pins five stations on each of three lines that have a detour.
   a hill hid it or you looked away. Ground, tunnels and the train hide a landmark's ring, but trees
   and buildings don't. The quarter mile is saved with your place, so it carries on across a reload or
   a change of trains. For a place that an older version of the page saved, it starts at that place.
+- A name goes over its ring, or else beside or under it, and has a tail that points to it. The nearest
+  landmark chooses first. A name with no room is left out, and its ring stays.
 - Far buildings are drawn larger and clearer than life. Place names come round again after about
   100 miles.
 - Each mile has a post on both sides of the line. Poles stand every third chain, except on bridges,
@@ -98,6 +101,7 @@ All of it is in site/src. Only page/ and app.stet have vars or views.
 | railway/ | survey.stet proposes a route, detours.stet takes it round buildings, and line.stet lays it and keeps the rules. |
 | scene/ | Turns a moment of the journey into a list of plain shapes. Tests look at those with inspection.tests. |
 | diary/, charts/ | The diary's rules, and the geometry of the map and the section. |
+| salvage.stet, labels.stet | Reading saved text that may be damaged, and finding room for the landmarks' names. |
 | page/ | The state, the views, and the painter that puts shapes on the canvas. |
 
 The page uses Stet's look, icons, dialog, toasts, tooltips, shortcuts and extra/gestures. It leaves

@@ -40,19 +40,35 @@
 .marker::after { top: 27px; left: 15.5px; width: 1px; height: 9px; background: #fffdf4; box-shadow: 0 0 1px #000 }
 .marker.noted::before, .marker:hover::before { background: #c8402c }
 
+/* --x and --y lead from the middle of the ring to the name's top left corner. */
 .marker span {
   position: absolute;
-  bottom: 28px;
-  left: 50%;
-  translate: -50% 0 1px;
+  top: 20px;
+  left: 16px;
+  translate: var(--x) var(--y) 1px;
   padding: 0.1rem 0.5rem;
   border-radius: 0.2rem;
-  background: #f5ecd7eb;
+  background: var(--paper);
   color: var(--ink);
   font: italic 0.9rem var(--serif);
   white-space: nowrap;
 }
 
+/* A name has a tail, on whichever edge is nearest its ring, that points to it. */
+.marker span::before {
+  content: "";
+  position: absolute;
+  z-index: -1;
+  top: clamp(0px, -1 * var(--y), 100%);
+  left: clamp(0px, -1 * var(--x), 100%);
+  width: 8px;
+  height: 8px;
+  margin: -4px;
+  rotate: 45deg;
+  background: inherit;
+}
+
+.marker .left-out { visibility: hidden }
 .marker:hover, .marker:focus-visible { z-index: 1 }
 .marker:not(.noted, :hover, :focus-visible) span { display: none }
 

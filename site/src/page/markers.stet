@@ -1,4 +1,10 @@
 // A ring over each landmark that's in view, which gains the landmark's name once it's noted.
+import browser
+import page
+import ../labels { Area, Layout, area_at }
+import ../land/plots { Plot }
+import ../numbers { round }
+import ../scene/camera { Pixel, pixel }
 import ../scene/sights { Sight }
 import ../words { distance_in_words }
 import ./notebook
@@ -6,7 +12,17 @@ import ./notebook
 // A marker stays this many pixels below the top of the picture, however tall its landmark is.
 const headroom = 76.0
 
+// The middle of a ring is this many pixels above its marker's place.
+const ring_height = 20.0
+
+// No ring reaches into this many pixels at the top, where the title is, and no name may.
+const top_margin = 47.0
+
 var shows_hint = true
+
+// How much room each marker's words take. The style sheet hides most, and those take none.
+var sizes = Map<Plot, Pixel>()
+var sit_back: Area? = none
 
 // Someone who only wants to gaze shouldn't have to tap anything to be rid of the hint.
 task retire_hint {
@@ -14,28 +30,79 @@ task retire_hint {
   @shows_hint = false
 }
 
-pub view Markers() {
+// The window is in the page's top left corner, so the two count pixels alike.
+task watch_sit_back {
+  await page.watch_rect(".sit-back", found => {
+    @sit_back = found.map(it => area_at(it.x, it.y, pixel(it.width, it.height)))
+  })
+}
+
+fn ring_of(sight: Sight) -> Pixel { pixel(sight.top.x, max(sight.top.y, headroom) - ring_height) }
+
+fn measure(words: HTMLElement, plot: Plot) {
+  ResizeObserver(_ => {
+    box = words.get_bounding_client_rect()
+    @sizes.retain((other, _) => notebook.in_view.any(sight => sight.landmark.plot == other))
+    @sizes[plot] = pixel(box.width, box.height)
+  }).observe(words)
+}
+
+// The nearest name is placed first. What a ring says under the pointer is last, so it moves none.
+fn place_names(screen: Pixel) -> Map<Plot, Area> {
+  room = Area { left: 0.0, top: top_margin, right: screen.x, bottom: screen.y }
+  controls: List<Area> = if @sit_back is some(button) { [button] } else { [] }
+  var layout = Layout(room, controls, notebook.in_view.map(ring_of)), placed = Map<Plot, Area>()
+  in_turn = notebook.in_view.sorted_by(
+    sight => (not notebook.current.has(sight.landmark.plot), round(sight.distance))
+  )
+  for sight in in_turn {
+    size = @sizes.get(sight.landmark.plot) else continue
+    if size.x > 0.0 and layout.place(ring_of(sight), size) is some(name) {
+      placed[sight.landmark.plot] = name
+    }
+  }
+
+  placed
+}
+
+pub view Markers(screen: Pixel) {
+  live placed = place_names(screen)
+
   <div class="markers" role="group" aria-label="Landmarks in view" tabindex="-1">
-    for sight in notebook.in_view key sight.landmark.plot { <Marker sight={sight}/> }
+    for sight in notebook.in_view key sight.landmark.plot {
+      <Marker sight={sight} name={@placed.get(sight.landmark.plot)}/>
+    }
   </div>
   if @shows_hint and notebook.current.entries.is_empty() {
     <p class="hint">"Drag to turn your head. Tap a ring to note a landmark."</p>
   }
 }
 
-view Marker(sight: Sight) {
+view Marker(sight: Sight, name: Area?) {
   live is_noted = notebook.current.has(sight.landmark.plot)
-  live description = "{sight.landmark.kind.label}, {distance_in_words(sight.distance)} away"
+  live words = if @is_noted {
+    sight.landmark.name
+  } else {
+    "{sight.landmark.kind.label}, {distance_in_words(sight.distance)} away"
+  }
+
+  live ring = ring_of(sight)
+  live offset = name.map(it => pixel(it.left, it.top) - @ring) else pixel(0.0, 0.0)
 
   <button
     class="marker plain"
     class.noted={@is_noted}
-    aria-label={if not @is_noted { @description }}
-    style.translate="{sight.top.x}px {max(sight.top.y, headroom)}px"
+    aria-label={@words}
+    style.translate="{@ring.x}px {@ring.y + ring_height}px"
     on.click={notebook.note(sight)}
   >
-    <span>
-      if @is_noted { {sight.landmark.name} } else { {@description} }
+    <span
+      class.left-out={name is none}
+      style.--x="{@offset.x}px"
+      style.--y="{@offset.y}px"
+      on.mount={measure(element, sight.landmark.plot)}
+    >
+      {@words}
     </span>
   </button>
 }

@@ -1,4 +1,4 @@
-import test_tabs { BoundingBox, BrowserTab, css, wait }
+import test_tabs { BoundingBox, BrowserTab, css, role, wait }
 import ../helpers { is_inside, open_at, ridden_until, rings_of }
 import ../journey { Journey }
 import ../numbers { length }
@@ -41,17 +41,22 @@ fn distance(name: BoundingBox, ring: BoundingBox) -> F64 {
   length(x - x.clamp(name.x, name.x + name.width), y - y.clamp(name.y, name.y + name.height))
 }
 
+fn are_as_one(a: BoundingBox, b: BoundingBox) -> Bool { length(a.x - b.x, a.y - b.y) <= 5.0 }
+
 // Each name that shows is whole, and is close to its own ring and no closer to any other.
 fn expect_legible(tab: BrowserTab) {
   expect covers_nothing(tab) and tab.count(names) > 0
   (pane, rings) = (tab.bounding_box(css(".pane")), rings_of(tab))
   furniture = tab.bounding_boxes(css(".pane h1, .sit-back"))
   for i, own in rings {
-    for name in tab.bounding_boxes(css(".marker:nth-child({i + 1}) span")) {
-      expect is_inside(name, pane) and not furniture.any(it => it.overlaps(name))
-      expect distance(name, own) < 16.0
-      expect rings.all(ring => distance(name, ring) > distance(name, own) - 0.5)
-    }
+    words = css(".marker:nth-child({i + 1}) span")
+    if not tab.is_visible(words) { continue }
+    name = tab.bounding_box(words)
+    expect is_inside(name, pane) and not furniture.any(it => it.overlaps(name))
+    expect distance(name, own) < 16.0
+    expect rings.all(
+      ring => distance(name, ring) > distance(name, own) - 0.5 or are_as_one(ring, own)
+    )
   }
 }
 
@@ -81,4 +86,18 @@ test "the words that a ring shows under the pointer cover nothing, and move no n
   wait(1s)
   expect tab.count(names) == 5 and tab.bounding_boxes(css(".noted span")) == before
   expect_legible(tab)
+}
+
+test "on a small phone the farthest names are left out, and their rings still say them aloud" {
+  tab = open_at_chain(416)
+  note_all(tab)
+  tab.resize(320, 568)
+  tab.press("d")
+  wait(1s)
+  expect tab.texts(names).sorted() == ["St Giles’s, Heronhurst", "Thornleigh Castle"]
+  expect tab.count(css(".marker.noted")) == 5
+    and tab.is_visible(role(:button, "St Bede’s, Kelgrove"))
+  tab.resize(390, 800)
+  wait(1s)
+  expect tab.texts(names).has("St Giles’s, Heronhurst")
 }

@@ -24,6 +24,7 @@ const drag_gain = 1.3
 data Subject { line: Int, hours: F64, gaze: Gaze, screen: Pixel }
 
 var pointers = gestures.Pointers.new()
+var drawn_size = pixel(0.0, 0.0)
 
 pub view Pane() {
   <div
@@ -39,7 +40,7 @@ pub view Pane() {
       on.pointerup={if @pointers.lift(event) { notebook.tap(pixel(event.x, event.y)) }}
       on.pointercancel={@pointers.cancel(event)}
     ></canvas>
-    <Markers/>
+    <Markers screen={@drawn_size}/>
     <div class="blink" key={head.wanted.side.name}></div>
     <h1>"The Window Seat"</h1>
     <SitBack/>
@@ -88,6 +89,7 @@ fn draw_frame(pen: CanvasRenderingContext2D, screen: Pixel) {
   picture = ride.look_out(screen)
   paint(pen, picture.shapes, screen)
   ride.adjust_detail(Clock.monotonic() - began)
+  @drawn_size = screen
   notebook.observe(picture.sights)
 }
 
