@@ -42,6 +42,7 @@ The line is a row of surveyor's pegs, which are a chain (22 yards) apart.
 | **Each line keeps its own place.** | A bookmark is kept unless its line has one that's further on. Keeping it changes no other line's. | When it's saved, and that the journey goes on from it just as it would have. |
 | **Damage to one entry or bookmark costs no other.** | Of the entries that could be read, a diary gets the first sound one for each landmark, whole, and no unsound one. | Splitting the saved text into entries and bookmarks, and which entries count as sound. |
 | **A name covers no other name and no ring.** | A name that's given a place is inside the window, and clear of every ring and every other name. No other ring is nearer to it than its own, except one within 5 pixels of its own. | That names are given places at all, nearest landmark first. That the page measures them, and draws each where it was placed. |
+| **A later message doesn't cut short an offer to Undo.** | Crossing out makes an offer of at least ten seconds, and leaves every earlier offer its time and its entries. | The countdown, that notices leave offers alone, and that Undo puts the entries back. |
 
 The proofs are about calls that return. They don't rule out a panic.
 
@@ -50,6 +51,8 @@ These are only tested:
 - That telegraph poles and their wires flash past both windows, while far peaks crawl.
 - That most towns' churches can be seen over five minutes before the train stops there, and that a
   station shows its name.
+- That no message covers a ring, a name or a control, or shows twice at once, on five sizes of screen
+  from 320 by 568 up.
 - That a tap on a ring notes that ring's landmark.
 - The train's running, the controls, the charts, the figures that the page shows, and that the
   picture's shapes reach the canvas. Most of the scenery's looks, such as the clouds, the trees and
@@ -79,6 +82,12 @@ It also pins five stations on each of three lines that have a detour.
   a change of trains. For a place that an older version of the page saved, it starts at that place.
 - A name goes over its ring, or else beside or under it, and has a tail that points to it. The nearest
   landmark chooses first. A name with no room is left out, and its ring stays.
+- Notices take the title's place, one at a time and newest first. News of a reappearance or an arrival
+  that's interrupted comes back afterward, though only the latest two wait.
+  The opening hint hides while it would be in the way.
+- Offers to Undo lie at the foot of the diary, or in a row under the window if it's shut, and scroll if
+  there are more than three. F8 reaches the newest. Crossing out one name twice makes one offer, which
+  puts back both. A message's time stops while you point at it or the guide is open.
 - Far buildings are drawn larger and clearer than life. Place names come round again after about
   100 miles.
 - Each mile has a post on both sides of the line. Poles stand every third chain, except on bridges,
@@ -101,10 +110,12 @@ All of it is in site/src. Only page/ and app.stet have vars or views.
 | railway/ | survey.stet proposes a route, detours.stet takes it round buildings, and line.stet lays it and keeps the rules. |
 | scene/ | Turns a moment of the journey into a list of plain shapes. Tests look at those with inspection.tests. |
 | diary/, charts/ | The diary's rules, and the geometry of the map and the section. |
-| salvage.stet, labels.stet | Reading saved text that may be damaged, and finding room for the landmarks' names. |
+| salvage.stet, labels.stet, messages.stet | Reading saved text that may be damaged, finding room for the landmarks' names, and which messages show. |
 | page/ | The state, the views, and the painter that puts shapes on the canvas. |
 
-The page uses Stet's look, icons, dialog, toasts, tooltips, shortcuts and extra/gestures. It leaves
+The page uses Stet's look, icons, dialog, tooltips, shortcuts and extra/gestures. It leaves
 extra/zoomable, because the view is a turning head and not a picture with edges, and the map is a
 small inset that follows the train. It leaves extra/panes, because the diary has one useful width,
 and the dialog's `Sheet`, which is modal, because you go on looking and tapping while the diary is open.
+It leaves toasts too, and borrows only their look. They float over the page and even over a dialog, so
+they'd cover rings or controls on a phone, and they can't be told not to repeat themselves.

@@ -15,13 +15,14 @@
 
 .carriage {
   display: grid;
-  grid-template: "pane side" minmax(0, 1fr) "bar bar" auto / minmax(0, 1fr) auto;
+  grid-template: "pane side" minmax(0, 1fr) "under under" auto "bar bar" auto / minmax(0, 1fr) auto;
   height: 100dvh;
   background: var(--walnut);
 }
 
-.toasts { --toasts-inset: auto 1rem 5.5rem auto }
-.carriage:has(.diary) .toasts { --toasts-inset: auto calc(var(--diary-width) + 1rem) 5.5rem auto }
+/* This holds the diary, if it's open, and the offers to Undo. */
+.lap { grid-area: under; display: flex; flex-direction: column; overflow: hidden }
+.lap:has(.diary) { grid-area: side; width: var(--diary-width) }
 
 /* The window */
 
@@ -67,6 +68,8 @@
   white-space: nowrap;
   pointer-events: none;
 }
+
+.carriage:has(.notice .toast) h1 { opacity: 0 }
 
 .sit-back { position: absolute; bottom: 0.75rem; left: 0.75rem; background: #22140ed9 }
 
@@ -115,11 +118,10 @@
 
 @media (width < 1000px) {
   .controls { flex: 1 0 100%; justify-content: space-between }
-  .carriage .toasts, .carriage:has(.diary) .toasts { --toasts-inset: 2.6rem 1rem auto auto }
 }
 
 @media (width < 640px) {
-  .carriage { --diary-width: 100%; grid-template: "pane" minmax(0, 1fr) "side" fit-content(46%) "bar" auto / 100% }
+  .carriage { --diary-width: 100%; grid-template: "pane" minmax(36px, 1fr) "side" fit-content(46%) "under" auto "bar" auto / 100% }
   .bar { padding-inline: 0.6rem }
   .bar .section { margin-bottom: 0 }
   .progress { width: 100% }

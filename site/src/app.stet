@@ -1,23 +1,26 @@
-import widgets/toasts
 import widgets/tooltips
 import ./page/controls { PaceControl, Progress, SeatControls }
 import ./page/diary_pages { DiaryButton, DiaryPages }
 import ./page/guide { GuideButton }
 import ./page/keys
 import ./page/line_ahead { LineAhead }
+import ./page/message_slips { NoticeSlip, OfferSlips }
 import ./page/notebook
 import ./page/pane { Pane }
 
 view Page() {
   <main class="carriage dark" on.keydown={keys.press(event)}>
     <Pane/>
-    if notebook.is_open { <DiaryPages/> }
+    <NoticeSlip/>
+    <div class="lap">
+      if notebook.is_open { <DiaryPages/> }
+      <OfferSlips on.undo={notebook.restore(value)}/>
+    </div>
     <footer class="bar">
       <Progress/>
       <LineAhead/>
       <div class="controls"><PaceControl/><SeatControls/><DiaryButton/><GuideButton/></div>
     </footer>
-    <toasts.ToastList/>
     <tooltips.Tooltips/>
   </main>
 }

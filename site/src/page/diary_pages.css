@@ -1,8 +1,7 @@
 .diary {
-  grid-area: side;
   display: flex;
   flex-direction: column;
-  width: var(--diary-width);
+  flex: auto;
   overflow-y: auto;
   padding: 0 1.1rem 1rem;
   outline: none;

@@ -68,7 +68,7 @@
   background: inherit;
 }
 
-.marker .left-out { visibility: hidden }
+.left-out { visibility: hidden }
 .marker:hover, .marker:focus-visible { z-index: 1 }
 .marker:not(.noted, :hover, :focus-visible) span { display: none }
 

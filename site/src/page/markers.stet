@@ -15,14 +15,16 @@ const headroom = 76.0
 // The middle of a ring is this many pixels above its marker's place.
 const ring_height = 20.0
 
-// No ring reaches into this many pixels at the top, where the title is, and no name may.
-const top_margin = 47.0
+// No marker reaches into this many pixels at the top, and no name may. The title and the notices
+// are there.
+const top_margin = 36.0
 
 var shows_hint = true
 
 // How much room each marker's words take. The style sheet hides most, and those take none.
 var sizes = Map<Plot, Pixel>()
 var sit_back: Area? = none
+var hint: Area? = none
 
 // Someone who only wants to gaze shouldn't have to tap anything to be rid of the hint.
 task retire_hint {
@@ -30,12 +32,18 @@ task retire_hint {
   @shows_hint = false
 }
 
-// The window is in the page's top left corner, so the two count pixels alike.
 task watch_sit_back {
-  await page.watch_rect(".sit-back", found => {
-    @sit_back = found.map(it => area_at(it.x, it.y, pixel(it.width, it.height)))
-  })
+  await page.watch_rect(".sit-back", found => @sit_back = found.map(area_of))
 }
+
+task watch_hint {
+  run while @shows_hint
+
+  await page.watch_rect(".hint", found => @hint = found.map(area_of))
+}
+
+// The window is in the page's top left corner, so the two count pixels alike.
+fn area_of(rect: page.Rect) -> Area { area_at(rect.x, rect.y, pixel(rect.width, rect.height)) }
 
 fn ring_of(sight: Sight) -> Pixel { pixel(sight.top.x, max(sight.top.y, headroom) - ring_height) }
 
@@ -65,6 +73,15 @@ fn place_names(screen: Pixel) -> Map<Plot, Area> {
   placed
 }
 
+// The hint lies over the view, so it has to give way to whatever comes under it.
+fn has_room_for_hint(names: Map<Plot, Area>) -> Bool {
+  area = @hint else return false
+  area.top >= top_margin
+    and not notebook.in_view.any(sight => area.covers_ring(ring_of(sight)))
+    and names.all((_, name) => area.is_apart_from(name))
+    and (@sit_back.map(button => area.is_apart_from(button)) else true)
+}
+
 pub view Markers(screen: Pixel) {
   live placed = place_names(screen)
 
@@ -74,7 +91,9 @@ pub view Markers(screen: Pixel) {
     }
   </div>
   if @shows_hint and notebook.current.entries.is_empty() {
-    <p class="hint">"Drag to turn your head. Tap a ring to note a landmark."</p>
+    <p class="hint" class.left-out={not has_room_for_hint(@placed)}>
+      "Drag to turn your head. Tap a ring to note a landmark."
+    </p>
   }
 }
 

@@ -1,5 +1,5 @@
 import test_tabs { BoundingBox, BrowserTab, css, wait }
-import ../helpers { is_inside, open_at, rings_of }
+import ../helpers { is_inside, open_at, ridden_until, rings_of }
 import ../journey { Journey }
 
 with test_tabs
@@ -20,8 +20,9 @@ fn boxes_of(tab: BrowserTab, selector: Str) -> List<BoundingBox> {
 }
 
 fn covers_no_landmark(tab: BrowserTab) -> Bool {
-  landmarks = rings_of(tab) + boxes_of(tab, ".marker span")
-  boxes_of(tab, ".toast, .hint").all(message => not landmarks.any(it => it.overlaps(message)))
+  (markers, names) = (boxes_of(tab, ".marker"), boxes_of(tab, ".marker span"))
+  boxes_of(tab, ".toast").all(message => not (markers + names).any(it => it.overlaps(message)))
+    and boxes_of(tab, ".hint").all(hint => not (rings_of(tab) + names).any(it => it.overlaps(hint)))
 }
 
 test "on a phone, three presses of N leave both landmarks in view, and a fourth leaves Undo" {
@@ -53,7 +54,7 @@ test "on any screen, with the diary open or shut, no message covers anything or 
   tab = open_on(width, height)
 
   // Looking up and down takes the rings to the bottom and the top. First there's only the hint.
-  for key in ["up", "d", "up", "0", "d", "n", "n", "n", "n"] {
+  for key in ["up", "d", "up", "0", "n", "n", "d", "n", "n"] {
     tab.press(key)
     expect_tidy(tab)
   }
@@ -92,4 +93,44 @@ test "crossing one landmark out twice makes one offer, whose Undo brings back th
   expect tab.count(css(".toast button", text: "Undo")) == 1
   tab.click("Undo")
   expect tab.texts(css(".diary article li")) == ["Mile 4.9 Noted 1.1 miles off to the left"]
+}
+
+test "an offer waits while the pointer is on it or the guide is open, and F8 reaches it" {
+  set_time_limit(120s)
+  tab = open_on(320, 568)
+  tab.press("n")
+  tab.click("Cross out Penfield Castle")
+  tab.hover("Undo")
+  wait(12s)
+  tab.click("Guide and other lines")
+  wait(12s)
+  tab.click("Close the guide")
+  for key in ["f8", "enter"] { tab.press(key) }
+  expect tab.texts(titles) == ["Penfield Castle"] and not tab.is_visible("Undo")
+}
+
+test "a notice goes after five seconds, or when it's dismissed" {
+  tab = open_on(390, 800)
+  tab.press("n")
+  wait(4900ms)
+  expect tab.texts(css(".toast")) == ["Penfield Castle is in your diary."]
+  wait(300ms)
+  expect tab.count(css(".toast")) == 0
+  tab.press("n")
+  tab.click("Dismiss")
+  expect tab.count(css(".toast")) == 0
+}
+
+test "a long notice fits its place over a narrow window" {
+  tab = open_at(ridden_until(Journey(22), it => it.chain() == 416), :right, is_paused: true)
+  tab.press("n")
+  for key in ["s", "2"] { tab.press(key) }
+  wait(5s)
+  for key in ["p", "s", "d"] { tab.press(key) }
+  wait(1s)
+  expect tab.texts(css(".toast"))[0].starts_with("There’s St Giles’s, Heronhurst again, ")
+  for width in [320, 375, 640] {
+    tab.resize(width, 568)
+    expect is_inside(tab.bounding_box(css(".toast span")), tab.bounding_box(css(".notice")))
+  }
 }

@@ -1,14 +1,15 @@
 // The diary that the passenger has with her, and the landmarks that are in view for her to note.
 import storage
-import widgets/toasts
 import ../diary/diary { Diary, Entry, Shelf, Sighting }
 import ../diary/wording { distance_since_noted, whereabouts }
 import ../land/plots { Plot }
+import ../messages { CrossedOut }
 import ../numbers { floor, round }
 import ../salvage { read_shelf }
 import ../scene/camera { Pixel }
 import ../scene/sights { Sight, sight_at }
 import ./head
+import ./message_slips { offer_undo, tell }
 import ./ride
 
 live shelf = storage.slot("diaries", Shelf {}, from_text: read_shelf)
@@ -44,7 +45,7 @@ fn sighting_of(sight: Sight) -> Sighting {
 fn record_return(sight: Sight) {
   (number, plot, sighting) = (@line, sight.landmark.plot, sighting_of(sight))
   if @current.has(plot) and @shelf.change(it => it.open(number).see_again(plot, sighting)) {
-    toasts.show("There’s {sight.landmark.name} again, {whereabouts(sighting)}.")
+    tell("There’s {sight.landmark.name} again, {whereabouts(sighting)}.", :sighting)
   }
 }
 
@@ -53,11 +54,7 @@ fn record_arrival() {
   entry = @current.entry(plot) else return
   if entry.awaits_arrival(chain) and @shelf.change(it => it.open(number).arrive(plot, chain)) {
     back = distance_since_noted(entry, chain)
-    toasts.show(
-      "This is {ride.journey.stop().name}. You noted its church {back} back.",
-      kind: :success,
-      duration: 10s,
-    )
+    tell("This is {ride.journey.stop().name}. You noted its church {back} back.", :arrival)
   }
 }
 
@@ -66,7 +63,7 @@ pub fn note(sight: Sight) {
   (number, plot) = (@line, sight.landmark.plot)
   entry = Entry { plot, noted: sighting_of(sight) }
   if @shelf.change(it => it.open(number).add(entry)) {
-    toasts.show("{sight.landmark.name} is in your diary.")
+    tell("{sight.landmark.name} is in your diary.", :reply)
   } else {
     @is_open = true
     Window.scroll_into_view("entry-{plot.column}-{plot.row}")
@@ -82,16 +79,16 @@ pub fn note_nearest() {
   if unnoted.min_by(sight => round(sight.distance)) is some(nearest) {
     note(nearest)
   } else {
-    toasts.show("There’s nothing new in sight.")
+    tell("There’s nothing new in sight.", :reply)
   }
 }
 
-pub action cross_out(plot: Plot, name: Text) {
-  overlap if running
-
+pub fn cross_out(plot: Plot, name: Str) {
   number = @line
   entry = @shelf.change(it => it.open(number).cross_out(plot)) else return
-  if await toasts.show_with_button("{name} is crossed out.", "Undo") {
-    @shelf.change(it => it.open(number).restore(entry))
-  }
+  offer_undo("{name} is crossed out.", CrossedOut { line: number, entry })
+}
+
+pub fn restore(entries: [CrossedOut]) {
+  @shelf.change(it => for each in entries { it.open(each.line).restore(each.entry) })
 }
