@@ -1,5 +1,5 @@
 import test_tabs { BrowserTab, css }
-import ../helpers { is_deep_in, open_at, ridden_until }
+import ../helpers { is_deep_in, is_inside, open_at, ridden_until }
 import ../journey { Journey }
 
 with test_tabs
@@ -35,4 +35,12 @@ test "the section's ground is the country's, at 0.6 pixels to a meter" {
   height = journey.route.country.height(F64(peg.x) / 1000.0, F64(peg.y) / 1000.0)
   points = tab.attribute(css(".section .ground"), "points") else ""
   expect points.contains(" 0.0,{(-0.6 * height).to_fixed(1)} ")
+}
+
+test "on line 22, the strip has 7 and 8 whole at mile 7.1, and 11 at mile 10.2" {
+  (chain, miles) = each((568, "7 8"), (816, "10 11"))
+  tab = open_at(ridden_until(Journey(22), it => it.chain() == chain), :left, is_paused: true)
+  strip = tab.bounding_box(css(".section"))
+  expect tab.texts(css(".tick")).join(" ") == miles
+  expect tab.bounding_boxes(css(".tick text")).all(number => is_inside(number, strip))
 }
