@@ -1,4 +1,4 @@
-import test_tabs { BrowserTab, css }
+import test_tabs { BrowserTab, css, wait }
 import ../helpers { is_deep_in, is_inside, open_at, ridden_until }
 import ../journey { Journey }
 
@@ -43,4 +43,31 @@ test "on line 22, the strip has 7 and 8 whole at mile 7.1, and 11 at mile 10.2" 
   strip = tab.bounding_box(css(".section"))
   expect tab.texts(css(".tick")).join(" ") == miles
   expect tab.bounding_boxes(css(".tick text")).all(number => is_inside(number, strip))
+}
+
+// How many meters the line rises in the next mile and a half.
+fn rise_ahead(journey: Journey) -> F64 {
+  journey.route.place_at(journey.train.chain + 120.0).z - journey.place().z
+}
+
+test "all through a long climb or fall to a station, everything is between the strip's edges" {
+  set_time_limit(3m)
+  (line, way) = each((1, 1.0), (1, -1.0), (22, 1.0), (22, -1.0))
+  journey = ridden_until(
+    Journey(line),
+    it => way * rise_ahead(it) > 40.0 and it.stop().chain - it.chain() < 120,
+  )
+  tab = open_at(journey, :left, is_paused: true)
+  tab.resize(1500, 600)
+  tab.press("3")
+  for _ in 0..12 {
+    strip = tab.bounding_box(css(".section"))
+    for box in tab.bounding_boxes(css(".section :is(.work, .train, circle, text)")) {
+      expect strip.y <= box.y and box.y + box.height <= strip.y + strip.height
+    }
+
+    words = tab.bounding_boxes(css(".section text"))
+    expect words.all(one => words.count(other => other.overlaps(one)) == 1)
+    wait(1s)
+  }
 }
