@@ -53,6 +53,7 @@ These are only tested:
   station shows its name.
 - That no message covers a ring, a name or a control, or shows twice at once, on five sizes of screen
   from 320 by 568 up.
+- That the rails, the mile numbers and the stations' names fit between the strip's top and bottom.
 - That a tap on a ring notes that ring's landmark.
 - The train's running, the controls, the charts, the figures that the page shows, and that the
   picture's shapes reach the canvas. Most of the scenery's looks, such as the clouds, the trees and
@@ -88,6 +89,8 @@ It also pins five stations on each of three lines that have a detour.
 - Offers to Undo lie at the foot of the diary, or in a row under the window if it's shut, and scroll if
   there are more than three. F8 reaches the newest. Crossing out one name twice makes one offer, which
   puts back both. A message's time stops while you point at it or the guide is open.
+- The train rises and sinks in the strip, to leave room for the line ahead. Near the strip's top or
+  bottom, a number or a name changes to the other side of the rails.
 - Far buildings are drawn larger and clearer than life. Place names come round again after about
   100 miles.
 - Each mile has a post on both sides of the line. Poles stand every third chain, except on bridges,

@@ -4,7 +4,6 @@ import ./ride
 
 pub view LineAhead() {
   live chain = ride.journey.chain()
-  live train = section.plot(ride.journey.train.chain - F64(@chain), ride.journey.place().z)
 
   <svg
     class="section"
@@ -13,30 +12,32 @@ pub view LineAhead() {
     role="img"
     aria-label="The line ahead and the ground that it crosses, from the side"
   >
-    <g transform="translate({-@train.x} {-@train.y})">
-      <Drawing chain={@chain} key={(ride.journey.number, @chain)}/>
-    </g>
-    <rect class="train" x="-8" y="-7.5" width="16" height="6" rx="2"/>
+    <Drawing chain={@chain} key={(ride.journey.number, @chain)}/>
   </svg>
 }
 
 // This is made once for each chain, and slides along in between.
 view Drawing(chain: Int) {
   var drawn = Section(ride.journey.route, chain)
+  live train = section.plot(ride.journey.train.chain - F64(chain), ride.journey.place().z)
 
-  <rect class="water" x="-100" y="0" width="620" height="60"/>
-  <polygon class="ground" points={@drawn.ground}/>
-  for stretch in @drawn.stretches {
-    <polyline class="work {stretch.work.name}" points={stretch.points}/>
-  }
-  for tick in @drawn.ticks {
-    <g class="tick" transform="translate({tick.at.x} {tick.at.y})">
-      <path d="M0 0v8"/><text y="18">"{tick.mile}"</text>
-    </g>
-  }
-  for halt in @drawn.halts {
-    <g class="halt" transform="translate({halt.at.x} {halt.at.y})">
-      <circle r="3.5"/><text y="-11">{halt.name}</text>
-    </g>
-  }
+  <g transform="translate({-@train.x} {-@drawn.middle})">
+    <rect class="water" x="-100" y="0" width="620" height="60"/>
+    <polygon class="ground" points={@drawn.ground}/>
+    for stretch in @drawn.stretches {
+      <polyline class="work {stretch.work.name}" points={stretch.points}/>
+    }
+    for tick in @drawn.ticks {
+      <g class="tick" transform="translate({tick.at.x} {tick.at.y})">
+        <path d="M0 0v{if tick.words_y > 0.0 { 5 } else { -7 }}"/>
+        <text y={tick.words_y}>"{tick.mile}"</text>
+      </g>
+    }
+    for halt in @drawn.halts {
+      <g class="halt" transform="translate({halt.at.x} {halt.at.y})">
+        <circle r="3.5"/><text y={halt.words_y}>{halt.name}</text>
+      </g>
+    }
+  </g>
+  <rect class="train" x="-8" y={@train.y - @drawn.middle - 7.5} width="16" height="6" rx="2"/>
 }
