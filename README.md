@@ -41,8 +41,8 @@ The line is a row of surveyor's pegs, which are a chain (22 yards) apart.
 | **A landmark reappears after a quarter of a mile out of view.** | Each look reports just those in view that were last seen 20 chains ago or more, counting from where the watch began if there's no record. Each sighting is remembered for at least that far. A bookmark holds the journey's watch, and a journey that's resumed has its bookmark's. Nothing is in view from a tunnel. | Which landmarks count as in view in the open: none that's off the screen, or behind the ground or the train. That the watch is saved in time and read back, so that a reload or a change of trains leaves the diary as it would have been. |
 | **Each line keeps its own place.** | A bookmark is kept unless its line has one that's further on. Keeping it changes no other line's. | When it's saved, and that the journey goes on from it just as it would have. |
 | **Damage to one entry or bookmark costs no other.** | Of the entries that could be read, a diary gets the first sound one for each landmark, whole, and no unsound one. | Splitting the saved text into entries and bookmarks, and which entries count as sound. |
-| **A name covers no other name and no ring.** | A name that's given a place is inside the window, and clear of every ring and every other name. No other ring is nearer to it than its own, except one within 5 pixels of its own. | That names are given places at all, nearest landmark first. That the page measures them, and draws each where it was placed. |
-| **A later message doesn't cut short an offer to Undo.** | Crossing out makes an offer of at least ten seconds, and leaves every earlier offer its time and its entries. | The countdown, that notices leave offers alone, and that Undo puts the entries back. |
+| **A name covers no other name and no ring.** | A name that's given a place is inside the window, and clear of every ring and every other name. No other ring is nearer to it than its own, except one within 5 pixels of its own. | That names are given places at all, nearest landmark first. The sums for what overlaps what, which the claims share with the code. That the page measures the window and the names, and draws each where it was placed. |
+| **A later message doesn't cut short an offer to Undo.** | A new offer is given at least ten seconds, and leaves every earlier offer its time and its entries. | That crossing out makes one. The countdown, that notices leave offers alone, and that Undo puts the entries back. |
 
 The proofs are about calls that return. They don't rule out a panic.
 
@@ -51,8 +51,8 @@ These are only tested:
 - That telegraph poles and their wires flash past both windows, while far peaks crawl.
 - That most towns' churches can be seen over five minutes before the train stops there, and that a
   station shows its name.
-- That no message covers a ring, a name or a control, or shows twice at once, on five sizes of screen
-  from 320 by 568 up.
+- That no message covers a ring, a name or a control, or shows twice at once, on five sizes of
+  screen, down to 320 by 568.
 - That the rails, the mile numbers and the stations' names fit between the strip's top and bottom.
 - That a tap on a ring notes that ring's landmark.
 - The train's running, the controls, the charts, the figures that the page shows, and that the
@@ -81,14 +81,15 @@ It also pins five stations on each of three lines that have a detour.
   a hill hid it or you looked away. Ground, tunnels and the train hide a landmark's ring, but trees
   and buildings don't. The quarter mile is saved with your place, so it carries on across a reload or
   a change of trains. For a place that an older version of the page saved, it starts at that place.
-- A name goes over its ring, or else beside or under it, and has a tail that points to it. The nearest
-  landmark chooses first. A name with no room is left out, and its ring stays.
-- Notices take the title's place, one at a time and newest first. News of a reappearance or an arrival
-  that's interrupted comes back afterward, though only the latest two wait.
-  The opening hint hides while it would be in the way.
-- Offers to Undo lie at the foot of the diary, or in a row under the window if it's shut, and scroll if
-  there are more than three. F8 reaches the newest. Crossing out one name twice makes one offer, which
-  puts back both. A message's time stops while you point at it or the guide is open.
+- A name goes over its ring, or else beside or under it, and has a tail that points to it. The
+  nearest landmark chooses first. A name with no room is left out, and its ring stays.
+- Notices take the title's place, one at a time and newest first. News of a reappearance or an
+  arrival that's interrupted comes back afterward, though only the latest two wait. The opening hint
+  hides while it would be in the way.
+- Offers to Undo lie at the foot of the diary, or in a row under the window if it's shut. They
+  scroll if there are more than about three, and F8 reaches the top one. Crossing out one name twice
+  makes one offer, which puts back both. A message's time stops while you point at it or the guide
+  is open.
 - The train rises and sinks in the strip, to leave room for the line ahead. Near the strip's top or
   bottom, a number or a name changes to the other side of the rails.
 - Far buildings are drawn larger and clearer than life. Place names come round again after about
@@ -120,5 +121,5 @@ The page uses Stet's look, icons, dialog, tooltips, shortcuts and extra/gestures
 extra/zoomable, because the view is a turning head and not a picture with edges, and the map is a
 small inset that follows the train. It leaves extra/panes, because the diary has one useful width,
 and the dialog's `Sheet`, which is modal, because you go on looking and tapping while the diary is open.
-It leaves toasts too, and borrows only their look. They float over the page and even over a dialog, so
-they'd cover rings or controls on a phone, and they can't be told not to repeat themselves.
+It leaves toasts too, and borrows only their look. They float over the page and even over a dialog,
+so they'd cover rings or controls on a phone, and they can't be told not to repeat themselves.

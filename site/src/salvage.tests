@@ -124,6 +124,18 @@ test "damage to any part of a bookmark restarts its line, and costs nothing else
   }
 }
 
+test "a bookmark that's readable but absurd costs no other, even after it's saved again" {
+  set_time_limit(120s)
+  sound = places_on([13, 22])
+  victim = json.encode(sound.bookmarks[13])
+  for bad in absurd + [`"NaN"`, `"Infinity"`, "null"] {
+    for damaged in spoiled(victim, bad) {
+      first = read_places(json.encode(sound).replace(victim, damaged)) else panic("all was lost")
+      expect read_places(json.encode(first))?.bookmarks.get(22) == sound.bookmarks[22]
+    }
+  }
+}
+
 test "damage to the line or the side that she was last on costs no bookmark" {
   sound = places_on([1, 13])
   text = json.encode(sound)
