@@ -134,3 +134,10 @@ test "a long notice fits its place over a narrow window" {
     expect is_inside(tab.bounding_box(css(".toast span")), tab.bounding_box(css(".notice")))
   }
 }
+
+test "where the diary leaves room only for a notice, no old picture is squashed in behind it" {
+  tab = open_on(568, 320)
+  tab.press("n")
+  expect tab.is_visible(nothing_new) and tab.color_at(css(".pane canvas"), 100.0, 18.0).a == 0
+  expect_tidy(tab)
+}

@@ -75,6 +75,7 @@ fn animate(canvas: HTMLCanvasElement) {
 
     // With no room for the window there's nothing to see, but the train still calls at stations.
     if min(screen.x, screen.y) < 50.0 {
+      pen.reset()
       notebook.observe([])
       continue
     }
