@@ -19,11 +19,27 @@ It's written in Stet, whose pages are experimental. It has only been tried in Ch
 | Take the other window | Change sides | S |
 | Speed up the day, and the train with it | 1×, 4× or 16× | 1, 2 or 3, and P to pause |
 | Note a landmark | Tap it, or its ring | N |
-| See where it reappeared, and the survey's map | Diary | D |
+| See where it is now, where it reappeared, and the survey's map | Diary | D |
+| Keep your eye on it | Follow, in its entry, and Stop | F |
 | Ride through another country | The signpost button | |
 
 The strip under the window is the line ahead, seen from the side. The browser keeps your place and
 your diary for each of the 9,999 lines.
+
+## Following a landmark
+
+- Each entry says where its landmark is now, hidden or not. It's "ahead" or "behind" within 45° of
+  the train's heading or of straight back. It's "Left behind", and can't be followed, if it's both
+  west of the train and too far off to be drawn.
+- You follow one landmark at a time, and only one that's in this line's diary. F takes the nearest
+  noted one in view.
+- You take its side of the train, and keep it midway across the window as far as you can lean. After
+  that you change sides only when it's more than 10° over the line. In a tunnel you sit back.
+- Following only moves your head. What's hidden stays hidden, and the plate says so.
+- Stop, F, a drag, an arrow, Sit back, Change sides or crossing it out ends it. It ends by itself,
+  and you sit back, when the train stops at that church's own station or it's left behind.
+- What you follow is saved with that line's place. If it can't be read, or isn't in the diary, you
+  follow nothing and keep your place.
 
 ## Its rules
 
