@@ -3,6 +3,7 @@ import json
 import test_tabs { BoundingBox, BrowserTab, TestColor, css, open_blank_tab, wait }
 import ./gaze { Side }
 import ./journey { Bookmark, Journey }
+import ./numbers { floor }
 import ./places { Places }
 import ./railway/line { Work }
 
@@ -40,6 +41,40 @@ pub fn start(tab: BrowserTab) -> BrowserTab {
   tab.visit("/")
   wait(1s)
   tab
+}
+
+// A tab whose train is paused each time that it loads.
+pub fn open_paused(browser: Str = "tab") -> BrowserTab {
+  tab = open_blank_tab(browser: browser)
+  tab.set_reduced_motion(true)
+  start(tab)
+}
+
+// Notes Penfield Castle and St Giles’s, Ashstead, at the start of line 22.
+pub fn note_two() -> BrowserTab {
+  tab = open_paused()
+  for _ in 0..2 { tab.press("n") }
+  tab
+}
+
+pub fn saved_chain(tab: BrowserTab) -> Int {
+  places = json.try_decode<Places>(tab.stored(:local, "places") else "") else panic("no places")
+  floor(places.bookmarks[22].train.chain)
+}
+
+// Rides a paused train at 1× to within a chain past `chain`. At full speed, each takes 0.9 seconds.
+pub fn ride_to(tab: BrowserTab, chain: Int) {
+  while saved_chain(tab) < chain {
+    time = 900ms * (chain - saved_chain(tab) - 1)
+    tab.press("1")
+    wait(max(time, 500ms))
+    tab.press("p")
+  }
+}
+
+pub fn reload(tab: BrowserTab) {
+  tab.reload()
+  wait(1s)
 }
 
 pub fn change_to(tab: BrowserTab, line: Str) {

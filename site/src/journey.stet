@@ -1,6 +1,7 @@
 // One ride on one line: the route, the train on it, the landmarks round it, when each was last
 // in view, and the time of day.
 import json { Json }
+import ./bearing { Vantage }
 import ./day { hours_after }
 import ./diary/lookout { Lookout }
 import ./land/atlas { Atlas }
@@ -122,6 +123,10 @@ fn Journey.step(edit self, seconds: F64) {
 pub fn Journey.chain(self) -> Size { floor(@train.chain) }
 
 pub fn Journey.place(self) -> Point { @route.place_at(@train.chain) }
+
+pub fn Journey.vantage(self) -> Vantage {
+  Vantage { place: @place(), way: @route.direction_at(@train.chain) }
+}
 
 // The stop that the train is standing at or making for.
 pub fn Journey.stop(self) -> read Stop { @route.stop(@train.town) }

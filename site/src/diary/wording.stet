@@ -1,4 +1,5 @@
 // The sentences of a diary entry.
+import ../bearing { Bearing }
 import ../day { time_in_words }
 import ../land/country { Country }
 import ../land/landmarks { Landmark, landmark_in }
@@ -39,6 +40,13 @@ pub fn whereabouts(sighting: Sighting) -> Text {
   "{distance_in_words(F64(sighting.distance))} off to the {sighting.side.name}"
 }
 
+pub fn where_now(bearing: Bearing) -> Text {
+  if bearing.is_left_behind { return "Left behind" }
+  turn = bearing.angle.abs()
+  way = if turn <= 45.0 { "ahead," } else if turn >= 135.0 { "behind," } else { "off" }
+  "Now {distance_in_words(bearing.distance)} {way} to the {bearing.side().name}"
+}
+
 // What a landmark is, and when it was noted.
 pub fn caption(country: Country, landmark: Landmark, entry: Entry) -> Text {
   feet = round(landmark.foot(country).z / foot_meters)
@@ -60,6 +68,19 @@ test "an arrival takes its place among the sightings" {
     "5.5 Stopped at its station, 5.0 miles later",
     "6.2 Seen again, 500 yards off to the right",
   ]
+}
+
+test "a landmark is ahead or behind within 45° of the line, and otherwise off to one side" {
+  (angle, words) = each(
+    (45.0, "ahead, to the left"),
+    (45.1, "off to the left"),
+    (134.9, "off to the left"),
+    (135.0, "behind, to the left"),
+    (-0.1, "ahead, to the right"),
+    (-45.1, "off to the right"),
+    (-135.0, "behind, to the right"),
+  )
+  expect where_now(Bearing { angle, distance: 4023.0 }) == "Now 2.5 miles {words}"
 }
 
 test "a peak's caption gives its height in feet" {

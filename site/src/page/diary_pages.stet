@@ -1,9 +1,10 @@
 // The diary, which lies open beside the window while the train goes on.
 import icons { Icon }
+import ../bearing { Bearing }
 import ../diary/diary { Entry }
-import ../diary/wording { caption, remarks }
+import ../diary/wording { caption, remarks, where_now }
 import ../land/country { Country }
-import ../land/landmarks { landmark_in }
+import ../land/landmarks { Landmark, landmark_in }
 import ./notebook
 import ./ride
 import ./survey_map { SurveyMap }
@@ -69,6 +70,7 @@ view EntryPage(number: Int, entry: Entry, land: Country) {
       <Icon name={icons.eraser}/>
     </button>
     <p class="caption">{caption(land, landmark, entry)}</p>
+    <WhereNow landmark={landmark}/>
     <ol>
       for i, remark in remarks(entry) key i {
         <li class.arrival={remark.is_arrival}>
@@ -77,4 +79,11 @@ view EntryPage(number: Int, entry: Entry, land: Country) {
       }
     </ol>
   </article>
+}
+
+// This is the only part of an entry that changes with every frame.
+view WhereNow(landmark: Landmark) {
+  live words = where_now(Bearing(ride.vantage, landmark))
+
+  <p class="now">{@words}</p>
 }

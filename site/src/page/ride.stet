@@ -21,6 +21,7 @@ live places = storage.slot("places", Places {}, from_text: read_places)
 pub var journey = @places.value.board(@places.value.line)
 pub var pace = Pace.steady
 pub var is_paused = Window.matches_media("(prefers-reduced-motion: reduce)")
+pub live vantage = @journey.vantage()
 var scenery = Scenery()
 var watched: List<Plot> = []
 

@@ -1,5 +1,5 @@
 // Draws the landmarks, and works out which of them can be seen.
-import ../land/landmarks { Landmark }
+import ../land/landmarks { Kind, Landmark }
 import ../numbers { point, round }
 import ./camera { Pixel }
 import ./monuments { draw_monument, stature }
@@ -8,8 +8,11 @@ import ./skyline { Skyline }
 import ./solids { Frame }
 import ./terrain { Terrain }
 
-const farthest_building = 8500.0
-const farthest_peak = 11_500.0
+// This is in meters.
+pub table farthest_drawn(kind: Kind) -> F64 {
+  :peak => 11_500.0
+  else  => 8500.0
+}
 
 // A landmark that's in the picture. `distance` is in meters.
 pub data Sight { landmark: Landmark, foot: Pixel, top: Pixel, distance: F64 }
@@ -32,9 +35,7 @@ pub fn draw_landmark(
   (x, y) = (F64(landmark.x), F64(landmark.y))
   if not sketch.begin(point(x, y, 0.0), 120.0) { return none }
   distance = sketch.distance
-  if distance > (if landmark.kind == :peak { farthest_peak } else { farthest_building }) {
-    return none
-  }
+  if distance > farthest_drawn(landmark.kind) { return none }
 
   // Far buildings are drawn larger and clearer than life, as the eye picks them out.
   origin = point(x, y, max(0.0, try terrain.height_at(x, y)))
