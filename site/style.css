@@ -20,7 +20,7 @@
   background: var(--walnut);
 }
 
-/* This holds the diary, if it's open, and the offers to Undo. */
+/* This holds the plate, the diary and the offers to Undo, whichever of them there are. */
 .lap { grid-area: under; display: flex; flex-direction: column; overflow: hidden }
 .lap:has(.diary) { grid-area: side; width: var(--diary-width) }
 

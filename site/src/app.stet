@@ -7,12 +7,14 @@ import ./page/line_ahead { LineAhead }
 import ./page/message_slips { NoticeSlip, OfferSlips }
 import ./page/notebook
 import ./page/pane { Pane }
+import ./page/plate { Plate }
 
 view Page() {
   <main class="carriage dark" on.keydown={keys.press(event)}>
     <Pane/>
     <NoticeSlip/>
     <div class="lap">
+      <Plate/>
       if notebook.is_open { <DiaryPages/> }
       <OfferSlips on.undo={notebook.restore(value)}/>
     </div>

@@ -4,6 +4,7 @@ import json { Json }
 import ./bearing { Vantage }
 import ./day { hours_after }
 import ./diary/lookout { Lookout }
+import ./following { Following }
 import ./land/atlas { Atlas }
 import ./land/country { Country, LineNumber }
 import ./land/plots { Plot }
@@ -26,6 +27,7 @@ pub type Journey {
   pub readonly train: Train,
   pub readonly hours: F64,
   lookout: Lookout,
+  pub following: Following? = none,
 }
   // The window's landmarks come from the atlas, and the diary's from the route. They're the same.
   claim @atlas.country == Country(@number) and @route.country == Country(@number)
@@ -123,6 +125,8 @@ fn Journey.step(edit self, seconds: F64) {
 pub fn Journey.chain(self) -> Size { floor(@train.chain) }
 
 pub fn Journey.place(self) -> Point { @route.place_at(@train.chain) }
+
+pub fn Journey.is_underground(self) -> Bool { @route.work_at(@train.chain) == :tunnel }
 
 pub fn Journey.vantage(self) -> Vantage {
   Vantage { place: @place(), way: @route.direction_at(@train.chain) }

@@ -32,9 +32,12 @@ article {
 }
 
 h3 { margin: 0; font-size: 1.15rem }
-.caption, .now, ol { grid-column: 1 / -1; margin: 0 }
+.caption, .where, ol { grid-column: 1 / -1; margin: 0 }
 .caption { color: #6c5840; font-size: 0.9rem; font-style: italic }
-.now { padding-top: 0.3rem; font-size: 0.92rem; font-weight: 600 }
+.where { display: flex; align-items: center; gap: 0.5rem; padding-top: 0.2rem }
+.now { flex: 1; margin: 0; font-size: 0.92rem; font-weight: 600 }
+.where button { font-family: var(--font-sans) }
+.where [aria-current="true"] { background: var(--brass) }
 ol { padding: 0.3rem 0 0; list-style: none }
 li { display: grid; grid-template-columns: 4.7rem 1fr; margin: 0; font-size: 0.92rem }
 li b { color: #6c5840; font-weight: 400 }

@@ -5,6 +5,7 @@ import ../diary/diary { Entry }
 import ../diary/wording { caption, remarks, where_now }
 import ../land/country { Country }
 import ../land/landmarks { Landmark, landmark_in }
+import ./follower
 import ./notebook
 import ./ride
 import ./survey_map { SurveyMap }
@@ -83,7 +84,21 @@ view EntryPage(number: Int, entry: Entry, land: Country) {
 
 // This is the only part of an entry that changes with every frame.
 view WhereNow(landmark: Landmark) {
-  live words = where_now(Bearing(ride.vantage, landmark))
+  live bearing = Bearing(ride.vantage, landmark)
+  live words = where_now(@bearing)
+  live can_follow = not @bearing.is_left_behind
 
-  <p class="now">{@words}</p>
+  <div class="where">
+    <p class="now">{@words}</p>
+    if @can_follow {
+      <button
+        class="small"
+        aria-label="Follow {landmark.name}"
+        aria-current={follower.followed?.plot == landmark.plot}
+        on.click={follower.follow(landmark)}
+      >
+        "Follow"
+      </button>
+    }
+  </div>
 }

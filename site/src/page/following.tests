@@ -1,8 +1,48 @@
 // Where the diary says that a landmark is, and following it.
-import test_tabs { BrowserTab, css, wait }
+import test_tabs { BrowserTab, becomes_true, css, wait }
 import ../helpers { note_two, ride_to, saved_chain }
 
 with test_tabs
+
+const castle = "Penfield Castle"
+const st_giles = "St Giles’s, Ashstead"
+
+fn press(tab: BrowserTab, key: Str) {
+  tab.press(key)
+  wait(1s)
+}
+
+fn plate_of(tab: BrowserTab) -> Text { tab.texts(css(".plate p")).join("") }
+
+fn ring_of(name: Str) -> Text { css(".marker[aria-label='{name}']") }
+
+// How many pixels a landmark's ring is to the right of the middle of the window.
+fn off_center(tab: BrowserTab, name: Str) -> F64 {
+  (ring, pane) = (tab.bounding_box(ring_of(name)), tab.bounding_box(css(".pane")))
+  ring.x + ring.width / 2.0 - pane.width / 2.0
+}
+
+fn is_at(tab: BrowserTab, side: Str) -> Bool { tab.has_text(css(".time"), "{side} window") }
+
+fn is_sitting_back(tab: BrowserTab) -> Bool { not tab.is_visible("Sit back") }
+
+fn follow_from_diary(tab: BrowserTab, name: Str) {
+  tab.press("d")
+  tab.click("Follow {name}")
+  press(tab, "d")
+}
+
+fn diary_of(tab: BrowserTab) -> List<Text> {
+  tab.press("d")
+  lines = tab.texts(css(".diary article li"))
+  tab.press("d")
+  lines
+}
+
+fn ride_to_marlcroft(tab: BrowserTab) {
+  tab.press("1")
+  expect becomes_true(3m, () => tab.is_visible("Standing at Marlcroft"))
+}
 
 // Rides most of the way at 16×, for a test that doesn't care what she sees meanwhile.
 fn hurry_to(tab: BrowserTab, chain: Int) {
@@ -26,4 +66,100 @@ test "each entry says where its landmark is now, whether or not she can see it" 
   hurry_to(tab, 800)
   expect tab.texts(css(".now"))
     == ["Now 2.1 miles ahead, to the right", "Now 2.5 miles off to the left"]
+}
+
+const diary_at_marlcroft: List<Text> = [
+  "Mile 4.9 Noted 4.9 miles off to the left",
+  "Mile 4.9 Noted 1.1 miles off to the left",
+  "Mile 6.4 Seen again, 1.4 miles off to the left",
+]
+
+test "she follows the castle through a tunnel and behind a hill, and sees it again" {
+  set_time_limit(6m)
+  tab = note_two()
+  press(tab, "f")
+  expect plate_of(tab) == "Following {castle}" and off_center(tab, castle).abs() < 1.0
+  ride_to(tab, 500)
+  expect plate_of(tab) == "Following {castle} hidden" and is_sitting_back(tab)
+  ride_to(tab, 528)
+  expect plate_of(tab) == "Following {castle}" and off_center(tab, castle).abs() < 1.0
+  ride_to(tab, 600)
+  expect plate_of(tab) == "Following {castle} hidden" and tab.count(ring_of(castle)) == 0
+
+  // With her head out, the side of the train is on her left, where the curtain would have been.
+  coach = tab.color_at(css(".pane canvas"), 20.0, 660.0)
+  expect not is_sitting_back(tab) and is_at(tab, "left") and coach.r > coach.g + 20
+  ride_to_marlcroft(tab)
+  expect diary_of(tab) == diary_at_marlcroft
+}
+
+test "at every pace, the ring is midway across the window in every frame" {
+  set_time_limit(4m)
+  tab = note_two()
+  press(tab, "f")
+  tab.set_frame_rate(50)
+  tab.press(each("1", "2", "3"))
+  for _ in 0..25 {
+    wait(20ms)
+    expect off_center(tab, castle).abs() < 0.5
+  }
+}
+
+test "a new choice replaces the last, and she turns to it smoothly from its own side" {
+  set_time_limit(120s)
+  tab = note_two()
+  press(tab, "f")
+  tab.press("d")
+  tab.set_frame_rate(20)
+  wait(1s)
+  var gaps: List<F64> = [off_center(tab, st_giles)]
+  tab.click("Follow {st_giles}")
+  for _ in 0..3 {
+    wait(50ms)
+    gaps.push(off_center(tab, st_giles))
+  }
+
+  expect gaps[0] > gaps[1] > gaps[2] > gaps[3] > 5.0
+  wait(1s)
+  expect plate_of(tab) == "Following {st_giles}" and off_center(tab, st_giles).abs() < 1.0
+  tab.click("Stop")
+  tab.press("s")
+  tab.click("Follow {castle}")
+  wait(1s)
+  expect is_at(tab, "left") and off_center(tab, castle).abs() < 1.0
+}
+
+test "Stop or F ends it, and leaves her head where it is" {
+  tab = note_two()
+  follow_from_diary(tab, castle)
+  if each(true, false) { tab.click("Stop") } else { tab.press("f") }
+  wait(1s)
+  expect plate_of(tab) == "" and off_center(tab, castle).abs() < 1.0
+  hurry_to(tab, 416)
+  expect off_center(tab, castle) < -150.0
+}
+
+test "F passes over a nearer landmark that isn't noted, and says so if none is" {
+  tab = note_two()
+  tab.press("d")
+  tab.click("Cross out {castle}")
+  press(tab, "f")
+  expect plate_of(tab) == "Following {st_giles}"
+  for key in ["f", "s", "f"] { press(tab, key) }
+  expect plate_of(tab) == "" and tab.is_visible("There’s nothing noted in sight.")
+}
+
+test "she sits right back in a tunnel, and afterward looks as closely as she did before" {
+  set_time_limit(4m)
+  tab = note_two()
+  tab.press("f")
+  tab.scroll_by(css(".pane canvas"), 0.0, -400.0)
+  hurry_to(tab, 500)
+  expect is_sitting_back(tab)
+  hurry_to(tab, 528)
+  press(tab, "f")
+  press(tab, "left")
+  zoomed = off_center(tab, castle)
+  for _ in 0..4 { press(tab, "-") }
+  expect zoomed > 1.3 * off_center(tab, castle) > 100.0
 }

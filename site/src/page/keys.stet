@@ -1,5 +1,6 @@
 // The keyboard's shortcuts.
 import widgets/shortcuts { Command }
+import ./follower
 import ./head
 import ./notebook
 import ./ride { Pace }
@@ -12,6 +13,7 @@ pub type Order =
   | sit_back
   | change_sides
   | note
+  | follow
   | diary
   | pause
   | pace(Pace)
@@ -26,6 +28,7 @@ pub const commands: List<Command<Order>> = [
   Command { id: :sit_back, label: "Sit back", keys: "0" },
   Command { id: :change_sides, label: "Change sides", keys: "s" },
   Command { id: :note, label: "Note the nearest new landmark", keys: "n" },
+  Command { id: :follow, label: "Follow the nearest noted landmark, or stop", keys: "f" },
   Command { id: :diary, label: "Open or close the diary", keys: "d" },
   Command { id: :pause, label: "Pause or go on", keys: "p" },
   Command { id: :pace(:steady), label: Pace.steady.label, keys: "1" },
@@ -43,6 +46,7 @@ pub fn press(event: KeyEvent) {
     :sit_back => head.sit_back()
     :change_sides => head.change_sides()
     :note => notebook.note_nearest()
+    :follow => follower.toggle()
     :diary => notebook.toggle()
     :pause => ride.toggle_pause()
     :pace(pace) => ride.set_pace(pace)

@@ -5,6 +5,7 @@ import ../gaze { Gaze }
 import ../numbers { round }
 import ../scene/camera { Pixel, pixel }
 import ./controls { SitBack }
+import ./follower
 import ./head
 import ./markers { Markers }
 import ./notebook
@@ -62,7 +63,7 @@ fn animate(canvas: HTMLCanvasElement) {
     seconds = min((now - last_frame) / 1000.0, longest_frame)
     last_frame = now
     screen = pixel(F64(canvas.client_width), F64(canvas.client_height))
-    ride.pass_time(seconds)
+    follower.pass_time(seconds)
     subject = Subject {
       line: ride.journey.number,
       hours: ride.journey.hours,

@@ -1,5 +1,6 @@
 // The state of the ride, and all that changes it.
 import storage
+import ../following { Following }
 import ../journey { Journey }
 import ../land/country { LineNumber }
 import ../land/plots { Plot }
@@ -39,9 +40,10 @@ pub fn change_to(line: LineNumber) {
   save_place()
 }
 
+pub fn set_following(following: Following?) { @journey.following = following }
+
 pub fn pass_time(seconds: F64) {
   if not @is_paused { @journey.advance(seconds * F64(@pace.times)) }
-  head.move(seconds)
 }
 
 pub fn look_out(screen: Pixel) -> Picture { @scenery.compose(@journey, head.gaze, screen) }

@@ -1,0 +1,75 @@
+// Keeps the passenger's head on the landmark that she's following.
+import ../bearing { Bearing }
+import ../following { Following, gaze_at, landmark_to_follow, side_to_take }
+import ../gaze { Side }
+import ../land/landmarks { Landmark }
+import ../numbers { round }
+import ./head
+import ./message_slips { tell }
+import ./notebook
+import ./ride
+
+live chosen = ride.journey.following?.plot
+live land = ride.journey.route.country
+pub live followed = if @chosen is some(plot) {
+  landmark_to_follow(plot, notebook.current, @land)
+} else {
+  none
+}
+
+// How closely she was looking before she sat back for a tunnel.
+var zoom_outside = 1.0
+
+pub fn follow(landmark: Landmark) {
+  if @chosen == landmark.plot { return }
+  side = Bearing(ride.vantage, landmark).side()
+  ride.set_following(Following { plot: landmark.plot, side })
+  @zoom_outside = 1.0
+  turn_to(landmark, side)
+}
+
+pub fn stop() {
+  if @chosen is none { return }
+  ride.set_following(none)
+  head.hold_still()
+}
+
+pub fn toggle() {
+  if @followed is not none { return stop() }
+  noted = notebook.in_view.filter(sight => notebook.current.has(sight.landmark.plot))
+  if noted.min_by(sight => round(sight.distance)) is some(nearest) {
+    follow(nearest.landmark)
+  } else {
+    tell("There’s nothing noted in sight.", :reply)
+  }
+}
+
+// Moves the train on, and her head with it.
+pub fn pass_time(seconds: F64) {
+  was_underground = ride.journey.is_underground()
+  ride.pass_time(seconds)
+  if @followed is some(landmark) { keep_up(landmark, was_underground) }
+  head.move(seconds)
+}
+
+fn keep_up(landmark: Landmark, was_underground: Bool) {
+  side_before = ride.journey.following?.side else return
+  side = side_to_take(side_before, Bearing(ride.vantage, landmark))
+  if side != side_before { ride.set_following(Following { plot: landmark.plot, side }) }
+  if ride.journey.is_underground() == was_underground {
+    head.keep_to(gaze_at(landmark, ride.journey, side, head.gaze.zoom))
+  } else {
+    turn_to(landmark, side)
+  }
+}
+
+fn turn_to(landmark: Landmark, side: Side) {
+  if ride.journey.is_underground() {
+    @zoom_outside = head.wanted.zoom
+    head.sit_back()
+  } else {
+    head.magnify(replace(edit @zoom_outside, 1.0))
+  }
+
+  head.turn_to(gaze_at(landmark, ride.journey, side, head.gaze.zoom))
+}
