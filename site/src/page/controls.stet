@@ -4,6 +4,7 @@ import ../day { time_in_words }
 import ../gaze { Gaze }
 import ../railway/line { chains_per_mile }
 import ../words { next_stop_in_words, track_in_words }
+import ./follower
 import ./head
 import ./ride { Pace }
 
@@ -48,7 +49,7 @@ pub view PaceControl() {
 }
 
 pub view SeatControls() {
-  <button aria-label="Change sides" on.click={head.change_sides()}>
+  <button aria-label="Change sides" on.click={follower.change_sides()}>
     <Icon name={icons.arrow_left_right}/><span class="wide-only">"Change sides"</span>
   </button>
 }
@@ -56,7 +57,7 @@ pub view SeatControls() {
 // This shows only while she's looking anywhere but straight out.
 pub view SitBack() {
   if head.wanted != (Gaze { side: head.wanted.side }) {
-    <button class="sit-back" on.click={head.sit_back()}>
+    <button class="sit-back" on.click={follower.sit_back()}>
       <Icon name={icons.armchair}/>"Sit back"
     </button>
   }

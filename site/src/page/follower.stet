@@ -34,6 +34,29 @@ pub fn stop() {
   head.hold_still()
 }
 
+// Any move of her own gives her head back to her.
+pub fn look(right: F64, up: F64) {
+  stop()
+  head.look(right, up)
+}
+
+pub fn sit_back() {
+  stop()
+  head.sit_back()
+}
+
+pub fn change_sides() {
+  stop()
+  head.change_sides()
+}
+
+// The entry may have been crossed out here or in another tab. Putting it back starts nothing.
+task stop_without_entry {
+  run while @chosen is not none and @followed is none
+
+  stop()
+}
+
 pub fn toggle() {
   if @followed is not none { return stop() }
   noted = notebook.in_view.filter(sight => notebook.current.has(sight.landmark.plot))

@@ -1,11 +1,12 @@
 // Where the diary says that a landmark is, and following it.
 import test_tabs { BrowserTab, becomes_true, css, wait }
-import ../helpers { note_two, ride_to, saved_chain }
+import ../helpers { note_two, open_paused, ride_to, saved_chain }
 
 with test_tabs
 
 const castle = "Penfield Castle"
 const st_giles = "St Giles’s, Ashstead"
+const canvas = css(".pane canvas")
 
 fn press(tab: BrowserTab, key: Str) {
   tab.press(key)
@@ -87,7 +88,7 @@ test "she follows the castle through a tunnel and behind a hill, and sees it aga
   expect plate_of(tab) == "Following {castle} hidden" and tab.count(ring_of(castle)) == 0
 
   // With her head out, the side of the train is on her left, where the curtain would have been.
-  coach = tab.color_at(css(".pane canvas"), 20.0, 660.0)
+  coach = tab.color_at(canvas, 20.0, 660.0)
   expect not is_sitting_back(tab) and is_at(tab, "left") and coach.r > coach.g + 20
   ride_to_marlcroft(tab)
   expect diary_of(tab) == diary_at_marlcroft
@@ -153,7 +154,7 @@ test "she sits right back in a tunnel, and afterward looks as closely as she did
   set_time_limit(4m)
   tab = note_two()
   tab.press("f")
-  tab.scroll_by(css(".pane canvas"), 0.0, -400.0)
+  tab.scroll_by(canvas, 0.0, -400.0)
   hurry_to(tab, 500)
   expect is_sitting_back(tab)
   hurry_to(tab, 528)
@@ -162,4 +163,97 @@ test "she sits right back in a tunnel, and afterward looks as closely as she did
   zoomed = off_center(tab, castle)
   for _ in 0..4 { press(tab, "-") }
   expect zoomed > 1.3 * off_center(tab, castle) > 100.0
+}
+
+test "+ goes on following, an arrow turns her from where she is, and Undo starts nothing" {
+  set_time_limit(4m)
+  tab = note_two()
+  tab.press("f")
+  hurry_to(tab, 528)
+  tab.key_down("+")
+  tab.key_up("+")
+  wait(1s)
+  expect plate_of(tab) == "Following {castle}" and off_center(tab, castle).abs() < 1.0
+  press(tab, "left")
+
+  // An arrow turns her by 0.15 radians, and + has made her focal length 1,398 pixels.
+  expect plate_of(tab) == "" and (off_center(tab, castle) - 211.3).abs() < 1.5
+  press(tab, "f")
+  expect plate_of(tab) == "Following {castle}"
+  tab.press("d")
+  lines = tab.texts(css("#entry-3-0 li"))
+  tab.click("Cross out {castle}")
+  tab.click("Undo")
+  wait(1s)
+  expect plate_of(tab) == "" and tab.texts(css("#entry-3-0 li")) == lines and lines.size > 1
+  for key in ["s", "f"] { press(tab, key) }
+  expect plate_of(tab) == "" and tab.is_visible("There’s nothing noted in sight.")
+}
+
+test "a drag or any arrow ends it, and turns her head" {
+  set_time_limit(120s)
+  tab = note_two()
+  press(tab, "f")
+  before = tab.bounding_box(ring_of(castle))
+  match each("drag", "right", "up", "down") {
+    "drag" => {
+      tab.point_at(canvas, 600.0, 560.0)
+      tab.pointer_down()
+      tab.point_at(canvas, 500.0, 560.0)
+      tab.pointer_up()
+    }
+    key => tab.press(key)
+  }
+
+  wait(1s)
+  after = tab.bounding_box(ring_of(castle))
+  expect plate_of(tab) == "" and (after.x - before.x).abs() + (after.y - before.y).abs() > 45.0
+}
+
+test "Sit back and Change sides end it, by button or by key, and leave her sitting back" {
+  set_time_limit(120s)
+  (control, side) =
+    each(("Sit back", "left"), ("0", "left"), ("Change sides", "right"), ("s", "right"))
+  tab = note_two()
+  follow_from_diary(tab, st_giles)
+  if control.size == 1 { tab.press(control) } else { tab.click(control) }
+  wait(1s)
+  expect plate_of(tab) == "" and is_sitting_back(tab) and is_at(tab, side)
+}
+
+test "pausing, noting, the diary, a tap and the wheel don't end it" {
+  set_time_limit(120s)
+  tab = open_paused()
+  for key in ["n", "f", "p", "p", "n", "d", "d"] { press(tab, key) }
+  tab.click(ring_of(st_giles))
+  tab.click(canvas)
+  tab.scroll_by(canvas, 0.0, -200.0)
+  wait(1s)
+  expect plate_of(tab) == "Following {castle}" and off_center(tab, castle).abs() < 1.0
+}
+
+test "a lopsided pinch doesn't end it, unless the finger that's left goes on to drag" {
+  tab = note_two()
+  press(tab, "f")
+  tab.finger_down(canvas, 600.0, 600.0)
+  tab.finger_down(canvas, 700.0, 600.0, finger: 2)
+  tab.finger_move(canvas, 800.0, 600.0, finger: 2)
+  tab.finger_up(finger: 2)
+  tab.finger_move(canvas, 595.0, 600.0)
+  wait(1s)
+  expect plate_of(tab) == "Following {castle}" and off_center(tab, castle).abs() < 1.0
+  tab.finger_move(canvas, 560.0, 600.0)
+  expect plate_of(tab) == ""
+}
+
+test "crossing it out in another tab ends it, even in a tab that's hidden until after the Undo" {
+  tab = note_two()
+  press(tab, "f")
+  tab.hide()
+  other = open_paused()
+  other.press("d")
+  for control in ["Cross out {castle}", "Undo"] { other.click(control) }
+  tab.show()
+  wait(1s)
+  expect plate_of(tab) == "" and tab.texts(css(".count")) == ["2"]
 }

@@ -41,10 +41,10 @@ var listener = shortcuts.Listener()
 pub fn press(event: KeyEvent) {
   order = @listener.press(event, commands) else return
   match order {
-    :look(right, up) => head.look(right, up)
+    :look(right, up) => follower.look(right, up)
     :magnify(factor) => head.magnify(factor)
-    :sit_back => head.sit_back()
-    :change_sides => head.change_sides()
+    :sit_back => follower.sit_back()
+    :change_sides => follower.change_sides()
     :note => notebook.note_nearest()
     :follow => follower.toggle()
     :diary => notebook.toggle()

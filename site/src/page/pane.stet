@@ -2,7 +2,7 @@
 import browser
 import extra/gestures { Motion }
 import ../gaze { Gaze }
-import ../numbers { round }
+import ../numbers { length, round }
 import ../scene/camera { Pixel, pixel }
 import ./controls { SitBack }
 import ./follower
@@ -21,10 +21,14 @@ const most_pixels = 3_000_000.0
 // A drag turns her head a little further than the finger goes, so one sweep takes it all the way.
 const drag_gain = 1.3
 
+// Fingers seldom leave the glass together, so the last may slip this many pixels after a pinch.
+const pinch_slip = 16.0
+
 // All that a picture depends on. While it stays the same, the canvas is left alone.
 data Subject { line: Int, hours: F64, gaze: Gaze, screen: Pixel }
 
 var pointers = gestures.Pointers.new()
+var slip_left = 0.0
 var drawn_size = pixel(0.0, 0.0)
 
 pub view Pane() {
@@ -36,7 +40,7 @@ pub view Pane() {
       role="img"
       aria-label="The view from the {head.wanted.side.name} window"
       on.mount={await animate(element)}
-      on.pointerdown={if event.button == 0 { @pointers.press(event) }}
+      on.pointerdown={if event.button == 0 { press(event) }}
       on.pointermove={if @pointers.move(event) is some(motion) { drag(motion, event) }}
       on.pointerup={if @pointers.lift(event) { notebook.tap(pixel(event.x, event.y)) }}
       on.pointercancel={@pointers.cancel(event)}
@@ -48,9 +52,21 @@ pub view Pane() {
   </div>
 }
 
+fn press(event: PointerEvent) {
+  @pointers.press(event)
+  @slip_left = 0.0
+}
+
 fn drag(motion: Motion, event: PointerEvent) {
+  @slip_left =
+    if motion.pointer_count > 1 { pinch_slip } else { @slip_left - length(motion.dx, motion.dy) }
   focal = head.gaze.indoors(pixel(event.width, event.height)).focal
-  head.look(-drag_gain * motion.dx / focal, motion.dy / focal)
+
+  // While she's following, a pinch only zooms.
+  if follower.followed is none or @slip_left < 0.0 {
+    follower.look(-drag_gain * motion.dx / focal, motion.dy / focal)
+  }
+
   head.magnify(motion.scale)
 }
 
