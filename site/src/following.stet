@@ -27,6 +27,16 @@ pub fn landmark_to_follow(plot: Plot, diary: Diary, country: Country) -> Landmar
   if diary.has(plot) { landmark_in(country, plot) } else { none }
 }
 
+pub type Ending = arrived | left_behind
+
+// Why following ends by itself, if it does. A church that she chose from its own platform has no
+// arrival to come, so she follows it out of the station.
+pub fn ending(landmark: Landmark, journey: Journey, was_at_station: Bool) -> Ending? {
+  has_stopped = journey.train.is_at_station() and not was_at_station
+  if has_stopped and journey.stop().church.plot == landmark.plot { return :arrived }
+  if Bearing(journey.vantage(), landmark).is_left_behind { :left_behind } else { none }
+}
+
 pub fn side_to_take(side: Side, bearing: Bearing) -> Side {
   claim (result != side) == match side {
     :left => -170.0 < bearing.angle < -10.0

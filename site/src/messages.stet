@@ -5,6 +5,7 @@ import ./diary/diary { Entry }
 pub table Kind | seconds: Int {
   reply        | 5
   sighting     | 5
+  parting      | 5
   arrival      | 10
 }
 

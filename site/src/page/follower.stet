@@ -1,6 +1,6 @@
 // Keeps the passenger's head on the landmark that she's following.
 import ../bearing { Bearing }
-import ../following { Following, gaze_at, landmark_to_follow, side_to_take }
+import ../following { Following, ending, gaze_at, landmark_to_follow, side_to_take }
 import ../gaze { Side }
 import ../land/landmarks { Landmark }
 import ../numbers { round }
@@ -11,6 +11,7 @@ import ./ride
 
 live chosen = ride.journey.following?.plot
 live land = ride.journey.route.country
+
 pub live followed = if @chosen is some(plot) {
   landmark_to_follow(plot, notebook.current, @land)
 } else {
@@ -70,8 +71,19 @@ pub fn toggle() {
 // Moves the train on, and her head with it.
 pub fn pass_time(seconds: F64) {
   was_underground = ride.journey.is_underground()
+  was_at_station = ride.journey.train.is_at_station()
   ride.pass_time(seconds)
-  if @followed is some(landmark) { keep_up(landmark, was_underground) }
+  if @followed is some(landmark) {
+    match ending(landmark, ride.journey, was_at_station) {
+      none => keep_up(landmark, was_underground)
+      some(:arrived) => sit_back()
+      some(:left_behind) => {
+        sit_back()
+        tell("{landmark.name} is left behind.", :parting)
+      }
+    }
+  }
+
   head.move(seconds)
 }
 

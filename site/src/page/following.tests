@@ -1,6 +1,7 @@
 // Where the diary says that a landmark is, and following it.
 import test_tabs { BrowserTab, becomes_true, css, wait }
-import ../helpers { note_two, open_paused, ride_to, saved_chain }
+import ../helpers { note_two, open_at, open_paused, ridden_until, ride_to, saved_chain }
+import ../journey { Journey }
 
 with test_tabs
 
@@ -256,4 +257,60 @@ test "crossing it out in another tab ends it, even in a tab that's hidden until 
   tab.show()
   wait(1s)
   expect plate_of(tab) == "" and tab.texts(css(".count")) == ["2"]
+}
+
+test "she changes sides as the line swings round St Giles’s, and sits back at its station" {
+  set_time_limit(6m)
+  tab = note_two()
+  follow_from_diary(tab, st_giles)
+  for (chain, side) in [
+    (672, "left"), (680, "left"), (696, "right"), (920, "right"), (968, "left"),
+  ] {
+    hurry_to(tab, chain)
+    expect is_at(tab, side) and plate_of(tab).starts_with("Following {st_giles}")
+  }
+
+  expect off_center(tab, st_giles).abs() < 1.0
+  tab.press("2")
+  expect becomes_true(10s, () => tab.is_visible("Standing at Ashstead"))
+  wait(1s)
+  expect plate_of(tab) == "" and is_sitting_back(tab) and is_at(tab, "left")
+  tab.press("d")
+  lines = tab.texts(css("#entry-6-0 li"))
+  expect lines.has("Mile 12.1 Stopped at its station, 7.2 miles later")
+  expect lines.any(line => line.contains("Seen again") and line.ends_with("off to the right"))
+}
+
+test "at 16× she follows the castle past two stations, until it's left behind at mile 14.3" {
+  set_time_limit(6m)
+  tab = note_two()
+  for key in ["f", "3"] { tab.press(key) }
+  for town in ["Marlcroft", "Ashstead"] {
+    expect becomes_true(30s, () => tab.is_visible("Standing at {town}"))
+    expect becomes_true(2s, () => not tab.is_visible("Standing at {town}"))
+    expect plate_of(tab).starts_with("Following {castle}")
+  }
+
+  tab.press("p")
+  hurry_to(tab, 1144)
+  tab.press("d")
+  lines = tab.texts(css("#entry-3-0 li"))
+  expect plate_of(tab).starts_with("Following {castle}") and tab.is_visible("Follow {castle}")
+  tab.press("1")
+  expect becomes_true(6s, () => tab.is_visible("{castle} is left behind."))
+  press(tab, "p")
+  expect 1144 <= saved_chain(tab) < 1152 and plate_of(tab) == "" and is_sitting_back(tab)
+  expect tab.texts(css("#entry-3-0 .now")) == ["Left behind"]
+  expect tab.texts(css("#entry-3-0 li")) == lines and not tab.is_visible("Follow {castle}")
+}
+
+test "a church that she follows from its own platform is followed out of the station" {
+  set_time_limit(120s)
+  journey = ridden_until(Journey(22), it => it.chain() == 973)
+  tab = open_at(journey, :left, is_paused: true)
+  for key in ["n", "f", "1"] { press(tab, key) }
+  expect tab.is_visible("Standing at Ashstead") and plate_of(tab) == "Following {st_giles}"
+  tab.press("p")
+  hurry_to(tab, 976)
+  expect plate_of(tab) == "Following {st_giles}" and off_center(tab, st_giles).abs() < 1.0
 }

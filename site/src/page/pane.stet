@@ -58,8 +58,12 @@ fn press(event: PointerEvent) {
 }
 
 fn drag(motion: Motion, event: PointerEvent) {
-  @slip_left =
-    if motion.pointer_count > 1 { pinch_slip } else { @slip_left - length(motion.dx, motion.dy) }
+  @slip_left = if motion.pointer_count > 1 {
+    pinch_slip
+  } else {
+    @slip_left - length(motion.dx, motion.dy)
+  }
+
   focal = head.gaze.indoors(pixel(event.width, event.height)).focal
 
   // While she's following, a pinch only zooms.

@@ -11,7 +11,9 @@ pub view Plate() {
         <p>
           <span>"Following {landmark.name}"</span>
           // A landmark comes and goes too often for this to be read aloud each time.
-          <span aria-live="off">if not @is_in_view { " " <em>"hidden"</em> }</span>
+          <span aria-live="off">
+            if not @is_in_view { " " <em>"hidden"</em> }
+          </span>
         </p>
         <button class="small" on.click={follower.stop()}>"Stop"</button>
       </div>
