@@ -1,5 +1,6 @@
 // The rules for keeping an eye on a landmark. They only ever choose a gaze, and the picture then
 // decides what's in view, just as if she had turned her head herself.
+import json { Json }
 import ./bearing { Bearing }
 import ./diary/diary { Diary }
 import ./gaze { Gaze, Side, steepest_tilt, widest_turn }
@@ -19,6 +20,7 @@ const easy_slope = 0.15
 
 // Within the leeway, her `side` depends on the way that she came, so it has to be remembered.
 pub data Following { plot: Plot, side: Side }
+Following is Json
 
 pub fn landmark_to_follow(plot: Plot, diary: Diary, country: Country) -> Landmark? {
   claim if result is some(landmark) { diary.entries.any(entry => entry.plot == landmark.plot) }

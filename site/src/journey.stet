@@ -1,5 +1,5 @@
 // One ride on one line: the route, the train on it, the landmarks round it, when each was last
-// in view, and the time of day.
+// in view, the one that she's following, and the time of day.
 import json { Json }
 import ./bearing { Vantage }
 import ./day { hours_after }
@@ -33,7 +33,14 @@ pub type Journey {
   claim @atlas.country == Country(@number) and @route.country == Country(@number)
 
 // All that has to be saved for a journey to go on later. The page didn't always save a lookout.
-pub data Bookmark { origin: Origin, train: Train, hours: F64, lookout: Lookout? = none }
+pub data Bookmark {
+  origin: Origin,
+  train: Train,
+  hours: F64,
+  lookout: Lookout? = none,
+  following: Following? = none,
+}
+
 Bookmark is Json
 
 // No count of chains, towns or hours gets this high in a hundred years at the fastest pace.
@@ -61,6 +68,8 @@ pub fn Journey.resume(number: LineNumber, bookmark: Bookmark) -> Journey? {
     identical(journey.lookout, saved)
   }
 
+  claim if result is some(journey) { journey.following == bookmark.following }
+
   train = bookmark.train
   lookout = bookmark.lookout else Lookout(floor(train.chain))
   if not (bookmark.is_in_range() and bookmark.origin.is_at_its_town(Country(number))) {
@@ -72,7 +81,9 @@ pub fn Journey.resume(number: LineNumber, bookmark: Bookmark) -> Journey? {
   to = route.stop(train.town).chain
   from = if train.is_at_station() { to } else { route.stop(train.town - 1).chain }
   if F64(from) <= train.chain <= F64(to) and lookout.is_possible_at(floor(train.chain)) {
-    assemble(number, route, train, bookmark.hours, lookout)
+    var journey = assemble(number, route, train, bookmark.hours, lookout)
+    journey.following = bookmark.following
+    journey
   } else {
     none
   }
@@ -93,9 +104,15 @@ fn assemble(
 }
 
 pub fn Journey.bookmark(self) -> Bookmark {
-  claim identical(result.lookout, some(@lookout))
+  claim identical(result.lookout, some(@lookout)) and result.following == @following
 
-  Bookmark { origin: @route.origin(), train: @train, hours: @hours, lookout: @lookout }
+  Bookmark {
+    origin: @route.origin(),
+    train: @train,
+    hours: @hours,
+    lookout: @lookout,
+    following: @following,
+  }
 }
 
 // Returns those of the landmarks in view that have reappeared.

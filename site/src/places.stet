@@ -3,6 +3,7 @@ import json { Json }
 import ./gaze { Side }
 import ./journey { Bookmark, Journey }
 import ./land/country { LineNumber }
+import ./land/plots { Plot }
 
 // `line` is the one that she was on last. A first visit opens on a lake, a castle, and a far
 // church that will be the second stop.
@@ -18,6 +19,23 @@ pub fn Places.board(self, line: LineNumber) -> Journey {
 pub fn Places.discard_if_damaged(edit self, line: LineNumber) {
   bookmark = @bookmarks.get(line) else return
   if Journey.resume(line, bookmark) is none { _ = @bookmarks.swap_remove(line) }
+}
+
+// The place that's kept may be another tab's, and mustn't go on following what's crossed out.
+pub fn Places.stop_following(edit self, line: LineNumber, plot: Plot) {
+  claim @bookmarks.get(line)?.following?.plot != plot
+  claim @line == old @line and @side == old @side
+  claim every number, was in old @bookmarks {
+    ends = number == line and was.following?.plot == plot
+    identical(
+      @bookmarks.get(number),
+      some(if ends { Bookmark { ..was, following: none } } else { was }),
+    )
+  }
+
+  if edit @bookmarks.get(line) is some(kept) and kept.following?.plot == plot {
+    kept.following = none
+  }
 }
 
 pub fn Places.keep(edit self, line: LineNumber, side: Side, bookmark: Bookmark) {

@@ -3,12 +3,15 @@
 // if it can't even be split into lines.
 import json { Doc, Node }
 import ./diary/diary { Diary, Entry, Shelf, Sighting }
+import ./diary/lookout { Lookout }
 import ./gaze { Side }
 import ./journey { Bookmark, largest_count }
 import ./land/country { Country, LineNumber }
 import ./land/landmarks { landmark_in }
 import ./land/plots { plot_meters }
 import ./places { Places }
+import ./railway/route { Origin }
+import ./railway/train { Train }
 
 // This is in meters, and is many times further than anything can be seen from the line.
 const absurd_distance = 100_000
@@ -48,12 +51,22 @@ pub fn read_places(text: Str) -> Places? {
   if decoded<Side>(saved.at("side")) is some(side) { places.side = side }
   for pair in saved.at("bookmarks").as_list() else json.no_items {
     line = decoded<LineNumber>(pair.item(0)) else continue
-    bookmark = decoded<Bookmark>(pair.item(1)) else continue
+    bookmark = read_bookmark(pair.item(1)) else continue
     if not places.bookmarks.has(line) { places.bookmarks[line] = bookmark }
   }
 
   places
 }
+
+// If only what she was following can't be read, she keeps her place.
+fn read_bookmark(node: Node) -> Bookmark? {
+  if decoded<Bookmark>(node) is some(whole) { return whole }
+  Place { origin, train, hours, lookout } = try decoded<Place>(node)
+  Bookmark { origin, train, hours, lookout }
+}
+
+data Place { origin: Origin, train: Train, hours: F64, lookout: Lookout? = none }
+Place is json.Json
 
 // A field that's repeated spoils only the entry or the bookmark that it's in.
 fn parse(text: Str) -> Doc? {

@@ -1,4 +1,5 @@
 import ./diary/diary { Entry, Sighting }
+import ./following { Following }
 import ./journey { Journey }
 import ./land/country { Country }
 import ./land/landmarks { landmark_in, town }
@@ -122,6 +123,23 @@ test "damage to any part of a bookmark restarts its line, and costs nothing else
       expect read_places(json.encode(sound).replace(victim, damaged)) == rest
     }
   }
+}
+
+test "damage to any part of what she follows costs nothing else" {
+  set_time_limit(120s)
+  rest = places_on([13, 22])
+  following = Following { plot: Plot { column: 3, row: 0 }, side: :right }
+  var sound = copy rest
+  sound.bookmarks[22].following = following
+  (text, victim) = (json.encode(sound), json.encode(following))
+  expect read_places(text) == sound
+  for bad in unreadable + ["99999999999999999999999", "null", "\{}"] {
+    for damaged in spoiled(victim, bad) {
+      expect read_places(text.replace(victim, damaged)) == rest
+    }
+  }
+
+  expect read_places(text.replace(victim, "{victim},\"following\":{victim}")) == rest
 }
 
 test "a bookmark that's readable but absurd costs no other, even after it's saved again" {

@@ -1,7 +1,12 @@
 // Where the diary says that a landmark is, and following it.
-import test_tabs { BrowserTab, becomes_true, css, wait }
-import ../helpers { note_two, open_at, open_paused, ridden_until, ride_to, saved_chain }
+import json
+import test_tabs { BrowserTab, becomes_true, css, open_blank_tab, wait }
+import ../diary/diary { Shelf }
+import ../helpers {
+  change_to, note_two, open_at, open_paused, reload, ridden_until, ride_to, saved_chain, start,
+}
 import ../journey { Journey }
+import ../land/plots { Plot }
 
 with test_tabs
 
@@ -313,4 +318,103 @@ test "a church that she follows from its own platform is followed out of the sta
   tab.press("p")
   hurry_to(tab, 976)
   expect plate_of(tab) == "Following {st_giles}" and off_center(tab, st_giles).abs() < 1.0
+}
+
+test "after a reload and a change of trains she's following still, and her diary is the same" {
+  set_time_limit(6m)
+  tab = note_two()
+  press(tab, "f")
+  ride_to(tab, 470)
+  reload(tab)
+  expect plate_of(tab).starts_with("Following {castle}")
+  ride_to(tab, 505)
+  change_to(tab, "13")
+  expect plate_of(tab) == ""
+  change_to(tab, "22")
+  expect plate_of(tab) == "Following {castle} hidden"
+  ride_to_marlcroft(tab)
+  expect diary_of(tab) == diary_at_marlcroft
+}
+
+test "when she comes back, the very first picture faces it" {
+  set_time_limit(120s)
+  tab = note_two()
+  follow_from_diary(tab, st_giles)
+  change_to(tab, "13")
+  press(tab, "s")
+  tab.set_frame_rate(50)
+  tab.click("Guide and other lines")
+  tab.type(css(".guide input"), "22")
+  tab.click("Change trains")
+  if each(false, true) { tab.reload() }
+  expect becomes_true(1s, () => tab.is_visible(ring_of(st_giles)))
+  expect off_center(tab, st_giles).abs() < 1.0 and is_at(tab, "left")
+}
+
+test "she comes back to the side that she was on, though it's a few degrees over the line" {
+  set_time_limit(4m)
+  tab = note_two()
+  follow_from_diary(tab, st_giles)
+  hurry_to(tab, 681)
+  expect is_at(tab, "left") and plate_of(tab) != ""
+  change_to(tab, "13")
+  press(tab, "s")
+  reload(tab)
+  change_to(tab, "22")
+  tab.press("d")
+  expect tab.texts(css("#entry-6-0 .now")) == ["Now 3.5 miles ahead, to the right"]
+  expect is_at(tab, "left")
+}
+
+test "if what she follows is unreadable, absurd or not in the diary, she only keeps her place" {
+  set_time_limit(6m)
+  tab = note_two()
+  tab.press("f")
+  hurry_to(tab, 616)
+  (places, diaries) = (tab.stored(:local, "places") else "", tab.stored(:local, "diaries") else "")
+  tab.close()
+  following = `"following":{"plot":{"column":3,"row":0},"side":"left"}`
+  absurd = following.replace("3", "9000000000000000")
+  var shelf = json.decode<Shelf>(diaries)
+  _ = shelf.open(22).cross_out(Plot { column: 3, row: 0 })
+  for i, (saved_places, saved_diaries, plate) in [
+    (places, diaries, true),
+    (places.replace(following, `"following":"the castle"`), diaries, false),
+    (places.replace(following, absurd), diaries, false),
+    (places, json.encode(shelf), false),
+  ] {
+    later = open_blank_tab(browser: "sitting {i}")
+    later.set_reduced_motion(true)
+    later.store(:local, "places", saved_places)
+    later.store(:local, "diaries", saved_diaries)
+    start(later).press("d")
+    expect later.texts(css(".milepost strong, .next-stop")) == ["7", "Marlcroft in 0.6 miles"]
+    expect later.is_visible("Stop") == plate and later.texts(css(".diary h3")).has(st_giles)
+
+    // Nor does it start again when the entry comes back.
+    later.store(:local, "diaries", diaries)
+    reload(later)
+    expect later.is_visible("Stop") == plate and later.texts(css(".count")) == ["2"]
+    later.close()
+  }
+}
+
+test "with two tabs, what she follows goes with the place that's kept, unless it's crossed out" {
+  set_time_limit(4m)
+  behind = note_two()
+  ahead = open_paused()
+  press(ahead, "f")
+  ride_to(ahead, 405)
+  follow_from_diary(behind, st_giles)
+  expect plate_of(ahead) == "Following {castle}" and plate_of(behind) == "Following {st_giles}"
+  ahead.close()
+  is_crossed_out = each(false, true)
+  if is_crossed_out {
+    behind.press("d")
+    for control in ["Cross out {castle}", "Undo"] { behind.click(control) }
+  }
+
+  reload(behind)
+  expect plate_of(behind) == (if is_crossed_out { "" } else { "Following {castle}" })
+  expect saved_chain(behind) == 405
 }

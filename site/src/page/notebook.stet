@@ -86,6 +86,7 @@ pub fn note_nearest() {
 pub fn cross_out(plot: Plot, name: Str) {
   number = @line
   entry = @shelf.change(it => it.open(number).cross_out(plot)) else return
+  ride.stop_following_in_saved_place(plot)
   offer_undo("{name} is crossed out.", CrossedOut { line: number, entry })
 }
 

@@ -42,6 +42,11 @@ pub fn change_to(line: LineNumber) {
 
 pub fn set_following(following: Following?) { @journey.following = following }
 
+pub fn stop_following_in_saved_place(plot: Plot) {
+  line = @journey.number
+  @places.change(it => it.stop_following(line, plot))
+}
+
 pub fn pass_time(seconds: F64) {
   if not @is_paused { @journey.advance(seconds * F64(@pace.times)) }
 }
@@ -73,9 +78,10 @@ task check_bookmark {
   }
 }
 
-// Her place is saved every few chains, and when she pauses or changes sides. It's also saved when a
-// landmark comes or goes, so that a reload can't forget a glimpse, or go back to before one.
-live progress = (@journey.chain() / 4, @is_paused, head.wanted.side, @watched)
+// Her place is saved every few chains, and when she pauses, changes sides or changes what she
+// follows. It's also saved when a landmark comes or goes, so that a reload can't forget a glimpse,
+// or go back to before one.
+live progress = (@journey.chain() / 4, @is_paused, head.wanted.side, @journey.following, @watched)
 
 task keep_place {
   restart on @progress
