@@ -418,3 +418,12 @@ test "with two tabs, what she follows goes with the place that's kept, unless it
   expect plate_of(behind) == (if is_crossed_out { "" } else { "Following {castle}" })
   expect saved_chain(behind) == 405
 }
+
+test "a landmark that she sees across the line is written down on the side where it stands" {
+  tab = open_at(ridden_until(Journey(22), it => it.chain() == 1140), :right, is_paused: true)
+  for _ in 0..10 { tab.press("left") }
+  wait(1s)
+  for key in ["n", "d"] { tab.press(key) }
+  expect tab.texts(css(".now, .diary article li"))
+    == ["Now 0.9 miles ahead, to the left", "Mile 14.2 Noted 0.9 miles off to the left"]
+}

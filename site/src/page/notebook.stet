@@ -1,5 +1,6 @@
 // The diary that the passenger has with her, and the landmarks that are in view for her to note.
 import storage
+import ../bearing { Bearing }
 import ../diary/diary { Diary, Entry, Shelf, Sighting }
 import ../diary/wording { distance_since_noted, whereabouts }
 import ../land/plots { Plot }
@@ -8,7 +9,6 @@ import ../numbers { floor, round }
 import ../salvage { read_shelf }
 import ../scene/camera { Pixel }
 import ../scene/sights { Sight, sight_at }
-import ./head
 import ./message_slips { offer_undo, tell }
 import ./ride
 
@@ -32,12 +32,13 @@ pub fn observe(take seen: List<Sight>) {
   if ride.journey.train.is_at_station() { record_arrival() }
 }
 
+// Leaning out, she can see a little way over the line, so the side may not be her window's.
 fn sighting_of(sight: Sight) -> Sighting {
   hour = floor(ride.journey.hours)
   Sighting {
     chain: ride.journey.chain(),
     hour,
-    side: head.gaze.side,
+    side: Bearing(ride.vantage, sight.landmark).side(),
     distance: round(sight.distance),
   }
 }
