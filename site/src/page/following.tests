@@ -427,3 +427,23 @@ test "a landmark that she sees across the line is written down on the side where
   expect tab.texts(css(".now, .diary article li"))
     == ["Now 0.9 miles ahead, to the left", "Mile 14.2 Noted 0.9 miles off to the left"]
 }
+
+test "following on one line doesn't move her on another, or write in its diary" {
+  set_time_limit(4m)
+  tab = note_two()
+  press(tab, "f")
+  change_to(tab, "1")
+
+  // This peak is on the left, and would reappear at once if she came back to that window.
+  for key in ["n", "s"] { press(tab, key) }
+  tab.press("3")
+  wait(1500ms)
+  tab.press("p")
+  change_to(tab, "22")
+  expect is_at(tab, "left") and off_center(tab, castle).abs() < 1.0
+  if each(false, true) { reload(tab) }
+  change_to(tab, "1")
+  expect is_at(tab, "right") and is_sitting_back(tab) and diary_of(tab).size == 1
+  press(tab, "s")
+  expect diary_of(tab).size == 2
+}

@@ -4,6 +4,11 @@ import ../gaze { Gaze, Side }
 pub var wanted = Gaze {}
 pub var gaze = Gaze {}
 
+// While she's following a landmark, this is how she was sitting before. She sits like that again on
+// another line, so that following on one line can't change what goes in another's diary.
+var own: Gaze? = none
+pub live own_side = (@own else @wanted).side
+
 pub fn look(right: F64, up: F64) { @wanted.look(right, up) }
 
 pub fn magnify(factor: F64) { @wanted.magnify(factor) }
@@ -19,12 +24,14 @@ pub fn change_sides() { take_seat(@wanted.side.other()) }
 
 // Begins a smooth turn. Her zoom is left as she set it.
 pub fn turn_to(aim: Gaze) {
+  @own = @own else @wanted
   if aim.side != @wanted.side { @gaze = Gaze { side: aim.side, zoom: @gaze.zoom } }
   @wanted = Gaze { ..aim, zoom: @wanted.zoom }
 }
 
 // Goes along with an aim that has moved, with no lag. Any turn that's under way carries on.
 pub fn keep_to(aim: Gaze) {
+  @own = @own else @wanted
   if aim.side == @wanted.side {
     @gaze.look(aim.turn - @wanted.turn, aim.tilt - @wanted.tilt)
   } else {
@@ -34,6 +41,15 @@ pub fn keep_to(aim: Gaze) {
   @wanted = Gaze { ..aim, zoom: @wanted.zoom }
 }
 
-pub fn hold_still() { @wanted = Gaze { ..@gaze, zoom: @wanted.zoom } }
+pub fn hold_still() {
+  @own = none
+  @wanted = Gaze { ..@gaze, zoom: @wanted.zoom }
+}
+
+pub fn sit_as_before() {
+  before = @own.take() else return
+  @wanted = Gaze { ..before, zoom: @wanted.zoom }
+  @gaze = @wanted
+}
 
 pub fn move(seconds: F64) { @gaze = @gaze.toward(@wanted, 1.0 - (-14.0 * seconds).exp()) }

@@ -37,6 +37,7 @@ pub fn change_to(line: LineNumber) {
   save_place()
   @journey = @places.value.board(line)
   @scenery = Scenery()
+  head.sit_as_before()
   save_place()
 }
 
@@ -62,7 +63,7 @@ pub fn keep_watch(take in_view: List<Plot>) -> List<Plot> {
 pub fn adjust_detail(took: Duration) { @scenery.adjust_detail(took) }
 
 fn save_place() {
-  (line, side, bookmark) = (@journey.number, head.wanted.side, @journey.bookmark())
+  (line, side, bookmark) = (@journey.number, head.own_side, @journey.bookmark())
   @places.change(it => it.keep(line, side, bookmark))
 }
 
@@ -81,7 +82,7 @@ task check_bookmark {
 // Her place is saved every few chains, and when she pauses, changes sides or changes what she
 // follows. It's also saved when a landmark comes or goes, so that a reload can't forget a glimpse,
 // or go back to before one.
-live progress = (@journey.chain() / 4, @is_paused, head.wanted.side, @journey.following, @watched)
+live progress = (@journey.chain() / 4, @is_paused, head.own_side, @journey.following, @watched)
 
 task keep_place {
   restart on @progress
