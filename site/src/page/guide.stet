@@ -37,6 +37,10 @@ view Guide(on.close) {
       "Drag to turn your head, and keep going to lean out. Scroll or pinch to look closer. Tap a "
       "landmark to note it, and your diary will record where you see it again."
     </p>
+    <p>
+      "The diary also says where each landmark is now. Press Follow there, or F, and your head will "
+      "keep to it, even while it’s hidden, until you press Stop or look away."
+    </p>
     <ChangeTrains on.board={on.close()}/>
     <details><summary>"Keys"</summary><shortcuts.Sheet commands={keys.commands}/></details>
   </dialog.Dialog>

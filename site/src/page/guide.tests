@@ -46,3 +46,11 @@ test "a surprise is another line" {
   tab.click("Guide and other lines")
   expect not tab.has_text(role(:dialog), "You’re on line 1.")
 }
+
+test "the guide explains following, and lists its key" {
+  tab = open_at(Journey(1), :left, is_paused: true)
+  tab.click("Guide and other lines")
+  tab.click("Keys")
+  expect tab.has_text(role(:dialog), "Press Follow there, or F")
+  expect tab.has_text(role(:dialog), "Follow the nearest noted landmark, or stop")
+}

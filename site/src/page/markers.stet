@@ -7,6 +7,7 @@ import ../numbers { round }
 import ../scene/camera { Pixel, pixel }
 import ../scene/sights { Sight }
 import ../words { distance_in_words }
+import ./follower
 import ./notebook
 
 // A marker stays this many pixels below the top of the picture, however tall its landmark is.
@@ -55,14 +56,17 @@ fn measure(words: HTMLElement, plot: Plot) {
   }).observe(words)
 }
 
-// The nearest name is placed first. What a ring says under the pointer is last, so it moves none.
+// The followed name is placed first, and then the nearest. What a ring says under the pointer is
+// last, so it moves none.
 fn place_names(screen: Pixel) -> Map<Plot, Area> {
   room = Area { left: 0.0, top: top_margin, right: screen.x, bottom: screen.y }
   controls: List<Area> = if @sit_back is some(button) { [button] } else { [] }
   var layout = Layout(room, controls, notebook.in_view.map(ring_of)), placed = Map<Plot, Area>()
-  in_turn = notebook.in_view.sorted_by(
-    sight => (not notebook.current.has(sight.landmark.plot), round(sight.distance))
-  )
+  in_turn = notebook.in_view.sorted_by(sight => {
+    plot = sight.landmark.plot
+    (plot != follower.followed?.plot, not notebook.current.has(plot), round(sight.distance))
+  })
+
   for sight in in_turn {
     size = @sizes.get(sight.landmark.plot) else continue
     if size.x > 0.0 and layout.place(ring_of(sight), size) is some(name) {

@@ -101,3 +101,25 @@ test "on a small phone the farthest names are left out, and their rings still sa
   wait(1s)
   expect tab.texts(names).has("St Giles’s, Heronhurst")
 }
+
+test "the followed landmark's name gets room before those that are nearer" {
+  set_time_limit(120s)
+  tab = open_at_chain(416)
+  note_all(tab)
+  tab.resize(320, 568)
+  tab.press("d")
+  var crowded_out = 0
+  for name in tab.texts(css(".diary h3")) {
+    tab.click("Follow {name}")
+    wait(1s)
+    expect tab.texts(names).has(name)
+    expect_legible(tab)
+
+    // With her head just where it is, the nearest choose first again.
+    tab.click("Stop")
+    wait(1s)
+    if not tab.texts(names).has(name) { crowded_out += 1 }
+  }
+
+  expect crowded_out > 0
+}

@@ -141,3 +141,39 @@ test "where the diary leaves room only for a notice, no old picture is squashed 
   expect tab.is_visible(nothing_new) and tab.color_at(css(".pane canvas"), 100.0, 18.0).a == 0
   expect_tidy(tab)
 }
+
+fn expect_clear_plate(tab: BrowserTab) {
+  expect_tidy(tab)
+  (plate, words) = (tab.bounding_box(css(".plate")), tab.bounding_box(css(".plate p")))
+  others = boxes_of(tab, ".pane, .marker, .marker span, .toast, .diary, .bar")
+  expect not others.any(it => it.overlaps(plate))
+  expect is_inside(plate, tab.bounding_box(css(".lap"))) and is_inside(words, plate)
+  expect is_inside(tab.bounding_box("Stop"), plate)
+}
+
+test "on any screen, with the diary open or shut, the plate is whole and covers nothing" {
+  set_time_limit(3m)
+  (width, height) = each((320, 568), (390, 800), (640, 568), (800, 380), (1280, 800))
+  tab = open_at(Journey(22), :left, is_paused: true)
+  for key in ["n", "n", "d"] { tab.press(key) }
+  tab.resize(width, height)
+  tab.click("Follow St Giles’s, Ashstead")
+  for _ in 0..2 {
+    expect_clear_plate(tab)
+    expect tab.texts(css(".plate p")) == ["Following St Giles’s, Ashstead"]
+    expect tab.texts(css(".marker span")).has("St Giles’s, Ashstead")
+    expect not (rings_of(tab) + boxes_of(tab, ".marker span")).any(
+      it => it.overlaps(tab.bounding_box("Sit back"))
+    )
+    tab.press("d")
+  }
+
+  tab.click("Cross out Penfield Castle")
+  for key in ["d", "n", "d"] {
+    tab.press(key)
+    expect_clear_plate(tab)
+  }
+
+  tab.click("Stop")
+  expect not tab.is_visible(css(".plate"))
+}

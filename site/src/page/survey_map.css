@@ -15,6 +15,8 @@ text { fill: var(--ink); stroke: #f5ecd7cc; stroke-width: 3; paint-order: stroke
 .station text { font-weight: 600 }
 .pin circle { fill: #c8402c; stroke: white }
 .pin text { fill: white; stroke: none; font: 600 9.5px var(--font-sans) }
+.followed circle { fill: #f0cc54; stroke: var(--ink); stroke-width: 2 }
+.followed text { fill: var(--ink) }
 .passenger path { fill: #ffffff66; stroke: #33261c33 }
 .passenger circle { fill: #1f5a48; stroke: white; stroke-width: 1.5 }
 

@@ -6,6 +6,7 @@ import ../land/country { Country }
 import ../land/landmarks { landmark_in }
 import ../numbers { point }
 import ../scene/camera { pixel }
+import ./follower
 import ./head
 import ./notebook
 import ./painter
@@ -72,17 +73,20 @@ view Passenger(paper: Sheet) {
   </g>
 }
 
-// Each pin has the number of its entry in the diary.
+// Each pin has the number of its entry in the diary. The followed one goes on top of the rest.
 view Pins(paper: Sheet) {
   live land = ride.journey.route.country
   live noted = notebook.current.newest_first().map(entry => landmark_in(@land, entry.plot))
 
-  for i, found in @noted key i {
-    landmark = found else continue
-    at = paper.plot(point(F64(landmark.x), F64(landmark.y), 0.0))
-    <g class="pin" transform="translate({at.x} {at.y})">
-      <circle r="7"/><text y="3.3">"{@noted.size - i}"</text>
-    </g>
+  for is_followed in [false, true] {
+    for i, found in @noted key i {
+      landmark = found else continue
+      if (landmark.plot == follower.followed?.plot) != is_followed { continue }
+      at = paper.plot(point(F64(landmark.x), F64(landmark.y), 0.0))
+      <g class="pin" class.followed={is_followed} transform="translate({at.x} {at.y})">
+        <circle r={if is_followed { 10 } else { 7 }}/><text y="3.3">"{@noted.size - i}"</text>
+      </g>
+    }
   }
 }
 

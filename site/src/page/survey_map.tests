@@ -38,3 +38,13 @@ test "a landmark that's noted from the left window is pinned to the north, where
   tab.press("s")
   expect to_pin.dot(middle_of(tab, ".passenger path") - train) < 0.0
 }
+
+test "the followed landmark's pin is larger than the rest, and on top of them" {
+  tab = open_at(Journey(22), :left, is_paused: true)
+  for key in ["n", "n", "d"] { tab.press(key) }
+  expect tab.texts(css(".pin")) == ["2", "1"] and tab.count(css(".pin.followed")) == 0
+  tab.click("Follow St Giles’s, Ashstead")
+  expect tab.texts(css(".pin")) == ["1", "2"] and tab.texts(css(".pin.followed")) == ["2"]
+  pins = tab.bounding_boxes(css(".pin circle"))
+  expect pins[1].width > 1.3 * pins[0].width
+}
