@@ -3,6 +3,7 @@ import ../journey { Journey }
 import ./camera { Camera, Pixel, pixel }
 import ./inspection { ink_at, tint_at }
 import ./picture { Picture, Scenery }
+import ./tunnels
 
 const screen = pixel(1200.0, 700.0)
 
@@ -56,7 +57,13 @@ test "a tunnel's wall hides a milepost that's beyond its mouth, until the train 
     ride_to(edit journey, chain)
     picture = scenery.compose(journey, Gaze { side: :left, turn: widest_turn }, screen)
     plate = frame_at(journey.route, 880.0).at(0.0, 7.5, 2.4)
-    expect tint_at(picture.shapes, picture.camera, plate) == if is_inside { :black } else { :warm }
+    if is_inside {
+      wall = tunnels.inside(journey.route, journey.train.chain, picture.camera)
+      stone = ink_at(wall, picture.camera, plate) else panic("there's no wall")
+      expect ink_at(picture.shapes, picture.camera, plate) == stone
+    } else {
+      expect tint_at(picture.shapes, picture.camera, plate) == :warm
+    }
   }
 }
 

@@ -6,12 +6,17 @@ import ./camera { Camera }
 import ./color { hex, ink }
 import ./cutouts { cutout_at }
 import ./lineside { begin_part, frame_at }
+import ./lining { lining }
 import ./shapes { Shape }
 import ./sketch { Sketch }
 import ./solids { Frame }
+import ./span { Span }
 
-const soot = hex(0x0e0b0b)
+pub const soot = hex(0x0e0b0b)
 pub const half_bore = 4.2
+
+// The arch springs from the walls this many meters above the rails.
+pub const springing = 3.6
 
 // From further inside than this many chains, a tunnel's mouth is out of sight.
 const daylight_reach = 9
@@ -22,7 +27,7 @@ fn bore(frame: Frame, extra: F64) -> List<Point> {
   var corners: List<Point> = [frame.at(0.0, -radius, -0.6), frame.at(0.0, radius, -0.6)]
   for step in 0..=12 {
     angle = pi * F64(step) / 12.0
-    corners.push(frame.at(0.0, radius * angle.cos(), 3.6 + radius * angle.sin()))
+    corners.push(frame.at(0.0, radius * angle.cos(), springing + radius * angle.sin()))
   }
 
   corners
@@ -52,18 +57,17 @@ pub fn mouth_in_sight(route: Route, chain: F64, camera: Camera) -> Int? {
   mouths.min_by(peg => floor(100.0 * (F64(peg) - chain).abs()))
 }
 
-// The darkness round a passenger who's inside, with the lamps on its walls.
+// The darkness round a passenger who's inside, with its walls and their lamps.
 pub fn inside(route: Route, chain: F64, camera: Camera) -> List<Shape> {
   opening = mouth_in_sight(route, chain, camera)
     .map(peg => camera.outline(bore(frame_at(route, F64(peg)), 0.0)))
   var shapes: List<Shape> = [:surround(opening else [], ink(soot))]
-  for peg in floor(chain) - 5..=floor(chain) + 5 {
-    if route.work_at(F64(peg)) != :tunnel { continue }
+  for peg in spans_round(route, floor(chain)) {
+    shapes.append(lining(Span(route, peg), camera))
     for side in [-half_bore, half_bore] {
-      wall = frame_at(route, F64(peg) + 0.5).moved(0.0, side, 3.2)
-      lamp = cutout_at(camera, wall.origin, 2.4) else continue
+      place = frame_at(route, F64(peg) + 0.5).at(0.0, side, 3.2)
+      lamp = cutout_at(camera, place, 2.4) else continue
       shapes.push(lamp.glow(0.0, 0.0, 1.0, ink(hex(0xe89038), opacity: 0.6)))
-      if (peg - floor(chain)).abs() <= 1 { shapes.append(mortar(wall, camera)) }
       shapes.push(lamp.oval(0.0, 0.0, 0.04, 0.03, ink(hex(0xffe6b0))))
     }
   }
@@ -71,22 +75,16 @@ pub fn inside(route: Route, chain: F64, camera: Camera) -> List<Shape> {
   shapes
 }
 
-// The joints between the stones round a lamp, which show dark against its glow.
-fn mortar(wall: Frame, camera: Camera) -> List<Shape> {
-  var joints = List<Shape>()
-  for course in -6..6 {
-    z = 0.3 * F64(course)
-    joints.push(joint(wall.moved(-2.6, 0.0, z), 5.2, 0.02, camera))
-    for stone in -3..3 {
-      x = 0.7 * F64(stone) + 0.35 * F64(course.floor_mod(2))
-      joints.push(joint(wall.moved(x, 0.0, z), 0.02, 0.3, camera))
+// The pegs of her own tunnel that are near enough to see, with the farthest first.
+fn spans_round(route: Route, own: Int) -> List<Int> {
+  var pegs: List<Int> = [own]
+  for way in [-1, 1] {
+    for step in 1..=5 {
+      peg = own + way * step
+      if peg < route.line.first().chain or route.work_at(F64(peg)) != :tunnel { break }
+      pegs.push(peg)
     }
   }
 
-  joints
-}
-
-fn joint(corner: Frame, width: F64, height: F64, camera: Camera) -> Shape {
-  corners = [(0.0, 0.0), (width, 0.0), (width, height), (0.0, height)]
-  :polygon(camera.outline(corners.map(((x, z)) => corner.at(x, 0.0, z))), ink(soot, opacity: 0.5))
+  pegs.sorted_by(peg => -(peg - own).abs())
 }
