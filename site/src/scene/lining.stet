@@ -13,7 +13,7 @@ const stones_per_chain = 16
 
 // These are in meters from the passenger. Beyond the first, only whole courses can be made out.
 const farthest_stones = 36.0
-const farthest_light = 110.0
+pub const farthest_light = 110.0
 
 // The joints between the courses of one wall, as meters out from the rails' middle and up. They
 // stop short of the crown, which is black with soot.

@@ -5,9 +5,9 @@ import ../railway/route { Route, rail_point }
 import ./bridges { draw_bridge }
 import ./color { hex }
 import ./lineside { begin_part }
+import ./portals { draw_portal }
 import ./sketch { Sketch }
 import ./span { End, Span, side_face }
-import ./tunnels { draw_portal }
 
 // These are in meters.
 const farthest_works = 3200.0
@@ -31,13 +31,9 @@ pub fn draw_line(edit sketch: Sketch, route: Route) {
       continue
     }
 
-    if route.work_at(F64(peg.chain) - 1.0) != :tunnel {
-      draw_portal(edit sketch, span.from.frame, -1.0)
-    }
+    if route.work_at(F64(peg.chain) - 1.0) != :tunnel { draw_portal(edit sketch, span, -1.0) }
 
-    if route.work_at(F64(peg.chain) + 1.0) != :tunnel {
-      draw_portal(edit sketch, span.to.frame, 1.0)
-    }
+    if route.work_at(F64(peg.chain) + 1.0) != :tunnel { draw_portal(edit sketch, span, 1.0) }
   }
 }
 

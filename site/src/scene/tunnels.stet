@@ -1,14 +1,13 @@
-// Tunnels, from outside and from inside.
+// Tunnels, from inside.
 import math { pi }
 import ../numbers { Point, floor }
 import ../railway/route { Route }
 import ./camera { Camera }
 import ./color { hex, ink }
 import ./cutouts { cutout_at }
-import ./lineside { begin_part, frame_at }
+import ./lineside { frame_at }
 import ./lining { lining }
 import ./shapes { Shape }
-import ./sketch { Sketch }
 import ./solids { Frame }
 import ./span { Span }
 
@@ -22,7 +21,7 @@ pub const springing = 3.6
 const daylight_reach = 9
 
 // The outline of the bore, across the line, and `extra` meters larger all round.
-fn bore(frame: Frame, extra: F64) -> List<Point> {
+pub fn bore(frame: Frame, extra: F64) -> List<Point> {
   radius = half_bore + extra
   var corners: List<Point> = [frame.at(0.0, -radius, -0.6), frame.at(0.0, radius, -0.6)]
   for step in 0..=12 {
@@ -31,19 +30,6 @@ fn bore(frame: Frame, extra: F64) -> List<Point> {
   }
 
   corners
-}
-
-// The portal at a peg, which faces forward along the line if `way` is 1 and back if it's -1.
-pub fn draw_portal(edit sketch: Sketch, peg: Frame, way: F64) {
-  frame = Frame { ..peg, along: peg.along * way }
-  is_in_front = (sketch.camera.eye - frame.origin).dot(frame.along) > 0.0
-  if not (is_in_front and begin_part(edit sketch, frame.origin, 28.0, :standing)) { return }
-  face = [(-8.0, -0.6), (8.0, -0.6), (25.0, 13.0), (9.0, 15.5), (-9.0, 15.5), (-25.0, 13.0)]
-  sketch.face(face.map(((y, z)) => frame.at(0.0, y, z)), hex(0xb09c88))
-  cornice = [(-20.0, 10.5), (20.0, 10.5), (21.0, 11.3), (-21.0, 11.3)]
-  sketch.face(cornice.map(((y, z)) => frame.at(0.0, y, z)), hex(0xdcc8a8))
-  sketch.face(bore(frame, 1.0), hex(0xdcc8a8))
-  sketch.face(bore(frame, 0.0), soot)
 }
 
 // The peg at the mouth that a passenger inside is looking toward, if it's near enough to see.

@@ -47,3 +47,20 @@ test "a stone keeps its place on the wall, so it's seen to pass" {
 
   expect orders.size == 1 and orders.any(order => order.has(false))
 }
+
+test "from beside it, a portal shows the stones of its pier and its wall, and of the tunnel within" {
+  (side, left) = each((Side.left, 1.0), (Side.right, -1.0))
+  var journey = ridden_until(Journey(22), it => it.chain() == 815), scenery = Scenery()
+  frame = frame_at(journey.route, 816.0)
+  for (chain, turn, x, y) in [
+    (816.0, 0.0, -1.0, 4.2), (816.0, 0.0, 0.45, 5.5), (816.5, -0.75, 0.0, 8.5),
+  ] {
+    while journey.train.chain < chain { journey.advance(0.01) }
+    picture = scenery.compose(journey, Gaze { side, turn: turn * left }, screen)
+    expect is_stonework(
+      picture,
+      List.filled_by(12, i => frame.at(x, y * left, 1.9 + 0.17 * F64(i))),
+      3,
+    )
+  }
+}
