@@ -25,6 +25,15 @@ pub fn finished_height(route: Route, x: F64, y: F64) -> F64 {
   mix(cut, bed, yard_share(route, near.chain) * ease(widest_cutting, 26.0, near.distance))
 }
 
+// How much of a spot on a cutting's side is bare of turf, from 0 to 1. The deeper it was dug the
+// barer it is, but the verge and a station's yard are kept in grass.
+pub fn bareness(route: Route, x: F64, y: F64) -> F64 {
+  near = route.approach(x, y, widest_cutting) else return 0.0
+  height = finished_height(route, x, y)
+  is_on_side = height > route.place_at(near.chain).z + 0.3
+  if is_on_side { ease(1.0, 4.0, route.country.height(x, y) - height) } else { 0.0 }
+}
+
 // This is 1 in a station's yard, which is made level, and falls to 0 away from it.
 fn yard_share(route: Route, chain: F64) -> F64 {
   var share = 0.0

@@ -39,3 +39,8 @@ pub fn ground_color(country: Country, place: Point, cover: Cover) -> Color {
     :snow => hex(0xffffff) * 1.12
   }
 }
+
+// The side of a deep cutting is loose stone and earth, with patches of thin turf.
+pub fn scree(country: Country, place: Point) -> Color {
+  hex(0xa08c6c).mix(hex(0x8c9454), 0.4 + country.noise(:fields, place.x, place.y, 9.7))
+}

@@ -203,3 +203,17 @@ test "the side of a deep cutting hides the landmarks that were in view before it
   expect journey.route.work_at(journey.train.chain) == :cutting
   expect scenery.compose(journey, Gaze {}, screen).sights.is_empty()
 }
+
+test "sitting back in a deep cutting, she sees that much of its side isn't grass" {
+  journey = ridden_until(Journey(22), it => it.chain() == 817)
+  (side, left) = each((Side.left, 1.0), (Side.right, -1.0))
+  var scenery = Scenery()
+  picture = scenery.compose(journey, Gaze { side }, screen)
+  frame = frame_at(journey.route, journey.train.chain)
+  tints = List.filled_by(60, i => {
+    place = frame.at(F64(i % 10) - 4.5, 12.0 * left, 2.5 + 0.6 * F64(i / 10))
+    tint_at(picture.shapes, picture.camera, place)
+  })
+
+  expect tints.count(tint => tint != :green) > 20
+}

@@ -21,6 +21,8 @@ pub fn draw_prop(edit sketch: Sketch, prop: Prop, foot: Point, is_mirrored: Bool
     cutout.scale.x = -cutout.scale.x
   }
 
+  // Rocks aren't all of one shape: some are blocks, and some are long ledges.
+  if prop.species == :rock { cutout.scale.x *= 0.6 + prop.x.floor_mod(1.0) }
   if cutout.pixels() < least_detailed and prop.height > 2.0 {
     sketch.add(silhouette(sketch, prop, cutout, 0.3))
   } else {
@@ -45,6 +47,14 @@ const pine_sunny_side = [
 
 const bush_outline = [(-1.2, 0.0), (-1.1, 0.6), (-0.4, 1.0), (0.5, 0.9), (1.15, 0.55), (1.2, 0.0)]
 
+const rock_outline = [
+  (-1.25, -0.1), (-1.1, 0.5), (-0.7, 0.62), (-0.55, 0.95), (0.35, 1.0), (0.9, 0.7), (1.2, 0.05),
+  (0.3, -0.25),
+]
+
+const rock_top = [(-0.55, 0.95), (-0.3, 0.66), (0.3, 0.58), (0.9, 0.7), (0.35, 1.0)]
+const rock_sunny_side = [(0.3, 0.58), (0.42, 0.2), (0.3, -0.25), (1.2, 0.05), (0.9, 0.7)]
+
 // A ball of leaves with a scalloped edge, whose radius is about 1.
 const leaves: List<(F64, F64)> = List.filled_by(55, i => {
   angle = tau * F64(i) / 55.0
@@ -64,7 +74,8 @@ fn silhouette(sketch: Sketch, prop: Prop, cutout: Cutout, exposure: F64) -> Shap
     :pine if cutout.pixels() < least_detailed =>
       cutout.polygon([(0.0, 1.0), (-0.25, 0.04), (0.25, 0.04)], shaded)
     :pine => cutout.polygon(pine_outline, shaded)
-    :bush => cutout.polygon(bush_outline, shaded)
+    :bush | :scrub => cutout.polygon(bush_outline, shaded)
+    :rock => cutout.polygon(rock_outline, shaded)
     :sheep => cutout.oval(0.0, 0.55, 0.62, 0.36, shaded)
     :bale => cutout.oval(0.0, 0.48, 0.5, 0.5, shaded)
     :tuft | :flowers => cutout.polygon(blades, shaded)
@@ -91,11 +102,12 @@ fn portrait(sketch: Sketch, prop: Prop, cutout: Cutout) -> List<Shape> {
       silhouette(sketch, prop, cutout, 0.1),
       cutout.oval(0.04, 0.58, 0.08, 0.37, bright),
     ]
-    :bush if cutout.pixels() >= least_detailed => [
+    :bush | :scrub if cutout.pixels() >= least_detailed => [
       foliage(cutout, 0.0, 0.4, 1.2, 0.52, sketch.shade(prop.color, 0.2)),
       foliage(cutout, 0.2, 0.64, 0.8, 0.38, sketch.shade(prop.color, 0.55)),
     ]
-    :bush | :tuft => [silhouette(sketch, prop, cutout, 0.3)]
+    :rock if cutout.pixels() >= least_detailed => rock(sketch, prop, cutout)
+    :bush | :scrub | :rock | :tuft => [silhouette(sketch, prop, cutout, 0.3)]
     :sheep => sheep(sketch, prop, cutout)
     :bale => [cutout.oval(-0.4, 0.48, 0.6, 0.5, shadow), silhouette(sketch, prop, cutout, 0.8)]
     :flowers if cutout.pixels() < 9.0 => [cutout.oval(0.0, 0.8, 0.26, 0.2, bright)]
@@ -117,6 +129,16 @@ fn trunk(sketch: Sketch, cutout: Cutout) -> Shape {
     [(-0.035, -0.02), (0.035, -0.02), (0.02, 0.4), (-0.02, 0.4)],
     sketch.shade(hex(0x54402f), 0.2),
   )
+}
+
+fn rock(sketch: Sketch, prop: Prop, cutout: Cutout) -> List<Shape> {
+  crack = [(-1.12, 0.3), (-0.5, 0.36), (-0.2, 0.22), (0.42, 0.2)]
+  [
+    silhouette(sketch, prop, cutout, 0.0),
+    cutout.polygon(rock_sunny_side, sketch.shade(prop.color, 0.45)),
+    cutout.polygon(rock_top, sketch.shade(prop.color, 0.9)),
+    cutout.stroke(crack, 0.035, sketch.shade(prop.color * 0.6, 0.0)),
+  ]
 }
 
 fn sheep(sketch: Sketch, prop: Prop, cutout: Cutout) -> List<Shape> {

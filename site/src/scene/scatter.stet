@@ -1,8 +1,9 @@
-// Scatters trees, hedges, sheep and flowers. Each size of tile adds its own, so the country fills
+// Scatters trees, hedges, rocks and flowers. Each size of tile adds its own, so the country fills
 // in as the train comes near, and what was seen from afar stays where it was.
 import ../land/cover { Cover }
 import ../land/dice { Dice }
 import ../numbers { Point, ease, floor }
+import ../railway/earthworks { bareness }
 import ../railway/route { Route }
 import ./color { Color, hex }
 import ./ground_colors { crop_at, field_meters }
@@ -13,6 +14,8 @@ pub table Species | height: F64 | clearance: F64 {
   pine            | 19.0        | 22.0
   poplar          | 21.0        | 18.0
   bush            | 2.6         | 12.0
+  scrub           | 1.0         | 8.0
+  rock            | 1.1         | 8.0
   sheep           | 1.2         | 26.0
   bale            | 1.6         | 26.0
   tuft            | 0.55        | 7.0
@@ -34,6 +37,7 @@ pub fn scatter(route: Route, patch: Patch) -> List<Prop> {
 
   if patch.cover == :farm { props.append(hedgerows(route, patch, dice.fork(10))) }
   if patch.size <= 32.0 { props.append(undergrowth(route, patch, dice.fork(11))) }
+  if patch.size <= 32.0 { props.append(cutting_side(route, patch, dice.fork(12))) }
   props.filter(prop => not is_in_the_way(route, prop))
 }
 
@@ -121,6 +125,23 @@ table hedge_plants(patch_size: Int) -> Int {
 fn undergrowth(route: Route, patch: Patch, dice: Dice) -> List<Prop> {
   (species, color, usual) = small_life(route, patch) else return []
   List.filled_by(floor(usual + dice.throw(0)), i => somewhere(patch, dice.fork(i), species, color))
+}
+
+// Gorse, heather, bracken and bramble.
+const scrub_colors = [hex(0xb0a838), hex(0x8c6488), hex(0xa86c34), hex(0x44703c), hex(0x557f3c)]
+
+// Rock breaks out of the side of a deep cutting, and scrub takes root round it.
+fn cutting_side(route: Route, patch: Patch, dice: Dice) -> List<Prop> {
+  if route.approach(patch.center.x, patch.center.y, 26.0 + patch.size / 2.0) is none { return [] }
+  List.filled_by(6, i => dice.fork(i)).filter_map(own => {
+    prop = if own.throw(4) < 0.55 {
+      somewhere(patch, own, :rock, hex(0x948c84))
+    } else {
+      somewhere(patch, own, :scrub, scrub_colors[own.below(5, scrub_colors.size)])
+    }
+
+    if own.throw(6) < bareness(route, prop.x, prop.y) { some(prop) } else { none }
+  })
 }
 
 // What else lives on a patch, with its color and how many there usually are.

@@ -1,3 +1,5 @@
+import codec
+import sha256
 import ../gaze { Gaze, Side }
 import ../journey { Journey }
 import ../land/country { Country }
@@ -53,4 +55,25 @@ test "a tap between two landmarks goes to the nearer" {
 
   taps = [110.0, 120.0, 200.0].map(x => sight_at(sights, pixel(x, 305.0)))
   expect taps == [some(sights[0]), some(sights[1]), none]
+}
+
+// Which landmarks have rings, and where, on a ride through cuttings and tunnels.
+fn rings_fingerprint(number: Int) -> Text {
+  var journey = Journey(number), scenery = Scenery(), rings = ""
+  for step in 0..140 {
+    journey.advance(3.0)
+    gaze = Gaze { side: Side.all[step % 2], turn: F64(step % 7 - 3) * 0.48 }
+    for sight in scenery.compose(journey, gaze, screen).sights {
+      rings.add("{step} {sight.landmark.name} {round(sight.top.x)} {round(sight.top.y)}\n")
+    }
+  }
+
+  codec.hex(sha256.sha256(rings)[..6])
+}
+
+// These are from before the cuttings had rocks, the portals piers or the tunnels stonework.
+test "the railway's dressing hides no landmark, and uncovers none" {
+  set_time_limit(120s)
+  (number, fingerprint) = each((1, "096c9984ed79"), (22, "71da5a5a7b3c"))
+  expect rings_fingerprint(number) == fingerprint
 }

@@ -2,11 +2,11 @@
 // starts out lying on its parent and slowly takes its own shape, so nothing jumps or cracks.
 import ../land/cover { Cover, cover_at }
 import ../numbers { Point, floor, length, map_distance, point, ramp }
-import ../railway/earthworks { finished_height }
+import ../railway/earthworks { bareness, finished_height }
 import ../railway/route { Route }
 import ./color { Color }
 import ./detail { full_detail }
-import ./ground_colors { ground_color }
+import ./ground_colors { ground_color, scree }
 import ./scatter { Patch, Prop, scatter }
 
 pub const farthest_ground = 16_000.0
@@ -115,10 +115,16 @@ fn Half.new(route: Route, a: Point, b: Point, c: Point) -> Half {
   normal = (b - a).cross(c - a)
   slope = length(normal.x, normal.y) / normal.z
 
-  // The railway keeps its verges and the sides of its cuttings in grass.
+  // The railway keeps its verges and the sides of its cuttings clear of woods and crops.
   is_verge = route.approach(middle.x, middle.y, if slope > 0.3 { 36.0 } else { 14.0 }) is not none
   cover: Cover = if is_verge { :meadow } else { cover_at(route.country, middle, slope) }
-  color = ground_color(route.country, middle, cover)
+  var color = ground_color(route.country, middle, cover)
+
+  // Only a small tile fits on a cutting's side without spilling over the top or onto the verge.
+  if is_verge and b.x - a.x <= 16.0 and route.approach(middle.x, middle.y, 10.0) is none {
+    color = color.mix(scree(route.country, middle), bareness(route, middle.x, middle.y))
+  }
+
   Half { cover, color, inherited: color }
 }
 
