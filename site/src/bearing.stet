@@ -2,10 +2,15 @@
 import ./gaze { Side }
 import ./land/landmarks { Landmark }
 import ./numbers { Point, length }
+import ./railway/route { Route }
 import ./scene/sights { farthest_drawn }
 
 // Where the train is, and its level direction of travel.
 pub data Vantage { place: Point, way: Point }
+
+pub fn vantage_at(route: Route, chain: F64) -> Vantage {
+  Vantage { place: route.place_at(chain), way: route.direction_at(chain) }
+}
 
 // `angle` is in degrees to the left of the train's heading, from -180 to 180. `distance` is in
 // meters.

@@ -1,7 +1,7 @@
 // One ride on one line: the route, the train on it, the landmarks round it, when each was last
 // in view, the one that she's following, and the time of day.
 import json { Json }
-import ./bearing { Vantage }
+import ./bearing { Vantage, vantage_at }
 import ./day { hours_after }
 import ./diary/lookout { Lookout }
 import ./following { Following }
@@ -145,9 +145,7 @@ pub fn Journey.place(self) -> Point { @route.place_at(@train.chain) }
 
 pub fn Journey.is_underground(self) -> Bool { @route.work_at(@train.chain) == :tunnel }
 
-pub fn Journey.vantage(self) -> Vantage {
-  Vantage { place: @place(), way: @route.direction_at(@train.chain) }
-}
+pub fn Journey.vantage(self) -> Vantage { vantage_at(@route, @train.chain) }
 
 // The stop that the train is standing at or making for.
 pub fn Journey.stop(self) -> read Stop { @route.stop(@train.town) }

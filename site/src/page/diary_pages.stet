@@ -5,6 +5,8 @@ import ../diary/diary { Entry }
 import ../diary/wording { caption, remarks, where_now }
 import ../land/country { Country }
 import ../land/landmarks { Landmark, landmark_in }
+import ../railway/route { chain_meters }
+import ../scene/sights { farthest_drawn }
 import ./follower
 import ./notebook
 import ./ride
@@ -82,9 +84,11 @@ view EntryPage(number: Int, entry: Entry, land: Country) {
   </article>
 }
 
-// This is the only part of an entry that changes with every frame.
+// A diary may have hundreds of entries, so only those that could be in sight go frame by frame.
 view WhereNow(landmark: Landmark) {
-  live bearing = Bearing(ride.vantage, landmark)
+  live rough = Bearing(ride.rough_vantage, landmark)
+  live is_near = @rough.distance < farthest_drawn(landmark.kind) + 2.0 * chain_meters
+  live bearing = if @is_near { Bearing(ride.vantage, landmark) } else { @rough }
   live words = where_now(@bearing)
   live can_follow = not @bearing.is_left_behind
 

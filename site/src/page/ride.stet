@@ -1,5 +1,6 @@
 // The state of the ride, and all that changes it.
 import storage
+import ../bearing { vantage_at }
 import ../following { Following }
 import ../journey { Journey }
 import ../land/country { LineNumber }
@@ -23,6 +24,9 @@ pub var journey = @places.value.board(@places.value.line)
 pub var pace = Pace.steady
 pub var is_paused = Window.matches_media("(prefers-reduced-motion: reduce)")
 pub live vantage = @journey.vantage()
+
+// This is as the train last passed a peg, so it changes far less often.
+pub live rough_vantage = vantage_at(@journey.route, F64(@journey.chain()))
 var scenery = Scenery()
 var watched: List<Plot> = []
 
