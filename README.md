@@ -41,6 +41,15 @@ your diary for each of the 9,999 lines.
 - What you follow is saved with that line's place. If it can't be read, or isn't in the diary, you
   follow nothing and keep your place.
 
+These are the page's own choices:
+
+- The plate lies at the head of the diary, or in a row under the window if the diary is shut.
+- You look up or down only as far as it takes to keep the landmark in the window. Your zoom comes
+  back after a tunnel, but as ever it isn't saved. A pinch only zooms, however lopsided it is.
+- A church that you choose while standing at its own station is followed out of it.
+- If you change trains while following, you sit on the new line as you did before you began.
+- The map stays on the train's stretch, so a far landmark's pin may be off its edge.
+
 ## Its rules
 
 The line is a row of surveyor's pegs, which are a chain (22 yards) apart.
@@ -56,8 +65,11 @@ The line is a row of surveyor's pegs, which are a chain (22 yards) apart.
 | **The diary loses nothing but what's crossed out.** | It has no landmark twice. A noted landmark's reappearance is added after its earlier ones, if it's a quarter of a mile or more past the last sighting. Its arrival is recorded once, if it was noted on the way. Neither changes anything else. Crossing out hands back the whole entry and keeps the rest. Restoring puts it back, and if it was noted afresh meanwhile, keeps the earlier note, the arrival and the reappearances of both. The list to show has every entry, furthest first. | That the page records the right sighting in the right line's diary, and never swaps a whole diary for another. The Undo button, the wording, and saving from one tab or two. |
 | **A landmark reappears after a quarter of a mile out of view.** | Each look reports just those in view that were last seen 20 chains ago or more, counting from where the watch began if there's no record. Each sighting is remembered for at least that far. A bookmark holds the journey's watch, and a journey that's resumed has its bookmark's. Nothing is in view from a tunnel. | Which landmarks count as in view in the open: none that's off the screen, or behind the ground or the train. That the watch is saved in time and read back, so that a reload or a change of trains leaves the diary as it would have been. |
 | **Each line keeps its own place.** | A bookmark is kept unless its line has one that's further on. Keeping it changes no other line's. | When it's saved, and that the journey goes on from it just as it would have. |
+| **You only follow a landmark that's in the diary.** | A landmark is given to follow only if the diary has its entry, and it's the one that the land has in that plot. | That the page asks with this line's diary, and stops when the entry is crossed out, here or in another tab. The other ways of stopping. |
+| **Following only moves your head.** | The gaze that it aims for is never turned or tilted further than you can by hand, and in a tunnel it's straight out. It changes sides just when the landmark's bearing is more than 10° over the line, and only to the side that the diary gives. | Working out the bearing, and its wording. That the gaze faces the landmark, and that the head turns smoothly to it and keeps up at every pace. |
+| **What you follow goes with your place.** | A bookmark holds what its journey follows, and a journey that's resumed follows what its bookmark does. Taking a crossed-out landmark from a saved place changes nothing else in any bookmark. | When it's saved, that damage to it costs nothing else, and that you come back facing it, with the diary as it would have been. |
 | **Damage to one entry or bookmark costs no other.** | Of the entries that could be read, a diary gets the first sound one for each landmark, whole, and no unsound one. | Splitting the saved text into entries and bookmarks, and which entries count as sound. |
-| **A name covers no other name and no ring.** | A name that's given a place is inside the window, and clear of every ring and every other name. No other ring is nearer to it than its own, except one within 5 pixels of its own. | That names are given places at all, nearest landmark first. The sums for what overlaps what, which the claims share with the code. That the page measures the window and the names, and draws each where it was placed. |
+| **A name covers no other name and no ring.** | A name that's given a place is inside the window, and clear of every ring and every other name. No other ring is nearer to it than its own, except one within 5 pixels of its own. | That names are given places at all, the followed landmark first and then the nearest. The sums for what overlaps what, which the claims share with the code. That the page measures the window and the names, and draws each where it was placed. |
 | **A later message doesn't cut short an offer to Undo.** | A new offer is given at least ten seconds, and leaves every earlier offer its time and its entries. | That crossing out makes one. The countdown, that notices leave offers alone, and that Undo puts the entries back. |
 
 The proofs are about calls that return. They don't rule out a panic.
@@ -68,7 +80,9 @@ These are only tested:
 - That most towns' churches can be seen over five minutes before the train stops there, and that a
   station shows its name.
 - That no message covers a ring, a name or a control, or shows twice at once, on five sizes of
-  screen, down to 320 by 568.
+  screen, down to 320 by 568. That the plate covers none of those, and no message.
+- That tunnels and portals show their stonework, and deep cuttings their rock and scrub, and that
+  none of it changes which landmarks have rings.
 - That the rails, the mile numbers and the stations' names fit between the strip's top and bottom.
 - That a tap on a ring notes that ring's landmark.
 - The train's running, the controls, the charts, the figures that the page shows, and that the
@@ -81,7 +95,8 @@ Saved text is checked at run time, as it's read.
   or distance, a count that a century's riding couldn't reach, a landmark over 100 km away, or an
   arrival before the note. Of two sound entries for one landmark, the first is kept.
 - A bookmark restarts its own line if it can't be read, its numbers are absurd, its rails are under
-  water, or its train is off the line or waiting between stations.
+  water, or its train is off the line or waiting between stations. Damage to what it follows costs
+  only that.
 - **Text that can't be split into lines at all starts afresh.** That's text which isn't JSON, as when
   it's cut short or has lost a quote, or which has no list of lines. It empties every line's diary,
   or restarts every line's journey.
@@ -98,7 +113,10 @@ It also pins five stations on each of three lines that have a detour.
   and buildings don't. The quarter mile is saved with your place, so it carries on across a reload or
   a change of trains. For a place that an older version of the page saved, it starts at that place.
 - A name goes over its ring, or else beside or under it, and has a tail that points to it. The
-  nearest landmark chooses first. A name with no room is left out, and its ring stays.
+  followed landmark chooses first, and then the nearest. A name with no room is left out, and its
+  ring stays.
+- A sighting gives the side of the line where the landmark stands. When you lean out, that may not be
+  your window's.
 - Notices take the title's place, one at a time and newest first. News of a reappearance or an
   arrival that's interrupted comes back afterward, though only the latest two wait. The opening hint
   hides while it would be in the way.
@@ -130,6 +148,7 @@ All of it is in site/src. Only page/ and app.stet have vars or views.
 | railway/ | survey.stet proposes a route, detours.stet takes it round buildings, and line.stet lays it and keeps the rules. |
 | scene/ | Turns a moment of the journey into a list of plain shapes. Tests look at those with inspection.tests. |
 | diary/, charts/ | The diary's rules, and the geometry of the map and the section. |
+| bearing.stet, following.stet | Where a landmark is from the train, and the side and the gaze that keep it in the window. page/follower.stet moves the head by them. |
 | salvage.stet, labels.stet, messages.stet | Reading saved text that may be damaged, finding room for the landmarks' names, and which messages show. |
 | page/ | The state, the views, and the painter that puts shapes on the canvas. |
 
