@@ -22,6 +22,7 @@ It's written in Stet, whose pages are experimental. It has only been tried in Ch
 | See where it is now, where it reappeared, and the survey's map | Diary | D |
 | Keep your eye on it | Follow, in its entry, and Stop | F |
 | Ride through another country | The signpost button | |
+| Choose miles or kilometers | The signpost button | |
 
 The strip under the window is the line ahead, seen from the side. The browser keeps your place and
 your diary for each of the 9,999 lines.
@@ -39,16 +40,44 @@ your diary for each of the 9,999 lines.
 - Stop, F, a drag, an arrow, Sit back, Change sides or crossing it out ends it. It ends by itself,
   and you sit back, when the train stops at that church's own station or it's left behind.
 - What you follow is saved with that line's place. If it can't be read, or isn't in the diary, you
-  follow nothing and keep your place.
+  follow nothing and keep your place. Your zoom isn't saved.
+- The map stays on the train's stretch, so a far landmark's pin may be off its edge.
 
 These are the page's own choices:
 
 - The plate lies at the head of the diary, or in a row under the window if the diary is shut.
 - You look up or down only as far as it takes to keep the landmark in the window. Your zoom comes
-  back after a tunnel, but as ever it isn't saved. A pinch only zooms, however lopsided it is.
+  back after a tunnel. A pinch only zooms, however lopsided it is.
 - A church that you choose while standing at its own station is followed out of it.
 - If you change trains while following, you sit on the new line as you did before you began.
-- The map stays on the train's stretch, so a far landmark's pin may be off its edge.
+
+## Miles or kilometers
+
+The guide has the choice, which starts at Miles. With Kilometers, every figure is metric.
+
+| | Miles | Kilometers |
+|-|-|-|
+| A distance under 800 meters, to the nearest ten | 140 yards | 130 meters |
+| Any other distance, to the nearest tenth | 1.1 miles | 1.7 km |
+| A place in the diary, old or new, rounded down to a tenth | Mile 4.9 | Km 8.0 |
+| The yellow plate, rounded down | Mile 4 | Km 8 |
+| The posts beside the line, and the numbers on the strip | One a mile | One a kilometer |
+| A peak's height, to the nearest foot or meter | 4,846 feet | 1,477 meters |
+
+- The choice takes effect at once, even while you're paused. A notice that was already given keeps
+  its words.
+- It's saved, and serves every line and tab. If it can't be read, you get Miles and lose nothing else.
+- Changing units leaves your place, your diary and what you follow as they were, and changing back
+  gives the same words as before. What was saved before there was a choice opens in miles.
+- The land, the survey, the gradients and the quarter mile before a reappearance are the same in both.
+
+These are the page's own choices:
+
+- Kilometer posts take the mileposts' place. Each stands at its true distance, which is usually
+  between two pegs, and the yellow plate changes as you pass it.
+- The diary records the last peg that you passed, so what you note within 20 meters after post 8 may
+  say "Km 7.9".
+- A chain is the survey's, of 20.117 meters. A metric distance that's exactly halfway rounds up.
 
 ## Its rules
 
