@@ -113,6 +113,7 @@
 .guide { width: 34rem }
 .guide h2 { margin: 0; font: italic 1.45rem var(--serif) }
 .guide p { margin-bottom: 0.9rem }
+.guide .units { display: flex; flex-wrap: wrap; align-items: center; gap: 0.3rem 0.75rem; margin-bottom: 0.9rem }
 
 /* On a narrow screen the diary lies under the window, and the bar has a row for the controls. */
 

@@ -84,6 +84,13 @@ pub fn change_to(tab: BrowserTab, line: Str) {
   wait(1s)
 }
 
+pub fn choose_units(tab: BrowserTab, label: Str) {
+  tab.click("Guide and other lines")
+  tab.click(label)
+  tab.click("Close the guide")
+  wait(1s)
+}
+
 // The colors along a line across the window.
 pub fn view_of(tab: BrowserTab) -> List<TestColor> {
   wait(1s)

@@ -3,6 +3,7 @@ import ./journey { Journey }
 import ./numbers { round }
 import ./railway/line { Peg, chain_millimeters, chains_per_mile }
 import ./railway/route { chain_meters }
+import ./units { Units }
 
 const mile_meters = 1609.344
 const yard_meters = 0.9144
@@ -10,15 +11,22 @@ const yard_meters = 0.9144
 // A place on the line. It rounds down, so the whole number is always the last milepost's.
 pub fn mile_at(chain: Size) -> Text { "{chain / chains_per_mile}.{chain % chains_per_mile / 8}" }
 
-pub fn distance_in_words(meters: F64) -> Text {
-  if meters < 800.0 { return "{round(meters / yard_meters / 10.0) * 10} yards" }
-  "{(meters / mile_meters).to_fixed(1)} miles"
+pub fn distance_in_words(meters: F64, units: Units) -> Text {
+  is_short = meters < 800.0
+  match units {
+    :miles if is_short => "{round(meters / yard_meters / 10.0) * 10} yards"
+    :miles => "{(meters / mile_meters).to_fixed(1)} miles"
+    :kilometers if is_short => "{round(meters / 10.0) * 10} meters"
+    :kilometers => tenths_in_words(round(meters / 100.0)) + " km"
+  }
 }
 
-pub fn next_stop_in_words(journey: Journey) -> Text {
+fn tenths_in_words(tenths: Int) -> Text { "{tenths / 10}.{tenths % 10}" }
+
+pub fn next_stop_in_words(journey: Journey, units: Units) -> Text {
   if journey.train.is_at_station() { return "Standing at {journey.stop().name}" }
   meters = (F64(journey.stop().chain) - journey.train.chain) * chain_meters
-  "{journey.stop().name} in {distance_in_words(meters)}"
+  "{journey.stop().name} in {distance_in_words(meters, units)}"
 }
 
 // The work and the gradient between one peg and the next.
@@ -51,4 +59,19 @@ test "each work is called what it is" {
 }
 
 expect mile_at(79) == "0.9" and mile_at(80) == "1.0" and mile_at(1000) == "12.5"
-expect distance_in_words(130.0) == "140 yards" and distance_in_words(4023.0) == "2.5 miles"
+expect distance_in_words(130.0, :miles) == "140 yards"
+expect distance_in_words(4023.0, :miles) == "2.5 miles"
+
+test "a metric distance is to the nearest ten meters under 800, and then to the nearest tenth" {
+  (meters, words) = each(
+    (0.0, "0 meters"),
+    (134.9, "130 meters"),
+    (135.0, "140 meters"),
+    (799.9, "800 meters"),
+    (800.0, "0.8 km"),
+    (1649.9, "1.6 km"),
+    (1650.0, "1.7 km"),
+    (9950.0, "10.0 km"),
+  )
+  expect distance_in_words(meters, :kilometers) == words
+}

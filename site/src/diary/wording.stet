@@ -6,6 +6,7 @@ import ../land/landmarks { Landmark, landmark_in }
 import ../land/plots { Plot }
 import ../numbers { round }
 import ../railway/route { chain_meters }
+import ../units { Units }
 import ../words { distance_in_words, mile_at }
 import ./diary { Entry, Sighting }
 
@@ -16,35 +17,35 @@ pub data Remark { chain: Size, text: Text, is_arrival: Bool = false }
 pub fn Remark.mile(self) -> Text { mile_at(@chain) }
 
 // All that an entry records, in the order of the line.
-pub fn remarks(entry: Entry) -> List<Remark> {
+pub fn remarks(entry: Entry, units: Units) -> List<Remark> {
   var all: List<Remark> = [
-    Remark { chain: entry.noted.chain, text: "Noted {whereabouts(entry.noted)}" },
+    Remark { chain: entry.noted.chain, text: "Noted {whereabouts(entry.noted, units)}" },
   ]
   for sighting in entry.again {
-    all.push(Remark { chain: sighting.chain, text: "Seen again, {whereabouts(sighting)}" })
+    all.push(Remark { chain: sighting.chain, text: "Seen again, {whereabouts(sighting, units)}" })
   }
 
   if entry.arrival is some(chain) {
-    text = "Stopped at its station, {distance_since_noted(entry, chain)} later"
+    text = "Stopped at its station, {distance_since_noted(entry, chain, units)} later"
     all.push(Remark { chain, text, is_arrival: true })
   }
 
   all.sorted_by(remark => remark.chain)
 }
 
-pub fn distance_since_noted(entry: Entry, chain: Int) -> Text {
-  distance_in_words(F64(chain - entry.noted.chain) * chain_meters)
+pub fn distance_since_noted(entry: Entry, chain: Int, units: Units) -> Text {
+  distance_in_words(F64(chain - entry.noted.chain) * chain_meters, units)
 }
 
-pub fn whereabouts(sighting: Sighting) -> Text {
-  "{distance_in_words(F64(sighting.distance))} off to the {sighting.side.name}"
+pub fn whereabouts(sighting: Sighting, units: Units) -> Text {
+  "{distance_in_words(F64(sighting.distance), units)} off to the {sighting.side.name}"
 }
 
-pub fn where_now(bearing: Bearing) -> Text {
+pub fn where_now(bearing: Bearing, units: Units) -> Text {
   if bearing.is_left_behind { return "Left behind" }
   turn = bearing.angle.abs()
   way = if turn <= 45.0 { "ahead," } else if turn >= 135.0 { "behind," } else { "off" }
-  "Now {distance_in_words(bearing.distance)} {way} to the {bearing.side().name}"
+  "Now {distance_in_words(bearing.distance, units)} {way} to the {bearing.side().name}"
 }
 
 // What a landmark is, and when it was noted.
@@ -63,7 +64,7 @@ test "an arrival takes its place among the sightings" {
   noted = Sighting { chain: 40, hour: 9, side: :left, distance: 3219 }
   behind = Sighting { chain: 500, hour: 12, side: :right, distance: 457 }
   entry = Entry { plot: Plot { column: 0, row: 0 }, noted, again: [behind], arrival: 440 }
-  expect remarks(entry).map(remark => "{remark.mile()} {remark.text}") == [
+  expect remarks(entry, :miles).map(remark => "{remark.mile()} {remark.text}") == [
     "0.5 Noted 2.0 miles off to the left",
     "5.5 Stopped at its station, 5.0 miles later",
     "6.2 Seen again, 500 yards off to the right",
@@ -80,7 +81,7 @@ test "a landmark is ahead or behind within 45° of the line, and otherwise off t
     (-45.1, "off to the right"),
     (-135.0, "behind, to the right"),
   )
-  expect where_now(Bearing { angle, distance: 4023.0 }) == "Now 2.5 miles {words}"
+  expect where_now(Bearing { angle, distance: 4023.0 }, :miles) == "Now 2.5 miles {words}"
 }
 
 test "a peak's caption gives its height in feet" {

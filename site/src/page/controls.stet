@@ -6,6 +6,7 @@ import ../railway/line { chains_per_mile }
 import ../words { next_stop_in_words, track_in_words }
 import ./follower
 import ./head
+import ./preferences
 import ./ride { Pace }
 
 pub view Progress() {
@@ -13,7 +14,7 @@ pub view Progress() {
   live underfoot =
     track_in_words(ride.journey.route.line.peg(@chain), ride.journey.route.line.peg(@chain + 1))
   live milepost = @chain / chains_per_mile
-  live next_stop = next_stop_in_words(ride.journey)
+  live next_stop = next_stop_in_words(ride.journey, preferences.units)
   live time = time_in_words(ride.journey.hours)
 
   <div class="progress">

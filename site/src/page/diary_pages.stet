@@ -9,6 +9,7 @@ import ../railway/route { chain_meters }
 import ../scene/sights { farthest_drawn }
 import ./follower
 import ./notebook
+import ./preferences
 import ./ride
 import ./survey_map { SurveyMap }
 
@@ -75,7 +76,7 @@ view EntryPage(number: Int, entry: Entry, land: Country) {
     <p class="caption">{caption(land, landmark, entry)}</p>
     <WhereNow landmark={landmark}/>
     <ol>
-      for i, remark in remarks(entry) key i {
+      for i, remark in remarks(entry, preferences.units) key i {
         <li class.arrival={remark.is_arrival}>
           <b>"Mile {remark.mile()} "</b><span>{remark.text}</span>
         </li>
@@ -89,7 +90,7 @@ view WhereNow(landmark: Landmark) {
   live rough = Bearing(ride.rough_vantage, landmark)
   live is_near = @rough.distance < farthest_drawn(landmark.kind) + 2.0 * chain_meters
   live bearing = if @is_near { Bearing(ride.vantage, landmark) } else { @rough }
-  live words = where_now(@bearing)
+  live words = where_now(@bearing, preferences.units)
   live can_follow = not @bearing.is_left_behind
 
   <div class="where">

@@ -3,8 +3,10 @@ import icons { Icon }
 import widgets/dialog
 import widgets/shortcuts
 import ../land/country { LineNumber }
+import ../units { Units }
 import ./keys
 import ./notebook
+import ./preferences
 import ./ride
 
 pub view GuideButton() {
@@ -41,9 +43,23 @@ view Guide(on.close) {
       "The diary also says where each landmark is now. Press Follow there, or F, and your head will "
       "keep to it, even while it’s hidden, until you press Stop or look away."
     </p>
+    <ChooseUnits/>
     <ChangeTrains on.board={on.close()}/>
     <details><summary>"Keys"</summary><shortcuts.Sheet commands={keys.commands}/></details>
   </dialog.Dialog>
+}
+
+view ChooseUnits() {
+  <div class="units">
+    <div class="segmented" role="group" aria-label="Units">
+      for choice in Units.all {
+        <button aria-pressed={choice == preferences.units} on.click={preferences.choose(choice)}>
+          {choice.label}
+        </button>
+      }
+    </div>
+    <small class="muted">"Distances and heights are given in these, on every line."</small>
+  </div>
 }
 
 view ChangeTrains(on.board) {

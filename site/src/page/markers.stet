@@ -9,6 +9,7 @@ import ../scene/sights { Sight }
 import ../words { distance_in_words }
 import ./follower
 import ./notebook
+import ./preferences
 
 // A marker stays this many pixels below the top of the picture, however tall its landmark is.
 const headroom = 76.0
@@ -106,7 +107,7 @@ view Marker(sight: Sight, name: Area?) {
   live words = if @is_noted {
     sight.landmark.name
   } else {
-    "{sight.landmark.kind.label}, {distance_in_words(sight.distance)} away"
+    "{sight.landmark.kind.label}, {distance_in_words(sight.distance, preferences.units)} away"
   }
 
   live ring = ring_of(sight)

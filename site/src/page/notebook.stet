@@ -10,6 +10,7 @@ import ../salvage { read_shelf }
 import ../scene/camera { Pixel }
 import ../scene/sights { Sight, sight_at }
 import ./message_slips { offer_undo, tell }
+import ./preferences
 import ./ride
 
 live shelf = storage.slot("diaries", Shelf {}, from_text: read_shelf)
@@ -46,7 +47,8 @@ fn sighting_of(sight: Sight) -> Sighting {
 fn record_return(sight: Sight) {
   (number, plot, sighting) = (@line, sight.landmark.plot, sighting_of(sight))
   if @current.has(plot) and @shelf.change(it => it.open(number).see_again(plot, sighting)) {
-    tell("There’s {sight.landmark.name} again, {whereabouts(sighting)}.", :sighting)
+    place = whereabouts(sighting, preferences.units)
+    tell("There’s {sight.landmark.name} again, {place}.", :sighting)
   }
 }
 
@@ -54,7 +56,7 @@ fn record_arrival() {
   (number, plot, chain) = (@line, ride.journey.stop().church.plot, ride.journey.chain())
   entry = @current.entry(plot) else return
   if entry.awaits_arrival(chain) and @shelf.change(it => it.open(number).arrive(plot, chain)) {
-    back = distance_since_noted(entry, chain)
+    back = distance_since_noted(entry, chain, preferences.units)
     tell("This is {ride.journey.stop().name}. You noted its church {back} back.", :arrival)
   }
 }

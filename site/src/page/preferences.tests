@@ -1,0 +1,71 @@
+// Choosing miles or kilometers.
+import test_tabs { BrowserTab, css, wait }
+import ../helpers { change_to, choose_units, note_two, open_paused, reload }
+
+with test_tabs
+
+const next_stop = css(".next-stop")
+const titles = css(".diary h3")
+
+fn chosen_in_guide(tab: BrowserTab) -> List<Text> {
+  tab.click("Guide and other lines")
+  chosen = tab.texts(css(".guide [aria-pressed='true']"))
+  tab.click("Close the guide")
+  chosen
+}
+
+test "the guide starts at Miles, and Kilometers takes effect while she's paused" {
+  set_time_limit(120s)
+  tab = note_two()
+  tab.press("d")
+  expect chosen_in_guide(tab) == ["Miles"]
+  choose_units(tab, "Kilometers")
+  expect chosen_in_guide(tab) == ["Kilometers"]
+  expect tab.texts(css(".next-stop, .underfoot"))
+    == ["Marlcroft in 5.3 km", "On a bridge, falling 1 in 40"]
+  expect tab.texts(css(".now"))[1] == "Now 1.7 km off to the left"
+  expect tab.texts(css(".diary article li span"))
+    == ["Noted 7.9 km off to the left", "Noted 1.7 km off to the left"]
+}
+
+test "a ring that isn't noted gives its distance in her units" {
+  tab = open_paused()
+  expect tab.count(css(".marker[aria-label='Castle, 1.1 miles away']")) == 1
+  choose_units(tab, "Kilometers")
+  expect tab.count(css(".marker[aria-label='Castle, 1.7 km away']")) == 1
+  expect tab.count(css(".marker[aria-label*='mile']")) == 0
+}
+
+test "the last choice in either tab serves both, on any line and after a reload" {
+  set_time_limit(3m)
+  (first, second) = (open_paused(), open_paused())
+  change_to(second, "1")
+  choose_units(first, "Kilometers")
+  expect second.has_text(next_stop, " km") and chosen_in_guide(second) == ["Kilometers"]
+  reload(second)
+  expect second.has_text(next_stop, " km")
+  choose_units(second, "Miles")
+  expect first.texts(next_stop) == ["Marlcroft in 3.3 miles"]
+}
+
+test "a choice that can't be read gives Miles, costs nothing else, and can be made again" {
+  set_time_limit(3m)
+  tab = note_two()
+  choose_units(tab, "Kilometers")
+  expect tab.stored(:local, "units") == `"kilometers"`
+  tab.store(:local, "units", each(`"furlongs"`, `"kilom`, "", "7"))
+  reload(tab)
+  tab.press("d")
+  expect tab.texts(css(".milepost, .next-stop")) == ["Mile 4", "Marlcroft in 3.3 miles"]
+  expect tab.texts(titles) == ["St Giles’s, Ashstead", "Penfield Castle"]
+  choose_units(tab, "Kilometers")
+  reload(tab)
+  expect tab.texts(next_stop) == ["Marlcroft in 5.3 km"]
+}
+
+test "the choice takes effect even if there's no room to save it" {
+  tab = open_paused()
+  tab.set_storage_full(true)
+  choose_units(tab, "Kilometers")
+  expect tab.texts(next_stop) == ["Marlcroft in 5.3 km"]
+}
