@@ -7,7 +7,7 @@ test "two hours' ride calls at every town and passes every milepost, in order" {
   for _ in 0..900 {
     before = journey.chain()
     journey.advance(8.0)
-    miles += mileposts_between(before, journey.chain()).map(post => post.mile)
+    miles += mileposts_between(before, journey.chain(), :miles).map(post => post.number)
     is_new_call = journey.train.is_at_station() and towns.last() != journey.stop().town
     if is_new_call { towns.push(journey.stop().town) }
   }

@@ -7,3 +7,8 @@ pub table Units | label: Str {
 }
 
 Units is Json
+
+// The word that goes before a place on the line, as in "Km 8".
+pub fn Units.heading(self) -> Str {
+  if self == :miles { "Mile" } else { "Km" }
+}

@@ -1,9 +1,11 @@
 // The surveyor's section: the ground and the rails from the side, for a little way round the train.
+import ../numbers { floor }
 import ../railway/line { Peg }
-import ../railway/mileposts { mileposts_between }
+import ../railway/mileposts { Milepost, mileposts_between }
 import ../railway/route { Route }
 import ../railway/survey { meters }
 import ../scene/camera { Pixel, pixel }
+import ../units { Units }
 import ./stretches { Stretch, stretches_of, svg_points }
 
 const chains_behind = 22
@@ -21,12 +23,12 @@ const ascent = 12.0
 const descent = 2.5
 const line_height = 12.5
 
-// A mile's number that's this near a station might touch its name.
+// A post's number that's this near a station might touch its name.
 const name_reach = 52.0
 
 // `words_y` is how far below the rails the words stand.
 pub data Halt { key name: Text, at: Pixel, words_y: F64 }
-pub data Tick { key mile: Int, at: Pixel, words_y: F64 }
+pub data Tick { key number: Int, at: Pixel, words_y: F64 }
 
 // Its x is 0 at the peg that it was made for, and its y is 0 at the water's level. `middle` is the
 // y that belongs in the middle of the strip, which is halfway between the highest and lowest rails.
@@ -44,16 +46,21 @@ pub fn plot(chains_on: F64, height: F64) -> Pixel {
 
 fn on_rails(peg: Peg, chain: Int) -> Pixel { plot(F64(peg.chain - chain), meters(peg.rail)) }
 
-pub fn Section.new(route: Route, chain: Int) -> Section {
+fn foot_of(post: Milepost, route: Route, chain: Int) -> Pixel {
+  peg = floor(post.chain())
+  on_rails(route.line.peg(peg), chain)
+    .mix(on_rails(route.line.peg(peg + 1), chain), post.chain() - F64(peg))
+}
+
+pub fn Section.new(route: Route, chain: Int, units: Units) -> Section {
   from = max(route.line.first().chain, chain - chains_behind)
   to = min(route.line.last().chain, chain + chains_ahead)
   pegs = List.filled_by(to - from + 1, i => route.line.peg(from + i))
   surface = pegs.map(peg => plot(F64(peg.chain - chain), meters(peg.ground)))
   rails = pegs.map(peg => peg.rail).sorted()
   middle = plot(0.0, meters(rails[0] + rails[rails.size - 1]) / 2.0).y
-  ticks = mileposts_between(from, to).map(post => {
-    Tick(post.mile, on_rails(route.line.peg(post.chain), chain), middle)
-  })
+  ticks = mileposts_between(from, to, units)
+    .map(post => { Tick(post.number, foot_of(post, route, chain), middle) })
 
   Section {
     middle,
@@ -68,9 +75,9 @@ pub fn Section.new(route: Route, chain: Int) -> Section {
 }
 
 // A number goes under the rails, unless they're too near the bottom.
-fn Tick.new(mile: Int, at: Pixel, middle: F64) -> Tick {
+fn Tick.new(number: Int, at: Pixel, middle: F64) -> Tick {
   Tick {
-    mile,
+    number,
     at,
     words_y: if at.y + under + descent <= middle + half_height { under } else { over },
   }

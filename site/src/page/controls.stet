@@ -2,7 +2,7 @@
 import icons { Icon }
 import ../day { time_in_words }
 import ../gaze { Gaze }
-import ../railway/line { chains_per_mile }
+import ../railway/mileposts { last_milepost }
 import ../words { next_stop_in_words, track_in_words }
 import ./follower
 import ./head
@@ -13,12 +13,14 @@ pub view Progress() {
   live chain = ride.journey.chain()
   live underfoot =
     track_in_words(ride.journey.route.line.peg(@chain), ride.journey.route.line.peg(@chain + 1))
-  live milepost = @chain / chains_per_mile
+  live milepost = last_milepost(ride.journey.train.chain, preferences.units)
   live next_stop = next_stop_in_words(ride.journey, preferences.units)
   live time = time_in_words(ride.journey.hours)
 
   <div class="progress">
-    <p class="milepost"><small>"Mile"</small> <strong>"{@milepost}"</strong></p>
+    <p class="milepost">
+      <small>{preferences.units.heading()}</small> <strong>"{@milepost}"</strong>
+    </p>
     <div>
       <p class="next-stop">{@next_stop}</p>
       <p class="underfoot muted">{@underfoot}</p>

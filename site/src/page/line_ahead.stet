@@ -1,5 +1,6 @@
 // The section of the line ahead, which shows why each bridge and tunnel is where it is.
 import ../charts/section { Section }
+import ./preferences
 import ./ride
 
 pub view LineAhead() {
@@ -12,13 +13,13 @@ pub view LineAhead() {
     role="img"
     aria-label="The line ahead and the ground that it crosses, from the side"
   >
-    <Drawing chain={@chain} key={(ride.journey.number, @chain)}/>
+    <Drawing chain={@chain} key={(ride.journey.number, @chain, preferences.units)}/>
   </svg>
 }
 
 // This is made once for each chain, and slides along in between.
 view Drawing(chain: Int) {
-  var drawn = Section(ride.journey.route, chain)
+  var drawn = Section(ride.journey.route, chain, preferences.units)
   live train = section.plot(ride.journey.train.chain - F64(chain), ride.journey.place().z)
 
   <g transform="translate({-@train.x} {-@drawn.middle})">
@@ -30,7 +31,7 @@ view Drawing(chain: Int) {
     for tick in @drawn.ticks {
       <g class="tick" transform="translate({tick.at.x} {tick.at.y})">
         <path d="M0 0v{if tick.words_y > 0.0 { 5 } else { -7 }}"/>
-        <text y={tick.words_y}>"{tick.mile}"</text>
+        <text y={tick.words_y}>"{tick.number}"</text>
       </g>
     }
     for halt in @drawn.halts {

@@ -1,5 +1,5 @@
 import test_tabs { BrowserTab, css, wait }
-import ../helpers { is_deep_in, is_inside, open_at, ridden_until }
+import ../helpers { choose_units, is_deep_in, is_inside, open_at, ridden_until }
 import ../journey { Journey }
 
 with test_tabs
@@ -45,6 +45,25 @@ test "on line 22, the strip has 7 and 8 whole at mile 7.1, and 11 at mile 10.2" 
   expect tab.bounding_boxes(css(".tick text")).all(number => is_inside(number, strip))
 }
 
+test "in kilometers, the strip's numbers are at whole kilometers, even while she's paused" {
+  journey = Journey(22)
+  tab = open_at(journey, :left, is_paused: true)
+  choose_units(tab, "Kilometers")
+  expect tab.texts(css(".milepost")) == ["Km 8"] and tab.texts(css(".tick")) == ["8", "9", "10"]
+  expect (chains_to(tab, ".tick path") - (8000.0 / 20.117 - journey.train.chain)).abs() < 0.1
+  choose_units(tab, "Miles")
+  expect tab.texts(css(".milepost")) == ["Mile 4"] and tab.texts(css(".tick")) == ["5", "6"]
+}
+
+test "the yellow plate changes at the kilometer, and doesn't wait for the next peg" {
+  // Nine kilometers is 447.38 chains.
+  (chain, words) = each((447.0, "Km 8"), (447.5, "Km 9"))
+  journey = ridden_until(Journey(22), it => it.train.chain >= chain)
+  tab = open_at(journey, :left, is_paused: true)
+  choose_units(tab, "Kilometers")
+  expect journey.chain() == 447 and tab.texts(css(".milepost")) == [words]
+}
+
 // How many meters the line rises in the next mile and a half.
 fn rise_ahead(journey: Journey) -> F64 {
   journey.route.place_at(journey.train.chain + 120.0).z - journey.place().z
@@ -58,6 +77,7 @@ test "all through a long climb or fall to a station, everything is between the s
     it => way * rise_ahead(it) > 40.0 and it.stop().chain - it.chain() < 120,
   )
   tab = open_at(journey, :left, is_paused: true)
+  choose_units(tab, each("Miles", "Kilometers"))
   tab.resize(1500, 600)
   tab.press("3")
   for _ in 0..12 {

@@ -1,36 +1,81 @@
-// A milepost stands at every eightieth peg.
-import ./line { chains_per_mile }
+// A milepost stands at every eightieth peg. If she has chosen kilometers, there's one at every
+// kilometer instead, which is usually between two pegs.
+import ../numbers { floor }
+import ../units { Units }
+import ./line { chain_millimeters, chains_per_mile }
 
-// No other file can make a post, or move one.
-pub type Milepost { pub readonly mile: Int, pub readonly chain: Int }
-  claim @chain == @mile * 80
+// No other file can make a post, or move one. `millimeters` is from the start of the line.
+pub type Milepost {
+  pub readonly number: Int,
+  pub readonly units: Units,
+  pub readonly millimeters: Int,
+}
+  claim @millimeters == @number * true_length(@units)
 
-// The mileposts from one chain up to, but not including, another.
-pub fn mileposts_between(from: Size, to: Size) -> List<Milepost> {
-  // They count up by one, and each stands at the distance that it shows.
-  claim every i in 1..result.size { result[i].mile == result[i - 1].mile + 1 }
-  claim every post in result { from <= post.chain < to and post.chain == post.mile * 80 }
-
-  // None is left out at either end, so two stretches that meet have no gap between them.
-  claim result.size == max(0, to.ceil_div(80) - from.ceil_div(80))
-  claim if result.size > 0 {
-    result[0].chain - 80 < from and result[result.size - 1].chain + 80 >= to
-  }
-
-  first = from.ceil_div(chains_per_mile)
-  count = max(0, to.ceil_div(chains_per_mile) - first)
-  List.filled_by(count, i => Milepost { mile: first + i, chain: (first + i) * chains_per_mile })
+// A mile is 80 chains of 20,117 millimeters.
+spec fn true_length(units: Units) -> Int {
+  if units == :miles { 1_609_360 } else { 1_000_000 }
 }
 
-expect mileposts_between(0, 161).map(post => post.mile) == [0, 1, 2]
-expect mileposts_between(81, 160).is_empty() and mileposts_between(160, 80).is_empty()
+table spacing(units: Units) -> Int {
+  :miles      => chains_per_mile * chain_millimeters
+  :kilometers => 1_000_000
+}
+
+pub fn Milepost.chain(self) -> F64 { F64(@millimeters) / F64(chain_millimeters) }
+
+// The mileposts from one chain up to, but not including, another.
+pub fn mileposts_between(from: Size, to: Size, units: Units) -> List<Milepost> {
+  spec length = true_length(units)
+
+  // They count up by one, and each stands at the distance that it shows.
+  claim every i in 1..result.size { result[i].number == result[i - 1].number + 1 }
+  claim every post in result {
+    from * 20_117 <= post.millimeters < to * 20_117
+      and post.units == units
+      and post.millimeters == post.number * length
+  }
+
+  // None is left out at either end, so two stretches that meet have no gap between them.
+  claim result.size == max(0, (to * 20_117).ceil_div(length) - (from * 20_117).ceil_div(length))
+  claim if result.size > 0 {
+    result[0].millimeters - length < from * 20_117
+      and result[result.size - 1].millimeters + length >= to * 20_117
+  }
+
+  step = spacing(units)
+  first = (from * chain_millimeters).ceil_div(step)
+  count = max(0, (to * chain_millimeters).ceil_div(step) - first)
+  List.filled_by(count, i => Milepost { number: first + i, units, millimeters: (first + i) * step })
+}
+
+// The number on the last post that a train at this chain has reached.
+pub fn last_milepost(chain: F64, units: Units) -> Int {
+  floor(chain * F64(chain_millimeters)) / spacing(units)
+}
+
+expect mileposts_between(0, 161, :miles).map(post => post.chain()) == [0.0, 80.0, 160.0]
+expect mileposts_between(0, 161, :miles).map(post => post.number) == [0, 1, 2]
+expect mileposts_between(81, 160, :miles).is_empty()
+expect mileposts_between(160, 80, :miles).is_empty()
 
 test "however a journey is cut up, each milepost is passed once" (stretches: List<u8>) {
-  var chain = 0, miles = List<Int>()
+  var chain = 0, miles = List<Int>(), kilometers = List<Int>()
   for stretch in stretches {
-    miles += mileposts_between(chain, chain + stretch).map(post => post.mile)
+    miles += mileposts_between(chain, chain + stretch, :miles).map(post => post.number)
+    kilometers += mileposts_between(chain, chain + stretch, :kilometers).map(post => post.number)
     chain += stretch
   }
 
   expect miles == List.filled_by((chain + 79) / 80, i => i)
+  expect kilometers == List.filled_by((chain * 20_117 + 999_999) / 1_000_000, i => i)
 }
+
+test "the last post changes just as the train passes one" (from: u32, units: Units) {
+  for post in mileposts_between(Int(from) + 1, Int(from) + 81, units) {
+    expect last_milepost(post.chain() - 0.001, units) == post.number - 1
+    expect last_milepost(post.chain() + 0.001, units) == post.number
+  }
+}
+
+expect last_milepost(400.0, :miles) == 5 and last_milepost(397.7, :kilometers) == 8

@@ -100,7 +100,7 @@ fn Scenery.open_country(edit self, journey: Journey, camera: Camera) -> Picture 
 fn draw_mileposts(edit sketch: Sketch, journey: Journey, are_underground: Bool) {
   claim before draw_milepost(_, _, next) {
     shares_tunnel(journey, next) == are_underground
-      and every draw_milepost(_, _, drawn) returned _ { drawn.mile < next.mile }
+      and every draw_milepost(_, _, drawn) returned _ { drawn.number < next.number }
   }
 
   claim every draw_milepost(_, _, drawn) returned _ {
@@ -108,7 +108,7 @@ fn draw_mileposts(edit sketch: Sketch, journey: Journey, are_underground: Bool) 
   }
 
   reach = if are_underground { 3 } else { 15 }
-  for post in mileposts_between(max(0, journey.chain() - reach), journey.chain() + reach) {
+  for post in mileposts_between(max(0, journey.chain() - reach), journey.chain() + reach, :miles) {
     if shares_tunnel(journey, post) == are_underground {
       draw_milepost(edit sketch, journey.route, post)
     }
@@ -117,5 +117,5 @@ fn draw_mileposts(edit sketch: Sketch, journey: Journey, are_underground: Bool) 
 
 fn shares_tunnel(journey: Journey, post: Milepost) -> Bool {
   journey.route.work_at(journey.train.chain) == :tunnel
-    and journey.route.work_at(F64(post.chain)) == :tunnel
+    and journey.route.work_at(post.chain()) == :tunnel
 }

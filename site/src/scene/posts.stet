@@ -75,13 +75,13 @@ fn draw_wires(edit sketch: Sketch, from: Point, to: Point) {
 
 pub fn draw_milepost(edit sketch: Sketch, route: Route, post: Milepost) {
   // A post stands well back where there's room, so that it stays in the window long enough to read.
-  offset = if route.work_at(F64(post.chain)) is :bridge | :tunnel { 4.1 } else { 7.5 }
+  offset = if route.work_at(post.chain()) is :bridge | :tunnel { 4.1 } else { 7.5 }
   for left in [-offset, offset] {
-    frame = frame_at(route, F64(post.chain)).moved(0.0, left, -0.6)
+    frame = frame_at(route, post.chain()).moved(0.0, left, -0.6)
     if not begin_part(edit sketch, frame.origin, 1.0, :standing) { continue }
     walls(edit sketch, frame.moved(0.0, 0.0, -0.6), bulk(0.045, 0.045, 3.3), hex(0xf4f0e4))
     plate = Sign {
-      text: "{post.mile}",
+      text: "{post.number}",
       width: 0.13 * offset,
       height: 0.09 * offset,
       board: hex(0xf6d04c),
