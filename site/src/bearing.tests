@@ -40,7 +40,7 @@ test "a ring that she sees sitting back is on the side, and at the distance, tha
   for step in 0..40 {
     journey.advance(11.0)
     side = Side.all[step % 2]
-    for sight in scenery.compose(journey, Gaze { side }, pixel(1200.0, 700.0)).sights {
+    for sight in scenery.compose(journey, Gaze { side }, pixel(1200.0, 700.0), :miles).sights {
       bearing = Bearing(journey.vantage(), sight.landmark)
       expect bearing.side() == side and (bearing.distance - sight.distance).abs() < 1.0
       expect not bearing.is_left_behind

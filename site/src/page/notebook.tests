@@ -14,7 +14,7 @@ const titles = css(".diary h3")
 // The side whose window has the next stop's church well inside it.
 fn church_side(edit scenery: Scenery, journey: Journey) -> Side? {
   Side.all.first_where(side => {
-    picture = scenery.compose(journey, Gaze { side }, pixel(800.0, 736.0))
+    picture = scenery.compose(journey, Gaze { side }, pixel(800.0, 736.0), :miles)
     picture.sights.any(sight => sight.landmark == journey.stop().church)
   })
 }

@@ -4,12 +4,14 @@ import extra/gestures { Motion }
 import ../gaze { Gaze }
 import ../numbers { length, round }
 import ../scene/camera { Pixel, pixel }
+import ../scene/sights { Sight }
 import ./controls { SitBack }
 import ./follower
 import ./head
 import ./markers { Markers }
 import ./notebook
 import ./painter { paint }
+import ./preferences
 import ./ride
 
 // A hidden tab gets no frames, and the train waits for it.
@@ -24,7 +26,8 @@ const drag_gain = 1.3
 // Fingers seldom leave the glass together, so the last may slip this many pixels after a pinch.
 const pinch_slip = 16.0
 
-// All that a picture depends on. While it stays the same, the canvas is left alone.
+// All that a picture depends on, but for the units. While both stay the same, the canvas is left
+// alone.
 data Subject { line: Int, hours: F64, gaze: Gaze, screen: Pixel }
 
 var pointers = gestures.Pointers.new()
@@ -77,7 +80,7 @@ fn drag(motion: Motion, event: PointerEvent) {
 fn animate(canvas: HTMLCanvasElement) {
   pen = canvas.get_context("2d") else return
   var last_frame = await Window.next_frame()
-  var painted: Subject? = none
+  var painted: Subject? = none, painted_units = preferences.units
   loop {
     now = await Window.next_frame()
     seconds = min((now - last_frame) / 1000.0, longest_frame)
@@ -91,28 +94,32 @@ fn animate(canvas: HTMLCanvasElement) {
       screen,
     }
 
-    if painted == subject { continue }
+    is_fresh_look = painted != subject
+    if not is_fresh_look and painted_units == preferences.units { continue }
     painted = subject
+    painted_units = preferences.units
+    sights = draw_frame(canvas, pen, screen)
 
-    // With no room for the window there's nothing to see, but the train still calls at stations.
-    if min(screen.x, screen.y) < 50.0 {
-      pen.reset()
-      notebook.observe([])
-      continue
-    }
-
-    fit(canvas, pen, screen)
-    draw_frame(pen, screen)
+    // Changing units only repaints the posts, and mustn't write anything in her diary.
+    if is_fresh_look { notebook.observe(sights) }
   }
 }
 
-fn draw_frame(pen: CanvasRenderingContext2D, screen: Pixel) {
+// Returns the landmarks that are in view.
+fn draw_frame(canvas: HTMLCanvasElement, pen: CanvasRenderingContext2D, screen: Pixel) -> List<Sight> {
+  // With no room for the window there's nothing to see, but the train still calls at stations.
+  if min(screen.x, screen.y) < 50.0 {
+    pen.reset()
+    return []
+  }
+
+  fit(canvas, pen, screen)
   began = Clock.monotonic()
   picture = ride.look_out(screen)
   paint(pen, picture.shapes, screen)
   ride.adjust_detail(Clock.monotonic() - began)
   @drawn_size = screen
-  notebook.observe(picture.sights)
+  picture.sights
 }
 
 fn fit(canvas: HTMLCanvasElement, pen: CanvasRenderingContext2D, screen: Pixel) {

@@ -1,6 +1,9 @@
 // Choosing miles or kilometers.
+import json
 import test_tabs { BrowserTab, css, wait }
-import ../helpers { change_to, choose_units, note_two, open_paused, reload }
+import ../diary/diary { Entry, Shelf, Sighting }
+import ../helpers { change_to, choose_units, note_two, open_at, open_paused, reload, ridden_until }
+import ../journey { Journey }
 
 with test_tabs
 
@@ -68,4 +71,39 @@ test "the choice takes effect even if there's no room to save it" {
   tab.set_storage_full(true)
   choose_units(tab, "Kilometers")
   expect tab.texts(next_stop) == ["Marlcroft in 5.3 km"]
+}
+
+// Whether there's a post's yellow plate a little to the right of the window's middle.
+fn shows_post(tab: BrowserTab) -> Bool {
+  color = tab.color_at(css(".pane canvas"), 750.0, 400.0)
+  color.r > 235 and 195 < color.g < 215 and color.b < 90
+}
+
+test "the posts beside the line change while she's paused" {
+  set_time_limit(120s)
+
+  // This is just short of nine kilometers, and 32 chains from a milepost.
+  tab = open_at(ridden_until(Journey(22), it => it.train.chain > 447.25), :left, is_paused: true)
+  expect not shows_post(tab)
+  choose_units(tab, "Kilometers")
+  expect shows_post(tab)
+  choose_units(tab, "Miles")
+  expect not shows_post(tab)
+}
+
+test "repainting the posts isn't a fresh look, and writes nothing in her diary" {
+  set_time_limit(120s)
+  journey = ridden_until(Journey(22), it => it.train.is_at_station())
+  tab = open_at(journey, :left, is_paused: true)
+
+  // Another tab, further back, notes this station's church. Her next look will record the stop.
+  var shelf = Shelf {}
+  noted = Sighting { chain: 400, hour: 7, side: :left, distance: 5000 }
+  _ = shelf.open(22).add(Entry { plot: journey.stop().church.plot, noted })
+  tab.store(:local, "diaries", json.encode(shelf))
+  choose_units(tab, "Kilometers")
+  expect tab.stored(:local, "diaries") == json.encode(shelf)
+  tab.press("left")
+  wait(1s)
+  expect tab.texts(css(".notice span")) == ["This is Marlcroft. You noted its church 5.3 km back."]
 }

@@ -10,6 +10,7 @@ import ../salvage { read_places }
 import ../scene/camera { Pixel }
 import ../scene/picture { Picture, Scenery }
 import ./head
+import ./preferences
 
 // The train and the sun speed up together.
 pub table Pace | times: Int | label: Str {
@@ -56,7 +57,9 @@ pub fn pass_time(seconds: F64) {
   if not @is_paused { @journey.advance(seconds * F64(@pace.times)) }
 }
 
-pub fn look_out(screen: Pixel) -> Picture { @scenery.compose(@journey, head.gaze, screen) }
+pub fn look_out(screen: Pixel) -> Picture {
+  @scenery.compose(@journey, head.gaze, screen, preferences.units)
+}
 
 // Returns those of the landmarks in view that have reappeared.
 pub fn keep_watch(take in_view: List<Plot>) -> List<Plot> {

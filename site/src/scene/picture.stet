@@ -2,6 +2,7 @@
 import ../gaze { Gaze }
 import ../journey { Journey }
 import ../railway/mileposts { Milepost, mileposts_between }
+import ../units { Units }
 import ./camera { Camera, Pixel }
 import ./compartment { Compartment }
 import ./daylight { Daylight }
@@ -30,10 +31,16 @@ pub fn Scenery.new() -> Scenery { Scenery { terrain: Terrain(), settlements: Set
 
 pub fn Scenery.adjust_detail(edit self, took: Duration) { @detail = adjusted(@detail, took) }
 
-pub fn Scenery.compose(edit self, journey: Journey, gaze: Gaze, screen: Pixel) -> Picture {
-  // No picture has a milepost twice.
+pub fn Scenery.compose(
+  edit self,
+  journey: Journey,
+  gaze: Gaze,
+  screen: Pixel,
+  units: Units,
+) -> Picture {
+  // No picture has a milepost twice, or one in other units than hers.
   claim before draw_milepost(_, _, next) {
-    every draw_milepost(_, _, drawn) returned _ { drawn != next }
+    next.units == units and every draw_milepost(_, _, drawn) returned _ { drawn != next }
   }
 
   // Nothing can be noted, or reappear, while she's underground.
@@ -46,7 +53,7 @@ pub fn Scenery.compose(edit self, journey: Journey, gaze: Gaze, screen: Pixel) -
   sees_daylight =
     not is_underground or tunnels.mouth_in_sight(journey.route, chain, camera) is not none
   var picture = if sees_daylight {
-    @open_country(journey, camera)
+    @open_country(journey, camera, units)
   } else {
     Picture { camera, shapes: [], sights: [] }
   }
@@ -54,7 +61,7 @@ pub fn Scenery.compose(edit self, journey: Journey, gaze: Gaze, screen: Pixel) -
   if is_underground {
     picture.shapes.append(tunnels.inside(journey.route, chain, camera))
     var sketch = Sketch { camera, daylight: Daylight(0.0) }
-    draw_mileposts(edit sketch, journey, are_underground: true)
+    draw_mileposts(edit sketch, journey, units, are_underground: true)
     for stop in journey.route.stops { draw_underground_station(edit sketch, journey.route, stop) }
     draw_coaches(edit sketch, journey.route, chain, are_underground: true)
     picture.shapes.append(far_to_near(take sketch.layers))
@@ -68,7 +75,7 @@ pub fn Scenery.compose(edit self, journey: Journey, gaze: Gaze, screen: Pixel) -
   picture
 }
 
-fn Scenery.open_country(edit self, journey: Journey, camera: Camera) -> Picture {
+fn Scenery.open_country(edit self, journey: Journey, camera: Camera, units: Units) -> Picture {
   daylight = Daylight(journey.hours)
   var sketch = Sketch { camera, daylight, detail: @detail }
   landscape = draw_landscape(edit sketch, @terrain, journey.hours)
@@ -87,7 +94,7 @@ fn Scenery.open_country(edit self, journey: Journey, camera: Camera) -> Picture 
   sights.retain(sight => not sketch.layers[before_train..].any(layer => layer.blocks(sight.top)))
 
   draw_telegraph(edit sketch, journey.route, journey.chain())
-  draw_mileposts(edit sketch, journey, are_underground: false)
+  draw_mileposts(edit sketch, journey, units, are_underground: false)
   for stop in journey.route.stops { draw_station(edit sketch, journey.route, stop) }
 
   var shapes = sky.sky(camera, daylight, journey.hours)
@@ -97,9 +104,10 @@ fn Scenery.open_country(edit self, journey: Journey, camera: Camera) -> Picture 
 }
 
 // Draws the posts that are in a tunnel with the passenger, or else all the others.
-fn draw_mileposts(edit sketch: Sketch, journey: Journey, are_underground: Bool) {
+fn draw_mileposts(edit sketch: Sketch, journey: Journey, units: Units, are_underground: Bool) {
   claim before draw_milepost(_, _, next) {
     shares_tunnel(journey, next) == are_underground
+      and next.units == units
       and every draw_milepost(_, _, drawn) returned _ { drawn.number < next.number }
   }
 
@@ -108,7 +116,7 @@ fn draw_mileposts(edit sketch: Sketch, journey: Journey, are_underground: Bool) 
   }
 
   reach = if are_underground { 3 } else { 15 }
-  for post in mileposts_between(max(0, journey.chain() - reach), journey.chain() + reach, :miles) {
+  for post in mileposts_between(max(0, journey.chain() - reach), journey.chain() + reach, units) {
     if shares_tunnel(journey, post) == are_underground {
       draw_milepost(edit sketch, journey.route, post)
     }

@@ -14,7 +14,7 @@ test "from every angle, a landmark is drawn on its true bearing and under its on
   for step in 0..120 {
     journey.advance(5.0)
     gaze = Gaze { side: Side.all[step % 2], turn: F64(step % 7 - 3) * 0.45 }
-    picture = scenery.compose(journey, gaze, screen)
+    picture = scenery.compose(journey, gaze, screen, :miles)
     (eye, forward) = (picture.camera.eye, picture.camera.forward)
     for sight in picture.sights {
       place = (sight.landmark.x, sight.landmark.y)
@@ -32,7 +32,7 @@ test "from every angle, a landmark is drawn on its true bearing and under its on
 test "nothing of the country is seen from the middle of a tunnel" {
   journey = ridden_until(Journey(1), it => is_deep_in(it, :tunnel))
   var scenery = Scenery()
-  picture = scenery.compose(journey, Gaze { side: each(Side.all) }, screen)
+  picture = scenery.compose(journey, Gaze { side: each(Side.all) }, screen, :miles)
   expect picture.sights.is_empty() and picture.shapes[0] is :surround([], _)
 }
 
@@ -40,7 +40,7 @@ test "from inside a tunnel, the country shows through its mouth, but no landmark
   journey = ridden_until(Journey(22), it => it.chain() == 569)
   expect journey.route.work_at(570.0) == :tunnel and journey.route.work_at(571.0) == :cutting
   var scenery = Scenery()
-  picture = scenery.compose(journey, Gaze { side: :left, turn: widest_turn }, screen)
+  picture = scenery.compose(journey, Gaze { side: :left, turn: widest_turn }, screen, :miles)
   mouth = frame_at(journey.route, 571.0)
   expect tint_at(picture.shapes, picture.camera, mouth.at(0.0, 3.8, 0.0)) == :green
   expect tint_at(picture.shapes, picture.camera, mouth.at(0.0, 4.6, 0.0)) == :black
@@ -52,7 +52,7 @@ test "no ring is left on the compartment's wall when she turns her head" {
   for step in -8..=8 {
     for side in Side.all {
       gaze = Gaze { side, turn: F64(step) / 10.0 }
-      for sight in scenery.compose(Journey(1), gaze, screen).sights {
+      for sight in scenery.compose(Journey(1), gaze, screen, :miles).sights {
         expect Compartment(gaze, screen, 0.0).is_window_at(sight.top.mix(sight.foot, 0.5))
         rings += 1
       }
@@ -66,7 +66,7 @@ test "leaning out, she has rings over the country, and none on the side of the t
   (chain, rings) = each((400, 1), (471, 0))
   journey = ridden_until(Journey(22), it => it.chain() == chain)
   var scenery = Scenery()
-  sights = scenery.compose(journey, Gaze { side: :left, turn: widest_turn }, screen).sights
+  sights = scenery.compose(journey, Gaze { side: :left, turn: widest_turn }, screen, :miles).sights
   expect sights.filter(sight => sight.top.x > 850.0) == [] and sights.size == rings
 }
 
@@ -91,7 +91,7 @@ test "however she holds her head, a ring's landmark is in the picture and clear 
     journey.advance(3.0)
     (turn, tilt) = ([-1.45, -1.3, -0.7, 0.0, 0.7, 1.3, 1.45][step % 7], F64(step % 5 - 2) * 0.15)
     gaze = Gaze { side: Side.all[step % 2], turn, tilt, zoom: F64(1 + step % 3) }
-    picture = scenery.compose(journey, gaze, size)
+    picture = scenery.compose(journey, gaze, size, :miles)
     for sight in picture.sights {
       expect 0.0 <= sight.top.x <= size.x and sight.top.y <= size.y and sight.foot.y >= 0.0
       if turn.abs() > 1.0 {
@@ -121,7 +121,7 @@ test "each milepost is painted with its number, on both sides of the train" {
   for mile in first..first + 25 {
     while journey.train.chain < F64(mile * 80) { journey.advance(0.05) }
     for side in Side.all {
-      expect words_in(scenery.compose(journey, Gaze { side }, screen)).has("{mile}")
+      expect words_in(scenery.compose(journey, Gaze { side }, screen, :miles)).has("{mile}")
     }
   }
 }
@@ -129,7 +129,7 @@ test "each milepost is painted with its number, on both sides of the train" {
 test "at a station, both windows show its name, and one of them shows its church" {
   journey = ridden_until(Journey(each(1..5)), it => it.train.is_at_station())
   var scenery = Scenery()
-  pictures = Side.all.map(side => scenery.compose(journey, Gaze { side }, screen))
+  pictures = Side.all.map(side => scenery.compose(journey, Gaze { side }, screen, :miles))
   expect pictures.all(picture => words_in(picture).has(journey.stop().name.upper_ascii()))
   expect pictures.count(picture => picture.sights.any(it => it.landmark == journey.stop().church))
     == 1
@@ -139,7 +139,7 @@ test "a station has a paved platform on each side" {
   journey = ridden_until(Journey(22), it => it.train.is_at_station())
   (side, left) = each((Side.left, 9.0), (Side.right, -9.0))
   var scenery = Scenery()
-  picture = scenery.compose(journey, Gaze { side }, screen)
+  picture = scenery.compose(journey, Gaze { side }, screen, :miles)
   paving = frame_at(journey.route, journey.train.chain).at(0.0, left, 1.0)
   expect tint_at(picture.shapes, picture.camera, paving) == :warm
 }
@@ -148,7 +148,7 @@ test "a station that's in a tunnel under its town still shows its name in both w
   journey = ridden_until(Journey(8416), it => it.train.town == 8 and it.train.is_at_station())
   expect is_deep_in(journey, :tunnel)
   var scenery = Scenery()
-  picture = scenery.compose(journey, Gaze { side: each(Side.all) }, screen)
+  picture = scenery.compose(journey, Gaze { side: each(Side.all) }, screen, :miles)
   expect words_in(picture) == ["SAFFRONGROVE"]
 }
 
@@ -159,7 +159,7 @@ test "most towns' churches can be glimpsed over five minutes before the train st
   for second in 0..3000 by 12 {
     journey.advance(12.0)
     for side in Side.all {
-      for sight in scenery.compose(journey, Gaze { side }, screen).sights {
+      for sight in scenery.compose(journey, Gaze { side }, screen, :miles).sights {
         _ = glimpsed_at.get_or_insert(sight.landmark.name, second)
       }
     }
@@ -180,7 +180,7 @@ test "no hour, place or turn of the head gives the canvas a number that it can't
     journey.advance(12.3)
     (turn, tilt) = (F64(step % 11 - 5) * 0.29, F64(step % 7 - 3) * 0.1)
     gaze = Gaze { side: Side.all[step % 2], turn, tilt, zoom: F64(1 + step % 3) }
-    expect scenery.compose(journey, gaze, screen).shapes.all(is_drawable)
+    expect scenery.compose(journey, gaze, screen, :miles).shapes.all(is_drawable)
   }
 }
 
@@ -198,17 +198,17 @@ fn is_drawable(shape: Shape) -> Bool {
 
 test "the side of a deep cutting hides the landmarks that were in view before it" {
   var scenery = Scenery()
-  expect scenery.compose(Journey(1), Gaze {}, screen).sights.size > 1
+  expect scenery.compose(Journey(1), Gaze {}, screen, :miles).sights.size > 1
   journey = ridden_until(Journey(1), it => it.route.work_at(it.train.chain + 1.5) == :tunnel)
   expect journey.route.work_at(journey.train.chain) == :cutting
-  expect scenery.compose(journey, Gaze {}, screen).sights.is_empty()
+  expect scenery.compose(journey, Gaze {}, screen, :miles).sights.is_empty()
 }
 
 test "sitting back in a deep cutting, she sees that much of its side isn't grass" {
   journey = ridden_until(Journey(22), it => it.chain() == 817)
   (side, left) = each((Side.left, 1.0), (Side.right, -1.0))
   var scenery = Scenery()
-  picture = scenery.compose(journey, Gaze { side }, screen)
+  picture = scenery.compose(journey, Gaze { side }, screen, :miles)
   frame = frame_at(journey.route, journey.train.chain)
   tints = List.filled_by(60, i => {
     place = frame.at(F64(i % 10) - 4.5, 12.0 * left, 2.5 + 0.6 * F64(i / 10))

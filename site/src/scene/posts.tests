@@ -1,5 +1,7 @@
 import ../gaze { Gaze, Side, widest_turn }
 import ../journey { Journey }
+import ../railway/line { Work }
+import ../units { Units }
 import ./camera { Camera, Pixel, pixel }
 import ./inspection { ink_at, tint_at }
 import ./picture { Picture, Scenery }
@@ -11,51 +13,95 @@ fn ride_to(edit journey: Journey, chain: F64) {
   while journey.train.chain < chain { journey.advance(0.02) }
 }
 
-// The side of the line on which a pixel looks at a post beside this peg, to within half a meter.
-fn verge_at(route: Route, chain: Int, camera: Camera, spot: Pixel) -> Side? {
+// The side of the line on which a pixel looks at a post beside this chain, to within half a meter.
+fn verge_at(route: Route, chain: F64, camera: Camera, spot: Pixel) -> Side? {
   ray = pixel(spot.x - camera.width / 2.0, camera.focal).normalize_or_zero()
   left = try [-7.5, -4.1, 4.1, 7.5].first_where(offset => {
-    post = camera.relative(frame_at(route, F64(chain)).at(0.0, offset, 0.0))
-    ray.cross(pixel(post.x, post.y)).abs() < 0.5
+    post = camera.relative(frame_at(route, chain).at(0.0, offset, 0.0))
+    post.y > 0.0 and ray.cross(pixel(post.x, post.y)).abs() < 0.5
   })
 
   if left > 0.0 { Side.left } else { Side.right }
 }
 
-// Every number that's painted. Each has to be beside the peg that's so many miles along the line.
-fn mileposts_in(picture: Picture, route: Route) -> List<(Int, Side)> {
+fn chain_of(number: Int, units: Units) -> F64 {
+  F64(number) * if units == :miles { 80.0 } else { 1000.0 / 20.117 }
+}
+
+// Every number that's painted. Each has to be so many miles or kilometers along the line.
+fn mileposts_in(picture: Picture, route: Route, units: Units) -> List<(Int, Side)> {
   picture.shapes.filter_map(shape => {
     :lettering(text, center, _, _, _, _) = shape else return none
-    mile = try text.to_int()
-    (mile, verge_at(route, mile * 80, picture.camera, center) else panic("{mile} is out of place"))
+    number = try text.to_int()
+    side = verge_at(route, chain_of(number, units), picture.camera, center)
+    (number, side else panic("{number} is out of place"))
   })
 }
 
-test "a milepost is painted only at its own mile, and at most once on each side of the line" {
+test "a milepost is painted only at its own distance, and at most once on each side of the line" {
   set_time_limit(120s)
 
-  // On line 22 these are on a viaduct, on a bank, just inside a tunnel and just beyond one.
-  mile = each(5, 6, 7, 11)
+  // On line 22 the miles are on a viaduct, on a bank, just inside a tunnel and just beyond one.
+  (units, number) = each(
+    (Units.miles, 5),
+    (Units.miles, 6),
+    (Units.miles, 7),
+    (Units.miles, 11),
+    (Units.kilometers, 9),
+    (Units.kilometers, 10),
+    (Units.kilometers, 11),
+    (Units.kilometers, 17),
+  )
   var journey = Journey(22), scenery = Scenery(), seen = Set<(Int, Side)>()
-  for past in [-40, -14, -8, -3, -2, -1, 0, 1, 2, 3, 8, 14] {
-    ride_to(edit journey, F64(mile * 80 + past))
+  halfway_back = if units == :miles { -40 } else { -25 }
+  for past in [halfway_back, -14, -8, -3, -2, -1, 0, 1, 2, 3, 8, 14] {
+    ride_to(edit journey, chain_of(number, units) + F64(past))
     for side in Side.all {
       for turn in [-widest_turn, 0.0, widest_turn] {
-        posts = mileposts_in(scenery.compose(journey, Gaze { side, turn }, screen), journey.route)
+        picture = scenery.compose(journey, Gaze { side, turn }, screen, units)
+        posts = mileposts_in(picture, journey.route, units)
         expect Set.of(posts).size == posts.size
         for post in posts { seen.add(post) }
       }
     }
   }
 
-  expect seen == Set.of([(mile, Side.left), (mile, Side.right)])
+  expect seen == Set.of([(number, Side.left), (number, Side.right)])
+}
+
+// Whether a post's yellow plate shows, with nothing painted over it.
+fn shows_plate(picture: Picture, route: Route, chain: F64, side: Side) -> Bool {
+  offset = if route.work_at(chain) is :bridge | :tunnel { 4.1 } else { 7.5 }
+  plate = frame_at(route, chain).at(0.0, if side == :left { offset } else { -offset }, 2.3)
+  ink = ink_at(picture.shapes, picture.camera, plate) else return false
+  ink >> 24 > 190 and ((ink >> 16) & 0xff) > 160 and ((ink >> 8) & 0xff) < 80
+}
+
+test "every kilometer's post shows in both windows, whatever the line is running through" {
+  set_time_limit(120s)
+  var works = Set<Work>()
+  for line in [1, 22] {
+    var journey = Journey(line), scenery = Scenery()
+    for number in 9..49 {
+      chain = chain_of(number, :kilometers)
+      ride_to(edit journey, chain)
+      works.add(journey.route.work_at(chain))
+      for side in Side.all {
+        picture = scenery.compose(journey, Gaze { side }, screen, :kilometers)
+        expect mileposts_in(picture, journey.route, :kilometers) == [(number, side)]
+        expect shows_plate(picture, journey.route, chain, side)
+      }
+    }
+  }
+
+  expect works.size == Work.all.size
 }
 
 test "a tunnel's wall hides a milepost that's beyond its mouth, until the train is out" {
   var journey = Journey(22), scenery = Scenery()
   for (chain, is_inside) in [(878.0, true), (879.0, false)] {
     ride_to(edit journey, chain)
-    picture = scenery.compose(journey, Gaze { side: :left, turn: widest_turn }, screen)
+    picture = scenery.compose(journey, Gaze { side: :left, turn: widest_turn }, screen, :miles)
     plate = frame_at(journey.route, 880.0).at(0.0, 7.5, 2.4)
     if is_inside {
       wall = tunnels.inside(journey.route, journey.train.chain, picture.camera)
@@ -87,7 +133,7 @@ test "a pole passes each window every third chain, except on bridges, in tunnels
   for chain in 400..700 {
     ride_to(edit journey, F64(chain))
     side = Side.all[chain % 2]
-    picture = scenery.compose(journey, Gaze { side }, screen)
+    picture = scenery.compose(journey, Gaze { side }, screen, :miles)
     is_open = journey.route.line.peg(chain).work() is not :bridge | :tunnel
     is_at_marlcroft = 658 <= chain <= 664
     is_behind_portal = journey.route.line.peg(chain - 1).work() == :tunnel
@@ -102,7 +148,7 @@ test "a pole passes each window every third chain, except on bridges, in tunnels
 test "leaning out, she sees poles far down the line" {
   var journey = Journey(22), scenery = Scenery()
   ride_to(edit journey, 471.0)
-  picture = scenery.compose(journey, Gaze { side: :left, turn: widest_turn }, screen)
+  picture = scenery.compose(journey, Gaze { side: :left, turn: widest_turn }, screen, :miles)
   for chain in [477, 480, 483] {
     pole = frame_at(journey.route, F64(chain)).at(0.0, 8.5, 4.0)
     expect tint_at(picture.shapes, picture.camera, pole) == :warm
@@ -112,7 +158,7 @@ test "leaning out, she sees poles far down the line" {
 test "three wires hang across the window between two poles" {
   var journey = Journey(22), scenery = Scenery()
   ride_to(edit journey, 481.5)
-  picture = scenery.compose(journey, Gaze { side: each(Side.all) }, screen)
+  picture = scenery.compose(journey, Gaze { side: each(Side.all) }, screen, :miles)
   expect 3 == picture.shapes.count(shape => {
     :stroke(path, _, _) = shape else return false
     path.any(it => it.x < 0.0) and path.any(it => it.x > screen.x)
@@ -124,7 +170,7 @@ test "a pole flashes across the window in half a second, while a far peak hardly
   var poles = List<F64>(), peaks = List<F64>()
   ride_to(edit journey, 482.8)
   for _ in 0..2 {
-    picture = scenery.compose(journey, Gaze { side: :left }, screen)
+    picture = scenery.compose(journey, Gaze { side: :left }, screen, :miles)
     expect shows_pole(picture, journey.route, 483, :left)
     pole = picture.camera.relative(frame_at(journey.route, 483.0).at(0.0, 8.5, 0.0))
     peak = picture.sights.first_where(it => it.landmark.kind == :peak) else panic("there's no peak")

@@ -36,7 +36,7 @@ test "from every angle, a landmark of each kind is painted under its ring" {
   var journey = Journey(22), scenery = Scenery(), kinds = Set<Kind>()
   for step in 0..100 {
     gaze = Gaze { side: Side.all[step % 2], turn: F64(step % 7 - 3) * 0.45 }
-    picture = scenery.compose(journey, gaze, screen)
+    picture = scenery.compose(journey, gaze, screen, :miles)
     for sight in picture.sights { kinds.add(sight.landmark.kind) }
     expect picture.sights.filter(sight => not is_painted(picture, sight)) == []
     journey.advance(15.0)
@@ -63,7 +63,7 @@ fn rings_fingerprint(number: Int) -> Text {
   for step in 0..140 {
     journey.advance(3.0)
     gaze = Gaze { side: Side.all[step % 2], turn: F64(step % 7 - 3) * 0.48 }
-    for sight in scenery.compose(journey, gaze, screen).sights {
+    for sight in scenery.compose(journey, gaze, screen, :miles).sights {
       rings.add("{step} {sight.landmark.name} {round(sight.top.x)} {round(sight.top.y)}\n")
     }
   }

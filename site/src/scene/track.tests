@@ -92,8 +92,12 @@ test "leaning out on a ride, she sees each work that the survey chose" {
     while journey.chain() < chain { journey.advance(0.05) }
     (route, peg) = (journey.route, journey.route.line.peg(chain))
     if route.stops.any(stop => (stop.chain - chain).abs() <= 5) { continue }
-    picture =
-      scenery.compose(journey, Gaze { side: :left, turn: widest_turn }, pixel(1200.0, 700.0))
+    picture = scenery.compose(
+      journey,
+      Gaze { side: :left, turn: widest_turn },
+      pixel(1200.0, 700.0),
+      :miles,
+    )
     middle = frame_at(route, F64(chain) + 0.5)
     lineside = tint_at(picture.shapes, picture.camera, middle.at(0.0, 4.2, 0.2))
     seen.add(peg.work())

@@ -22,7 +22,7 @@ test "all through a tunnel, at a lamp or between two, there's stonework across e
   // This is just past the milepost that stands against the wall.
   var journey = ridden_until(Journey(22), it => it.chain() == 561), scenery = Scenery()
   while journey.chain() < 570 {
-    picture = scenery.compose(journey, Gaze { side }, screen)
+    picture = scenery.compose(journey, Gaze { side }, screen, :miles)
     frame = frame_at(journey.route, journey.train.chain)
     for x in [-1.2, 0.0, 1.2] {
       places = List.filled_by(10, i => frame.at(x + 0.07 * F64(i), wall, 2.3 + 0.14 * F64(i)))
@@ -39,7 +39,7 @@ test "a stone keeps its place on the wall, so it's seen to pass" {
   places = List.filled_by(12, i => frame.at(0.13 * F64(i), half_bore, 2.9))
   var orders = Set<List<Bool>>()
   for _ in 0..3 {
-    picture = scenery.compose(journey, Gaze { side: :left }, screen)
+    picture = scenery.compose(journey, Gaze { side: :left }, screen, :miles)
     reds = places.map(place => Int((ink_at(picture.shapes, picture.camera, place) else 0) >> 24))
     orders.add(List.filled_by(11, i => reds[i] == reds[i + 1]))
     journey.advance(0.02)
@@ -56,7 +56,7 @@ test "from beside it, a portal shows the stones of its pier and its wall, and of
     (816.0, 0.0, -1.0, 4.2), (816.0, 0.0, 0.45, 5.5), (816.5, -0.75, 0.0, 8.5),
   ] {
     while journey.train.chain < chain { journey.advance(0.01) }
-    picture = scenery.compose(journey, Gaze { side, turn: turn * left }, screen)
+    picture = scenery.compose(journey, Gaze { side, turn: turn * left }, screen, :miles)
     expect is_stonework(
       picture,
       List.filled_by(12, i => frame.at(x, y * left, 1.9 + 0.17 * F64(i))),
