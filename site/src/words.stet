@@ -1,15 +1,19 @@
 // How the page words distances and the train's progress.
 import ./journey { Journey }
 import ./numbers { round }
-import ./railway/line { Peg, chain_millimeters, chains_per_mile }
+import ./railway/line { Peg, chain_millimeters }
+import ./railway/mileposts { tenths_at }
 import ./railway/route { chain_meters }
 import ./units { Units }
 
 const mile_meters = 1609.344
 const yard_meters = 0.9144
+const foot_meters = 0.3048
 
-// A place on the line. It rounds down, so the whole number is always the last milepost's.
-pub fn mile_at(chain: Size) -> Text { "{chain / chains_per_mile}.{chain % chains_per_mile / 8}" }
+// A place on the line. It rounds down, so the whole number is always the last post's.
+pub fn place_in_words(chain: Size, units: Units) -> Text {
+  "{units.heading()} {tenths_in_words(tenths_at(chain, units))}"
+}
 
 pub fn distance_in_words(meters: F64, units: Units) -> Text {
   is_short = meters < 800.0
@@ -22,6 +26,13 @@ pub fn distance_in_words(meters: F64, units: Units) -> Text {
 }
 
 fn tenths_in_words(tenths: Int) -> Text { "{tenths / 10}.{tenths % 10}" }
+
+pub fn height_in_words(meters: F64, units: Units) -> Text {
+  match units {
+    :miles => "{round(meters / foot_meters).with_commas()} feet"
+    :kilometers => "{round(meters).with_commas()} meters"
+  }
+}
 
 pub fn next_stop_in_words(journey: Journey, units: Units) -> Text {
   if journey.train.is_at_station() { return "Standing at {journey.stop().name}" }
@@ -58,7 +69,9 @@ test "each work is called what it is" {
   ]
 }
 
-expect mile_at(79) == "0.9" and mile_at(80) == "1.0" and mile_at(1000) == "12.5"
+expect [79, 80, 1000].map(it => place_in_words(it, :miles)) == ["Mile 0.9", "Mile 1.0", "Mile 12.5"]
+expect [0, 397, 398].map(it => place_in_words(it, :kilometers)) == ["Km 0.0", "Km 7.9", "Km 8.0"]
+expect [999.4, 999.5].map(it => height_in_words(it, :kilometers)) == ["999 meters", "1,000 meters"]
 expect distance_in_words(130.0, :miles) == "140 yards"
 expect distance_in_words(4023.0, :miles) == "2.5 miles"
 

@@ -7,14 +7,12 @@ import ../land/plots { Plot }
 import ../numbers { round }
 import ../railway/route { chain_meters }
 import ../units { Units }
-import ../words { distance_in_words, mile_at }
+import ../words { distance_in_words, height_in_words, place_in_words }
 import ./diary { Entry, Sighting }
-
-const foot_meters = 0.3048
 
 pub data Remark { chain: Size, text: Text, is_arrival: Bool = false }
 
-pub fn Remark.mile(self) -> Text { mile_at(@chain) }
+pub fn Remark.place(self, units: Units) -> Text { place_in_words(@chain, units) }
 
 // All that an entry records, in the order of the line.
 pub fn remarks(entry: Entry, units: Units) -> List<Remark> {
@@ -49,10 +47,9 @@ pub fn where_now(bearing: Bearing, units: Units) -> Text {
 }
 
 // What a landmark is, and when it was noted.
-pub fn caption(country: Country, landmark: Landmark, entry: Entry) -> Text {
-  feet = round(landmark.foot(country).z / foot_meters)
+pub fn caption(country: Country, landmark: Landmark, entry: Entry, units: Units) -> Text {
   kind = if landmark.kind == :peak {
-    "Peak of {feet.with_commas()} feet"
+    "Peak of {height_in_words(landmark.foot(country).z, units)}"
   } else {
     "{landmark.kind.label}"
   }
@@ -64,10 +61,15 @@ test "an arrival takes its place among the sightings" {
   noted = Sighting { chain: 40, hour: 9, side: :left, distance: 3219 }
   behind = Sighting { chain: 500, hour: 12, side: :right, distance: 457 }
   entry = Entry { plot: Plot { column: 0, row: 0 }, noted, again: [behind], arrival: 440 }
-  expect remarks(entry, :miles).map(remark => "{remark.mile()} {remark.text}") == [
-    "0.5 Noted 2.0 miles off to the left",
-    "5.5 Stopped at its station, 5.0 miles later",
-    "6.2 Seen again, 500 yards off to the right",
+  expect remarks(entry, :miles).map(remark => "{remark.place(:miles)} {remark.text}") == [
+    "Mile 0.5 Noted 2.0 miles off to the left",
+    "Mile 5.5 Stopped at its station, 5.0 miles later",
+    "Mile 6.2 Seen again, 500 yards off to the right",
+  ]
+  expect remarks(entry, :kilometers).map(remark => "{remark.place(:kilometers)} {remark.text}") == [
+    "Km 0.8 Noted 3.2 km off to the left",
+    "Km 8.8 Stopped at its station, 8.0 km later",
+    "Km 10.0 Seen again, 460 meters off to the right",
   ]
 }
 
@@ -91,6 +93,6 @@ test "a peak's caption gives its height in feet" {
   peak = found.first_where(it => it.kind == :peak) else panic("there's no peak")
   noted = Sighting { chain: 0, hour: 42, side: :left, distance: 9000 }
   feet = round(country.height(F64(peak.x), F64(peak.y)) * 3.28084).with_commas()
-  expect caption(country, peak, Entry { plot: peak.plot, noted })
+  expect caption(country, peak, Entry { plot: peak.plot, noted }, :miles)
     == "Peak of {feet} feet · Day 2, dusk"
 }

@@ -2,7 +2,7 @@
 import json
 import test_tabs { BrowserTab, css, open_blank_tab }
 import ../diary/diary { Entry, Sighting }
-import ../helpers { change_to, ridden_until, start }
+import ../helpers { change_to, choose_units, ridden_until, start }
 import ../journey { Bookmark, Journey, largest_count }
 import ../land/country { Country }
 import ../land/landmarks { town }
@@ -60,6 +60,9 @@ test "the diary and its map open at the furthest entry that's accepted" {
   tab = open_with("diaries", shelf([on_line(22, [saved])]))
   tab.click("Diary")
   expect tab.count(css(".diary article li")) == 3 and tab.count(css(".pin")) == 1
+  expect tab.texts(css(".diary article b"))[0] == "Mile 750000000.0"
+  choose_units(tab, "Kilometers")
+  expect tab.texts(css(".diary article li"))[0] == "Km 1207020000.0 Noted 100.0 km off to the left"
 }
 
 test "a bookmark that can’t be read restarts only its own line" {

@@ -73,12 +73,12 @@ view EntryPage(number: Int, entry: Entry, land: Country) {
     >
       <Icon name={icons.eraser}/>
     </button>
-    <p class="caption">{caption(land, landmark, entry)}</p>
+    <p class="caption">{caption(land, landmark, entry, preferences.units)}</p>
     <WhereNow landmark={landmark}/>
     <ol>
       for i, remark in remarks(entry, preferences.units) key i {
         <li class.arrival={remark.is_arrival}>
-          <b>"Mile {remark.mile()} "</b><span>{remark.text}</span>
+          <b>"{remark.place(preferences.units)} "</b><span>{remark.text}</span>
         </li>
       }
     </ol>

@@ -106,7 +106,11 @@ fn animate(canvas: HTMLCanvasElement) {
 }
 
 // Returns the landmarks that are in view.
-fn draw_frame(canvas: HTMLCanvasElement, pen: CanvasRenderingContext2D, screen: Pixel) -> List<Sight> {
+fn draw_frame(
+  canvas: HTMLCanvasElement,
+  pen: CanvasRenderingContext2D,
+  screen: Pixel,
+) -> List<Sight> {
   // With no room for the window there's nothing to see, but the train still calls at stations.
   if min(screen.x, screen.y) < 50.0 {
     pen.reset()

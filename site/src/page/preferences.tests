@@ -8,6 +8,7 @@ import ../journey { Journey }
 with test_tabs
 
 const next_stop = css(".next-stop")
+const lines = css(".diary article li")
 const titles = css(".diary h3")
 
 fn chosen_in_guide(tab: BrowserTab) -> List<Text> {
@@ -24,11 +25,31 @@ test "the guide starts at Miles, and Kilometers takes effect while she's paused"
   expect chosen_in_guide(tab) == ["Miles"]
   choose_units(tab, "Kilometers")
   expect chosen_in_guide(tab) == ["Kilometers"]
-  expect tab.texts(css(".next-stop, .underfoot"))
-    == ["Marlcroft in 5.3 km", "On a bridge, falling 1 in 40"]
+  expect tab.texts(css(".milepost, .next-stop, .underfoot"))
+    == ["Km 8", "Marlcroft in 5.3 km", "On a bridge, falling 1 in 40"]
   expect tab.texts(css(".now"))[1] == "Now 1.7 km off to the left"
-  expect tab.texts(css(".diary article li span"))
-    == ["Noted 7.9 km off to the left", "Noted 1.7 km off to the left"]
+  expect tab.texts(lines)
+    == ["Km 8.0 Noted 7.9 km off to the left", "Km 8.0 Noted 1.7 km off to the left"]
+}
+
+test "a peak that's noted on another line is metric too, before and after a reload" {
+  set_time_limit(3m)
+  tab = open_paused()
+  choose_units(tab, "Kilometers")
+  change_to(tab, "1")
+  tab.press("n")
+  for _ in 0..2 {
+    tab.press("d")
+    expect tab.texts(titles) == ["Duncroft Crag"]
+    expect tab.has_text(css(".caption"), "Peak of 1,477 meters ·")
+    expect tab.texts(lines) == ["Km 7.8 Noted 10.3 km off to the left"]
+    reload(tab)
+  }
+
+  tab.press("d")
+  choose_units(tab, "Miles")
+  expect tab.has_text(css(".caption"), "Peak of 4,846 feet ·")
+  expect tab.texts(lines) == ["Mile 4.8 Noted 6.4 miles off to the left"]
 }
 
 test "a ring that isn't noted gives its distance in her units" {

@@ -54,6 +54,15 @@ pub fn last_milepost(chain: F64, units: Units) -> Int {
   floor(chain * F64(chain_millimeters)) / spacing(units)
 }
 
+// How far along the line a peg is, in tenths of a mile or of a kilometer.
+pub fn tenths_at(chain: Size, units: Units) -> Int {
+  // It's rounded down, so it never gives a place that the train hadn't reached.
+  claim result * true_length(units) <= 10 * chain * 20_117 < (result + 1) * true_length(units)
+  claim if units == :miles { result == chain / 8 }
+
+  10 * chain * chain_millimeters / spacing(units)
+}
+
 expect mileposts_between(0, 161, :miles).map(post => post.chain()) == [0.0, 80.0, 160.0]
 expect mileposts_between(0, 161, :miles).map(post => post.number) == [0, 1, 2]
 expect mileposts_between(81, 160, :miles).is_empty()
