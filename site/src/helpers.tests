@@ -72,6 +72,17 @@ pub fn ride_to(tab: BrowserTab, chain: Int) {
   }
 }
 
+// Rides most of the way at 16×, for a test that doesn't care what she sees meanwhile.
+pub fn hurry_to(tab: BrowserTab, chain: Int) {
+  while saved_chain(tab) < chain - 12 {
+    tab.press("3")
+    wait(500ms * max(1, (chain - saved_chain(tab) - 12) / 9))
+    tab.press("p")
+  }
+
+  ride_to(tab, chain)
+}
+
 pub fn reload(tab: BrowserTab) {
   tab.reload()
   wait(1s)
@@ -101,6 +112,14 @@ pub fn view_of(tab: BrowserTab) -> List<TestColor> {
 pub fn rings_of(tab: BrowserTab) -> List<BoundingBox> {
   tab.bounding_boxes(css(".marker"))
     .map(marker => BoundingBox { x: marker.x + 8.0, y: marker.y + 12.0, width: 16.0, height: 16.0 })
+}
+
+pub fn ring_of(name: Str) -> Text { css(".marker[aria-label='{name}']") }
+
+// How many pixels a landmark's ring is to the right of the middle of the window.
+pub fn off_center(tab: BrowserTab, name: Str) -> F64 {
+  (ring, pane) = (tab.bounding_box(ring_of(name)), tab.bounding_box(css(".pane")))
+  ring.x + ring.width / 2.0 - pane.width / 2.0
 }
 
 pub fn is_inside(inner: BoundingBox, outer: BoundingBox) -> Bool {

@@ -3,7 +3,8 @@ import json
 import test_tabs { BrowserTab, becomes_true, css, open_blank_tab, wait }
 import ../diary/diary { Shelf }
 import ../helpers {
-  change_to, note_two, open_at, open_paused, reload, ridden_until, ride_to, saved_chain, start,
+  change_to, hurry_to, note_two, off_center, open_at, open_paused, reload, ridden_until, ride_to,
+  ring_of, saved_chain, start,
 }
 import ../journey { Journey }
 import ../land/plots { Plot }
@@ -20,14 +21,6 @@ fn press(tab: BrowserTab, key: Str) {
 }
 
 fn plate_of(tab: BrowserTab) -> Text { tab.texts(css(".plate p")).join("") }
-
-fn ring_of(name: Str) -> Text { css(".marker[aria-label='{name}']") }
-
-// How many pixels a landmark's ring is to the right of the middle of the window.
-fn off_center(tab: BrowserTab, name: Str) -> F64 {
-  (ring, pane) = (tab.bounding_box(ring_of(name)), tab.bounding_box(css(".pane")))
-  ring.x + ring.width / 2.0 - pane.width / 2.0
-}
 
 fn is_at(tab: BrowserTab, side: Str) -> Bool { tab.has_text(css(".time"), "{side} window") }
 
@@ -49,17 +42,6 @@ fn diary_of(tab: BrowserTab) -> List<Text> {
 fn ride_to_marlcroft(tab: BrowserTab) {
   tab.press("1")
   expect becomes_true(3m, () => tab.is_visible("Standing at Marlcroft"))
-}
-
-// Rides most of the way at 16×, for a test that doesn't care what she sees meanwhile.
-fn hurry_to(tab: BrowserTab, chain: Int) {
-  while saved_chain(tab) < chain - 12 {
-    tab.press("3")
-    wait(500ms * max(1, (chain - saved_chain(tab) - 12) / 9))
-    tab.press("p")
-  }
-
-  ride_to(tab, chain)
 }
 
 test "each entry says where its landmark is now, whether or not she can see it" {

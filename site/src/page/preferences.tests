@@ -1,14 +1,18 @@
 // Choosing miles or kilometers.
 import json
-import test_tabs { BrowserTab, css, wait }
+import test_tabs { BrowserTab, becomes_true, css, open_blank_tab, wait }
 import ../diary/diary { Entry, Shelf, Sighting }
-import ../helpers { change_to, choose_units, note_two, open_at, open_paused, reload, ridden_until }
+import ../helpers {
+  change_to, choose_units, hurry_to, note_two, off_center, open_at, open_paused, reload,
+  ridden_until, start,
+}
 import ../journey { Journey }
 
 with test_tabs
 
 const next_stop = css(".next-stop")
 const lines = css(".diary article li")
+const notice = css(".notice span")
 const titles = css(".diary h3")
 
 fn chosen_in_guide(tab: BrowserTab) -> List<Text> {
@@ -30,6 +34,73 @@ test "the guide starts at Miles, and Kilometers takes effect while she's paused"
   expect tab.texts(css(".now"))[1] == "Now 1.7 km off to the left"
   expect tab.texts(lines)
     == ["Km 8.0 Noted 7.9 km off to the left", "Km 8.0 Noted 1.7 km off to the left"]
+}
+
+test "she rides to Ashstead in kilometers, and can then read it all in miles" {
+  set_time_limit(6m)
+  tab = note_two()
+  choose_units(tab, "Kilometers")
+  hurry_to(tab, 800)
+  tab.press("d")
+  expect tab.texts(css(".milepost, .next-stop")) == ["Km 16", "Ashstead in 3.5 km"]
+  expect tab.texts(css(".now")) == ["Now 3.3 km ahead, to the right", "Now 4.1 km off to the left"]
+  hurry_to(tab, 960)
+  tab.press("1")
+  expect becomes_true(1m, () => tab.is_visible("Standing at Ashstead"))
+  tab.press("p")
+  expect tab.texts(notice) == ["This is Ashstead. You noted its church 11.5 km back."]
+  expect tab.texts(css(".now"))[0] == "Now 130 meters off to the left"
+  expect tab.texts(css(".arrival")) == ["Km 19.5 Stopped at its station, 11.5 km later"]
+  choose_units(tab, "Miles")
+  expect tab.texts(css(".now"))[0] == "Now 140 yards off to the left"
+  expect tab.texts(css(".arrival")) == ["Mile 12.1 Stopped at its station, 7.2 miles later"]
+}
+
+test "a reappearance is announced in her units, after the same quarter of a mile" {
+  set_time_limit(3m)
+  tab = note_two()
+  choose_units(tab, "Kilometers")
+  tab.press("s")
+  hurry_to(tab, 419)
+  tab.press("s")
+  wait(1s)
+  expect tab.texts(notice) == ["There’s Penfield Castle again, 1.8 km off to the left."]
+}
+
+fn saved_by(tab: BrowserTab) -> List<Text?> {
+  [tab.stored(:local, "places"), tab.stored(:local, "diaries")]
+}
+
+test "changing units keeps her place, her diary and what she follows, and she can change back" {
+  set_time_limit(3m)
+  (tab, second) = (note_two(), open_paused())
+  for key in ["f", "d"] { tab.press(key) }
+  wait(6s)
+  (before, words) = (saved_by(tab), tab.screen())
+  choose_units(tab, "Kilometers")
+  expect saved_by(tab) == before and tab.texts(css(".plate p")) == ["Following Penfield Castle"]
+  expect off_center(tab, "Penfield Castle").abs() < 1.0
+  expect second.texts(next_stop) == ["Marlcroft in 5.3 km"]
+  expect not ["mile", "yard", "feet"].any(word => tab.screen().lower_ascii().contains(word))
+  choose_units(tab, "Miles")
+  expect saved_by(tab) == before and tab.screen() == words
+}
+
+test "what was saved before there was a choice opens as it was, in miles" {
+  tab = open_blank_tab()
+  tab.set_reduced_motion(true)
+  places = `{"line":22,"side":"left","bookmarks":[[22,{"origin":{"town":0,"peg":{"chain":0,`
+    + `"x":965000,"y":-3501000,"heading":0,"ground":16269,"rail":16269}},"train":{"chain":420,`
+    + `"town":2,"speed":22.35,"wait":0},"hours":8.1,"lookout":{"since":399,"last_seen":`
+    + `[[{"column":3,"row":0},420]]},"following":{"plot":{"column":3,"row":0},"side":"left"}}]]}`
+  diaries = `{"diaries":[[22,{"entries":[{"plot":{"column":3,"row":0},`
+    + `"noted":{"chain":399,"hour":7,"side":"left","distance":1712},"again":[]}]}]]}`
+  tab.store(:local, "places", places)
+  tab.store(:local, "diaries", diaries)
+  start(tab).press("d")
+  expect tab.texts(css(".milepost, .next-stop")) == ["Mile 5", "Marlcroft in 3.0 miles"]
+  expect tab.texts(css(".plate p")) == ["Following Penfield Castle"]
+  expect tab.texts(lines) == ["Mile 4.9 Noted 1.1 miles off to the left"]
 }
 
 test "a peak that's noted on another line is metric too, before and after a reload" {
@@ -126,5 +197,5 @@ test "repainting the posts isn't a fresh look, and writes nothing in her diary" 
   expect tab.stored(:local, "diaries") == json.encode(shelf)
   tab.press("left")
   wait(1s)
-  expect tab.texts(css(".notice span")) == ["This is Marlcroft. You noted its church 5.3 km back."]
+  expect tab.texts(notice) == ["This is Marlcroft. You noted its church 5.3 km back."]
 }
