@@ -74,7 +74,8 @@ The guide has the choice, which starts at Miles. With Kilometers, every figure i
 These are the page's own choices:
 
 - Kilometer posts take the mileposts' place. Each stands at its true distance, which is usually
-  between two pegs, and the yellow plate changes as you pass it.
+  between two pegs, and the yellow plate changes as you pass it. One that's a few steps from where the
+  train stops is shorter, so that it doesn't hide the station's name.
 - The diary records the last peg that you passed, so what you note within 20 meters after post 8 may
   say "Km 7.9".
 - A chain is the survey's, of 20.117 meters. A metric distance that's exactly halfway rounds up.

@@ -76,10 +76,15 @@ fn draw_wires(edit sketch: Sketch, from: Point, to: Point) {
 pub fn draw_milepost(edit sketch: Sketch, route: Route, post: Milepost) {
   // A post stands well back where there's room, so that it stays in the window long enough to read.
   offset = if route.work_at(post.chain()) is :bridge | :tunnel { 4.1 } else { 7.5 }
+
+  // One that's a few steps from where the train stops is shorter, or it would hide the station's
+  // name.
+  is_before_name = route.stops.any(stop => 0.0 < (post.chain() - F64(stop.chain)).abs() < 0.25)
+  height = if is_before_name { 2.2 } else { 2.7 }
   for left in [-offset, offset] {
     frame = frame_at(route, post.chain()).moved(0.0, left, -0.6)
     if not begin_part(edit sketch, frame.origin, 1.0, :standing) { continue }
-    walls(edit sketch, frame.moved(0.0, 0.0, -0.6), bulk(0.045, 0.045, 3.3), hex(0xf4f0e4))
+    walls(edit sketch, frame.moved(0.0, 0.0, -0.6), bulk(0.045, 0.045, height + 0.6), hex(0xf4f0e4))
     plate = Sign {
       text: "{post.number}",
       width: 0.13 * offset,
@@ -88,6 +93,6 @@ pub fn draw_milepost(edit sketch: Sketch, route: Route, post: Milepost) {
       letters: hex(0x201c18),
     }
 
-    draw_sign(edit sketch, frame.moved(0.0, 0.0, 2.7), plate)
+    draw_sign(edit sketch, frame.moved(0.0, 0.0, height), plate)
   }
 }

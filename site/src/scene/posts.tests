@@ -1,4 +1,5 @@
 import ../gaze { Gaze, Side, widest_turn }
+import ../helpers { ridden_until }
 import ../journey { Journey }
 import ../railway/line { Work }
 import ../units { Units }
@@ -72,7 +73,7 @@ test "a milepost is painted only at its own distance, and at most once on each s
 // Whether a post's yellow plate shows, with nothing painted over it.
 fn shows_plate(picture: Picture, route: Route, chain: F64, side: Side) -> Bool {
   offset = if route.work_at(chain) is :bridge | :tunnel { 4.1 } else { 7.5 }
-  plate = frame_at(route, chain).at(0.0, if side == :left { offset } else { -offset }, 2.3)
+  plate = frame_at(route, chain).at(0.0, if side == :left { offset } else { -offset }, 2.2)
   ink = ink_at(picture.shapes, picture.camera, plate) else return false
   ink >> 24 > 190 and ((ink >> 16) & 0xff) > 160 and ((ink >> 8) & 0xff) < 80
 }
@@ -95,6 +96,23 @@ test "every kilometer's post shows in both windows, whatever the line is running
   }
 
   expect works.size == Work.all.size
+}
+
+test "a kilometer post that's a few steps from where the train stops doesn't hide the station's name" {
+  (line, town, number) = each((1, 4, 24), (15, 4, 20), (19, 3, 21), (29, 3, 14))
+  journey = ridden_until(Journey(line), it => it.train.is_at_station() and it.train.town == town)
+  var scenery = Scenery()
+  for (side, left) in [(Side.left, 1.0), (Side.right, -1.0)] {
+    in_miles = scenery.compose(journey, Gaze { side }, screen, :miles)
+    picture = scenery.compose(journey, Gaze { side }, screen, :kilometers)
+    expect mileposts_in(picture, journey.route, :kilometers) == [(number, side)]
+    board = frame_at(journey.route, journey.train.chain).moved(-3.4 * left, 12.0 * left, 2.4)
+    for step in -16..=16 {
+      letter = board.at(0.1 * F64(step), 0.0, 0.0)
+      expect ink_at(picture.shapes, picture.camera, letter)
+        == ink_at(in_miles.shapes, picture.camera, letter)
+    }
+  }
 }
 
 test "a tunnel's wall hides a milepost that's beyond its mouth, until the train is out" {
