@@ -91,7 +91,8 @@ The line is a row of surveyor's pegs, which are a chain (22 yards) apart.
 | **The line goes round buildings.** | A detour has the same headings as the route that it replaces, in another order. | That the train hits no landmark, and that no station moves. If no order cleared a building the line would go through it, but a search of 40,000 stretches found no such case. |
 | **The works that are painted are the survey's.** | When the line is drawn, a bridge goes only where its peg calls for one, a bank never takes a bridge's place, and neither is drawn in a tunnel. | That bridges, piers, banks, cuttings and rails do show, and that there's a portal at each end of a tunnel and nowhere else. |
 | **A landmark has one name and one position.** | Each plot of land has at most one, which is the same wherever the train has been. No two plots' landmarks share a position. A journey's landmarks and its railway are in the same country. | That each kind is painted under its ring, on its true bearing. That a new version of the page keeps the same names and positions (see below). |
-| **Mileposts count up by one.** | The list of posts for any stretch has no gaps or repeats, misses none at either end, and puts each at its true distance. No picture draws the same mile's posts twice. Pegs are numbered without gaps too. | That drawing a mile paints its number at its own peg, once on each side of the line, and that no mile is left unpainted. |
+| **Mileposts count up by one.** | In miles or in kilometers, the list of posts for any stretch has no gaps or repeats, misses none at either end, and puts each at its true distance. No picture draws the same posts twice, or a post of other units than it was asked for. Pegs are numbered without gaps too. | That drawing a post paints its number at its own distance, once on each side of the line, and that none is left unpainted. The strip's numbers, and that the yellow plate gives the last post's. |
+| **A place in the diary is rounded down.** | The tenths of a mile or of a kilometer that are worked out for a peg are its true distance along the line, rounded down. | Putting them in words, and the rounding of every other distance and height. That the page uses the units that you chose. |
 | **The diary loses nothing but what's crossed out.** | It has no landmark twice. A noted landmark's reappearance is added after its earlier ones, if it's a quarter of a mile or more past the last sighting. Its arrival is recorded once, if it was noted on the way. Neither changes anything else. Crossing out hands back the whole entry and keeps the rest. Restoring puts it back, and if it was noted afresh meanwhile, keeps the earlier note, the arrival and the reappearances of both. The list to show has every entry, furthest first. | That the page records the right sighting in the right line's diary, and never swaps a whole diary for another. The Undo button, the wording, and saving from one tab or two. |
 | **A landmark reappears after a quarter of a mile out of view.** | Each look reports just those in view that were last seen 20 chains ago or more, counting from where the watch began if there's no record. Each sighting is remembered for at least that far. A bookmark holds the journey's watch, and a journey that's resumed has its bookmark's. Nothing is in view from a tunnel. | Which landmarks count as in view in the open: none that's off the screen, or behind the ground or the train. That the watch is saved in time and read back, so that a reload or a change of trains leaves the diary as it would have been. |
 | **Each line keeps its own place.** | A bookmark is kept unless its line has one that's further on. Keeping it changes no other line's. | When it's saved, and that the journey goes on from it just as it would have. |
@@ -113,7 +114,9 @@ These are only tested:
   screen, down to 320 by 568. That the plate covers none of those, and no message.
 - That tunnels and portals show their stonework, and deep cuttings their rock and scrub, and that
   none of it changes which landmarks have rings.
-- That the rails, the mile numbers and the stations' names fit between the strip's top and bottom.
+- That the rails, the posts' numbers and the stations' names fit between the strip's top and bottom.
+- That changing units leaves your place, your diary and what you follow alone, and that changing back
+  gives the same words. That the choice is saved and shared, and that damage to it costs nothing else.
 - That a tap on a ring notes that ring's landmark.
 - The train's running, the controls, the charts, the figures that the page shows, and that the
   picture's shapes reach the canvas. Most of the scenery's looks, such as the clouds, the trees and
@@ -158,8 +161,8 @@ It also pins five stations on each of three lines that have a detour.
   bottom, a number or a name changes to the other side of the rails.
 - Far buildings are drawn larger and clearer than life. Place names come round again after about
   100 miles.
-- Each mile has a post on both sides of the line. Poles stand every third chain, except on bridges,
-  in tunnels and at stations.
+- Each mile or kilometer has a post on both sides of the line. Poles stand every third chain, except
+  on bridges, in tunnels and at stations.
 - Very rarely, a town is too high for the line to climb to. Its station is then a name board in the
   tunnel beneath it. One that's too low has its station on a mound.
 - An hour of daylight takes 100 seconds, and an hour of night 25. The train waits while its tab is
@@ -179,6 +182,7 @@ All of it is in site/src. Only page/ and app.stet have vars or views.
 | scene/ | Turns a moment of the journey into a list of plain shapes. Tests look at those with inspection.tests. |
 | diary/, charts/ | The diary's rules, and the geometry of the map and the section. |
 | bearing.stet, following.stet | Where a landmark is from the train, and the side and the gaze that keep it in the window. page/follower.stet moves the head by them. |
+| units.stet, words.stet | Miles or kilometers, and how figures are worded in each. page/preferences.stet saves the choice. |
 | salvage.stet, labels.stet, messages.stet | Reading saved text that may be damaged, finding room for the landmarks' names, and which messages show. |
 | page/ | The state, the views, and the painter that puts shapes on the canvas. |
 
