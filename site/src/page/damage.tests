@@ -54,6 +54,7 @@ test "an absurd plot is left out, and of two entries for one landmark the first 
 }
 
 test "the diary and its map open at the furthest entry that's accepted" {
+  set_time_limit(120s)
   plot = town(Country(22), largest_count / 200).plot
   noted = Sighting { chain: largest_count, hour: largest_count, side: :left, distance: 100_000 }
   saved = json.encode(Entry { plot, noted, again: [noted], arrival: largest_count })

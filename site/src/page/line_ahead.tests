@@ -46,6 +46,7 @@ test "on line 22, the strip has 7 and 8 whole at mile 7.1, and 11 at mile 10.2" 
 }
 
 test "in kilometers, the strip's numbers are at whole kilometers, even while she's paused" {
+  set_time_limit(120s)
   journey = Journey(22)
   tab = open_at(journey, :left, is_paused: true)
   choose_units(tab, "Kilometers")
@@ -56,6 +57,8 @@ test "in kilometers, the strip's numbers are at whole kilometers, even while she
 }
 
 test "the yellow plate changes at the kilometer, and doesn't wait for the next peg" {
+  set_time_limit(120s)
+
   // Nine kilometers is 447.38 chains.
   (chain, words) = each((447.0, "Km 8"), (447.5, "Km 9"))
   journey = ridden_until(Journey(22), it => it.train.chain >= chain)

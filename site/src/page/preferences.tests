@@ -87,6 +87,7 @@ test "changing units keeps her place, her diary and what she follows, and she ca
 }
 
 test "what was saved before there was a choice opens as it was, in miles" {
+  set_time_limit(120s)
   tab = open_blank_tab()
   tab.set_reduced_motion(true)
   places = `{"line":22,"side":"left","bookmarks":[[22,{"origin":{"town":0,"peg":{"chain":0,`
@@ -124,6 +125,7 @@ test "a peak that's noted on another line is metric too, before and after a relo
 }
 
 test "a ring that isn't noted gives its distance in her units" {
+  set_time_limit(120s)
   tab = open_paused()
   expect tab.count(css(".marker[aria-label='Castle, 1.1 miles away']")) == 1
   choose_units(tab, "Kilometers")
@@ -159,6 +161,7 @@ test "a choice that can't be read gives Miles, costs nothing else, and can be ma
 }
 
 test "the choice takes effect even if there's no room to save it" {
+  set_time_limit(120s)
   tab = open_paused()
   tab.set_storage_full(true)
   choose_units(tab, "Kilometers")

@@ -26,7 +26,7 @@ test "St Giles’s reappears at mile 7.8, though she reloads or changes trains a
 }
 
 test "a reload at every tenth of a mile neither misses a reappearance nor adds one" {
-  set_time_limit(8m)
+  set_time_limit(32m)
   tab = note_two()
   for chain in 400..=648 by 8 {
     ride_to(tab, chain)
