@@ -84,28 +84,34 @@ These are the page's own choices:
 
 The line is a row of surveyor's pegs, which are a chain (22 yards) apart.
 
-| Rule | What's proved | Where the proof stops, and tests take over |
+The proofs are about the code that decides each rule, and the page round that code is only tested.
+So for every rule, it's only tested that the page applies it at the right moment, to the right line
+and in your units, that it paints and words the answer rightly, and that it saves it and reads it
+back, from one tab or two. No proof rules out a panic.
+
+| Rule | What's proved | What else is only tested |
 |-|-|-|
 | **The line is never steeper than 1 in 40.** | That holds from each peg to the next. The line never runs into itself or under water, and surveying further never moves a peg. | The curve that the train follows between pegs, and the pegs' spacing. |
-| **Cuttings, bridges and tunnels follow from the ground.** | By the ground that a peg records, water or a drop of over 11 meters gets a bridge. Ground over a meter above the rails gets a cutting, and over 14 meters a tunnel. | That a peg records the ground that's really there. That the survey reaches each town, by a route that's no dearer than those it turned down, before any detour. |
-| **The line goes round buildings.** | A detour has the same headings as the route that it replaces, in another order. | That the train hits no landmark, and that no station moves. If no order cleared a building the line would go through it, but a search of 40,000 stretches found no such case. |
-| **The works that are painted are the survey's.** | When the line is drawn, a bridge goes only where its peg calls for one, a bank never takes a bridge's place, and neither is drawn in a tunnel. | That bridges, piers, banks, cuttings and rails do show, and that there's a portal at each end of a tunnel and nowhere else. |
-| **A landmark has one name and one position.** | Each plot of land has at most one, which is the same wherever the train has been. No two plots' landmarks share a position. A journey's landmarks and its railway are in the same country. | That each kind is painted under its ring, on its true bearing. That a new version of the page keeps the same names and positions (see below). |
-| **Mileposts count up by one.** | In miles or in kilometers, the list of posts for any stretch has no gaps or repeats, misses none at either end, and puts each at its true distance. No picture draws the same posts twice, or a post of other units than it was asked for. Pegs are numbered without gaps too. | That drawing a post paints its number at its own distance, once on each side of the line, and that none is left unpainted. The strip's numbers, and that the yellow plate gives the last post's. |
-| **A place in the diary is rounded down.** | The tenths of a mile or of a kilometer that are worked out for a peg are its true distance along the line, rounded down. | Putting them in words, and the rounding of every other distance and height. That the page uses the units that you chose. |
-| **The diary loses nothing but what's crossed out.** | It has no landmark twice. A noted landmark's reappearance is added after its earlier ones, if it's a quarter of a mile or more past the last sighting. Its arrival is recorded once, if it was noted on the way. Neither changes anything else. Crossing out hands back the whole entry and keeps the rest. Restoring puts it back, and if it was noted afresh meanwhile, keeps the earlier note, the arrival and the reappearances of both. The list to show has every entry, furthest first. | That the page records the right sighting in the right line's diary, and never swaps a whole diary for another. The Undo button, the wording, and saving from one tab or two. |
-| **A landmark reappears after a quarter of a mile out of view.** | Each look reports just those in view that were last seen 20 chains ago or more, counting from where the watch began if there's no record. Each sighting is remembered for at least that far. A bookmark holds the journey's watch, and a journey that's resumed has its bookmark's. Nothing is in view from a tunnel. | Which landmarks count as in view in the open: none that's off the screen, or behind the ground or the train. That the watch is saved in time and read back, so that a reload or a change of trains leaves the diary as it would have been. |
-| **Each line keeps its own place.** | A bookmark is kept unless its line has one that's further on. Keeping it changes no other line's. | When it's saved, and that the journey goes on from it just as it would have. |
-| **You only follow a landmark that's in the diary.** | A landmark is given to follow only if the diary has its entry, and it's the one that the land has in that plot. | That the page asks with this line's diary, and stops when the entry is crossed out, here or in another tab. The other ways of stopping. |
-| **Following only moves your head.** | The gaze that it aims for is never turned or tilted further than you can by hand, and in a tunnel it's straight out. It changes sides just when the landmark's bearing is more than 10° over the line, and only to the side that the diary gives. | Working out the bearing, and its wording. That the gaze faces the landmark, and that the head turns smoothly to it and keeps up at every pace. |
-| **What you follow goes with your place.** | A bookmark holds what its journey follows, and a journey that's resumed follows what its bookmark does. Taking a crossed-out landmark from a saved place changes nothing else in any bookmark. | When it's saved, that damage to it costs nothing else, and that you come back facing it, with the diary as it would have been. |
-| **Damage to one entry or bookmark costs no other.** | Of the entries that could be read, a diary gets the first sound one for each landmark, whole, and no unsound one. | Splitting the saved text into entries and bookmarks, and which entries count as sound. |
-| **A name covers no other name and no ring.** | A name that's given a place is inside the window, and clear of every ring and every other name. No other ring is nearer to it than its own, except one within 5 pixels of its own. | That names are given places at all, the followed landmark first and then the nearest. The sums for what overlaps what, which the claims share with the code. That the page measures the window and the names, and draws each where it was placed. |
-| **A later message doesn't cut short an offer to Undo.** | A new offer is given at least ten seconds, and leaves every earlier offer its time and its entries. | That crossing out makes one. The countdown, that notices leave offers alone, and that Undo puts the entries back. |
+| **Cuttings, bridges and tunnels follow from the ground.** | Going by the ground that a peg records, water or a drop of over 11 meters gets a bridge. Ground over a meter above the rails gets a cutting, and over 14 meters a tunnel. | That a peg records the ground that's really there. That the survey reaches each town, and picks the cheapest route that it tried, before any detour. |
+| **The line goes round buildings.** | Only that a detour is made of the same pieces of track as the route that it replaces, in another order. | That the train misses every landmark, and that no station moves. If no detour cleared a building the line would go through it, but a search of 40,000 stretches found no such case. |
+| **The bridges and banks that you see are the survey's.** | A bridge is drawn only where the survey has one, and a bank never takes its place. Neither is drawn in a tunnel. | That bridges, piers, banks, cuttings and rails do show, and that there's a portal at each end of a tunnel and nowhere else. |
+| **A landmark has one name and one position.** | Each square of land has at most one landmark, which is the same wherever the train has been. No two landmarks share a position. The landmarks and the railway belong to the same country. | That each kind is painted under its ring, in its true direction. That a new version of the page keeps the same names and positions (see below). |
+| **Mileposts count up by one.** | In miles or in kilometers, the posts along any stretch have no gaps or repeats, and each has its true distance. No picture draws a post twice, or mixes the two units. | That every post is painted, at that distance and on both sides of the line. The numbers on the strip and the yellow plate. |
+| **A place in the diary is rounded down.** | It's the peg's true distance along the line, rounded down to a tenth of a mile or of a kilometer. | The rounding of every other distance and height. |
+| **The diary loses nothing but what's crossed out.** | No landmark has two entries. Adding a note, a reappearance or an arrival changes nothing else. A reappearance is accepted if it's at least a quarter of a mile past the entry's last sighting. An arrival is accepted once, for a church that was noted before its station. Crossing out removes just that entry, and Undo puts it back whole. If you noted it afresh meanwhile, the two become one entry, with the earlier note, the arrival and every reappearance. The diary lists every entry, furthest down the line first. | Which landmark a tap notes, and where the diary says that you saw it. That stopping at a station records the arrival. That the page never swaps a whole diary for another. |
+| **A landmark reappears after a quarter of a mile out of view.** | A landmark in view counts as back just when it's 20 chains or more since a picture last had it, or since you first boarded if none has. That count goes with your saved place. Nothing is in view from a tunnel. | Which landmarks are in view in the open: none that's off the screen, or behind the ground or the train. That a reload or a change of trains leaves the diary as it would have been. |
+| **Each line keeps its own place.** | Saving your place replaces that line's last one, unless that's further on. It changes no other line's. | That the journey goes on from there just as it would have. That a good place is never taken for a damaged one, which would restart its line. |
+| **You only follow a landmark that's in the diary.** | A landmark can be followed only while the diary has its entry, and it's the landmark that the entry names. | Each of the ways that following ends. |
+| **Following only moves your head.** | It never aims your head further than you can turn or tilt it yourself, and in a tunnel it aims straight out. Once you're following, you change sides just when the landmark is more than 10° over the line, and only to the side that the diary gives. | That what's hidden stays hidden. Working out the landmark's direction, and that your head turns smoothly to face it and keeps up at every pace. |
+| **What you follow goes with your place.** | Your saved place holds what you follow, and going on from it follows the same. Crossing that landmark out takes it from the saved place, and changes nothing else there. | That damage to it costs nothing else, and that you come back facing it. |
+| **Damage to one entry or saved place costs no other.** | Once the saved text has been split into entries, the diary keeps the first good one for each landmark, whole, and no bad one. Nothing is proved about damaged places. | Splitting the text, and telling good entries from bad. **The rule doesn't hold for text that can't be split:** one lost quote costs every diary, or every place (see below). |
+| **A name covers no other name and no ring.** | A name that's given room is inside the window, and clear of every ring and every other name. Its own ring is the nearest to it, apart from any within 5 pixels of that ring. | That names are given room at all, the followed landmark first and then the nearest. Measuring the names, and the sums for what overlaps what, which the proof takes on trust. |
+| **A later message doesn't cut short an offer to Undo.** | A new offer starts with at least ten seconds, and takes no time and no entry from an earlier one. | That crossing out makes an offer, the countdown, and that notices leave offers alone. |
 
-The proofs are about calls that return. They don't rule out a panic.
+The quarter mile is counted from one picture to the next. So on a slow device at 16×, a landmark that
+was hidden for less than that may count as back.
 
-These are only tested:
+These are only tested too:
 
 - That telegraph poles and their wires flash past both windows, while far peaks crawl.
 - That most towns' churches can be seen over five minutes before the train stops there, and that a
@@ -126,8 +132,8 @@ Saved text is checked at run time, as it's read.
 
 - An entry is left out if it can't be read, names no landmark or has absurd figures: a negative hour
   or distance, a count that a century's riding couldn't reach, a landmark over 100 km away, or an
-  arrival before the note. Of two sound entries for one landmark, the first is kept.
-- A bookmark restarts its own line if it can't be read, its numbers are absurd, its rails are under
+  arrival before the note. Of two good entries for one landmark, the first is kept.
+- A saved place restarts its own line if it can't be read, its numbers are absurd, its rails are under
   water, or its train is off the line or waiting between stations. Damage to what it follows costs
   only that.
 - **Text that can't be split into lines at all starts afresh.** That's text which isn't JSON, as when
