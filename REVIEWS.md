@@ -71,3 +71,74 @@ These were seen too. Most are gaps that README.md names, or that follow from a t
 - Two windows riding and noting at once in real time, which lost none of 31 notes. Forty miles at 16×,
   with no growth in memory. Touch, Caps Lock and odd line numbers.
 - Kilometers on a phone on its side, and posts on a bank and at a tunnel's mouth.
+
+## 2027-01-08, a second review, of commit 3bdd625
+
+Three more bugs, each seen in Chromium with nothing saved. The code hasn't changed since the review
+above, so its three are still open.
+
+### 1. A pinch or a drag goes wrong if a finger lands on a ring or a name
+
+- **Input:** On an emulated touch screen of 390 by 800, paused at the start of line 22, press N and
+  then F. Put one finger on Penfield Castle's ring, at (195, 237), or on its name, and another at
+  (195, 317). Spread them by 70 pixels each.
+- **Right answer:** She looks closer, and goes on following. README.md says "A pinch only zooms,
+  however lopsided it is", and the same pinch does that when it's 38 pixels lower. The ring is just
+  where she'd pinch to look at a landmark.
+- **What it did:** It didn't zoom. Following ended, and her head tilted up.
+- With both fingers on the name, at (165, 212) and (225, 212), the browser magnified the whole page
+  five times. No control was left on the screen, and pinching in on the view didn't undo it.
+- A drag that starts on a ring or a name doesn't turn her head. With a mouse at 1280 by 800, a drag
+  of 200 pixels from the castle's ring, at (669, 282), did nothing.
+
+### 2. The diary records a landmark as seen through a tunnel's wall
+
+- **Input:** At 1280 by 800, paused at the start of line 22, press the right arrow ten times and then
+  N, which notes Crowbury Castle. Press 0, ride to milepost 11 (chain 880), and pause. Press the left
+  arrow ten times, to look back at the short tunnel that the train has just left.
+- **Right answer:** No ring and no reappearance, since none of the castle can be seen. README.md says
+  "Ground, tunnels and the train hide a landmark's ring", and of following, "What's hidden stays
+  hidden, and the plate says so."
+- **What it did:** It put the castle's ring on the stonework inside the dark tunnel, said "There’s
+  Crowbury Castle again, 3.2 miles off to the left.", and wrote "Mile 11.0 Seen again" in the diary.
+  F follows it there, and the plate doesn't say "hidden". If it wasn't noted before, N notes it.
+- In a search of the pictures for about 30 miles on each of 21 lines, ten lines had a ring for a
+  landmark whose top was behind a portal. Most were peaks, for a second or so.
+
+### 3. A landmark that's right beside the line has no ring, and a tap doesn't note it
+
+- **Input:** At 1280 by 800, change to line 4, and sit back at the left window. Pause at chain 433
+  (mile 5.4), where St Bride’s, Sorrelbourne fills most of the window. Click its tower at (400, 380),
+  and then press N.
+- **Right answer:** "St Bride’s, Sorrelbourne is in your diary." SPEC.md says that the diary records
+  the landmarks she taps, and the guide says that N notes the nearest new one.
+- **What it did:** The church had no ring, and the click did nothing. N noted St Giles’s, Ashstead,
+  which is 1.8 miles off and hidden behind it, and whose ring is drawn on St Bride’s tower.
+- This isn't the first review's bug 1, where the church has a ring and a click on its tower works.
+  It's rarer: 40 lines passed within 50 meters of a landmark 24 times in about 55 miles each. The
+  windmill at chain 1804 on line 32, at the right window, has no ring either.
+
+### For the owner to decide
+
+- **A diary on a "Surprise me" line is easy to lose for good.** Press Surprise me, note something, and
+  change trains again. The diary is still saved, but nothing lists the lines that she has ridden. The
+  number showed only if she reopened the guide while she was on that line, and there are 9,999 to try.
+- **A reload can put a tab on another tab's line.** Note the castle on line 22, change a second tab to
+  line 7, and reload the first. It opens on line 7, whose diary is empty, and only the guide says why.
+- **A reload ends an offer to Undo,** so an entry that was crossed out just before is gone.
+- **The letter keys need a Latin keyboard layout.** With a Russian one, the N key did nothing.
+- **Larger text pushes the guide's button off a phone's screen,** so she has to scroll sideways for
+  units and other lines. That's at 390 by 800 with the browser's text at 24 pixels, or at 667 by 375
+  with 20. At 568 by 320, while she's following, the open diary has room for little but its heading.
+
+### Tried, and nothing found
+
+- Rings against true lines of sight, on seven lines and with four turns of the head. I looked at nine
+  pictures where the two differed. The differences were small, and I count none as a bug. Her eyes
+  were never under the drawn ground outside a tunnel, at the least detail.
+- Dawn, dusk and night, leaning out both ways in a tunnel and at a station, and the posts, the strip
+  and the diary at miles 934 and 9,410.
+- Storage that's refused, where the diary works and the page warns that it can't save. Keys while the
+  guide is open and after it shuts, and digits typed with Shift, as on a French keyboard.
+- A double click on Cross out, and a drag that's let go over the diary. A second tap on a ring, which
+  scrolled to its entry among 27 on three sizes of screen.
