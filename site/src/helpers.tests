@@ -3,6 +3,7 @@ import json
 import test_tabs { BoundingBox, BrowserTab, TestColor, css, open_blank_tab, wait }
 import ./gaze { Side }
 import ./journey { Bookmark, Journey }
+import ./land/country { LineNumber }
 import ./numbers { floor }
 import ./places { Places }
 import ./railway/line { Work }
@@ -23,6 +24,13 @@ pub fn is_deep_in(journey: Journey, work: Work) -> Bool {
 // The same journey at another time of day.
 pub fn at_hour(journey: Journey, hours: F64) -> Journey {
   Journey.resume(journey.number, Bookmark { ..journey.bookmark(), hours }) else panic("refused")
+}
+
+// A line's journey, with the train at just this distance along it.
+pub fn at_chain(number: LineNumber, chain: F64) -> Journey {
+  var bookmark = ridden_until(Journey(number), it => it.train.chain >= chain).bookmark()
+  bookmark.train.chain = chain
+  Journey.resume(number, bookmark) else panic("refused")
 }
 
 // Opens the page as if it had been left at this point of a journey.
@@ -100,6 +108,21 @@ pub fn choose_units(tab: BrowserTab, label: Str) {
   tab.click(label)
   tab.click("Close the guide")
   wait(1s)
+}
+
+// Clicks whatever the page has on top at a spot of the window.
+pub fn click_at(tab: BrowserTab, x: F64, y: F64) {
+  tab.point_at(css(".pane"), x, y)
+  tab.pointer_down()
+  tab.pointer_up()
+}
+
+// The names in the diary, which is opened for a moment to read them.
+pub fn noted_names(tab: BrowserTab) -> List<Text> {
+  tab.press("d")
+  names = tab.texts(css(".diary h3"))
+  tab.press("d")
+  names
 }
 
 // The colors along a line across the window.

@@ -1,0 +1,31 @@
+// Which landmark a tap on the view notes.
+import test_tabs
+import ../helpers { at_chain, click_at, noted_names, open_at }
+
+with test_tabs
+
+const st_bride = "St Bride’s, Rushcombe"
+
+test "at Rushcombe, a click notes what's under it, and a hidden village only by its ring" {
+  set_time_limit(3m)
+  (x, y, name) = each(
+    (717.0, 385.0, st_bride),
+    (752.0, 385.0, st_bride),
+    (660.0, 380.0, st_bride),
+    // This is on the church's roof, just clear of the village's ring.
+    (710.0, 345.0, st_bride),
+    (723.0, 331.0, "St Chad’s, Nettleshaw"),
+    (899.0, 326.0, "Thistleholme Castle"),
+    (640.0, 600.0, ""),
+  )
+  tab = open_at(at_chain(22, 1298.0), :left, is_paused: true)
+  click_at(tab, x, y)
+  expect noted_names(tab).join("; ") == name
+}
+
+test "at Ashstead, a click on the church's far end notes it" {
+  set_time_limit(120s)
+  tab = open_at(at_chain(22, 973.0), :left, is_paused: true)
+  click_at(tab, 965.0, 350.0)
+  expect noted_names(tab) == ["St Giles’s, Ashstead"]
+}
