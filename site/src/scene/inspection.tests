@@ -1,10 +1,16 @@
 // Ways to look at a picture without a canvas.
-import ../numbers { Point, point }
-import ./camera { Camera, Pixel }
+import ../journey { Journey }
+import ../land/landmarks { Landmark }
+import ../numbers { Point, floor, map_distance, point }
+import ./camera { Camera, Pixel, pixel }
 import ./color { Ink }
 import ./daylight { Daylight }
+import ./monuments { draw_monument }
+import ./picture { Picture }
 import ./shapes { Shape }
 import ./sketch { Sketch }
+import ./solids { Frame }
+import ./terrain { Terrain }
 
 // An empty sketch at noon, from any spot and toward any other.
 pub fn sketch_from(eye: Point, toward: Point) -> Sketch {
@@ -26,15 +32,56 @@ pub fn tint_at(shapes: [Shape], camera: Camera, place: Point) -> Tint {
 
 pub fn ink_at(shapes: [Shape], camera: Camera, place: Point) -> Ink? {
   spot = camera.project(place) else panic("that place is behind the camera")
-  for shape in reverse shapes {
-    match shape {
-      :polygon(outline, ink) | :facet(outline, ink) if is_inside(outline, spot) => return ink
-      :surround(outline, ink) if not is_inside(outline, spot) => return ink
-      else => {}
-    }
+  (:polygon(_, ink) | :facet(_, ink) | :surround(_, ink)) = try face_at(shapes, spot) else return none
+  ink
+}
+
+// The flat face that's painted last over a pixel.
+pub fn face_at(shapes: [Shape], spot: Pixel) -> Shape? {
+  shapes.last_where(shape => match shape {
+    :polygon(outline, _) | :facet(outline, _) => is_inside(outline, spot)
+    :surround(outline, _) => not is_inside(outline, spot)
+    else => false
+  })
+}
+
+// A landmark's faces, as they are when it's drawn by itself.
+pub data Portrait { landmark: Landmark, faces: List<List<Pixel>> }
+
+pub fn portraits(journey: Journey, terrain: Terrain, camera: Camera) -> List<Portrait> {
+  journey.atlas.landmarks().filter_map(landmark => {
+    (x, y) = (F64(landmark.x), F64(landmark.y))
+    origin = point(x, y, max(0.0, try terrain.height_at(x, y)))
+    scale = 1.0 + map_distance(origin, camera.eye) / 2200.0
+    var sketch = Sketch { camera, daylight: Daylight(journey.hours) }
+    frame = Frame { origin, along: point(1.0, 0.0, 0.0), scale }
+    draw_monument(edit sketch, landmark.kind, frame, journey.hours)
+    faces = sketch.layers.map(layer => outline_of(layer.shape)).filter(it => not it.is_empty())
+    Portrait { landmark, faces }
+  })
+}
+
+// Whether one of its faces ends up in front at a pixel.
+pub fn Portrait.shows_at(self, picture: Picture, spot: Pixel) -> Bool {
+  is_on_screen = 0.0 <= spot.x <= picture.camera.width and 0.0 <= spot.y <= picture.camera.height
+  is_on_screen and face_at(picture.shapes, spot) is some(face) and @faces.has(outline_of(face))
+}
+
+// Whether it would be at a pixel if nothing were in front of it.
+pub fn Portrait.is_at(self, spot: Pixel) -> Bool { @faces.any(face => is_inside(face, spot)) }
+
+fn outline_of(shape: Shape) -> List<Pixel> {
+  if shape is :polygon(outline, _) | :facet(outline, _) { outline } else { [] }
+}
+
+// Pixels all over the picture, some way apart.
+pub fn grid(camera: Camera, step: Int) -> List<Pixel> {
+  var spots = List<Pixel>()
+  for x in step / 2..floor(camera.width) by step {
+    for y in step / 2..floor(camera.height) by step { spots.push(pixel(F64(x), F64(y))) }
   }
 
-  none
+  spots
 }
 
 fn is_inside(outline: [Pixel], spot: Pixel) -> Bool {

@@ -2,8 +2,9 @@ import ../gaze { Side, widest_turn }
 import ../helpers { is_deep_in, ridden_until }
 import ../numbers { point }
 import ./camera { pixel }
-import ./inspection { tint_at }
+import ./inspection { Portrait, grid, portraits, tint_at }
 import ./lineside { frame_at }
+import ./sights { sight_at }
 
 const screen = pixel(1200.0, 700.0)
 
@@ -216,4 +217,55 @@ test "sitting back in a deep cutting, she sees that much of its side isn't grass
   })
 
   expect tints.count(tint => tint != :green) > 20
+}
+
+// Both windows at a line's next few stations, where a church is close, and on the way to each.
+fn look_round(number: Int, inspect: fn(Picture, [Portrait])) {
+  var journey = Journey(number), scenery = Scenery()
+  for step in 0..8 {
+    journey.advance(60.0)
+    if step % 2 == 0 {
+      journey = ridden_until(journey, it => it.train.is_at_station())
+    }
+
+    for side in Side.all {
+      gaze = Gaze { side, turn: F64(step % 3 - 1) * 0.35, zoom: F64(1 + step / 6) }
+      picture = scenery.compose(journey, gaze, screen, :miles)
+      inspect(picture, portraits(journey, scenery.terrain, picture.camera))
+    }
+  }
+}
+
+test "a tap on any part of a building that shows notes it, whatever is behind it or beside it" {
+  set_time_limit(120s)
+  var taps = 0, overlaps = 0
+  look_round(each(4, 22), (picture, buildings) => {
+    spots = grid(picture.camera, 20)
+    for building in buildings {
+      middles = building.faces.map(face => face[0].mix(face[face.size / 2], 0.4))
+      for spot in spots.filter(it => building.is_at(it)) + middles {
+        if not building.shows_at(picture, spot) { continue }
+        expect sight_at(picture.sights, spot)?.landmark == building.landmark
+        taps += 1
+        if buildings.count(it => it.is_at(spot)) > 1 { overlaps += 1 }
+      }
+    }
+  })
+
+  expect taps > 500 and overlaps > 0
+}
+
+test "a tap that's well clear of every landmark notes nothing" {
+  set_time_limit(120s)
+  var taps = 0
+  look_round(each(4, 22), (picture, buildings) => {
+    for spot in grid(picture.camera, 90) {
+      is_near = picture.sights.any(it => (it.top.mix(it.foot, 0.6) - spot).length() < 100.0)
+      if is_near or buildings.any(it => it.is_at(spot)) { continue }
+      expect sight_at(picture.sights, spot) is none
+      taps += 1
+    }
+  })
+
+  expect taps > 1000
 }
