@@ -2,7 +2,7 @@
 import ./scene/camera { Pixel }
 
 // These count from the middle of a ring.
-const ring_radius = 8.0
+pub const ring_radius = 8.0
 const name_gap = 13.0
 
 // It's plainest whose a name is when every other ring is this much further from it than its own.

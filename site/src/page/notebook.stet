@@ -8,7 +8,8 @@ import ../messages { CrossedOut }
 import ../numbers { floor, round }
 import ../salvage { read_shelf }
 import ../scene/camera { Pixel }
-import ../scene/sights { Sight, sight_at }
+import ../scene/picture { Picture }
+import ../scene/sights { Sight }
 import ./message_slips { offer_undo, tell }
 import ./preferences
 import ./ride
@@ -18,16 +19,19 @@ live line = ride.journey.number
 pub live current = @shelf.value.diaries.get(@line) else Diary()
 
 pub var is_open = false
-pub var in_view: List<Sight> = []
+
+// This is none while there's no room for the window.
+var last_picture: Picture? = none
+pub live in_view: List<Sight> = @last_picture?.sights else []
 
 pub fn toggle() { @is_open = not @is_open }
 
 // When she changes trains, the last line's landmarks mustn't be left for her to note.
-pub fn clear_view() { @in_view = [] }
+pub fn clear_view() { @last_picture = none }
 
 // Takes in a new picture's landmarks, and writes down any news of those that she has noted.
-pub fn observe(take seen: List<Sight>) {
-  @in_view = seen
+pub fn observe(take seen: Picture?) {
+  @last_picture = seen
   fresh = ride.keep_watch(@in_view.map(sight => sight.landmark.plot))
   for sight in @in_view.filter(it => fresh.has(it.landmark.plot)) { record_return(sight) }
   if ride.journey.train.is_at_station() { record_arrival() }
@@ -73,8 +77,10 @@ pub fn note(sight: Sight) {
   }
 }
 
-pub fn tap(spot: Pixel) {
-  if sight_at(@in_view, spot) is some(sight) { note(sight) }
+pub fn tap(spot: Pixel, beside: Sight? = none) {
+  if @last_picture is some(picture) and picture.sight_at(spot, beside: beside) is some(sight) {
+    note(sight)
+  }
 }
 
 pub fn note_nearest() {

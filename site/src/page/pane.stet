@@ -4,7 +4,7 @@ import extra/gestures { Motion }
 import ../gaze { Gaze }
 import ../numbers { length, round }
 import ../scene/camera { Pixel, pixel }
-import ../scene/sights { Sight }
+import ../scene/picture { Picture }
 import ./controls { SitBack }
 import ./follower
 import ./head
@@ -98,23 +98,18 @@ fn animate(canvas: HTMLCanvasElement) {
     if not is_fresh_look and painted_units == preferences.units { continue }
     painted = subject
     painted_units = preferences.units
-    sights = draw_frame(canvas, pen, screen)
+    picture = draw_frame(canvas, pen, screen)
 
     // Changing units only repaints the posts, and mustn't write anything in her diary.
-    if is_fresh_look { notebook.observe(sights) }
+    if is_fresh_look { notebook.observe(picture) }
   }
 }
 
-// Returns the landmarks that are in view.
-fn draw_frame(
-  canvas: HTMLCanvasElement,
-  pen: CanvasRenderingContext2D,
-  screen: Pixel,
-) -> List<Sight> {
+fn draw_frame(canvas: HTMLCanvasElement, pen: CanvasRenderingContext2D, screen: Pixel) -> Picture? {
   // With no room for the window there's nothing to see, but the train still calls at stations.
   if min(screen.x, screen.y) < 50.0 {
     pen.reset()
-    return []
+    return none
   }
 
   fit(canvas, pen, screen)
@@ -123,7 +118,7 @@ fn draw_frame(
   paint(pen, picture.shapes, screen)
   ride.adjust_detail(Clock.monotonic() - began)
   @drawn_size = screen
-  picture.sights
+  picture
 }
 
 fn fit(canvas: HTMLCanvasElement, pen: CanvasRenderingContext2D, screen: Pixel) {

@@ -29,3 +29,10 @@ test "at Ashstead, a click on the church's far end notes it" {
   click_at(tab, 965.0, 350.0)
   expect noted_names(tab) == ["St Giles’s, Ashstead"]
 }
+
+test "where no building shows, a click that's just off a ring still notes its landmark" {
+  set_time_limit(120s)
+  tab = open_at(at_chain(22, 1298.0), :left, is_paused: true)
+  click_at(tab, 911.0, 278.0)
+  expect noted_names(tab) == ["Thistleholme Castle"]
+}

@@ -32,7 +32,8 @@ pub fn tint_at(shapes: [Shape], camera: Camera, place: Point) -> Tint {
 
 pub fn ink_at(shapes: [Shape], camera: Camera, place: Point) -> Ink? {
   spot = camera.project(place) else panic("that place is behind the camera")
-  (:polygon(_, ink) | :facet(_, ink) | :surround(_, ink)) = try face_at(shapes, spot) else return none
+  (:polygon(_, ink) | :facet(_, ink) | :surround(_, ink)) =
+    try face_at(shapes, spot) else return none
   ink
 }
 
@@ -72,6 +73,10 @@ pub fn Portrait.is_at(self, spot: Pixel) -> Bool { @faces.any(face => is_inside(
 
 fn outline_of(shape: Shape) -> List<Pixel> {
   if shape is :polygon(outline, _) | :facet(outline, _) { outline } else { [] }
+}
+
+pub fn middle_of(face: [Pixel]) -> Pixel {
+  pixel(face.sum(corner => corner.x), face.sum(corner => corner.y)) * (1.0 / F64(face.size))
 }
 
 // Pixels all over the picture, some way apart.

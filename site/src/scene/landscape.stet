@@ -116,7 +116,9 @@ fn Landscape.draw_land(
 
   outline = sketch.camera.outline(corners)
   @skyline.raise(outline, sketch.distance)
+  sketch.role = :ground
   sketch.add(:facet(outline, shaded))
+  sketch.role = :scenery
   if is_mirrored { sketch.reflect(corners, shaded) }
 }
 

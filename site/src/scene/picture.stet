@@ -12,8 +12,8 @@ import ./landscape { draw_landscape }
 import ./shapes { Shape }
 import ./posts { draw_milepost, draw_telegraph }
 import ./rolling_stock { draw_coaches, draw_train }
-import ./sights { Sight, draw_landmark }
-import ./sketch { Sketch, far_to_near }
+import ./sights { Sight, draw_landmark, sight_near }
+import ./sketch { Layer, Role, Sketch, far_to_near, sort_far_to_near }
 import ./sky
 import ./stations { draw_station, draw_underground_station }
 import ./terrain { Terrain }
@@ -21,8 +21,44 @@ import ./track { draw_line }
 import ./tunnels
 import ./water
 
-// The shapes are in the order that they're painted.
-pub data Picture { camera: Camera, shapes: List<Shape>, sights: List<Sight> }
+// The shapes are in the order that they're painted, and each has its role. Of the landmarks that
+// are `drawn`, the `sights` are those that count as in view, and have rings.
+pub type Picture {
+  pub readonly camera: Camera,
+  pub readonly shapes: List<Shape> = [],
+  roles: List<Role> = [],
+  drawn: List<Sight> = [],
+  pub readonly sights: List<Sight> = [],
+}
+
+fn Picture.add(edit self, take shapes: List<Shape>, role: Role) {
+  @roles.grow_by(shapes.size, role)
+  @shapes.append(shapes)
+}
+
+fn Picture.add_layers(edit self, take layers: List<Layer>) {
+  sort_far_to_near(edit layers)
+  for layer in take layers {
+    @roles.push(layer.role)
+    @shapes.push(take layer.shape)
+  }
+}
+
+// The landmark that a tap is meant for. That's the building that shows at the spot, or else the one
+// whose ring it's `beside`, or else one that it only just misses.
+pub fn Picture.sight_at(self, spot: Pixel, beside: Sight? = none) -> Sight? {
+  if @role_at(spot) is :landmark(plot) { return @drawn.first_where(it => it.landmark.plot == plot) }
+  if beside is none { sight_near(@sights, spot) } else { beside }
+}
+
+// What's in front at a pixel, if she looks through the scenery.
+fn Picture.role_at(self, spot: Pixel) -> Role {
+  for i, role in reverse @roles {
+    if role != :scenery and @shapes[i].covers(spot) { return role }
+  }
+
+  :scenery
+}
 
 // What's kept from one picture to the next, since it's slow to work out.
 pub type Scenery { terrain: Terrain, settlements: Settlements, detail: F64 = full_detail }
@@ -44,7 +80,9 @@ pub fn Scenery.compose(
   }
 
   // Nothing can be noted, or reappear, while she's underground.
-  claim if journey.route.work_at(journey.train.chain) == :tunnel { result.sights.is_empty() }
+  claim if journey.route.work_at(journey.train.chain) == :tunnel {
+    result.sights.is_empty() and result.drawn.is_empty()
+  }
 
   chain = journey.train.chain
   camera = gaze.outdoors(screen, journey.place(), journey.route.direction_at(chain))
@@ -55,22 +93,23 @@ pub fn Scenery.compose(
   var picture = if sees_daylight {
     @open_country(journey, camera, units)
   } else {
-    Picture { camera, shapes: [], sights: [] }
+    Picture { camera }
   }
 
   if is_underground {
-    picture.shapes.append(tunnels.inside(journey.route, chain, camera))
+    picture.add(tunnels.inside(journey.route, chain, camera), :ground)
     var sketch = Sketch { camera, daylight: Daylight(0.0) }
     draw_mileposts(edit sketch, journey, units, are_underground: true)
     for stop in journey.route.stops { draw_underground_station(edit sketch, journey.route, stop) }
     draw_coaches(edit sketch, journey.route, chain, are_underground: true)
-    picture.shapes.append(far_to_near(take sketch.layers))
+    picture.add_layers(take sketch.layers)
+    picture.drawn.clear()
     picture.sights.clear()
   }
 
   darkness = if is_underground { 1.0 } else { Daylight(journey.hours).darkness }
   compartment = Compartment(gaze, screen, darkness)
-  picture.shapes.append(compartment.shapes())
+  picture.add(compartment.shapes(), :train)
   picture.sights.retain(sight => compartment.is_window_at(sight.top.mix(sight.foot, 0.5)))
   picture
 }
@@ -82,25 +121,26 @@ fn Scenery.open_country(edit self, journey: Journey, camera: Camera, units: Unit
   landmarks = journey.atlas.landmarks()
   @settlements.center_on(journey.route, landmarks, camera.eye)
   @settlements.draw(edit sketch, @terrain, landscape.skyline)
-  var sights = landmarks.filter_map(landmark => {
-    draw_landmark(edit sketch, landmark, @terrain, landscape.skyline, journey.hours)
-  })
-
+  drawn = landmarks.filter_map(it => draw_landmark(edit sketch, it, @terrain, journey.hours))
+  var sights = drawn.filter(sight => sight.clears_ground(camera, landscape.skyline))
   draw_line(edit sketch, journey.route)
 
   // When she leans out, the train hides what's on the other side of the line.
   before_train = sketch.layers.size
+  sketch.role = :train
   draw_train(edit sketch, journey.route, journey.train.chain)
+  sketch.role = :scenery
   sights.retain(sight => not sketch.layers[before_train..].any(layer => layer.blocks(sight.top)))
 
   draw_telegraph(edit sketch, journey.route, journey.chain())
   draw_mileposts(edit sketch, journey, units, are_underground: false)
   for stop in journey.route.stops { draw_station(edit sketch, journey.route, stop) }
 
-  var shapes = sky.sky(camera, daylight, journey.hours)
-  shapes.append(water.mirror(camera, daylight, far_to_near(take sketch.reflections)))
-  shapes.append(far_to_near(take sketch.layers))
-  Picture { camera, shapes, sights }
+  var picture = Picture { camera, drawn, sights }
+  picture.add(sky.sky(camera, daylight, journey.hours), :scenery)
+  picture.add(water.mirror(camera, daylight, far_to_near(take sketch.reflections)), :scenery)
+  picture.add_layers(take sketch.layers)
+  picture
 }
 
 // Draws the posts that are in a tunnel with the passenger, or else all the others.

@@ -1,10 +1,9 @@
 import ../gaze { Side, widest_turn }
-import ../helpers { is_deep_in, ridden_until }
+import ../helpers { at_chain, is_deep_in, ridden_until }
 import ../numbers { point }
 import ./camera { pixel }
-import ./inspection { Portrait, grid, portraits, tint_at }
+import ./inspection { Portrait, grid, middle_of, portraits, tint_at }
 import ./lineside { frame_at }
-import ./sights { sight_at }
 
 const screen = pixel(1200.0, 700.0)
 
@@ -242,10 +241,10 @@ test "a tap on any part of a building that shows notes it, whatever is behind it
   look_round(each(4, 22), (picture, buildings) => {
     spots = grid(picture.camera, 20)
     for building in buildings {
-      middles = building.faces.map(face => face[0].mix(face[face.size / 2], 0.4))
+      middles = building.faces.map(middle_of)
       for spot in spots.filter(it => building.is_at(it)) + middles {
         if not building.shows_at(picture, spot) { continue }
-        expect sight_at(picture.sights, spot)?.landmark == building.landmark
+        expect picture.sight_at(spot)?.landmark == building.landmark
         taps += 1
         if buildings.count(it => it.is_at(spot)) > 1 { overlaps += 1 }
       }
@@ -262,10 +261,18 @@ test "a tap that's well clear of every landmark notes nothing" {
     for spot in grid(picture.camera, 90) {
       is_near = picture.sights.any(it => (it.top.mix(it.foot, 0.6) - spot).length() < 100.0)
       if is_near or buildings.any(it => it.is_at(spot)) { continue }
-      expect sight_at(picture.sights, spot) is none
+      expect picture.sight_at(spot) is none
       taps += 1
     }
   })
 
   expect taps > 1000
+}
+
+test "a tap on the compartment's wall doesn't note the church that's behind it" {
+  (journey, spot) = (at_chain(4, 432.7), pixel(500.0, 20.0))
+  var scenery = Scenery()
+  picture = scenery.compose(journey, Gaze { side: :left }, screen, :miles)
+  expect portraits(journey, scenery.terrain, picture.camera).any(it => it.is_at(spot))
+  expect picture.sight_at(spot) is none
 }

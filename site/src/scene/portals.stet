@@ -38,6 +38,7 @@ pub fn draw_portal(edit sketch: Sketch, span: Span, way: F64) {
     clarity: ease(farthest_joints, 120.0, distance),
   }
 
+  sketch.role = :portal
   portal.draw_wall(edit sketch)
   sketch.face(bore(frame, 0.0), soot)
 
@@ -51,6 +52,7 @@ pub fn draw_portal(edit sketch: Sketch, span: Span, way: F64) {
   far_side = if offside > 0.0 { -1.0 } else { 1.0 }
   for side in [far_side, -far_side] { portal.draw_pier(edit sketch, side) }
   block(edit sketch, frame.moved(0.5, 0.0, cornice_level), bulk(0.5, 21.0, course_height), dressing)
+  sketch.role = :scenery
 }
 
 // `clarity` is 1 where the stones show plainly, and fades to 0 with distance.

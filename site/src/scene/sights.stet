@@ -1,7 +1,7 @@
 // Draws the landmarks, and works out which of them can be seen.
 import ../land/landmarks { Kind, Landmark }
 import ../numbers { point, round }
-import ./camera { Pixel }
+import ./camera { Camera, Pixel }
 import ./monuments { draw_monument, stature }
 import ./sketch { Sketch }
 import ./skyline { Skyline }
@@ -14,12 +14,15 @@ pub table farthest_drawn(kind: Kind) -> F64 {
   else  => 8500.0
 }
 
+// A landmark that's more pixels high than this is no easier to tap from beside it.
+const small_height = 100.0
+
 // A landmark that's in the picture. `distance` is in meters.
 pub data Sight { landmark: Landmark, foot: Pixel, top: Pixel, distance: F64 }
 
-// The landmark that a tap is meant for. A finger may miss a small one by a little.
-pub fn sight_at(in_view: [Sight], spot: Pixel) -> Sight? {
-  near = in_view.filter(sight => sight.miss(spot) <= 26.0 + 0.7 * (sight.foot.y - sight.top.y))
+// The landmark that's meant by a tap on no building. A finger may miss a small one by a little.
+pub fn sight_near(in_view: [Sight], spot: Pixel) -> Sight? {
+  near = in_view.filter(it => it.miss(spot) <= 26.0 + 0.7 * min(it.foot.y - it.top.y, small_height))
   near.min_by(sight => round(sight.miss(spot)))
 }
 
@@ -29,7 +32,6 @@ pub fn draw_landmark(
   edit sketch: Sketch,
   landmark: Landmark,
   terrain: Terrain,
-  skyline: Skyline,
   hours: F64,
 ) -> Sight? {
   (x, y) = (F64(landmark.x), F64(landmark.y))
@@ -41,16 +43,20 @@ pub fn draw_landmark(
   origin = point(x, y, max(0.0, try terrain.height_at(x, y)))
   frame = Frame { origin, along: point(1.0, 0.0, 0.0), scale: 1.0 + distance / 2200.0 }
   sketch.haziness = 0.45
+  sketch.role = :landmark(landmark.plot)
   draw_monument(edit sketch, landmark.kind, frame, hours)
+  sketch.role = :scenery
   sketch.haziness = 1.0
 
   foot = try sketch.camera.project(origin)
   top = try sketch.camera.project(frame.at(0.0, 0.0, stature(landmark.kind)))
-  is_in_picture =
-    0.0 <= top.x <= sketch.camera.width and top.y <= sketch.camera.height and foot.y >= 0.0
+  Sight { landmark, foot, top, distance }
+}
+
+pub fn Sight.clears_ground(self, camera: Camera, skyline: Skyline) -> Bool {
+  is_in_picture = 0.0 <= @top.x <= camera.width and @top.y <= camera.height and @foot.y >= 0.0
 
   // A building counts once its upper third shows. A peak's own shoulders don't hide it.
-  own_ground = if landmark.kind == :peak { 500.0 } else { 0.0 }
-  if not is_in_picture or skyline.hides(top.mix(foot, 0.33), distance - own_ground) { return none }
-  Sight { landmark, foot, top, distance }
+  own_ground = if @landmark.kind == :peak { 500.0 } else { 0.0 }
+  is_in_picture and not skyline.hides(@top.mix(@foot, 0.33), @distance - own_ground)
 }

@@ -53,7 +53,7 @@ test "a tap between two landmarks goes to the nearer" {
     distance: 4000.0,
   })
 
-  taps = [110.0, 120.0, 200.0].map(x => sight_at(sights, pixel(x, 305.0)))
+  taps = [110.0, 120.0, 200.0].map(x => sight_near(sights, pixel(x, 305.0)))
   expect taps == [some(sights[0]), some(sights[1]), none]
 }
 

@@ -1,5 +1,6 @@
 // A picture of the country while it's being made. Things are added in any order, each with its
 // distance, and are painted from the farthest to the nearest.
+import ../land/plots { Plot }
 import ../numbers { Point, floor, map_distance, point }
 import ./camera { Camera, Pixel, encloses }
 import ./color { Color, Ink, ink }
@@ -7,8 +8,11 @@ import ./daylight { Daylight }
 import ./detail { full_detail }
 import ./shapes { Shape }
 
+// What a shape is a part of. Scenery, such as a tree or a house, never counts as hiding a landmark.
+pub type Role = scenery | landmark(Plot) | ground | portal | train
+
 // Shapes are sorted by `depth`, which is in centimeters. Those of one depth keep their order.
-pub data Layer { depth: Int, shape: Shape }
+pub data Layer { depth: Int, shape: Shape, role: Role = :scenery }
 
 // Whether this is the face of a solid, and is over a pixel.
 pub fn Layer.blocks(self, spot: Pixel) -> Bool {
@@ -22,20 +26,23 @@ pub data Sketch {
   // How far away the thing that's being added is, in meters.
   distance: F64 = 0.0,
   haziness: F64 = 1.0,
+  role: Role = :scenery,
   layers: List<Layer> = [],
   reflections: List<Layer> = [],
 }
 
 pub fn Sketch.add(edit self, take shape: Shape) {
-  @layers.push(Layer { depth: floor(@distance * 100.0), shape })
+  @layers.push(Layer { depth: floor(@distance * 100.0), shape, role: @role })
 }
 
 pub fn Sketch.add_reflection(edit self, take shape: Shape) {
   @reflections.push(Layer { depth: floor(@distance * 100.0), shape })
 }
 
+pub fn sort_far_to_near(edit layers: List<Layer>) { layers.sort_by(layer => -layer.depth) }
+
 pub fn far_to_near(take layers: List<Layer>) -> List<Shape> {
-  layers.sort_by(layer => -layer.depth)
+  sort_far_to_near(edit layers)
   var shapes = List<Shape>()
   for layer in take layers { shapes.push(take layer.shape) }
   shapes
