@@ -1,0 +1,80 @@
+// Drags and pinches, wherever in the view they start.
+import test_tabs { BrowserTab, css, open_blank_tab, wait }
+import ../helpers { click_at, noted_names, open_paused, start }
+
+with test_tabs
+
+const castle = "Penfield Castle"
+const view_area = css(".pane")
+
+// A phone at the start of line 22, on which she's following the castle.
+fn follow_on_phone() -> BrowserTab {
+  tab = open_blank_tab()
+  tab.add_touch_screen()
+  tab.resize(390, 800)
+  tab.set_reduced_motion(true)
+  start(tab).press("n")
+  tab.press("f")
+  wait(1s)
+  tab
+}
+
+// Puts two fingers down, and moves each the same way apart from the other.
+fn spread(tab: BrowserTab, one: Pixel, other: Pixel, apart: Pixel) {
+  screen = css(".carriage")
+  tab.finger_down(screen, one.x, one.y)
+  tab.finger_down(screen, other.x, other.y, finger: 2)
+  tab.finger_move(screen, one.x - apart.x, one.y - apart.y)
+  tab.finger_move(screen, other.x + apart.x, other.y + apart.y, finger: 2)
+  for finger in [1, 2] { tab.finger_up(finger: finger) }
+  wait(1s)
+}
+
+fn drag_left(tab: BrowserTab, from: Pixel) {
+  tab.point_at(view_area, from.x, from.y)
+  tab.pointer_down()
+  tab.point_at(view_area, from.x - 200.0, from.y)
+  tab.pointer_up()
+  wait(1s)
+}
+
+// Where the rings are tells how she holds her head, and how closely she's looking.
+fn rings_in(tab: BrowserTab) -> List<(Int, Int)> {
+  tab.bounding_boxes(css(".marker")).map(box => (round(box.x), round(box.y)))
+}
+
+test "a pinch from a ring or a name zooms as it does lower down, and she goes on following" {
+  set_time_limit(3m)
+  (one, other, apart) = each(
+    (pixel(195.0, 237.0), pixel(195.0, 317.0), pixel(0.0, 70.0)),
+    (pixel(165.0, 212.0), pixel(225.0, 212.0), pixel(30.0, 0.0)),
+  )
+  var outcomes = List<List<(Int, Int)>>()
+  tab = follow_on_phone()
+  (before, controls) = (rings_in(tab), tab.bounding_boxes(css(".bar button")))
+  for lower in [pixel(0.0, 0.0), pixel(0.0, if apart.y > 0.0 { 38.0 } else { 100.0 })] {
+    spread(tab, one + lower, other + lower, apart)
+    expect tab.texts(css(".plate p")) == ["Following {castle}"]
+      and not tab.is_visible(css(".diary"))
+    expect tab.bounding_boxes(css(".bar button")) == controls
+    outcomes.push(rings_in(tab))
+    for _ in 0..4 { tab.press("-") }
+    wait(1s)
+  }
+
+  expect outcomes[0] == outcomes[1] and outcomes[0] != before
+}
+
+test "a drag from a ring turns her head and notes nothing, and a click on the ring then does" {
+  set_time_limit(120s)
+  tab = open_paused()
+  drag_left(tab, pixel(669.0, 482.0))
+  turned = rings_in(tab)
+  tab.press("0")
+  wait(1s)
+  drag_left(tab, pixel(669.0, 282.0))
+  expect rings_in(tab) == turned and noted_names(tab) == []
+  ring = tab.bounding_box(css(".marker[aria-label='Castle, 1.1 miles away']"))
+  click_at(tab, ring.x + 16.0, ring.y + 20.0)
+  expect noted_names(tab) == [castle]
+}
