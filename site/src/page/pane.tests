@@ -1,10 +1,11 @@
 // Drags and pinches, wherever in the view they start.
 import test_tabs { BrowserTab, css, open_blank_tab, wait }
-import ../helpers { click_at, noted_names, open_paused, start }
+import ../helpers { click_at, is_inside, noted_names, open_paused, start }
 
 with test_tabs
 
 const castle = "Penfield Castle"
+const screen = css(".carriage")
 const view_area = css(".pane")
 
 // A phone at the start of line 22, on which she's following the castle.
@@ -21,7 +22,6 @@ fn follow_on_phone() -> BrowserTab {
 
 // Puts two fingers down, and moves each the same way apart from the other.
 fn spread(tab: BrowserTab, one: Pixel, other: Pixel, apart: Pixel) {
-  screen = css(".carriage")
   tab.finger_down(screen, one.x, one.y)
   tab.finger_down(screen, other.x, other.y, finger: 2)
   tab.finger_move(screen, one.x - apart.x, one.y - apart.y)
@@ -76,5 +76,82 @@ test "a drag from a ring turns her head and notes nothing, and a click on the ri
   expect rings_in(tab) == turned and noted_names(tab) == []
   ring = tab.bounding_box(css(".marker[aria-label='Castle, 1.1 miles away']"))
   click_at(tab, ring.x + 16.0, ring.y + 20.0)
+  expect noted_names(tab) == [castle]
+}
+
+// She follows the castle from afresh, with a notice and the Sit back button both showing.
+fn settle(tab: BrowserTab) {
+  for key in ["0", "f", "n"] {
+    tab.press(key)
+    wait(1s)
+  }
+}
+
+// How a gesture leaves her head, the plate, the diary and the notice.
+fn outcome(tab: BrowserTab, gesture: Str, from: Pixel) -> (List<(Int, Int)>, List<Text>) {
+  settle(tab)
+  inward = pixel(0.0, if from.y < 300.0 { 1.0 } else { -1.0 })
+  if gesture == "pinch" {
+    // The second finger is the one that moves, so that neither leaves the screen.
+    tab.finger_down(screen, from.x, from.y)
+    tab.finger_down(screen, from.x, from.y + 80.0 * inward.y, finger: 2)
+    tab.finger_move(screen, from.x, from.y + 200.0 * inward.y, finger: 2)
+    for finger in [1, 2] { tab.finger_up(finger: finger) }
+  } else if gesture == "swipe" {
+    tab.finger_down(screen, from.x, from.y)
+    tab.finger_move(screen, from.x - 13.0, from.y)
+    tab.finger_up()
+  } else {
+    tab.point_at(screen, from.x, from.y)
+    tab.pointer_down()
+    tab.point_at(screen, from.x - 13.0, from.y)
+    tab.pointer_up()
+  }
+
+  wait(1s)
+  (rings_in(tab), tab.texts(css(".plate p, .diary h3, .count, .notice span")))
+}
+
+// The swipe and the drag are short, so that they end on what they began on, as a click does.
+test "a pinch, a swipe or a drag does the same from anything that lies over the view" {
+  set_time_limit(4m)
+  gesture = each("pinch", "swipe", "drag")
+  tab = follow_on_phone()
+  for _ in 0..2 { settle(tab) }
+  (pane, before) = (tab.bounding_box(view_area), rings_in(tab))
+  boxes =
+    tab.bounding_boxes(css(".carriage :is(button, span, h1, p)")).filter(it => is_inside(it, pane))
+  expected = outcome(tab, gesture, pixel(300.0, 400.0))
+  expect boxes.size >= 5 and expected.0 != before
+  for box in boxes {
+    from = pixel((box.x + box.width / 2.0).round(), (box.y + box.height / 2.0).round())
+    expect outcome(tab, gesture, from) == expected
+  }
+}
+
+test "a tap or a click still works a ring, a name and each button that lies over the view" {
+  set_time_limit(3m)
+  is_by_finger = each(true, false)
+  tab = follow_on_phone()
+  for (target, shows) in [
+    ("Dismiss", ".notice .toast"), ("Sit back", ".plate"), (css(".marker.noted span"), ".diary"),
+    (css(".marker.noted"), ".diary"),
+  ] {
+    before = tab.is_visible(css(shows))
+    if is_by_finger { tab.tap(target) } else { tab.click(target) }
+    wait(1s)
+    expect tab.is_visible(css(shows)) != before
+    if shows == ".diary" {
+      tab.press("d")
+      wait(1s)
+    }
+  }
+}
+
+test "the keyboard notes a ring's landmark, even just after a drag from it" {
+  set_time_limit(120s)
+  tab = open_paused()
+  drag_left(tab, pixel(669.0, 282.0))
+  tab.press_in(css(".marker[aria-label='Castle, 1.1 miles away']"), each("enter", "space"))
   expect noted_names(tab) == [castle]
 }
