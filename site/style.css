@@ -26,18 +26,17 @@
 
 /* The window */
 
-.pane { grid-area: pane; position: relative; overflow: clip; user-select: none }
-
-.pane canvas {
-  position: absolute;
-  inset: 0;
-  width: 100%;
-  height: 100%;
+.pane {
+  grid-area: pane;
+  position: relative;
+  overflow: clip;
   cursor: grab;
   touch-action: none;
+  user-select: none;
 }
 
-.pane canvas:active { cursor: grabbing }
+.pane:active { cursor: grabbing }
+.pane canvas { position: absolute; inset: 0; width: 100%; height: 100% }
 
 /* This is made afresh at each change of seat, so the new view fades in. */
 .blink {

@@ -4,7 +4,7 @@ import ./page/diary_pages { DiaryButton, DiaryPages }
 import ./page/guide { GuideButton }
 import ./page/keys
 import ./page/line_ahead { LineAhead }
-import ./page/message_slips { NoticeSlip, OfferSlips }
+import ./page/message_slips { OfferSlips }
 import ./page/notebook
 import ./page/pane { Pane }
 import ./page/plate { Plate }
@@ -12,7 +12,6 @@ import ./page/plate { Plate }
 view Page() {
   <main class="carriage dark" on.keydown={keys.press(event)}>
     <Pane/>
-    <NoticeSlip/>
     <div class="lap">
       <Plate/>
       if notebook.is_open { <DiaryPages/> }

@@ -17,7 +17,8 @@
 /* A notice takes the title's place, in the 36 pixels that markers.stet keeps free. Its sizes are in
    pixels too, so that it can't outgrow them. */
 .notice {
-  grid-area: pane;
+  position: absolute;
+  inset: 0 0 auto;
   z-index: 1;
   container-type: inline-size;
   display: flex;

@@ -9,6 +9,7 @@ import ./controls { SitBack }
 import ./follower
 import ./head
 import ./markers { Markers }
+import ./message_slips { NoticeSlip }
 import ./notebook
 import ./painter { paint }
 import ./preferences
@@ -32,32 +33,52 @@ data Subject { line: Int, hours: F64, gaze: Gaze, screen: Pixel }
 
 var pointers = gestures.Pointers.new()
 var slip_left = 0.0
+var began_on_canvas = false
+var was_tap = true
 var drawn_size = pixel(0.0, 0.0)
 
+// A drag or a pinch may start on anything in the window, so all that lies over the view is in here.
 pub view Pane() {
   <div
     class="pane"
+    on.mount={drop_stray_clicks(element)}
     on.wheel.prevent={head.magnify(gestures.wheel(event, always_zooms: true).scale)}
+    on.pointerdown={if event.button == 0 { press(event) }}
+    on.pointermove={if @pointers.move(event) is some(motion) { drag(motion, event) }}
+    on.pointerup={lift(event)}
+    on.pointercancel={@pointers.cancel(event)}
   >
     <canvas
       role="img"
       aria-label="The view from the {head.wanted.side.name} window"
       on.mount={await animate(element)}
-      on.pointerdown={if event.button == 0 { press(event) }}
-      on.pointermove={if @pointers.move(event) is some(motion) { drag(motion, event) }}
-      on.pointerup={if @pointers.lift(event) { notebook.tap(pixel(event.x, event.y)) }}
-      on.pointercancel={@pointers.cancel(event)}
     ></canvas>
     <Markers screen={@drawn_size}/>
     <div class="blink" key={head.wanted.side.name}></div>
     <h1>"The Window Seat"</h1>
     <SitBack/>
+    <NoticeSlip/>
   </div>
 }
 
 fn press(event: PointerEvent) {
   @pointers.press(event)
   @slip_left = 0.0
+  @began_on_canvas = browser.event_of(event.handle)?.target?.as<HTMLCanvasElement>() is not none
+}
+
+// A tap on a ring or a button is left to its own click.
+fn lift(event: PointerEvent) {
+  @was_tap = @pointers.lift(event)
+  if @was_tap and @began_on_canvas { notebook.tap(pixel(event.x, event.y)) }
+}
+
+// The browser clicks a button after a short drag on it too. A key's click has no `detail`.
+fn drop_stray_clicks(pane: HTMLElement) {
+  pane.on_click(
+    click => if click.detail > 0 and not @was_tap { click.stop_propagation() },
+    capture: true,
+  )
 }
 
 fn drag(motion: Motion, event: PointerEvent) {

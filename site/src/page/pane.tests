@@ -155,3 +155,41 @@ test "the keyboard notes a ring's landmark, even just after a drag from it" {
   tab.press_in(css(".marker[aria-label='Castle, 1.1 miles away']"), each("enter", "space"))
   expect noted_names(tab) == [castle]
 }
+
+test "a drag goes on after its ring has left the view, and lets go outside the window" {
+  set_time_limit(120s)
+  is_by_finger = each(true, false)
+  var outcomes = List<List<(Int, Int)>>()
+  tab = open_paused()
+  for x in [669.0, 769.0] {
+    if is_by_finger {
+      tab.finger_down(screen, x, 282.0)
+    } else {
+      tab.point_at(screen, x, 282.0)
+      tab.pointer_down()
+    }
+
+    for left in [650.0, 170.0] {
+      if is_by_finger {
+        tab.finger_move(screen, x - left, 780.0)
+      } else {
+        tab.point_at(screen, x - left, 780.0)
+      }
+
+      wait(1s)
+      if left == 650.0 {
+        expect tab.count(css(".marker[aria-label='Castle, 1.1 miles away']")) == 0
+      }
+    }
+
+    if is_by_finger { tab.finger_up() } else { tab.pointer_up() }
+    tab.point_at(screen, 300.0, 300.0)
+    for _ in 0..4 { tab.press("down") }
+    wait(1s)
+    outcomes.push(rings_in(tab))
+    tab.press("0")
+    wait(1s)
+  }
+
+  expect outcomes[0] == outcomes[1] and not outcomes[0].is_empty()
+}
