@@ -429,3 +429,23 @@ test "following on one line doesn't move her on another, or write in its diary" 
   press(tab, "s")
   expect diary_of(tab).size == 2
 }
+
+test "looking back at a portal, the castle behind it isn't seen again, and is hidden if followed" {
+  set_time_limit(4m)
+  crowbury = "Crowbury Castle"
+  tab = open_paused()
+  for _ in 0..10 { tab.press("right") }
+  wait(1s)
+  press(tab, "n")
+  expect tab.count(ring_of(crowbury)) == 1
+  press(tab, "0")
+  hurry_to(tab, 880)
+  for _ in 0..10 { tab.press("left") }
+  wait(1s)
+  expect tab.count(ring_of(crowbury)) == 0 and not tab.has_text(css(".notice"), crowbury)
+  expect not diary_of(tab).any(line => line.starts_with("Mile 11.0"))
+  press(tab, "f")
+  expect tab.is_visible("There’s nothing noted in sight.")
+  follow_from_diary(tab, crowbury)
+  expect plate_of(tab) == "Following {crowbury} hidden"
+}
