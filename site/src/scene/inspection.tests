@@ -2,14 +2,17 @@
 import ../journey { Journey }
 import ../land/landmarks { Landmark }
 import ../numbers { Point, floor, map_distance, point }
+import ../railway/route { Route }
 import ./camera { Camera, Pixel, pixel }
 import ./color { Ink }
 import ./daylight { Daylight }
 import ./monuments { draw_monument }
 import ./picture { Picture }
+import ./portals { draw_portal }
 import ./shapes { Shape }
 import ./sketch { Sketch }
 import ./solids { Frame }
+import ./span { Span }
 import ./terrain { Terrain }
 
 // An empty sketch at noon, from any spot and toward any other.
@@ -70,6 +73,21 @@ pub fn Portrait.shows_at(self, picture: Picture, spot: Pixel) -> Bool {
 
 // Whether it would be at a pixel if nothing were in front of it.
 pub fn Portrait.is_at(self, spot: Pixel) -> Bool { @faces.any(face => is_inside(face, spot)) }
+
+// The faces of the portals that are nearer than some meters, as they are when drawn by themselves.
+pub fn portal_faces(route: Route, camera: Camera, within: F64) -> List<Shape> {
+  var sketch = Sketch { camera, daylight: Daylight(12.0) }
+  for peg in route.line.pegs[1..route.line.pegs.size - 1] {
+    distance = map_distance(route.place_at(F64(peg.chain)), camera.eye)
+    if peg.work() != :tunnel or distance > within { continue }
+    for way in [-1.0, 1.0] {
+      if route.work_at(F64(peg.chain) + way) == :tunnel { continue }
+      draw_portal(edit sketch, Span(route, peg.chain), way)
+    }
+  }
+
+  sketch.layers.map(layer => layer.shape)
+}
 
 fn outline_of(shape: Shape) -> List<Pixel> {
   if shape is :polygon(outline, _) | :facet(outline, _) { outline } else { [] }

@@ -2,7 +2,7 @@ import ../gaze { Side, widest_turn }
 import ../helpers { at_chain, is_deep_in, ridden_until }
 import ../numbers { point }
 import ./camera { pixel }
-import ./inspection { Portrait, grid, middle_of, portraits, tint_at }
+import ./inspection { Portrait, face_at, grid, middle_of, portal_faces, portraits, tint_at }
 import ./lineside { frame_at }
 
 const screen = pixel(1200.0, 700.0)
@@ -275,4 +275,46 @@ test "a tap on the compartment's wall doesn't note the church that's behind it" 
   picture = scenery.compose(journey, Gaze { side: :left }, screen, :miles)
   expect portraits(journey, scenery.terrain, picture.camera).any(it => it.is_at(spot))
   expect picture.sight_at(spot) is none
+}
+
+// Rides past a line's next few portals, and looks toward each from either window as she passes.
+fn look_at_portals(number: Int, inspect: fn(Journey, Picture, [Portrait])) {
+  var journey = Journey(number), scenery = Scenery(), looks = 0
+  while looks < 120 {
+    journey.advance(0.7)
+    for way in [-1.0, 1.0] {
+      is_near =
+        [1.0, 3.0, 5.0].any(it => journey.route.work_at(journey.train.chain + way * it) == :tunnel)
+      if journey.is_underground() or not is_near { continue }
+      for (side, right) in [(Side.left, way), (Side.right, -way)] {
+        gaze = Gaze { side, turn: right * widest_turn, tilt: 0.1 }
+        picture = scenery.compose(journey, gaze, screen, :miles)
+        inspect(journey, picture, portraits(journey, scenery.terrain, picture.camera))
+        looks += 1
+      }
+    }
+  }
+}
+
+test "ahead or behind, no landmark has a ring while all of it is behind a portal" {
+  set_time_limit(120s)
+  var rings = 0, hidden = 0
+  for number in [2, 5, 9, 13, 22] {
+    look_at_portals(number, (journey, picture, buildings) => {
+      wall = portal_faces(journey.route, picture.camera, 200.0)
+      for building in buildings {
+        sight = picture.sights.first_where(it => it.landmark == building.landmark)
+        var spots = building.faces.flat_map(face => face)
+        if building.landmark.kind == :peak and sight is some(peak) { spots.push(peak.top) }
+        if spots.is_empty() or spots.any(spot => face_at(wall, spot) is none) {
+          if sight is not none { rings += 1 }
+        } else {
+          expect sight is none
+          hidden += 1
+        }
+      }
+    })
+  }
+
+  expect rings > 20 and hidden > 100
 }
