@@ -9,6 +9,7 @@ import ./daylight { Daylight }
 import ./detail { adjusted, full_detail }
 import ./houses { Settlements }
 import ./landscape { draw_landscape }
+import ./outlook { Outlook }
 import ./shapes { Shape }
 import ./posts { draw_milepost, draw_telegraph }
 import ./rolling_stock { draw_coaches, draw_train }
@@ -121,16 +122,19 @@ fn Scenery.open_country(edit self, journey: Journey, camera: Camera, units: Unit
   landmarks = journey.atlas.landmarks()
   @settlements.center_on(journey.route, landmarks, camera.eye)
   @settlements.draw(edit sketch, @terrain, landscape.skyline)
+  before_landmarks = sketch.layers.size
   drawn = landmarks.filter_map(it => draw_landmark(edit sketch, it, @terrain, journey.hours))
-  var sights = drawn.filter(sight => sight.clears_ground(camera, landscape.skyline))
   draw_line(edit sketch, journey.route)
-
-  // When she leans out, the train hides what's on the other side of the line.
-  before_train = sketch.layers.size
   sketch.role = :train
   draw_train(edit sketch, journey.route, journey.train.chain)
   sketch.role = :scenery
-  sights.retain(sight => not sketch.layers[before_train..].any(layer => layer.blocks(sight.top)))
+  outlook = Outlook {
+    camera,
+    skyline: landscape.skyline,
+    layers: sketch.layers[before_landmarks..],
+  }
+
+  sights = drawn.filter(sight => outlook.has_in_view(sight))
 
   draw_telegraph(edit sketch, journey.route, journey.chain())
   draw_mileposts(edit sketch, journey, units, are_underground: false)

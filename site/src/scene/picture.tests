@@ -318,3 +318,24 @@ test "ahead or behind, no landmark has a ring while all of it is behind a portal
 
   expect rings > 20 and hidden > 100
 }
+
+test "as a portal falls behind, a castle has its ring once any of it shows over the top" {
+  set_time_limit(120s)
+  var journey = at_chain(22, 890.0), scenery = Scenery(), peeps = 0
+  while journey.chain() < 905 {
+    picture = scenery.compose(journey, Gaze { side: :left, turn: -widest_turn }, screen, :miles)
+    castle = portraits(journey, scenery.terrain, picture.camera)
+        .first_where(it => it.landmark.name == "Crowbury Castle")
+      else panic("it's out of range")
+    sight = picture.sights.first_where(it => it.landmark == castle.landmark)
+    if castle.faces.any(face => castle.shows_at(picture, middle_of(face))) {
+      expect sight is not none
+    }
+
+    wall = portal_faces(journey.route, picture.camera, 600.0)
+    if sight is some(it) and face_at(wall, it.top.mix(it.foot, 0.33)) is not none { peeps += 1 }
+    journey.advance(0.2)
+  }
+
+  expect peeps > 0
+}

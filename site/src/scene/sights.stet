@@ -1,10 +1,9 @@
-// Draws the landmarks, and works out which of them can be seen.
+// Draws the landmarks, and says where each is in the picture.
 import ../land/landmarks { Kind, Landmark }
 import ../numbers { point, round }
-import ./camera { Camera, Pixel }
+import ./camera { Pixel }
 import ./monuments { draw_monument, stature }
 import ./sketch { Sketch }
-import ./skyline { Skyline }
 import ./solids { Frame }
 import ./terrain { Terrain }
 
@@ -51,12 +50,4 @@ pub fn draw_landmark(
   foot = try sketch.camera.project(origin)
   top = try sketch.camera.project(frame.at(0.0, 0.0, stature(landmark.kind)))
   Sight { landmark, foot, top, distance }
-}
-
-pub fn Sight.clears_ground(self, camera: Camera, skyline: Skyline) -> Bool {
-  is_in_picture = 0.0 <= @top.x <= camera.width and @top.y <= camera.height and @foot.y >= 0.0
-
-  // A building counts once its upper third shows. A peak's own shoulders don't hide it.
-  own_ground = if @landmark.kind == :peak { 500.0 } else { 0.0 }
-  is_in_picture and not skyline.hides(@top.mix(@foot, 0.33), @distance - own_ground)
 }

@@ -14,6 +14,8 @@ pub type Role = scenery | landmark(Plot) | ground | portal | train
 // Shapes are sorted by `depth`, which is in centimeters. Those of one depth keep their order.
 pub data Layer { depth: Int, shape: Shape, role: Role = :scenery }
 
+pub fn Layer.distance(self) -> F64 { F64(@depth) / 100.0 }
+
 // Whether this is the face of a solid, and is over a pixel.
 pub fn Layer.blocks(self, spot: Pixel) -> Bool {
   @shape is :facet(outline, _) and encloses(outline, spot)
