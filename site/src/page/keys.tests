@@ -10,10 +10,12 @@ fn type_with(tab: BrowserTab, held: [Str], key: Str) {
   tab.key_down(key)
   tab.key_up(key)
   for each in held { tab.key_up(each) }
-  wait(1s)
 }
 
-fn castle_offset(tab: BrowserTab) -> Int { round(off_center(tab, "Castle, 1.1 miles away")) }
+fn castle_offset(tab: BrowserTab) -> Int {
+  wait(1s)
+  round(off_center(tab, "Castle, 1.1 miles away"))
+}
 
 test "+ looks closer when it's typed with Shift, and is left to the browser with Ctrl" {
   set_time_limit(120s)
@@ -26,4 +28,26 @@ test "+ looks closer when it's typed with Shift, and is left to the browser with
   type_with(tab, ["ctrl"], "+")
   type_with(tab, ["ctrl", "shift"], "+")
   expect castle_offset(tab) == 29
+}
+
+// What a key does to her head and the pace, from a view that any of them would change.
+fn effect_of(tab: BrowserTab, held: [Str], key: Str) -> (Int, List<Text>) {
+  tab.press("0")
+  type_with(tab, [], "+")
+  type_with(tab, held, key)
+  pace = tab.texts(css(".controls [aria-pressed='true']"))
+  if tab.attribute("Pause", "aria-pressed") == "false" { tab.press("p") }
+  (castle_offset(tab), pace)
+}
+
+// Which signs and digits need Shift depends on the keyboard.
+test "every shortcut that's a sign or a digit does the same with Shift as without" {
+  set_time_limit(3m)
+  tab = open_paused()
+  typed = commands.map(it => if it.keys == "plus" { "+" } else { it.keys })
+  idle = effect_of(tab, [], "x")
+  for key in typed.filter(it => it.size == 1 and it[0] is not 'a'..='z') {
+    plain = effect_of(tab, [], key)
+    expect plain != idle and effect_of(tab, ["shift"], key) == plain
+  }
 }
