@@ -39,7 +39,9 @@ pub const commands: List<Command<Order>> = [
 var listener = shortcuts.Listener()
 
 pub fn press(event: KeyEvent) {
-  order = @listener.press(event, commands) else return
+  // Many keyboards need Shift for +, which the listener would take for another shortcut.
+  typed = KeyEvent { ..event, shift: event.shift and event.key != "+" }
+  order = @listener.press(typed, commands) else return
   match order {
     :look(right, up) => follower.look(right, up)
     :magnify(factor) => head.magnify(factor)
