@@ -1,6 +1,7 @@
 // Which landmark a tap on the view notes.
-import test_tabs
-import ../helpers { at_chain, click_at, noted_names, open_at }
+import test_tabs { BoundingBox }
+import ../gaze { Side }
+import ../helpers { at_chain, click_at, is_inside, noted_names, open_at, ring_of }
 
 with test_tabs
 
@@ -35,4 +36,19 @@ test "where no building shows, a click that's just off a ring still notes its la
   tab = open_at(at_chain(22, 1298.0), :left, is_paused: true)
   click_at(tab, 911.0, 278.0)
   expect noted_names(tab) == ["Thistleholme Castle"]
+}
+
+test "a building right beside the line has a ring in the window, and a click or N notes it" {
+  set_time_limit(3m)
+  (number, chain, side, x, y, name) = each(
+    (4, 432.7, Side.left, 500.0, 450.0, "St Bride’s, Sorrelbourne"),
+    (32, 1804.3, Side.right, 820.0, 200.0, "Alderbury Mill"),
+  )
+  tab = open_at(at_chain(number, chain), side, is_paused: true)
+  if each(true, false) { click_at(tab, x, y) } else { tab.press("n") }
+  expect tab.count(ring_of(name)) == 1
+
+  // This is clear of the frame and the curtains.
+  glass = BoundingBox { x: 96.0, y: 36.0, width: 1088.0, height: 650.0 }
+  expect is_inside(tab.bounding_box(ring_of(name)), glass) and noted_names(tab) == [name]
 }
