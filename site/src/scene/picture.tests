@@ -1,6 +1,6 @@
 import ../gaze { Side, widest_turn }
 import ../helpers { at_chain, is_deep_in, ridden_until }
-import ../numbers { point }
+import ../numbers { map_distance, point }
 import ./camera { pixel }
 import ./inspection { Portrait, face_at, grid, middle_of, portal_faces, portraits, tint_at }
 import ./lineside { frame_at }
@@ -338,4 +338,51 @@ test "as a portal falls behind, a castle has its ring once any of it shows over 
   }
 
   expect peeps > 0
+}
+
+// Rides past a landmark that's near the line, holding her head in many ways. These are churches and
+// mills by banks, cuttings and a tunnel, a stone circle, a lighthouse and a station's church.
+const close_passes = [
+  (4, 430), (22, 1293), (30, 885), (32, 1802), (33, 445), (39, 1513), (52, 524), (75, 934),
+]
+
+fn pass_close(number: Int, chain: Int, inspect: fn(Picture, Compartment, Portrait)) {
+  var journey = at_chain(number, F64(chain)), scenery = Scenery()
+  for step in 0..84 {
+    if step % 2 == 0 { journey.advance(0.15) }
+    if journey.is_underground() { continue }
+    (turn, tilt) = (F64(step % 7 - 3) * 0.48, F64(step % 3 - 1) * 0.2)
+    gaze = Gaze {
+      side: Side.all[step % 2],
+      turn,
+      tilt,
+      zoom: if step % 5 == 0 { 3.0 } else { 1.0 },
+    }
+
+    size = if step % 4 < 2 { screen } else { pixel(390.0, 570.0) }
+    picture = scenery.compose(journey, gaze, size, :miles)
+    for building in portraits(journey, scenery.terrain, picture.camera) {
+      if map_distance(building.landmark.foot(journey.route.country), picture.camera.eye) < 180.0 {
+        inspect(picture, Compartment(gaze, size, 0.0), building)
+      }
+    }
+  }
+}
+
+test "however close a building is, it has a ring while a good part of it shows in the window" {
+  set_time_limit(120s)
+  var rings = 0
+  for (number, chain) in close_passes {
+    pass_close(number, chain, (picture, compartment, building) => {
+      spots = grid(picture.camera, 50).filter(spot => {
+        building.is_at(spot) and compartment.is_window_at(spot) and building.shows_at(picture, spot)
+      })
+
+      if spots.size < 5 { return }
+      expect picture.sights.any(sight => sight.landmark == building.landmark)
+      rings += 1
+    })
+  }
+
+  expect rings > 60
 }
