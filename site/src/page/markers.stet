@@ -5,17 +5,11 @@ import ../labels { Area, Layout, area_at, ring_radius }
 import ../land/plots { Plot }
 import ../numbers { round }
 import ../scene/camera { Pixel, pixel }
-import ../scene/sights { Sight }
+import ../scene/sights { Sight, ring_height }
 import ../words { distance_in_words }
 import ./follower
 import ./notebook
 import ./preferences
-
-// A marker stays this many pixels below the top of the picture, however tall its landmark is.
-const headroom = 76.0
-
-// The middle of a ring is this many pixels above its marker's place.
-const ring_height = 20.0
 
 // No marker reaches into this many pixels at the top, and no name may. The title and the notices
 // are there.
@@ -47,8 +41,6 @@ task watch_hint {
 // The window is in the page's top left corner, so the two count pixels alike.
 fn area_of(rect: page.Rect) -> Area { area_at(rect.x, rect.y, pixel(rect.width, rect.height)) }
 
-fn ring_of(sight: Sight) -> Pixel { pixel(sight.top.x, max(sight.top.y, headroom) - ring_height) }
-
 fn measure(words: HTMLElement, plot: Plot) {
   ResizeObserver(_ => {
     box = words.get_bounding_client_rect()
@@ -62,7 +54,8 @@ fn measure(words: HTMLElement, plot: Plot) {
 fn place_names(screen: Pixel) -> Map<Plot, Area> {
   room = Area { left: 0.0, top: top_margin, right: screen.x, bottom: screen.y }
   controls: List<Area> = if @sit_back is some(button) { [button] } else { [] }
-  var layout = Layout(room, controls, notebook.in_view.map(ring_of)), placed = Map<Plot, Area>()
+  var layout = Layout(room, controls, notebook.in_view.map(sight => sight.ring))
+  var placed = Map<Plot, Area>()
   in_turn = notebook.in_view.sorted_by(sight => {
     plot = sight.landmark.plot
     (plot != follower.followed?.plot, not notebook.current.has(plot), round(sight.distance))
@@ -70,7 +63,7 @@ fn place_names(screen: Pixel) -> Map<Plot, Area> {
 
   for sight in in_turn {
     size = @sizes.get(sight.landmark.plot) else continue
-    if size.x > 0.0 and layout.place(ring_of(sight), size) is some(name) {
+    if size.x > 0.0 and layout.place(sight.ring, size) is some(name) {
       placed[sight.landmark.plot] = name
     }
   }
@@ -82,7 +75,7 @@ fn place_names(screen: Pixel) -> Map<Plot, Area> {
 fn has_room_for_hint(names: Map<Plot, Area>) -> Bool {
   area = @hint else return false
   area.top >= top_margin
-    and not notebook.in_view.any(sight => area.covers_ring(ring_of(sight)))
+    and not notebook.in_view.any(sight => area.covers_ring(sight.ring))
     and names.all((_, name) => area.is_apart_from(name))
     and (@sit_back.map(button => area.is_apart_from(button)) else true)
 }
@@ -107,7 +100,7 @@ fn choose(sight: Sight, click: PointerEvent) {
   spot = pixel(click.client_x, click.client_y)
   is_by_key = click.click_count == 0
   is_on_name = not click.target_is_self
-  if is_by_key or is_on_name or (spot - ring_of(sight)).length() <= ring_radius {
+  if is_by_key or is_on_name or (spot - sight.ring).length() <= ring_radius {
     notebook.note(sight)
   } else {
     notebook.tap(spot, beside: sight)
@@ -122,14 +115,13 @@ view Marker(sight: Sight, name: Area?) {
     "{sight.landmark.kind.label}, {distance_in_words(sight.distance, preferences.units)} away"
   }
 
-  live ring = ring_of(sight)
-  live offset = name.map(it => pixel(it.left, it.top) - @ring) else pixel(0.0, 0.0)
+  live offset = name.map(it => pixel(it.left, it.top) - sight.ring) else pixel(0.0, 0.0)
 
   <button
     class="marker plain"
     class.noted={@is_noted}
     aria-label={@words}
-    style.translate="{@ring.x}px {@ring.y + ring_height}px"
+    style.translate="{sight.ring.x}px {sight.ring.y + ring_height}px"
     on.click={choose(sight, event)}
   >
     <span

@@ -43,6 +43,17 @@ pub fn Camera.project(self, place: Point) -> Pixel? {
   if relative.y < nearest { none } else { @flatten(relative) }
 }
 
+// Where a place is in the picture. If it's behind the camera, that's far off to its own side.
+pub fn Camera.toward(self, place: Point) -> Pixel {
+  relative = @relative(place)
+  @flatten(Point { ..relative, y: max(relative.y, nearest) })
+}
+
+// The picture's own outline, counterclockwise.
+pub fn Camera.bounds(self) -> List<Pixel> {
+  [pixel(0.0, @height), pixel(@width, @height), pixel(@width, 0.0), pixel(0.0, 0.0)]
+}
+
 // Whether anything within `radius` of a place on the map might be in the picture.
 pub fn Camera.may_see(self, place: Point, radius: F64) -> Bool {
   relative = @relative(place)

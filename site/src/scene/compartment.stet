@@ -24,9 +24,17 @@ pub fn Compartment.new(gaze: Gaze, screen: Pixel, darkness: F64) -> Compartment 
 
 // Whether a pixel shows the country and not the wall or a curtain.
 pub fn Compartment.is_window_at(self, spot: Pixel) -> Bool {
-  if @is_leaning_out() { return true }
-  outline = @camera.outline(@opening(0.0).map(corner => Point { ..corner, x: 0.94 * corner.x }))
-  encloses(outline, spot)
+  @is_leaning_out() or encloses(@glass(), spot)
+}
+
+// The outline of what counts as the window. The curtains hang a little over its upper corners.
+pub fn Compartment.glass(self) -> List<Pixel> { @narrowed(0.94) }
+
+pub fn Compartment.between_curtains(self) -> List<Pixel> { @narrowed(0.91) }
+
+fn Compartment.narrowed(self, share: F64) -> List<Pixel> {
+  if @is_leaning_out() { return @camera.bounds() }
+  @camera.outline(@opening(0.0).map(corner => Point { ..corner, x: share * corner.x }))
 }
 
 fn Compartment.is_leaning_out(self) -> Bool { @camera.eye.y > -0.02 }

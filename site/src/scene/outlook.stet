@@ -1,41 +1,111 @@
-// Works out which of the landmarks that are drawn count as in view.
-import ./camera { Camera, Pixel }
-import ./sights { Sight }
-import ./sketch { Layer }
+// Works out which of the landmarks that are drawn count as in view, and where their rings go.
+import ../labels { ring_radius }
+import ../numbers { round }
+import ./camera { Camera, Pixel, encloses, pixel }
+import ./compartment { Compartment }
+import ./outlines { clipped, moved_inside, nearest_on }
+import ./sights { Sight, close_size, ring_over }
+import ./sketch { Layer, Role }
 import ./skyline { Skyline }
 
-// The `layers` have the landmarks' own faces, and those of the portals and the train.
-pub data Outlook { camera: Camera, skyline: read Skyline, layers: [Layer] }
+// The `layers` have the landmarks' own faces, and the `obstacles` are the portals' and the train's.
+pub type Outlook {
+  camera: Camera,
+  compartment: Compartment,
+  skyline: read Skyline,
+  layers: [Layer],
+  obstacles: List<Layer>,
+}
 
-pub fn Outlook.has_in_view(self, sight: Sight) -> Bool {
-  (top, foot) = (sight.top, sight.foot)
-  is_in_picture = 0.0 <= top.x <= @camera.width and top.y <= @camera.height and foot.y >= 0.0
+pub fn Outlook.new(
+  camera: Camera,
+  compartment: Compartment,
+  skyline: Skyline,
+  layers: [Layer],
+) -> Outlook {
+  obstacles = layers.filter(layer => layer.role is :portal | :train)
+  Outlook { camera, compartment, skyline, layers, obstacles }
+}
 
-  // A building counts once its upper third shows. A peak's own shoulders don't hide it.
-  upper = top.mix(foot, 0.33)
+// The sight with its ring in place, or none if it isn't in view.
+pub fn Outlook.in_view(self, sight: Sight) -> Sight? {
+  if sight.is_close { return Sight { ..sight, ring: try @close_ring(sight) } }
+  if @shows_from_afar(sight) { sight } else { none }
+}
+
+fn Outlook.shows_from_afar(self, sight: Sight) -> Bool {
+  0.0 <= sight.top.x <= @camera.width
+    and sight.top.y <= @camera.height
+    and sight.foot.y >= 0.0
+    and @compartment.is_window_at(sight.top.mix(sight.foot, 0.5))
+    and not @is_behind_ground(sight)
+    and not @is_behind(:train, sight.top, sight.distance)
+    and not (@is_behind(:portal, sight.upper(), sight.distance)
+      and @spots_showing(sight).is_empty())
+}
+
+// A close building needn't fit in the window. Its ring is over whatever shows nearest to its top.
+fn Outlook.close_ring(self, sight: Sight) -> Pixel? {
+  spots = @spots_showing(sight)
+  if @is_behind_ground(sight) and extent(spots) < close_size(@camera) { return none }
+  aim = @aim(sight)
+  nearest = try spots.min_by(spot => round(100.0 * (spot - aim).length()))
+  top_shows = encloses(@camera.bounds(), sight.top)
+    and @compartment.is_window_at(sight.top)
+    and not @hides(sight.top, sight.distance)
+  ring = ring_over(if top_shows { sight.top } else { nearest })
+  moved_inside(
+    moved_inside(ring, @compartment.between_curtains(), ring_radius),
+    @camera.bounds(),
+    ring_radius,
+  )
+}
+
+// The spot in the picture that's nearest to a landmark's top.
+fn Outlook.aim(self, sight: Sight) -> Pixel { moved_inside(sight.top, @camera.bounds(), 0.0) }
+
+// A building clears the ground once its upper third does. A peak's own shoulders don't hide it.
+fn Outlook.is_behind_ground(self, sight: Sight) -> Bool {
   own_ground = if sight.landmark.kind == :peak { 500.0 } else { 0.0 }
-  if not is_in_picture or @skyline.hides(upper, sight.distance - own_ground) { return false }
-  if @train_hides(top) { return false }
-  not @portal_hides(upper, sight.distance) or @shows_any_part(sight)
+  0.0 <= sight.top.x <= @camera.width and @skyline.hides(sight.upper(), sight.distance - own_ground)
 }
 
-// When she leans out, the train hides what's on the other side of the line.
-fn Outlook.train_hides(self, spot: Pixel) -> Bool {
-  @layers.any(layer => layer.role == :train and layer.blocks(spot))
-}
-
-fn Outlook.portal_hides(self, spot: Pixel, distance: F64) -> Bool {
-  @layers.any(layer => layer.role == :portal and layer.distance() < distance and layer.blocks(spot))
+fn Outlook.is_behind(self, role: Role, spot: Pixel, distance: F64) -> Bool {
+  @obstacles.any(layer => layer.role == role and layer.distance() < distance and layer.blocks(spot))
 }
 
 fn Outlook.hides(self, spot: Pixel, distance: F64) -> Bool {
-  @skyline.hides(spot, distance) or @train_hides(spot) or @portal_hides(spot, distance)
+  @skyline.hides(spot, distance)
+    or @is_behind(:train, spot, distance)
+    or @is_behind(:portal, spot, distance)
 }
 
-fn Outlook.shows_any_part(self, sight: Sight) -> Bool {
-  @layers.any(layer => {
-    layer.role == :landmark(sight.landmark.plot)
-      and layer.shape is :facet(outline, _) | :polygon(outline, _)
-      and outline.any(corner => not @hides(corner, layer.distance()))
-  })
+// Spots along the edges of a building's faces that are in the window, and that nothing hides.
+fn Outlook.spots_showing(self, sight: Sight) -> List<Pixel> {
+  (glass, aim) = (@compartment.glass(), @aim(sight))
+  var spots = List<Pixel>()
+  for layer in @layers {
+    if layer.role != :landmark(sight.landmark.plot) { continue }
+    (:facet(outline, _) | :polygon(outline, _)) = layer.shape else continue
+    part = clipped(clipped(outline, @camera.bounds()), glass)
+    for i, from in part {
+      to = part[(i + 1) % part.size]
+      for spot in [from, from.mix(to, 0.5), nearest_on(from, to, aim)] {
+        if not @hides(spot, layer.distance()) { spots.push(spot) }
+      }
+    }
+  }
+
+  spots
+}
+
+// How far some spots are spread, across or up and down, whichever is more.
+fn extent(spots: [Pixel]) -> F64 {
+  var low = pixel(F64.infinity(), F64.infinity()), high = low * -1.0
+  for spot in spots {
+    low = pixel(min(low.x, spot.x), min(low.y, spot.y))
+    high = pixel(max(high.x, spot.x), max(high.y, spot.y))
+  }
+
+  max(high.x - low.x, high.y - low.y)
 }

@@ -89,10 +89,12 @@ pub fn Scenery.compose(
   camera = gaze.outdoors(screen, journey.place(), journey.route.direction_at(chain))
   @terrain.center_on(journey.route, camera.eye, detail: @detail)
   is_underground = journey.route.work_at(chain) == :tunnel
+  darkness = if is_underground { 1.0 } else { Daylight(journey.hours).darkness }
+  compartment = Compartment(gaze, screen, darkness)
   sees_daylight =
     not is_underground or tunnels.mouth_in_sight(journey.route, chain, camera) is not none
   var picture = if sees_daylight {
-    @open_country(journey, camera, units)
+    @open_country(journey, camera, compartment, units)
   } else {
     Picture { camera }
   }
@@ -108,14 +110,17 @@ pub fn Scenery.compose(
     picture.sights.clear()
   }
 
-  darkness = if is_underground { 1.0 } else { Daylight(journey.hours).darkness }
-  compartment = Compartment(gaze, screen, darkness)
   picture.add(compartment.shapes(), :train)
-  picture.sights.retain(sight => compartment.is_window_at(sight.top.mix(sight.foot, 0.5)))
   picture
 }
 
-fn Scenery.open_country(edit self, journey: Journey, camera: Camera, units: Units) -> Picture {
+fn Scenery.open_country(
+  edit self,
+  journey: Journey,
+  camera: Camera,
+  compartment: Compartment,
+  units: Units,
+) -> Picture {
   daylight = Daylight(journey.hours)
   var sketch = Sketch { camera, daylight, detail: @detail }
   landscape = draw_landscape(edit sketch, @terrain, journey.hours)
@@ -128,13 +133,8 @@ fn Scenery.open_country(edit self, journey: Journey, camera: Camera, units: Unit
   sketch.role = :train
   draw_train(edit sketch, journey.route, journey.train.chain)
   sketch.role = :scenery
-  outlook = Outlook {
-    camera,
-    skyline: landscape.skyline,
-    layers: sketch.layers[before_landmarks..],
-  }
-
-  sights = drawn.filter(sight => outlook.has_in_view(sight))
+  outlook = Outlook(camera, compartment, landscape.skyline, sketch.layers[before_landmarks..])
+  sights = drawn.filter_map(sight => outlook.in_view(sight))
 
   draw_telegraph(edit sketch, journey.route, journey.chain())
   draw_mileposts(edit sketch, journey, units, are_underground: false)

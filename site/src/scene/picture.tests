@@ -93,9 +93,10 @@ test "however she holds her head, a ring's landmark is in the picture and clear 
     gaze = Gaze { side: Side.all[step % 2], turn, tilt, zoom: F64(1 + step % 3) }
     picture = scenery.compose(journey, gaze, size, :miles)
     for sight in picture.sights {
-      expect 0.0 <= sight.top.x <= size.x and sight.top.y <= size.y and sight.foot.y >= 0.0
+      spot = if sight.is_close { sight.ring } else { sight.top }
+      expect 0.0 <= spot.x <= size.x and spot.y <= size.y and sight.foot.y >= 0.0
       if turn.abs() > 1.0 {
-        expect not looks_through_train(journey, picture.camera, sight.top)
+        expect not looks_through_train(journey, picture.camera, spot)
         rings_outdoors += 1
       } else {
         rings_indoors += 1
@@ -385,4 +386,27 @@ test "however close a building is, it has a ring while a good part of it shows i
   }
 
   expect rings > 60
+}
+
+test "a close building's ring is inside the window, and is there only while some of it shows" {
+  set_time_limit(120s)
+  var rings = 0
+  for (number, chain) in close_passes {
+    pass_close(number, chain, (picture, compartment, building) => {
+      sight = picture.sights.first_where(it => it.landmark == building.landmark) else return
+      for (x, y) in [(-7.0, 0.0), (7.0, 0.0), (0.0, -7.0), (0.0, 7.0)] {
+        edge = sight.ring + pixel(x, y)
+        expect 0.0 < edge.x < picture.camera.width and 36.0 < edge.y < picture.camera.height
+        expect compartment.is_window_at(edge)
+      }
+
+      spots = building.faces.map(middle_of) + grid(picture.camera, 4)
+      expect spots.any(
+        it => building.is_at(it) and picture.role_at(it) == :landmark(sight.landmark.plot)
+      )
+      rings += 1
+    })
+  }
+
+  expect rings > 80
 }

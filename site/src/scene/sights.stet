@@ -1,7 +1,7 @@
 // Draws the landmarks, and says where each is in the picture.
-import ../land/landmarks { Kind, Landmark }
+import ../land/landmarks { Kind, Landmark, ground_plan }
 import ../numbers { point, round }
-import ./camera { Pixel }
+import ./camera { Camera, Pixel, pixel }
 import ./monuments { draw_monument, stature }
 import ./sketch { Sketch }
 import ./solids { Frame }
@@ -16,8 +16,30 @@ pub table farthest_drawn(kind: Kind) -> F64 {
 // A landmark that's more pixels high than this is no easier to tap from beside it.
 const small_height = 100.0
 
-// A landmark that's in the picture. `distance` is in meters.
-pub data Sight { landmark: Landmark, foot: Pixel, top: Pixel, distance: F64 }
+// A marker stays this many pixels below the top of the picture, however tall its landmark is.
+const headroom = 76.0
+
+// The middle of a ring is this many pixels above its marker's place.
+pub const ring_height = 20.0
+
+// A landmark that's drawn. `distance` is in meters. One that `is_close` may be in the window though
+// its `foot` and its `top` aren't.
+pub data Sight {
+  landmark: Landmark,
+  foot: Pixel,
+  top: Pixel,
+  ring: Pixel,
+  distance: F64,
+  is_close: Bool = false,
+}
+
+// A building is close if it's drawn this many pixels high or long.
+pub fn close_size(camera: Camera) -> F64 { min(camera.width, camera.height) / 4.0 }
+
+pub fn ring_over(spot: Pixel) -> Pixel { pixel(spot.x, max(spot.y, headroom) - ring_height) }
+
+// Where its upper third begins.
+pub fn Sight.upper(self) -> Pixel { @top.mix(@foot, 0.33) }
 
 // The landmark that's meant by a tap on no building. A finger may miss a small one by a little.
 pub fn sight_near(in_view: [Sight], spot: Pixel) -> Sight? {
@@ -47,7 +69,10 @@ pub fn draw_landmark(
   sketch.role = :scenery
   sketch.haziness = 1.0
 
-  foot = try sketch.camera.project(origin)
-  top = try sketch.camera.project(frame.at(0.0, 0.0, stature(landmark.kind)))
-  Sight { landmark, foot, top, distance }
+  (camera, (west, east, _)) = (sketch.camera, ground_plan(landmark.kind))
+  size = max(stature(landmark.kind), west + east) * frame.scale * camera.focal / distance
+  is_close = size >= close_size(camera)
+  if not is_close and camera.project(origin) is none { return none }
+  top = camera.toward(frame.at(0.0, 0.0, stature(landmark.kind)))
+  Sight { landmark, foot: camera.toward(origin), top, ring: ring_over(top), distance, is_close }
 }

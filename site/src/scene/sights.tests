@@ -5,6 +5,7 @@ import ../journey { Journey }
 import ../land/country { Country }
 import ../land/landmarks { Kind, town }
 import ./camera { pixel }
+import ./compartment { Compartment }
 import ./picture { Picture, Scenery }
 
 const screen = pixel(1200.0, 700.0)
@@ -50,6 +51,7 @@ test "a tap between two landmarks goes to the nearer" {
     landmark: town(Country(1), x),
     foot: pixel(F64(x), 310.0),
     top: pixel(F64(x), 300.0),
+    ring: pixel(F64(x), 280.0),
     distance: 4000.0,
   })
 
@@ -58,22 +60,28 @@ test "a tap between two landmarks goes to the nearer" {
 }
 
 // Which landmarks have rings, and where, on a ride through cuttings and tunnels.
-fn rings_fingerprint(number: Int) -> Text {
-  var journey = Journey(number), scenery = Scenery(), rings = ""
+// The steps at which a close church's tower is out of the window are given apart.
+fn rings_fingerprint(number: Int) -> (Text, List<Int>) {
+  var journey = Journey(number), scenery = Scenery(), rings = "", cropped = List<Int>()
   for step in 0..140 {
     journey.advance(3.0)
     gaze = Gaze { side: Side.all[step % 2], turn: F64(step % 7 - 3) * 0.48 }
     for sight in scenery.compose(journey, gaze, screen, :miles).sights {
-      rings.add("{step} {sight.landmark.name} {round(sight.top.x)} {round(sight.top.y)}\n")
+      middle = sight.top.mix(sight.foot, 0.5)
+      if 0.0 <= middle.x <= screen.x and Compartment(gaze, screen, 0.0).is_window_at(middle) {
+        rings.add("{step} {sight.landmark.name} {round(sight.top.x)} {round(sight.top.y)}\n")
+      } else {
+        cropped.push(step)
+      }
     }
   }
 
-  codec.hex(sha256.sha256(rings)[..6])
+  (codec.hex(sha256.sha256(rings)[..6]), cropped)
 }
 
 // These are from before the cuttings had rocks, the portals piers or the tunnels stonework.
 test "the railway's dressing hides no landmark, and uncovers none" {
   set_time_limit(120s)
-  (number, fingerprint) = each((1, "096c9984ed79"), (22, "71da5a5a7b3c"))
-  expect rings_fingerprint(number) == fingerprint
+  expect rings_fingerprint(1) == ("096c9984ed79", [59])
+  expect rings_fingerprint(22) == ("71da5a5a7b3c", [76, 88])
 }
