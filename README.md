@@ -27,6 +27,28 @@ It's written in Stet, whose pages are experimental. It has only been tried in Ch
 The strip under the window is the line ahead, seen from the side. The browser keeps your place and
 your diary for each of the 9,999 lines.
 
+## Taps, gestures and rings
+
+- A tap on a ring or a name goes to that ring's landmark. Any other tap on a part of a building that
+  shows notes that building, and the one in front where two overlap. A tap that's on no building may
+  miss a ring or a small landmark by a little.
+- A drag or a pinch works the same wherever in the window it starts, even on a ring, a name, a notice
+  or Sit back. It presses none of those, and never magnifies the page.
+- The ground, a tunnel, its portal and the train hide a landmark's ring, but trees and buildings
+  don't. A portal's whole mouth hides, and a landmark that shows over it or beside it keeps its ring.
+- However close a building is, it has a ring inside the window while it's there and isn't hidden.
+- The + key works with or without Shift. Ctrl with + is the browser's.
+
+These are the page's own choices:
+
+- The ground hides a building until its upper third shows, and a far building is in the window once
+  its middle is. A peak is just its summit.
+- A building is close if it's drawn as high or as long as a quarter of the view's shorter side. Any
+  part of it then counts as in the window, and its ring is over whatever shows nearest to its top.
+  The ground doesn't hide it while a part of that size shows.
+- A tap notes a building that shows too little to have a ring, unless you're in a tunnel. It goes
+  through trees, houses and whatever else hides no ring.
+
 ## Following a landmark
 
 - Each entry says where its landmark is now, hidden or not. It's "ahead" or "behind" within 45° of
@@ -47,7 +69,8 @@ These are the page's own choices:
 
 - The plate lies at the head of the diary, or in a row under the window if the diary is shut.
 - You look up or down only as far as it takes to keep the landmark in the window. Your zoom comes
-  back after a tunnel. A pinch only zooms, however lopsided it is.
+  back after a tunnel, unless you choose another landmark while you're in it. A pinch only zooms,
+  however lopsided it is.
 - A church that you choose while standing at its own station is followed out of it.
 - If you change trains while following, you sit on the new line as you did before you began.
 
@@ -98,15 +121,15 @@ back, from one tab or two. No proof rules out a panic.
 | **A landmark has one name and one position.** | Each square of land has at most one landmark, which is the same wherever the train has been. No two landmarks share a position. The landmarks and the railway belong to the same country. | That each kind is painted under its ring, in its true direction. That a new version of the page keeps the same names and positions (see below). |
 | **Mileposts count up by one.** | In miles or in kilometers, the posts along any stretch have no gaps or repeats, and each has its true distance. No picture draws a post twice, or mixes the two units. | That every post is painted, at that distance and on both sides of the line. The numbers on the strip and the yellow plate. |
 | **A place in the diary is rounded down.** | It's the peg's true distance along the line, rounded down to a tenth of a mile or of a kilometer. | The rounding of every other distance and height. |
-| **The diary loses nothing but what's crossed out.** | No landmark has two entries. Adding a note, a reappearance or an arrival changes nothing else. A reappearance is accepted if it's at least a quarter of a mile past the entry's last sighting. An arrival is accepted once, for a church that was noted before its station. Crossing out removes just that entry, and Undo puts it back whole. If you noted it afresh meanwhile, the two become one entry, with the earlier note, the arrival and every reappearance. The diary lists every entry, furthest down the line first. | Which landmark a tap notes, and where the diary says that you saw it. That stopping at a station records the arrival. That the page never swaps a whole diary for another. |
-| **A landmark reappears after a quarter of a mile out of view.** | A landmark in view counts as back just when it's 20 chains or more since a picture last had it, or since you first boarded if none has. That count goes with your saved place. Nothing is in view from a tunnel. | Which landmarks are in view in the open: none that's off the screen, or behind the ground or the train. That a reload or a change of trains leaves the diary as it would have been. |
+| **The diary loses nothing but what's crossed out.** | No landmark has two entries. Adding a note, a reappearance or an arrival changes nothing else. A reappearance is accepted if it's at least a quarter of a mile past the entry's last sighting. An arrival is accepted once, for a church that was noted before its station. Crossing out removes just that entry, and Undo puts it back as it was, though perhaps under another number. If you noted it afresh meanwhile, the two become one entry, with the earlier note, the arrival and every reappearance. The diary lists every entry, furthest down the line first. | Which landmark a tap notes, and where the diary says that you saw it. That stopping at a station records the arrival, unless the entry is crossed out just then. That the page never swaps a whole diary for another. |
+| **A landmark reappears after a quarter of a mile out of view.** | A landmark in view counts as back just when it's 20 chains or more since a picture last had it, or since you first boarded if none has. That count goes with your saved place. Nothing is in view from a tunnel. | Which landmarks are in view in the open: none that's off the screen, or behind the ground, a portal or the train, and any close one that shows. That a reload or a change of trains leaves the diary as it would have been. |
 | **Each line keeps its own place.** | Saving your place replaces that line's last one, unless that's further on. It changes no other line's. | That the journey goes on from there just as it would have. That a good place is never taken for a damaged one, which would restart its line. |
 | **You only follow a landmark that's in the diary.** | A landmark can be followed only while the diary has its entry, and it's the landmark that the entry names. | Each of the ways that following ends. |
 | **Following only moves your head.** | It never aims your head further than you can turn or tilt it yourself, and in a tunnel it aims straight out. Once you're following, you change sides just when the landmark is more than 10° over the line, and only to the side that the diary gives. | That what's hidden stays hidden. Working out the landmark's direction, and that your head turns smoothly to face it and keeps up at every pace. |
 | **What you follow goes with your place.** | Your saved place holds what you follow, and going on from it follows the same. Crossing that landmark out takes it from the saved place, and changes nothing else there. | That damage to it costs nothing else, and that you come back facing it. |
 | **Damage to one entry or saved place costs no other.** | Once the saved text has been split into entries, the diary keeps the first good one for each landmark, whole, and no bad one. Nothing is proved about damaged places. | Splitting the text, and telling good entries from bad. **The rule doesn't hold for text that can't be split:** one lost quote costs every diary, or every place (see below). |
 | **A name covers no other name and no ring.** | A name that's given room is inside the window, and clear of every ring and every other name. Its own ring is the nearest to it, apart from any within 5 pixels of that ring. | That names are given room at all, the followed landmark first and then the nearest. Measuring the names, and the sums for what overlaps what, which the proof takes on trust. |
-| **A later message doesn't cut short an offer to Undo.** | A new offer starts with at least ten seconds, and takes no time and no entry from an earlier one. | That crossing out makes an offer, the countdown, and that notices leave offers alone. |
+| **A later message doesn't cut short an offer to Undo.** | A new offer starts with at least ten seconds, and takes no time and no entry from an earlier one. | That crossing out makes an offer, the countdown, and that notices leave offers alone. A reload does end every offer. |
 
 The quarter mile is counted from one picture to the next. So on a slow device at 16×, a landmark that
 was hidden for less than that may count as back.
@@ -117,13 +140,17 @@ These are only tested too:
 - That most towns' churches can be seen over five minutes before the train stops there, and that a
   station shows its name.
 - That no message covers a ring, a name or a control, or shows twice at once, on five sizes of
-  screen, down to 320 by 568. That the plate covers none of those, and no message.
+  screen, down to 320 by 568. That the plate covers none of those, and no message. The exception is
+  Stet's own warning that storage is full, which can cover a phone's controls until it's dismissed.
 - That tunnels and portals show their stonework, and deep cuttings their rock and scrub, and that
-  none of it changes which landmarks have rings.
+  the rock and scrub hide no ring.
 - That the rails, the posts' numbers and the stations' names fit between the strip's top and bottom.
 - That changing units leaves your place, your diary and what you follow alone, and that changing back
   gives the same words. That the choice is saved and shared, and that damage to it costs nothing else.
-- That a tap on a ring notes that ring's landmark.
+- That a tap on a ring notes that ring's landmark, and a tap on a building the one that's painted
+  there. That a close building's ring is inside the window.
+- That a drag or a pinch does the same from everything that lies over the view. Touch has only been
+  emulated, and not tried on a real phone.
 - The train's running, the controls, the charts, the figures that the page shows, and that the
   picture's shapes reach the canvas. Most of the scenery's looks, such as the clouds, the trees and
   the engine, have no test.
@@ -148,9 +175,9 @@ It also pins five stations on each of three lines that have a detour.
 ## Choices that you may notice
 
 - A landmark has reappeared if it's back in your window after a quarter of a mile out of it, whether
-  a hill hid it or you looked away. Ground, tunnels and the train hide a landmark's ring, but trees
-  and buildings don't. The quarter mile is saved with your place, so it carries on across a reload or
-  a change of trains. For a place that an older version of the page saved, it starts at that place.
+  a hill hid it or you looked away. The quarter mile is saved with your place, so it carries on
+  across a reload or a change of trains. For a place that an older version of the page saved, it
+  starts at that place.
 - A name goes over its ring, or else beside or under it, and has a tail that points to it. The
   followed landmark chooses first, and then the nearest. A name with no room is left out, and its
   ring stays.
@@ -162,7 +189,9 @@ It also pins five stations on each of three lines that have a detour.
 - Offers to Undo lie at the foot of the diary, or in a row under the window if it's shut. They
   scroll if there are more than about three, and F8 reaches the top one. Crossing out one name twice
   makes one offer, which puts back both. A message's time stops while you point at it or the guide
-  is open.
+  is open. A reload ends every offer, and what was crossed out is then gone.
+- Undo doesn't bring back an arrival that came while the entry was crossed out. An entry's number is
+  only its place in the list, so Undo may swap it with another that was noted at the same peg.
 - The train rises and sinks in the strip, to leave room for the line ahead. Near the strip's top or
   bottom, a number or a name changes to the other side of the rails.
 - Far buildings are drawn larger and clearer than life. Place names come round again after about
@@ -185,7 +214,7 @@ All of it is in site/src. Only page/ and app.stet have vars or views.
 |-|-|
 | land/ | The country, its landmarks and their names. It knows nothing of the railway. |
 | railway/ | survey.stet proposes a route, detours.stet takes it round buildings, and line.stet lays it and keeps the rules. |
-| scene/ | Turns a moment of the journey into a list of plain shapes. Tests look at those with inspection.tests. |
+| scene/ | Turns a moment of the journey into a list of plain shapes. outlook.stet decides which landmarks have rings, and picture.stet which one a tap is on. Tests look at those with inspection.tests. |
 | diary/, charts/ | The diary's rules, and the geometry of the map and the section. |
 | bearing.stet, following.stet | Where a landmark is from the train, and the side and the gaze that keep it in the window. page/follower.stet moves the head by them. |
 | units.stet, words.stet | Miles or kilometers, and how figures are worded in each. page/preferences.stet saves the choice. |
