@@ -1,4 +1,4 @@
-import ./helpers { ridden_until }
+import ./helpers { advance_to, at_chain }
 import ./numbers { point }
 import ./scene/compartment { Compartment }
 
@@ -65,9 +65,9 @@ test "looking closer at a high peak or a near spire doesn't lose it over the top
 }
 
 test "on line 22 she sits back in the tunnel at chain 500, and leans out to look back at 600" {
-  var journey = ridden_until(Journey(22), it => it.chain() == 500)
+  var journey = at_chain(22, 500.0)
   expect gaze_at(on_line_22(castle), journey, :left, 1.0) == Gaze { side: :left }
-  journey = ridden_until(journey, it => it.chain() == 600)
+  advance_to(edit journey, 600.0)
   (from, gaze) = (journey.vantage(), gaze_at(on_line_22(castle), journey, :left, 1.0))
   expect gaze.indoors(pixel(1.0, 1.0)).eye.y > 0.0
   expect gaze.outdoors(pixel(1.0, 1.0), from.place, from.way).forward.dot(from.way) < -0.9

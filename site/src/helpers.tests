@@ -8,7 +8,22 @@ import ./numbers { floor }
 import ./places { Places }
 import ./railway/line { Work }
 
-// Rides on until something is true.
+// A line's journey, with the train at just this distance along it.
+pub fn at_chain(number: LineNumber, chain: F64) -> Journey {
+  var journey = Journey(number)
+  advance_to(edit journey, chain)
+  journey
+}
+
+// Takes the train on to within a few millimeters past a chain, unless it's there already.
+pub fn advance_to(edit journey: Journey, chain: F64) {
+  // The train never covers two chains in a second, so only the shortest step can overshoot.
+  while journey.train.chain < chain {
+    journey.advance(((chain - journey.train.chain) / 2.0).clamp(0.0001, 0.25))
+  }
+}
+
+// Rides on to a place that's known by what's there, and not by its chain.
 pub fn ridden_until(take journey: Journey, is_there: fn(Journey) -> Bool) -> Journey {
   while not is_there(journey) { journey.advance(0.25) }
   journey
@@ -24,13 +39,6 @@ pub fn is_deep_in(journey: Journey, work: Work) -> Bool {
 // The same journey at another time of day.
 pub fn at_hour(journey: Journey, hours: F64) -> Journey {
   Journey.resume(journey.number, Bookmark { ..journey.bookmark(), hours }) else panic("refused")
-}
-
-// A line's journey, with the train at just this distance along it.
-pub fn at_chain(number: LineNumber, chain: F64) -> Journey {
-  var bookmark = ridden_until(Journey(number), it => it.train.chain >= chain).bookmark()
-  bookmark.train.chain = chain
-  Journey.resume(number, bookmark) else panic("refused")
 }
 
 // Opens the page as if it had been left at this point of a journey.

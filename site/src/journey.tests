@@ -1,3 +1,4 @@
+import ./helpers { advance_to }
 import ./railway/line { Peg }
 import ./railway/mileposts { mileposts_between }
 
@@ -53,7 +54,7 @@ test "the quarter mile starts at a bookmark that was saved with no lookout" {
   journey.advance(60.0)
   var resumed = saved_and_resumed(Bookmark { ..journey.bookmark(), lookout: none })
   gap = each(19, 20)
-  while resumed.chain() < journey.chain() + gap { resumed.advance(0.25) }
+  advance_to(edit resumed, F64(journey.chain() + gap))
   fresh = resumed.look([mill])
   expect fresh.has(mill) == (gap == 20)
 }

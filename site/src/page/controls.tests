@@ -1,6 +1,6 @@
 import json
 import test_tabs { BrowserTab, becomes_true, css, open_blank_tab, wait }
-import ../helpers { open_at, ridden_until, start, view_of }
+import ../helpers { at_chain, open_at, ridden_until, start, view_of }
 import ../journey { Journey }
 import ../places { Places }
 
@@ -10,17 +10,15 @@ const pane = css(".pane canvas")
 
 test "at 50 miles an hour, a milepost comes every 72 seconds, and four times as soon at 4×" {
   set_time_limit(120s)
-  journey = ridden_until(Journey(1), it => it.chain() % 80 == 76)
-  mile = journey.chain() / 80
-  tab = open_at(journey, :right)
-  expect tab.texts(css(".milepost strong")) == ["{mile}"]
+  tab = open_at(at_chain(1, 396.0), :right)
+  expect tab.texts(css(".milepost strong")) == ["4"]
   wait(4s)
-  expect tab.texts(css(".milepost strong")) == ["{mile + 1}"]
+  expect tab.texts(css(".milepost strong")) == ["5"]
   tab.click("4×")
   wait(17s)
-  expect tab.texts(css(".milepost strong")) == ["{mile + 1}"]
+  expect tab.texts(css(".milepost strong")) == ["5"]
   wait(2s)
-  expect tab.texts(css(".milepost strong")) == ["{mile + 2}"]
+  expect tab.texts(css(".milepost strong")) == ["6"]
 }
 
 test "the train counts down to its stop, stands there, and goes on to the next" {

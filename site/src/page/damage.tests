@@ -2,8 +2,8 @@
 import json
 import test_tabs { BrowserTab, css, open_blank_tab }
 import ../diary/diary { Entry, Sighting }
-import ../helpers { change_to, choose_units, ridden_until, start }
-import ../journey { Bookmark, Journey, largest_count }
+import ../helpers { at_chain, change_to, choose_units, start }
+import ../journey { Bookmark, largest_count }
 import ../land/country { Country }
 import ../land/landmarks { town }
 import ../land/plots { Plot }
@@ -68,8 +68,8 @@ test "the diary and its map open at the furthest entry that's accepted" {
 
 test "a bookmark that can’t be read restarts only its own line" {
   set_time_limit(120s)
-  sound = ridden_until(Journey(22), it => it.chain() == 616).bookmark()
-  later = ridden_until(Journey(13), it => it.chain() == 616).bookmark()
+  sound = at_chain(22, 616.0).bookmark()
+  later = at_chain(13, 616.0).bookmark()
   spoiled = json.encode(Bookmark { ..later, hours: 12.5 }).replace(`"hours":12.5`, `"hours":"soon"`)
   tab = open_with(
     "places",

@@ -3,10 +3,9 @@ import json
 import test_tabs { BrowserTab, becomes_true, css, open_blank_tab, wait }
 import ../diary/diary { Shelf }
 import ../helpers {
-  change_to, hurry_to, note_two, off_center, open_at, open_paused, reload, ridden_until, ride_to,
+  at_chain, change_to, hurry_to, note_two, off_center, open_at, open_paused, reload, ride_to,
   ring_of, saved_chain, start,
 }
-import ../journey { Journey }
 import ../land/plots { Plot }
 
 with test_tabs
@@ -293,7 +292,7 @@ test "at 16× she follows the castle past two stations, until it's left behind a
 
 test "a church that she follows from its own platform is followed out of the station" {
   set_time_limit(120s)
-  journey = ridden_until(Journey(22), it => it.chain() == 973)
+  journey = at_chain(22, 973.0)
   tab = open_at(journey, :left, is_paused: true)
   for key in ["n", "f", "1"] { press(tab, key) }
   expect tab.is_visible("Standing at Ashstead") and plate_of(tab) == "Following {st_giles}"
@@ -402,7 +401,7 @@ test "with two tabs, what she follows goes with the place that's kept, unless it
 }
 
 test "a landmark that she sees across the line is written down on the side where it stands" {
-  tab = open_at(ridden_until(Journey(22), it => it.chain() == 1140), :right, is_paused: true)
+  tab = open_at(at_chain(22, 1140.1), :right, is_paused: true)
   for _ in 0..10 { tab.press("left") }
   wait(1s)
   for key in ["n", "d"] { tab.press(key) }

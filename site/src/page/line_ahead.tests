@@ -1,5 +1,5 @@
 import test_tabs { BrowserTab, css, wait }
-import ../helpers { choose_units, is_deep_in, is_inside, open_at, ridden_until }
+import ../helpers { at_chain, choose_units, is_deep_in, is_inside, open_at, ridden_until }
 import ../journey { Journey }
 
 with test_tabs
@@ -38,8 +38,8 @@ test "the section's ground is the country's, at 0.6 pixels to a meter" {
 }
 
 test "on line 22, the strip has 7 and 8 whole at mile 7.1, and 11 at mile 10.2" {
-  (chain, miles) = each((568, "7 8"), (816, "10 11"))
-  tab = open_at(ridden_until(Journey(22), it => it.chain() == chain), :left, is_paused: true)
+  (chain, miles) = each((568.0, "7 8"), (816.0, "10 11"))
+  tab = open_at(at_chain(22, chain), :left, is_paused: true)
   strip = tab.bounding_box(css(".section"))
   expect tab.texts(css(".tick")).join(" ") == miles
   expect tab.bounding_boxes(css(".tick text")).all(number => is_inside(number, strip))
@@ -61,7 +61,7 @@ test "the yellow plate changes at the kilometer, and doesn't wait for the next p
 
   // Nine kilometers is 447.38 chains.
   (chain, words) = each((447.0, "Km 8"), (447.5, "Km 9"))
-  journey = ridden_until(Journey(22), it => it.train.chain >= chain)
+  journey = at_chain(22, chain)
   tab = open_at(journey, :left, is_paused: true)
   choose_units(tab, "Kilometers")
   expect journey.chain() == 447 and tab.texts(css(".milepost")) == [words]

@@ -1,15 +1,10 @@
 import test_tabs { BoundingBox, BrowserTab, css, role, wait }
-import ../helpers { is_inside, open_at, ridden_until, rings_of }
-import ../journey { Journey }
+import ../helpers { at_chain, is_inside, open_at, rings_of }
 import ../numbers { length }
 
 with test_tabs
 
 const names = css(".marker span")
-
-fn open_at_chain(chain: Int) -> BrowserTab {
-  open_at(ridden_until(Journey(22), it => it.chain() == chain), :right, is_paused: true)
-}
 
 fn note_all(tab: BrowserTab) {
   for _ in 0..tab.count(css(".marker")) { tab.press("n") }
@@ -23,7 +18,7 @@ fn covers_nothing(tab: BrowserTab) -> Bool {
 }
 
 test "at mile 5.2, both of the churches that are in line can be read" {
-  tab = open_at_chain(416)
+  tab = open_at(at_chain(22, 416.2), :right, is_paused: true)
   rings = rings_of(tab)
   note_all(tab)
   expect tab.texts(names).sorted() == [
@@ -64,7 +59,7 @@ test "in any crowd and on any screen, a name is whole, covers nothing and is by 
   set_time_limit(3m)
 
   // At each of these chains, one landmark is passing another.
-  tab = open_at_chain(each(413, 417, 443, 447))
+  tab = open_at(at_chain(22, each(413.15, 417.05, 443.15, 447.05)), :right, is_paused: true)
   note_all(tab)
   for (width, height) in [(1280, 800), (700, 600), (320, 568)] {
     tab.resize(width, height)
@@ -77,7 +72,7 @@ test "in any crowd and on any screen, a name is whole, covers nothing and is by 
 }
 
 test "the words that a ring shows under the pointer cover nothing, and move no name" {
-  tab = open_at_chain(416)
+  tab = open_at(at_chain(22, 416.2), :right, is_paused: true)
   for _ in 0..4 { tab.press("n") }
   wait(1s)
   before = tab.bounding_boxes(names)
@@ -89,7 +84,7 @@ test "the words that a ring shows under the pointer cover nothing, and move no n
 }
 
 test "on a small phone the farthest names are left out, and their rings still say them aloud" {
-  tab = open_at_chain(416)
+  tab = open_at(at_chain(22, 416.2), :right, is_paused: true)
   note_all(tab)
   tab.resize(320, 568)
   tab.press("d")
@@ -104,7 +99,7 @@ test "on a small phone the farthest names are left out, and their rings still sa
 
 test "the followed landmark's name gets room before those that are nearer" {
   set_time_limit(120s)
-  tab = open_at_chain(416)
+  tab = open_at(at_chain(22, 416.2), :right, is_paused: true)
   note_all(tab)
   tab.resize(320, 568)
   tab.press("d")

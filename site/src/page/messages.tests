@@ -1,5 +1,5 @@
 import test_tabs { BoundingBox, BrowserTab, css, wait }
-import ../helpers { is_inside, open_at, ridden_until, rings_of }
+import ../helpers { at_chain, is_inside, open_at, rings_of }
 import ../journey { Journey }
 
 with test_tabs
@@ -122,7 +122,7 @@ test "a notice goes after five seconds, or when it's dismissed" {
 }
 
 test "a long notice fits its place over a narrow window" {
-  tab = open_at(ridden_until(Journey(22), it => it.chain() == 416), :right, is_paused: true)
+  tab = open_at(at_chain(22, 416.2), :right, is_paused: true)
   tab.press("n")
   for key in ["s", "2"] { tab.press(key) }
   wait(5s)

@@ -1,6 +1,6 @@
-import test_tabs { BoundingBox, BrowserTab, becomes_true, css, open_blank_tab, role, wait }
+import test_tabs { BoundingBox, BrowserTab, becomes_true, css, open_blank_tab, wait }
 import ../gaze { Gaze, Side }
-import ../helpers { change_to, open_at, ridden_until, start }
+import ../helpers { at_chain, change_to, open_at, ridden_until, start }
 import ../journey { Journey }
 import ../numbers { length }
 import ../scene/camera { pixel }
@@ -71,7 +71,7 @@ fn click_ring(tab: BrowserTab, marker: BoundingBox, x: F64 = 0.0) {
 }
 
 test "a tap on a town church's ring doesn't note the village whose ring is beside it" {
-  tab = open_at(ridden_until(Journey(22), it => it.chain() == 417), :right, is_paused: true)
+  tab = open_at(at_chain(22, 417.05), :right, is_paused: true)
   click_ring(tab, tab.bounding_box(css(".marker[aria-label^='Town church']")))
   tab.click("Diary")
   expect tab.texts(css(".caption")) == ["Town church · Day 1, morning"]
@@ -81,9 +81,9 @@ test "in a crowd of rings and names, a tap anywhere in a ring notes that ring's 
   set_time_limit(120s)
 
   // At each of these chains, one landmark is passing another.
-  chain = each(413, 417, 443, 447)
+  chain = each(413.15, 417.05, 443.15, 447.05)
   x = each(-5.0, 5.0)
-  tab = open_at(ridden_until(Journey(22), it => it.chain() == chain), :right, is_paused: true)
+  tab = open_at(at_chain(22, chain), :right, is_paused: true)
   markers = tab.bounding_boxes(css(".marker"))
   expect markers.any(one => markers.count(other => other.overlaps(one)) > 1)
   for i, marker in markers {

@@ -1,6 +1,6 @@
 import test_tabs { BrowserTab, TestColor }
 import ../gaze { Gaze }
-import ../helpers { open_at, ridden_until }
+import ../helpers { at_chain, open_at }
 import ../journey { Journey }
 import ../numbers { Point }
 import ../scene/camera { pixel }
@@ -18,7 +18,7 @@ fn colors_at(tab: BrowserTab, journey: Journey, places: [Point]) -> List<TestCol
 }
 
 test "a milepost reaches the canvas as a dark number on a yellow plate" {
-  journey = ridden_until(Journey(22), it => it.train.chain > 479.85)
+  journey = at_chain(22, 480.1)
   tab = open_at(journey, :left, is_paused: true)
   plate = frame_at(journey.route, 480.0).moved(0.0, 7.5, 2.44)
   row = colors_at(tab, journey, List.filled_by(21, i => plate.at(0.03 * F64(i - 10), 0.0, 0.0)))
@@ -27,7 +27,7 @@ test "a milepost reaches the canvas as a dark number on a yellow plate" {
 }
 
 test "a telegraph wire reaches the canvas as a thin dark line against the sky" {
-  journey = ridden_until(Journey(22), it => it.train.chain > 481.35)
+  journey = at_chain(22, 481.5)
   tab = open_at(journey, :left, is_paused: true)
   sag = frame_at(journey.route, 481.5).moved(0.0, 8.5, 4.4)
   column = colors_at(tab, journey, List.filled_by(21, i => sag.at(0.0, 0.0, 0.007 * F64(i - 10))))

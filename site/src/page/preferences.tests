@@ -3,7 +3,7 @@ import json
 import test_tabs { BrowserTab, becomes_true, css, open_blank_tab, wait }
 import ../diary/diary { Entry, Shelf, Sighting }
 import ../helpers {
-  change_to, choose_units, hurry_to, note_two, off_center, open_at, open_paused, reload,
+  at_chain, change_to, choose_units, hurry_to, note_two, off_center, open_at, open_paused, reload,
   ridden_until, start,
 }
 import ../journey { Journey }
@@ -178,7 +178,7 @@ test "the posts beside the line change while she's paused" {
   set_time_limit(120s)
 
   // This is just short of nine kilometers, and 32 chains from a milepost.
-  tab = open_at(ridden_until(Journey(22), it => it.train.chain > 447.25), :left, is_paused: true)
+  tab = open_at(at_chain(22, 447.33), :left, is_paused: true)
   expect not shows_post(tab)
   choose_units(tab, "Kilometers")
   expect shows_post(tab)

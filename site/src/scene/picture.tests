@@ -1,5 +1,5 @@
 import ../gaze { Side, widest_turn }
-import ../helpers { at_chain, is_deep_in, ridden_until }
+import ../helpers { advance_to, at_chain, is_deep_in, ridden_until }
 import ../numbers { map_distance, point }
 import ./camera { pixel }
 import ./inspection { Portrait, face_at, grid, middle_of, portal_faces, portraits, tint_at }
@@ -37,7 +37,7 @@ test "nothing of the country is seen from the middle of a tunnel" {
 }
 
 test "from inside a tunnel, the country shows through its mouth, but no landmark has a ring" {
-  journey = ridden_until(Journey(22), it => it.chain() == 569)
+  journey = at_chain(22, 569.25)
   expect journey.route.work_at(570.0) == :tunnel and journey.route.work_at(571.0) == :cutting
   var scenery = Scenery()
   picture = scenery.compose(journey, Gaze { side: :left, turn: widest_turn }, screen, :miles)
@@ -63,8 +63,8 @@ test "no ring is left on the compartment's wall when she turns her head" {
 }
 
 test "leaning out, she has rings over the country, and none on the side of the train" {
-  (chain, rings) = each((400, 1), (471, 0))
-  journey = ridden_until(Journey(22), it => it.chain() == chain)
+  (chain, rings) = each((400.1, 1), (471.2, 0))
+  journey = at_chain(22, chain)
   var scenery = Scenery()
   sights = scenery.compose(journey, Gaze { side: :left, turn: widest_turn }, screen, :miles).sights
   expect sights.filter(sight => sight.top.x > 850.0) == [] and sights.size == rings
@@ -120,7 +120,7 @@ test "each milepost is painted with its number, on both sides of the train" {
   var journey = Journey(1), scenery = Scenery()
   first = journey.chain() / 80 + 1
   for mile in first..first + 25 {
-    while journey.train.chain < F64(mile * 80) { journey.advance(0.05) }
+    advance_to(edit journey, F64(mile * 80))
     for side in Side.all {
       expect words_in(scenery.compose(journey, Gaze { side }, screen, :miles)).has("{mile}")
     }
@@ -206,7 +206,7 @@ test "the side of a deep cutting hides the landmarks that were in view before it
 }
 
 test "sitting back in a deep cutting, she sees that much of its side isn't grass" {
-  journey = ridden_until(Journey(22), it => it.chain() == 817)
+  journey = at_chain(22, 817.25)
   (side, left) = each((Side.left, 1.0), (Side.right, -1.0))
   var scenery = Scenery()
   picture = scenery.compose(journey, Gaze { side }, screen, :miles)

@@ -1,5 +1,5 @@
 import ../gaze { Gaze, Side, widest_turn }
-import ../helpers { ridden_until }
+import ../helpers { advance_to, at_chain, ridden_until }
 import ../journey { Journey }
 import ../railway/line { Work }
 import ../units { Units }
@@ -9,10 +9,6 @@ import ./picture { Picture, Scenery }
 import ./tunnels
 
 const screen = pixel(1200.0, 700.0)
-
-fn ride_to(edit journey: Journey, chain: F64) {
-  while journey.train.chain < chain { journey.advance(0.02) }
-}
 
 // The side of the line on which a pixel looks at a post beside this chain, to within half a meter.
 fn verge_at(route: Route, chain: F64, camera: Camera, spot: Pixel) -> Side? {
@@ -56,7 +52,7 @@ test "a milepost is painted only at its own distance, and at most once on each s
   var journey = Journey(22), scenery = Scenery(), seen = Set<(Int, Side)>()
   halfway_back = if units == :miles { -40 } else { -25 }
   for past in [halfway_back, -14, -8, -3, -2, -1, 0, 1, 2, 3, 8, 14] {
-    ride_to(edit journey, chain_of(number, units) + F64(past))
+    advance_to(edit journey, chain_of(number, units) + F64(past))
     for side in Side.all {
       for turn in [-widest_turn, 0.0, widest_turn] {
         picture = scenery.compose(journey, Gaze { side, turn }, screen, units)
@@ -85,7 +81,7 @@ test "every kilometer's post shows in both windows, whatever the line is running
     var journey = Journey(line), scenery = Scenery()
     for number in 9..49 {
       chain = chain_of(number, :kilometers)
-      ride_to(edit journey, chain)
+      advance_to(edit journey, chain)
       works.add(journey.route.work_at(chain))
       for side in Side.all {
         picture = scenery.compose(journey, Gaze { side }, screen, :kilometers)
@@ -118,7 +114,7 @@ test "a kilometer post that's a few steps from where the train stops doesn't hid
 test "a tunnel's wall hides a milepost that's beyond its mouth, until the train is out" {
   var journey = Journey(22), scenery = Scenery()
   for (chain, is_inside) in [(878.0, true), (879.0, false)] {
-    ride_to(edit journey, chain)
+    advance_to(edit journey, chain)
     picture = scenery.compose(journey, Gaze { side: :left, turn: widest_turn }, screen, :miles)
     plate = frame_at(journey.route, 880.0).at(0.0, 7.5, 2.4)
     if is_inside {
@@ -149,7 +145,7 @@ test "a pole passes each window every third chain, except on bridges, in tunnels
   set_time_limit(120s)
   var journey = Journey(22), scenery = Scenery(), poles = 0
   for chain in 400..700 {
-    ride_to(edit journey, F64(chain))
+    advance_to(edit journey, F64(chain))
     side = Side.all[chain % 2]
     picture = scenery.compose(journey, Gaze { side }, screen, :miles)
     is_open = journey.route.line.peg(chain).work() is not :bridge | :tunnel
@@ -164,8 +160,8 @@ test "a pole passes each window every third chain, except on bridges, in tunnels
 }
 
 test "leaning out, she sees poles far down the line" {
-  var journey = Journey(22), scenery = Scenery()
-  ride_to(edit journey, 471.0)
+  journey = at_chain(22, 471.0)
+  var scenery = Scenery()
   picture = scenery.compose(journey, Gaze { side: :left, turn: widest_turn }, screen, :miles)
   for chain in [477, 480, 483] {
     pole = frame_at(journey.route, F64(chain)).at(0.0, 8.5, 4.0)
@@ -174,8 +170,8 @@ test "leaning out, she sees poles far down the line" {
 }
 
 test "three wires hang across the window between two poles" {
-  var journey = Journey(22), scenery = Scenery()
-  ride_to(edit journey, 481.5)
+  journey = at_chain(22, 481.5)
+  var scenery = Scenery()
   picture = scenery.compose(journey, Gaze { side: each(Side.all) }, screen, :miles)
   expect 3 == picture.shapes.count(shape => {
     :stroke(path, _, _) = shape else return false
@@ -184,9 +180,8 @@ test "three wires hang across the window between two poles" {
 }
 
 test "a pole flashes across the window in half a second, while a far peak hardly moves" {
-  var journey = Journey(22), scenery = Scenery()
+  var journey = at_chain(22, 482.8), scenery = Scenery()
   var poles = List<F64>(), peaks = List<F64>()
-  ride_to(edit journey, 482.8)
   for _ in 0..2 {
     picture = scenery.compose(journey, Gaze { side: :left }, screen, :miles)
     expect shows_pole(picture, journey.route, 483, :left)

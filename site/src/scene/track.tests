@@ -1,4 +1,5 @@
 import ../gaze { Gaze, widest_turn }
+import ../helpers { advance_to }
 import ../journey { Journey }
 import ../railway/line { Work }
 import ./camera { pixel }
@@ -89,7 +90,7 @@ test "leaning out on a ride, she sees each work that the survey chose" {
   set_time_limit(120s)
   var journey = Journey(each(1, 22)), scenery = Scenery(), seen = Set<Work>()
   for chain in journey.chain() + 1..journey.chain() + 500 by 2 {
-    while journey.chain() < chain { journey.advance(0.05) }
+    advance_to(edit journey, F64(chain))
     (route, peg) = (journey.route, journey.route.line.peg(chain))
     if route.stops.any(stop => (stop.chain - chain).abs() <= 5) { continue }
     picture = scenery.compose(

@@ -1,6 +1,5 @@
 import ../gaze { Gaze, Side }
-import ../helpers { ridden_until }
-import ../journey { Journey }
+import ../helpers { advance_to, at_chain }
 import ./camera { pixel }
 import ./color { Ink }
 import ./inspection { ink_at, tint_at }
@@ -20,7 +19,7 @@ test "all through a tunnel, at a lamp or between two, there's stonework across e
   (side, wall) = each((Side.left, half_bore), (Side.right, -half_bore))
 
   // This is just past the milepost that stands against the wall.
-  var journey = ridden_until(Journey(22), it => it.chain() == 561), scenery = Scenery()
+  var journey = at_chain(22, 561.2), scenery = Scenery()
   while journey.chain() < 570 {
     picture = scenery.compose(journey, Gaze { side }, screen, :miles)
     frame = frame_at(journey.route, journey.train.chain)
@@ -34,7 +33,7 @@ test "all through a tunnel, at a lamp or between two, there's stonework across e
 }
 
 test "a stone keeps its place on the wall, so it's seen to pass" {
-  var journey = ridden_until(Journey(22), it => it.chain() == 568), scenery = Scenery()
+  var journey = at_chain(22, 568.15), scenery = Scenery()
   frame = frame_at(journey.route, journey.train.chain)
   places = List.filled_by(12, i => frame.at(0.13 * F64(i), half_bore, 2.9))
   var orders = Set<List<Bool>>()
@@ -50,12 +49,12 @@ test "a stone keeps its place on the wall, so it's seen to pass" {
 
 test "from beside it, a portal shows the stones of its pier and its wall, and of the tunnel within" {
   (side, left) = each((Side.left, 1.0), (Side.right, -1.0))
-  var journey = ridden_until(Journey(22), it => it.chain() == 815), scenery = Scenery()
+  var journey = at_chain(22, 815.0), scenery = Scenery()
   frame = frame_at(journey.route, 816.0)
   for (chain, turn, x, y) in [
     (816.0, 0.0, -1.0, 4.2), (816.0, 0.0, 0.45, 5.5), (816.5, -0.75, 0.0, 8.5),
   ] {
-    while journey.train.chain < chain { journey.advance(0.01) }
+    advance_to(edit journey, chain)
     picture = scenery.compose(journey, Gaze { side, turn: turn * left }, screen, :miles)
     expect is_stonework(
       picture,
