@@ -1,6 +1,7 @@
 import test_tabs { css, open_tab, wait }
-import ./helpers { at_hour, open_at }
+import ./helpers { at_hour }
 import ./journey { Journey }
+import ./page/tabs { canvas, open_at }
 
 with test_tabs
 
@@ -9,15 +10,15 @@ test "the window opens on a castle and a far church, under a blue morning sky" {
   wait(100ms)
   expect tab.count(css(".marker[aria-label^='Castle']")) == 1
   expect tab.count(css(".marker[aria-label^='Town church']")) == 1
-  sky = tab.color_at(css(".pane canvas"), 400.0, 90.0)
+  sky = tab.color_at(canvas, 400.0, 90.0)
   expect sky.b > 170 and sky.b > sky.r
-  ground = tab.color_at(css(".pane canvas"), 800.0, 530.0)
+  ground = tab.color_at(canvas, 800.0, 530.0)
   expect ground.g > ground.b + 20
 }
 
 test "a journey that was left at midnight opens at midnight" {
   tab = open_at(at_hour(Journey(1), 24.0), :right)
-  expect tab.color_at(css(".pane canvas"), 400.0, 90.0).b < 90
+  expect tab.color_at(canvas, 400.0, 90.0).b < 90
 }
 
 test "on a phone, every control is on the screen and the window is still in view beside the diary" {

@@ -1,12 +1,15 @@
 import json
 import test_tabs { BrowserTab, becomes_true, css, open_blank_tab, wait }
-import ../helpers { at_chain, open_at, ridden_until, start, view_of }
+import ../helpers { at_chain, ridden_until }
 import ../journey { Journey }
 import ../places { Places }
+import ../scene/camera { pixel }
+import ./tabs {
+  canvas, drag_mouse, open_at, open_running, open_saved, pinch, ring_middle, start, type_key,
+  view_of,
+}
 
 with test_tabs
-
-const pane = css(".pane canvas")
 
 test "at 50 miles an hour, a milepost comes every 72 seconds, and four times as soon at 4×" {
   set_time_limit(120s)
@@ -33,7 +36,7 @@ test "the train counts down to its stop, stands there, and goes on to the next" 
 }
 
 test "a pause holds the view still, and pressing it again goes on at the same speed" {
-  tab = start(open_blank_tab())
+  tab = open_running()
   tab.click("4×")
   tab.click("Pause")
   still = view_of(tab)
@@ -54,18 +57,13 @@ test "the other side has another view, and changing back restores the first" {
 
 test "dragging, the arrow keys and the wheel each move her head, until she sits back" {
   set_time_limit(120s)
-  tab = start(open_blank_tab())
+  tab = open_running()
   tab.click("Pause")
   first = view_of(tab)
   match each(0..3) {
-    0 => {
-      tab.point_at(pane, 600.0, 560.0)
-      tab.pointer_down()
-      tab.point_at(pane, 300.0, 560.0)
-      tab.pointer_up()
-    }
+    0 => drag_mouse(tab, pixel(600.0, 560.0), pixel(300.0, 560.0))
     1 => tab.press("left")
-    else => tab.scroll_by(pane, 0.0, -200.0)
+    else => tab.scroll_by(canvas, 0.0, -200.0)
   }
 
   expect view_of(tab) != first
@@ -78,15 +76,14 @@ test "spreading two fingers or pressing + looks closer, and - looks wider again"
   tab = open_at(Journey(22), :left, is_paused: true)
   first = castle_x(tab) - 640.0
   zoom = if each(true, false) {
-    tab.finger_down(pane, 600.0, 600.0)
-    tab.finger_down(pane, 700.0, 600.0, finger: 2)
-    tab.finger_move(pane, 550.0, 600.0)
-    tab.finger_move(pane, 750.0, 600.0, finger: 2)
-    for finger in [1, 2] { tab.finger_up(finger: finger) }
+    pinch(
+      tab,
+      [pixel(600.0, 600.0), pixel(700.0, 600.0)],
+      [pixel(550.0, 600.0), pixel(750.0, 600.0)],
+    )
     2.0
   } else {
-    tab.key_down("+")
-    tab.key_up("+")
+    type_key(tab, "+")
     1.4
   }
 
@@ -96,18 +93,18 @@ test "spreading two fingers or pressing + looks closer, and - looks wider again"
 }
 
 test "a drag that's interrupted lets go of her head" {
-  tab = start(open_blank_tab())
+  tab = open_running()
   tab.click("Pause")
-  tab.finger_down(pane, 600.0, 560.0)
-  tab.finger_move(pane, 500.0, 560.0)
+  tab.finger_down(canvas, 600.0, 560.0)
+  tab.finger_move(canvas, 500.0, 560.0)
   tab.cancel_touch()
   turned = view_of(tab)
-  tab.point_at(pane, 200.0, 560.0)
+  tab.point_at(canvas, 200.0, 560.0)
   expect view_of(tab) == turned and tab.is_visible("Sit back")
 }
 
 test "the train waits while its tab is hidden" {
-  tab = start(open_blank_tab())
+  tab = open_running()
   before = tab.texts(css(".milepost, .time"))
   tab.hide()
   wait(10m)
@@ -118,7 +115,7 @@ test "the train waits while its tab is hidden" {
 
 test "a reload keeps her place and her side" {
   set_time_limit(120s)
-  tab = start(open_blank_tab())
+  tab = open_running()
   boarded = tab.texts(css(".progress"))
   tab.click("16×")
   wait(8s)
@@ -131,7 +128,7 @@ test "a reload keeps her place and her side" {
 }
 
 test "her place is kept as she rides, though she never pauses" {
-  tab = start(open_blank_tab())
+  tab = open_running()
   tab.click("16×")
   wait(6s)
   tab.reload()
@@ -140,9 +137,9 @@ test "her place is kept as she rides, though she never pauses" {
 
 test "a glance at a tab that was left behind doesn't undo the miles ridden in another" {
   set_time_limit(120s)
-  forgotten = start(open_blank_tab())
+  forgotten = open_running()
   forgotten.hide()
-  ridden = start(open_blank_tab())
+  ridden = open_running()
   ridden.click("16×")
   wait(6s)
   expect ridden.texts(css(".milepost strong")) == ["6"]
@@ -150,7 +147,7 @@ test "a glance at a tab that was left behind doesn't undo the miles ridden in an
   forgotten.show()
   wait(5s)
   forgotten.close()
-  expect start(open_blank_tab()).texts(css(".milepost strong")) == ["6"]
+  expect open_running().texts(css(".milepost strong")) == ["6"]
 }
 
 test "a damaged bookmark that's far down the line doesn't stop her place being kept" {
@@ -158,9 +155,8 @@ test "a damaged bookmark that's far down the line doesn't stop her place being k
   var places = Places {}
   places.keep(22, :left, Journey(22).bookmark())
   places.bookmarks[22].train.chain = 9e6
-  tab = open_blank_tab()
-  tab.store(:local, "places", json.encode(places))
-  start(tab).click("16×")
+  tab = open_saved(places: json.encode(places), is_paused: false)
+  tab.click("16×")
   wait(6s)
   tab.reload()
   expect tab.texts(css(".milepost strong")) == ["6"]
@@ -175,10 +171,7 @@ test "someone who asks for less motion boards a train that's paused" {
 test "a castle's ring is over its red roof, however she turns her head" {
   tab = open_at(Journey(22), :left, is_paused: true)
   first = castle_x(tab)
-  tab.point_at(pane, 600.0, 500.0)
-  tab.pointer_down()
-  tab.point_at(pane, 750.0, 500.0)
-  tab.pointer_up()
+  drag_mouse(tab, pixel(600.0, 500.0), pixel(750.0, 500.0))
   dragged = castle_x(tab)
   tab.press("right")
   expect dragged > first + 150.0 and castle_x(tab) < dragged - 100.0
@@ -187,8 +180,8 @@ test "a castle's ring is over its red roof, however she turns her head" {
 fn castle_x(tab: BrowserTab) -> F64 {
   wait(1s)
   ring = tab.bounding_box(css(".marker[aria-label^='Castle']"))
-  x = ring.x + ring.width / 2.0
-  roof = tab.color_at(pane, x, ring.y + ring.height + 8.0)
+  x = ring_middle(ring).x
+  roof = tab.color_at(canvas, x, ring.y + ring.height + 8.0)
   expect roof.r > roof.g + 40
   x
 }

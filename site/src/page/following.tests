@@ -1,41 +1,22 @@
 // Where the diary says that a landmark is, and following it.
 import json
-import test_tabs { BrowserTab, becomes_true, css, open_blank_tab, wait }
+import test_tabs { BrowserTab, becomes_true, css, wait }
 import ../diary/diary { Shelf }
-import ../helpers {
-  at_chain, change_to, hurry_to, note_two, off_center, open_at, open_paused, reload, ride_to,
-  ring_of, saved_chain, start,
-}
+import ../helpers { at_chain }
 import ../land/plots { Plot }
+import ../scene/camera { pixel }
+import ./tabs {
+  canvas, castle, change_to, diary_of, drag_mouse, hurry_to, is_at, is_sitting_back, note_two,
+  off_center, open_at, open_paused, open_saved, plate_of, press_and_wait, reload, ride_to, ring_of,
+  saved_chain, st_giles, titles, type_key,
+}
 
 with test_tabs
-
-const castle = "Penfield Castle"
-const st_giles = "St Giles’s, Ashstead"
-const canvas = css(".pane canvas")
-
-fn press(tab: BrowserTab, key: Str) {
-  tab.press(key)
-  wait(1s)
-}
-
-fn plate_of(tab: BrowserTab) -> Text { tab.texts(css(".plate p")).join("") }
-
-fn is_at(tab: BrowserTab, side: Str) -> Bool { tab.has_text(css(".time"), "{side} window") }
-
-fn is_sitting_back(tab: BrowserTab) -> Bool { not tab.is_visible("Sit back") }
 
 fn follow_from_diary(tab: BrowserTab, name: Str) {
   tab.press("d")
   tab.click("Follow {name}")
-  press(tab, "d")
-}
-
-fn diary_of(tab: BrowserTab) -> List<Text> {
-  tab.press("d")
-  lines = tab.texts(css(".diary article li"))
-  tab.press("d")
-  lines
+  press_and_wait(tab, "d")
 }
 
 fn ride_to_marlcroft(tab: BrowserTab) {
@@ -56,7 +37,8 @@ test "each entry says where its landmark is now, whether or not she can see it" 
     == ["Now 2.1 miles ahead, to the right", "Now 2.5 miles off to the left"]
 }
 
-const diary_at_marlcroft: List<Text> = [
+// What she has by Marlcroft, if she notes the first two landmarks and follows the castle.
+const diary_if_following: List<Text> = [
   "Mile 4.9 Noted 4.9 miles off to the left",
   "Mile 4.9 Noted 1.1 miles off to the left",
   "Mile 6.4 Seen again, 1.4 miles off to the left",
@@ -65,7 +47,7 @@ const diary_at_marlcroft: List<Text> = [
 test "she follows the castle through a tunnel and behind a hill, and sees it again" {
   set_time_limit(6m)
   tab = note_two()
-  press(tab, "f")
+  press_and_wait(tab, "f")
   expect plate_of(tab) == "Following {castle}" and off_center(tab, castle).abs() < 1.0
   ride_to(tab, 500)
   expect plate_of(tab) == "Following {castle} hidden" and is_sitting_back(tab)
@@ -78,13 +60,13 @@ test "she follows the castle through a tunnel and behind a hill, and sees it aga
   coach = tab.color_at(canvas, 20.0, 660.0)
   expect not is_sitting_back(tab) and is_at(tab, "left") and coach.r > coach.g + 20
   ride_to_marlcroft(tab)
-  expect diary_of(tab) == diary_at_marlcroft
+  expect diary_of(tab) == diary_if_following
 }
 
 test "at every pace, the ring is midway across the window in every frame" {
   set_time_limit(4m)
   tab = note_two()
-  press(tab, "f")
+  press_and_wait(tab, "f")
   tab.set_frame_rate(50)
   tab.press(each("1", "2", "3"))
   for _ in 0..25 {
@@ -96,7 +78,7 @@ test "at every pace, the ring is midway across the window in every frame" {
 test "a new choice replaces the last, and she turns to it smoothly from its own side" {
   set_time_limit(120s)
   tab = note_two()
-  press(tab, "f")
+  press_and_wait(tab, "f")
   tab.press("d")
   tab.set_frame_rate(20)
   wait(1s)
@@ -131,9 +113,9 @@ test "F passes over a nearer landmark that isn't noted, and says so if none is" 
   tab = note_two()
   tab.press("d")
   tab.click("Cross out {castle}")
-  press(tab, "f")
+  press_and_wait(tab, "f")
   expect plate_of(tab) == "Following {st_giles}"
-  for key in ["f", "s", "f"] { press(tab, key) }
+  for key in ["f", "s", "f"] { press_and_wait(tab, key) }
   expect plate_of(tab) == "" and tab.is_visible("There’s nothing noted in sight.")
 }
 
@@ -145,10 +127,10 @@ test "she sits right back in a tunnel, and afterward looks as closely as she did
   hurry_to(tab, 500)
   expect is_sitting_back(tab)
   hurry_to(tab, 528)
-  press(tab, "f")
-  press(tab, "left")
+  press_and_wait(tab, "f")
+  press_and_wait(tab, "left")
   zoomed = off_center(tab, castle)
-  for _ in 0..4 { press(tab, "-") }
+  for _ in 0..4 { press_and_wait(tab, "-") }
   expect zoomed > 1.3 * off_center(tab, castle) > 100.0
 }
 
@@ -157,15 +139,14 @@ test "+ goes on following, an arrow turns her from where she is, and Undo starts
   tab = note_two()
   tab.press("f")
   hurry_to(tab, 528)
-  tab.key_down("+")
-  tab.key_up("+")
+  type_key(tab, "+")
   wait(1s)
   expect plate_of(tab) == "Following {castle}" and off_center(tab, castle).abs() < 1.0
-  press(tab, "left")
+  press_and_wait(tab, "left")
 
   // An arrow turns her by 0.15 radians, and + has made her focal length 1,398 pixels.
   expect plate_of(tab) == "" and (off_center(tab, castle) - 211.3).abs() < 1.5
-  press(tab, "f")
+  press_and_wait(tab, "f")
   expect plate_of(tab) == "Following {castle}"
   tab.press("d")
   lines = tab.texts(css("#entry-3-0 li"))
@@ -173,22 +154,17 @@ test "+ goes on following, an arrow turns her from where she is, and Undo starts
   tab.click("Undo")
   wait(1s)
   expect plate_of(tab) == "" and tab.texts(css("#entry-3-0 li")) == lines and lines.size > 1
-  for key in ["s", "f"] { press(tab, key) }
+  for key in ["s", "f"] { press_and_wait(tab, key) }
   expect plate_of(tab) == "" and tab.is_visible("There’s nothing noted in sight.")
 }
 
 test "a drag or any arrow ends it, and turns her head" {
   set_time_limit(120s)
   tab = note_two()
-  press(tab, "f")
+  press_and_wait(tab, "f")
   before = tab.bounding_box(ring_of(castle))
   match each("drag", "right", "up", "down") {
-    "drag" => {
-      tab.point_at(canvas, 600.0, 560.0)
-      tab.pointer_down()
-      tab.point_at(canvas, 500.0, 560.0)
-      tab.pointer_up()
-    }
+    "drag" => drag_mouse(tab, pixel(600.0, 560.0), pixel(500.0, 560.0))
     key => tab.press(key)
   }
 
@@ -211,7 +187,7 @@ test "Sit back and Change sides end it, by button or by key, and leave her sitti
 test "pausing, noting, the diary, a tap and the wheel don't end it" {
   set_time_limit(120s)
   tab = open_paused()
-  for key in ["n", "f", "p", "p", "n", "d", "d"] { press(tab, key) }
+  for key in ["n", "f", "p", "p", "n", "d", "d"] { press_and_wait(tab, key) }
   tab.click(ring_of(st_giles))
   tab.click(canvas)
   tab.scroll_by(canvas, 0.0, -200.0)
@@ -221,7 +197,7 @@ test "pausing, noting, the diary, a tap and the wheel don't end it" {
 
 test "a lopsided pinch doesn't end it, unless the finger that's left goes on to drag" {
   tab = note_two()
-  press(tab, "f")
+  press_and_wait(tab, "f")
   tab.finger_down(canvas, 600.0, 600.0)
   tab.finger_down(canvas, 700.0, 600.0, finger: 2)
   tab.finger_move(canvas, 800.0, 600.0, finger: 2)
@@ -235,7 +211,7 @@ test "a lopsided pinch doesn't end it, unless the finger that's left goes on to 
 
 test "crossing it out in another tab ends it, even in a tab that's hidden until after the Undo" {
   tab = note_two()
-  press(tab, "f")
+  press_and_wait(tab, "f")
   tab.hide()
   other = open_paused()
   other.press("d")
@@ -284,7 +260,7 @@ test "at 16× she follows the castle past two stations, until it's left behind a
   expect plate_of(tab).starts_with("Following {castle}") and tab.is_visible("Follow {castle}")
   tab.press("1")
   expect becomes_true(6s, () => tab.is_visible("{castle} is left behind."))
-  press(tab, "p")
+  press_and_wait(tab, "p")
   expect 1144 <= saved_chain(tab) < 1152 and plate_of(tab) == "" and is_sitting_back(tab)
   expect tab.texts(css("#entry-3-0 .now")) == ["Left behind"]
   expect tab.texts(css("#entry-3-0 li")) == lines and not tab.is_visible("Follow {castle}")
@@ -294,7 +270,7 @@ test "a church that she follows from its own platform is followed out of the sta
   set_time_limit(120s)
   journey = at_chain(22, 973.0)
   tab = open_at(journey, :left, is_paused: true)
-  for key in ["n", "f", "1"] { press(tab, key) }
+  for key in ["n", "f", "1"] { press_and_wait(tab, key) }
   expect tab.is_visible("Standing at Ashstead") and plate_of(tab) == "Following {st_giles}"
   tab.press("p")
   hurry_to(tab, 976)
@@ -304,7 +280,7 @@ test "a church that she follows from its own platform is followed out of the sta
 test "after a reload and a change of trains she's following still, and her diary is the same" {
   set_time_limit(6m)
   tab = note_two()
-  press(tab, "f")
+  press_and_wait(tab, "f")
   ride_to(tab, 470)
   reload(tab)
   expect plate_of(tab).starts_with("Following {castle}")
@@ -314,7 +290,7 @@ test "after a reload and a change of trains she's following still, and her diary
   change_to(tab, "22")
   expect plate_of(tab) == "Following {castle} hidden"
   ride_to_marlcroft(tab)
-  expect diary_of(tab) == diary_at_marlcroft
+  expect diary_of(tab) == diary_if_following
 }
 
 test "when she comes back, the very first picture faces it" {
@@ -322,7 +298,7 @@ test "when she comes back, the very first picture faces it" {
   tab = note_two()
   follow_from_diary(tab, st_giles)
   change_to(tab, "13")
-  press(tab, "s")
+  press_and_wait(tab, "s")
   tab.set_frame_rate(50)
   tab.click("Guide and other lines")
   tab.type(css(".guide input"), "22")
@@ -339,7 +315,7 @@ test "she comes back to the side that she was on, though it's a few degrees over
   hurry_to(tab, 681)
   expect is_at(tab, "left") and plate_of(tab) != ""
   change_to(tab, "13")
-  press(tab, "s")
+  press_and_wait(tab, "s")
   reload(tab)
   change_to(tab, "22")
   tab.press("d")
@@ -364,13 +340,10 @@ test "if what she follows is unreadable, absurd or not in the diary, she only ke
     (places.replace(following, absurd), diaries, false),
     (places, json.encode(shelf), false),
   ] {
-    later = open_blank_tab(browser: "sitting {i}")
-    later.set_reduced_motion(true)
-    later.store(:local, "places", saved_places)
-    later.store(:local, "diaries", saved_diaries)
-    start(later).press("d")
+    later = open_saved(places: saved_places, diaries: saved_diaries, browser: "sitting {i}")
+    later.press("d")
     expect later.texts(css(".milepost strong, .next-stop")) == ["7", "Marlcroft in 0.6 miles"]
-    expect later.is_visible("Stop") == plate and later.texts(css(".diary h3")).has(st_giles)
+    expect later.is_visible("Stop") == plate and later.texts(titles).has(st_giles)
 
     // Nor does it start again when the entry comes back.
     later.store(:local, "diaries", diaries)
@@ -384,7 +357,7 @@ test "with two tabs, what she follows goes with the place that's kept, unless it
   set_time_limit(4m)
   behind = note_two()
   ahead = open_paused()
-  press(ahead, "f")
+  press_and_wait(ahead, "f")
   ride_to(ahead, 405)
   follow_from_diary(behind, st_giles)
   expect plate_of(ahead) == "Following {castle}" and plate_of(behind) == "Following {st_giles}"
@@ -412,11 +385,11 @@ test "a landmark that she sees across the line is written down on the side where
 test "following on one line doesn't move her on another, or write in its diary" {
   set_time_limit(4m)
   tab = note_two()
-  press(tab, "f")
+  press_and_wait(tab, "f")
   change_to(tab, "1")
 
   // This peak is on the left, and would reappear at once if she came back to that window.
-  for key in ["n", "s"] { press(tab, key) }
+  for key in ["n", "s"] { press_and_wait(tab, key) }
   tab.press("3")
   wait(1500ms)
   tab.press("p")
@@ -425,7 +398,7 @@ test "following on one line doesn't move her on another, or write in its diary" 
   if each(false, true) { reload(tab) }
   change_to(tab, "1")
   expect is_at(tab, "right") and is_sitting_back(tab) and diary_of(tab).size == 1
-  press(tab, "s")
+  press_and_wait(tab, "s")
   expect diary_of(tab).size == 2
 }
 
@@ -435,15 +408,15 @@ test "looking back at a portal, the castle behind it isn't seen again, and is hi
   tab = open_paused()
   for _ in 0..10 { tab.press("right") }
   wait(1s)
-  press(tab, "n")
+  press_and_wait(tab, "n")
   expect tab.count(ring_of(crowbury)) == 1
-  press(tab, "0")
+  press_and_wait(tab, "0")
   hurry_to(tab, 880)
   for _ in 0..10 { tab.press("left") }
   wait(1s)
   expect tab.count(ring_of(crowbury)) == 0 and not tab.has_text(css(".notice"), crowbury)
   expect not diary_of(tab).any(line => line.starts_with("Mile 11.0"))
-  press(tab, "f")
+  press_and_wait(tab, "f")
   expect tab.is_visible("There’s nothing noted in sight.")
   follow_from_diary(tab, crowbury)
   expect plate_of(tab) == "Following {crowbury} hidden"

@@ -1,6 +1,6 @@
 import test_tabs { css, role, wait }
-import ../helpers { change_to, open_at, view_of }
 import ../journey { Journey }
+import ./tabs { change_to, open_at, view_of }
 
 with test_tabs
 

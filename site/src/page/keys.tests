@@ -1,16 +1,8 @@
 import test_tabs { BrowserTab, css, wait }
-import ../helpers { off_center, open_paused }
 import ../numbers { round }
+import ./tabs { off_center, open_paused, type_key }
 
 with test_tabs
-
-// Types a key while some others are held.
-fn type_with(tab: BrowserTab, held: [Str], key: Str) {
-  for each in held { tab.key_down(each) }
-  tab.key_down(key)
-  tab.key_up(key)
-  for each in held { tab.key_up(each) }
-}
 
 fn castle_offset(tab: BrowserTab) -> Int {
   wait(1s)
@@ -21,20 +13,20 @@ test "+ looks closer when it's typed with Shift, and is left to the browser with
   set_time_limit(120s)
   tab = open_paused()
   expect castle_offset(tab) == 29
-  type_with(tab, ["shift"], "+")
+  type_key(tab, "+", held: ["shift"])
   expect castle_offset(tab) == 41
-  for _ in 0..2 { type_with(tab, [], "-") }
+  for _ in 0..2 { type_key(tab, "-") }
   expect castle_offset(tab) == 29
-  type_with(tab, ["ctrl"], "+")
-  type_with(tab, ["ctrl", "shift"], "+")
+  type_key(tab, "+", held: ["ctrl"])
+  type_key(tab, "+", held: ["ctrl", "shift"])
   expect castle_offset(tab) == 29
 }
 
 // What a key does to her head and the pace, from a view that any of them would change.
 fn effect_of(tab: BrowserTab, held: [Str], key: Str) -> (Int, List<Text>) {
   tab.press("0")
-  type_with(tab, [], "+")
-  type_with(tab, held, key)
+  type_key(tab, "+")
+  type_key(tab, key, held: held)
   pace = tab.texts(css(".controls [aria-pressed='true']"))
   if tab.attribute("Pause", "aria-pressed") == "false" { tab.press("p") }
   (castle_offset(tab), pace)

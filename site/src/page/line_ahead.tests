@@ -1,6 +1,7 @@
 import test_tabs { BrowserTab, css, wait }
-import ../helpers { at_chain, choose_units, is_deep_in, is_inside, open_at, ridden_until }
+import ../helpers { at_chain, is_deep_in, ridden_until }
 import ../journey { Journey }
+import ./tabs { choose_units, is_inside, open_at }
 
 with test_tabs
 

@@ -1,6 +1,7 @@
 import test_tabs { BoundingBox, BrowserTab, css, role, wait }
-import ../helpers { at_chain, is_inside, open_at, rings_of }
+import ../helpers { at_chain }
 import ../numbers { length }
+import ./tabs { carriage, is_inside, open_at, press_and_wait, ring_middle, rings_of, titles }
 
 with test_tabs
 
@@ -32,7 +33,7 @@ test "at mile 5.2, both of the churches that are in line can be read" {
 }
 
 fn distance(name: BoundingBox, ring: BoundingBox) -> F64 {
-  (x, y) = (ring.x + 8.0, ring.y + 8.0)
+  (x, y) = (ring.x + ring.width / 2.0, ring.y + ring.height / 2.0)
   length(x - x.clamp(name.x, name.x + name.width), y - y.clamp(name.y, name.y + name.height))
 }
 
@@ -64,8 +65,7 @@ test "in any crowd and on any screen, a name is whole, covers nothing and is by 
   for (width, height) in [(1280, 800), (700, 600), (320, 568)] {
     tab.resize(width, height)
     for key in ["d", "down", "d", "0"] {
-      tab.press(key)
-      wait(1s)
+      press_and_wait(tab, key)
       expect_legible(tab)
     }
   }
@@ -76,8 +76,8 @@ test "the words that a ring shows under the pointer cover nothing, and move no n
   for _ in 0..4 { tab.press("n") }
   wait(1s)
   before = tab.bounding_boxes(names)
-  ring = tab.bounding_box(css(".marker:not(.noted)"))
-  tab.point_at(css(".pane"), ring.x + 10.0, ring.y + 20.0)
+  ring = ring_middle(tab.bounding_box(css(".marker:not(.noted)")))
+  tab.point_at(carriage, ring.x - 6.0, ring.y)
   wait(1s)
   expect tab.count(names) == 5 and tab.bounding_boxes(css(".noted span")) == before
   expect_legible(tab)
@@ -87,8 +87,7 @@ test "on a small phone the farthest names are left out, and their rings still sa
   tab = open_at(at_chain(22, 416.2), :right, is_paused: true)
   note_all(tab)
   tab.resize(320, 568)
-  tab.press("d")
-  wait(1s)
+  press_and_wait(tab, "d")
   expect tab.texts(names).sorted() == ["St Giles’s, Heronhurst", "Thornleigh Castle"]
   expect tab.count(css(".marker.noted")) == 5
     and tab.is_visible(role(:button, "St Bede’s, Kelgrove"))
@@ -104,7 +103,7 @@ test "the followed landmark's name gets room before those that are nearer" {
   tab.resize(320, 568)
   tab.press("d")
   var crowded_out = 0
-  for name in tab.texts(css(".diary h3")) {
+  for name in tab.texts(titles) {
     tab.click("Follow {name}")
     wait(1s)
     expect tab.texts(names).has(name)

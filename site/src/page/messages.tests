@@ -1,17 +1,18 @@
 import test_tabs { BoundingBox, BrowserTab, css, wait }
-import ../helpers { at_chain, is_inside, open_at, rings_of }
+import ../helpers { at_chain }
 import ../journey { Journey }
+import ./tabs {
+  canvas, carriage, diary_lines, is_inside, open_at, press_and_wait, rings_of, titles,
+}
 
 with test_tabs
 
 const nothing_new = "There’s nothing new in sight."
-const titles = css(".diary h3")
 
 fn open_on(width: Int, height: Int) -> BrowserTab {
   tab = open_at(Journey(22), :left, is_paused: true)
   tab.resize(width, height)
-  tab.press("d")
-  wait(1s)
+  press_and_wait(tab, "d")
   tab
 }
 
@@ -44,7 +45,7 @@ fn expect_tidy(tab: BrowserTab) {
   all = messages + boxes_of(tab, ".bar, .diary, .sit-back")
   expect covers_no_landmark(tab)
   expect messages.all(message => all.count(it => it.overlaps(message)) == 1)
-  expect messages.all(message => is_inside(message, tab.bounding_box(css(".carriage"))))
+  expect messages.all(message => is_inside(message, tab.bounding_box(carriage)))
   expect Set.of(tab.texts(css(".toast"))).size == tab.count(css(".toast"))
 }
 
@@ -92,7 +93,7 @@ test "crossing one landmark out twice makes one offer, whose Undo brings back th
   tab.click("Cross out Penfield Castle")
   expect tab.count(css(".toast button", text: "Undo")) == 1
   tab.click("Undo")
-  expect tab.texts(css(".diary article li")) == ["Mile 4.9 Noted 1.1 miles off to the left"]
+  expect tab.texts(diary_lines) == ["Mile 4.9 Noted 1.1 miles off to the left"]
 }
 
 test "an offer waits while the pointer is on it or the guide is open, and F8 reaches it" {
@@ -138,7 +139,7 @@ test "a long notice fits its place over a narrow window" {
 test "where the diary leaves room only for a notice, no old picture is squashed in behind it" {
   tab = open_on(568, 320)
   tab.press("n")
-  expect tab.is_visible(nothing_new) and tab.color_at(css(".pane canvas"), 100.0, 18.0).a == 0
+  expect tab.is_visible(nothing_new) and tab.color_at(canvas, 100.0, 18.0).a == 0
   expect_tidy(tab)
 }
 

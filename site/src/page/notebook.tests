@@ -1,15 +1,16 @@
-import test_tabs { BoundingBox, BrowserTab, becomes_true, css, open_blank_tab, wait }
+import test_tabs { BrowserTab, becomes_true, css, wait }
 import ../gaze { Gaze, Side }
-import ../helpers { at_chain, change_to, open_at, ridden_until, start }
+import ../helpers { at_chain, ridden_until }
 import ../journey { Journey }
 import ../numbers { length }
 import ../scene/camera { pixel }
 import ../scene/picture { Scenery }
+import ./tabs {
+  change_to, click_at, diary_lines, drag_mouse, open_at, open_running, open_saved, press_and_wait,
+  ring_middle, titles, type_key,
+}
 
 with test_tabs
-
-const pane = css(".pane canvas")
-const titles = css(".diary h3")
 
 // The side whose window has the next stop's church well inside it.
 fn church_side(edit scenery: Scenery, journey: Journey) -> Side? {
@@ -42,37 +43,24 @@ test "a tap on a ring writes down the landmark's name, and where and how far off
   meters = length(F64(church.x) - journey.place().x, F64(church.y) - journey.place().y)
   mile = ((journey.train.chain / 8.0).floor() / 10.0).to_fixed(1)
   expect tab.texts(titles) == [church.name]
-  expect tab.texts(css(".diary article li"))
+  expect tab.texts(diary_lines)
     == ["Mile {mile} Noted {round(meters * 0.10936)}0 yards off to the {side.name}"]
   expect tab.texts(css(".caption")) == ["Town church · Day 1, morning"]
 }
 
 test "a tap on the building itself notes it, but a tap on the sky or a drag doesn't" {
   (tab, journey, _) = approaching()
-  x = tab.bounding_box(css(".marker[aria-label*='yards']")).x + 16.0
-  for (from, to) in [((640.0, 60.0), (640.0, 60.0)), ((x, 330.0), (x, 350.0))] {
-    tab.point_at(pane, from.0, from.1)
-    tab.pointer_down()
-    tab.point_at(pane, to.0, to.1)
-    tab.pointer_up()
-  }
-
+  x = ring_middle(tab.bounding_box(css(".marker[aria-label*='yards']"))).x
+  click_at(tab, pixel(640.0, 60.0))
+  drag_mouse(tab, pixel(x, 330.0), pixel(x, 350.0))
   expect tab.count(css(".marker.noted")) == 0
-  tab.pointer_down()
-  tab.pointer_up()
+  click_at(tab, pixel(x, 350.0))
   expect tab.texts(css(".marker.noted")) == [journey.stop().church.name]
-}
-
-// Clicks `x` pixels right of the middle of a ring, on whatever the page has on top there.
-fn click_ring(tab: BrowserTab, marker: BoundingBox, x: F64 = 0.0) {
-  tab.point_at(css(".pane"), marker.x + 16.0 + x, marker.y + 20.0)
-  tab.pointer_down()
-  tab.pointer_up()
 }
 
 test "a tap on a town church's ring doesn't note the village whose ring is beside it" {
   tab = open_at(at_chain(22, 417.05), :right, is_paused: true)
-  click_ring(tab, tab.bounding_box(css(".marker[aria-label^='Town church']")))
+  click_at(tab, ring_middle(tab.bounding_box(css(".marker[aria-label^='Town church']"))))
   tab.click("Diary")
   expect tab.texts(css(".caption")) == ["Town church · Day 1, morning"]
 }
@@ -87,7 +75,7 @@ test "in a crowd of rings and names, a tap anywhere in a ring notes that ring's 
   markers = tab.bounding_boxes(css(".marker"))
   expect markers.any(one => markers.count(other => other.overlaps(one)) > 1)
   for i, marker in markers {
-    click_ring(tab, marker, x: x)
+    click_at(tab, ring_middle(marker) + pixel(x, 0.0))
     expect tab.bounding_boxes(css(".marker.noted")) == markers[..i + 1]
   }
 }
@@ -128,15 +116,13 @@ test "on a screen of any size, the diary and the rings keep up with the fastest 
   tab.resize(width, height)
   for key in ["d", "3"] { tab.press(key) }
   wait(6s)
-  tab.press("p")
-  wait(1s)
+  press_and_wait(tab, "p")
   expect tab.count(css(".arrival")) == 1
 
   // A page that opens at this spot has no rings left over from before.
   rings = tab.count(css(".marker"))
   tab.reload()
-  tab.press("d")
-  wait(1s)
+  press_and_wait(tab, "d")
   expect tab.count(css(".marker")) == rings
 }
 
@@ -151,9 +137,8 @@ test "a peak reappears once she has been away on the other side for a while" {
     tab.press("2")
     wait(away)
     tab.press("p")
-    tab.press("s")
-    wait(1s)
-    expect tab.count(css(".diary article li")) == lines
+    press_and_wait(tab, "s")
+    expect tab.count(diary_lines) == lines
   }
 
   expect tab.texts(css(".marker.noted")) == [name]
@@ -178,16 +163,16 @@ test "Undo brings back an entry's history, though she has tapped its landmark ag
   expect becomes_true(4s, () => tab.is_visible("Standing at {journey.stop().name}"))
   tab.click("Pause")
   tab.click("Diary")
-  before = tab.texts(css(".diary article li"))
+  before = tab.texts(diary_lines)
   tab.click("Cross out {journey.stop().church.name}")
   tap_church(tab)
   tab.click("Undo")
-  expect tab.texts(css(".diary article li")) == before and before.size == 2
+  expect tab.texts(diary_lines) == before and before.size == 2
 }
 
 test "two tabs write in one diary, and neither loses the other's notes" {
   (first, _, _) = approaching()
-  second = start(open_blank_tab())
+  second = open_running()
   tap_church(first)
   second.press("n")
   first.click("Diary")
@@ -196,17 +181,15 @@ test "two tabs write in one diary, and neither loses the other's notes" {
 }
 
 test "saved text that makes no sense gives a fresh journey and an empty diary" {
-  tab = open_blank_tab()
-  tab.store(:local, "places", `{"line": -4}`)
-  tab.store(:local, "diaries", "scribble")
-  start(tab).click("Diary")
+  tab = open_saved(places: `{"line": -4}`, diaries: "scribble", is_paused: false)
+  tab.click("Diary")
   expect tab.is_visible(css(".blank")) and tab.has_text(css(".time"), "Day 1, early morning")
 }
 
 test "the far church on the first screen turns out to be the second stop" {
   set_time_limit(3m)
   name = Journey(22).route.stop(3).name
-  tab = start(open_blank_tab())
+  tab = open_running()
   tab.click(css(".marker[aria-label^='Town church']"))
   tab.click("16×")
   expect becomes_true(1m, () => tab.has_text(css(".next-stop"), "Standing at {name}"))
@@ -238,11 +221,8 @@ const old_diaries = `
   `
 
 fn open_old_diary() -> BrowserTab {
-  tab = open_blank_tab()
-  tab.set_reduced_motion(true)
-  tab.store(:local, "places", old_places)
-  tab.store(:local, "diaries", old_diaries)
-  start(tab).click("Diary")
+  tab = open_saved(places: old_places, diaries: old_diaries)
+  tab.click("Diary")
   tab
 }
 
@@ -251,7 +231,7 @@ test "a diary and a place that were saved long ago still name the same things" {
   expect tab.texts(css(".milepost strong, .next-stop")) == ["23", "Silverwick in 3.0 miles"]
   expect tab.texts(titles) == ["St Giles’s, Ashstead", "Penfield Castle"]
   expect tab.texts(css(".pin-number")) == ["2", "1"] and tab.texts(css(".pin")) == ["2", "1"]
-  expect tab.texts(css(".diary article li")) == [
+  expect tab.texts(diary_lines) == [
     "Mile 5.0 Noted 4.9 miles off to the left",
     "Mile 12.1 Stopped at its station, 7.2 miles later",
     "Mile 13.0 Seen again, 0.8 miles off to the right",
@@ -284,8 +264,7 @@ test "there's nothing to note when she has only sky or grass in view" {
   tab = open_at(Journey(22), :left, is_paused: true)
   way = each("up", "down")
   for _ in 0..4 {
-    tab.key_down("+")
-    tab.key_up("+")
+    type_key(tab, "+")
     tab.press(way)
   }
 
@@ -308,5 +287,5 @@ test "a landmark that never left the window doesn't reappear because she changed
   expect Journey(13).chain() < Journey(22).chain() - 20
   change_to(tab, "22")
   tab.click("Diary")
-  expect tab.texts(css(".diary article li")) == ["Mile 4.9 Noted 1.1 miles off to the left"]
+  expect tab.texts(diary_lines) == ["Mile 4.9 Noted 1.1 miles off to the left"]
 }

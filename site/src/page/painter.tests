@@ -1,20 +1,21 @@
 import test_tabs { BrowserTab, TestColor }
 import ../gaze { Gaze }
-import ../helpers { at_chain, open_at }
+import ../helpers { at_chain }
 import ../journey { Journey }
 import ../numbers { Point }
 import ../scene/camera { pixel }
 import ../scene/lineside { frame_at }
+import ./tabs { canvas, open_at }
 
 with test_tabs
 
-const pane = test_tabs.css(".pane canvas")
-
 // The canvas's colors in front of some places that are seen from the left window.
 fn colors_at(tab: BrowserTab, journey: Journey, places: [Point]) -> List<TestColor> {
-  (box, way) = (tab.bounding_box(pane), journey.route.direction_at(journey.train.chain))
+  (box, way) = (tab.bounding_box(canvas), journey.route.direction_at(journey.train.chain))
   camera = Gaze { side: :left }.outdoors(pixel(box.width, box.height), journey.place(), way)
-  places.filter_map(place => camera.project(place)).map(spot => tab.color_at(pane, spot.x, spot.y))
+  places
+    .filter_map(place => camera.project(place))
+    .map(spot => tab.color_at(canvas, spot.x, spot.y))
 }
 
 test "a milepost reaches the canvas as a dark number on a yellow plate" {

@@ -1,12 +1,12 @@
 // Drags and pinches, wherever in the view they start.
 import test_tabs { BrowserTab, css, open_blank_tab, wait }
-import ../helpers { click_at, is_inside, noted_names, open_paused, start }
+import ../scene/camera { Pixel, pixel }
+import ./tabs {
+  carriage, castle, click_at, drag_mouse, is_inside, noted_names, open_paused, pinch,
+  press_and_wait, ring_middle, start,
+}
 
 with test_tabs
-
-const castle = "Penfield Castle"
-const screen = css(".carriage")
-const view_area = css(".pane")
 
 // A phone at the start of line 22, on which she's following the castle.
 fn follow_on_phone() -> BrowserTab {
@@ -15,27 +15,8 @@ fn follow_on_phone() -> BrowserTab {
   tab.resize(390, 800)
   tab.set_reduced_motion(true)
   start(tab).press("n")
-  tab.press("f")
-  wait(1s)
+  press_and_wait(tab, "f")
   tab
-}
-
-// Puts two fingers down, and moves each the same way apart from the other.
-fn spread(tab: BrowserTab, one: Pixel, other: Pixel, apart: Pixel) {
-  tab.finger_down(screen, one.x, one.y)
-  tab.finger_down(screen, other.x, other.y, finger: 2)
-  tab.finger_move(screen, one.x - apart.x, one.y - apart.y)
-  tab.finger_move(screen, other.x + apart.x, other.y + apart.y, finger: 2)
-  for finger in [1, 2] { tab.finger_up(finger: finger) }
-  wait(1s)
-}
-
-fn drag_left(tab: BrowserTab, from: Pixel) {
-  tab.point_at(view_area, from.x, from.y)
-  tab.pointer_down()
-  tab.point_at(view_area, from.x - 200.0, from.y)
-  tab.pointer_up()
-  wait(1s)
 }
 
 // Where the rings are tells how she holds her head, and how closely she's looking.
@@ -53,7 +34,8 @@ test "a pinch from a ring or a name zooms as it does lower down, and she goes on
   tab = follow_on_phone()
   (before, controls) = (rings_in(tab), tab.bounding_boxes(css(".bar button")))
   for lower in [pixel(0.0, 0.0), pixel(0.0, if apart.y > 0.0 { 38.0 } else { 100.0 })] {
-    spread(tab, one + lower, other + lower, apart)
+    pinch(tab, [one + lower, other + lower], [one + lower - apart, other + lower + apart])
+    wait(1s)
     expect tab.texts(css(".plate p")) == ["Following {castle}"]
       and not tab.is_visible(css(".diary"))
     expect tab.bounding_boxes(css(".bar button")) == controls
@@ -68,23 +50,21 @@ test "a pinch from a ring or a name zooms as it does lower down, and she goes on
 test "a drag from a ring turns her head and notes nothing, and a click on the ring then does" {
   set_time_limit(120s)
   tab = open_paused()
-  drag_left(tab, pixel(669.0, 482.0))
-  turned = rings_in(tab)
-  tab.press("0")
+  drag_mouse(tab, pixel(669.0, 482.0), pixel(469.0, 482.0))
   wait(1s)
-  drag_left(tab, pixel(669.0, 282.0))
+  turned = rings_in(tab)
+  press_and_wait(tab, "0")
+  drag_mouse(tab, pixel(669.0, 282.0), pixel(469.0, 282.0))
+  wait(1s)
   expect rings_in(tab) == turned and noted_names(tab) == []
   ring = tab.bounding_box(css(".marker[aria-label='Castle, 1.1 miles away']"))
-  click_at(tab, ring.x + 16.0, ring.y + 20.0)
+  click_at(tab, ring_middle(ring))
   expect noted_names(tab) == [castle]
 }
 
 // She follows the castle from afresh, with a notice and the Sit back button both showing.
 fn settle(tab: BrowserTab) {
-  for key in ["0", "f", "n"] {
-    tab.press(key)
-    wait(1s)
-  }
+  for key in ["0", "f", "n"] { press_and_wait(tab, key) }
 }
 
 // How a gesture leaves her head, the plate, the diary and the notice.
@@ -93,19 +73,13 @@ fn outcome(tab: BrowserTab, gesture: Str, from: Pixel) -> (List<(Int, Int)>, Lis
   inward = pixel(0.0, if from.y < 300.0 { 1.0 } else { -1.0 })
   if gesture == "pinch" {
     // The second finger is the one that moves, so that neither leaves the screen.
-    tab.finger_down(screen, from.x, from.y)
-    tab.finger_down(screen, from.x, from.y + 80.0 * inward.y, finger: 2)
-    tab.finger_move(screen, from.x, from.y + 200.0 * inward.y, finger: 2)
-    for finger in [1, 2] { tab.finger_up(finger: finger) }
+    pinch(tab, [from, from + inward * 80.0], [from, from + inward * 200.0])
   } else if gesture == "swipe" {
-    tab.finger_down(screen, from.x, from.y)
-    tab.finger_move(screen, from.x - 13.0, from.y)
+    tab.finger_down(carriage, from.x, from.y)
+    tab.finger_move(carriage, from.x - 13.0, from.y)
     tab.finger_up()
   } else {
-    tab.point_at(screen, from.x, from.y)
-    tab.pointer_down()
-    tab.point_at(screen, from.x - 13.0, from.y)
-    tab.pointer_up()
+    drag_mouse(tab, from, pixel(from.x - 13.0, from.y))
   }
 
   wait(1s)
@@ -118,7 +92,7 @@ test "a pinch, a swipe or a drag does the same from anything that lies over the 
   gesture = each("pinch", "swipe", "drag")
   tab = follow_on_phone()
   for _ in 0..2 { settle(tab) }
-  (pane, before) = (tab.bounding_box(view_area), rings_in(tab))
+  (pane, before) = (tab.bounding_box(css(".pane")), rings_in(tab))
   boxes =
     tab.bounding_boxes(css(".carriage :is(button, span, h1, p)")).filter(it => is_inside(it, pane))
   expected = outcome(tab, gesture, pixel(300.0, 400.0))
@@ -141,17 +115,15 @@ test "a tap or a click still works a ring, a name and each button that lies over
     if is_by_finger { tab.tap(target) } else { tab.click(target) }
     wait(1s)
     expect tab.is_visible(css(shows)) != before
-    if shows == ".diary" {
-      tab.press("d")
-      wait(1s)
-    }
+    if shows == ".diary" { press_and_wait(tab, "d") }
   }
 }
 
 test "the keyboard notes a ring's landmark, even just after a drag from it" {
   set_time_limit(120s)
   tab = open_paused()
-  drag_left(tab, pixel(669.0, 282.0))
+  drag_mouse(tab, pixel(669.0, 282.0), pixel(469.0, 282.0))
+  wait(1s)
   tab.press_in(css(".marker[aria-label='Castle, 1.1 miles away']"), each("enter", "space"))
   expect noted_names(tab) == [castle]
 }
@@ -163,17 +135,17 @@ test "a drag goes on after its ring has left the view, and lets go outside the w
   tab = open_paused()
   for x in [669.0, 769.0] {
     if is_by_finger {
-      tab.finger_down(screen, x, 282.0)
+      tab.finger_down(carriage, x, 282.0)
     } else {
-      tab.point_at(screen, x, 282.0)
+      tab.point_at(carriage, x, 282.0)
       tab.pointer_down()
     }
 
     for left in [650.0, 170.0] {
       if is_by_finger {
-        tab.finger_move(screen, x - left, 780.0)
+        tab.finger_move(carriage, x - left, 780.0)
       } else {
-        tab.point_at(screen, x - left, 780.0)
+        tab.point_at(carriage, x - left, 780.0)
       }
 
       wait(1s)
@@ -183,12 +155,11 @@ test "a drag goes on after its ring has left the view, and lets go outside the w
     }
 
     if is_by_finger { tab.finger_up() } else { tab.pointer_up() }
-    tab.point_at(screen, 300.0, 300.0)
+    tab.point_at(carriage, 300.0, 300.0)
     for _ in 0..4 { tab.press("down") }
     wait(1s)
     outcomes.push(rings_in(tab))
-    tab.press("0")
-    wait(1s)
+    press_and_wait(tab, "0")
   }
 
   expect outcomes[0] == outcomes[1] and not outcomes[0].is_empty()

@@ -1,19 +1,17 @@
 // Choosing miles or kilometers.
 import json
-import test_tabs { BrowserTab, becomes_true, css, open_blank_tab, wait }
+import test_tabs { BrowserTab, becomes_true, css, wait }
 import ../diary/diary { Entry, Shelf, Sighting }
-import ../helpers {
-  at_chain, change_to, choose_units, hurry_to, note_two, off_center, open_at, open_paused, reload,
-  ridden_until, start,
-}
+import ../helpers { at_chain, ridden_until }
 import ../journey { Journey }
+import ./tabs {
+  canvas, change_to, choose_units, diary_lines, hurry_to, note_two, notice, off_center, open_at,
+  open_paused, open_saved, press_and_wait, reload, titles,
+}
 
 with test_tabs
 
 const next_stop = css(".next-stop")
-const lines = css(".diary article li")
-const notice = css(".notice span")
-const titles = css(".diary h3")
 
 fn chosen_in_guide(tab: BrowserTab) -> List<Text> {
   tab.click("Guide and other lines")
@@ -32,7 +30,7 @@ test "the guide starts at Miles, and Kilometers takes effect while she's paused"
   expect tab.texts(css(".milepost, .next-stop, .underfoot"))
     == ["Km 8", "Marlcroft in 5.3 km", "On a bridge, falling 1 in 40"]
   expect tab.texts(css(".now"))[1] == "Now 1.7 km off to the left"
-  expect tab.texts(lines)
+  expect tab.texts(diary_lines)
     == ["Km 8.0 Noted 7.9 km off to the left", "Km 8.0 Noted 1.7 km off to the left"]
 }
 
@@ -62,8 +60,7 @@ test "a reappearance is announced in her units, after the same quarter of a mile
   choose_units(tab, "Kilometers")
   tab.press("s")
   hurry_to(tab, 419)
-  tab.press("s")
-  wait(1s)
+  press_and_wait(tab, "s")
   expect tab.texts(notice) == ["There’s Penfield Castle again, 1.8 km off to the left."]
 }
 
@@ -88,20 +85,17 @@ test "changing units keeps her place, her diary and what she follows, and she ca
 
 test "what was saved before there was a choice opens as it was, in miles" {
   set_time_limit(120s)
-  tab = open_blank_tab()
-  tab.set_reduced_motion(true)
   places = `{"line":22,"side":"left","bookmarks":[[22,{"origin":{"town":0,"peg":{"chain":0,`
     + `"x":965000,"y":-3501000,"heading":0,"ground":16269,"rail":16269}},"train":{"chain":420,`
     + `"town":2,"speed":22.35,"wait":0},"hours":8.1,"lookout":{"since":399,"last_seen":`
     + `[[{"column":3,"row":0},420]]},"following":{"plot":{"column":3,"row":0},"side":"left"}}]]}`
   diaries = `{"diaries":[[22,{"entries":[{"plot":{"column":3,"row":0},`
     + `"noted":{"chain":399,"hour":7,"side":"left","distance":1712},"again":[]}]}]]}`
-  tab.store(:local, "places", places)
-  tab.store(:local, "diaries", diaries)
-  start(tab).press("d")
+  tab = open_saved(places: places, diaries: diaries)
+  tab.press("d")
   expect tab.texts(css(".milepost, .next-stop")) == ["Mile 5", "Marlcroft in 3.0 miles"]
   expect tab.texts(css(".plate p")) == ["Following Penfield Castle"]
-  expect tab.texts(lines) == ["Mile 4.9 Noted 1.1 miles off to the left"]
+  expect tab.texts(diary_lines) == ["Mile 4.9 Noted 1.1 miles off to the left"]
 }
 
 test "a peak that's noted on another line is metric too, before and after a reload" {
@@ -114,14 +108,14 @@ test "a peak that's noted on another line is metric too, before and after a relo
     tab.press("d")
     expect tab.texts(titles) == ["Duncroft Crag"]
     expect tab.has_text(css(".caption"), "Peak of 1,477 meters ·")
-    expect tab.texts(lines) == ["Km 7.8 Noted 10.3 km off to the left"]
+    expect tab.texts(diary_lines) == ["Km 7.8 Noted 10.3 km off to the left"]
     reload(tab)
   }
 
   tab.press("d")
   choose_units(tab, "Miles")
   expect tab.has_text(css(".caption"), "Peak of 4,846 feet ·")
-  expect tab.texts(lines) == ["Mile 4.8 Noted 6.4 miles off to the left"]
+  expect tab.texts(diary_lines) == ["Mile 4.8 Noted 6.4 miles off to the left"]
 }
 
 test "a ring that isn't noted gives its distance in her units" {
@@ -170,7 +164,7 @@ test "the choice takes effect even if there's no room to save it" {
 
 // Whether there's a post's yellow plate a little to the right of the window's middle.
 fn shows_post(tab: BrowserTab) -> Bool {
-  color = tab.color_at(css(".pane canvas"), 750.0, 400.0)
+  color = tab.color_at(canvas, 750.0, 400.0)
   color.r > 235 and 195 < color.g < 215 and color.b < 90
 }
 
@@ -198,7 +192,6 @@ test "repainting the posts isn't a fresh look, and writes nothing in her diary" 
   tab.store(:local, "diaries", json.encode(shelf))
   choose_units(tab, "Kilometers")
   expect tab.stored(:local, "diaries") == json.encode(shelf)
-  tab.press("left")
-  wait(1s)
+  press_and_wait(tab, "left")
   expect tab.texts(notice) == ["This is Marlcroft. You noted its church 5.3 km back."]
 }

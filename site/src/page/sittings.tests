@@ -1,19 +1,15 @@
 // What a reload, a change of trains or a second tab does to the diary's reappearances.
-import test_tabs { BrowserTab, becomes_true, css, wait }
-import ../helpers { change_to, note_two, open_paused, reload, ride_to }
+import test_tabs { BrowserTab, becomes_true, wait }
+import ./tabs { change_to, diary_of, note_two, open_paused, press_and_wait, reload, ride_to }
 
 with test_tabs
 
-const diary_at_marlcroft: List<Text> = [
+// What she has by Marlcroft, if she notes the first two landmarks and stays sitting back.
+const diary_if_sitting_back: List<Text> = [
   "Mile 4.9 Noted 4.9 miles off to the left",
   "Mile 7.8 Seen again, 4.0 miles off to the left",
   "Mile 4.9 Noted 1.1 miles off to the left",
 ]
-
-fn diary_of(tab: BrowserTab) -> List<Text> {
-  tab.press("d")
-  tab.texts(css(".diary article li"))
-}
 
 test "St Giles’s reappears at mile 7.8, though she reloads or changes trains at mile 7.7" {
   set_time_limit(4m)
@@ -22,7 +18,7 @@ test "St Giles’s reappears at mile 7.8, though she reloads or changes trains a
   take_break(tab, each(:reload, :change_trains))
   tab.press("1")
   expect becomes_true(80s, () => tab.is_visible("Standing at Marlcroft"))
-  expect diary_of(tab) == diary_at_marlcroft
+  expect diary_of(tab) == diary_if_sitting_back
 }
 
 test "a reload at every tenth of a mile neither misses a reappearance nor adds one" {
@@ -33,7 +29,7 @@ test "a reload at every tenth of a mile neither misses a reappearance nor adds o
     reload(tab)
   }
 
-  expect diary_of(tab) == diary_at_marlcroft
+  expect diary_of(tab) == diary_if_sitting_back
 }
 
 type Break = no_break | reload | change_trains
@@ -81,8 +77,7 @@ fn glance(tab: BrowserTab, meanwhile: fn()) {
   for _ in 0..5 { tab.press("left") }
   wait(1s)
   meanwhile()
-  tab.press("0")
-  wait(1s)
+  press_and_wait(tab, "0")
 }
 
 fn reappearances(diary: [Text]) -> Int { diary.count(line => line.contains("Seen again")) }

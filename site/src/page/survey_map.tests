@@ -1,7 +1,8 @@
 import test_tabs { BrowserTab, css, wait }
-import ../helpers { open_at, ridden_until }
+import ../helpers { ridden_until }
 import ../journey { Journey }
 import ../scene/camera { Pixel, pixel }
+import ./tabs { canvas, open_at }
 
 with test_tabs
 

@@ -1,7 +1,9 @@
 // Which landmark a tap on the view notes.
 import test_tabs { BoundingBox }
 import ../gaze { Side }
-import ../helpers { at_chain, click_at, is_inside, noted_names, open_at, ring_of }
+import ../helpers { at_chain }
+import ../scene/camera { pixel }
+import ./tabs { click_at, is_inside, noted_names, open_at, ring_of }
 
 with test_tabs
 
@@ -20,21 +22,21 @@ test "at Rushcombe, a click notes what's under it, and a hidden village only by 
     (640.0, 600.0, ""),
   )
   tab = open_at(at_chain(22, 1298.0), :left, is_paused: true)
-  click_at(tab, x, y)
+  click_at(tab, pixel(x, y))
   expect noted_names(tab).join("; ") == name
 }
 
 test "at Ashstead, a click on the church's far end notes it" {
   set_time_limit(120s)
   tab = open_at(at_chain(22, 973.0), :left, is_paused: true)
-  click_at(tab, 965.0, 350.0)
+  click_at(tab, pixel(965.0, 350.0))
   expect noted_names(tab) == ["St Giles’s, Ashstead"]
 }
 
 test "where no building shows, a click that's just off a ring still notes its landmark" {
   set_time_limit(120s)
   tab = open_at(at_chain(22, 1298.0), :left, is_paused: true)
-  click_at(tab, 911.0, 278.0)
+  click_at(tab, pixel(911.0, 278.0))
   expect noted_names(tab) == ["Thistleholme Castle"]
 }
 
@@ -45,7 +47,7 @@ test "a building right beside the line has a ring in the window, and a click or 
     (32, 1804.3, Side.right, 820.0, 200.0, "Alderbury Mill"),
   )
   tab = open_at(at_chain(number, chain), side, is_paused: true)
-  if each(true, false) { click_at(tab, x, y) } else { tab.press("n") }
+  if each(true, false) { click_at(tab, pixel(x, y)) } else { tab.press("n") }
   expect tab.count(ring_of(name)) == 1
 
   // This is clear of the frame and the curtains.
