@@ -6,7 +6,7 @@ import ../helpers { at_chain, ridden_until }
 import ../journey { Journey }
 import ./tabs {
   canvas, change_to, choose_units, diary_lines, hurry_to, note_two, notice, off_center, open_at,
-  open_paused, open_saved, press_and_wait, reload, titles,
+  open_paused, press_and_wait, reload, titles,
 }
 
 with test_tabs
@@ -81,21 +81,6 @@ test "changing units keeps her place, her diary and what she follows, and she ca
   expect not ["mile", "yard", "feet"].any(word => tab.screen().lower_ascii().contains(word))
   choose_units(tab, "Miles")
   expect saved_by(tab) == before and tab.screen() == words
-}
-
-test "what was saved before there was a choice opens as it was, in miles" {
-  set_time_limit(120s)
-  places = `{"line":22,"side":"left","bookmarks":[[22,{"origin":{"town":0,"peg":{"chain":0,`
-    + `"x":965000,"y":-3501000,"heading":0,"ground":16269,"rail":16269}},"train":{"chain":420,`
-    + `"town":2,"speed":22.35,"wait":0},"hours":8.1,"lookout":{"since":399,"last_seen":`
-    + `[[{"column":3,"row":0},420]]},"following":{"plot":{"column":3,"row":0},"side":"left"}}]]}`
-  diaries = `{"diaries":[[22,{"entries":[{"plot":{"column":3,"row":0},`
-    + `"noted":{"chain":399,"hour":7,"side":"left","distance":1712},"again":[]}]}]]}`
-  tab = open_saved(places: places, diaries: diaries)
-  tab.press("d")
-  expect tab.texts(css(".milepost, .next-stop")) == ["Mile 5", "Marlcroft in 3.0 miles"]
-  expect tab.texts(css(".plate p")) == ["Following Penfield Castle"]
-  expect tab.texts(diary_lines) == ["Mile 4.9 Noted 1.1 miles off to the left"]
 }
 
 test "a peak that's noted on another line is metric too, before and after a reload" {

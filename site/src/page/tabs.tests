@@ -2,11 +2,13 @@
 // top left corner, which is the window's too.
 import json
 import test_tabs { BoundingBox, BrowserTab, TestColor, css, open_blank_tab, wait }
-import ../gaze { Side }
+import ../gaze { Gaze, Side }
+import ../helpers { ridden_until }
 import ../journey { Journey }
 import ../numbers { floor }
 import ../places { Places }
 import ../scene/camera { Pixel, pixel }
+import ../scene/picture { Scenery }
 
 pub const carriage = css(".carriage")
 pub const canvas = css(".pane canvas")
@@ -56,6 +58,38 @@ pub fn note_two() -> BrowserTab {
   tab = open_paused()
   for _ in 0..2 { tab.press("n") }
   tab
+}
+
+// A phone at the start of line 22, on which she's following the castle.
+pub fn follow_on_phone() -> BrowserTab {
+  tab = open_blank_tab()
+  tab.add_touch_screen()
+  tab.resize(390, 800)
+  tab.set_reduced_motion(true)
+  start(tab).press("n")
+  press_and_wait(tab, "f")
+  tab
+}
+
+// A paused train that's drawing in to a station, with the town's church in view.
+pub fn approaching() -> (BrowserTab, Journey, Side) {
+  var scenery = Scenery()
+  journey = ridden_until(Journey(1), it => it.stop().chain - it.chain() <= 2)
+  side = church_side(edit scenery, journey) else panic("the church is out of sight")
+  tab = open_at(journey, side, is_paused: true)
+  (tab, journey, side)
+}
+
+// The side whose window has the next stop's church well inside it.
+fn church_side(edit scenery: Scenery, journey: Journey) -> Side? {
+  Side.all.first_where(side => {
+    picture = scenery.compose(journey, Gaze { side }, pixel(800.0, 736.0), :miles)
+    picture.sights.any(sight => sight.landmark == journey.stop().church)
+  })
+}
+
+pub fn tap_church(tab: BrowserTab) {
+  tab.click(css(".marker[aria-label^='Town church'][aria-label*='yards']"))
 }
 
 pub fn saved_chain(tab: BrowserTab) -> Int {

@@ -1,9 +1,12 @@
-// Which landmark a tap on the view notes.
-import test_tabs { BoundingBox }
+// What a tap or a click in the window does.
+import test_tabs { BoundingBox, css, wait }
 import ../gaze { Side }
 import ../helpers { at_chain }
 import ../scene/camera { pixel }
-import ./tabs { click_at, is_inside, noted_names, open_at, ring_of }
+import ./tabs {
+  approaching, castle, click_at, drag_mouse, follow_on_phone, is_inside, noted_names, open_at,
+  open_paused, press_and_wait, ring_middle, ring_of, tap_church, titles,
+}
 
 with test_tabs
 
@@ -53,4 +56,68 @@ test "a building right beside the line has a ring in the window, and a click or 
   // This is clear of the frame and the curtains.
   glass = BoundingBox { x: 96.0, y: 36.0, width: 1088.0, height: 650.0 }
   expect is_inside(tab.bounding_box(ring_of(name)), glass) and noted_names(tab) == [name]
+}
+
+test "a tap on the building itself notes it, but a tap on the sky or a drag doesn't" {
+  (tab, journey, _) = approaching()
+  x = ring_middle(tab.bounding_box(css(".marker[aria-label*='yards']"))).x
+  click_at(tab, pixel(640.0, 60.0))
+  drag_mouse(tab, pixel(x, 330.0), pixel(x, 350.0))
+  expect tab.count(css(".marker.noted")) == 0
+  click_at(tab, pixel(x, 350.0))
+  expect tab.texts(css(".marker.noted")) == [journey.stop().church.name]
+}
+
+test "a tap on a town church's ring doesn't note the village whose ring is beside it" {
+  tab = open_at(at_chain(22, 417.05), :right, is_paused: true)
+  click_at(tab, ring_middle(tab.bounding_box(css(".marker[aria-label^='Town church']"))))
+  tab.click("Diary")
+  expect tab.texts(css(".caption")) == ["Town church · Day 1, morning"]
+}
+
+test "in a crowd of rings and names, a tap anywhere in a ring notes that ring's landmark" {
+  set_time_limit(120s)
+
+  // At each of these chains, one landmark is passing another.
+  chain = each(413.15, 417.05, 443.15, 447.05)
+  x = each(-5.0, 5.0)
+  tab = open_at(at_chain(22, chain), :right, is_paused: true)
+  markers = tab.bounding_boxes(css(".marker"))
+  expect markers.any(one => markers.count(other => other.overlaps(one)) > 1)
+  for i, marker in markers {
+    click_at(tab, ring_middle(marker) + pixel(x, 0.0))
+    expect tab.bounding_boxes(css(".marker.noted")) == markers[..i + 1]
+  }
+}
+
+test "a second tap opens the diary, and adds nothing to it" {
+  (tab, journey, _) = approaching()
+  tap_church(tab)
+  tab.click(css(".marker.noted"))
+  expect tab.texts(titles) == [journey.stop().church.name] and tab.texts(css(".count")) == ["1"]
+}
+
+test "a tap or a click still works a ring, a name and each button that lies over the view" {
+  set_time_limit(3m)
+  is_by_finger = each(true, false)
+  tab = follow_on_phone()
+  for (target, shows) in [
+    ("Dismiss", ".notice .toast"), ("Sit back", ".plate"), (css(".marker.noted span"), ".diary"),
+    (css(".marker.noted"), ".diary"),
+  ] {
+    before = tab.is_visible(css(shows))
+    if is_by_finger { tab.tap(target) } else { tab.click(target) }
+    wait(1s)
+    expect tab.is_visible(css(shows)) != before
+    if shows == ".diary" { press_and_wait(tab, "d") }
+  }
+}
+
+test "the keyboard notes a ring's landmark, even just after a drag from it" {
+  set_time_limit(120s)
+  tab = open_paused()
+  drag_mouse(tab, pixel(669.0, 282.0), pixel(469.0, 282.0))
+  wait(1s)
+  tab.press_in(css(".marker[aria-label='Castle, 1.1 miles away']"), each("enter", "space"))
+  expect noted_names(tab) == [castle]
 }

@@ -1,8 +1,49 @@
-// What a reload, a change of trains or a second tab does to the diary's reappearances.
-import test_tabs { BrowserTab, becomes_true, wait }
-import ./tabs { change_to, diary_of, note_two, open_paused, press_and_wait, reload, ride_to }
+// When the diary records a reappearance, and what a reload, a change of trains or a second tab does
+// to that.
+import test_tabs { BrowserTab, becomes_true, css, wait }
+import ../journey { Journey }
+import ./tabs {
+  change_to, diary_lines, diary_of, note_two, open_at, open_paused, press_and_wait, reload, ride_to,
+  titles,
+}
 
 with test_tabs
+
+test "a peak reappears once she has been away on the other side for a while" {
+  set_time_limit(120s)
+  tab = open_at(Journey(1), :left, is_paused: true)
+  tab.press("n")
+  tab.press("d")
+  name = tab.texts(titles)[0]
+  for (away, lines) in [(1s, 1), (6s, 2)] {
+    tab.press("s")
+    tab.press("2")
+    wait(away)
+    tab.press("p")
+    press_and_wait(tab, "s")
+    expect tab.count(diary_lines) == lines
+  }
+
+  expect tab.texts(css(".marker.noted")) == [name]
+  expect tab.texts(css(".diary article li span"))[1].starts_with("Seen again, ")
+}
+
+test "a landmark that never left the window doesn't reappear because she changed trains" {
+  set_time_limit(120s)
+  tab = open_at(Journey(22), :left, is_paused: true)
+  tab.press("n")
+  tab.press("p")
+  wait(3s)
+  tab.press("p")
+  change_to(tab, "13")
+  tab.reload()
+
+  // Its mileage is lower, so what was seen there would make the castle seem long gone.
+  expect Journey(13).chain() < Journey(22).chain() - 20
+  change_to(tab, "22")
+  tab.click("Diary")
+  expect tab.texts(diary_lines) == ["Mile 4.9 Noted 1.1 miles off to the left"]
+}
 
 // What she has by Marlcroft, if she notes the first two landmarks and stays sitting back.
 const diary_if_sitting_back: List<Text> = [

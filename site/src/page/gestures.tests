@@ -1,22 +1,79 @@
-// Drags and pinches, wherever in the view they start.
-import test_tabs { BrowserTab, css, open_blank_tab, wait }
+// What drags, pinches and the wheel do to her head, wherever in the window they start.
+import test_tabs { BrowserTab, css, wait }
+import ../journey { Journey }
+import ../numbers { round }
 import ../scene/camera { Pixel, pixel }
 import ./tabs {
-  carriage, castle, click_at, drag_mouse, is_inside, noted_names, open_paused, pinch,
-  press_and_wait, ring_middle, start,
+  canvas, carriage, castle, click_at, drag_mouse, follow_on_phone, is_inside, noted_names, open_at,
+  open_paused, open_running, pinch, press_and_wait, ring_middle, type_key, view_of,
 }
 
 with test_tabs
 
-// A phone at the start of line 22, on which she's following the castle.
-fn follow_on_phone() -> BrowserTab {
-  tab = open_blank_tab()
-  tab.add_touch_screen()
-  tab.resize(390, 800)
-  tab.set_reduced_motion(true)
-  start(tab).press("n")
-  press_and_wait(tab, "f")
-  tab
+fn castle_x(tab: BrowserTab) -> F64 {
+  wait(1s)
+  ring = tab.bounding_box(css(".marker[aria-label^='Castle']"))
+  x = ring_middle(ring).x
+  roof = tab.color_at(canvas, x, ring.y + ring.height + 8.0)
+  expect roof.r > roof.g + 40
+  x
+}
+
+test "dragging, the arrow keys and the wheel each move her head, until she sits back" {
+  set_time_limit(120s)
+  tab = open_running()
+  tab.click("Pause")
+  first = view_of(tab)
+  match each(0..3) {
+    0 => drag_mouse(tab, pixel(600.0, 560.0), pixel(300.0, 560.0))
+    1 => tab.press("left")
+    else => tab.scroll_by(canvas, 0.0, -200.0)
+  }
+
+  expect view_of(tab) != first
+  tab.click("Sit back")
+  expect view_of(tab) == first and not tab.is_visible("Sit back")
+}
+
+test "spreading two fingers or pressing + looks closer, and - looks wider again" {
+  set_time_limit(120s)
+  tab = open_at(Journey(22), :left, is_paused: true)
+  first = castle_x(tab) - 640.0
+  zoom = if each(true, false) {
+    pinch(
+      tab,
+      [pixel(600.0, 600.0), pixel(700.0, 600.0)],
+      [pixel(550.0, 600.0), pixel(750.0, 600.0)],
+    )
+    2.0
+  } else {
+    type_key(tab, "+")
+    1.4
+  }
+
+  expect (castle_x(tab) - 640.0 - zoom * first).abs() < 1.0
+  for _ in 0..2 { tab.press("-") }
+  expect (castle_x(tab) - 640.0 - first).abs() < 1.0 and first > 20.0
+}
+
+test "a drag that's interrupted lets go of her head" {
+  tab = open_running()
+  tab.click("Pause")
+  tab.finger_down(canvas, 600.0, 560.0)
+  tab.finger_move(canvas, 500.0, 560.0)
+  tab.cancel_touch()
+  turned = view_of(tab)
+  tab.point_at(canvas, 200.0, 560.0)
+  expect view_of(tab) == turned and tab.is_visible("Sit back")
+}
+
+test "a castle's ring is over its red roof, however she turns her head" {
+  tab = open_at(Journey(22), :left, is_paused: true)
+  first = castle_x(tab)
+  drag_mouse(tab, pixel(600.0, 500.0), pixel(750.0, 500.0))
+  dragged = castle_x(tab)
+  tab.press("right")
+  expect dragged > first + 150.0 and castle_x(tab) < dragged - 100.0
 }
 
 // Where the rings are tells how she holds her head, and how closely she's looking.
@@ -101,31 +158,6 @@ test "a pinch, a swipe or a drag does the same from anything that lies over the 
     from = pixel((box.x + box.width / 2.0).round(), (box.y + box.height / 2.0).round())
     expect outcome(tab, gesture, from) == expected
   }
-}
-
-test "a tap or a click still works a ring, a name and each button that lies over the view" {
-  set_time_limit(3m)
-  is_by_finger = each(true, false)
-  tab = follow_on_phone()
-  for (target, shows) in [
-    ("Dismiss", ".notice .toast"), ("Sit back", ".plate"), (css(".marker.noted span"), ".diary"),
-    (css(".marker.noted"), ".diary"),
-  ] {
-    before = tab.is_visible(css(shows))
-    if is_by_finger { tab.tap(target) } else { tab.click(target) }
-    wait(1s)
-    expect tab.is_visible(css(shows)) != before
-    if shows == ".diary" { press_and_wait(tab, "d") }
-  }
-}
-
-test "the keyboard notes a ring's landmark, even just after a drag from it" {
-  set_time_limit(120s)
-  tab = open_paused()
-  drag_mouse(tab, pixel(669.0, 282.0), pixel(469.0, 282.0))
-  wait(1s)
-  tab.press_in(css(".marker[aria-label='Castle, 1.1 miles away']"), each("enter", "space"))
-  expect noted_names(tab) == [castle]
 }
 
 test "a drag goes on after its ring has left the view, and lets go outside the window" {
