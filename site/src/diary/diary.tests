@@ -34,7 +34,7 @@ test "an entry that's crossed out and put back has its old place" {
   var diary = two_entries()
   entry = diary.cross_out(mill) else panic("the mill wasn't there")
   expect not diary.has(mill)
-  _ = diary.add(entry)
+  diary.restore(entry)
   expect diary.newest_first().map(it => it.plot) == [church, mill]
 }
 

@@ -15,6 +15,8 @@ import ./solids { Frame }
 import ./span { Span }
 import ./terrain { Terrain }
 
+pub const screen = pixel(1200.0, 700.0)
+
 // An empty sketch at noon, from any spot and toward any other.
 pub fn sketch_from(eye: Point, toward: Point) -> Sketch {
   forward = point(toward.x - eye.x, toward.y - eye.y, 0.0).normalize_or_zero()
@@ -46,6 +48,15 @@ pub fn face_at(shapes: [Shape], spot: Pixel) -> Shape? {
     :polygon(outline, _) | :facet(outline, _) => is_inside(outline, spot)
     :surround(outline, _) => not is_inside(outline, spot)
     else => false
+  })
+}
+
+// What's written on the signs that are in the picture.
+pub fn words_in(picture: Picture) -> List<Text> {
+  picture.shapes.filter_map(shape => match shape {
+    :lettering(text, center, across, _, _, _) if 0.0 < center.x < screen.x and across.x > 5.0 =>
+      some(text)
+    else => none
   })
 }
 

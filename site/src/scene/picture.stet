@@ -53,7 +53,7 @@ pub fn Picture.sight_at(self, spot: Pixel, beside: Sight? = none) -> Sight? {
 }
 
 // What's in front at a pixel, if she looks through the scenery.
-fn Picture.role_at(self, spot: Pixel) -> Role {
+pub fn Picture.role_at(self, spot: Pixel) -> Role {
   for i, role in reverse @roles {
     if role != :scenery and @shapes[i].covers(spot) { return role }
   }

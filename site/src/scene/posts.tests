@@ -4,11 +4,9 @@ import ../journey { Journey }
 import ../railway/line { Work }
 import ../units { Units }
 import ./camera { Camera, Pixel, pixel }
-import ./inspection { ink_at, tint_at }
+import ./inspection { ink_at, screen, tint_at, words_in }
 import ./picture { Picture, Scenery }
 import ./tunnels
-
-const screen = pixel(1200.0, 700.0)
 
 // The side of the line on which a pixel looks at a post beside this chain, to within half a meter.
 fn verge_at(route: Route, chain: F64, camera: Camera, spot: Pixel) -> Side? {
@@ -33,6 +31,17 @@ fn mileposts_in(picture: Picture, route: Route, units: Units) -> List<(Int, Side
     side = verge_at(route, chain_of(number, units), picture.camera, center)
     (number, side else panic("{number} is out of place"))
   })
+}
+
+test "each milepost is painted with its number, on both sides of the train" {
+  var journey = Journey(1), scenery = Scenery()
+  first = journey.chain() / 80 + 1
+  for mile in first..first + 25 {
+    advance_to(edit journey, F64(mile * 80))
+    for side in Side.all {
+      expect words_in(scenery.compose(journey, Gaze { side }, screen, :miles)).has("{mile}")
+    }
+  }
 }
 
 test "a milepost is painted only at its own distance, and at most once on each side of the line" {

@@ -3,8 +3,10 @@
 // These tests pin what was there when they saved it. If one fails, undo the change, and don't
 // update it.
 import codec
+import json
 import sha256
-import ./land/country { Country }
+import ./journey { Journey }
+import ./land/country { Country, LineNumber }
 import ./land/landmarks { landmark_in }
 import ./land/plots { Plot }
 import ./railway/line { Line }
