@@ -1,6 +1,8 @@
 import test_tabs { css, role, wait }
 import ../journey { Journey }
-import ./tabs { change_to, open_at, view_of }
+import ./tabs {
+  castle, change_to, note_two, off_center, open_at, plate_of, ring_of, st_giles, type_key, view_of,
+}
 
 with test_tabs
 
@@ -36,6 +38,20 @@ test "a number that's no line's can't be boarded, and typing it doesn't work the
 
   tab.click("Close the guide")
   expect tab.attribute("Pause", "aria-pressed") == "true" and tab.has_text(css(".time"), "left")
+}
+
+test "changing to the line that she's on only shuts the guide" {
+  set_time_limit(120s)
+  tab = note_two()
+  tab.press("f")
+  type_key(tab, "+")
+  wait(1s)
+  ring = tab.bounding_box(ring_of(st_giles))
+  expect off_center(tab, st_giles).round() == 447.0
+  change_to(tab, "22")
+  expect not tab.is_visible(role(:dialog)) and plate_of(tab) == "Following {castle}"
+  expect tab.texts(css(".next-stop")) == ["Marlcroft in 3.3 miles"]
+  expect tab.bounding_box(ring_of(st_giles)) == ring
 }
 
 test "a surprise is another line" {

@@ -1,8 +1,9 @@
-import test_tabs { BoundingBox, BrowserTab, css, wait }
+import test_tabs { BoundingBox, BrowserTab, becomes_true, css, wait }
 import ../helpers { at_chain }
 import ../journey { Journey }
 import ./tabs {
-  canvas, carriage, diary_lines, is_inside, open_at, press_and_wait, rings_of, titles,
+  canvas, carriage, castle, diary_lines, hurry_to, is_inside, note_two, notice, open_at,
+  open_paused, press_and_wait, rings_of, titles,
 }
 
 with test_tabs
@@ -120,6 +121,41 @@ test "a notice goes after five seconds, or when it's dismissed" {
   tab.press("n")
   tab.click("Dismiss")
   expect tab.count(css(".toast")) == 0
+}
+
+test "a notice's time stops while the pointer is on it" {
+  set_time_limit(120s)
+  tab = open_paused()
+  tab.press("n")
+  tab.hover(notice)
+  wait(12s)
+  expect tab.texts(notice) == ["{castle} is in your diary."]
+  tab.hover(css(".milepost"))
+  wait(4500ms)
+  expect tab.texts(notice) == ["{castle} is in your diary."]
+  wait(1s)
+  expect tab.texts(notice) == []
+}
+
+test "news of an arrival that's interrupted comes back for the rest of its ten seconds" {
+  set_time_limit(4m)
+  news = "This is Ashstead. You noted its church 7.2 miles back."
+  tab = note_two()
+  hurry_to(tab, 960)
+  tab.press("1")
+  expect becomes_true(1m, () => tab.is_visible("Standing at Ashstead"))
+  tab.press("p")
+  expect tab.texts(notice) == [news]
+  wait(2s)
+  tab.press("n")
+  expect tab.texts(notice) == [nothing_new]
+  for time in [6s, 5s] {
+    wait(time)
+    expect tab.texts(notice) == [news]
+  }
+
+  wait(4s)
+  expect tab.texts(notice) == []
 }
 
 test "a long notice fits its place over a narrow window" {

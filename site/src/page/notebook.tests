@@ -1,10 +1,11 @@
 import test_tabs { becomes_true, css, wait }
+import ../helpers { at_chain }
 import ../journey { Journey }
 import ../numbers { length }
 import ./saved_text { open_old_diary }
 import ./tabs {
-  approaching, change_to, diary_lines, open_at, open_running, press_and_wait, tap_church, titles,
-  type_key,
+  approaching, castle, change_to, diary_lines, noted_names, notice, open_at, open_paused,
+  open_running, press_and_wait, tap_church, titles, type_key,
 }
 
 with test_tabs
@@ -72,6 +73,20 @@ test "an entry that's crossed out can be put back" {
   expect tab.count(titles) == 0 and tab.is_visible(css(".blank"))
   tab.click("Undo")
   expect tab.texts(titles) == [name]
+}
+
+test "Dismiss leaves an entry crossed out, and closing the diary gives its button the focus" {
+  set_time_limit(120s)
+  tab = open_paused()
+  for key in ["n", "d"] { tab.press(key) }
+  tab.click("Cross out {castle}")
+  expect tab.texts(css(".offers span")) == ["{castle} is crossed out."]
+  tab.click(css(".offers [aria-label='Dismiss']"))
+  expect tab.count(css(".offers .toast")) == 0 and tab.is_visible(css(".blank"))
+  tab.click("Close the diary")
+  expect not tab.is_visible(css(".diary")) and tab.is_focused("Diary")
+  tab.press("enter")
+  expect tab.is_visible(css(".diary")) and tab.count(titles) == 0
 }
 
 test "Undo brings back an entry's history, though she has tapped its landmark again meanwhile" {
@@ -144,4 +159,13 @@ test "there's nothing to note when she has only sky or grass in view" {
   wait(1s)
   tab.press("n")
   expect tab.count(css(".marker")) == 0 and tab.is_visible("There’s nothing new in sight.")
+}
+
+test "there's nothing to note from a tunnel, though she looks toward its mouth" {
+  set_time_limit(120s)
+  tab = open_at(at_chain(22, 569.0), :left, is_paused: true)
+  for _ in 0..10 { tab.press("right") }
+  wait(1s)
+  tab.press("n")
+  expect tab.texts(notice) == ["There’s nothing new in sight."] and noted_names(tab) == []
 }

@@ -4,9 +4,11 @@ import ../gaze { Side }
 import ../helpers { at_chain }
 import ../scene/camera { pixel }
 import ./tabs {
-  approaching, castle, click_at, drag_mouse, follow_on_phone, is_inside, noted_names, open_at,
-  open_paused, press_and_wait, ring_middle, ring_of, tap_church, titles,
+  approaching, carriage, castle, click_at, diary_of, drag_mouse, follow_on_phone, is_inside,
+  is_sitting_back, noted_names, open_at, open_paused, press_and_wait, ring_middle, ring_of,
+  tap_church, titles,
 }
+import ../journey { Journey }
 
 with test_tabs
 
@@ -41,6 +43,41 @@ test "where no building shows, a click that's just off a ring still notes its la
   tab = open_at(at_chain(22, 1298.0), :left, is_paused: true)
   click_at(tab, pixel(911.0, 278.0))
   expect noted_names(tab) == ["Thistleholme Castle"]
+}
+
+test "a click on a castle's tip notes it, though too little shows over the hill for a ring" {
+  set_time_limit(120s)
+  tab = open_at(at_chain(22, 469.0), :left, is_paused: true)
+  expect tab.count(css(".marker[aria-label^='Castle']")) == 0
+  click_at(tab, pixel(455.0, 345.0))
+  expect noted_names(tab) == []
+  click_at(tab, pixel(455.0, 322.0))
+  expect noted_names(tab) == [castle]
+  expect diary_of(tab) == ["Mile 5.8 Noted 1.2 miles off to the left"]
+  wait(1s)
+  expect tab.count(ring_of(castle)) == 0
+}
+
+test "a click just below a peak's summit notes it, but one that's far below doesn't" {
+  set_time_limit(120s)
+  tab = open_at(Journey(1), :left, is_paused: true)
+  click_at(tab, pixel(982.0, 290.0))
+  expect noted_names(tab) == []
+  click_at(tab, pixel(982.0, 230.0))
+  expect noted_names(tab) == ["Duncroft Crag"]
+}
+
+test "a right click on a ring notes nothing, and leaves her sitting back" {
+  set_time_limit(120s)
+  tab = open_paused()
+  tab.right_click(ring_of("Castle, 1.1 miles away"))
+  wait(1s)
+  expect noted_names(tab) == [] and is_sitting_back(tab)
+
+  // Nor has it taken hold of her head.
+  tab.point_at(carriage, 400.0, 500.0)
+  wait(1s)
+  expect is_sitting_back(tab)
 }
 
 test "a building right beside the line has a ring in the window, and a click or N notes it" {
