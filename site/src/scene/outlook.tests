@@ -229,28 +229,22 @@ test "a close building's ring is inside the window, and is there only while some
 }
 
 // Which landmarks have rings, and where, on a ride through cuttings and tunnels.
-// The steps at which a close church's tower is out of the window are given apart.
-fn rings_fingerprint(number: Int) -> (Text, List<Int>) {
-  var journey = Journey(number), scenery = Scenery(), rings = "", cropped = List<Int>()
+fn rings_fingerprint(number: Int) -> Text {
+  var journey = Journey(number), scenery = Scenery(), rings = ""
   for step in 0..140 {
     journey.advance(3.0)
     gaze = Gaze { side: Side.all[step % 2], turn: F64(step % 7 - 3) * 0.48 }
     for sight in scenery.compose(journey, gaze, screen, :miles).sights {
-      middle = sight.top.mix(sight.foot, 0.5)
-      if 0.0 <= middle.x <= screen.x and Compartment(gaze, screen, 0.0).is_window_at(middle) {
-        rings.add("{step} {sight.landmark.name} {round(sight.top.x)} {round(sight.top.y)}\n")
-      } else {
-        cropped.push(step)
-      }
+      spots = [sight.top, sight.ring].map(spot => "{round(spot.x)} {round(spot.y)}")
+      rings.add("{step} {sight.landmark.name} {spots.join(" ")}\n")
     }
   }
 
-  (codec.hex(sha256.sha256(rings)[..6]), cropped)
+  codec.hex(sha256.sha256(rings)[..6])
 }
 
-// These are from before the cuttings had rocks, the portals piers or the tunnels stonework.
+// Only a change to the rules for rings should change these. Rocks, scrub and stonework mustn't.
 test "the railway's dressing hides no landmark, and uncovers none" {
   set_time_limit(120s)
-  expect rings_fingerprint(1) == ("096c9984ed79", [59])
-  expect rings_fingerprint(22) == ("71da5a5a7b3c", [76, 88])
+  expect [1, 22].map(number => rings_fingerprint(number)) == ["b61b8dd5dbbd", "f6e45a772af9"]
 }
