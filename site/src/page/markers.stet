@@ -1,7 +1,7 @@
 // A ring over each landmark that's in view, which gains the landmark's name once it's noted.
 import browser
 import page
-import ../labels { Area, Layout, area_at, ring_radius }
+import ../labels { Area, Layout, area_at }
 import ../land/plots { Plot }
 import ../numbers { round }
 import ../scene/camera { Pixel, pixel }
@@ -9,6 +9,7 @@ import ../scene/sights { Sight, ring_height }
 import ../words { distance_in_words }
 import ./follower
 import ./notebook
+import ./pointer
 import ./preferences
 
 // No marker reaches into this many pixels at the top, and no name may. The title and the notices
@@ -95,18 +96,6 @@ pub view Markers(screen: Pixel) {
   }
 }
 
-// A marker has an unseen margin round its ring, which gives way to any building that shows there.
-fn choose(sight: Sight, click: PointerEvent) {
-  spot = pixel(click.client_x, click.client_y)
-  is_by_key = click.click_count == 0
-  is_on_name = not click.target_is_self
-  if is_by_key or is_on_name or (spot - sight.ring).length() <= ring_radius {
-    notebook.note(sight)
-  } else {
-    notebook.tap(spot, beside: sight)
-  }
-}
-
 view Marker(sight: Sight, name: Area?) {
   live is_noted = notebook.current.has(sight.landmark.plot)
   live words = if @is_noted {
@@ -122,7 +111,7 @@ view Marker(sight: Sight, name: Area?) {
     class.noted={@is_noted}
     aria-label={@words}
     style.translate="{sight.ring.x}px {sight.ring.y + ring_height}px"
-    on.click={choose(sight, event)}
+    on.click={pointer.click_marker(sight, event)}
   >
     <span
       class.left-out={name is none}

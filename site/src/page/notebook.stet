@@ -7,7 +7,6 @@ import ../land/plots { Plot }
 import ../messages { CrossedOut }
 import ../numbers { floor, round }
 import ../salvage { read_shelf }
-import ../scene/camera { Pixel }
 import ../scene/picture { Picture }
 import ../scene/sights { Sight }
 import ./message_slips { offer_undo, tell }
@@ -21,7 +20,7 @@ pub live current = @shelf.value.diaries.get(@line) else Diary()
 pub var is_open = false
 
 // This is none while there's no room for the window.
-var last_picture: Picture? = none
+pub var last_picture: Picture? = none
 pub live in_view: List<Sight> = @last_picture?.sights else []
 
 pub fn toggle() { @is_open = not @is_open }
@@ -74,12 +73,6 @@ pub fn note(sight: Sight) {
   } else {
     @is_open = true
     Window.scroll_into_view("entry-{plot.column}-{plot.row}")
-  }
-}
-
-pub fn tap(spot: Pixel, beside: Sight? = none) {
-  if @last_picture is some(picture) and picture.sight_at(spot, beside: beside) is some(sight) {
-    note(sight)
   }
 }
 

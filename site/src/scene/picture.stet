@@ -13,7 +13,7 @@ import ./outlook { Outlook }
 import ./shapes { Shape }
 import ./posts { draw_milepost, draw_telegraph }
 import ./rolling_stock { draw_coaches, draw_train }
-import ./sights { Sight, draw_landmark, sight_near }
+import ./sights { Sight, draw_landmark }
 import ./sketch { Layer, Role, Sketch, far_to_near, sort_far_to_near }
 import ./sky
 import ./stations { draw_station, draw_underground_station }
@@ -28,7 +28,7 @@ pub type Picture {
   pub readonly camera: Camera,
   pub readonly shapes: List<Shape> = [],
   roles: List<Role> = [],
-  drawn: List<Sight> = [],
+  pub readonly drawn: List<Sight> = [],
   pub readonly sights: List<Sight> = [],
 }
 
@@ -43,13 +43,6 @@ fn Picture.add_layers(edit self, take layers: List<Layer>) {
     @roles.push(layer.role)
     @shapes.push(take layer.shape)
   }
-}
-
-// The landmark that a tap is meant for. That's the building that shows at the spot, or else the one
-// whose ring it's `beside`, or else one that it only just misses.
-pub fn Picture.sight_at(self, spot: Pixel, beside: Sight? = none) -> Sight? {
-  if @role_at(spot) is :landmark(plot) { return @drawn.first_where(it => it.landmark.plot == plot) }
-  if beside is none { sight_near(@sights, spot) } else { beside }
 }
 
 // What's in front at a pixel, if she looks through the scenery.

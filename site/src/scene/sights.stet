@@ -1,6 +1,6 @@
 // Draws the landmarks, and says where each is in the picture.
 import ../land/landmarks { Kind, Landmark, ground_plan }
-import ../numbers { point, round }
+import ../numbers { point }
 import ./camera { Camera, Pixel, pixel }
 import ./monuments { draw_monument, stature }
 import ./sketch { Sketch }
@@ -12,9 +12,6 @@ pub table farthest_drawn(kind: Kind) -> F64 {
   :peak => 11_500.0
   else  => 8500.0
 }
-
-// A landmark that's more pixels high than this is no easier to tap from beside it.
-const small_height = 100.0
 
 // A marker stays this many pixels below the top of the picture, however tall its landmark is.
 const headroom = 76.0
@@ -40,14 +37,6 @@ pub fn ring_over(spot: Pixel) -> Pixel { pixel(spot.x, max(spot.y, headroom) - r
 
 // Where its upper third begins.
 pub fn Sight.upper(self) -> Pixel { @top.mix(@foot, 0.33) }
-
-// The landmark that's meant by a tap on no building. A finger may miss a small one by a little.
-pub fn sight_near(in_view: [Sight], spot: Pixel) -> Sight? {
-  near = in_view.filter(it => it.miss(spot) <= 26.0 + 0.7 * min(it.foot.y - it.top.y, small_height))
-  near.min_by(sight => round(sight.miss(spot)))
-}
-
-fn Sight.miss(self, spot: Pixel) -> F64 { (@top.mix(@foot, 0.6) - spot).length() }
 
 pub fn draw_landmark(
   edit sketch: Sketch,

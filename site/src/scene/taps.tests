@@ -1,4 +1,3 @@
-// Which landmark a tap is meant for.
 import ../gaze { Gaze, Side }
 import ../helpers { at_chain, ridden_until }
 import ../journey { Journey }
@@ -6,8 +5,7 @@ import ../land/country { Country }
 import ../land/landmarks { town }
 import ./camera { pixel }
 import ./inspection { Portrait, grid, middle_of, portraits, screen }
-import ./picture { Picture, Scenery }
-import ./sights { Sight, sight_near }
+import ./picture { Scenery }
 
 // Both windows at a line's next few stations, where a church is close, and on the way to each.
 fn look_round(number: Int, inspect: fn(Picture, [Portrait])) {
@@ -35,7 +33,7 @@ test "a tap on any part of a building that shows notes it, whatever is behind it
       middles = building.faces.map(middle_of)
       for spot in spots.filter(it => building.is_at(it)) + middles {
         if not building.shows_at(picture, spot) { continue }
-        expect picture.sight_at(spot)?.landmark == building.landmark
+        expect Tap.on_canvas(spot).meant_for(picture)?.landmark == building.landmark
         taps += 1
         if buildings.count(it => it.is_at(spot)) > 1 { overlaps += 1 }
       }
@@ -52,7 +50,7 @@ test "a tap that's well clear of every landmark notes nothing" {
     for spot in grid(picture.camera, 90) {
       is_near = picture.sights.any(it => (it.top.mix(it.foot, 0.6) - spot).length() < 100.0)
       if is_near or buildings.any(it => it.is_at(spot)) { continue }
-      expect picture.sight_at(spot) is none
+      expect Tap.on_canvas(spot).meant_for(picture) is none
       taps += 1
     }
   })
@@ -65,7 +63,7 @@ test "a tap on the compartment's wall doesn't note the church that's behind it" 
   var scenery = Scenery()
   picture = scenery.compose(journey, Gaze { side: :left }, screen, :miles)
   expect portraits(journey, scenery.terrain, picture.camera).any(it => it.is_at(spot))
-  expect picture.sight_at(spot) is none
+  expect Tap.on_canvas(spot).meant_for(picture) is none
 }
 
 test "a tap between two landmarks goes to the nearer" {
@@ -77,6 +75,6 @@ test "a tap between two landmarks goes to the nearer" {
     distance: 4000.0,
   })
 
-  taps = [110.0, 120.0, 200.0].map(x => sight_near(sights, pixel(x, 305.0)))
+  taps = [110.0, 120.0, 200.0].map(x => near_miss(sights, pixel(x, 305.0)))
   expect taps == [some(sights[0]), some(sights[1]), none]
 }
