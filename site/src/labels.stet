@@ -1,8 +1,8 @@
 // Finds room in the window for the landmarks' names. Everything here is in pixels.
+import ./rings { ring_radius }
 import ./scene/camera { Pixel }
 
-// These count from the middle of a ring.
-pub const ring_radius = 8.0
+// This counts from the middle of a ring.
 const name_gap = 13.0
 
 // It's plainest whose a name is when every other ring is this much further from it than its own.

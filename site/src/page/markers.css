@@ -4,13 +4,13 @@
    margins. That takes depth, since a z-index can't reach outside a marker that's translated. */
 .markers, .marker { transform-style: preserve-3d }
 
-/* A marker's bottom middle is on the top of its landmark. */
+/* A marker is translated to the middle of its ring. Its sizes come from rings.stet. */
 .marker {
   position: absolute;
-  top: -40px;
-  left: -16px;
-  width: 32px;
-  height: 38px;
+  top: calc(-1 * var(--marker-above));
+  left: calc(-1 * var(--marker-beside));
+  width: calc(2 * var(--marker-beside));
+  height: calc(var(--marker-above) + var(--ring-lift) - 2px);
   min-height: 0;
   padding: 0;
   background: none;
@@ -25,26 +25,36 @@
 
 .marker::before, .marker::after { content: ""; position: absolute; box-sizing: border-box }
 
+/* This is the ring, whose outermost pixel is its shadow. */
 .marker::before {
-  top: 13px;
-  left: 9px;
+  top: calc(var(--marker-above) - var(--ring-radius) + 1px);
+  left: calc(var(--marker-beside) - var(--ring-radius) + 1px);
   translate: 0 0 2px;
-  width: 14px;
-  height: 14px;
+  width: calc(2 * var(--ring-radius) - 2px);
+  height: calc(2 * var(--ring-radius) - 2px);
   border: 2px solid #fffdf4;
   border-radius: 50%;
   background: #22140e59;
   box-shadow: 0 0 0 1px #22140e80;
 }
 
-.marker::after { top: 27px; left: 15.5px; width: 1px; height: 9px; background: #fffdf4; box-shadow: 0 0 1px #000 }
+/* This is its stalk, which points down at the landmark. */
+.marker::after {
+  top: calc(var(--marker-above) + var(--ring-radius) - 1px);
+  bottom: 2px;
+  left: calc(var(--marker-beside) - 0.5px);
+  width: 1px;
+  background: #fffdf4;
+  box-shadow: 0 0 1px #000;
+}
+
 .marker.noted::before, .marker:hover::before { background: #c8402c }
 
 /* --x and --y lead from the middle of the ring to the name's top left corner. */
 .marker span {
   position: absolute;
-  top: 20px;
-  left: 16px;
+  top: var(--marker-above);
+  left: var(--marker-beside);
   translate: var(--x) var(--y) 1px;
   padding: 0.1rem 0.5rem;
   border-radius: 0.2rem;

@@ -4,17 +4,14 @@ import page
 import ../labels { Area, Layout, area_at }
 import ../land/plots { Plot }
 import ../numbers { round }
+import ../rings { top_margin }
 import ../scene/camera { Pixel, pixel }
-import ../scene/sights { Sight, ring_height }
+import ../scene/sights { Sight }
 import ../words { distance_in_words }
 import ./follower
 import ./notebook
 import ./pointer
 import ./preferences
-
-// No marker reaches into this many pixels at the top, and no name may. The title and the notices
-// are there.
-const top_margin = 36.0
 
 var shows_hint = true
 
@@ -110,7 +107,7 @@ view Marker(sight: Sight, name: Area?) {
     class="marker plain"
     class.noted={@is_noted}
     aria-label={@words}
-    style.translate="{sight.ring.x}px {sight.ring.y + ring_height}px"
+    style.translate="{sight.ring.x}px {sight.ring.y}px"
     on.click={pointer.click_marker(sight, event)}
   >
     <span

@@ -1,7 +1,9 @@
 import test_tabs { BoundingBox, BrowserTab, css, role, wait }
 import ../helpers { at_chain }
 import ../numbers { length }
-import ./tabs { carriage, is_inside, open_at, press_and_wait, ring_middle, rings_of, titles }
+import ./tabs {
+  carriage, is_inside, open_at, open_paused, press_and_wait, ring_middle, ring_of, rings_of, titles,
+}
 
 with test_tabs
 
@@ -16,6 +18,16 @@ fn covers_nothing(tab: BrowserTab) -> Bool {
   boxes = tab.bounding_boxes(names)
   all = boxes + rings_of(tab)
   boxes.all(name => all.count(other => other.overlaps(name)) == 1)
+}
+
+// The other tests take these sizes from rings.stet, so here they're written out.
+test "a marker and the notices' place have the sizes that they were designed with" {
+  tab = open_paused()
+  marker = tab.bounding_box(ring_of("Castle, 1.1 miles away"))
+  expect (marker.x.round(), marker.y.round()) == (653.0, 262.0)
+  expect (marker.width.round(), marker.height.round()) == (32.0, 38.0)
+  expect tab.bounding_box(css(".notice")).height == 36.0
+  expect rings_of(tab).all(ring => ring.width == 16.0)
 }
 
 test "at mile 5.2, both of the churches that are in line can be read" {

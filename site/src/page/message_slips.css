@@ -14,8 +14,8 @@
 
 .toast span { flex: 1 }
 
-/* A notice takes the title's place, in the 36 pixels that markers.stet keeps free. Its sizes are in
-   pixels too, so that it can't outgrow them. */
+/* A notice takes the title's place, in the top margin that rings.stet keeps free. Its sizes are in
+   pixels too, so that it can't outgrow that. */
 .notice {
   position: absolute;
   inset: 0 0 auto;
@@ -23,7 +23,7 @@
   container-type: inline-size;
   display: flex;
   justify-content: center;
-  height: 36px;
+  height: var(--top-margin);
   padding: 2px 4px 1px;
   pointer-events: none;
 }

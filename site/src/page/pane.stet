@@ -2,6 +2,7 @@
 import browser
 import ../gaze { Gaze }
 import ../numbers { round }
+import ../rings
 import ../scene/camera { Pixel, pixel }
 import ../scene/picture { Picture }
 import ../units { Units }
@@ -34,6 +35,11 @@ var drawn_size = pixel(0.0, 0.0)
 pub view Pane() {
   <div
     class="pane"
+    style.--ring-radius="{rings.ring_radius}px"
+    style.--ring-lift="{rings.ring_lift}px"
+    style.--marker-above="{rings.marker_above}px"
+    style.--marker-beside="{rings.marker_beside}px"
+    style.--top-margin="{rings.top_margin}px"
     on.mount={pointer.drop_stray_clicks(element)}
     on.wheel.prevent={pointer.scroll(event)}
     on.pointerdown={pointer.press(event)}

@@ -7,6 +7,7 @@ import ../helpers { ridden_until }
 import ../journey { Journey }
 import ../numbers { floor }
 import ../places { Places }
+import ../rings { marker_above, marker_beside, ring_radius }
 import ../scene/camera { Pixel, pixel }
 import ../scene/picture { Scenery }
 
@@ -201,12 +202,14 @@ pub fn view_of(tab: BrowserTab) -> List<TestColor> {
 }
 
 // A ring is only a part of its marker, which has an unseen margin.
-pub fn ring_middle(marker: BoundingBox) -> Pixel { pixel(marker.x + 16.0, marker.y + 20.0) }
+pub fn ring_middle(marker: BoundingBox) -> Pixel {
+  pixel(marker.x + marker_beside, marker.y + marker_above)
+}
 
 pub fn rings_of(tab: BrowserTab) -> List<BoundingBox> {
   tab.bounding_boxes(css(".marker")).map(marker => {
-    middle = ring_middle(marker)
-    BoundingBox { x: middle.x - 8.0, y: middle.y - 8.0, width: 16.0, height: 16.0 }
+    corner = ring_middle(marker) - pixel(ring_radius, ring_radius)
+    BoundingBox { x: corner.x, y: corner.y, width: 2.0 * ring_radius, height: 2.0 * ring_radius }
   })
 }
 

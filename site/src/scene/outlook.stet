@@ -1,10 +1,10 @@
 // Works out which of the landmarks that are drawn count as in view, and where their rings go.
-import ../labels { ring_radius }
 import ../numbers { round }
+import ../rings { ring_over, ring_radius }
 import ./camera { Camera, Pixel, encloses, pixel }
 import ./compartment { Compartment }
 import ./outlines { clipped, moved_inside, nearest_on }
-import ./sights { Sight, close_size, ring_over }
+import ./sights { Sight, close_size }
 import ./sketch { Layer, Role }
 import ./skyline { Skyline }
 

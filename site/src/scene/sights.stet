@@ -1,7 +1,8 @@
 // Draws the landmarks, and says where each is in the picture.
 import ../land/landmarks { Kind, Landmark, ground_plan }
 import ../numbers { point }
-import ./camera { Camera, Pixel, pixel }
+import ../rings { ring_over }
+import ./camera { Camera, Pixel }
 import ./monuments { draw_monument, stature }
 import ./sketch { Sketch }
 import ./solids { Frame }
@@ -12,12 +13,6 @@ pub table farthest_drawn(kind: Kind) -> F64 {
   :peak => 11_500.0
   else  => 8500.0
 }
-
-// A marker stays this many pixels below the top of the picture, however tall its landmark is.
-const headroom = 76.0
-
-// The middle of a ring is this many pixels above its marker's place.
-pub const ring_height = 20.0
 
 // A landmark that's drawn. `distance` is in meters. One that `is_close` may be in the window though
 // its `foot` and its `top` aren't.
@@ -32,8 +27,6 @@ pub data Sight {
 
 // A building is close if it's drawn this many pixels high or long.
 pub fn close_size(camera: Camera) -> F64 { min(camera.width, camera.height) / 4.0 }
-
-pub fn ring_over(spot: Pixel) -> Pixel { pixel(spot.x, max(spot.y, headroom) - ring_height) }
 
 // Where its upper third begins.
 pub fn Sight.upper(self) -> Pixel { @top.mix(@foot, 0.33) }

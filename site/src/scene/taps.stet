@@ -3,8 +3,8 @@
 // 2. The building that shows at the spot, even if that's too little of it to have a ring.
 // 3. The landmark whose marker it's on, in the unseen margin round the ring.
 // 4. The nearest landmark in view that it only just misses.
-import ../labels { ring_radius }
 import ../numbers { round }
+import ../rings { ring_radius }
 import ./camera { Pixel }
 import ./picture { Picture }
 import ./sights { Sight }
