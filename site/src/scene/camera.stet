@@ -7,15 +7,6 @@ pub type Pixel = Vec2<F64>
 
 pub fn pixel(x: F64, y: F64) -> Pixel { Pixel { x, y } }
 
-// Whether a pixel is inside a convex outline that runs counterclockwise.
-pub fn encloses(outline: [Pixel], spot: Pixel) -> Bool {
-  for i, from in outline {
-    if (outline[(i + 1) % outline.size] - from).cross(spot - from) > 0.0 { return false }
-  }
-
-  not outline.is_empty()
-}
-
 const nearest = 0.02
 
 // `forward` is level and has a length of 1. A meter is `focal` pixels long when it's a meter away.

@@ -3,9 +3,10 @@
 import math { pi }
 import ../gaze { Gaze, seat_depth }
 import ../numbers { Point, mix, point }
-import ./camera { Camera, Pixel, encloses }
+import ./camera { Camera, Pixel }
 import ./color { Color, Ink, hex, ink }
 import ./cutouts { Cutout, cutout_at }
+import ./outlines { encloses }
 import ./shapes { Shape }
 
 // The window is made to suit the screen, so that it almost fills it when she looks straight out.

@@ -1,9 +1,9 @@
 // Works out which of the landmarks that are drawn count as in view, and where their rings go.
 import ../numbers { round }
 import ../rings { ring_over, ring_radius }
-import ./camera { Camera, Pixel, encloses, pixel }
+import ./camera { Camera, Pixel, pixel }
 import ./compartment { Compartment }
-import ./outlines { clipped, moved_inside, nearest_on }
+import ./outlines { clipped, encloses, moved_inside, nearest_on }
 import ./sights { Sight, close_size }
 import ./sketch { Layer, Role }
 import ./skyline { Skyline }
@@ -71,7 +71,9 @@ fn Outlook.is_behind_ground(self, sight: Sight) -> Bool {
 }
 
 fn Outlook.is_behind(self, role: Role, spot: Pixel, distance: F64) -> Bool {
-  @obstacles.any(layer => layer.role == role and layer.distance() < distance and layer.blocks(spot))
+  @obstacles.any(
+    layer => layer.role == role and layer.distance() < distance and layer.shape.blocks(spot)
+  )
 }
 
 fn Outlook.hides(self, spot: Pixel, distance: F64) -> Bool {

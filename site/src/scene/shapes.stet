@@ -1,6 +1,7 @@
 // A picture is a list of plain shapes, so that it can be made and tested without a canvas.
 import ./camera { Pixel }
 import ./color { Ink }
+import ./outlines { encloses, winds_round }
 
 pub type Shape =
   | polygon(outline: List<Pixel>, ink: Ink)
@@ -17,7 +18,8 @@ pub type Shape =
   // `across` and `down` are each as long as the letters are high. `room` is in that unit too.
   | lettering(text: Text, center: Pixel, across: Pixel, down: Pixel, room: F64, ink: Ink)
 
-// Whether this is a flat face, of any outline, that's painted over a pixel.
+// Whether this is a flat face, of any outline, that's painted over a pixel. A tap asks this once,
+// and may land on a bent patch of ground, a curtain or the wall round the window.
 pub fn Shape.covers(self, spot: Pixel) -> Bool {
   match self {
     :polygon(outline, _) | :facet(outline, _) => winds_round(outline, spot)
@@ -26,14 +28,9 @@ pub fn Shape.covers(self, spot: Pixel) -> Bool {
   }
 }
 
-fn winds_round(outline: [Pixel], spot: Pixel) -> Bool {
-  var turns = 0
-  for i, from in outline {
-    to = outline[(i + 1) % outline.size]
-    side = (to - from).cross(spot - from)
-    if from.y <= spot.y < to.y and side > 0.0 { turns += 1 }
-    if to.y <= spot.y < from.y and side < 0.0 { turns -= 1 }
-  }
-
-  turns != 0
+// The same, but only for the outer faces of a portal or of the train. Those are convex facets, and
+// all else that's painted on them is within them, so a quicker sum will do. Rings ask this of many
+// spots in every frame.
+pub fn Shape.blocks(self, spot: Pixel) -> Bool {
+  self is :facet(outline, _) and encloses(outline, spot)
 }

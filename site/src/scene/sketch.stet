@@ -2,7 +2,7 @@
 // distance, and are painted from the farthest to the nearest.
 import ../land/plots { Plot }
 import ../numbers { Point, floor, map_distance, point }
-import ./camera { Camera, Pixel, encloses }
+import ./camera { Camera }
 import ./color { Color, Ink, ink }
 import ./daylight { Daylight }
 import ./detail { full_detail }
@@ -15,11 +15,6 @@ pub type Role = scenery | landmark(Plot) | ground | portal | train
 pub data Layer { depth: Int, shape: Shape, role: Role = :scenery }
 
 pub fn Layer.distance(self) -> F64 { F64(@depth) / 100.0 }
-
-// Whether this is the face of a solid, and is over a pixel.
-pub fn Layer.blocks(self, spot: Pixel) -> Bool {
-  @shape is :facet(outline, _) and encloses(outline, spot)
-}
 
 pub data Sketch {
   camera: Camera,
