@@ -3,7 +3,7 @@ import ./gaze { Side }
 import ./land/landmarks { Landmark }
 import ./numbers { Point, length }
 import ./railway/route { Route }
-import ./scene/sights { farthest_drawn }
+import ./scene/figures { farthest_drawn }
 
 // Where the train is, and its level direction of travel.
 pub data Vantage { place: Point, way: Point }

@@ -41,8 +41,8 @@ test "a ring that she sees sitting back is on the side, and at the distance, tha
     journey.advance(11.0)
     side = Side.all[step % 2]
     for sight in scenery.compose(journey, Gaze { side }, pixel(1200.0, 700.0), :miles).sights {
-      bearing = Bearing(journey.vantage(), sight.landmark)
-      expect bearing.side() == side and (bearing.distance - sight.distance).abs() < 1.0
+      bearing = Bearing(journey.vantage(), sight.figure.landmark)
+      expect bearing.side() == side and (bearing.distance - sight.figure.distance).abs() < 1.0
       expect not bearing.is_left_behind
       rings += 1
     }

@@ -6,7 +6,7 @@ import ../diary/wording { caption, remarks, where_now }
 import ../land/country { Country }
 import ../land/landmarks { Landmark, landmark_in }
 import ../railway/route { chain_meters }
-import ../scene/sights { farthest_drawn }
+import ../scene/figures { farthest_drawn }
 import ./follower
 import ./notebook
 import ./preferences

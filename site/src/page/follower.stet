@@ -60,9 +60,9 @@ task stop_without_entry {
 
 pub fn toggle() {
   if @followed is not none { return stop() }
-  noted = notebook.in_view.filter(sight => notebook.current.has(sight.landmark.plot))
-  if noted.min_by(sight => round(sight.distance)) is some(nearest) {
-    follow(nearest.landmark)
+  noted = notebook.in_view.filter(sight => notebook.current.has(sight.plot()))
+  if noted.min_by(sight => round(sight.figure.distance)) is some(nearest) {
+    follow(nearest.figure.landmark)
   } else {
     tell("There’s nothing noted in sight.", :reply)
   }

@@ -6,7 +6,8 @@ import ../land/plots { Plot }
 import ../numbers { round }
 import ../rings { top_margin }
 import ../scene/camera { Pixel, pixel }
-import ../scene/sights { Sight }
+import ../scene/figures { Figure }
+import ../scene/outlook { Sight }
 import ../words { distance_in_words }
 import ./follower
 import ./notebook
@@ -42,7 +43,7 @@ fn area_of(rect: page.Rect) -> Area { area_at(rect.x, rect.y, pixel(rect.width, 
 fn measure(words: HTMLElement, plot: Plot) {
   ResizeObserver(_ => {
     box = words.get_bounding_client_rect()
-    @sizes.retain((other, _) => notebook.in_view.any(sight => sight.landmark.plot == other))
+    @sizes.retain((other, _) => notebook.in_view.any(sight => sight.plot() == other))
     @sizes[plot] = pixel(box.width, box.height)
   }).observe(words)
 }
@@ -55,15 +56,13 @@ fn place_names(screen: Pixel) -> Map<Plot, Area> {
   var layout = Layout(room, controls, notebook.in_view.map(sight => sight.ring))
   var placed = Map<Plot, Area>()
   in_turn = notebook.in_view.sorted_by(sight => {
-    plot = sight.landmark.plot
-    (plot != follower.followed?.plot, not notebook.current.has(plot), round(sight.distance))
+    plot = sight.plot()
+    (plot != follower.followed?.plot, not notebook.current.has(plot), round(sight.figure.distance))
   })
 
   for sight in in_turn {
-    size = @sizes.get(sight.landmark.plot) else continue
-    if size.x > 0.0 and layout.place(sight.ring, size) is some(name) {
-      placed[sight.landmark.plot] = name
-    }
+    size = @sizes.get(sight.plot()) else continue
+    if size.x > 0.0 and layout.place(sight.ring, size) is some(name) { placed[sight.plot()] = name }
   }
 
   placed
@@ -82,8 +81,8 @@ pub view Markers(screen: Pixel) {
   live placed = place_names(screen)
 
   <div class="markers" role="group" aria-label="Landmarks in view" tabindex="-1">
-    for sight in notebook.in_view key sight.landmark.plot {
-      <Marker sight={sight} name={@placed.get(sight.landmark.plot)}/>
+    for sight in notebook.in_view key sight.plot() {
+      <Marker sight={sight} name={@placed.get(sight.plot())}/>
     }
   </div>
   if @shows_hint and notebook.current.entries.is_empty() {
@@ -93,13 +92,14 @@ pub view Markers(screen: Pixel) {
   }
 }
 
+fn words_for(figure: Figure, is_noted: Bool) -> Text {
+  if is_noted { return figure.landmark.name }
+  "{figure.landmark.kind.label}, {distance_in_words(figure.distance, preferences.units)} away"
+}
+
 view Marker(sight: Sight, name: Area?) {
-  live is_noted = notebook.current.has(sight.landmark.plot)
-  live words = if @is_noted {
-    sight.landmark.name
-  } else {
-    "{sight.landmark.kind.label}, {distance_in_words(sight.distance, preferences.units)} away"
-  }
+  live is_noted = notebook.current.has(sight.plot())
+  live words = words_for(sight.figure, @is_noted)
 
   live offset = name.map(it => pixel(it.left, it.top) - sight.ring) else pixel(0.0, 0.0)
 
@@ -114,7 +114,7 @@ view Marker(sight: Sight, name: Area?) {
       class.left-out={name is none}
       style.--x="{@offset.x}px"
       style.--y="{@offset.y}px"
-      on.mount={measure(element, sight.landmark.plot)}
+      on.mount={measure(element, sight.plot())}
     >
       {@words}
     </span>

@@ -7,8 +7,9 @@ import ../land/plots { Plot }
 import ../messages { CrossedOut }
 import ../numbers { floor, round }
 import ../salvage { read_shelf }
+import ../scene/outlook { Sight }
 import ../scene/picture { Picture }
-import ../scene/sights { Sight }
+import ../scene/figures { Figure }
 import ./message_slips { offer_undo, tell }
 import ./preferences
 import ./ride
@@ -31,27 +32,27 @@ pub fn clear_view() { @last_picture = none }
 // Takes in a new picture's landmarks, and writes down any news of those that she has noted.
 pub fn observe(take seen: Picture?) {
   @last_picture = seen
-  fresh = ride.keep_watch(@in_view.map(sight => sight.landmark.plot))
-  for sight in @in_view.filter(it => fresh.has(it.landmark.plot)) { record_return(sight) }
+  fresh = ride.keep_watch(@in_view.map(sight => sight.plot()))
+  for sight in @in_view.filter(it => fresh.has(it.plot())) { record_return(sight.figure) }
   if ride.journey.train.is_at_station() { record_arrival() }
 }
 
 // Leaning out, she can see a little way over the line, so the side may not be her window's.
-fn sighting_of(sight: Sight) -> Sighting {
+fn sighting_of(figure: Figure) -> Sighting {
   hour = floor(ride.journey.hours)
   Sighting {
     chain: ride.journey.chain(),
     hour,
-    side: Bearing(ride.vantage, sight.landmark).side(),
-    distance: round(sight.distance),
+    side: Bearing(ride.vantage, figure.landmark).side(),
+    distance: round(figure.distance),
   }
 }
 
-fn record_return(sight: Sight) {
-  (number, plot, sighting) = (@line, sight.landmark.plot, sighting_of(sight))
+fn record_return(figure: Figure) {
+  (number, plot, sighting) = (@line, figure.landmark.plot, sighting_of(figure))
   if @current.has(plot) and @shelf.change(it => it.open(number).see_again(plot, sighting)) {
     place = whereabouts(sighting, preferences.units)
-    tell("There’s {sight.landmark.name} again, {place}.", :sighting)
+    tell("There’s {figure.landmark.name} again, {place}.", :sighting)
   }
 }
 
@@ -65,11 +66,11 @@ fn record_arrival() {
 }
 
 // Writes a landmark in the diary, or opens the diary at it if it's there already.
-pub fn note(sight: Sight) {
-  (number, plot) = (@line, sight.landmark.plot)
-  entry = Entry { plot, noted: sighting_of(sight) }
+pub fn note(figure: Figure) {
+  (number, plot) = (@line, figure.landmark.plot)
+  entry = Entry { plot, noted: sighting_of(figure) }
   if @shelf.change(it => it.open(number).add(entry)) {
-    tell("{sight.landmark.name} is in your diary.", :reply)
+    tell("{figure.landmark.name} is in your diary.", :reply)
   } else {
     @is_open = true
     Window.scroll_into_view("entry-{plot.column}-{plot.row}")
@@ -77,9 +78,9 @@ pub fn note(sight: Sight) {
 }
 
 pub fn note_nearest() {
-  unnoted = @in_view.filter(sight => not @current.has(sight.landmark.plot))
-  if unnoted.min_by(sight => round(sight.distance)) is some(nearest) {
-    note(nearest)
+  unnoted = @in_view.filter(sight => not @current.has(sight.plot()))
+  if unnoted.min_by(sight => round(sight.figure.distance)) is some(nearest) {
+    note(nearest.figure)
   } else {
     tell("There’s nothing new in sight.", :reply)
   }

@@ -3,7 +3,7 @@ import ./follower
 import ./notebook
 
 pub view Plate() {
-  live is_in_view = notebook.in_view.any(sight => sight.landmark.plot == follower.followed?.plot)
+  live is_in_view = notebook.in_view.any(sight => sight.plot() == follower.followed?.plot)
 
   <div class="plate-rail" aria-live="polite" tabindex="-1">
     if follower.followed is some(landmark) {

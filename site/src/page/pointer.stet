@@ -4,7 +4,7 @@ import browser
 import extra/gestures { Motion, Pointers }
 import ../numbers { length }
 import ../scene/camera { pixel }
-import ../scene/sights { Sight }
+import ../scene/outlook { Sight }
 import ../scene/taps { Tap }
 import ./follower
 import ./head
@@ -94,7 +94,7 @@ pub fn click_marker(sight: Sight, click: PointerEvent) {
 }
 
 fn note(tap: Tap) {
-  if notebook.last_picture is some(picture) and tap.meant_for(picture) is some(sight) {
-    notebook.note(sight)
+  if notebook.last_picture is some(picture) and tap.meant_for(picture) is some(figure) {
+    notebook.note(figure)
   }
 }

@@ -85,7 +85,7 @@ pub fn approaching() -> (BrowserTab, Journey, Side) {
 fn church_side(edit scenery: Scenery, journey: Journey) -> Side? {
   Side.all.first_where(side => {
     picture = scenery.compose(journey, Gaze { side }, pixel(800.0, 736.0), :miles)
-    picture.sights.any(sight => sight.landmark == journey.stop().church)
+    picture.sights.any(sight => sight.figure.landmark == journey.stop().church)
   })
 }
 

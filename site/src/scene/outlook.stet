@@ -1,12 +1,18 @@
 // Works out which of the landmarks that are drawn count as in view, and where their rings go.
+import ../land/plots { Plot }
 import ../numbers { round }
 import ../rings { ring_over, ring_radius }
 import ./camera { Camera, Pixel, pixel }
 import ./compartment { Compartment }
 import ./outlines { clipped, encloses, moved_inside, nearest_on }
-import ./sights { Sight, close_size }
+import ./figures { Figure, close_size }
 import ./sketch { Layer, Role }
 import ./skyline { Skyline }
+
+// A landmark that's in view, and the middle of its ring.
+pub data Sight { figure: Figure, ring: Pixel }
+
+pub fn Sight.plot(self) -> Plot { @figure.landmark.plot }
 
 // The `layers` have the landmarks' own faces, and the `obstacles` are the portals' and the train's.
 pub type Outlook {
@@ -27,33 +33,33 @@ pub fn Outlook.new(
   Outlook { camera, compartment, skyline, layers, obstacles }
 }
 
-// The sight with its ring in place, or none if it isn't in view.
-pub fn Outlook.in_view(self, sight: Sight) -> Sight? {
-  if sight.is_close { return Sight { ..sight, ring: try @close_ring(sight) } }
-  if @shows_from_afar(sight) { sight } else { none }
+// Returns none if the landmark isn't in view.
+pub fn Outlook.in_view(self, figure: Figure) -> Sight? {
+  if figure.is_close { return Sight { figure, ring: try @close_ring(figure) } }
+  if @shows_from_afar(figure) { Sight { figure, ring: ring_over(figure.top) } } else { none }
 }
 
-fn Outlook.shows_from_afar(self, sight: Sight) -> Bool {
-  0.0 <= sight.top.x <= @camera.width
-    and sight.top.y <= @camera.height
-    and sight.foot.y >= 0.0
-    and @compartment.is_window_at(sight.top.mix(sight.foot, 0.5))
-    and not @is_behind_ground(sight)
-    and not @is_behind(:train, sight.top, sight.distance)
-    and not (@is_behind(:portal, sight.upper(), sight.distance)
-      and @spots_showing(sight).is_empty())
+fn Outlook.shows_from_afar(self, figure: Figure) -> Bool {
+  0.0 <= figure.top.x <= @camera.width
+    and figure.top.y <= @camera.height
+    and figure.foot.y >= 0.0
+    and @compartment.is_window_at(figure.top.mix(figure.foot, 0.5))
+    and not @is_behind_ground(figure)
+    and not @is_behind(:train, figure.top, figure.distance)
+    and not (@is_behind(:portal, figure.upper(), figure.distance)
+      and @spots_showing(figure).is_empty())
 }
 
 // A close building needn't fit in the window. Its ring is over whatever shows nearest to its top.
-fn Outlook.close_ring(self, sight: Sight) -> Pixel? {
-  spots = @spots_showing(sight)
-  if @is_behind_ground(sight) and extent(spots) < close_size(@camera) { return none }
-  aim = @aim(sight)
+fn Outlook.close_ring(self, figure: Figure) -> Pixel? {
+  spots = @spots_showing(figure)
+  if @is_behind_ground(figure) and extent(spots) < close_size(@camera) { return none }
+  aim = @aim(figure)
   nearest = try spots.min_by(spot => round(100.0 * (spot - aim).length()))
-  top_shows = encloses(@camera.bounds(), sight.top)
-    and @compartment.is_window_at(sight.top)
-    and not @hides(sight.top, sight.distance)
-  ring = ring_over(if top_shows { sight.top } else { nearest })
+  top_shows = encloses(@camera.bounds(), figure.top)
+    and @compartment.is_window_at(figure.top)
+    and not @hides(figure.top, figure.distance)
+  ring = ring_over(if top_shows { figure.top } else { nearest })
   moved_inside(
     moved_inside(ring, @compartment.between_curtains(), ring_radius),
     @camera.bounds(),
@@ -62,12 +68,13 @@ fn Outlook.close_ring(self, sight: Sight) -> Pixel? {
 }
 
 // The spot in the picture that's nearest to a landmark's top.
-fn Outlook.aim(self, sight: Sight) -> Pixel { moved_inside(sight.top, @camera.bounds(), 0.0) }
+fn Outlook.aim(self, figure: Figure) -> Pixel { moved_inside(figure.top, @camera.bounds(), 0.0) }
 
 // A building clears the ground once its upper third does. A peak's own shoulders don't hide it.
-fn Outlook.is_behind_ground(self, sight: Sight) -> Bool {
-  own_ground = if sight.landmark.kind == :peak { 500.0 } else { 0.0 }
-  0.0 <= sight.top.x <= @camera.width and @skyline.hides(sight.upper(), sight.distance - own_ground)
+fn Outlook.is_behind_ground(self, figure: Figure) -> Bool {
+  own_ground = if figure.landmark.kind == :peak { 500.0 } else { 0.0 }
+  0.0 <= figure.top.x <= @camera.width
+    and @skyline.hides(figure.upper(), figure.distance - own_ground)
 }
 
 fn Outlook.is_behind(self, role: Role, spot: Pixel, distance: F64) -> Bool {
@@ -83,11 +90,11 @@ fn Outlook.hides(self, spot: Pixel, distance: F64) -> Bool {
 }
 
 // Spots along the edges of a building's faces that are in the window, and that nothing hides.
-fn Outlook.spots_showing(self, sight: Sight) -> List<Pixel> {
-  (glass, aim) = (@compartment.glass(), @aim(sight))
+fn Outlook.spots_showing(self, figure: Figure) -> List<Pixel> {
+  (glass, aim) = (@compartment.glass(), @aim(figure))
   var spots = List<Pixel>()
   for layer in @layers {
-    if layer.role != :landmark(sight.landmark.plot) { continue }
+    if layer.role != :landmark(figure.landmark.plot) { continue }
     (:facet(outline, _) | :polygon(outline, _)) = layer.shape else continue
     part = clipped(clipped(outline, @camera.bounds()), glass)
     for i, from in part {

@@ -33,7 +33,8 @@ test "no ring is left on the compartment's wall when she turns her head" {
     for side in Side.all {
       gaze = Gaze { side, turn: F64(step) / 10.0 }
       for sight in scenery.compose(Journey(1), gaze, screen, :miles).sights {
-        expect Compartment(gaze, screen, 0.0).is_window_at(sight.top.mix(sight.foot, 0.5))
+        expect Compartment(gaze, screen, 0.0)
+          .is_window_at(sight.figure.top.mix(sight.figure.foot, 0.5))
         rings += 1
       }
     }
@@ -47,7 +48,7 @@ test "leaning out, she has rings over the country, and none on the side of the t
   journey = at_chain(22, chain)
   var scenery = Scenery()
   sights = scenery.compose(journey, Gaze { side: :left, turn: widest_turn }, screen, :miles).sights
-  expect sights.filter(sight => sight.top.x > 850.0) == [] and sights.size == rings
+  expect sights.filter(sight => sight.figure.top.x > 850.0) == [] and sights.size == rings
 }
 
 // Whether the line of sight through a pixel passes well inside the coaches that are round her.
@@ -73,8 +74,8 @@ test "however she holds her head, a ring's landmark is in the picture and clear 
     gaze = Gaze { side: Side.all[step % 2], turn, tilt, zoom: F64(1 + step % 3) }
     picture = scenery.compose(journey, gaze, size, :miles)
     for sight in picture.sights {
-      spot = if sight.is_close { sight.ring } else { sight.top }
-      expect 0.0 <= spot.x <= size.x and spot.y <= size.y and sight.foot.y >= 0.0
+      spot = if sight.figure.is_close { sight.ring } else { sight.figure.top }
+      expect 0.0 <= spot.x <= size.x and spot.y <= size.y and sight.figure.foot.y >= 0.0
       if turn.abs() > 1.0 {
         expect not looks_through_train(journey, picture.camera, spot)
         rings_outdoors += 1
@@ -121,9 +122,9 @@ test "ahead or behind, no landmark has a ring while all of it is behind a portal
     look_at_portals(number, (journey, picture, buildings) => {
       wall = portal_faces(journey.route, picture.camera, 200.0)
       for building in buildings {
-        sight = picture.sights.first_where(it => it.landmark == building.landmark)
+        sight = picture.sights.first_where(it => it.figure.landmark == building.landmark)
         var spots = building.faces.flat_map(face => face)
-        if building.landmark.kind == :peak and sight is some(peak) { spots.push(peak.top) }
+        if building.landmark.kind == :peak and sight is some(peak) { spots.push(peak.figure.top) }
         if spots.is_empty() or spots.any(spot => face_at(wall, spot) is none) {
           if sight is not none { rings += 1 }
         } else {
@@ -145,13 +146,16 @@ test "as a portal falls behind, a castle has its ring once any of it shows over 
     castle = portraits(journey, scenery.terrain, picture.camera)
         .first_where(it => it.landmark.name == "Crowbury Castle")
       else panic("it's out of range")
-    sight = picture.sights.first_where(it => it.landmark == castle.landmark)
+    sight = picture.sights.first_where(it => it.figure.landmark == castle.landmark)
     if castle.faces.any(face => castle.shows_at(picture, middle_of(face))) {
       expect sight is not none
     }
 
     wall = portal_faces(journey.route, picture.camera, 600.0)
-    if sight is some(it) and face_at(wall, it.top.mix(it.foot, 0.33)) is not none { peeps += 1 }
+    if sight is some(it) and face_at(wall, it.figure.top.mix(it.figure.foot, 0.33)) is not none {
+      peeps += 1
+    }
+
     journey.advance(0.2)
   }
 
@@ -197,7 +201,7 @@ test "however close a building is, it has a ring while a good part of it shows i
       })
 
       if spots.size < 5 { return }
-      expect picture.sights.any(sight => sight.landmark == building.landmark)
+      expect picture.sights.any(sight => sight.figure.landmark == building.landmark)
       rings += 1
     })
   }
@@ -210,7 +214,7 @@ test "a close building's ring is inside the window, and is there only while some
   var rings = 0
   for (number, chain) in close_passes {
     pass_close(number, chain, (picture, compartment, building) => {
-      sight = picture.sights.first_where(it => it.landmark == building.landmark) else return
+      sight = picture.sights.first_where(it => it.figure.landmark == building.landmark) else return
       for (x, y) in [(-7.0, 0.0), (7.0, 0.0), (0.0, -7.0), (0.0, 7.0)] {
         edge = sight.ring + pixel(x, y)
         expect 0.0 < edge.x < picture.camera.width and 36.0 < edge.y < picture.camera.height
@@ -219,7 +223,7 @@ test "a close building's ring is inside the window, and is there only while some
 
       spots = building.faces.map(middle_of) + grid(picture.camera, 4)
       expect spots.any(
-        it => building.is_at(it) and picture.role_at(it) == :landmark(sight.landmark.plot)
+        it => building.is_at(it) and picture.role_at(it) == :landmark(sight.figure.landmark.plot)
       )
       rings += 1
     })
@@ -235,8 +239,8 @@ fn rings_fingerprint(number: Int) -> Text {
     journey.advance(3.0)
     gaze = Gaze { side: Side.all[step % 2], turn: F64(step % 7 - 3) * 0.48 }
     for sight in scenery.compose(journey, gaze, screen, :miles).sights {
-      spots = [sight.top, sight.ring].map(spot => "{round(spot.x)} {round(spot.y)}")
-      rings.add("{step} {sight.landmark.name} {spots.join(" ")}\n")
+      spots = [sight.figure.top, sight.ring].map(spot => "{round(spot.x)} {round(spot.y)}")
+      rings.add("{step} {sight.figure.landmark.name} {spots.join(" ")}\n")
     }
   }
 

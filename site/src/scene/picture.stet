@@ -9,11 +9,11 @@ import ./daylight { Daylight }
 import ./detail { adjusted, full_detail }
 import ./houses { Settlements }
 import ./landscape { draw_landscape }
-import ./outlook { Outlook }
+import ./outlook { Outlook, Sight }
 import ./shapes { Shape }
 import ./posts { draw_milepost, draw_telegraph }
 import ./rolling_stock { draw_coaches, draw_train }
-import ./sights { Sight, draw_landmark }
+import ./figures { Figure, draw_landmark }
 import ./sketch { Layer, Role, Sketch, far_to_near, sort_far_to_near }
 import ./sky
 import ./stations { draw_station, draw_underground_station }
@@ -22,13 +22,13 @@ import ./track { draw_line }
 import ./tunnels
 import ./water
 
-// The shapes are in the order that they're painted, and each has its role. Of the landmarks that
-// are `drawn`, the `sights` are those that count as in view, and have rings.
+// The shapes are in the order that they're painted, and each has its role. The `figures` are the
+// landmarks that are drawn, and the `sights` are those of them that are in view, and have rings.
 pub type Picture {
   pub readonly camera: Camera,
   pub readonly shapes: List<Shape> = [],
   roles: List<Role> = [],
-  pub readonly drawn: List<Sight> = [],
+  pub readonly figures: List<Figure> = [],
   pub readonly sights: List<Sight> = [],
 }
 
@@ -75,7 +75,7 @@ pub fn Scenery.compose(
 
   // Nothing can be noted, or reappear, while she's underground.
   claim if journey.route.work_at(journey.train.chain) == :tunnel {
-    result.sights.is_empty() and result.drawn.is_empty()
+    result.sights.is_empty() and result.figures.is_empty()
   }
 
   chain = journey.train.chain
@@ -99,7 +99,7 @@ pub fn Scenery.compose(
     for stop in journey.route.stops { draw_underground_station(edit sketch, journey.route, stop) }
     draw_coaches(edit sketch, journey.route, chain, are_underground: true)
     picture.add_layers(take sketch.layers)
-    picture.drawn.clear()
+    picture.figures.clear()
     picture.sights.clear()
   }
 
@@ -121,19 +121,19 @@ fn Scenery.open_country(
   @settlements.center_on(journey.route, landmarks, camera.eye)
   @settlements.draw(edit sketch, @terrain, landscape.skyline)
   before_landmarks = sketch.layers.size
-  drawn = landmarks.filter_map(it => draw_landmark(edit sketch, it, @terrain, journey.hours))
+  figures = landmarks.filter_map(it => draw_landmark(edit sketch, it, @terrain, journey.hours))
   draw_line(edit sketch, journey.route)
   sketch.role = :train
   draw_train(edit sketch, journey.route, journey.train.chain)
   sketch.role = :scenery
   outlook = Outlook(camera, compartment, landscape.skyline, sketch.layers[before_landmarks..])
-  sights = drawn.filter_map(sight => outlook.in_view(sight))
+  sights = figures.filter_map(figure => outlook.in_view(figure))
 
   draw_telegraph(edit sketch, journey.route, journey.chain())
   draw_mileposts(edit sketch, journey, units, are_underground: false)
   for stop in journey.route.stops { draw_station(edit sketch, journey.route, stop) }
 
-  var picture = Picture { camera, drawn, sights }
+  var picture = Picture { camera, figures, sights }
   picture.add(sky.sky(camera, daylight, journey.hours), :scenery)
   picture.add(water.mirror(camera, daylight, far_to_near(take sketch.reflections)), :scenery)
   picture.add_layers(take sketch.layers)

@@ -11,7 +11,7 @@ test "most towns' churches can be glimpsed over five minutes before the train st
     journey.advance(12.0)
     for side in Side.all {
       for sight in scenery.compose(journey, Gaze { side }, screen, :miles).sights {
-        _ = glimpsed_at.get_or_insert(sight.landmark.name, second)
+        _ = glimpsed_at.get_or_insert(sight.figure.landmark.name, second)
       }
     }
 

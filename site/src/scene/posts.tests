@@ -195,9 +195,10 @@ test "a pole flashes across the window in half a second, while a far peak hardly
     picture = scenery.compose(journey, Gaze { side: :left }, screen, :miles)
     expect shows_pole(picture, journey.route, 483, :left)
     pole = picture.camera.relative(frame_at(journey.route, 483.0).at(0.0, 8.5, 0.0))
-    peak = picture.sights.first_where(it => it.landmark.kind == :peak) else panic("there's no peak")
+    peak = picture.sights.first_where(it => it.figure.landmark.kind == :peak)
+      else panic("there's no peak")
     poles.push(picture.camera.flatten(pole).x)
-    peaks.push(peak.top.x)
+    peaks.push(peak.figure.top.x)
     journey.advance(0.35)
   }
 

@@ -9,8 +9,9 @@ test "at a station, both windows show its name, and one of them shows its church
   var scenery = Scenery()
   pictures = Side.all.map(side => scenery.compose(journey, Gaze { side }, screen, :miles))
   expect pictures.all(picture => words_in(picture).has(journey.stop().name.upper_ascii()))
-  expect pictures.count(picture => picture.sights.any(it => it.landmark == journey.stop().church))
-    == 1
+  expect pictures.count(
+    picture => picture.sights.any(it => it.figure.landmark == journey.stop().church)
+  ) == 1
 }
 
 test "a station has a paved platform on each side" {

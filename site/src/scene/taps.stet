@@ -6,8 +6,9 @@
 import ../numbers { round }
 import ../rings { ring_radius }
 import ./camera { Pixel }
+import ./outlook { Sight }
 import ./picture { Picture }
-import ./sights { Sight }
+import ./figures { Figure }
 
 // A landmark that's more pixels high than this is no easier to tap from beside it.
 const small_height = 100.0
@@ -19,24 +20,26 @@ pub type Tap =
   | on_marker(sight: Sight, spot: Pixel)
   | on_canvas(spot: Pixel)
 
-pub fn Tap.meant_for(self, picture: Picture) -> Sight? {
+pub fn Tap.meant_for(self, picture: Picture) -> Figure? {
   match self {
-    :by_key(sight) | :on_name(sight) => sight
-    :on_marker(sight, spot) if (spot - sight.ring).length() <= ring_radius => sight
-    :on_marker(sight, spot) => building_at(picture, spot, otherwise: sight)
+    :by_key(sight) | :on_name(sight) => sight.figure
+    :on_marker(sight, spot) if (spot - sight.ring).length() <= ring_radius => sight.figure
+    :on_marker(sight, spot) => building_at(picture, spot, otherwise: sight.figure)
     :on_canvas(spot) => building_at(picture, spot, otherwise: near_miss(picture.sights, spot))
   }
 }
 
-fn building_at(picture: Picture, spot: Pixel, otherwise: Sight?) -> Sight? {
+fn building_at(picture: Picture, spot: Pixel, otherwise: Figure?) -> Figure? {
   :landmark(plot) = picture.role_at(spot) else return otherwise
-  picture.drawn.first_where(it => it.landmark.plot == plot)
+  picture.figures.first_where(it => it.landmark.plot == plot)
 }
 
-fn near_miss(in_view: [Sight], spot: Pixel) -> Sight? {
-  near =
-    in_view.filter(it => miss(it, spot) <= 26.0 + 0.7 * min(it.foot.y - it.top.y, small_height))
-  near.min_by(sight => round(miss(sight, spot)))
+fn near_miss(in_view: [Sight], spot: Pixel) -> Figure? {
+  near = in_view.filter(sight => miss(sight.figure, spot) <= reach(sight.figure))
+  near.min_by(sight => round(miss(sight.figure, spot)))?.figure
 }
 
-fn miss(sight: Sight, spot: Pixel) -> F64 { (sight.top.mix(sight.foot, 0.6) - spot).length() }
+// How many pixels a spot is from a little below a landmark's middle, and how many it may be.
+fn miss(figure: Figure, spot: Pixel) -> F64 { (figure.top.mix(figure.foot, 0.6) - spot).length() }
+
+fn reach(figure: Figure) -> F64 { 26.0 + 0.7 * min(figure.foot.y - figure.top.y, small_height) }

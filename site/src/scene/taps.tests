@@ -48,7 +48,8 @@ test "a tap that's well clear of every landmark notes nothing" {
   var taps = 0
   look_round(each(4, 22), (picture, buildings) => {
     for spot in grid(picture.camera, 90) {
-      is_near = picture.sights.any(it => (it.top.mix(it.foot, 0.6) - spot).length() < 100.0)
+      is_near =
+        picture.sights.any(it => (it.figure.top.mix(it.figure.foot, 0.6) - spot).length() < 100.0)
       if is_near or buildings.any(it => it.is_at(spot)) { continue }
       expect Tap.on_canvas(spot).meant_for(picture) is none
       taps += 1
@@ -67,14 +68,14 @@ test "a tap on the compartment's wall doesn't note the church that's behind it" 
 }
 
 test "a tap between two landmarks goes to the nearer" {
-  sights = [100, 130].map(x => Sight {
+  figures = [100, 130].map(x => Figure {
     landmark: town(Country(1), x),
     foot: pixel(F64(x), 310.0),
     top: pixel(F64(x), 300.0),
-    ring: pixel(F64(x), 280.0),
     distance: 4000.0,
   })
 
+  sights = figures.map(figure => Sight { figure, ring: figure.top - pixel(0.0, 20.0) })
   taps = [110.0, 120.0, 200.0].map(x => near_miss(sights, pixel(x, 305.0)))
-  expect taps == [some(sights[0]), some(sights[1]), none]
+  expect taps == [some(figures[0]), some(figures[1]), none]
 }

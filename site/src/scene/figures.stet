@@ -1,7 +1,6 @@
 // Draws the landmarks, and says where each is in the picture.
 import ../land/landmarks { Kind, Landmark, ground_plan }
 import ../numbers { point }
-import ../rings { ring_over }
 import ./camera { Camera, Pixel }
 import ./monuments { draw_monument, stature }
 import ./sketch { Sketch }
@@ -14,13 +13,12 @@ pub table farthest_drawn(kind: Kind) -> F64 {
   else  => 8500.0
 }
 
-// A landmark that's drawn. `distance` is in meters. One that `is_close` may be in the window though
-// its `foot` and its `top` aren't.
-pub data Sight {
+// A landmark that's drawn, though it may be hidden or out of the window. `distance` is in meters.
+// One that `is_close` may be in the window though its `foot` and its `top` aren't.
+pub data Figure {
   landmark: Landmark,
   foot: Pixel,
   top: Pixel,
-  ring: Pixel,
   distance: F64,
   is_close: Bool = false,
 }
@@ -29,14 +27,14 @@ pub data Sight {
 pub fn close_size(camera: Camera) -> F64 { min(camera.width, camera.height) / 4.0 }
 
 // Where its upper third begins.
-pub fn Sight.upper(self) -> Pixel { @top.mix(@foot, 0.33) }
+pub fn Figure.upper(self) -> Pixel { @top.mix(@foot, 0.33) }
 
 pub fn draw_landmark(
   edit sketch: Sketch,
   landmark: Landmark,
   terrain: Terrain,
   hours: F64,
-) -> Sight? {
+) -> Figure? {
   (x, y) = (F64(landmark.x), F64(landmark.y))
   if not sketch.begin(point(x, y, 0.0), 120.0) { return none }
   distance = sketch.distance
@@ -56,5 +54,5 @@ pub fn draw_landmark(
   is_close = size >= close_size(camera)
   if not is_close and camera.project(origin) is none { return none }
   top = camera.toward(frame.at(0.0, 0.0, stature(landmark.kind)))
-  Sight { landmark, foot: camera.toward(origin), top, ring: ring_over(top), distance, is_close }
+  Figure { landmark, foot: camera.toward(origin), top, distance, is_close }
 }
