@@ -40,14 +40,13 @@ pub fn draw_landmark(
   distance = sketch.distance
   if distance > farthest_drawn(landmark.kind) { return none }
 
-  // Far buildings are drawn larger and clearer than life, as the eye picks them out.
+  // Far buildings are drawn larger than life, as the eye picks them out.
   origin = point(x, y, max(0.0, try terrain.height_at(x, y)))
   frame = Frame { origin, along: point(1.0, 0.0, 0.0), scale: 1.0 + distance / 2200.0 }
-  sketch.haziness = 0.45
-  sketch.role = :landmark(landmark.plot)
-  draw_monument(edit sketch, landmark.kind, frame, hours)
-  sketch.role = :scenery
-  sketch.haziness = 1.0
+  sketch.draw_as(
+    :landmark(landmark.plot),
+    it => draw_monument(edit it, landmark.kind, frame, hours),
+  )
 
   (camera, (west, east, _)) = (sketch.camera, ground_plan(landmark.kind))
   size = max(stature(landmark.kind), west + east) * frame.scale * camera.focal / distance

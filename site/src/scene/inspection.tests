@@ -21,7 +21,7 @@ pub const screen = pixel(1200.0, 700.0)
 pub fn sketch_from(eye: Point, toward: Point) -> Sketch {
   forward = point(toward.x - eye.x, toward.y - eye.y, 0.0).normalize_or_zero()
   camera = Camera { eye, forward, focal: 900.0, width: 1200.0, height: 700.0, horizon: 350.0 }
-  Sketch { camera, daylight: Daylight(12.0) }
+  Sketch(camera, Daylight(12.0))
 }
 
 // Stone, iron and wood are all `warm`. `blank` is where nothing has been painted.
@@ -68,7 +68,7 @@ pub fn portraits(journey: Journey, terrain: Terrain, camera: Camera) -> List<Por
     (x, y) = (F64(landmark.x), F64(landmark.y))
     origin = point(x, y, max(0.0, try terrain.height_at(x, y)))
     scale = 1.0 + map_distance(origin, camera.eye) / 2200.0
-    var sketch = Sketch { camera, daylight: Daylight(journey.hours) }
+    var sketch = Sketch(camera, Daylight(journey.hours))
     frame = Frame { origin, along: point(1.0, 0.0, 0.0), scale }
     draw_monument(edit sketch, landmark.kind, frame, journey.hours)
     faces = sketch.layers.map(layer => outline_of(layer.shape)).filter(it => not it.is_empty())
@@ -87,7 +87,7 @@ pub fn Portrait.is_at(self, spot: Pixel) -> Bool { @faces.any(face => is_inside(
 
 // The faces of the portals that are nearer than some meters, as they are when drawn by themselves.
 pub fn portal_faces(route: Route, camera: Camera, within: F64) -> List<Shape> {
-  var sketch = Sketch { camera, daylight: Daylight(12.0) }
+  var sketch = Sketch(camera, Daylight(12.0))
   for peg in route.line.pegs[1..route.line.pegs.size - 1] {
     distance = map_distance(route.place_at(F64(peg.chain)), camera.eye)
     if peg.work() != :tunnel or distance > within { continue }

@@ -116,9 +116,7 @@ fn Landscape.draw_land(
 
   outline = sketch.camera.outline(corners)
   @skyline.raise(outline, sketch.distance)
-  sketch.role = :ground
-  sketch.add(:facet(outline, shaded))
-  sketch.role = :scenery
+  sketch.add_as(:ground, :facet(outline, shaded))
   if is_mirrored { sketch.reflect(corners, shaded) }
 }
 

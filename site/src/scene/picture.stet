@@ -93,17 +93,17 @@ pub fn Scenery.compose(
   }
 
   if is_underground {
-    picture.add(tunnels.inside(journey.route, chain, camera), :ground)
-    var sketch = Sketch { camera, daylight: Daylight(0.0) }
+    picture.add(tunnels.inside(journey.route, chain, camera), :tunnel)
+    var sketch = Sketch(camera, Daylight(0.0))
     draw_mileposts(edit sketch, journey, units, are_underground: true)
     for stop in journey.route.stops { draw_underground_station(edit sketch, journey.route, stop) }
-    draw_coaches(edit sketch, journey.route, chain, are_underground: true)
+    sketch.draw_as(:train, it => draw_coaches(edit it, journey.route, chain, are_underground: true))
     picture.add_layers(take sketch.layers)
     picture.figures.clear()
     picture.sights.clear()
   }
 
-  picture.add(compartment.shapes(), :train)
+  picture.add(compartment.shapes(), :compartment)
   picture
 }
 
@@ -115,7 +115,7 @@ fn Scenery.open_country(
   units: Units,
 ) -> Picture {
   daylight = Daylight(journey.hours)
-  var sketch = Sketch { camera, daylight, detail: @detail }
+  var sketch = Sketch(camera, daylight, detail: @detail)
   landscape = draw_landscape(edit sketch, @terrain, journey.hours)
   landmarks = journey.atlas.landmarks()
   @settlements.center_on(journey.route, landmarks, camera.eye)
@@ -123,9 +123,7 @@ fn Scenery.open_country(
   before_landmarks = sketch.layers.size
   figures = landmarks.filter_map(it => draw_landmark(edit sketch, it, @terrain, journey.hours))
   draw_line(edit sketch, journey.route)
-  sketch.role = :train
-  draw_train(edit sketch, journey.route, journey.train.chain)
-  sketch.role = :scenery
+  sketch.draw_as(:train, it => draw_train(edit it, journey.route, journey.train.chain))
   outlook = Outlook(camera, compartment, landscape.skyline, sketch.layers[before_landmarks..])
   sights = figures.filter_map(figure => outlook.in_view(figure))
 

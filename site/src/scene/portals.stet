@@ -38,25 +38,32 @@ pub fn draw_portal(edit sketch: Sketch, span: Span, way: F64) {
     clarity: ease(farthest_joints, 120.0, distance),
   }
 
-  sketch.role = :portal
-  portal.draw_wall(edit sketch)
-  sketch.face(bore(frame, 0.0), soot)
-
-  // From straight in front, the walls inside are all within the mouth, so they can go over it.
-  offside = (sketch.camera.eye - frame.origin).dot(frame.turned().along)
-  if offside.abs() < half_bore and distance < farthest_light {
-    for shape in take lining(span, sketch.camera) { sketch.add(shape) }
-  }
-
-  portal.draw_arch(edit sketch)
-  far_side = if offside > 0.0 { -1.0 } else { 1.0 }
-  for side in [far_side, -far_side] { portal.draw_pier(edit sketch, side) }
-  block(edit sketch, frame.moved(0.5, 0.0, cornice_level), bulk(0.5, 21.0, course_height), dressing)
-  sketch.role = :scenery
+  sketch.draw_as(:portal, it => portal.draw(edit it, span, distance))
 }
 
 // `clarity` is 1 where the stones show plainly, and fades to 0 with distance.
 data Portal { frame: Frame, dice: Dice, clarity: F64 }
+
+fn Portal.draw(self, edit sketch: Sketch, span: Span, distance: F64) {
+  @draw_wall(edit sketch)
+  sketch.face(bore(@frame, 0.0), soot)
+
+  // From straight in front, the walls inside are all within the mouth, so they can go over it.
+  offside = (sketch.camera.eye - @frame.origin).dot(@frame.turned().along)
+  if offside.abs() < half_bore and distance < farthest_light {
+    for shape in take lining(span, sketch.camera) { sketch.add(shape) }
+  }
+
+  @draw_arch(edit sketch)
+  far_side = if offside > 0.0 { -1.0 } else { 1.0 }
+  for side in [far_side, -far_side] { @draw_pier(edit sketch, side) }
+  block(
+    edit sketch,
+    @frame.moved(0.5, 0.0, cornice_level),
+    bulk(0.5, 21.0, course_height),
+    dressing,
+  )
+}
 
 fn Portal.flat(self, corners: [(F64, F64)]) -> List<Point> {
   corners.map(((y, z)) => @frame.at(0.0, y, z))

@@ -8,28 +8,44 @@ import ./daylight { Daylight }
 import ./detail { full_detail }
 import ./shapes { Shape }
 
+// A landmark is drawn clearer than life, as the eye picks it out.
+const landmark_haziness = 0.45
+
 // What a shape is a part of. Scenery, such as a tree or a house, never counts as hiding a landmark.
-pub type Role = scenery | landmark(Plot) | ground | portal | train
+// The `train` is seen from outside, and the `tunnel` and the `compartment` from inside.
+pub type Role = scenery | landmark(Plot) | ground | portal | tunnel | train | compartment
 
 // Shapes are sorted by `depth`, which is in centimeters. Those of one depth keep their order.
 pub data Layer { depth: Int, shape: Shape, role: Role = :scenery }
 
 pub fn Layer.distance(self) -> F64 { F64(@depth) / 100.0 }
 
-pub data Sketch {
-  camera: Camera,
-  daylight: Daylight,
-  detail: F64 = full_detail,
+pub type Sketch {
+  pub camera: Camera,
+  pub readonly daylight: Daylight,
+  pub readonly detail: F64,
   // How far away the thing that's being added is, in meters.
-  distance: F64 = 0.0,
-  haziness: F64 = 1.0,
+  pub distance: F64 = 0.0,
   role: Role = :scenery,
-  layers: List<Layer> = [],
-  reflections: List<Layer> = [],
+  pub layers: List<Layer> = [],
+  pub reflections: List<Layer> = [],
 }
 
-pub fn Sketch.add(edit self, take shape: Shape) {
-  @layers.push(Layer { depth: floor(@distance * 100.0), shape, role: @role })
+pub fn Sketch.new(camera: Camera, daylight: Daylight, detail: F64 = full_detail) -> Sketch {
+  Sketch { camera, daylight, detail }
+}
+
+// Gives a role to all that `draw` adds. Anything else is scenery.
+pub fn Sketch.draw_as(edit self, role: Role, draw: fn(edit Sketch)) {
+  outer = replace(edit @role, role)
+  draw(edit self)
+  @role = outer
+}
+
+pub fn Sketch.add(edit self, take shape: Shape) { @add_as(@role, shape) }
+
+pub fn Sketch.add_as(edit self, role: Role, take shape: Shape) {
+  @layers.push(Layer { depth: floor(@distance * 100.0), shape, role })
 }
 
 pub fn Sketch.add_reflection(edit self, take shape: Shape) {
@@ -52,7 +68,8 @@ pub fn Sketch.begin(edit self, place: Point, radius: F64) -> Bool {
 }
 
 pub fn Sketch.shade(self, color: Color, exposure: F64) -> Ink {
-  ink(@daylight.shade(color, exposure, @distance * @haziness))
+  haziness = if @role is :landmark(_) { landmark_haziness } else { 1.0 }
+  ink(@daylight.shade(color, exposure, @distance * haziness))
 }
 
 // The ink for a flat face whose corners run counterclockwise, or none if it's seen from behind.
