@@ -5,7 +5,7 @@ import ./land/landmarks { Kind, landmark_in }
 import ./land/plots { Plot }
 import ./numbers { point }
 import ./scene/camera { pixel }
-import ./scene/picture { Scenery }
+import ./scene/scenery { Scenery }
 
 fn first_of(kind: Kind) -> Landmark {
   plots = List.filled_by(150, i => Plot { column: i / 5, row: i % 5 })

@@ -4,7 +4,7 @@ import math { tau }
 import ../numbers { length }
 import ../scene/camera { Pixel }
 import ../scene/color { Ink }
-import ../scene/shapes { Shape }
+import ../scene/picture { Part }
 
 type Pen = CanvasRenderingContext2D
 
@@ -14,11 +14,11 @@ const bleed = 0.55
 // Lettering is set at this size, and then scaled to fit.
 const font_size = 40.0
 
-pub fn paint(pen: CanvasRenderingContext2D, shapes: [Shape], screen: Pixel) {
+pub fn paint(pen: CanvasRenderingContext2D, parts: [Part], screen: Pixel) {
   pen.line_join = :round
-  for shape in shapes {
+  for part in parts {
     pen.begin_path()
-    match shape {
+    match part.shape {
       :facet(outline, ink) => {
         trace_with_bleed(pen, outline)
         fill(pen, ink)

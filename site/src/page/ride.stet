@@ -8,7 +8,8 @@ import ../land/plots { Plot }
 import ../places { Places }
 import ../salvage { read_places }
 import ../scene/camera { Pixel }
-import ../scene/picture { Picture, Scenery }
+import ../scene/picture { Picture }
+import ../scene/scenery { Scenery }
 import ./head
 import ./preferences
 

@@ -9,7 +9,7 @@ import ../numbers { floor }
 import ../places { Places }
 import ../rings { marker_above, marker_beside, ring_radius }
 import ../scene/camera { Pixel, pixel }
-import ../scene/picture { Scenery }
+import ../scene/scenery { Scenery }
 
 pub const carriage = css(".carriage")
 pub const canvas = css(".pane canvas")

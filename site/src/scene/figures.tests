@@ -2,10 +2,11 @@ import ../gaze { Gaze, Side }
 import ../journey { Journey }
 import ../land/landmarks { Kind, town }
 import ./inspection { screen }
-import ./picture { Picture, Scenery }
+import ./picture { Picture }
+import ./scenery { Scenery }
 
 fn count_facets(picture: Picture, is_wanted: fn([Pixel]) -> Bool) -> Int {
-  picture.shapes.count(shape => shape is :facet(outline, _) and is_wanted(outline))
+  picture.parts.count(part => part.shape is :facet(outline, _) and is_wanted(outline))
 }
 
 fn has_tip_at(picture: Picture, spot: Pixel) -> Bool {

@@ -24,36 +24,43 @@ pub fn sketch_from(eye: Point, toward: Point) -> Sketch {
   Sketch(camera, Daylight(12.0))
 }
 
+// A picture of nothing but what's in a sketch.
+pub fn picture_of(take sketch: Sketch) -> Picture {
+  var picture = Picture { camera: sketch.camera }
+  picture.add_layers(take sketch.layers)
+  picture
+}
+
 // Stone, iron and wood are all `warm`. `blank` is where nothing has been painted.
 pub type Tint = blank | black | green | warm | other
 
 // The color that ends up in front of a place, once all the flat faces have been painted in order.
-pub fn tint_at(shapes: [Shape], camera: Camera, place: Point) -> Tint {
-  ink = ink_at(shapes, camera, place) else return :blank
+pub fn tint_at(picture: Picture, place: Point) -> Tint {
+  ink = ink_at(picture, place) else return :blank
   (red, green, blue) = (ink >> 24, (ink >> 16) & 0xff, (ink >> 8) & 0xff)
   if red + green + blue < 70 { return :black }
   if green > max(red, blue) { :green } else if red > max(green, blue) { :warm } else { :other }
 }
 
-pub fn ink_at(shapes: [Shape], camera: Camera, place: Point) -> Ink? {
-  spot = camera.project(place) else panic("that place is behind the camera")
+pub fn ink_at(picture: Picture, place: Point) -> Ink? {
+  spot = picture.camera.project(place) else panic("that place is behind the camera")
   (:polygon(_, ink) | :facet(_, ink) | :surround(_, ink)) =
-    try face_at(shapes, spot) else return none
+    try face_at(picture, spot) else return none
   ink
 }
 
 // The flat face that's painted last over a pixel.
-pub fn face_at(shapes: [Shape], spot: Pixel) -> Shape? {
-  shapes.last_where(shape => match shape {
+pub fn face_at(picture: Picture, spot: Pixel) -> Shape? {
+  picture.parts.last_where(part => match part.shape {
     :polygon(outline, _) | :facet(outline, _) => is_inside(outline, spot)
     :surround(outline, _) => not is_inside(outline, spot)
     else => false
-  })
+  })?.shape
 }
 
 // What's written on the signs that are in the picture.
 pub fn words_in(picture: Picture) -> List<Text> {
-  picture.shapes.filter_map(shape => match shape {
+  picture.parts.filter_map(part => match part.shape {
     :lettering(text, center, across, _, _, _) if 0.0 < center.x < screen.x and across.x > 5.0 =>
       some(text)
     else => none
@@ -79,14 +86,14 @@ pub fn portraits(journey: Journey, terrain: Terrain, camera: Camera) -> List<Por
 // Whether one of its faces ends up in front at a pixel.
 pub fn Portrait.shows_at(self, picture: Picture, spot: Pixel) -> Bool {
   is_on_screen = 0.0 <= spot.x <= picture.camera.width and 0.0 <= spot.y <= picture.camera.height
-  is_on_screen and face_at(picture.shapes, spot) is some(face) and @faces.has(outline_of(face))
+  is_on_screen and face_at(picture, spot) is some(face) and @faces.has(outline_of(face))
 }
 
 // Whether it would be at a pixel if nothing were in front of it.
 pub fn Portrait.is_at(self, spot: Pixel) -> Bool { @faces.any(face => is_inside(face, spot)) }
 
-// The faces of the portals that are nearer than some meters, as they are when drawn by themselves.
-pub fn portal_faces(route: Route, camera: Camera, within: F64) -> List<Shape> {
+// The portals that are nearer than some meters, as they are when drawn by themselves.
+pub fn portals_alone(route: Route, camera: Camera, within: F64) -> Picture {
   var sketch = Sketch(camera, Daylight(12.0))
   for peg in route.line.pegs[1..route.line.pegs.size - 1] {
     distance = map_distance(route.place_at(F64(peg.chain)), camera.eye)
@@ -97,7 +104,7 @@ pub fn portal_faces(route: Route, camera: Camera, within: F64) -> List<Shape> {
     }
   }
 
-  sketch.layers.map(layer => layer.shape)
+  picture_of(sketch)
 }
 
 fn outline_of(shape: Shape) -> List<Pixel> {

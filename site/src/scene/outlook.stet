@@ -14,7 +14,8 @@ pub data Sight { figure: Figure, ring: Pixel }
 
 pub fn Sight.plot(self) -> Plot { @figure.landmark.plot }
 
-// The `layers` have the landmarks' own faces, and the `obstacles` are the portals' and the train's.
+// The `layers` are the whole sketch's, in any order. The `obstacles` are the portals' and the
+// train's.
 pub type Outlook {
   camera: Camera,
   compartment: Compartment,
@@ -94,7 +95,7 @@ fn Outlook.spots_showing(self, figure: Figure) -> List<Pixel> {
   (glass, aim) = (@compartment.glass(), @aim(figure))
   var spots = List<Pixel>()
   for layer in @layers {
-    if layer.role != :landmark(figure.landmark.plot) { continue }
+    if not (layer.role is :landmark(plot) and plot == figure.landmark.plot) { continue }
     (:facet(outline, _) | :polygon(outline, _)) = layer.shape else continue
     part = clipped(clipped(outline, @camera.bounds()), glass)
     for i, from in part {

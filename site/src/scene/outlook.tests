@@ -5,15 +5,18 @@ import ../gaze { Gaze, Side, widest_turn }
 import ../helpers { at_chain, is_deep_in, ridden_until }
 import ../journey { Journey }
 import ../numbers { map_distance, point }
-import ./inspection { Portrait, face_at, grid, middle_of, portal_faces, portraits, screen, tint_at }
+import ./inspection {
+  Portrait, face_at, grid, middle_of, portals_alone, portraits, screen, tint_at,
+}
 import ./lineside { frame_at }
-import ./picture { Picture, Scenery }
+import ./picture { Picture }
+import ./scenery { Scenery }
 
 test "nothing of the country is seen from the middle of a tunnel" {
   journey = ridden_until(Journey(1), it => is_deep_in(it, :tunnel))
   var scenery = Scenery()
   picture = scenery.compose(journey, Gaze { side: each(Side.all) }, screen, :miles)
-  expect picture.sights.is_empty() and picture.shapes[0] is :surround([], _)
+  expect picture.sights.is_empty() and picture.parts[0].shape is :surround([], _)
 }
 
 test "from inside a tunnel, the country shows through its mouth, but no landmark has a ring" {
@@ -22,8 +25,8 @@ test "from inside a tunnel, the country shows through its mouth, but no landmark
   var scenery = Scenery()
   picture = scenery.compose(journey, Gaze { side: :left, turn: widest_turn }, screen, :miles)
   mouth = frame_at(journey.route, 571.0)
-  expect tint_at(picture.shapes, picture.camera, mouth.at(0.0, 3.8, 0.0)) == :green
-  expect tint_at(picture.shapes, picture.camera, mouth.at(0.0, 4.6, 0.0)) == :black
+  expect tint_at(picture, mouth.at(0.0, 3.8, 0.0)) == :green
+  expect tint_at(picture, mouth.at(0.0, 4.6, 0.0)) == :black
   expect picture.sights.is_empty()
 }
 
@@ -120,7 +123,7 @@ test "ahead or behind, no landmark has a ring while all of it is behind a portal
   var rings = 0, hidden = 0
   for number in [2, 5, 9, 13, 22] {
     look_at_portals(number, (journey, picture, buildings) => {
-      wall = portal_faces(journey.route, picture.camera, 200.0)
+      wall = portals_alone(journey.route, picture.camera, 200.0)
       for building in buildings {
         sight = picture.sights.first_where(it => it.figure.landmark == building.landmark)
         var spots = building.faces.flat_map(face => face)
@@ -151,7 +154,7 @@ test "as a portal falls behind, a castle has its ring once any of it shows over 
       expect sight is not none
     }
 
-    wall = portal_faces(journey.route, picture.camera, 600.0)
+    wall = portals_alone(journey.route, picture.camera, 600.0)
     if sight is some(it) and face_at(wall, it.figure.top.mix(it.figure.foot, 0.33)) is not none {
       peeps += 1
     }

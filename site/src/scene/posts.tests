@@ -5,7 +5,8 @@ import ../railway/line { Work }
 import ../units { Units }
 import ./camera { Camera, Pixel, pixel }
 import ./inspection { ink_at, screen, tint_at, words_in }
-import ./picture { Picture, Scenery }
+import ./picture { Picture }
+import ./scenery { Scenery }
 import ./tunnels
 
 // The side of the line on which a pixel looks at a post beside this chain, to within half a meter.
@@ -25,8 +26,8 @@ fn chain_of(number: Int, units: Units) -> F64 {
 
 // Every number that's painted. Each has to be so many miles or kilometers along the line.
 fn mileposts_in(picture: Picture, route: Route, units: Units) -> List<(Int, Side)> {
-  picture.shapes.filter_map(shape => {
-    :lettering(text, center, _, _, _, _) = shape else return none
+  picture.parts.filter_map(part => {
+    :lettering(text, center, _, _, _, _) = part.shape else return none
     number = try text.to_int()
     side = verge_at(route, chain_of(number, units), picture.camera, center)
     (number, side else panic("{number} is out of place"))
@@ -79,7 +80,7 @@ test "a milepost is painted only at its own distance, and at most once on each s
 fn shows_plate(picture: Picture, route: Route, chain: F64, side: Side) -> Bool {
   offset = if route.work_at(chain) is :bridge | :tunnel { 4.1 } else { 7.5 }
   plate = frame_at(route, chain).at(0.0, if side == :left { offset } else { -offset }, 2.2)
-  ink = ink_at(picture.shapes, picture.camera, plate) else return false
+  ink = ink_at(picture, plate) else return false
   ink >> 24 > 190 and ((ink >> 16) & 0xff) > 160 and ((ink >> 8) & 0xff) < 80
 }
 
@@ -114,8 +115,7 @@ test "a kilometer post that's a few steps from where the train stops doesn't hid
     board = frame_at(journey.route, journey.train.chain).moved(-3.4 * left, 12.0 * left, 2.4)
     for step in -16..=16 {
       letter = board.at(0.1 * F64(step), 0.0, 0.0)
-      expect ink_at(picture.shapes, picture.camera, letter)
-        == ink_at(in_miles.shapes, picture.camera, letter)
+      expect ink_at(picture, letter) == ink_at(in_miles, letter)
     }
   }
 }
@@ -127,11 +127,12 @@ test "a tunnel's wall hides a milepost that's beyond its mouth, until the train 
     picture = scenery.compose(journey, Gaze { side: :left, turn: widest_turn }, screen, :miles)
     plate = frame_at(journey.route, 880.0).at(0.0, 7.5, 2.4)
     if is_inside {
-      wall = tunnels.inside(journey.route, journey.train.chain, picture.camera)
-      stone = ink_at(wall, picture.camera, plate) else panic("there's no wall")
-      expect ink_at(picture.shapes, picture.camera, plate) == stone
+      var wall = Picture { camera: picture.camera }
+      wall.add(tunnels.inside(journey.route, journey.train.chain, picture.camera), :tunnel)
+      stone = ink_at(wall, plate) else panic("there's no wall")
+      expect ink_at(picture, plate) == stone
     } else {
-      expect tint_at(picture.shapes, picture.camera, plate) == :warm
+      expect tint_at(picture, plate) == :warm
     }
   }
 }
@@ -139,14 +140,14 @@ test "a tunnel's wall hides a milepost that's beyond its mouth, until the train 
 // Whether something brown, thin and upright shows where a pole would stand.
 fn shows_pole(picture: Picture, route: Route, chain: Int, side: Side) -> Bool {
   foot = frame_at(route, F64(chain)).moved(0.0, if side == :left { 8.5 } else { -8.5 }, 0.0)
-  wood = ink_at(picture.shapes, picture.camera, foot.at(0.0, 0.0, 3.0)) else return false
+  wood = ink_at(picture, foot.at(0.0, 0.0, 3.0)) else return false
 
   // A portal that's seen edge on is thin and upright too, but its stone is pale.
   is_dark = ((wood >> 16) & 0xff) < 95
   is_dark
-    and tint_at(picture.shapes, picture.camera, foot.at(0.0, 0.0, 3.0)) == :warm
+    and tint_at(picture, foot.at(0.0, 0.0, 3.0)) == :warm
     and [3.0, 3.6, 4.2].all(up => [-0.2, 0.0, 0.2].all(along => {
-      (ink_at(picture.shapes, picture.camera, foot.at(along, 0.0, up)) == wood) == (along == 0.0)
+      (ink_at(picture, foot.at(along, 0.0, up)) == wood) == (along == 0.0)
     }))
 }
 
@@ -174,7 +175,7 @@ test "leaning out, she sees poles far down the line" {
   picture = scenery.compose(journey, Gaze { side: :left, turn: widest_turn }, screen, :miles)
   for chain in [477, 480, 483] {
     pole = frame_at(journey.route, F64(chain)).at(0.0, 8.5, 4.0)
-    expect tint_at(picture.shapes, picture.camera, pole) == :warm
+    expect tint_at(picture, pole) == :warm
   }
 }
 
@@ -182,8 +183,8 @@ test "three wires hang across the window between two poles" {
   journey = at_chain(22, 481.5)
   var scenery = Scenery()
   picture = scenery.compose(journey, Gaze { side: each(Side.all) }, screen, :miles)
-  expect 3 == picture.shapes.count(shape => {
-    :stroke(path, _, _) = shape else return false
+  expect 3 == picture.parts.count(part => {
+    :stroke(path, _, _) = part.shape else return false
     path.any(it => it.x < 0.0) and path.any(it => it.x > screen.x)
   })
 }

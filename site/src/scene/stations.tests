@@ -2,7 +2,7 @@ import ../gaze { Gaze, Side }
 import ../helpers { is_deep_in, ridden_until }
 import ../journey { Journey }
 import ./inspection { screen, tint_at, words_in }
-import ./picture { Scenery }
+import ./scenery { Scenery }
 
 test "at a station, both windows show its name, and one of them shows its church" {
   journey = ridden_until(Journey(each(1..5)), it => it.train.is_at_station())
@@ -20,7 +20,7 @@ test "a station has a paved platform on each side" {
   var scenery = Scenery()
   picture = scenery.compose(journey, Gaze { side }, screen, :miles)
   paving = frame_at(journey.route, journey.train.chain).at(0.0, left, 1.0)
-  expect tint_at(picture.shapes, picture.camera, paving) == :warm
+  expect tint_at(picture, paving) == :warm
 }
 
 test "a station that's in a tunnel under its town still shows its name in both windows" {

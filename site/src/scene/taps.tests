@@ -5,7 +5,7 @@ import ../land/country { Country }
 import ../land/landmarks { town }
 import ./camera { pixel }
 import ./inspection { Portrait, grid, middle_of, portraits, screen }
-import ./picture { Scenery }
+import ./scenery { Scenery }
 
 // Both windows at a line's next few stations, where a church is close, and on the way to each.
 fn look_round(number: Int, inspect: fn(Picture, [Portrait])) {

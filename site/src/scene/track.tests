@@ -3,10 +3,9 @@ import ../helpers { advance_to }
 import ../journey { Journey }
 import ../railway/line { Work }
 import ./camera { pixel }
-import ./inspection { Tint, ink_at, sketch_from, tint_at }
+import ./inspection { Tint, ink_at, picture_of, sketch_from, tint_at }
 import ./lineside { frame_at }
-import ./picture { Scenery }
-import ./sketch { far_to_near }
+import ./scenery { Scenery }
 
 // What's painted over a place when the line is drawn by itself, with no country round it.
 fn tint_from(route: Route, eye: Point, place: Point) -> Tint {
@@ -15,7 +14,7 @@ fn tint_from(route: Route, eye: Point, place: Point) -> Tint {
   // The view is narrow, so that there's little else to draw.
   sketch.camera.width = 2.0
   draw_line(edit sketch, route)
-  tint_at(far_to_near(sketch.layers), sketch.camera, place)
+  tint_at(picture_of(sketch), place)
 }
 
 test "from the side, a bridge is stone or iron, a bank is grass, and a tunnel shows nothing" {
@@ -72,9 +71,8 @@ test "two rails run along every span that's in the open" {
     span = Span(route, chain)
     var sketch = sketch_from(span.at(0.4, 0.0, 4.0), span.at(0.5, 0.0, 0.0))
     draw_line(edit sketch, route)
-    shapes = far_to_near(sketch.layers)
-    inks =
-      [-0.72, -0.6, 0.6, 0.72].map(left => ink_at(shapes, sketch.camera, span.at(0.5, left, 0.0)))
+    picture = picture_of(sketch)
+    inks = [-0.72, -0.6, 0.6, 0.72].map(left => ink_at(picture, span.at(0.5, left, 0.0)))
     expect inks[0] != inks[1] and inks[1] == inks[2] and inks[2] != inks[3]
   }
 }
@@ -100,7 +98,7 @@ test "leaning out on a ride, she sees each work that the survey chose" {
       :miles,
     )
     middle = frame_at(route, F64(chain) + 0.5)
-    lineside = tint_at(picture.shapes, picture.camera, middle.at(0.0, 4.2, 0.2))
+    lineside = tint_at(picture, middle.at(0.0, 4.2, 0.2))
     seen.add(peg.work())
     match peg.work() {
       :bridge => expect lineside == :warm

@@ -3,15 +3,15 @@ import ../helpers { advance_to, at_chain }
 import ./camera { pixel }
 import ./color { Ink }
 import ./inspection { ink_at, tint_at }
-import ./picture { Picture, Scenery }
+import ./picture { Picture }
+import ./scenery { Scenery }
 
 const screen = pixel(1280.0, 728.0)
 
 // Whether these places are all painted as stone, in at least so many shades.
 fn is_stonework(picture: Picture, places: [Point], shades: Int) -> Bool {
-  inks = places.filter_map(place => ink_at(picture.shapes, picture.camera, place))
-  places.all(place => tint_at(picture.shapes, picture.camera, place) == :warm)
-    and Set<Ink>.of(inks).size >= shades
+  inks = places.filter_map(place => ink_at(picture, place))
+  places.all(place => tint_at(picture, place) == :warm) and Set<Ink>.of(inks).size >= shades
 }
 
 test "all through a tunnel, at a lamp or between two, there's stonework across either window" {
@@ -39,7 +39,7 @@ test "a stone keeps its place on the wall, so it's seen to pass" {
   var orders = Set<List<Bool>>()
   for _ in 0..3 {
     picture = scenery.compose(journey, Gaze { side: :left }, screen, :miles)
-    reds = places.map(place => Int((ink_at(picture.shapes, picture.camera, place) else 0) >> 24))
+    reds = places.map(place => Int((ink_at(picture, place) else 0) >> 24))
     orders.add(List.filled_by(11, i => reds[i] == reds[i + 1]))
     journey.advance(0.02)
   }

@@ -2,6 +2,7 @@ import ../gaze { Side }
 import ../helpers { at_chain }
 import ./inspection { screen, tint_at }
 import ./lineside { frame_at }
+import ./shapes { Shape }
 
 test "most towns' churches can be glimpsed over five minutes before the train stops there" {
   set_time_limit(120s)
@@ -31,7 +32,7 @@ test "no hour, place or turn of the head gives the canvas a number that it can't
     journey.advance(12.3)
     (turn, tilt) = (F64(step % 11 - 5) * 0.29, F64(step % 7 - 3) * 0.1)
     gaze = Gaze { side: Side.all[step % 2], turn, tilt, zoom: F64(1 + step % 3) }
-    expect scenery.compose(journey, gaze, screen, :miles).shapes.all(is_drawable)
+    expect scenery.compose(journey, gaze, screen, :miles).parts.all(it => is_drawable(it.shape))
   }
 }
 
@@ -55,7 +56,7 @@ test "sitting back in a deep cutting, she sees that much of its side isn't grass
   frame = frame_at(journey.route, journey.train.chain)
   tints = List.filled_by(60, i => {
     place = frame.at(F64(i % 10) - 4.5, 12.0 * left, 2.5 + 0.6 * F64(i / 10))
-    tint_at(picture.shapes, picture.camera, place)
+    tint_at(picture, place)
   })
 
   expect tints.count(tint => tint != :green) > 20
