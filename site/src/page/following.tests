@@ -134,6 +134,25 @@ test "she sits right back in a tunnel, and afterward looks as closely as she did
   expect zoomed > 1.3 * off_center(tab, castle) > 100.0
 }
 
+// How many times closer than usual she's looking. Unzoomed, an arrow moves a ring by 151 pixels.
+fn zoom_on(tab: BrowserTab, name: Str) -> Text {
+  press_and_wait(tab, "left")
+  (off_center(tab, name) / 151.0).to_fixed(1)
+}
+
+test "a zoom in a tunnel adds to the one that comes back, which a new choice there forgets" {
+  set_time_limit(4m)
+  (first, zoom) = each((castle, "2.0"), (st_giles, "1.4"))
+  tab = note_two()
+  follow_from_diary(tab, first)
+  type_key(tab, "+")
+  hurry_to(tab, 500)
+  follow_from_diary(tab, castle)
+  type_key(tab, "+")
+  hurry_to(tab, 528)
+  expect zoom_on(tab, castle) == zoom
+}
+
 test "+ goes on following, an arrow turns her from where she is, and Undo starts nothing" {
   set_time_limit(4m)
   tab = note_two()
