@@ -31,10 +31,9 @@ pub fn landmark_to_follow(plot: Plot, diary: Diary, country: Country) -> Landmar
 
 pub type Ending = arrived | left_behind
 
-// Why following ends by itself, if it does. A church that she chose from its own platform has no
-// arrival to come, so she follows it out of the station.
-pub fn ending(landmark: Landmark, journey: Journey, was_at_station: Bool) -> Ending? {
-  has_stopped = journey.train.is_at_station() and not was_at_station
+// Why following ends by itself, if it does. It's only an arrival if the train `has_stopped` just
+// now, so she follows a church out of the station if she chose it from its own platform.
+pub fn ending(landmark: Landmark, journey: Journey, has_stopped: Bool) -> Ending? {
   if has_stopped and journey.stop().church.plot == landmark.plot { return :arrived }
   if Bearing(journey.vantage(), landmark).is_left_behind { :left_behind } else { none }
 }

@@ -4,8 +4,8 @@ import ../day { time_in_words }
 import ../gaze { Gaze }
 import ../railway/mileposts { last_milepost }
 import ../words { next_stop_in_words, track_in_words }
-import ./follower
 import ./head
+import ./passenger
 import ./preferences
 import ./ride { Pace }
 
@@ -52,7 +52,7 @@ pub view PaceControl() {
 }
 
 pub view SeatControls() {
-  <button aria-label="Change sides" on.click={follower.change_sides()}>
+  <button aria-label="Change sides" on.click={passenger.change_sides()}>
     <Icon name={icons.arrow_left_right}/><span class="wide-only">"Change sides"</span>
   </button>
 }
@@ -60,7 +60,7 @@ pub view SeatControls() {
 // This shows only while she's looking anywhere but straight out.
 pub view SitBack() {
   if head.wanted != (Gaze { side: head.wanted.side }) {
-    <button class="sit-back" on.click={follower.sit_back()}>
+    <button class="sit-back" on.click={passenger.sit_back()}>
       <Icon name={icons.armchair}/>"Sit back"
     </button>
   }

@@ -3,11 +3,10 @@ import ../bearing { Bearing }
 import ../following { Following, ending, gaze_at, landmark_to_follow, side_to_take }
 import ../gaze { Side }
 import ../land/landmarks { Landmark }
-import ../numbers { round }
 import ./head
 import ./message_slips { tell }
 import ./notebook
-import ./ride
+import ./ride { Leg }
 
 live chosen = ride.journey.following?.plot
 live land = ride.journey.route.country
@@ -18,7 +17,7 @@ pub live followed = if @chosen is some(plot) {
   none
 }
 
-// How closely she was looking before she sat back for a tunnel.
+// How closely she was looking before she sat back for a tunnel. Choosing a landmark forgets it.
 var zoom_outside = 1.0
 
 pub fn follow(landmark: Landmark) {
@@ -35,22 +34,6 @@ pub fn stop() {
   head.hold_still()
 }
 
-// Any move of her own gives her head back to her.
-pub fn look(right: F64, up: F64) {
-  stop()
-  head.look(right, up)
-}
-
-pub fn sit_back() {
-  stop()
-  head.sit_back()
-}
-
-pub fn change_sides() {
-  stop()
-  head.change_sides()
-}
-
 // The entry may have been crossed out here or in another tab. Putting it back starts nothing.
 task stop_without_entry {
   run while @chosen is not none and @followed is none
@@ -60,51 +43,43 @@ task stop_without_entry {
 
 pub fn toggle() {
   if @followed is not none { return stop() }
-  noted = notebook.in_view.filter(sight => notebook.current.has(sight.plot()))
-  if noted.min_by(sight => round(sight.figure.distance)) is some(nearest) {
-    follow(nearest.figure.landmark)
+  if notebook.nearest_in_view(is_noted: true) is some(nearest) {
+    follow(nearest.landmark)
   } else {
     tell("There’s nothing noted in sight.", :reply)
   }
 }
 
-// Moves the train on, and her head with it.
-pub fn pass_time(seconds: F64) {
-  was_underground = ride.journey.is_underground()
-  was_at_station = ride.journey.train.is_at_station()
-  ride.pass_time(seconds)
-  if @followed is some(landmark) {
-    match ending(landmark, ride.journey, was_at_station) {
-      none => keep_up(landmark, was_underground)
-      some(:arrived) => sit_back()
-      some(:left_behind) => {
-        sit_back()
-        tell("{landmark.name} is left behind.", :parting)
-      }
-    }
-  }
-
-  head.move(seconds)
+// Moves her head to make up for the way that the train has just come, or else ends following.
+pub fn keep_up(leg: Leg) {
+  landmark = @followed else return
+  end = ending(landmark, ride.journey, leg.has_stopped) else return keep_to(landmark, leg)
+  stop()
+  head.sit_back()
+  if end == :left_behind { tell("{landmark.name} is left behind.", :parting) }
 }
 
-fn keep_up(landmark: Landmark, was_underground: Bool) {
+fn keep_to(landmark: Landmark, leg: Leg) {
   side_before = ride.journey.following?.side else return
   side = side_to_take(side_before, Bearing(ride.vantage, landmark))
   if side != side_before { ride.set_following(Following { plot: landmark.plot, side }) }
-  if ride.journey.is_underground() == was_underground {
-    head.keep_to(gaze_at(landmark, ride.journey, side, head.gaze.zoom))
-  } else {
+  if leg.has_passed_portal {
     turn_to(landmark, side)
+  } else {
+    head.keep_to(gaze_at(landmark, ride.journey, side, head.gaze.zoom))
   }
 }
 
 fn turn_to(landmark: Landmark, side: Side) {
-  if ride.journey.is_underground() {
-    @zoom_outside = head.wanted.zoom
-    head.sit_back()
-  } else {
-    head.magnify(replace(edit @zoom_outside, 1.0))
-  }
-
+  if ride.journey.is_underground() { sit_back_for_tunnel() } else { bring_zoom_back() }
   head.turn_to(gaze_at(landmark, ride.journey, side, head.gaze.zoom))
 }
+
+fn sit_back_for_tunnel() {
+  @zoom_outside = head.wanted.zoom
+  head.sit_back()
+}
+
+// Sitting back for the tunnel reset her zoom to 1, so multiplying gives her the one that she had.
+// If she has zoomed in the tunnel too, she gets both.
+fn bring_zoom_back() { head.magnify(replace(edit @zoom_outside, 1.0)) }

@@ -1,4 +1,6 @@
-// The passenger's head, which moves smoothly toward where she has asked to look.
+// The passenger's head, whose `gaze` moves smoothly toward the one that's `wanted`. Three files say
+// where that is: passenger.stet for her own moves, follower.stet while she's following a landmark,
+// and ride.stet, which seats her when she boards.
 import ../gaze { Gaze, Side }
 
 pub var wanted = Gaze {}
@@ -22,22 +24,19 @@ pub fn take_seat(side: Side) {
 
 pub fn change_sides() { take_seat(@wanted.side.other()) }
 
-// Begins a smooth turn. Her zoom is left as she set it.
-pub fn turn_to(aim: Gaze) {
-  @own = @own else @wanted
-  if aim.side != @wanted.side { @gaze = Gaze { side: aim.side, zoom: @gaze.zoom } }
-  @wanted = Gaze { ..aim, zoom: @wanted.zoom }
-}
+// Begins a smooth turn. If it takes her across the carriage, it starts from straight out.
+pub fn turn_to(aim: Gaze) { take_aim(aim, across: Gaze { side: aim.side }) }
 
 // Goes along with an aim that has moved, with no lag. Any turn that's under way carries on.
 pub fn keep_to(aim: Gaze) {
-  @own = @own else @wanted
-  if aim.side == @wanted.side {
-    @gaze.look(aim.turn - @wanted.turn, aim.tilt - @wanted.tilt)
-  } else {
-    @gaze = Gaze { ..aim, zoom: @gaze.zoom }
-  }
+  if aim.side == @wanted.side { @gaze.look(aim.turn - @wanted.turn, aim.tilt - @wanted.tilt) }
+  take_aim(aim, across: aim)
+}
 
+// If she has to change sides, her gaze jumps to the one `across`. Her zoom is left as she set it.
+fn take_aim(aim: Gaze, across: Gaze) {
+  @own = @own else @wanted
+  if aim.side != @wanted.side { @gaze = Gaze { ..across, zoom: @gaze.zoom } }
   @wanted = Gaze { ..aim, zoom: @wanted.zoom }
 }
 

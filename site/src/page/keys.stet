@@ -1,8 +1,8 @@
 // The keyboard's shortcuts.
 import widgets/shortcuts { Command }
 import ./follower
-import ./head
 import ./notebook
+import ./passenger
 import ./ride { Pace }
 
 const glance = 0.15
@@ -43,10 +43,10 @@ pub fn press(event: KeyEvent) {
   typed = KeyEvent { ..event, shift: event.shift and event.key != "+" }
   order = @listener.press(typed, commands) else return
   match order {
-    :look(right, up) => follower.look(right, up)
-    :magnify(factor) => head.magnify(factor)
-    :sit_back => follower.sit_back()
-    :change_sides => follower.change_sides()
+    :look(right, up) => passenger.look(right, up)
+    :magnify(factor) => passenger.magnify(factor)
+    :sit_back => passenger.sit_back()
+    :change_sides => passenger.change_sides()
     :note => notebook.note_nearest()
     :follow => follower.toggle()
     :diary => notebook.toggle()

@@ -77,10 +77,15 @@ pub fn note(figure: Figure) {
   }
 }
 
+// The nearest landmark in view, of those that are in her diary or of those that aren't.
+pub fn nearest_in_view(is_noted: Bool) -> Figure? {
+  choices = @in_view.filter(sight => @current.has(sight.plot()) == is_noted)
+  choices.min_by(sight => round(sight.figure.distance))?.figure
+}
+
 pub fn note_nearest() {
-  unnoted = @in_view.filter(sight => not @current.has(sight.plot()))
-  if unnoted.min_by(sight => round(sight.figure.distance)) is some(nearest) {
-    note(nearest.figure)
+  if nearest_in_view(is_noted: false) is some(nearest) {
+    note(nearest)
   } else {
     tell("There’s nothing new in sight.", :reply)
   }

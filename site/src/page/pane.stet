@@ -69,7 +69,9 @@ fn animate(canvas: HTMLCanvasElement) {
     seconds = min((now - last_frame) / 1000.0, longest_frame)
     last_frame = now
     screen = pixel(F64(canvas.client_width), F64(canvas.client_height))
-    follower.pass_time(seconds)
+    leg = ride.pass_time(seconds)
+    follower.keep_up(leg)
+    head.move(seconds)
     look = Look { line: ride.journey.number, hours: ride.journey.hours, gaze: head.gaze, screen }
     subject = Subject { look, units: preferences.units }
     if subject == painted { continue }

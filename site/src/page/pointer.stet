@@ -9,6 +9,7 @@ import ../scene/taps { Tap }
 import ./follower
 import ./head
 import ./notebook
+import ./passenger
 
 // A drag turns her head a little further than the finger goes, so one sweep takes it all the way.
 const drag_gain = 1.3
@@ -59,14 +60,14 @@ pub fn move(event: PointerEvent) {
 
   // While she's following, a pinch only zooms.
   if follower.followed is none or not @gesture.is_pinch() {
-    follower.look(-drag_gain * motion.dx / focal, motion.dy / focal)
+    passenger.look(-drag_gain * motion.dx / focal, motion.dy / focal)
   }
 
-  head.magnify(motion.scale)
+  passenger.magnify(motion.scale)
 }
 
 pub fn scroll(event: PointerEvent) {
-  head.magnify(gestures.wheel(event, always_zooms: true).scale)
+  passenger.magnify(gestures.wheel(event, always_zooms: true).scale)
 }
 
 pub fn cancel(event: PointerEvent) { @gesture.pointers.cancel(event) }

@@ -54,8 +54,16 @@ pub fn stop_following_in_saved_place(plot: Plot) {
   @places.change(it => it.stop_following(line, plot))
 }
 
-pub fn pass_time(seconds: F64) {
+// What befell the train between one frame and the next.
+pub data Leg { has_stopped: Bool, has_passed_portal: Bool }
+
+pub fn pass_time(seconds: F64) -> Leg {
+  (was_at_station, was_underground) = (@journey.train.is_at_station(), @journey.is_underground())
   if not @is_paused { @journey.advance(seconds * F64(@pace.times)) }
+  Leg {
+    has_stopped: @journey.train.is_at_station() and not was_at_station,
+    has_passed_portal: @journey.is_underground() != was_underground,
+  }
 }
 
 pub fn look_out(screen: Pixel) -> Picture {
