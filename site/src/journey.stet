@@ -3,7 +3,7 @@
 import json { Json }
 import ./bearing { Vantage, vantage_at }
 import ./day { hours_after }
-import ./diary/lookout { Lookout }
+import ./diary/reappearance_watch { ReappearanceWatch }
 import ./following { Following }
 import ./land/atlas { Atlas }
 import ./land/country { Country, LineNumber }
@@ -26,22 +26,25 @@ pub type Journey {
   pub readonly atlas: Atlas,
   pub readonly train: Train,
   pub readonly hours: F64,
-  lookout: Lookout,
+  watch: ReappearanceWatch,
   pub following: Following? = none,
 }
   // The window's landmarks come from the atlas, and the diary's from the route. They're the same.
   claim @atlas.country == Country(@number) and @route.country == Country(@number)
 
-// All that has to be saved for a journey to go on later. The page didn't always save a lookout.
+// All that has to be saved for a journey to go on later. The page didn't always save a watch.
+// A new field belongs in salvage.stet's BookmarkWithoutFollowing too, or damage to `following` will
+// lose it.
 pub data Bookmark {
   origin: Origin,
   train: Train,
   hours: F64,
-  lookout: Lookout? = none,
+  watch: ReappearanceWatch? = none,
   following: Following? = none,
 }
 
-Bookmark is Json
+// Saved text has always called the watch this.
+Bookmark is Json { watch as "lookout" }
 
 // No count of chains, towns or hours gets this high in a hundred years at the fastest pace.
 pub const largest_count = 60_000_000_000
@@ -58,20 +61,20 @@ pub fn Journey.new(number: LineNumber) -> Journey {
   var route = Route(Country(number), start_of_line(Country(number)))
   route.center_on(first_town)
   train = Train { chain: F64(route.stop(first_town - 1).chain + boarding_chains), town: first_town }
-  assemble(number, route, train, boarding_hour, Lookout(floor(train.chain)))
+  assemble(number, route, train, boarding_hour, ReappearanceWatch(floor(train.chain)))
 }
 
 // Returns none if the bookmark makes no sense on this line, as when it was edited by hand.
 pub fn Journey.resume(number: LineNumber, bookmark: Bookmark) -> Journey? {
   // The watch for reappearances goes on from where it was left.
-  claim if result is some(journey) and bookmark.lookout is some(saved) {
-    identical(journey.lookout, saved)
+  claim if result is some(journey) and bookmark.watch is some(saved) {
+    identical(journey.watch, saved)
   }
 
   claim if result is some(journey) { journey.following == bookmark.following }
 
   train = bookmark.train
-  lookout = bookmark.lookout else Lookout(floor(train.chain))
+  watch = bookmark.watch else ReappearanceWatch(floor(train.chain))
   if not (bookmark.is_in_range() and bookmark.origin.is_at_its_town(Country(number))) {
     return none
   }
@@ -80,8 +83,8 @@ pub fn Journey.resume(number: LineNumber, bookmark: Bookmark) -> Journey? {
   route.center_on(train.town)
   to = route.stop(train.town).chain
   from = if train.is_at_station() { to } else { route.stop(train.town - 1).chain }
-  if F64(from) <= train.chain <= F64(to) and lookout.is_possible_at(floor(train.chain)) {
-    var journey = assemble(number, route, train, bookmark.hours, lookout)
+  if F64(from) <= train.chain <= F64(to) and watch.is_possible_at(floor(train.chain)) {
+    var journey = assemble(number, route, train, bookmark.hours, watch)
     journey.following = bookmark.following
     journey
   } else {
@@ -94,29 +97,31 @@ fn assemble(
   take route: Route,
   train: Train,
   hours: F64,
-  take lookout: Lookout,
+  take watch: ReappearanceWatch,
 ) -> Journey {
   proved require route.country == Country(number)
 
   var atlas = Atlas(route.country)
   atlas.center_on(route.place_at(train.chain))
-  Journey { number, route, atlas, train, hours, lookout }
+  Journey { number, route, atlas, train, hours, watch }
 }
 
 pub fn Journey.bookmark(self) -> Bookmark {
-  claim identical(result.lookout, some(@lookout)) and result.following == @following
+  claim identical(result.watch, some(@watch)) and result.following == @following
 
   Bookmark {
     origin: @route.origin(),
     train: @train,
     hours: @hours,
-    lookout: @lookout,
+    watch: @watch,
     following: @following,
   }
 }
 
-// Returns those of the landmarks in view that have reappeared.
-pub fn Journey.look(edit self, in_view: [Plot]) -> List<Plot> { @lookout.look(in_view, @chain()) }
+// Records which landmarks are in view, and returns those of them that have reappeared.
+pub fn Journey.keep_watch(edit self, in_view: [Plot]) -> List<Plot> {
+  @watch.update(in_view, @chain())
+}
 
 pub fn Journey.advance(edit self, seconds: F64) {
   chain_before = @chain()

@@ -43,31 +43,33 @@ test "however a ride is cut into sittings, the same looks find a reappearance" (
     in_view: List<Plot> = if is_in_view { [mill] } else { [] }
     unbroken.advance(7.0)
     broken.advance(7.0)
-    (wanted, found) = (unbroken.look(in_view), broken.look(in_view))
+    (wanted, found) = (unbroken.keep_watch(in_view), broken.keep_watch(in_view))
     expect found == wanted
     if ends_sitting { broken = saved_and_resumed(broken.bookmark()) }
   }
 }
 
-test "the quarter mile starts at a bookmark that was saved with no lookout" {
+test "the quarter mile starts at a bookmark that was saved with no watch" {
   var journey = Journey(7)
   journey.advance(60.0)
-  var resumed = saved_and_resumed(Bookmark { ..journey.bookmark(), lookout: none })
+  var resumed = saved_and_resumed(Bookmark { ..journey.bookmark(), watch: none })
   gap = each(19, 20)
   advance_to(edit resumed, F64(journey.chain() + gap))
-  fresh = resumed.look([mill])
+  fresh = resumed.keep_watch([mill])
   expect fresh.has(mill) == (gap == 20)
 }
 
-test "a bookmark whose lookout has seen what's still to come, or is absurd, is refused" {
+test "a bookmark whose watch has seen what's still to come, or is absurd, is refused" {
   journey = Journey(7)
   chain = each(journey.chain() + 1, -1, Int.min_value())
   saved = each(
     `{"since": ?}`.replace("?", "{chain}"),
     `{"since": 0, "last_seen": [[{"column": 1, "row": 0}, ?]]}`.replace("?", "{chain}"),
   )
-  expect Journey.resume(7, Bookmark { ..journey.bookmark(), lookout: json.decode<Lookout>(saved) })
-    is none
+  expect Journey.resume(7, Bookmark {
+    ..journey.bookmark(),
+    watch: json.decode<ReappearanceWatch>(saved),
+  }) is none
 }
 
 test "a bookmark whose train is off its line is refused" {

@@ -3,7 +3,7 @@
 // if it can't even be split into lines.
 import json { Doc, Node }
 import ./diary/diary { Diary, Entry, Shelf, Sighting }
-import ./diary/lookout { Lookout }
+import ./diary/reappearance_watch { ReappearanceWatch }
 import ./gaze { Side }
 import ./journey { Bookmark, largest_count }
 import ./land/country { Country, LineNumber }
@@ -61,12 +61,20 @@ pub fn read_places(text: Str) -> Places? {
 // If only what she was following can't be read, she keeps her place.
 fn read_bookmark(node: Node) -> Bookmark? {
   if decoded<Bookmark>(node) is some(whole) { return whole }
-  Place { origin, train, hours, lookout } = try decoded<Place>(node)
-  Bookmark { origin, train, hours, lookout }
+  BookmarkWithoutFollowing { origin, train, hours, watch } =
+    try decoded<BookmarkWithoutFollowing>(node)
+  Bookmark { origin, train, hours, watch }
 }
 
-data Place { origin: Origin, train: Train, hours: F64, lookout: Lookout? = none }
-Place is json.Json
+// This has to have every other field of a Bookmark, under the same saved name.
+data BookmarkWithoutFollowing {
+  origin: Origin,
+  train: Train,
+  hours: F64,
+  watch: ReappearanceWatch? = none,
+}
+
+BookmarkWithoutFollowing is json.Json { watch as "lookout" }
 
 // A field that's repeated spoils only the entry or the bookmark that it's in.
 fn parse(text: Str) -> Doc? {

@@ -105,7 +105,7 @@ fn places_on(lines: [Int]) -> Places {
   for line in lines {
     var journey = Journey(line)
     journey.advance(30.0)
-    _ = journey.look([Plot { column: 3, row: 0 }])
+    _ = journey.keep_watch([Plot { column: 3, row: 0 }])
     places.keep(line, :right, journey.bookmark())
   }
 
@@ -161,6 +161,10 @@ test "damage to the line or the side that she was last on costs no bookmark" {
     expect read_places(text.replace(`"line":13`, "\"line\":{bad}")) == Places { ..sound, line: 22 }
     expect read_places(text.replace(`"right"`, bad)) == Places { ..sound, side: :left }
   }
+}
+
+test "a bookmark's watch is saved under the name that it has always had" {
+  expect json.encode(places_on([22])).contains(`"lookout":{"since":399,"last_seen":[[`)
 }
 
 test "whatever the page saves reads back as it was" {

@@ -3,7 +3,7 @@
 import json { Json }
 import ../gaze { Side }
 import ../land/plots { Plot }
-import ./lookout { absence_chains }
+import ./reappearance_watch { absence_chains }
 
 // Where the train was, the hour since the journey's first midnight, and the distance in meters.
 pub data Sighting { chain: Size, hour: Int, side: Side, distance: Int }

@@ -90,7 +90,7 @@ fn draw_frame(canvas: HTMLCanvasElement, pen: CanvasRenderingContext2D, screen: 
 
   fit(canvas, pen, screen)
   began = Clock.monotonic()
-  picture = ride.look_out(screen)
+  picture = ride.compose_picture(screen)
   paint(pen, picture.parts, screen)
   ride.adjust_detail(Clock.monotonic() - began)
   @drawn_size = screen

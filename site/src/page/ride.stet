@@ -66,14 +66,14 @@ pub fn pass_time(seconds: F64) -> Leg {
   }
 }
 
-pub fn look_out(screen: Pixel) -> Picture {
+pub fn compose_picture(screen: Pixel) -> Picture {
   @scenery.compose(@journey, head.gaze, screen, preferences.units)
 }
 
 // Returns those of the landmarks in view that have reappeared.
 pub fn keep_watch(take in_view: List<Plot>) -> List<Plot> {
   @watched = in_view
-  @journey.look(@watched)
+  @journey.keep_watch(@watched)
 }
 
 pub fn adjust_detail(took: Duration) { @scenery.adjust_detail(took) }

@@ -6,20 +6,20 @@ import ../land/plots { Plot }
 pub const absence_chains = 20
 
 // Nothing is known of what was in view before the chain `since`.
-pub type Lookout { since: Int, last_seen: Map<Plot, Int> = Map() }
-pub Lookout is Json
+pub type ReappearanceWatch { since: Int, last_seen: Map<Plot, Int> = Map() }
+pub ReappearanceWatch is Json
 
-pub fn Lookout.new(chain: Int) -> Lookout { Lookout { since: chain } }
+pub fn ReappearanceWatch.new(chain: Int) -> ReappearanceWatch { ReappearanceWatch { since: chain } }
 
 // Whether a train that has got as far as `chain` could have kept this watch.
-pub fn Lookout.is_possible_at(self, chain: Int) -> Bool {
+pub fn ReappearanceWatch.is_possible_at(self, chain: Int) -> Bool {
   0 <= @since <= chain and @last_seen.all((_, seen) => @since <= seen <= chain)
 }
 
-spec fn Lookout.seen_at(self, plot: Plot) -> Int { @last_seen.get(plot) else @since }
+spec fn ReappearanceWatch.seen_at(self, plot: Plot) -> Int { @last_seen.get(plot) else @since }
 
 // Returns those of the landmarks in view that haven't been seen lately.
-pub fn Lookout.look(edit self, in_view: [Plot], chain: Int) -> List<Plot> {
+pub fn ReappearanceWatch.update(edit self, in_view: [Plot], chain: Int) -> List<Plot> {
   claim every plot: Plot {
     result.has(plot) == (in_view.has(plot) and chain - (old self).seen_at(plot) >= 20)
   }
@@ -42,18 +42,18 @@ pub fn Lookout.look(edit self, in_view: [Plot], chain: Int) -> List<Plot> {
 const mill = Plot { column: 1, row: 0 }
 
 test "a landmark that stays in view never reappears" {
-  var lookout = Lookout(100)
+  var watch = ReappearanceWatch(100)
   for chain in 100..400 {
-    fresh = lookout.look([mill], chain)
+    fresh = watch.update([mill], chain)
     expect fresh.is_empty()
   }
 }
 
 test "a landmark reappears after a quarter of a mile out of sight, and no sooner" {
   gap = each(19, 20, 500)
-  var lookout = Lookout(0)
-  _ = lookout.look([mill], 100)
-  for chain in 101..100 + gap { _ = lookout.look([], chain) }
-  fresh = lookout.look([mill], 100 + gap)
+  var watch = ReappearanceWatch(0)
+  _ = watch.update([mill], 100)
+  for chain in 101..100 + gap { _ = watch.update([], chain) }
+  fresh = watch.update([mill], 100 + gap)
   expect fresh.has(mill) == (gap >= 20)
 }
