@@ -1,6 +1,6 @@
 import ./helpers { advance_to }
+import ./railway/distance_posts { posts_between }
 import ./railway/line { Peg }
-import ./railway/mileposts { mileposts_between }
 
 test "two hours' ride calls at every town and passes every milepost, in order" {
   var journey = Journey(each(1, 42))
@@ -8,7 +8,7 @@ test "two hours' ride calls at every town and passes every milepost, in order" {
   for _ in 0..900 {
     before = journey.chain()
     journey.advance(8.0)
-    miles += mileposts_between(before, journey.chain(), :miles).map(post => post.number)
+    miles += posts_between(before, journey.chain(), :miles).map(post => post.number)
     is_new_call = journey.train.is_at_station() and towns.last() != journey.stop().town
     if is_new_call { towns.push(journey.stop().town) }
   }

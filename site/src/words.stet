@@ -1,8 +1,8 @@
 // How the page words distances and the train's progress.
 import ./journey { Journey }
 import ./numbers { round }
+import ./railway/distance_posts { tenths_at }
 import ./railway/line { Peg, chain_millimeters }
-import ./railway/mileposts { tenths_at }
 import ./railway/route { chain_meters }
 import ./units { Units }
 

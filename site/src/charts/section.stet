@@ -1,7 +1,7 @@
 // The surveyor's section: the ground and the rails from the side, for a little way round the train.
 import ../numbers { floor }
+import ../railway/distance_posts { DistancePost, posts_between }
 import ../railway/line { Peg }
-import ../railway/mileposts { Milepost, mileposts_between }
 import ../railway/route { Route }
 import ../railway/survey { meters }
 import ../scene/camera { Pixel, pixel }
@@ -46,7 +46,7 @@ pub fn plot(chains_on: F64, height: F64) -> Pixel {
 
 fn on_rails(peg: Peg, chain: Int) -> Pixel { plot(F64(peg.chain - chain), meters(peg.rail)) }
 
-fn foot_of(post: Milepost, route: Route, chain: Int) -> Pixel {
+fn foot_of(post: DistancePost, route: Route, chain: Int) -> Pixel {
   peg = floor(post.chain())
   on_rails(route.line.peg(peg), chain)
     .mix(on_rails(route.line.peg(peg + 1), chain), post.chain() - F64(peg))
@@ -59,7 +59,7 @@ pub fn Section.new(route: Route, chain: Int, units: Units) -> Section {
   surface = pegs.map(peg => plot(F64(peg.chain - chain), meters(peg.ground)))
   rails = pegs.map(peg => peg.rail).sorted()
   middle = plot(0.0, meters(rails[0] + rails[rails.size - 1]) / 2.0).y
-  ticks = mileposts_between(from, to, units)
+  ticks = posts_between(from, to, units)
     .map(post => { Tick(post.number, foot_of(post, route, chain), middle) })
 
   Section {

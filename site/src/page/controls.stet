@@ -2,7 +2,7 @@
 import icons { Icon }
 import ../day { time_in_words }
 import ../gaze { Gaze }
-import ../railway/mileposts { last_milepost }
+import ../railway/distance_posts { last_post_number }
 import ../words { next_stop_in_words, track_in_words }
 import ./head
 import ./passenger
@@ -13,13 +13,13 @@ pub view Progress() {
   live chain = ride.journey.chain()
   live underfoot =
     track_in_words(ride.journey.route.line.peg(@chain), ride.journey.route.line.peg(@chain + 1))
-  live milepost = last_milepost(ride.journey.train.chain, preferences.units)
+  live post_number = last_post_number(ride.journey.train.chain, preferences.units)
   live next_stop = next_stop_in_words(ride.journey, preferences.units)
   live time = time_in_words(ride.journey.hours)
 
   <div class="progress">
     <p class="milepost">
-      <small>{preferences.units.heading()}</small> <strong>"{@milepost}"</strong>
+      <small>{preferences.units.heading()}</small> <strong>"{@post_number}"</strong>
     </p>
     <div>
       <p class="next-stop">{@next_stop}</p>

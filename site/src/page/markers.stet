@@ -7,7 +7,7 @@ import ../numbers { round }
 import ../rings { top_margin }
 import ../scene/camera { Pixel, pixel }
 import ../scene/figures { Figure }
-import ../scene/outlook { Sight }
+import ../scene/sights { Sight }
 import ../words { distance_in_words }
 import ./follower
 import ./notebook

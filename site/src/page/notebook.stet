@@ -7,9 +7,9 @@ import ../land/plots { Plot }
 import ../messages { CrossedOut }
 import ../numbers { floor, round }
 import ../salvage { read_shelf }
-import ../scene/outlook { Sight }
-import ../scene/picture { Picture }
 import ../scene/figures { Figure }
+import ../scene/picture { Picture }
+import ../scene/sights { Sight }
 import ./message_slips { offer_undo, tell }
 import ./preferences
 import ./ride

@@ -4,7 +4,7 @@ import browser
 import extra/gestures { Motion, Pointers }
 import ../numbers { length }
 import ../scene/camera { pixel }
-import ../scene/outlook { Sight }
+import ../scene/sights { Sight }
 import ../scene/taps { Tap }
 import ./follower
 import ./head

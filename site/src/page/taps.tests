@@ -2,13 +2,13 @@
 import test_tabs { BoundingBox, css, wait }
 import ../gaze { Side }
 import ../helpers { at_chain }
+import ../journey { Journey }
 import ../scene/camera { pixel }
 import ./tabs {
   approaching, carriage, castle, click_at, diary_of, drag_mouse, follow_on_phone, is_inside,
   is_sitting_back, noted_names, open_at, open_paused, press_and_wait, ring_middle, ring_of,
   tap_church, titles,
 }
-import ../journey { Journey }
 
 with test_tabs
 

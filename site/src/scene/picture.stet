@@ -1,8 +1,8 @@
 // All that the passenger sees at one moment. scenery.stet puts it together.
 import ./camera { Camera, Pixel }
 import ./figures { Figure }
-import ./outlook { Sight }
 import ./shapes { Shape }
+import ./sights { Sight }
 import ./sketch { Layer, Role, sort_far_to_near }
 
 pub data Part { shape: Shape, role: Role }

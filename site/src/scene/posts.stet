@@ -1,6 +1,6 @@
-// Telegraph poles and mileposts, which stand on both sides of the line.
+// Telegraph poles and distance posts, which stand on both sides of the line.
 import ../numbers { Point, point }
-import ../railway/mileposts { Milepost }
+import ../railway/distance_posts { DistancePost }
 import ../railway/route { Route }
 import ../railway/survey { meters }
 import ./color { hex }
@@ -73,7 +73,7 @@ fn draw_wires(edit sketch: Sketch, from: Point, to: Point) {
   }
 }
 
-pub fn draw_milepost(edit sketch: Sketch, route: Route, post: Milepost) {
+pub fn draw_distance_post(edit sketch: Sketch, route: Route, post: DistancePost) {
   // A post stands well back where there's room, so that it stays in the window long enough to read.
   offset = if route.work_at(post.chain()) is :bridge | :tunnel { 4.1 } else { 7.5 }
 

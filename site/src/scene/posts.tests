@@ -25,7 +25,7 @@ fn chain_of(number: Int, units: Units) -> F64 {
 }
 
 // Every number that's painted. Each has to be so many miles or kilometers along the line.
-fn mileposts_in(picture: Picture, route: Route, units: Units) -> List<(Int, Side)> {
+fn distance_posts_in(picture: Picture, route: Route, units: Units) -> List<(Int, Side)> {
   picture.parts.filter_map(part => {
     :lettering(text, center, _, _, _, _) = part.shape else return none
     number = try text.to_int()
@@ -66,7 +66,7 @@ test "a milepost is painted only at its own distance, and at most once on each s
     for side in Side.all {
       for turn in [-widest_turn, 0.0, widest_turn] {
         picture = scenery.compose(journey, Gaze { side, turn }, screen, units)
-        posts = mileposts_in(picture, journey.route, units)
+        posts = distance_posts_in(picture, journey.route, units)
         expect Set.of(posts).size == posts.size
         for post in posts { seen.add(post) }
       }
@@ -95,7 +95,7 @@ test "every kilometer's post shows in both windows, whatever the line is running
       works.add(journey.route.work_at(chain))
       for side in Side.all {
         picture = scenery.compose(journey, Gaze { side }, screen, :kilometers)
-        expect mileposts_in(picture, journey.route, :kilometers) == [(number, side)]
+        expect distance_posts_in(picture, journey.route, :kilometers) == [(number, side)]
         expect shows_plate(picture, journey.route, chain, side)
       }
     }
@@ -111,7 +111,7 @@ test "a kilometer post that's a few steps from where the train stops doesn't hid
   for (side, left) in [(Side.left, 1.0), (Side.right, -1.0)] {
     in_miles = scenery.compose(journey, Gaze { side }, screen, :miles)
     picture = scenery.compose(journey, Gaze { side }, screen, :kilometers)
-    expect mileposts_in(picture, journey.route, :kilometers) == [(number, side)]
+    expect distance_posts_in(picture, journey.route, :kilometers) == [(number, side)]
     board = frame_at(journey.route, journey.train.chain).moved(-3.4 * left, 12.0 * left, 2.4)
     for step in -16..=16 {
       letter = board.at(0.1 * F64(step), 0.0, 0.0)

@@ -1,19 +1,19 @@
 // Puts together all that the passenger sees at one moment.
 import ../gaze { Gaze }
 import ../journey { Journey }
-import ../railway/mileposts { Milepost, mileposts_between }
+import ../railway/distance_posts { DistancePost, posts_between }
 import ../units { Units }
 import ./camera { Camera, Pixel }
 import ./compartment { Compartment }
 import ./daylight { Daylight }
 import ./detail { adjusted, full_detail }
+import ./figures { Figure, draw_landmark }
 import ./houses { Settlements }
 import ./landscape { draw_landscape }
-import ./outlook { Outlook }
 import ./picture { Picture }
-import ./posts { draw_milepost, draw_telegraph }
+import ./posts { draw_distance_post, draw_telegraph }
 import ./rolling_stock { draw_coaches, draw_train }
-import ./figures { Figure, draw_landmark }
+import ./sights { Sightlines }
 import ./sketch { Sketch, far_to_near }
 import ./sky
 import ./skyline { Skyline }
@@ -37,9 +37,9 @@ pub fn Scenery.compose(
   screen: Pixel,
   units: Units,
 ) -> Picture {
-  // No picture has a milepost twice, or one in other units than hers.
-  claim before draw_milepost(_, _, next) {
-    next.units == units and every draw_milepost(_, _, drawn) returned _ { drawn != next }
+  // No picture has a post twice, or one in other units than hers.
+  claim before draw_distance_post(_, _, next) {
+    next.units == units and every draw_distance_post(_, _, drawn) returned _ { drawn != next }
   }
 
   // Nothing can be noted, or reappear, while she's underground.
@@ -67,8 +67,8 @@ fn Scenery.view_in_the_open(
   units: Units,
 ) -> Picture {
   Outdoors { sketch, skyline, figures } = @draw_outdoors(journey, camera, units)
-  outlook = Outlook(camera, compartment, skyline, sketch.layers)
-  sights = figures.filter_map(figure => outlook.in_view(figure))
+  sightlines = Sightlines(camera, compartment, skyline, sketch.layers)
+  sights = figures.filter_map(figure => sightlines.sight_of(figure))
   var picture = Picture { camera, figures, sights }
   add_under_sky(edit picture, sketch, journey.hours)
   picture
@@ -84,7 +84,7 @@ fn Scenery.view_from_tunnel(edit self, journey: Journey, camera: Camera, units: 
 
   picture.add(tunnels.inside(journey.route, chain, camera), :tunnel)
   var sketch = Sketch(camera, Daylight(0.0))
-  draw_mileposts(edit sketch, journey, units, are_underground: true)
+  draw_distance_posts(edit sketch, journey, units, are_underground: true)
   for stop in journey.route.stops { draw_underground_station(edit sketch, journey.route, stop) }
   sketch.draw_as(:train, it => draw_coaches(edit it, journey.route, chain, are_underground: true))
   picture.add_layers(take sketch.layers)
@@ -106,7 +106,7 @@ fn Scenery.draw_outdoors(edit self, journey: Journey, camera: Camera, units: Uni
   draw_line(edit sketch, journey.route)
   sketch.draw_as(:train, it => draw_train(edit it, journey.route, journey.train.chain))
   draw_telegraph(edit sketch, journey.route, journey.chain())
-  draw_mileposts(edit sketch, journey, units, are_underground: false)
+  draw_distance_posts(edit sketch, journey, units, are_underground: false)
   for stop in journey.route.stops { draw_station(edit sketch, journey.route, stop) }
   Outdoors { sketch, skyline: take landscape.skyline, figures }
 }
@@ -120,25 +120,25 @@ fn add_under_sky(edit picture: Picture, take sketch: Sketch, hours: F64) {
 }
 
 // Draws the posts that are in a tunnel with the passenger, or else all the others.
-fn draw_mileposts(edit sketch: Sketch, journey: Journey, units: Units, are_underground: Bool) {
-  claim before draw_milepost(_, _, next) {
+fn draw_distance_posts(edit sketch: Sketch, journey: Journey, units: Units, are_underground: Bool) {
+  claim before draw_distance_post(_, _, next) {
     shares_tunnel(journey, next) == are_underground
       and next.units == units
-      and every draw_milepost(_, _, drawn) returned _ { drawn.number < next.number }
+      and every draw_distance_post(_, _, drawn) returned _ { drawn.number < next.number }
   }
 
-  claim every draw_milepost(_, _, drawn) returned _ {
+  claim every draw_distance_post(_, _, drawn) returned _ {
     shares_tunnel(journey, drawn) == are_underground
   }
 
   reach = if are_underground { 3 } else { 15 }
-  for post in mileposts_between(max(0, journey.chain() - reach), journey.chain() + reach, units) {
+  for post in posts_between(max(0, journey.chain() - reach), journey.chain() + reach, units) {
     if shares_tunnel(journey, post) == are_underground {
-      draw_milepost(edit sketch, journey.route, post)
+      draw_distance_post(edit sketch, journey.route, post)
     }
   }
 }
 
-fn shares_tunnel(journey: Journey, post: Milepost) -> Bool {
+fn shares_tunnel(journey: Journey, post: DistancePost) -> Bool {
   journey.is_underground() and journey.route.work_at(post.chain()) == :tunnel
 }

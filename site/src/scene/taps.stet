@@ -6,9 +6,9 @@
 import ../numbers { round }
 import ../rings { ring_radius }
 import ./camera { Pixel }
-import ./outlook { Sight }
-import ./picture { Picture }
 import ./figures { Figure }
+import ./picture { Picture }
+import ./sights { Sight }
 
 // A landmark that's more pixels high than this is no easier to tap from beside it.
 const small_height = 100.0

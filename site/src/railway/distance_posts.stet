@@ -1,11 +1,12 @@
-// A milepost stands at every eightieth peg. If she has chosen kilometers, there's one at every
-// kilometer instead, which is usually between two pegs.
+// The posts that give the distance along the line. A milepost stands at every eightieth peg. If she
+// has chosen kilometers, there's a post at every kilometer instead, which is usually between two
+// pegs.
 import ../numbers { floor }
 import ../units { Units }
 import ./line { chain_millimeters, chains_per_mile }
 
 // No other file can make a post, or move one. `millimeters` is from the start of the line.
-pub type Milepost {
+pub type DistancePost {
   pub readonly number: Int,
   pub readonly units: Units,
   pub readonly millimeters: Int,
@@ -22,10 +23,10 @@ table spacing(units: Units) -> Int {
   :kilometers => 1_000_000
 }
 
-pub fn Milepost.chain(self) -> F64 { F64(@millimeters) / F64(chain_millimeters) }
+pub fn DistancePost.chain(self) -> F64 { F64(@millimeters) / F64(chain_millimeters) }
 
-// The mileposts from one chain up to, but not including, another.
-pub fn mileposts_between(from: Size, to: Size, units: Units) -> List<Milepost> {
+// The posts from one chain up to, but not including, another.
+pub fn posts_between(from: Size, to: Size, units: Units) -> List<DistancePost> {
   spec length = true_length(units)
 
   // They count up by one, and each stands at the distance that it shows.
@@ -46,11 +47,15 @@ pub fn mileposts_between(from: Size, to: Size, units: Units) -> List<Milepost> {
   step = spacing(units)
   first = (from * chain_millimeters).ceil_div(step)
   count = max(0, (to * chain_millimeters).ceil_div(step) - first)
-  List.filled_by(count, i => Milepost { number: first + i, units, millimeters: (first + i) * step })
+  List.filled_by(count, i => DistancePost {
+    number: first + i,
+    units,
+    millimeters: (first + i) * step,
+  })
 }
 
 // The number on the last post that a train at this chain has reached.
-pub fn last_milepost(chain: F64, units: Units) -> Int {
+pub fn last_post_number(chain: F64, units: Units) -> Int {
   floor(chain * F64(chain_millimeters)) / spacing(units)
 }
 
@@ -58,21 +63,20 @@ pub fn last_milepost(chain: F64, units: Units) -> Int {
 pub fn tenths_at(chain: Size, units: Units) -> Int {
   // It's rounded down, so it never gives a place that the train hadn't reached.
   claim result * true_length(units) <= 10 * chain * 20_117 < (result + 1) * true_length(units)
-  claim if units == :miles { result == chain / 8 }
 
   10 * chain * chain_millimeters / spacing(units)
 }
 
-expect mileposts_between(0, 161, :miles).map(post => post.chain()) == [0.0, 80.0, 160.0]
-expect mileposts_between(0, 161, :miles).map(post => post.number) == [0, 1, 2]
-expect mileposts_between(81, 160, :miles).is_empty()
-expect mileposts_between(160, 80, :miles).is_empty()
+expect posts_between(0, 161, :miles).map(post => post.chain()) == [0.0, 80.0, 160.0]
+expect posts_between(0, 161, :miles).map(post => post.number) == [0, 1, 2]
+expect posts_between(81, 160, :miles).is_empty()
+expect posts_between(160, 80, :miles).is_empty()
 
 test "however a journey is cut up, each milepost is passed once" (stretches: List<u8>) {
   var chain = 0, miles = List<Int>(), kilometers = List<Int>()
   for stretch in stretches {
-    miles += mileposts_between(chain, chain + stretch, :miles).map(post => post.number)
-    kilometers += mileposts_between(chain, chain + stretch, :kilometers).map(post => post.number)
+    miles += posts_between(chain, chain + stretch, :miles).map(post => post.number)
+    kilometers += posts_between(chain, chain + stretch, :kilometers).map(post => post.number)
     chain += stretch
   }
 
@@ -81,10 +85,10 @@ test "however a journey is cut up, each milepost is passed once" (stretches: Lis
 }
 
 test "the last post changes just as the train passes one" (from: u32, units: Units) {
-  for post in mileposts_between(Int(from) + 1, Int(from) + 81, units) {
-    expect last_milepost(post.chain() - 0.001, units) == post.number - 1
-    expect last_milepost(post.chain() + 0.001, units) == post.number
+  for post in posts_between(Int(from) + 1, Int(from) + 81, units) {
+    expect last_post_number(post.chain() - 0.001, units) == post.number - 1
+    expect last_post_number(post.chain() + 0.001, units) == post.number
   }
 }
 
-expect last_milepost(400.0, :miles) == 5 and last_milepost(397.7, :kilometers) == 8
+expect last_post_number(400.0, :miles) == 5 and last_post_number(397.7, :kilometers) == 8

@@ -4,8 +4,8 @@ import ../numbers { round }
 import ../rings { ring_over, ring_radius }
 import ./camera { Camera, Pixel, pixel }
 import ./compartment { Compartment }
-import ./outlines { clipped, encloses, moved_inside, nearest_on }
 import ./figures { Figure, close_size }
+import ./outlines { clipped, encloses, moved_inside, nearest_on }
 import ./sketch { Layer, Role }
 import ./skyline { Skyline }
 
@@ -14,9 +14,9 @@ pub data Sight { figure: Figure, ring: Pixel }
 
 pub fn Sight.plot(self) -> Plot { @figure.landmark.plot }
 
-// The `layers` are the whole sketch's, in any order. The `obstacles` are the portals' and the
-// train's.
-pub type Outlook {
+// What may come between her and a landmark. The `layers` are the whole sketch's, in any order. The
+// `obstacles` are the portals' and the train's.
+pub type Sightlines {
   camera: Camera,
   compartment: Compartment,
   skyline: read Skyline,
@@ -24,23 +24,23 @@ pub type Outlook {
   obstacles: List<Layer>,
 }
 
-pub fn Outlook.new(
+pub fn Sightlines.new(
   camera: Camera,
   compartment: Compartment,
   skyline: Skyline,
   layers: [Layer],
-) -> Outlook {
+) -> Sightlines {
   obstacles = layers.filter(layer => layer.role is :portal | :train)
-  Outlook { camera, compartment, skyline, layers, obstacles }
+  Sightlines { camera, compartment, skyline, layers, obstacles }
 }
 
 // Returns none if the landmark isn't in view.
-pub fn Outlook.in_view(self, figure: Figure) -> Sight? {
+pub fn Sightlines.sight_of(self, figure: Figure) -> Sight? {
   if figure.is_close { return Sight { figure, ring: try @close_ring(figure) } }
   if @shows_from_afar(figure) { Sight { figure, ring: ring_over(figure.top) } } else { none }
 }
 
-fn Outlook.shows_from_afar(self, figure: Figure) -> Bool {
+fn Sightlines.shows_from_afar(self, figure: Figure) -> Bool {
   0.0 <= figure.top.x <= @camera.width
     and figure.top.y <= @camera.height
     and figure.foot.y >= 0.0
@@ -52,7 +52,7 @@ fn Outlook.shows_from_afar(self, figure: Figure) -> Bool {
 }
 
 // A close building needn't fit in the window. Its ring is over whatever shows nearest to its top.
-fn Outlook.close_ring(self, figure: Figure) -> Pixel? {
+fn Sightlines.close_ring(self, figure: Figure) -> Pixel? {
   spots = @spots_showing(figure)
   if @is_behind_ground(figure) and extent(spots) < close_size(@camera) { return none }
   aim = @aim(figure)
@@ -69,29 +69,29 @@ fn Outlook.close_ring(self, figure: Figure) -> Pixel? {
 }
 
 // The spot in the picture that's nearest to a landmark's top.
-fn Outlook.aim(self, figure: Figure) -> Pixel { moved_inside(figure.top, @camera.bounds(), 0.0) }
+fn Sightlines.aim(self, figure: Figure) -> Pixel { moved_inside(figure.top, @camera.bounds(), 0.0) }
 
 // A building clears the ground once its upper third does. A peak's own shoulders don't hide it.
-fn Outlook.is_behind_ground(self, figure: Figure) -> Bool {
+fn Sightlines.is_behind_ground(self, figure: Figure) -> Bool {
   own_ground = if figure.landmark.kind == :peak { 500.0 } else { 0.0 }
   0.0 <= figure.top.x <= @camera.width
     and @skyline.hides(figure.upper(), figure.distance - own_ground)
 }
 
-fn Outlook.is_behind(self, role: Role, spot: Pixel, distance: F64) -> Bool {
+fn Sightlines.is_behind(self, role: Role, spot: Pixel, distance: F64) -> Bool {
   @obstacles.any(
     layer => layer.role == role and layer.distance() < distance and layer.shape.blocks(spot)
   )
 }
 
-fn Outlook.hides(self, spot: Pixel, distance: F64) -> Bool {
+fn Sightlines.hides(self, spot: Pixel, distance: F64) -> Bool {
   @skyline.hides(spot, distance)
     or @is_behind(:train, spot, distance)
     or @is_behind(:portal, spot, distance)
 }
 
 // Spots along the edges of a building's faces that are in the window, and that nothing hides.
-fn Outlook.spots_showing(self, figure: Figure) -> List<Pixel> {
+fn Sightlines.spots_showing(self, figure: Figure) -> List<Pixel> {
   (glass, aim) = (@compartment.glass(), @aim(figure))
   var spots = List<Pixel>()
   for layer in @layers {
