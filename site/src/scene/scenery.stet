@@ -42,8 +42,11 @@ pub fn Scenery.compose(
     next.units == units and every draw_distance_post(_, _, drawn) returned _ { drawn != next }
   }
 
-  // Nothing can be noted, or reappear, while she's underground.
-  claim if journey.is_underground() { result.sights.is_empty() and result.figures.is_empty() }
+  // Nothing can be noted, or reappear, while she's underground. This asks the route itself, so that
+  // it doesn't rest on the `is_underground` that the code uses.
+  claim if journey.route.work_at(journey.train.chain) == :tunnel {
+    result.sights.is_empty() and result.figures.is_empty()
+  }
 
   camera = gaze.outdoors(screen, journey.place(), journey.route.direction_at(journey.train.chain))
   @terrain.center_on(journey.route, camera.eye, detail: @detail)
