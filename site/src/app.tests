@@ -1,7 +1,7 @@
-import test_tabs { css, open_tab, wait }
+import test_tabs { becomes_true, css, open_tab, wait }
 import ./helpers { at_hour }
 import ./journey { Journey }
-import ./page/tabs { canvas, open_at }
+import ./page/tabs { canvas, notice, open_at, open_running }
 
 with test_tabs
 
@@ -14,6 +14,20 @@ test "the window opens on a castle and a far church, under a blue morning sky" {
   expect sky.b > 170 and sky.b > sky.r
   ground = tab.color_at(canvas, 800.0, 530.0)
   expect ground.g > ground.b + 20
+}
+
+test "the first ride in README.md works as it's shown" {
+  set_time_limit(4m)
+  tab = open_running()
+  wait(4s)
+  tab.press("p")
+  tab.click(css(".marker[aria-label^='Town church']"))
+  expect tab.texts(notice) == ["St Giles’s, Ashstead is in your diary."]
+  for control in ["Diary", "Follow St Giles’s, Ashstead", "16×"] { tab.click(control) }
+  expect becomes_true(45s, () => tab.is_visible("Standing at Ashstead"))
+  tab.press("p")
+  expect tab.has_text(notice, "This is Ashstead.")
+  expect ["Seen again", "Stopped at its station"].all(it => tab.has_text(css(".diary article"), it))
 }
 
 test "a journey that was left at midnight opens at midnight" {
